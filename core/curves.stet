@@ -1,0 +1,66 @@
+// The outlines that a caller passes in, and the lines and curves that they're made of.
+import vectors { Vec2 }
+
+// As in SVG and in a bitmap, y grows downward.
+pub type Point = Vec2<F64>
+
+// A step starts where the one before it ended. Its last point is its end, and any others are the
+// control points of a Bézier curve.
+pub type Step = line(Point) | quadratic(Point, Point) | cubic(Point, Point, Point)
+
+// If the last step doesn't end at `start`, a straight line closes the outline.
+pub data Outline { start: Point, steps: List<Step> }
+
+pub data Cubic { a: Point, b: Point, c: Point, d: Point }
+pub type Curve = line(Point, Point) | cubic(Cubic)
+
+// The outline that joins the corners with straight lines.
+pub fn Outline.polygon(corners: [Point]) -> Outline {
+  require not corners.is_empty()
+
+  Outline { start: corners[0], steps: corners[1..].map(corner => Step.line(corner)) }
+}
+
+// Returns a closed chain, in which each curve starts exactly where the one before it ends.
+pub fn curves_of(outline: Outline) -> List<Curve> {
+  var curves = List<Curve>(), at = outline.start
+  for step in outline.steps {
+    curve: Curve = match step {
+      :line(to) => :line(at, to)
+      :quadratic(control, to) => :cubic(Cubic.of_quadratic(at, control, to))
+      :cubic(b, c, to) => :cubic(Cubic { a: at, b, c, d: to })
+    }
+
+    curves.push(curve)
+    at = curve.end()
+  }
+
+  if at != outline.start { curves.push(:line(at, outline.start)) }
+  curves
+}
+
+pub fn Curve.end(self) -> Point {
+  match self {
+    :line(_, to) => to
+    :cubic(cubic) => cubic.d
+  }
+}
+
+fn Cubic.of_quadratic(from: Point, control: Point, to: Point) -> Cubic {
+  Cubic {
+    a: from,
+    b: from + (control - from) * (2.0 / 3.0),
+    c: to + (control - to) * (2.0 / 3.0),
+    d: to,
+  }
+}
+
+// Returns the parts before and after the parameter t, which is from 0 to 1.
+pub fn Cubic.split(self, t: F64) -> (Cubic, Cubic) {
+  (ab, bc, cd) = (between(@a, @b, t), between(@b, @c, t), between(@c, @d, t))
+  (abc, bcd) = (between(ab, bc, t), between(bc, cd, t))
+  middle = between(abc, bcd, t)
+  (Cubic { a: @a, b: ab, c: abc, d: middle }, Cubic { a: middle, b: bcd, c: cd, d: @d })
+}
+
+pub fn between(from: Point, to: Point, t: F64) -> Point { from + (to - from) * t }

@@ -1,0 +1,45 @@
+import vectors { vec2 }
+import ./curves { Outline, curves_of }
+import ./samples { Coordinate, Doodles, plain_distance, plain_points, plain_winding, rectangle }
+
+fn filler_of(outlines: [Outline], rule: FillRule = :nonzero) -> Filler {
+  Filler.new(outlines.flat_map(outline => curves_of(outline)), rule)
+}
+
+test "a square has its top and left sides, but not the other two" {
+  square = filler_of([rectangle(0.0, 0.0, 2.0, 2.0)])
+  expect [vec2(1.0, 1.0), vec2(0.0, 1.0), vec2(1.0, 0.0)].all(point => square.contains(point))
+  expect not [vec2(3.0, 1.0), vec2(2.0, 1.0), vec2(1.0, 2.0)].any(point => square.contains(point))
+}
+
+test "the rule decides whether an overlap is filled" {
+  outlines = [rectangle(0.0, 0.0, 2.0, 2.0), rectangle(1.0, 0.0, 3.0, 2.0)]
+  expect filler_of(outlines, :nonzero).scanline(1.0).flips == [0.0, 3.0]
+  expect filler_of(outlines, :even_odd).scanline(1.0).flips == [0.0, 1.0, 2.0, 3.0]
+}
+
+test "a parabola is followed to the last few digits" {
+  // This is y = x², for x from -1 to 1.
+  bowl = Outline { start: vec2(-1.0, 1.0), steps: [:quadratic(vec2(0.0, -1.0), vec2(1.0, 1.0))] }
+  y = each(1e-4, 0.25, 0.5, 0.999)
+  [left, right] = filler_of([bowl]).scanline(y).flips else panic("there are two sides")
+  expect left.is_near(-y.sqrt(), 1e-12) and right.is_near(y.sqrt(), 1e-12)
+}
+
+// The point is level with the outlines' own points, which is where a scanline can go wrong.
+test "filling agrees with counting turns around a point" (
+  doodles: Doodles,
+  row: Coordinate,
+  rule: FillRule,
+) {
+  outlines = doodles.map(doodle => doodle.outline())
+  polygons = outlines.map(outline => plain_points(outline, 64))
+  filler = filler_of(outlines, rule)
+  for column in 0..16 {
+    point = vec2(F64(column) / 2.0 + 0.1, F64(row))
+    if polygons.any(polygon => plain_distance(polygon, point) < 0.01) { continue }
+    winding = polygons.sum(polygon => plain_winding(polygon, point))
+    expect filler.contains(point)
+      == if rule is :nonzero { winding != 0 } else { winding.abs() % 2 == 1 }
+  }
+}

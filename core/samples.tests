@@ -1,0 +1,68 @@
+// Outlines that several modules' tests use.
+import vectors { vec2 }
+import ./curves { Outline, Point, Step }
+
+// Few enough places that generated outlines often share points and lines.
+pub type Coordinate = Int where 0 <= it <= 8
+pub data Spot { x: Coordinate, y: Coordinate }
+pub type Stroke = line(Spot) | quadratic(Spot, Spot) | cubic(Spot, Spot, Spot)
+pub data Doodle { start: Spot, strokes: List<Stroke> } where strokes.size <= 6
+pub type Doodles = List<Doodle> where it.size <= 3
+
+pub fn Spot.point(self) -> Point { vec2(F64(@x), F64(@y)) }
+
+pub fn Doodle.outline(self) -> Outline {
+  steps = @strokes.map(stroke => match stroke {
+    :line(to) => Step.line(to.point())
+    :quadratic(b, to) => Step.quadratic(b.point(), to.point())
+    :cubic(b, c, to) => Step.cubic(b.point(), c.point(), to.point())
+  })
+
+  Outline { start: @start.point(), steps }
+}
+
+pub fn rectangle(left: F64, top: F64, right: F64, bottom: F64) -> Outline {
+  Outline.polygon([vec2(left, top), vec2(right, top), vec2(right, bottom), vec2(left, bottom)])
+}
+
+// Follows an outline in many equal steps, by the textbook formulas.
+pub fn plain_points(outline: Outline, steps_per_curve: Int) -> List<Point> {
+  var points: List<Point> = [outline.start]
+  for step in outline.steps {
+    a = points[points.size - 1]
+    for i in 1..=steps_per_curve {
+      t = F64(i) / F64(steps_per_curve)
+      s = 1.0 - t
+      points.push(match step {
+        :line(b) => a * s + b * t
+        :quadratic(b, c) => a * (s * s) + b * (2.0 * s * t) + c * (t * t)
+        :cubic(b, c, d) =>
+          a * (s * s * s) + b * (3.0 * s * s * t) + c * (3.0 * s * t * t) + d * (t * t * t)
+      })
+    }
+  }
+
+  points
+}
+
+// Counts how often a polygon goes around a point, by adding up the angles that its sides span.
+pub fn plain_winding(polygon: [Point], point: Point) -> Int {
+  var angle = 0.0
+  for i, corner in polygon {
+    (a, b) = (corner - point, polygon[(i + 1) % polygon.size] - point)
+    angle += a.cross(b).atan2(a.dot(b))
+  }
+
+  (angle / 360.0.to_radians()).round().to_int() else panic("the points are finite")
+}
+
+pub fn plain_distance(polygon: [Point], point: Point) -> F64 {
+  var least = F64.infinity()
+  for i, a in polygon {
+    side = polygon[(i + 1) % polygon.size] - a
+    t = if side.length() == 0.0 { 0.0 } else { (point - a).dot(side) / side.dot(side) }
+    least = min(least, (a + side * t.clamp(0.0, 1.0) - point).length())
+  }
+
+  least
+}
