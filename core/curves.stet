@@ -46,6 +46,14 @@ pub fn Curve.end(self) -> Point {
   }
 }
 
+// The curve lies within the convex hull of these. A line's ends are each given twice.
+pub fn Curve.control_points(self) -> [Point; 4] {
+  match self {
+    :line(from, to) => [from, from, to, to]
+    :cubic(cubic) => [cubic.a, cubic.b, cubic.c, cubic.d]
+  }
+}
+
 fn Cubic.of_quadratic(from: Point, control: Point, to: Point) -> Cubic {
   Cubic {
     a: from,
