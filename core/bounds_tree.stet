@@ -1,0 +1,90 @@
+// Finds the few rectangles that matter to a query, out of many.
+import vectors { vec2 }
+import ./curves { Point }
+import ./grid { Node }
+
+const branches = 8
+
+// A rectangle in grid units, which includes its sides.
+pub data Bounds { low: Point, high: Point }
+
+pub fn Bounds.of(a: Node, b: Node) -> Bounds {
+  Bounds { low: a.point().min(b.point()), high: a.point().max(b.point()) }
+}
+
+pub fn Bounds.union(self, other: Bounds) -> Bounds {
+  Bounds { low: @low.min(other.low), high: @high.max(other.high) }
+}
+
+pub fn Bounds.overlaps(self, other: Bounds) -> Bool {
+  (@low.x <= other.high.x)
+    & (other.low.x <= @high.x)
+    & (@low.y <= other.high.y)
+    & (other.low.y <= @high.y)
+}
+
+// The square of the distance between the nearest points of the two.
+pub fn Bounds.gap_squared(self, other: Bounds) -> F64 {
+  (@low - other.high).max(other.low - @high).max(vec2(0.0, 0.0)).length_squared()
+}
+
+pub fn Bounds.size(self) -> Point { @high - @low }
+
+pub fn Bounds.center(self) -> Point { (@low + @high) / 2.0 }
+
+// `levels[0]` has the items' bounds, in an order that keeps neighbors together, and `items` has
+// their original positions. Each bounds in a later level covers `branches` of the level before it.
+pub type BoundsTree { levels: List<List<Bounds>>, items: List<Size> }
+
+pub fn BoundsTree.new(all: [Bounds]) -> BoundsTree {
+  var items = List.filled_by(all.size, i => Size(i))
+  items.sort_by_int(i => z_order(all[i].center()))
+  var levels: List<List<Bounds>> = [items.map(i => all[i])]
+  while levels[levels.size - 1].size > branches {
+    levels.push(levels[levels.size - 1].chunks(branches).map(group => union_of(group)))
+  }
+
+  BoundsTree { levels, items }
+}
+
+pub fn union_of(all: [Bounds]) -> Bounds {
+  require not all.is_empty()
+
+  var whole = all[0]
+  for bounds in all { whole = whole.union(bounds) }
+  whole
+}
+
+// Interleaves the top 16 bits of a point's coordinates.
+fn z_order(point: Point) -> Int {
+  var both = (u64(point.x.to_int_clamped(0, grid.span - 1) >> 8) << 32)
+    | u64(point.y.to_int_clamped(0, grid.span - 1) >> 8)
+
+  both = (both | (both <<% 8)) & 0x00ff_00ff_00ff_00ff
+  both = (both | (both <<% 4)) & 0x0f0f_0f0f_0f0f_0f0f
+  both = (both | (both <<% 2)) & 0x3333_3333_3333_3333
+  both = (both | (both <<% 1)) & 0x5555_5555_5555_5555
+  Int((both >> 31) | (both & 0xffff_ffff))
+}
+
+// Replaces what's in `found` with the positions of the items whose bounds match. If some bounds
+// match, then so must any that contain them.
+pub fn BoundsTree.search(self, edit found: List<Size>, matches: fn(Bounds) -> Bool) {
+  // `found` is also the queue. It holds the groups to look into at one level, and then their
+  // matching members, which are the groups for the next.
+  found.clear()
+  found.push(0)
+  for level in reverse @levels {
+    groups = found.size
+    for i in 0..groups {
+      first = found[i] * branches
+      for member in first..min(first + branches, level.size) {
+        if matches(level[member]) { found.push(member) }
+      }
+    }
+
+    found.remove_range(0, groups)
+  }
+
+  for edit item in found { item = @items[item] }
+}
