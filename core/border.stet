@@ -1,0 +1,126 @@
+// Finds the border that a filled shape really shows.
+//
+// Outlines may overlap, cross themselves or run either way. A distance to a line that's buried in
+// the shape would show as a seam, and a crossing can be a corner that no outline has.
+import vectors { vec2 }
+import ./bounds_tree { Bounds, BoundsTree }
+import ./filling { FillRule, is_filled }
+import ./grid { Node }
+import ./snapping { Link, links_of, untangle }
+
+// Nodes that are closer together than this many grid units count as one, since the direction from
+// one to the other is mostly rounding.
+const weld_distance = grid.span >> 18
+
+// Which side of a link is filled, if just one is.
+type Filled = right | left | both_or_neither
+
+// Returns loops of at least three nodes, each with the shape on its right.
+pub fn trace_border(polygons: [List<Node>], rule: FillRule) -> List<List<Node>> {
+  links = untangle(polygons.flat_map(polygon => links_of(polygon)))
+  join(visible_links(links, rule)).map(nodes => weld(nodes)).filter(nodes => nodes.size >= 3)
+}
+
+fn visible_links(links: [Link], rule: FillRule) -> List<Link> {
+  tree = BoundsTree.new(links.map(link => link.bounds()))
+  var exits = Map<Node, Int>()
+  for link in links { exits.increment(link.from) }
+
+  var visible = Set<Link>(), filled = Filled.both_or_neither
+  for i, link in links {
+    // The sides can only change at a junction.
+    is_plain_joint = i > 0 and links[i - 1].to == link.from and exits.get(link.from) == 1
+    if not is_plain_joint { filled = filled_side(link, links, tree, rule) }
+    match filled {
+      :right => visible.add(link)
+      :left => visible.add(link.reversed())
+      :both_or_neither => {}
+    }
+  }
+
+  visible.keys()
+}
+
+// Counts the links that a ray crosses on its way from the left to this link's middle. For a level
+// link, the ray comes from above, which is the same with x and y exchanged.
+fn filled_side(link: Link, links: [Link], tree: BoundsTree, rule: FillRule) -> Filled {
+  is_level = link.from.y == link.to.y
+  middle = link.bounds().center()
+  ray = Bounds {
+    low: if is_level { vec2(middle.x, 0.0) } else { vec2(0.0, middle.y) },
+    high: middle,
+  }
+
+  var found = List<Size>()
+  tree.search(edit found, bounds => bounds.overlaps(ray))
+
+  target = if is_level { transposed(link) } else { link }
+  var before = 0, along = 0
+  for i in found {
+    other = if is_level { transposed(links[i]) } else { links[i] }
+    (downward, winding) = if other.from.y < other.to.y {
+      (other, 1)
+    } else {
+      (other.reversed(), -1)
+    }
+
+    if 2 * downward.from.y <= target.from.y + target.to.y < 2 * downward.to.y {
+      side = downward.side_of(target.from) + downward.side_of(target.to)
+      if side < 0 { before += winding }
+      if side == 0 { along += winding }
+    }
+  }
+
+  is_near_side_filled = is_filled(rule, before)
+  if is_near_side_filled == is_filled(rule, before + along) { return :both_or_neither }
+  is_near_side_right = (target.from.y < target.to.y) != is_level
+  if is_near_side_filled == is_near_side_right { :right } else { :left }
+}
+
+fn transposed(link: Link) -> Link {
+  Link { from: Node { x: link.from.y, y: link.from.x }, to: Node { x: link.to.y, y: link.to.x } }
+}
+
+// Joins links into loops. At a junction, a loop takes the sharpest right turn, so that it keeps to
+// one wedge of the shape.
+fn join(links: [Link]) -> List<List<Node>> {
+  var exits = Map<Node, List<Size>>()
+  for i, link in links { exits.get_or_insert(link.from, []).push(i) }
+
+  var loops = List<List<Node>>(), is_used = List.filled(links.size, false)
+  for first in 0..links.size {
+    var nodes = List<Node>(), at: Size = first
+    while not is_used[at] {
+      is_used[at] = true
+      link = links[at]
+      nodes.push(link.from)
+      choices = exits.get(link.to) else panic("as many visible links leave a node as reach it")
+      at = choices[0]
+      for choice in choices[1..] {
+        if turns_further_right(link, links[choice], links[at]) { at = choice }
+      }
+    }
+
+    if not nodes.is_empty() { loops.push(nodes) }
+  }
+
+  loops
+}
+
+// Compares two different ways to go on from a link, neither of which goes straight back.
+fn turns_further_right(link: Link, a: Link, b: Link) -> Bool {
+  (a_side, b_side) = (link.side_of(a.to).sign(), link.side_of(b.to).sign())
+  if a_side == b_side { b.side_of(a.to) > 0 } else { a_side > b_side }
+}
+
+fn weld(nodes: [Node]) -> List<Node> {
+  var kept = List<Node>()
+  for node in nodes {
+    if not (kept.last() is some(last) and is_welded(last, node)) { kept.push(node) }
+  }
+
+  while kept.size > 1 and is_welded(kept[0], kept[kept.size - 1]) { _ = kept.pop() }
+  kept
+}
+
+fn is_welded(a: Node, b: Node) -> Bool { max((a.x - b.x).abs(), (a.y - b.y).abs()) < weld_distance }
