@@ -2,7 +2,7 @@
 //
 // It works on the curves as they were given, and shares nothing with the code that measures
 // distances, so it can judge that code's results.
-import ./curves { Cubic, Curve, Point }
+import ./curves { Cubic, Curve }
 
 // Which places count as inside when outlines overlap. These are SVG's two rules.
 pub type FillRule = nonzero | even_odd
@@ -89,8 +89,6 @@ pub fn Filler.scanline(self, y: F64) -> Scanline {
 pub fn Scanline.contains(self, x: F64) -> Bool {
   @flips.partition_point(flip => flip <= x) % 2 == 1
 }
-
-pub fn Filler.contains(self, point: Point) -> Bool { @scanline(point.y).contains(point.x) }
 
 fn x_at(curve: Curve, y: F64) -> F64 {
   match curve {

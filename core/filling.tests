@@ -1,10 +1,12 @@
 import vectors { vec2 }
-import ./curves { Outline, curves_of }
+import ./curves { Outline, Point, curves_of }
 import ./samples { Coordinate, Doodles, plain_distance, plain_points, plain_winding, rectangle }
 
 fn filler_of(outlines: [Outline], rule: FillRule = :nonzero) -> Filler {
   Filler.new(outlines.flat_map(outline => curves_of(outline)), rule)
 }
+
+fn Filler.contains(self, point: Point) -> Bool { @scanline(point.y).contains(point.x) }
 
 test "a square has its top and left sides, but not the other two" {
   square = filler_of([rectangle(0.0, 0.0, 2.0, 2.0)])

@@ -36,6 +36,8 @@ pub fn Grid.around(curves: [Curve]) -> Grid? {
   if unit > 0.0 { Grid { origin: low, unit } } else { none }
 }
 
+pub fn Grid.size(self) -> F64 { @unit * F64(span) }
+
 pub fn Grid.to_grid(self, point: Point) -> Point { (point - @origin) / @unit }
 
 pub fn Grid.to_shape(self, point: Point) -> Point { @origin + point * @unit }

@@ -1,0 +1,131 @@
+// Measures the distance to a border in each channel, for 16 points at a time.
+import ./bounds_tree { Bounds, BoundsTree }
+import ./coloring { Channels, Loop }
+import ./curves { Point }
+import ./snapping { Link, links_of }
+
+// A patch is 4 rows of 4 points, and each point has a lane.
+pub const patch_side = 4
+pub const lanes = patch_side * patch_side
+pub type Lanes = [F32; lanes]
+
+// Beyond a corner, its two sides are equally near, and the one that faces the point more squarely
+// has to win. Counting the distance past a side's end for slightly more sees to that.
+const overshoot_weight: F32 = 1.0 + 1.0 / 256.0
+
+// A straight part of the border, in grid units. (dx, dy) is its direction, and has a length of 1.
+type Side { x: F32, y: F32, dx: F32, dy: F32, length: F32 }
+
+// The sides that have one set of channels.
+type Group { sides: List<Side>, tree: BoundsTree }
+
+pub type Border { cyan: Group, magenta: Group, yellow: Group }
+
+// For each point, the square of the distance to some nearest side, and the signed distance to the
+// whole line that the side lies on. That's positive on the shape's side of the line.
+pub data Nearest { squared: Lanes, signed: Lanes }
+
+// What's nearest in each channel, and in any.
+pub data Distances { red: Nearest, green: Nearest, blue: Nearest, overall: Nearest }
+
+pub fn Border.new(loops: [Loop]) -> Border {
+  Border {
+    cyan: Group.new(loops, :cyan),
+    magenta: Group.new(loops, :magenta),
+    yellow: Group.new(loops, :yellow),
+  }
+}
+
+fn Group.new(loops: [Loop], channels: Channels) -> Group {
+  var links = List<Link>()
+  for each in loops {
+    for i, link in links_of(each.nodes) {
+      if each.channels[i] == channels { links.push(link) }
+    }
+  }
+
+  Group {
+    sides: links.map(link => Side.of(link)),
+    tree: BoundsTree.new(links.map(link => link.bounds())),
+  }
+}
+
+fn Side.of(link: Link) -> Side {
+  along = link.to.point() - link.from.point()
+  length = along.length()
+  direction = (along / length).to_f32()
+  Side {
+    x: F32(link.from.x),
+    y: F32(link.from.y),
+    dx: direction.x,
+    dy: direction.y,
+    length: F32(length),
+  }
+}
+
+// The points to measure from, in grid units. Sides that are `radius` or more from a point are
+// ignored, and if that leaves none, its distances are infinite.
+pub data Patch { first: Point, spacing: F64, radius: F64 }
+
+// Returns none, quickly, for most patches that have no side within their radius. `found` is scratch
+// space.
+pub simd fn Border.measure(self, patch: Patch, edit found: List<Size>) -> Distances? {
+  var xs = [F32(0); lanes], ys = [F32(0); lanes]
+  for k in 0..lanes {
+    xs[k] = F32(patch.first.x + F64(k % patch_side) * patch.spacing)
+    ys[k] = F32(patch.first.y + F64(k / patch_side) * patch.spacing)
+  }
+
+  var candidates = 0
+  @cyan.search(patch, edit found)
+  candidates += found.size
+  cyan = @cyan.nearest(found, xs, ys, F32(patch.radius))
+  @magenta.search(patch, edit found)
+  candidates += found.size
+  magenta = @magenta.nearest(found, xs, ys, F32(patch.radius))
+  @yellow.search(patch, edit found)
+  candidates += found.size
+  if candidates == 0 { return none }
+  yellow = @yellow.nearest(found, xs, ys, F32(patch.radius))
+
+  red = nearer(magenta, yellow)
+  Distances {
+    red,
+    green: nearer(cyan, yellow),
+    blue: nearer(cyan, magenta),
+    overall: nearer(red, cyan),
+  }
+}
+
+fn Group.search(self, patch: Patch, edit found: List<Size>) {
+  last = patch.first + Point { x: 1.0, y: 1.0 } * (F64(patch_side - 1) * patch.spacing)
+  area = Bounds { low: patch.first, high: last }
+  @tree.search(edit found, bounds => bounds.gap_squared(area) < patch.radius * patch.radius)
+}
+
+inline fn Group.nearest(self, candidates: [Size], xs: Lanes, ys: Lanes, radius: F32) -> Nearest {
+  var squared = [radius * radius; lanes], signed = [F32.infinity(); lanes]
+  for i in candidates {
+    side = @sides[i]
+    for k in 0..lanes {
+      (x, y) = (xs[k] - side.x, ys[k] - side.y)
+      (along, across) = (side.dx * x + side.dy * y, side.dx * y - side.dy * x)
+      overshoot = along - along.clamp(0.0, side.length)
+      distance_squared = across * across + overshoot * overshoot * overshoot_weight
+      signed[k] = if distance_squared < squared[k] { across } else { signed[k] }
+      squared[k] = if distance_squared < squared[k] { distance_squared } else { squared[k] }
+    }
+  }
+
+  Nearest { squared, signed }
+}
+
+inline fn nearer(a: Nearest, b: Nearest) -> Nearest {
+  var best = a
+  for k in 0..lanes {
+    best.signed[k] = if b.squared[k] < a.squared[k] { b.signed[k] } else { a.signed[k] }
+    best.squared[k] = if b.squared[k] < a.squared[k] { b.squared[k] } else { a.squared[k] }
+  }
+
+  best
+}

@@ -1,0 +1,91 @@
+// A set of outlines that's ready to be baked, at any number of sizes.
+import ./border { trace_border }
+import ./bounds_tree { Bounds, union_of }
+import ./coloring { Channels, Loop }
+import ./curves { Outline, Point, curves_of }
+import ./distances { Border }
+import ./filling { FillRule, Filler, Scanline }
+import ./grid { Grid, Node }
+import ./snapping { links_of }
+
+// Within these limits, the square of a length neither overflows nor vanishes.
+const largest_coordinate = 1e100
+const smallest_size = 1e-100
+
+pub type Shape {
+  filler: Filler,
+  loops: List<Loop>,
+  internal readonly grid: Grid,
+  internal readonly bounds: Bounds,
+  internal readonly border: Border,
+}
+
+pub type ShapeError = out_of_range | empty
+
+pub ShapeError is Shown {
+  fn text(self) -> Text {
+    match self {
+      :out_of_range => "a shape's coordinates have to be within 1e100, and span at least 1e-100"
+      :empty => "the outlines enclose no area"
+    }
+  }
+}
+
+// A straight piece of a shape's border, with the shape on its right.
+pub data ColoredSide { from: Point, to: Point, channels: Channels }
+
+pub fn Shape.new(outlines: [Outline], rule: FillRule = :nonzero) -> Shape fails ShapeError {
+  chains = outlines.map(outline => curves_of(outline))
+  curves = chains.flat_map(chain => chain)
+  if not curves.all(curve => curve.control_points().all(point => is_in_range(point))) {
+    fail :out_of_range
+  }
+
+  grid = Grid.around(curves) else fail :empty
+  if grid.size() < smallest_size { fail :out_of_range }
+
+  // Loops start with different channels, which keeps a thin ring between two smooth ones whole.
+  var loops = List<Loop>(), first = Channels.cyan
+  for nodes in trace_border(chains.map(chain => grid.polygon(chain)), rule) {
+    loops.push(Loop.new(from_longest_side(nodes), first))
+    first = first.next()
+  }
+
+  if loops.is_empty() { fail :empty }
+  bounds = union_of(loops.flat_map(each => each.nodes.map(node => Bounds.of(node, node))))
+  Shape { filler: Filler.new(curves, rule), grid, bounds, border: Border.new(loops), loops }
+}
+
+fn is_in_range(point: Point) -> Bool {
+  point.x.abs() <= largest_coordinate and point.y.abs() <= largest_coordinate
+}
+
+// The first edge and the third always differ, so starting here gives the two long sides of a thin
+// bar different channels.
+fn from_longest_side(nodes: [Node]) -> List<Node> {
+  longest = links_of(nodes).find_max_by(link => link.bounds().size().length_squared())
+    else panic("a loop has sides")
+
+  nodes[longest..] + nodes[..longest]
+}
+
+// Whether the point is inside the curves as they were given. A point that's exactly on the border
+// is inside if the shape is to its right, or below it.
+pub fn Shape.contains(self, point: Point) -> Bool { @scanline(point.y).contains(point.x) }
+
+internal fn Shape.scanline(self, y: F64) -> Scanline { @filler.scanline(y) }
+
+// The width and height of the smallest rectangle around the shape.
+pub fn Shape.size(self) -> Point { @bounds.size() * @grid.unit }
+
+// Returns each loop of the visible border with the channels that it was given, for a tool to show.
+pub fn Shape.colored_loops(self) -> List<List<ColoredSide>> {
+  @loops.map(each => {
+    links = links_of(each.nodes)
+    List.filled_by(links.size, i => ColoredSide {
+      from: @grid.to_shape(links[i].from.point()),
+      to: @grid.to_shape(links[i].to.point()),
+      channels: each.channels[i],
+    })
+  })
+}

@@ -1,0 +1,84 @@
+import vectors { vec2 }
+import ./distances { Patch, lanes }
+import ./samples { Doodles, Spot, plain_distance, rectangle }
+import ./svg_path
+
+fn turn_in_degrees(a: ColoredSide, b: ColoredSide) -> F64 {
+  (before, after) = (a.to - a.from, b.to - b.from)
+  before.cross(after).atan2(before.dot(after)).abs().to_degrees()
+}
+
+expect Shape.new([]) fails :empty
+expect Shape.new([rectangle(1.0, 1.0, 1.0, 1.0)]) fails :empty
+expect Shape.new([rectangle(0.0, 0.0, 5.0, 0.0)]) fails :empty
+expect Shape.new([rectangle(0.0, 0.0, 1.0, F64.nan())]) fails :out_of_range
+expect Shape.new([rectangle(-1e308, 0.0, 1e308, 1.0)]) fails :out_of_range
+expect Shape.new([rectangle(0.0, 0.0, 1e-200, 1e-200)]) fails :out_of_range
+
+test "a shape's size leaves out its control points and stray lines" {
+  expect Shape.new(svg_path.parse("M0 0Q2 4 4 0M4 0H8")).size() == vec2(4.0, 2.0)
+}
+
+test "the corners that two overlapping bars make fall between channels too" {
+  [sides] = Shape.new([rectangle(0.0, 1.0, 3.0, 2.0), rectangle(1.0, 0.0, 2.0, 3.0)])
+      .colored_loops()
+    else panic("a cross has one loop")
+
+  expect sides.size == 12 and every i in 0..12 { sides[i].channels != sides[(i + 1) % 12].channels }
+}
+
+test "edges that meet at a sharp corner never have the same channels" (
+  doodles: Doodles,
+  rule: FillRule,
+) {
+  shape = Shape.new(doodles.map(doodle => doodle.outline()), rule) catch :empty { return }
+  for sides in shape.colored_loops() {
+    for i, side in sides {
+      next = sides[(i + 1) % sides.size]
+      expect side.to == next.from
+      if turn_in_degrees(side, next) > 8.2 { expect side.channels != next.channels }
+    }
+  }
+}
+
+test "any numbers give a shape or an error" (a: Point, b: Point, c: Point, d: Point) {
+  _ = Shape.new([Outline { start: a, steps: [:cubic(b, c, d), :quadratic(b, c)] }]) catch _ {}
+}
+
+test "each channel's distance is to the nearest side that has it" (doodles: Doodles, spot: Spot) {
+  shape = Shape.new(doodles.map(doodle => doodle.outline())) catch :empty { return }
+  sides = shape.colored_loops().flat_map(each => each)
+  unit = shape.grid.unit
+  patch = Patch {
+    first: shape.grid.to_grid(spot.point()),
+    spacing: 0.3 / unit,
+    radius: 20.0 / unit,
+  }
+
+  var scratch = List<Size>()
+  measured = shape.border.measure(patch, edit scratch) else panic("every side is within 20")
+  for (nearest, own) in [
+    (measured.red, sides.filter(side => side.channels.has_red)),
+    (measured.green, sides.filter(side => side.channels.has_green)),
+    (measured.blue, sides.filter(side => side.channels.has_blue)),
+    (measured.overall, copy sides),
+  ] {
+    for k in 0..lanes {
+      point = spot.point() + vec2(F64(k % 4), F64(k / 4)) * 0.3
+      least = own.map(side => plain_distance([side.from, side.to], point)).min() else 20.0
+      expect (F64(nearest.squared[k]).sqrt() * unit).is_near(least, least / 500.0 + 1e-5)
+    }
+  }
+}
+
+test "past a corner, each edge's own channel carries straight on" {
+  shape = Shape.new([rectangle(0.0, 0.0, 8.0, 8.0)])
+  unit = shape.grid.unit
+  patch = Patch { first: shape.grid.to_grid(vec2(9.0, 10.0)), spacing: 0.0, radius: 4.0 / unit }
+  var scratch = List<Size>()
+  measured = shape.border.measure(patch, edit scratch) else panic("the corner is within 4")
+  expect [measured.red, measured.green, measured.blue]
+      .map(each => F64(each.signed[0]) * unit)
+      .sorted()
+    == [-2.0, -2.0, -1.0]
+}
