@@ -1,0 +1,152 @@
+// Turns a shape into a field.
+import vectors { vec2 }
+import ./distances { Distances, Lanes, Patch, lanes, patch_side }
+import ./field { Field, Layout, Length, Reach, Texel }
+import ./shape { Shape }
+
+// The margins for the reach that was asked for leave no room for the shape.
+pub data TooSmall { least_size: Int }
+
+pub TooSmall is Shown {
+  fn text(self) -> Text {
+    "a field with this reach needs a size of at least {@least_size}"
+  }
+}
+
+// Returns a field whose longer side has `size` texels. The shape is in its middle, with a margin of
+// `reach + 1` texels, and the shorter side is as short as that allows.
+pub fn bake(shape: Shape, size: Length, reach: Reach = 0) -> Field fails TooSmall {
+  claim fails == (size < 2 * reach + 3)
+  claim if succeeds {
+    result.layout.size() == size and result.layout.reach == reach
+  }
+
+  claim if succeeds {
+    every i, texel in result.texels { agrees(texel, i, result.layout, shape) }
+  }
+
+  if size < 2 * reach + 3 { fail TooSmall { least_size: 2 * reach + 3 } }
+  layout = fit(shape, size, reach)
+  var texels = estimate(shape, layout)
+  settle_sides(edit texels, shape, layout)
+  Field { layout, texels }
+}
+
+// Whether the median of the texel at position i agrees with whether its center is inside the shape.
+spec fn agrees(texel: Texel, i: Size, layout: Layout, shape: Shape) -> Bool {
+  (texel.median() >= 128) == shape.contains(layout.center(i % layout.width, i / layout.width))
+}
+
+fn fit(shape: Shape, size: Length, reach: Reach) -> Layout {
+  require size >= 2 * reach + 3
+
+  claim result.size() == size and result.reach == reach
+
+  margins = 2 * (reach + 1)
+  room = size - margins
+  extent = shape.bounds.size()
+  (longer, shorter) = (max(extent.x, extent.y), min(extent.x, extent.y))
+
+  // Without the allowance, rounding could cost a whole row of texels.
+  other = margins + (F64(room) * shorter / longer - 0.001).ceil().to_int_clamped(1, room)
+  (width, height) = if extent.x >= extent.y { (size, other) } else { (other, size) }
+  texel_size = longer * shape.grid.unit / F64(room)
+  middle = shape.grid.to_shape(shape.bounds.center())
+  origin = middle - vec2(F64(width), F64(height)) * (texel_size / 2.0)
+  Layout { width, height, reach, origin, texel_size }
+}
+
+// Measures the texels near the border. The rest are left as far outside, even those that are
+// inside.
+fn estimate(shape: Shape, layout: Layout) -> List<Texel> {
+  claim result.size == layout.width * layout.height
+
+  var texels = List.filled(layout.width * layout.height, Texel.gray(0)), scratch = List<Size>()
+  spacing = layout.texel_size / shape.grid.unit
+  for top in 0..layout.height by patch_side {
+    for left in 0..layout.width by patch_side {
+      // The extra texel lets the far side of a thin stroke be seen.
+      first = shape.grid.to_grid(layout.center(left, top))
+      patch = Patch { first, spacing, radius: (layout.spread() + 1.0) * spacing }
+      distances = shape.border.measure(patch, edit scratch) else continue
+      [red, green, blue] = levels(distances, F32(spacing), layout)
+      for row in 0..min(patch_side, layout.height - top) {
+        for column in 0..min(patch_side, layout.width - left) {
+          k = row * patch_side + column
+          texels[(top + row) * layout.width + left + column] = Texel {
+            red: to_byte(red[k]),
+            green: to_byte(green[k]),
+            blue: to_byte(blue[k]),
+          }
+        }
+      }
+    }
+  }
+
+  texels
+}
+
+fn to_byte(level: F32) -> u8 { u8((level + 0.5).to_int_clamped(0, 255)) }
+
+// Returns each channel's values, from 0 to 255. `spacing` is a texel's side in grid units.
+simd fn levels(distances: Distances, spacing: F32, layout: Layout) -> [Lanes; 3] {
+  spread = F32(layout.spread())
+
+  // Edges that carry straight on make a miter, which at a narrow tip would take an outline or a
+  // glow off the bitmap. So the median blends into the true distance, from where it's no longer
+  // needed for the corner to where the outermost texels are.
+  blend_end = max(spread - 1.0, 1.5)
+  blend_start = max(blend_end / 2.0, 1.42)
+
+  var shift = [F32(0); lanes], side = [F32(0); lanes], is_near = [false; lanes]
+  for k in 0..lanes {
+    (distance, median) =
+      (distances.overall.squared[k].sqrt() / spacing, distances.overall.signed[k] / spacing)
+    side[k] = if median > 0.0 { 1.0 } else { -1.0 }
+    blend = ((distance - blend_start) / (blend_end - blend_start)).clamp(0.0, 1.0)
+    shift[k] = (side[k] * distance - median) * blend
+    is_near[k] = distance < spread
+  }
+
+  var channels = [[F32(0); lanes]; 3]
+  for c, signed in [distances.red.signed, distances.green.signed, distances.blue.signed] {
+    for k in 0..lanes {
+      value = if is_near[k] & (signed[k] < F32.infinity()) {
+        signed[k] / spacing + shift[k]
+      } else {
+        side[k] * spread
+      }
+
+      channels[c][k] = (127.5 + value * (127.5 / spread)).clamp(0.0, 255.0)
+    }
+  }
+
+  channels
+}
+
+// Direct filling has the last word on which side each texel is on. That fills the shape's middle,
+// and mends any texel that's between a curve and its chord.
+fn settle_sides(edit texels: [Texel], shape: Shape, layout: Layout) {
+  require texels.size == layout.width * layout.height
+
+  claim every i, texel in texels { agrees(texel, i, layout, shape) }
+
+  for y in 0..layout.height {
+    invariant every i in 0..y * layout.width { agrees(texels[i], i, layout, shape) }
+
+    scanline = shape.scanline(layout.center_y(y))
+    for x in 0..layout.width {
+      invariant every i in 0..y * layout.width + x { agrees(texels[i], i, layout, shape) }
+
+      at = y * layout.width + x
+      prove at % layout.width == x and at / layout.width == y
+      texels[at] = on_side(texels[at], scanline.contains(layout.center_x(x)))
+    }
+  }
+}
+
+fn on_side(texel: Texel, is_inside: Bool) -> Texel {
+  claim (result.median() >= 128) == is_inside
+
+  if texel.is_inside() == is_inside { texel } else { Texel.gray(255 - texel.median()) }
+}

@@ -1,0 +1,88 @@
+import ./filling { FillRule }
+import ./samples { Doodles, plain_distance, plain_points, plain_winding, rectangle }
+import ./svg_path
+
+type SmallSize = Int where 9 <= it <= 20
+type SmallReach = Int where 0 <= it <= 3
+
+fn in_texels(level: u8, layout: Layout) -> F64 { (F64(level) - 127.5) / 127.5 * layout.spread() }
+
+test "the shape is centered, inside a margin that fits its reach" {
+  (size, reach, height, origin) = each((12, 0, 7, vec2(-2.0, -2.5)), (16, 2, 11, vec2(-6.0, -6.5)))
+  layout = bake(Shape.new([rectangle(0.0, 0.0, 20.0, 9.0)]), size, reach).layout
+  expect layout.width == size and layout.height == height and layout.texel_size == 2.0
+  expect (layout.origin - origin).length() < 1e-5
+}
+
+test "a size with no room for the shape is refused" {
+  shape = Shape.new([rectangle(0.0, 0.0, 1.0, 1.0)])
+  expect bake(shape, 6, reach: 2) fails TooSmall { least_size: 7 }
+  expect bake(shape, 3).texels.map(texel => Int(texel.is_inside())) == [0, 0, 0, 0, 1, 0, 0, 0, 0]
+}
+
+test "a disc's medians are its distances" {
+  field = bake(Shape.new(svg_path.parse("M-5 0A5 5 0 0 0 5 0A5 5 0 0 0 -5 0")), 18, reach: 3)
+  for i, texel in field.texels {
+    distance = 5.0 - field.layout.center(i % 18, i / 18).length()
+    expect in_texels(texel.median(), field.layout).is_near(distance.clamp(-4.5, 4.5), 0.03)
+  }
+}
+
+test "the median of the texel that's diagonally off a corner keeps the corner square" {
+  field = bake(Shape.new([rectangle(0.0, 0.0, 8.0, 8.0)]), 10)
+  expect in_texels(field.texel(0, 0).median(), field.layout).is_near(-0.5, 0.01)
+}
+
+test "the way that outlines were drawn makes no difference to the medians" {
+  medians = [
+    "M0 0H4V1H1V4H0Z",
+    "M1 4V1H4V0H0V4Z",
+    "M0 0H4V1H0ZM0 0H1V4H0Z",
+    "M0 1V4H1V1ZM0 0H4V1H0Z",
+  ].map(
+    path => bake(Shape.new(svg_path.parse(path)), 14, reach: 1).texels.map(texel => texel.median())
+  )
+
+  expect medians.all(each => each == medians[0])
+}
+
+test "a field survives being saved as bytes" {
+  field = bake(Shape.new(svg_path.parse("M0 0H9L2 4")), 8)
+  expect Field.from_rgb(field.layout, field.rgb()) == field
+  expect Field.from_rgb(field.layout, field.rgb()[1..]) is none
+  expect field.rgb()[3..6] == [field.texels[1].red, field.texels[1].green, field.texels[1].blue]
+}
+
+test "every median is on the side of its center, and no further than the border" (
+  doodles: Doodles,
+  rule: FillRule,
+  size: SmallSize,
+  reach: SmallReach,
+) {
+  outlines = doodles.map(doodle => doodle.outline())
+  shape = Shape.new(outlines, rule) catch :empty { return }
+  polygons = outlines.map(outline => plain_points(outline, 32))
+  border = shape.colored_loops().map(sides => sides.map(side => side.from))
+  field = bake(shape, size, reach)
+  layout = field.layout
+  for i, texel in field.texels {
+    (x, y) = (i % layout.width, i / layout.width)
+    center = layout.center(x, y)
+    expect texel.is_inside() == shape.contains(center)
+
+    // The outermost texels leave room for the widest outline, even off a narrow tip.
+    depth = in_texels(texel.median(), layout)
+    if x == 0 or y == 0 or x == layout.width - 1 or y == layout.height - 1 {
+      expect depth < 0.0 and (reach == 0 or depth < -F64(reach) - 0.47)
+    }
+
+    if i % 7 != 0 { continue }
+    distance =
+      border.map(polygon => plain_distance(polygon, center)).min() else panic("it has loops")
+    expect depth.abs() <= distance / layout.texel_size + 0.03
+    if polygons.all(polygon => plain_distance(polygon, center) > 0.02) {
+      winding = polygons.sum(polygon => plain_winding(polygon, center))
+      expect texel.is_inside() == if rule is :nonzero { winding != 0 } else { winding % 2 != 0 }
+    }
+  }
+}

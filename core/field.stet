@@ -1,0 +1,79 @@
+// The three-channel bitmap, and what its bytes mean.
+import vectors { vec2 }
+import ./curves { Point }
+
+// A count of texels or pixels along one side. The limit is that of a GPU's textures.
+pub type Length = Int where 1 <= it <= 16_384
+
+// How far an outline and a glow may extend from the shape together, in texels. Beyond the limit,
+// one step of a byte would be more than a texel.
+pub type Reach = Int where 0 <= it <= 126
+
+// How a bitmap lies over its shape. `origin` is its top left corner and `texel_size` is the length
+// of a texel's side, both in the shape's coordinates.
+pub data Layout { width: Length, height: Length, reach: Reach, origin: Point, texel_size: F64 }
+
+// In each channel, 127.5 stands for the border, 0 for the layout's spread outside it, and 255 for
+// the same distance inside.
+pub data Texel { red: u8, green: u8, blue: u8 }
+
+// The texels go row by row, from the top left.
+pub data Field { layout: Layout, texels: List<Texel> }
+  where texels.size == layout.width * layout.height
+
+// The largest distance that a channel holds, in texels. It's past the reach by more than a texel's
+// diagonal, so that nothing that's drawn is interpolated from a value that was cut off.
+pub fn Layout.spread(self) -> F64 { F64(@reach) + 1.5 }
+
+// Where a texel's center is, in the shape's coordinates.
+pub fn Layout.center(self, x: Int, y: Int) -> Point { vec2(@center_x(x), @center_y(y)) }
+
+internal fn Layout.center_x(self, x: Int) -> F64 { @origin.x + (F64(x) + 0.5) * @texel_size }
+
+internal fn Layout.center_y(self, y: Int) -> F64 { @origin.y + (F64(y) + 0.5) * @texel_size }
+
+// The length of the longer side.
+pub fn Layout.size(self) -> Length { max(@width, @height) }
+
+pub fn Texel.median(self) -> u8 {
+  claim result == @red or result == @green or result == @blue
+  claim Int(@red <= result) + Int(@green <= result) + Int(@blue <= result) >= 2
+  claim Int(@red >= result) + Int(@green >= result) + Int(@blue >= result) >= 2
+
+  max(min(@red, @green), min(max(@red, @green), @blue))
+}
+
+pub fn Texel.is_inside(self) -> Bool { @median() >= 128 }
+
+pub fn Texel.gray(level: u8) -> Texel { Texel { red: level, green: level, blue: level } }
+
+pub fn Field.texel(self, x: Int, y: Int) -> Texel {
+  require 0 <= x < @layout.width, 0 <= y < @layout.height
+
+  @texels[y * @layout.width + x]
+}
+
+// Returns three bytes for each texel, with nothing between the rows, to save or to upload.
+pub fn Field.rgb(self) -> List<u8> {
+  var bytes = List<u8>()
+  for texel in @texels { bytes.extend([texel.red, texel.green, texel.blue]) }
+  bytes
+}
+
+// Undoes `rgb`. Returns none if there aren't three bytes for each texel.
+pub fn Field.from_rgb(layout: Layout, bytes: [u8]) -> Field? {
+  count = layout.width * layout.height
+  if bytes.size != 3 * count { return none }
+  texels = List.filled_by(count, i => Texel {
+    red: bytes[3 * i],
+    green: bytes[3 * i + 1],
+    blue: bytes[3 * i + 2],
+  })
+
+  Field { layout, texels }
+}
+
+// The same median for floats, in a form that takes four vector instructions.
+pub inline fn median_of(a: F32, b: F32, c: F32) -> F32 {
+  c.clamp(if a < b { a } else { b }, if a > b { a } else { b })
+}
