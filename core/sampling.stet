@@ -1,0 +1,108 @@
+// Interpolates a field's channels and takes their median, a row of samples at a time.
+//
+// Each row of texels is stretched to the samples' columns once. A row of samples then only mixes
+// two stretched rows, which needs no lookups.
+import cpu/simd
+import ./field { Field, median_of }
+
+// `upper` and `lower` hold the stretched rows `row` and `row + 1`. Rows and columns are counted in
+// a bitmap that has a ring of far outside texels around the field's own.
+pub type Sampler {
+  field: read Field,
+  columns: List<u32>,
+  weights: List<F32>,
+  packed: List<u32>,
+  row: Int? = none,
+  upper: Planes,
+  lower: Planes,
+}
+
+type Planes { red: List<F32>, green: List<F32>, blue: List<F32> }
+
+// The samples of a row will be at `first_x + i * step`, in texels from the field's left side.
+pub fn Sampler.new(field: Field, first_x: F64, step: F64, count: Size) -> Sampler {
+  var columns = List.filled(count, u32(0)), weights = List.filled(count, F32(0))
+  for i in 0..count {
+    (column, weight) = locate(first_x + F64(i) * step, field.layout.width)
+    (columns[i], weights[i]) = (u32(column), weight)
+  }
+
+  plane = List.filled(count, F32(0))
+  planes = Planes { red: plane, green: plane, blue: plane }
+  packed = List.filled(field.layout.width + 2, u32(0))
+  Sampler { field, columns, weights, packed, upper: planes, lower: planes }
+}
+
+// Returns the texel whose center comes before a position, and how far it is to the next one's.
+inline fn locate(position: F64, length: Int) -> (Int, F32) {
+  require length >= 0
+
+  in_ring = (position + 0.5).clamp(0.0, F64(length) + 1.0)
+  texel = in_ring.to_int_clamped(0, length)
+  (texel, F32(in_ring - F64(texel)))
+}
+
+// Fills `depths` with how far inside the shape each sample is, in texels. `y` is in texels from the
+// field's top. It's fastest when each call is a little below the last.
+pub fn Sampler.read_row(edit self, y: F64, edit depths: [F32]) {
+  (row, weight) = locate(y, @field.layout.height)
+  if @row != row {
+    if @row == row - 1 {
+      swap(edit @upper, edit @lower)
+    } else {
+      pack(@field, row, edit @packed)
+      stretch(@packed, @columns, @weights, edit @upper)
+    }
+
+    pack(@field, row + 1, edit @packed)
+    stretch(@packed, @columns, @weights, edit @lower)
+    @row = row
+  }
+
+  mix_rows(@upper, @lower, weight, F32(@field.layout.spread() / 127.5), edit depths)
+}
+
+// Puts each texel of a row in one word, so that one lookup gets all of its channels.
+fn pack(field: Field, row: Int, edit packed: [u32]) {
+  require packed.size == field.layout.width + 2
+
+  width = field.layout.width
+  if row < 1 or row > field.layout.height {
+    packed.fill(0)
+    return
+  }
+
+  for x, texel in field.texels[(row - 1) * width..row * width] {
+    packed[x + 1] = u32(texel.red) | (u32(texel.green) << 8) | (u32(texel.blue) << 16)
+  }
+}
+
+simd fn stretch(packed: [u32], columns: [u32], weights: [F32], edit planes: Planes) {
+  require weights.size == columns.size, planes.red.size == columns.size
+  require planes.green.size == columns.size, planes.blue.size == columns.size
+
+  simd.enable_gathers()
+  for i in 0..columns.size {
+    (left, right) = (packed[Int(columns[i])], packed[Int(columns[i]) + 1])
+    planes.red[i] = mix(low_byte(left), low_byte(right), weights[i])
+    planes.green[i] = mix(low_byte(left >> 8), low_byte(right >> 8), weights[i])
+    planes.blue[i] = mix(low_byte(left >> 16), low_byte(right >> 16), weights[i])
+  }
+}
+
+simd fn mix_rows(upper: Planes, lower: Planes, weight: F32, per_level: F32, edit depths: [F32]) {
+  require upper.red.size == depths.size, lower.red.size == depths.size
+  require upper.green.size == depths.size, lower.green.size == depths.size
+  require upper.blue.size == depths.size, lower.blue.size == depths.size
+
+  for i in 0..depths.size {
+    red = mix(upper.red[i], lower.red[i], weight)
+    green = mix(upper.green[i], lower.green[i], weight)
+    blue = mix(upper.blue[i], lower.blue[i], weight)
+    depths[i] = (median_of(red, green, blue) - 127.5) * per_level
+  }
+}
+
+pub inline fn low_byte(word: u32) -> F32 { F32(i32(word & 255)) }
+
+pub inline fn mix(from: F32, to: F32, weight: F32) -> F32 { from + (to - from) * weight }
