@@ -2,6 +2,7 @@
 import vectors { vec2 }
 import ./distances { Distances, Lanes, Patch, lanes, patch_side }
 import ./field { Field, Layout, Length, Reach, Texel }
+import ./sampling { mix }
 import ./shape { Shape }
 
 // The margins for the reach that was asked for leave no room for the shape.
@@ -93,31 +94,30 @@ simd fn levels(distances: Distances, spacing: F32, layout: Layout) -> [Lanes; 3]
   spread = F32(layout.spread())
 
   // Edges that carry straight on make a miter, which at a narrow tip would take an outline or a
-  // glow off the bitmap. So the median blends into the true distance, from where it's no longer
+  // glow off the bitmap. So every channel blends into the true distance, from where it's no longer
   // needed for the corner to where the outermost texels are.
   blend_end = max(spread - 1.0, 1.5)
   blend_start = max(blend_end / 2.0, 1.42)
 
-  var shift = [F32(0); lanes], side = [F32(0); lanes], is_near = [false; lanes]
+  var true_depth = [F32(0); lanes], blend = [F32(0); lanes]
   for k in 0..lanes {
-    (distance, median) =
-      (distances.overall.squared[k].sqrt() / spacing, distances.overall.signed[k] / spacing)
-    side[k] = if median > 0.0 { 1.0 } else { -1.0 }
-    blend = ((distance - blend_start) / (blend_end - blend_start)).clamp(0.0, 1.0)
-    shift[k] = (side[k] * distance - median) * blend
-    is_near[k] = distance < spread
+    distance = distances.overall.squared[k].sqrt() / spacing
+    is_inside = (distances.overall.signed[k] > 0.0) & (distance < spread)
+    true_depth[k] = if is_inside { distance } else { -distance }
+    blend[k] = ((distance - blend_start) / (blend_end - blend_start)).clamp(0.0, 1.0)
   }
 
   var channels = [[F32(0); lanes]; 3]
   for c, signed in [distances.red.signed, distances.green.signed, distances.blue.signed] {
     for k in 0..lanes {
-      value = if is_near[k] & (signed[k] < F32.infinity()) {
-        signed[k] / spacing + shift[k]
+      own = if signed[k] < F32.infinity() {
+        signed[k] / spacing
       } else {
-        side[k] * spread
+        spread.copysign(true_depth[k])
       }
 
-      channels[c][k] = (127.5 + value * (127.5 / spread)).clamp(0.0, 255.0)
+      depth = mix(own, true_depth[k], blend[k])
+      channels[c][k] = (127.5 + depth * (127.5 / spread)).clamp(0.0, 255.0)
     }
   }
 

@@ -1,0 +1,141 @@
+import ./baking { bake }
+import ./field { Reach }
+import ./samples { Doodles, rectangle }
+import ./shape { Shape }
+import ./svg_path
+
+const white = Color.hex(0xffffff)
+const red = Color.hex(0xff0000)
+const blue = Color.hex(0x0000ff)
+const plain = Style { fill: white }
+
+// A square from 0 to 8, with one texel for each unit.
+fn square(reach: Reach = 0) -> Field {
+  bake(Shape.new([rectangle(0.0, 0.0, 8.0, 8.0)]), 10 + 2 * reach, reach)
+}
+
+fn ink(image: Image) -> F64 { F64(image.pixels.sum(pixel => Int(pixel >> 24))) / 255.0 }
+
+test "an enlarged square is exact, right into its corners" {
+  image = render(square(), 100, plain)
+  for i, pixel in image.pixels {
+    is_inside = 10 <= i % 100 < 90 and 10 <= i / 100 < 90
+    expect pixel == if is_inside { 0xffff_ffff } else { 0 }
+  }
+}
+
+test "a symbol has its own amount of ink at every size, even a thin one" {
+  scale = each(0.02, 0.1, 0.3, 0.9, 1.0, 1.7)
+  var image = Image.new(90, 90)
+  frame = Shape.new([rectangle(0.0, 0.0, 46.0, 46.0), rectangle(2.0, 2.0, 44.0, 44.0)], :even_odd)
+  draw(edit image, bake(frame, 48), Placement { offset: vec2(3.3, 4.6), scale }, plain)
+  expect (ink(image) / (scale * scale * (46.0 * 46.0 - 42.0 * 42.0))).is_near(1.0, 0.02)
+}
+
+test "the outline is outside the fill, and the glow fades outside that" {
+  style = Style {
+    fill: white,
+    outline: Band { color: red, width: 1.0 },
+    glow: Band { color: blue, width: 2.0 },
+  }
+
+  image = render(square(reach: 3), 160, style)
+  expect image.color_at(41, 80) == white
+  expect image.color_at(38, 80) == red and image.color_at(31, 80) == red
+  expect image.color_at(33, 33) == red
+
+  // It's 70.3 before texels are rounded.
+  expect image.color_at(20, 80) == Color { ..blue, alpha: 71 }
+  expect image.color_at(9, 80).alpha == 0
+  expect every x in 11..29 {
+    image.color_at(x, 80).alpha < image.color_at(x + 1, 80).alpha
+  }
+}
+
+test "a translucent fill mixes with the picture, and hides the outline" {
+  var image = Image.new(12, 12, blue)
+  style = Style { fill: Color { ..red, alpha: 51 }, outline: Band { color: white, width: 1.0 } }
+  draw(edit image, square(reach: 1), Placement { offset: vec2(2.0, 2.0), scale: 1.0 }, style)
+  expect image.color_at(6, 6) == Color { red: 51, green: 0, blue: 204 }
+  expect Image.new(1, 1, style.fill).rgba() == [255, 0, 0, 51]
+}
+
+test "a symbol that's partly off the picture is cut, and not moved" {
+  var whole = Image.new(40, 40), part = Image.new(20, 20)
+  draw(edit whole, square(), Placement { offset: vec2(5.25, 14.5), scale: 2.0 }, plain)
+  draw(edit part, square(), Placement { offset: vec2(-4.75, 4.5), scale: 2.0 }, plain)
+  expect every i in 0..400 {
+    part.color_at(i % 20, i / 20) == whole.color_at(i % 20 + 10, i / 20 + 10)
+  }
+}
+
+test "what can't be drawn is refused" {
+  var image = Image.new(4, 4)
+  band = Band { color: red, width: 1.1 }
+  expect render(square(reach: 2), 9, Style {
+    fill: white,
+    outline: band,
+    glow: band,
+  }) fails :beyond_reach
+
+  (x, scale) = each((0.0, -1.0), (0.0, F64.nan()), (0.0, F64.infinity()), (F64.nan(), 1.0))
+  expect draw(
+    edit image,
+    square(),
+    Placement { offset: vec2(x, 0.0), scale },
+    plain,
+  ) fails :bad_placement
+}
+
+test "a symbol can shrink to nothing, or grow to fill the picture" {
+  (scale, expected) = each((0.0, 0.0), (1e-320, 0.0), (1e-9, 0.0), (1e9, 16.0), (1e300, 16.0))
+  var image = Image.new(4, 4)
+  draw(
+    edit image,
+    square(),
+    Placement { offset: vec2(1.5, 1.5) - vec2(4.0, 4.0) * scale, scale },
+    plain,
+  )
+  expect ink(image) == expected
+}
+
+type Sixteenths = Int where 1 <= it <= 48
+
+test "the picture is left alone beyond a symbol's bands" (
+  doodles: Doodles,
+  zoom: Sixteenths,
+  background: Color,
+) {
+  shape = Shape.new(doodles.map(doodle => doodle.outline())) catch :empty { return }
+  expect_clear_margin(shape, zoom, background)
+}
+
+test "two of the outermost texels don't mix into a speck of glow" {
+  shape = Shape.new(svg_path.parse("M0 0Q3 0 0 2M2 8Q4 2 2 2Q0 0 3 2"))
+  expect_clear_margin(shape, 43, Color.transparent())
+}
+
+fn expect_clear_margin(shape: Shape, zoom: Sixteenths, background: Color) {
+  field = bake(shape, 14, reach: 2)
+  band = Band { color: red, width: 1.0 }
+  scale = F64(zoom) / 16.0 / field.layout.texel_size
+  offset = vec2(2.0, 2.0) - field.layout.origin * scale
+  var image = Image.new(46, 46, background)
+  untouched = image.pixels[0]
+  draw(
+    edit image,
+    field,
+    Placement { offset, scale },
+    Style { fill: white, outline: band, glow: band },
+  )
+
+  // The bands end before the centers of the outermost texels.
+  (half, size) =
+    (F64(zoom) / 32.0, vec2(F64(field.layout.width), F64(field.layout.height)) * (F64(zoom) / 16.0))
+  for i, pixel in image.pixels {
+    (x, y) = (F64(i % 46 - 2), F64(i / 46 - 2))
+    if x + 1.0 <= half or y + 1.0 <= half or x >= size.x - half or y >= size.y - half {
+      expect pixel == untouched
+    }
+  }
+}
