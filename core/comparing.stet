@@ -1,0 +1,123 @@
+// Compares an enlarged field with the direct filling of its shape.
+//
+// Both pictures are kept as runs, so their memory grows with their height and not their area.
+import ./field { Field, Length }
+import ./filling { Scanline }
+import ./sampling { Sampler }
+import ./shape { Shape }
+
+// `error` is the furthest that any wrong pixel is from a pixel that's of its kind, ink or blank, in
+// the other picture. That covers a lost corner, a stray speck and a gap that closed up. It's a
+// fraction of the shape's longer side, and is infinite if only one of the pictures has any ink.
+pub data Measurement { error: F64, wrong_pixels: Int }
+
+// The columns at which a row changes between blank and ink, in order. A row starts and ends blank,
+// and so is everything around the picture.
+type Row = List<Int>
+
+// Enlarges a field that was baked from the shape until the shape's longer side has `enlarged_size`
+// pixels. All of the field is compared, margins included.
+pub fn measure(field: Field, shape: Shape, enlarged_size: Length) -> Measurement {
+  layout = field.layout
+  pixel_size = shape.size().max_abs_component() / F64(enlarged_size)
+  step = pixel_size / layout.texel_size
+  (width, height) = (pixels_in(layout.width, step), pixels_in(layout.height, step))
+
+  var sampler = Sampler.new(field, step / 2.0, step, width), depths = List.filled(width, F32(0))
+  var drawn = List<Row>(), filled = List<Row>()
+  for y in 0..height {
+    sampler.read_row((F64(y) + 0.5) * step, edit depths)
+    drawn.push(drawn_row(depths))
+    scanline = shape.scanline(layout.origin.y + (F64(y) + 0.5) * pixel_size)
+    filled.push(filled_row(scanline, layout.origin.x, pixel_size, width))
+  }
+
+  (distance, wrong_pixels) = compare(drawn, filled)
+  Measurement { error: distance / F64(enlarged_size), wrong_pixels }
+}
+
+fn pixels_in(texels: Length, step: F64) -> Size {
+  (F64(texels) / step).ceil().to_int(0, 1 << 32) else panic("the field was baked from the shape")
+}
+
+// A pixel is ink if drawing would cover at least half of it.
+simd fn drawn_row(depths: [F32]) -> Row {
+  var row = Row(), is_ink = false
+  for start in 0..depths.size by 64 {
+    block = depths[start..min(start + 64, depths.size)]
+    var inked: u32 = 0
+    for depth in block { inked +%= u32(depth >= 0.0) }
+    if inked == if is_ink { block.size } else { 0 } { continue }
+    for i, depth in block {
+      if (depth >= 0.0) != is_ink {
+        row.push(start + i)
+        is_ink = not is_ink
+      }
+    }
+  }
+
+  if is_ink { row.push(depths.size) }
+  row
+}
+
+fn filled_row(scanline: Scanline, left: F64, pixel_size: F64, width: Size) -> Row {
+  var row = Row()
+  for flip in scanline.flips {
+    // Two flips between the same two pixels' centers cancel out.
+    column = ((flip - left) / pixel_size - 0.5).ceil().to_int_clamped(0, width)
+    if row.last() == column { _ = row.pop() } else { row.push(column) }
+  }
+
+  row
+}
+
+// Returns the worst distance in pixels, and the number of pixels that differ.
+fn compare(a: [Row], b: [Row]) -> (F64, Int) {
+  require a.size == b.size
+
+  var worst = 0.0, wrong_pixels = 0
+  for y in 0..a.size {
+    // The rows differ after an odd number of their changes.
+    changes = (a[y] + b[y]).sorted()
+    for i in 1..changes.size by 2 {
+      wrong_pixels += changes[i] - changes[i - 1]
+      var x = changes[i - 1]
+      while x < changes[i] and worst.is_finite() {
+        distance = max(distance_to_other_kind(a, x, y), distance_to_other_kind(b, x, y))
+        worst = max(worst, distance)
+
+        // A step to the right adds at most 1 to either distance.
+        x += 1 + (worst - distance).to_int_clamped(0, changes[i] - changes[i - 1])
+      }
+    }
+  }
+
+  (worst, wrong_pixels)
+}
+
+// From ink, this is the distance to the nearest blank pixel, and from a blank one, to the nearest
+// ink.
+fn distance_to_other_kind(rows: [Row], x: Int, y: Size) -> F64 {
+  wants_ink = changes_until(rows[y], x) % 2 == 0
+  var best_squared = F64.infinity()
+  for dy in 0..=rows.size {
+    if F64(dy * dy) >= best_squared { break }
+    for at in [y - dy, y + dy] {
+      dx = if rows.get(at) is some(row) { gap(row, x, wants_ink) } else { gap([], x, wants_ink) }
+      best_squared = min(best_squared, dx * dx + F64(dy * dy))
+    }
+  }
+
+  best_squared.sqrt()
+}
+
+// The distance along a row to the nearest pixel of one kind.
+fn gap(row: [Int], x: Int, wants_ink: Bool) -> F64 {
+  passed = changes_until(row, x)
+  if (passed % 2 == 1) == wants_ink { return 0.0 }
+  left = if passed > 0 { F64(x - row[passed - 1] + 1) } else { F64.infinity() }
+  right = if passed < row.size { F64(row[passed] - x) } else { F64.infinity() }
+  min(left, right)
+}
+
+fn changes_until(row: [Int], x: Int) -> Int { row.partition_point(change => change <= x) }

@@ -1,0 +1,96 @@
+import vectors { vec2 }
+import ./baking { bake }
+import ./drawing { Placement, Style, draw }
+import ./field { Texel }
+import ./image { Color, Image }
+import ./samples { rectangle }
+import ./svg_path
+
+type Picture = List<List<Bool>>
+
+// Tries every pair of pixels, including a blank ring around the pictures.
+fn plain_compare(a: Picture, b: Picture) -> (F64, Int) {
+  var worst = 0.0, wrong_pixels = 0
+  for y, row in a {
+    for x, is_ink in row {
+      if is_ink == b[y][x] { continue }
+      wrong_pixels += 1
+      worst = max(worst, max(plain_nearest(b, x, y, is_ink), plain_nearest(a, x, y, not is_ink)))
+    }
+  }
+
+  (worst, wrong_pixels)
+}
+
+fn plain_nearest(picture: Picture, x: Int, y: Int, is_ink: Bool) -> F64 {
+  var least = F64.infinity()
+  for v in -1..=picture.size {
+    for u in -1..=picture[0].size {
+      here = picture.get(v) is some(row) and row.get(u) == true
+      if here == is_ink {
+        least = min(least, F64((u - x) * (u - x) + (v - y) * (v - y)).sqrt())
+      }
+    }
+  }
+
+  least
+}
+
+fn rows_of(picture: Picture) -> List<Row> {
+  picture.map(row => drawn_row(row.map(is_ink => if is_ink { F32(1) } else { F32(-1) })))
+}
+
+fn picture_of(rows: [u16]) -> Picture {
+  rows.map(bits => List.filled_by(16, x => ((bits >> x) & 1) == 1))
+}
+
+test "comparing runs agrees with comparing every pair of pixels" (a: [u16; 5], b: [u16; 5]) {
+  expect compare(rows_of(picture_of(a)), rows_of(picture_of(b)))
+    == plain_compare(picture_of(a), picture_of(b))
+}
+
+test "the error is that of the picture that draw makes" {
+  path = each("M0 0L10 3L1 7Z", "M0 0H10V10H0ZM4 1V9H4.4V1Z", "M0 5Q5 -5 10 5L5 3.1Z")
+  shape = Shape.new(svg_path.parse(path))
+  field = bake(shape, 7)
+  var image = Image.new(70, 70)
+  draw(
+    edit image,
+    field,
+    Placement { offset: field.layout.origin * -5.0, scale: 5.0 },
+    Style { fill: Color.hex(0) },
+  )
+  drawn = List.filled_by(70, y => List.filled_by(70, x => image.color_at(x, y).alpha >= 128))
+  filled = List.filled_by(70, y => List.filled_by(70, x => {
+    shape.contains(field.layout.origin + vec2(F64(x) + 0.5, F64(y) + 0.5) / 5.0)
+  }))
+
+  (distance, wrong_pixels) = plain_compare(drawn, filled)
+  expect measure(field, shape, 50) == Measurement { error: distance / 50.0, wrong_pixels }
+}
+
+test "three channels keep the corners that one rounds off" {
+  shape = Shape.new([rectangle(0.0, 0.0, 1.0, 1.0)])
+  field = bake(shape, 6)
+  expect measure(field, shape, 400) == Measurement { error: 0.0, wrong_pixels: 0 }
+
+  one_channel = Field { ..field, texels: field.texels.map(texel => Texel.gray(texel.median())) }
+  expect measure(one_channel, shape, 400).error > 0.05
+}
+
+test "a speck in the margin, or a dot that's lost, is a large error though it has little area" {
+  shape = Shape.new([rectangle(0.0, 0.0, 1.0, 1.0)])
+  var field = bake(shape, 16, reach: 3)
+  field.texels[0] = Texel.gray(140)
+  expect measure(field, shape, 100).error > 0.5
+
+  dotted = Shape.new([rectangle(0.0, 0.0, 100.0, 10.0), rectangle(50.0, 60.0, 52.0, 62.0)])
+  expect measure(bake(dotted, 8), dotted, 100).error > 0.3
+}
+
+test "a field with no ink has an infinite error" {
+  shape = Shape.new([rectangle(0.0, 0.0, 1.0, 1.0)])
+  var field = bake(shape, 6)
+  field.texels.fill(Texel.gray(0))
+  expect measure(field, shape, 20) == Measurement { error: F64.infinity(), wrong_pixels: 400 }
+}
