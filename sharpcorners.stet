@@ -1,12 +1,131 @@
 // Bakes outlines into tiny three-channel distance bitmaps, and draws those at any size with their
 // corners still sharp.
+//
+// Make a `Shape`, `bake` it into a `Field` or have `check_sizes` choose one, and `draw` that.
 
 pub module
 
+import scan { ParseError }
+import ./core/baking { agrees }
+import ./core/coloring
+import ./core/comparing
 import ./core/curves
+import ./core/drawing
+import ./core/field as fields
 import ./core/filling
+import ./core/image as images
+import ./core/shape as shapes
+import ./core/svg_path
 
 pub type Point = curves.Point
 pub type Step = curves.Step
 pub type Outline = curves.Outline
 pub type FillRule = filling.FillRule
+pub type Shape = shapes.Shape
+pub type ShapeError = shapes.ShapeError
+pub type ColoredSide = shapes.ColoredSide
+pub type Channels = coloring.Channels
+
+pub type Length = fields.Length
+pub type Reach = fields.Reach
+pub type Layout = fields.Layout
+pub type Texel = fields.Texel
+pub type Field = fields.Field
+pub type TooSmall = baking.TooSmall
+
+pub type Color = images.Color
+pub type Image = images.Image
+pub type Band = drawing.Band
+pub type Style = drawing.Style
+pub type Placement = drawing.Placement
+pub type DrawError = drawing.DrawError
+
+pub type Measurement = comparing.Measurement
+
+// The largest error to accept, as a fraction of the shape's longer side.
+pub type Tolerance = F64 where it >= 0.0
+
+// A field of one size, and how it compared with direct filling.
+pub data Trial { field: Field, measurement: Measurement }
+
+// There's a trial for each size, in the order that they were given. `recommended` is the smallest
+// that meets the tolerance, or none if none does.
+pub data Report { trials: List<Trial>, recommended: Trial? }
+
+// Reads the `d` attribute of an SVG path. A subpath that has no Z is closed anyway.
+pub fn parse_svg_path(path: Str) -> List<Outline> fails ParseError { svg_path.parse(path) }
+
+// Returns a field whose longer side has `size` texels. `reach` is how many texels of outline and
+// glow it can be drawn with. The shape is in its middle, with a margin of `reach + 1` texels.
+pub fn bake(shape: Shape, size: Length, reach: Reach = 0) -> Field fails TooSmall {
+  claim fails == (size < 2 * reach + 3)
+  claim if succeeds {
+    result.layout.size() == size and result.layout.reach == reach
+  }
+
+  // Every texel's median agrees with whether its center is inside the shape.
+  claim if succeeds {
+    every i, texel in result.texels { agrees(texel, i, result.layout, shape) }
+  }
+
+  baking.bake(shape, size, reach)
+}
+
+// Draws a field over what's in the picture. Any part that's off the picture is left out.
+pub fn draw(edit image: Image, field: Field, placement: Placement, style: Style) fails DrawError {
+  claim if fails { identical(image, old image) }
+
+  drawing.draw(edit image, field, placement, style)
+}
+
+// Returns a new picture of the whole field, margins included, whose longer side has `size` pixels.
+pub fn render(field: Field, size: Length, style: Style) -> Image fails DrawError {
+  drawing.render(field, size, style)
+}
+
+// Bakes the shape at each size, enlarges it to `enlarged_size` pixels, and compares that with
+// direct filling. An error is measured in whole pixels, so choose an `enlarged_size` at which the
+// tolerance is a few of them. A larger field isn't always a better one, so every size is tried.
+pub fn check_sizes(
+  shape: Shape,
+  sizes: [Length],
+  tolerance: Tolerance,
+  reach: Reach = 0,
+  enlarged_size: Length = 512,
+) -> Report fails TooSmall {
+  claim fails == sizes.any(size => size < 2 * reach + 3)
+  claim if succeeds {
+    result.trials.size == sizes.size and every i, trial in result.trials {
+      trial.field.layout.size() == sizes[i] and is_measured(trial, shape, enlarged_size)
+    }
+  }
+
+  // A field whose measured error exceeds the tolerance is never recommended.
+  claim if succeeds and result.recommended is some(chosen) {
+    comparing.measure(chosen.field, shape, enlarged_size).error <= tolerance
+      and sizes.has(chosen.field.layout.size())
+  }
+
+  // If any size meets the tolerance, then it or a smaller one is recommended.
+  claim if succeeds {
+    every trial in result.trials {
+      if trial.measurement.error <= tolerance {
+        result.recommended is some(chosen)
+          and chosen.field.layout.size() <= trial.field.layout.size()
+      }
+    }
+  }
+
+  var trials = List<Trial>()
+  for size in sizes {
+    field = bake(shape, size, reach)
+    trials.push(Trial { measurement: comparing.measure(field, shape, enlarged_size), field })
+  }
+
+  passed = trials.filter(trial => trial.measurement.error <= tolerance)
+  Report { trials, recommended: passed.min_by(trial => trial.field.layout.size()) }
+}
+
+spec fn is_measured(trial: Trial, shape: Shape, enlarged_size: Length) -> Bool {
+  identical(trial.measurement, comparing.measure(trial.field, shape, enlarged_size))
+}

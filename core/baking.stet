@@ -34,7 +34,7 @@ pub fn bake(shape: Shape, size: Length, reach: Reach = 0) -> Field fails TooSmal
 }
 
 // Whether the median of the texel at position i agrees with whether its center is inside the shape.
-spec fn agrees(texel: Texel, i: Size, layout: Layout, shape: Shape) -> Bool {
+pub spec fn agrees(texel: Texel, i: Size, layout: Layout, shape: Shape) -> Bool {
   (texel.median() >= 128) == shape.contains(layout.center(i % layout.width, i / layout.width))
 }
 
