@@ -1,8 +1,9 @@
 // Turns a shape into a field.
 import vectors { vec2 }
-import ./distances { Distances, Lanes, Patch, lanes, patch_side }
+import ./clashes { mend_clashes }
+import ./distances { patch_side }
 import ./field { Field, Layout, Length, Reach, Texel }
-import ./sampling { mix }
+import ./probing { Probe }
 import ./shape { Shape }
 
 // The margins for the reach that was asked for leave no room for the shape.
@@ -30,6 +31,7 @@ pub fn bake(shape: Shape, size: Length, reach: Reach = 0) -> Field fails TooSmal
   layout = fit(shape, size, reach)
   var texels = estimate(shape, layout)
   settle_sides(edit texels, shape, layout)
+  mend_clashes(edit texels, shape, layout)
   Field { layout, texels }
 }
 
@@ -62,15 +64,11 @@ fn fit(shape: Shape, size: Length, reach: Reach) -> Layout {
 fn estimate(shape: Shape, layout: Layout) -> List<Texel> {
   claim result.size == layout.width * layout.height
 
-  var texels = List.filled(layout.width * layout.height, Texel.gray(0)), scratch = List<Size>()
-  spacing = layout.texel_size / shape.grid.unit
+  var texels = List.filled(layout.width * layout.height, Texel.gray(0))
+  var probe = Probe.new(shape, layout)
   for top in 0..layout.height by patch_side {
     for left in 0..layout.width by patch_side {
-      // The extra texel lets the far side of a thin stroke be seen.
-      first = shape.grid.to_grid(layout.center(left, top))
-      patch = Patch { first, spacing, radius: (layout.spread() + 1.0) * spacing }
-      distances = shape.border.measure(patch, edit scratch) else continue
-      [red, green, blue] = levels(distances, F32(spacing), layout)
+      [red, green, blue] = probe.levels(layout.center(left, top), 1.0) else continue
       for row in 0..min(patch_side, layout.height - top) {
         for column in 0..min(patch_side, layout.width - left) {
           k = row * patch_side + column
@@ -88,41 +86,6 @@ fn estimate(shape: Shape, layout: Layout) -> List<Texel> {
 }
 
 fn to_byte(level: F32) -> u8 { u8((level + 0.5).to_int_clamped(0, 255)) }
-
-// Returns each channel's values, from 0 to 255. `spacing` is a texel's side in grid units.
-simd fn levels(distances: Distances, spacing: F32, layout: Layout) -> [Lanes; 3] {
-  spread = F32(layout.spread())
-
-  // Edges that carry straight on make a miter, which at a narrow tip would take an outline or a
-  // glow off the bitmap. So every channel blends into the true distance, from where it's no longer
-  // needed for the corner to where the outermost texels are.
-  blend_end = max(spread - 1.0, 1.5)
-  blend_start = max(blend_end / 2.0, 1.42)
-
-  var true_depth = [F32(0); lanes], blend = [F32(0); lanes]
-  for k in 0..lanes {
-    distance = distances.overall.squared[k].sqrt() / spacing
-    is_inside = (distances.overall.signed[k] > 0.0) & (distance < spread)
-    true_depth[k] = if is_inside { distance } else { -distance }
-    blend[k] = ((distance - blend_start) / (blend_end - blend_start)).clamp(0.0, 1.0)
-  }
-
-  var channels = [[F32(0); lanes]; 3]
-  for c, signed in [distances.red.signed, distances.green.signed, distances.blue.signed] {
-    for k in 0..lanes {
-      own = if signed[k] < F32.infinity() {
-        signed[k] / spacing
-      } else {
-        spread.copysign(true_depth[k])
-      }
-
-      depth = mix(own, true_depth[k], blend[k])
-      channels[c][k] = (127.5 + depth * (127.5 / spread)).clamp(0.0, 255.0)
-    }
-  }
-
-  channels
-}
 
 // Direct filling has the last word on which side each texel is on. That fills the shape's middle,
 // and mends any texel that's between a curve and its chord.

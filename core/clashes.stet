@@ -1,0 +1,214 @@
+// Removes the specks and notches that appear between texels that are each right.
+//
+// Where two unrelated edges are both near, neighboring texels can have different channels out of
+// step, and those mix into a median that's far from either texel's. Moving a stray channel toward
+// the median cures that, but would round off a corner that relied on it. So each move is judged by
+// whether it brings the interpolated field closer to the real one.
+import arrays
+import vectors { vec2 }
+import ./distances { Lanes, lanes, patch_side }
+import ./field { Layout, Texel, median_of }
+import ./probing { Probe, out_of_sight }
+import ./sampling { mix }
+import ./shape { Shape }
+
+// A fault of this size or less, in squared texels over a cell's samples, is left alone.
+const small_fault: F32 = 0.02
+
+// Within this many texels of the border, a fault moves the border itself, and counts for more.
+const border_width = 0.15
+const border_weight: F32 = 64.0
+
+// Enough to move each of a cell's corners once.
+const moves_per_cell = 4
+
+// A cell is the square between four texels' centers, and goes by the position of the top left one.
+type Cell { x: Int, y: Int }
+
+type Judge {
+  layout: Layout,
+  probe: Probe,
+  // The levels between which a difference can show in a drawing, and those that are near the
+  // border.
+  visible: (F32, F32),
+  border: (F32, F32),
+  per_level: F32,  // in texels
+  true_medians: Map<Int, Lanes> = Map(),
+}
+
+// No texel's median changes.
+pub fn mend_clashes(edit texels: [Texel], shape: Shape, layout: Layout) {
+  require texels.size == layout.width * layout.height
+
+  claim every i, texel in texels { texel.median() == (old texels)[i].median() }
+
+  var judge = Judge.new(shape, layout)
+  for y in 0..layout.height - 1 {
+    for x in 0..layout.width - 1 {
+      cell = Cell { x, y }
+      for _ in 0..moves_per_cell {
+        corners = corners_of(cell, texels, layout)
+        if has_one_median(corners) or not judge.is_suspect(corners) { break }
+        (at, limits) = judge.best_move(cell, texels) else break
+        texels[at] = narrowed(texels[at], limits)
+      }
+    }
+  }
+}
+
+// How far below and above its median a texel's channels may be.
+type Limits { below: u8, above: u8 }
+
+fn narrowed(texel: Texel, limits: Limits) -> Texel {
+  claim result.median() == texel.median()
+
+  (low, high) =
+    (texel.median().saturating_sub(limits.below), texel.median().saturating_add(limits.above))
+  Texel {
+    red: texel.red.clamp(low, high),
+    green: texel.green.clamp(low, high),
+    blue: texel.blue.clamp(low, high),
+  }
+}
+
+fn limits_to_try(texel: Texel) -> [Limits; 5] {
+  below = texel.median() - min(texel.red, min(texel.green, texel.blue))
+  above = max(texel.red, max(texel.green, texel.blue)) - texel.median()
+  [
+    Limits { below: below / 2, above },
+    Limits { below, above: above / 2 },
+    Limits { below: 0, above },
+    Limits { below, above: 0 },
+    Limits { below: 0, above: 0 },
+  ]
+}
+
+// The top two and then the bottom two, each from left to right.
+inline fn corners_of(cell: Cell, texels: [Texel], layout: Layout) -> [Texel; 4] {
+  at = cell.y * layout.width + cell.x
+  [texels[at], texels[at + 1], texels[at + layout.width], texels[at + layout.width + 1]]
+}
+
+// If the same channel is between the other two at every corner, or the same two are equal, that's
+// the median all over the cell. Most cells are like this, and can't clash.
+inline fn has_one_median(corners: [Texel; 4]) -> Bool {
+  var orders: u32 = 0b11_1111
+  for Texel { red, green, blue } in corners {
+    orders &= u32(red <= green)
+      | (u32(green <= blue) << 1)
+      | (u32(blue <= red) << 2)
+      | (u32(red >= green) << 3)
+      | (u32(green >= blue) << 4)
+      | (u32(blue >= red) << 5)
+  }
+
+  (rising, falling) = (orders & 7, orders >> 3)
+  rising.count_ones() >= 2 or falling.count_ones() >= 2 or (rising & falling) != 0
+}
+
+fn Judge.new(shape: Shape, layout: Layout) -> Judge {
+  per_level = layout.spread() / 127.5
+  Judge {
+    layout,
+    probe: Probe.new(shape, layout),
+    visible: (F32(127.5 - (F64(layout.reach) + 0.5) / per_level), F32(127.5 + 0.5 / per_level)),
+    border: (F32(127.5 - border_width / per_level), F32(127.5 + border_width / per_level)),
+    per_level: F32(per_level),
+  }
+}
+
+// A cell that looks just as it would with one channel has no clash, and that's cheap to find out.
+fn Judge.is_suspect(self, corners: [Texel; 4]) -> Bool {
+  @fault(corners, medians_in(arrays.map(corners, texel => Texel.gray(texel.median()))))
+    > small_fault
+}
+
+// Returns the position of the corner to narrow, and its limits, unless nothing helps.
+fn Judge.best_move(edit self, cell: Cell, texels: [Texel]) -> (Int, Limits)? {
+  corners = corners_of(cell, texels, @layout)
+  truth = @true_medians_in(cell)
+  fault = @fault(corners, truth)
+  if fault <= small_fault { return none }
+
+  var best: (Int, Limits)? = none, best_gain = small_fault
+  for c, texel in corners {
+    (x, y) = (cell.x + c % 2, cell.y + c / 2)
+    for limits in limits_to_try(texel) {
+      var changed = copy corners
+      changed[c] = narrowed(texel, limits)
+      if changed[c] == texel or @fault(changed, truth) >= fault { continue }
+      gain = @gain(x, y, changed[c], texels)
+      if gain > best_gain { (best, best_gain) = ((y * @layout.width + x, limits), gain) }
+    }
+  }
+
+  best
+}
+
+// How much less the faults of the cells around a texel would be, if it were replaced.
+fn Judge.gain(edit self, x: Int, y: Int, replacement: Texel, texels: [Texel]) -> F32 {
+  var gain = F32(0)
+  for c in 0..4 {
+    cell = Cell { x: x - c % 2, y: y - c / 2 }
+    if not (0 <= cell.x < @layout.width - 1 and 0 <= cell.y < @layout.height - 1) { continue }
+    truth = @true_medians_in(cell)
+    var corners = corners_of(cell, texels, @layout)
+    gain += @fault(corners, truth)
+    corners[c] = replacement
+    gain -= @fault(corners, truth)
+  }
+
+  gain
+}
+
+fn Judge.true_medians_in(edit self, cell: Cell) -> Lanes {
+  key = cell.y * @layout.width + cell.x
+  if @true_medians.get(key) is some(known) { return known }
+
+  spacing = 1.0 / F64(patch_side)
+  first = @layout.center(cell.x, cell.y) + vec2(spacing, spacing) * (@layout.texel_size / 2.0)
+  levels = @probe.levels(first, spacing) else out_of_sight
+  medians: Lanes = arrays.filled_by(k => median_of(levels[0][k], levels[1][k], levels[2][k]))
+  @true_medians[key] = medians
+  medians
+}
+
+simd fn Judge.fault(self, corners: [Texel; 4], truth: Lanes) -> F32 {
+  medians = medians_in(corners)
+  var faults = [F32(0); lanes]
+  for k in 0..lanes {
+    anywhere = medians[k].clamp(@visible.0, @visible.1) - truth[k].clamp(@visible.0, @visible.1)
+    at_border = medians[k].clamp(@border.0, @border.1) - truth[k].clamp(@border.0, @border.1)
+    faults[k] = anywhere * anywhere + at_border * at_border * border_weight
+  }
+
+  var quarters = [F32(0); 4]
+  for k in 0..4 {
+    quarters[k] = (faults[k] + faults[k + 4]) + (faults[k + 8] + faults[k + 12])
+  }
+
+  ((quarters[0] + quarters[1]) + (quarters[2] + quarters[3])) * @per_level * @per_level
+}
+
+// Where a cell's samples are, as fractions of its side.
+const sample_xs: Lanes = arrays.filled_by(k => (F32(k % patch_side) + 0.5) / F32(patch_side))
+const sample_ys: Lanes = arrays.filled_by(k => (F32(k / patch_side) + 0.5) / F32(patch_side))
+
+inline fn medians_in(corners: [Texel; 4]) -> Lanes {
+  [a, b, c, d] = corners
+  var medians = [F32(0); lanes]
+  for k in 0..lanes {
+    (x, y) = (sample_xs[k], sample_ys[k])
+    medians[k] = median_of(
+      interpolate(a.red, b.red, c.red, d.red, x, y),
+      interpolate(a.green, b.green, c.green, d.green, x, y),
+      interpolate(a.blue, b.blue, c.blue, d.blue, x, y),
+    )
+  }
+
+  medians
+}
+
+inline fn interpolate(a: u8, b: u8, c: u8, d: u8, x: F32, y: F32) -> F32 {
+  mix(mix(F32(a), F32(b), x), mix(F32(c), F32(d), x), y)
+}

@@ -1,0 +1,53 @@
+import random
+import ./baking { bake }
+import ./comparing { measure }
+import ./drawing { Band, Style, render }
+import ./image { Color }
+import ./samples { plain_distance }
+import ./svg_path
+
+const star = "M50 0L79.4 90.5L2.4 34.5H97.6L20.6 90.5Z"
+const bolt = "M34 0H72L52 36H82L26 100L40 54H14Z"
+
+// Unmended, each of these has a speck that makes its error over 9%.
+test "a clash leaves no speck beside the shape" {
+  (path, size) = each((star, 14), (star, 16), (bolt, 12))
+  shape = Shape.new(svg_path.parse(path))
+  expect measure(bake(shape, size), shape, 512).error < 0.01
+}
+
+test "a clash leaves no speck of outline in the glow" {
+  shape = Shape.new(svg_path.parse(each(star, bolt)))
+  field = bake(shape, each(20, 22), reach: 4)
+  corners = shape.colored_loops()[0].map(side => side.from)
+  style = Style { fill: Color.transparent(), outline: Band { color: Color.hex(0), width: 0.6 } }
+  image = render(field, 8 * field.layout.size(), style)
+  for i, pixel in image.pixels {
+    if pixel == 0 { continue }
+    in_texels = vec2(F64(i % image.width) + 0.5, F64(i / image.width) + 0.5) / 8.0
+    point = field.layout.origin + in_texels * field.layout.texel_size
+
+    // Only the miter at a corner is further from the border than the outline is wide.
+    is_beside = plain_distance(corners, point) < 0.8 * field.layout.texel_size
+    expect is_beside
+      or corners.any(corner => (corner - point).length() < 2.5 * field.layout.texel_size)
+  }
+}
+
+test "a cell that's passed over looks just as it would with one channel" {
+  var rng = random.new(3)
+  for _ in 0..2000 {
+    var corners = [Texel.gray(0); 4]
+    for edit texel in corners {
+      texel = Texel {
+        red: u8(rng.below(3) * 100),
+        green: u8(rng.below(3) * 100),
+        blue: u8(rng.below(3) * 100),
+      }
+    }
+
+    if not has_one_median(corners) { continue }
+    grays = medians_in(arrays.map(corners, texel => Texel.gray(texel.median())))
+    expect medians_in(corners) == grays
+  }
+}
