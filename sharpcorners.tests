@@ -1,3 +1,4 @@
+import vectors { vec2 }
 import ./core/samples { Doodles }
 
 const star = "M50 0L79 90L2 35H98L21 90Z"
@@ -38,4 +39,29 @@ test "the first size in order that meets the tolerance is recommended" (
     .first_where(size => comparing.measure(bake(shape, size), shape, 24).error <= tolerance)
   expect recommended_size(check_sizes(shape, sizes.map(size => Length(size)), tolerance, 0, 24))
     == expected
+}
+
+test "a shape bakes as well at the ends of the range of coordinates" {
+  (left, size) = each((0.0, 2e-100), (-1e100, 2e100), (9e8, 1.0))
+  corners =
+    [(0.0, 0.0), (1.0, 0.25), (0.5, 0.75)].map(((x, y)) => vec2(left + x * size, left + y * size))
+  rounded = Outline {
+    start: corners[0],
+    steps: [:line(corners[1]), :quadratic(corners[2], corners[0])],
+  }
+
+  expect recommended_size(check_sizes(Shape.new([rounded]), [16], 0.03, enlarged_size: 100)) == 16
+}
+
+test "any numbers that make a shape can be baked and checked" (
+  a: Point,
+  b: Point,
+  c: Point,
+  d: Point,
+) {
+  shape = Shape.new([Outline { start: a, steps: [:cubic(b, c, d), :quadratic(b, c)] }]) catch _ {
+    return
+  }
+
+  expect check_sizes(shape, [8], 0.1, 1, 16).trials[0].measurement.error >= 0.0
 }

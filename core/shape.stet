@@ -12,6 +12,10 @@ import ./snapping { links_of }
 const largest_coordinate = 1e100
 const smallest_size = 1e-100
 
+// If a shape were more than this many times its size from (0, 0), neighboring texels' centers could
+// round to the same point.
+const furthest_in_sizes = 1e9
+
 pub type Shape {
   filler: Filler,
   loops: List<Loop>,
@@ -25,7 +29,8 @@ pub type ShapeError = out_of_range | empty
 pub ShapeError is Shown {
   fn text(self) -> Text {
     match self {
-      :out_of_range => "a shape's coordinates have to be within 1e100, and span at least 1e-100"
+      :out_of_range =>
+        "a shape has to be from 1e-100 to 1e100 in size, and within 1e9 sizes of (0, 0)"
       :empty => "the outlines enclose no area"
     }
   }
@@ -42,7 +47,9 @@ pub fn Shape.new(outlines: [Outline], rule: FillRule = :nonzero) -> Shape fails 
   }
 
   grid = Grid.around(curves) else fail :empty
-  if grid.size() < smallest_size { fail :out_of_range }
+  if grid.size() < max(smallest_size, grid.origin.max_abs_component() / furthest_in_sizes) {
+    fail :out_of_range
+  }
 
   // Loops start with different channels, which keeps a thin ring between two smooth ones whole.
   var loops = List<Loop>(), first = Channels.cyan

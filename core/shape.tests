@@ -14,6 +14,7 @@ expect Shape.new([rectangle(0.0, 0.0, 5.0, 0.0)]) fails :empty
 expect Shape.new([rectangle(0.0, 0.0, 1.0, F64.nan())]) fails :out_of_range
 expect Shape.new([rectangle(-1e308, 0.0, 1e308, 1.0)]) fails :out_of_range
 expect Shape.new([rectangle(0.0, 0.0, 1e-200, 1e-200)]) fails :out_of_range
+expect Shape.new([rectangle(1e16, 0.0, 1e16 + 4.0, 4.0)]) fails :out_of_range
 
 test "a shape's size leaves out its control points and stray lines" {
   expect Shape.new(svg_path.parse("M0 0Q2 4 4 0M4 0H8")).size() == vec2(4.0, 2.0)
