@@ -37,11 +37,8 @@ type Paint {
   glow: [F32; 4],
 }
 
-// How much of a pixel each of a style's three colors covers.
-type Shares { fill: F32, outline: F32, glow: F32 }
-Shares is vector
-
-const no_shares = Shares { fill: 0.0, outline: 0.0, glow: 0.0 }
+// For each column of samples, the total of how much the fill, the outline and the glow cover.
+type Sums { fill: List<F32>, outline: List<F32>, glow: List<F32> }
 
 // Returns a new picture of the whole field, margins included, whose longer side has `size` pixels.
 pub fn render(field: Field, size: Length, style: Style) -> Image fails DrawError {
@@ -83,27 +80,29 @@ fn draw_texels(edit image: Image, field: Field, corner: Point, zoom: F64, style:
   paint = Paint.new(style, 1.0 / step)
   count = (right - left) * fold
   var sampler = Sampler.new(field, first.x, step, count), depths = List.filled(count, F32(0))
-  var sums = List.filled(if fold > 1 { count } else { 0 }, no_shares)
+  zeros = List.filled(if fold > 1 { count } else { 0 }, F32(0))
+  var sums = Sums { fill: zeros, outline: zeros, glow: zeros }
   for y in top..bottom {
     edit row = image.pixels[y * image.width + left..y * image.width + right]
     if fold == 1 {
       sampler.read_row(first.y + F64(y - top) * step, edit depths)
       paint.draw_samples(depths, edit row)
-      continue
-    }
+    } else {
+      sums.reset()
+      for n in (y - top) * fold..(y - top + 1) * fold {
+        sampler.read_row(first.y + F64(n) * step, edit depths)
+        paint.add_samples(depths, edit sums)
+      }
 
-    sums.fill(no_shares)
-    for n in (y - top) * fold..(y - top + 1) * fold {
-      sampler.read_row(first.y + F64(n) * step, edit depths)
-      paint.add_shares(depths, 1.0 / F32(fold * fold), edit sums)
-    }
-
-    for x, edit pixel in row {
-      var total = no_shares
-      for shares in sums[x * fold..(x + 1) * fold] { total += shares }
-      pixel = paint.over(pixel, total)
+      paint.draw_sums(sums, fold, edit row)
     }
   }
+}
+
+fn Sums.reset(edit self) {
+  @fill.fill(0.0)
+  @outline.fill(0.0)
+  @glow.fill(0.0)
 }
 
 fn pixels_between(from: F64, to: F64, length: Length) -> (Int, Int) {
@@ -131,32 +130,65 @@ fn Paint.new(style: Style, samples_per_texel: F64) -> Paint {
   }
 }
 
-inline fn Paint.shares_at(self, depth: F32) -> Shares {
+// The next three functions keep to plain numbers, since a record or a loop in one of them would
+// stop its callers' loops from being vectorized.
+
+// How much of a sample the fill, the outline and the glow each cover.
+inline fn Paint.shares_at(self, depth: F32) -> (F32, F32, F32) {
   fill = (depth * @sharpness + 0.5).clamp(0.0, 1.0)
   solid = ((depth + @outline_width) * @sharpness + 0.5).clamp(0.0, 1.0)
   nearness = ((depth + @outline_width) * @glow_slope + 1.0).clamp(0.0, 1.0)
-  Shares { fill, outline: solid - fill, glow: nearness * nearness * (1.0 - solid) }
+  (fill, solid - fill, nearness * nearness * (1.0 - solid))
 }
 
-inline fn Paint.over(self, pixel: u32, shares: Shares) -> u32 {
-  var channels = [F32(0); 4]
-  for c in 0..4 {
-    channels[c] = @fill[c] * shares.fill + @outline[c] * shares.outline + @glow[c] * shares.glow
-  }
+inline fn Paint.channel(self, c: Int, fill: F32, outline: F32, glow: F32) -> F32 {
+  require 0 <= c < 4
 
-  uncovered = 1.0 - channels[3] * (1.0 / 255.0)
-  for c in 0..4 { channels[c] += low_byte(pixel >> (8 * c)) * uncovered }
-  to_pixel(channels)
+  @fill[c] * fill + @outline[c] * outline + @glow[c] * glow
+}
+
+inline fn Paint.over(self, pixel: u32, fill: F32, outline: F32, glow: F32) -> u32 {
+  alpha = @channel(3, fill, outline, glow)
+  uncovered = 1.0 - alpha * (1.0 / 255.0)
+  to_pixel(
+    @channel(0, fill, outline, glow) + low_byte(pixel) * uncovered,
+    @channel(1, fill, outline, glow) + low_byte(pixel >> 8) * uncovered,
+    @channel(2, fill, outline, glow) + low_byte(pixel >> 16) * uncovered,
+    alpha + low_byte(pixel >> 24) * uncovered,
+  )
 }
 
 simd fn Paint.draw_samples(self, depths: [F32], edit pixels: [u32]) {
   require depths.size == pixels.size
 
-  for i in 0..pixels.size { pixels[i] = @over(pixels[i], @shares_at(depths[i])) }
+  for i in 0..pixels.size {
+    (fill, outline, glow) = @shares_at(depths[i])
+    pixels[i] = @over(pixels[i], fill, outline, glow)
+  }
 }
 
-simd fn Paint.add_shares(self, depths: [F32], weight: F32, edit sums: [Shares]) {
-  require depths.size == sums.size
+simd fn Paint.add_samples(self, depths: [F32], edit sums: Sums) {
+  require sums.fill.size == depths.size,
+    sums.outline.size == depths.size,
+    sums.glow.size == depths.size
 
-  for i in 0..sums.size { sums[i] += @shares_at(depths[i]) * weight }
+  for i in 0..depths.size {
+    (fill, outline, glow) = @shares_at(depths[i])
+    sums.fill[i] += fill
+    sums.outline[i] += outline
+    sums.glow[i] += glow
+  }
+}
+
+// Each pixel is the mean of `fold` columns of `fold` samples.
+fn Paint.draw_sums(self, sums: Sums, fold: Int, edit pixels: [u32]) {
+  weight = 1.0 / F32(fold * fold)
+  for x, edit pixel in pixels {
+    var fill = F32(0), outline = F32(0), glow = F32(0)
+    for i in x * fold..(x + 1) * fold {
+      (fill, outline, glow) = (fill + sums.fill[i], outline + sums.outline[i], glow + sums.glow[i])
+    }
+
+    pixel = @over(pixel, fill * weight, outline * weight, glow * weight)
+  }
 }

@@ -25,17 +25,15 @@ internal fn Color.premultiplied(self) -> [F32; 4] {
   [F32(@red) * opacity, F32(@green) * opacity, F32(@blue) * opacity, F32(@alpha)]
 }
 
-internal inline fn to_pixel(channels: [F32; 4]) -> u32 {
-  var pixel: u32 = 0
-  for c in 0..4 {
-    pixel |= u32((channels[c] + 0.5).to_int_clamped(0, 255)) << (8 * c)
-  }
-
-  pixel
+internal inline fn to_pixel(red: F32, green: F32, blue: F32, alpha: F32) -> u32 {
+  rounded(red) | (rounded(green) << 8) | (rounded(blue) << 16) | (rounded(alpha) << 24)
 }
 
+inline fn rounded(level: F32) -> u32 { u32((level + 0.5).to_int_clamped(0, 255)) }
+
 pub fn Image.new(width: Length, height: Length, background: Color = Color.transparent()) -> Image {
-  Image { width, height, pixels: List.filled(width * height, to_pixel(background.premultiplied())) }
+  [red, green, blue, alpha] = background.premultiplied()
+  Image { width, height, pixels: List.filled(width * height, to_pixel(red, green, blue, alpha)) }
 }
 
 pub fn Image.color_at(self, x: Int, y: Int) -> Color {
