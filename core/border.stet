@@ -6,7 +6,7 @@ import vectors { vec2 }
 import ./bounds_tree { Bounds, BoundsTree }
 import ./filling { FillRule, is_filled }
 import ./grid { Node }
-import ./snapping { Link, links_of, untangle }
+import ./snapping { Link, close_cracks, links_of, untangle }
 
 // Nodes that are closer together than this many grid units count as one, since the direction from
 // one to the other is mostly rounding.
@@ -17,7 +17,7 @@ type Filled = right | left | both_or_neither
 
 // Returns loops of at least three nodes, each with the shape on its right.
 pub fn trace_border(polygons: [List<Node>], rule: FillRule) -> List<List<Node>> {
-  links = untangle(polygons.flat_map(polygon => links_of(polygon)))
+  links = untangle(close_cracks(polygons.flat_map(polygon => links_of(polygon))))
   join(visible_links(links, rule)).map(nodes => weld(nodes)).filter(nodes => nodes.size >= 3)
 }
 

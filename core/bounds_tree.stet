@@ -16,6 +16,10 @@ pub fn Bounds.union(self, other: Bounds) -> Bounds {
   Bounds { low: @low.min(other.low), high: @high.max(other.high) }
 }
 
+pub fn Bounds.widened(self, margin: F64) -> Bounds {
+  Bounds { low: @low - vec2(margin, margin), high: @high + vec2(margin, margin) }
+}
+
 pub fn Bounds.overlaps(self, other: Bounds) -> Bool {
   (@low.x <= other.high.x)
     & (other.low.x <= @high.x)

@@ -1,3 +1,4 @@
+import random
 import vectors { vec2 }
 import ./distances { Patch, lanes }
 import ./samples { Doodles, Spot, plain_distance, rectangle }
@@ -82,4 +83,21 @@ test "past a corner, each edge's own channel carries straight on" {
       .map(each => F64(each.signed[0]) * unit)
       .sorted()
     == [-2.0, -2.0, -1.0]
+}
+
+// Rounding to the grid can lift the block a hair off the slope.
+test "a block that stands on a slope joins it, with no crack between them" {
+  var rng = random.new(1)
+  for _ in 0..200 {
+    (run, rise, left) = (6.0 + rng.float(), rng.float(), 1.0 + 3.0 * rng.float())
+    right = left + 1.0
+    slope = Outline.polygon([vec2(0.0, 0.0), vec2(run, rise * run), vec2(-3.0, 12.0 + rng.float())])
+    block = Outline.polygon([
+      vec2(left, -2.0),
+      vec2(right, -2.0),
+      vec2(right, rise * right),
+      vec2(left, rise * left),
+    ])
+    expect Shape.new([slope, block]).colored_loops().map(sides => sides.size) == [7]
+  }
 }

@@ -6,6 +6,10 @@
 import ./bounds_tree { Bounds, BoundsTree }
 import ./grid { Node }
 
+// Rounding moves a node and a line's ends by under 1 unit each, so a node that was on a line is
+// now well within this many of it.
+const crack_width = 2.0
+
 pub data Link { from: Node, to: Node }
 
 pub fn Link.bounds(self) -> Bounds { Bounds.of(@from, @to) }
@@ -16,6 +20,38 @@ pub fn Link.reversed(self) -> Link { Link { from: @to, to: @from } }
 // line with the link.
 pub fn Link.side_of(self, node: Node) -> Int {
   (@to.x - @from.x) * (node.y - @from.y) - (@to.y - @from.y) * (node.x - @from.x)
+}
+
+// Bends each link of some closed chains through the nodes that were on it before they were rounded.
+// Otherwise a hairline crack could open where one outline stands on another's slanted side.
+pub fn close_cracks(links: [Link]) -> List<Link> {
+  tree = BoundsTree.new(links.map(link => Bounds.of(link.from, link.from).widened(crack_width)))
+  var bent = List<Link>(), found = List<Size>()
+  for link in links {
+    tree.search(edit found, bounds => link.is_near(bounds))
+    found.retain(i => link.grazes(links[i].from))
+    found.sort_by(i => link.progress_to(links[i].from))
+    var at = link.from
+    for i in found {
+      bent.push(Link { from: at, to: links[i].from })
+      at = links[i].from
+    }
+
+    bent.push(Link { from: at, to: link.to })
+  }
+
+  bent
+}
+
+// How far along the link a node is, times the link's length.
+fn Link.progress_to(self, node: Node) -> Int {
+  (@to.x - @from.x) * (node.x - @from.x) + (@to.y - @from.y) * (node.y - @from.y)
+}
+
+fn Link.grazes(self, node: Node) -> Bool {
+  length_squared = @progress_to(@to)
+  0 < @progress_to(node) < length_squared
+    and F64(@side_of(node).abs()) <= crack_width * F64(length_squared).sqrt()
 }
 
 // Replaces each link of some closed chains with a run of links between the same ends. Any two links
