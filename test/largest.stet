@@ -1,0 +1,25 @@
+// Puts the largest field and picture, and an outline with very many sides, through a real build.
+import math { tau }
+import sharpcorners { Color, Outline, Shape, Style }
+import vectors { vec2 }
+
+fn main() {
+  star = Shape.new(sharpcorners.parse_svg_path("M50 0L79.4 90.5L2.4 34.5H97.6L20.6 90.5Z"))
+  report = sharpcorners.check_sizes(star, [16_384], 0.0005, enlarged_size: 16_384)
+  if report.recommended is none { panic("the largest field is off by more than 8 pixels") }
+
+  image = sharpcorners.render(report.trials[0].field, 16_384, Style { fill: Color.hex(0xffffff) })
+  if image.color_at(8192, 8192).alpha != 255 or image.color_at(100, 100).alpha != 0 {
+    panic("the largest picture is wrong")
+  }
+
+  gear = Shape.new([
+    Outline.polygon(List.filled_by(200_000, i => {
+      angle = tau * F64(i) / 200_000.0
+      vec2(angle.cos(), angle.sin()) * (1.0 + 0.1 * F64(i / 5000 % 2))
+    })),
+  ])
+
+  size = sharpcorners.check_sizes(gear, [8, 64], 0.01).recommended?.field.layout.width
+  if size != 64 { panic("a gear of 200,000 sides should need 64 texels") }
+}
