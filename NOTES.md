@@ -10,5 +10,23 @@
 2. Every stored texel's median agrees with whether its center is inside the shape.
 3. A size whose measured error exceeds the tolerance is never recommended.
 4. The recommended size is the smallest tried one that meets the tolerance, and there is one whenever any does.
-5. A symbol looks the same however its outlines were drawn: in either direction, in any order, or overlapping. No seam shows inside it.
-6. Drawing leaves the picture alone beyond the symbol and its outline and glow.
+5. Outlines may run either way, overlap or touch, and no seam shows inside the symbol.
+6. A symbol, with its outline and glow, never spills out of its field's rectangle, and shows no box around it.
+
+## Other rules
+- A point that's exactly on the border is inside if the shape is to its right or below it.
+- An outline that doesn't end at its start is closed with a straight line.
+- Outlines that enclose no area, such as a font's space, are refused as `:empty`.
+- A shape is refused as `:out_of_range` if a coordinate isn't finite or is beyond 1e100, if it's smaller than 1e-100, or if it's more than 1e9 of its own sizes from (0, 0).
+- Distances are to chords within an 8,000th of the shape's size from its curves. Corners closer together than a 260,000th of it count as one.
+- A loop with just one corner also changes channels on its far side. A loop with none has one set.
+- A field or a picture has at most 16,384 texels or pixels on a side, and a reach is at most 126.
+- Channels stop at `reach + 1.5` texels from the border. Where two unrelated edges would mix into a speck, a channel is moved toward its texel's median, so it's no longer a plain distance.
+- Outlines and glows are measured in texels, and so grow with the symbol. If together they're wider than the field's reach, drawing fails with `:beyond_reach`.
+- An outline is outside the fill, and a glow is outside that. Neither shows through a translucent fill.
+- An outline's corners are mitered, and round off from half the reach outward, or from 1.4 texels if that's more.
+- Colors are mixed as they're stored, with no gamma correction.
+- A field that's drawn smaller than it's stored is averaged over each pixel. A scale of 0 draws nothing.
+- An error is measured in whole pixels of the enlargement, so a flaw under a pixel wide may be missed.
+- The checker compares the margins too, so a size that's nearly all margin is slow to check: 255 texels with a reach of 126 take 6 seconds.
+- Making a shape slows down with the number of crossings. Half a million of them take half a minute.
