@@ -100,10 +100,15 @@ pub fn check_sizes(
     }
   }
 
+  // Each trial is of the field that `bake` makes, so a caller may keep just the size.
+  claim if succeeds {
+    every i, trial in result.trials { identical(trial.field, bake(shape, sizes[i], reach)) }
+  }
+
   // A field whose measured error exceeds the tolerance is never recommended.
   claim if succeeds and result.recommended is some(chosen) {
     comparing.measure(chosen.field, shape, enlarged_size).error <= tolerance
-      and sizes.has(chosen.field.layout.size())
+      and any trial in result.trials { identical(trial, chosen) }
   }
 
   // If any size meets the tolerance, then it or a smaller one is recommended.
