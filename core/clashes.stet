@@ -4,7 +4,6 @@
 // step, and those mix into a median that's far from either texel's. Moving a stray channel toward
 // the median cures that, but would round off a corner that relied on it. So each move is judged by
 // whether it brings the interpolated field closer to the real one.
-import arrays
 import vectors { vec2 }
 import ./distances { Lanes, lanes, patch_side }
 import ./field { Layout, Texel, median_of }
@@ -119,8 +118,12 @@ fn Judge.new(shape: Shape, layout: Layout) -> Judge {
 
 // A cell that looks just as it would with one channel has no clash, and that's cheap to find out.
 fn Judge.is_suspect(self, corners: [Texel; 4]) -> Bool {
-  @fault(corners, medians_in(arrays.map(corners, texel => Texel.gray(texel.median()))))
-    > small_fault
+  @fault(corners, medians_in(as_one_channel(corners))) > small_fault
+}
+
+fn as_one_channel(take corners: [Texel; 4]) -> [Texel; 4] {
+  for edit texel in corners { texel = Texel.gray(texel.median()) }
+  corners
 }
 
 // Returns the position of the corner to narrow, and its limits, unless nothing helps.
@@ -168,7 +171,11 @@ fn Judge.true_medians_in(edit self, cell: Cell) -> Lanes {
   spacing = 1.0 / F64(patch_side)
   first = @layout.center(cell.x, cell.y) + vec2(spacing, spacing) * (@layout.texel_size / 2.0)
   levels = @probe.levels(first, spacing) else out_of_sight
-  medians: Lanes = arrays.filled_by(k => median_of(levels[0][k], levels[1][k], levels[2][k]))
+  var medians = [F32(0); lanes]
+  for k in 0..lanes {
+    medians[k] = median_of(levels[0][k], levels[1][k], levels[2][k])
+  }
+
   @true_medians[key] = medians
   medians
 }
@@ -191,8 +198,14 @@ simd fn Judge.fault(self, corners: [Texel; 4], truth: Lanes) -> F32 {
 }
 
 // Where a cell's samples are, as fractions of its side.
-const sample_xs: Lanes = arrays.filled_by(k => (F32(k % patch_side) + 0.5) / F32(patch_side))
-const sample_ys: Lanes = arrays.filled_by(k => (F32(k / patch_side) + 0.5) / F32(patch_side))
+const sample_xs: Lanes = sample_places(k => k % patch_side)
+const sample_ys: Lanes = sample_places(k => k / patch_side)
+
+fn sample_places(position_of: fn(Int) -> Int) -> Lanes {
+  var places = [F32(0); lanes]
+  for k in 0..lanes { places[k] = (F32(position_of(k)) + 0.5) / F32(patch_side) }
+  places
+}
 
 inline fn medians_in(corners: [Texel; 4]) -> Lanes {
   [a, b, c, d] = corners

@@ -47,7 +47,7 @@ test "a cell that's passed over looks just as it would with one channel" {
     }
 
     if not has_one_median(corners) { continue }
-    grays = medians_in(arrays.map(corners, texel => Texel.gray(texel.median())))
+    grays = medians_in(as_one_channel(corners))
     expect medians_in(corners) == grays
   }
 }

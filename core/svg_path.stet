@@ -1,5 +1,4 @@
 // Reads the `d` attribute of an SVG path, which is how most icons and glyphs are passed around.
-import arrays
 import math { pi, tau }
 import scan { ParseError, Scanner }
 import vectors { vec2 }
@@ -157,7 +156,7 @@ fn Arc.steps_from(self, from: Point) -> List<Step> {
   (handle, chord) = (4.0 / 3.0 * (angle.abs() / 4.0).tan(), 2.0 * (angle.abs() / 2.0).sin())
   var steps = List<Step>(), at = from
   for i in 0..count {
-    along = arrays.map([0.0, 0.5, 1.0], part => {
+    along = [0.0, 0.5, 1.0].map(part => {
       (direction(first_heading + (F64(i) + part) * angle) * radii).rotate(axis)
     })
 
