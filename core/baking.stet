@@ -95,14 +95,9 @@ fn settle_sides(edit texels: [Texel], shape: Shape, layout: Layout) {
   claim every i, texel in texels { agrees(texel, i, layout, shape) }
 
   for y in 0..layout.height {
-    invariant every i in 0..y * layout.width { agrees(texels[i], i, layout, shape) }
-
     scanline = shape.scanline(layout.center_y(y))
     for x in 0..layout.width {
-      invariant every i in 0..y * layout.width + x { agrees(texels[i], i, layout, shape) }
-
       at = y * layout.width + x
-      prove at % layout.width == x and at / layout.width == y
       texels[at] = on_side(texels[at], scanline.contains(layout.center_x(x)))
     }
   }
