@@ -15,6 +15,7 @@
 
 ## Other rules
 - A point that's exactly on the border is inside if the shape is to its right or below it.
+- A line that goes out and comes straight back has no area, and leaves no mark.
 - An outline that doesn't end at its start is closed with a straight line.
 - Outlines that enclose no area, such as a font's space, are refused as `:empty`.
 - A shape is refused as `:out_of_range` if a coordinate isn't finite or is beyond 1e100, if it's smaller than 1e-100, or if it's more than 1e9 of its own sizes from (0, 0).

@@ -61,8 +61,8 @@ These are bench/main.stet's times for a shield with a cross cut out of it, on on
 
 | Job | Time |
 |-|-|
-| Make the shape | 0.08 ms |
-| Bake 32 texels | 0.035 ms |
+| Make the shape | 0.09 ms |
+| Bake 32 texels | 0.04 ms |
 | Check one size | 0.25 ms |
 | Draw at 64 pixels, with an outline and a glow | 0.009 ms |
 | The same at 1,024 pixels | 1.2 ms |

@@ -30,6 +30,7 @@ pub fn bake(shape: Shape, size: Length, reach: Reach = 0) -> Field fails TooSmal
   if size < 2 * reach + 3 { fail TooSmall { least_size: 2 * reach + 3 } }
   layout = fit(shape, size, reach)
   var texels = estimate(shape, layout)
+  fill_border(edit texels, shape, layout)
   settle_sides(edit texels, shape, layout)
   mend_clashes(edit texels, shape, layout)
   Field { layout, texels }
@@ -87,8 +88,26 @@ fn estimate(shape: Shape, layout: Layout) -> List<Texel> {
 
 fn to_byte(level: F32) -> u8 { u8((level + 0.5).to_int_clamped(0, 255)) }
 
-// Direct filling has the last word on which side each texel is on. That fills the shape's middle,
-// and mends any texel that's between a curve and its chord.
+// Puts each texel on its side of the traced border, at the distance that was measured. That fills
+// the shape's middle, and mends the sign beyond a tip that's too narrow for rounding to tell its
+// sides apart.
+fn fill_border(edit texels: [Texel], shape: Shape, layout: Layout) {
+  require texels.size == layout.width * layout.height
+
+  spacing = layout.texel_size / shape.grid.unit
+  for y in 0..layout.height {
+    first = shape.grid.to_grid(layout.center(0, y))
+    scanline = shape.border_filler.scanline(first.y)
+    for x, edit texel in texels[y * layout.width..(y + 1) * layout.width] {
+      if texel.is_inside() != scanline.contains(first.x + F64(x) * spacing) {
+        texel = Texel.gray(255 - texel.median())
+      }
+    }
+  }
+}
+
+// Direct filling has the last word. It only differs from the traced border between a curve and its
+// chord, or on a line too thin to trace, so a texel that it moves is right beside the real border.
 fn settle_sides(edit texels: [Texel], shape: Shape, layout: Layout) {
   require texels.size == layout.width * layout.height
 
@@ -106,5 +125,9 @@ fn settle_sides(edit texels: [Texel], shape: Shape, layout: Layout) {
 fn on_side(texel: Texel, is_inside: Bool) -> Texel {
   claim (result.median() >= 128) == is_inside
 
-  if texel.is_inside() == is_inside { texel } else { Texel.gray(255 - texel.median()) }
+  if texel.is_inside() == is_inside {
+    texel
+  } else {
+    Texel.gray(if is_inside { 128 } else { 127 })
+  }
 }

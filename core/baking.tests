@@ -86,3 +86,22 @@ test "every median is on the side of its center, and no further than the border"
     }
   }
 }
+
+test "a line that goes out and comes back leaves no mark, even through texels' centers" {
+  shape = Shape.new(svg_path.parse("M0 2C0 0 0 1 1 1C0 2 1 1 2 0"), :even_odd)
+  field = bake(shape, 19, reach: 1)
+  for i, texel in field.texels {
+    if field.layout.center(i % field.layout.width, i / field.layout.width).x > 1.01 {
+      expect not texel.is_inside()
+    }
+  }
+}
+
+test "a texel on a hairline is only just on the hairline's side" {
+  square = rectangle(0.0, 0.0, 9.0, 9.0)
+  hairline = rectangle(2.0, 4.5 - 1e-9, 7.0, 4.5 + 1e-9)
+  expect bake(Shape.new([square, hairline], :even_odd), 11).texel(5, 5) == Texel.gray(127)
+
+  ends = [rectangle(0.0, 0.0, 1.0, 9.0), rectangle(8.0, 0.0, 9.0, 9.0)]
+  expect bake(Shape.new([ends[0], ends[1], hairline]), 11).texel(5, 5) == Texel.gray(128)
+}

@@ -7,7 +7,8 @@ import ./curves { Cubic, Curve }
 // Which places count as inside when outlines overlap. These are SVG's two rules.
 pub type FillRule = nonzero | even_odd
 
-pub type Filler { pieces: List<Piece>, rule: FillRule }
+// Two crossings that are within `rounding` of each other count as being at the same place.
+pub type Filler { pieces: List<Piece>, rule: FillRule, rounding: F64 }
 
 // A part of an outline that only goes down or only goes up. It includes its top but not its bottom,
 // so a line through the joint of two pieces meets one of them.
@@ -43,7 +44,12 @@ pub fn Filler.new(curves: [Curve], rule: FillRule) -> Filler {
     }
   }
 
-  Filler { pieces, rule }
+  var furthest = 0.0
+  for curve in curves {
+    for point in curve.control_points() { furthest = max(furthest, point.x.abs()) }
+  }
+
+  Filler { pieces, rule, rounding: furthest * 1e-13 }
 }
 
 fn add_piece(edit pieces: List<Piece>, curve: Curve, from_y: F64, to_y: F64) {
@@ -78,7 +84,14 @@ pub fn Filler.scanline(self, y: F64) -> Scanline {
   crossings.sort_with((a, b) => a.0 < b.0)
   var flips = List<F64>(), winding = 0
   for (x, change) in crossings {
-    if is_filled(@rule, winding) != is_filled(@rule, winding + change) { flips.push(x) }
+    if is_filled(@rule, winding) != is_filled(@rule, winding + change) {
+      if flips.last() is some(last) and x - last <= @rounding {
+        _ = flips.pop()
+      } else {
+        flips.push(x)
+      }
+    }
+
     winding += change
   }
 

@@ -2,7 +2,7 @@
 import ./border { trace_border }
 import ./bounds_tree { Bounds, union_of }
 import ./coloring { Channels, Loop }
-import ./curves { Outline, Point, curves_of }
+import ./curves { Curve, Outline, Point, curves_of }
 import ./distances { Border }
 import ./filling { FillRule, Filler, Scanline }
 import ./grid { Grid, Node }
@@ -22,6 +22,8 @@ pub type Shape {
   internal readonly grid: Grid,
   internal readonly bounds: Bounds,
   internal readonly border: Border,
+  // Fills the traced border, in grid units, where `filler` fills the curves that were given.
+  internal readonly border_filler: Filler,
 }
 
 pub type ShapeError = out_of_range | empty
@@ -60,7 +62,17 @@ pub fn Shape.new(outlines: [Outline], rule: FillRule = :nonzero) -> Shape fails 
 
   if loops.is_empty() { fail :empty }
   bounds = union_of(loops.flat_map(each => each.nodes.map(node => Bounds.of(node, node))))
-  Shape { filler: Filler.new(curves, rule), grid, bounds, border: Border.new(loops), loops }
+  sides = loops
+    .flat_map(each => links_of(each.nodes))
+    .map(link => Curve.line(link.from.point(), link.to.point()))
+  Shape {
+    filler: Filler.new(curves, rule),
+    grid,
+    bounds,
+    border: Border.new(loops),
+    border_filler: Filler.new(sides, :nonzero),
+    loops,
+  }
 }
 
 fn is_in_range(point: Point) -> Bool {
