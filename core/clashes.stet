@@ -16,7 +16,7 @@ const small_fault: F32 = 0.02
 
 // Within this many texels of the border, a fault moves the border itself, and counts for more.
 const border_width = 0.15
-const border_weight: F32 = 64.0
+const border_weight: F32 = 16.0
 
 // Enough to move each of a cell's corners once.
 const moves_per_cell = 4

@@ -1,13 +1,16 @@
 import random
 import ./baking { bake }
 import ./comparing { measure }
-import ./drawing { Band, Style, render }
-import ./image { Color }
+import ./drawing { Band, Placement, Style, draw, render }
+import ./image { Color, Image }
 import ./samples { plain_distance }
 import ./svg_path
 
 const star = "M50 0L79.4 90.5L2.4 34.5H97.6L20.6 90.5Z"
 const bolt = "M34 0H72L52 36H82L26 100L40 54H14Z"
+
+const shield =
+  "M50 0Q70 14 92 14Q94 76 50 100Q6 76 8 14Q30 14 50 0ZM42 26V42H26V58H42V76H58V58H74V42H58V26Z"
 
 // Unmended, each of these has a speck that makes its error over 9%.
 test "a clash leaves no speck beside the shape" {
@@ -50,4 +53,17 @@ test "a cell that's passed over looks just as it would with one channel" {
     grays = medians_in(as_one_channel(corners))
     expect medians_in(corners) == grays
   }
+}
+
+// Weighing the border too heavily leaves this one, to save a sliver of the fill.
+test "a narrow hole has no speck of outline in its middle" {
+  shape = Shape.new(svg_path.parse(shield))
+  field = bake(shape, 24, reach: 4)
+  var image = Image.new(100, 100)
+  style = Style { fill: Color.transparent(), outline: Band { color: Color.hex(0), width: 0.6 } }
+  draw(edit image, field, Placement { offset: vec2(0.0, 0.0), scale: 1.0 }, style)
+
+  // The texels on either side of the middle are 0.62 from the border, so the outline's blur reaches
+  // it, but the outline itself mustn't.
+  expect every y in 33..69 { image.color_at(50, y).alpha < 128 }
 }
