@@ -1,10 +1,5 @@
 # Notes
 
-## Open questions
-- **What is a sharp corner?** The spec doesn't say. Here it's a point where the visible border turns by more than 8 degrees. Curves are followed in chords that stray up to 2 degrees from them, so a turn of 4 to 12 degrees at the end of a curve may count or not.
-- **What if four edges meet at a point,** as in a bow tie? Three sets of channels can't keep four edges apart. Each wedge of the shape counts as a corner, and its two edges differ. Edges of different wedges may match.
-- **What is the error that a tolerance limits?** Here it's the worst one and not an average, since a lost corner has almost no area: how far a wrong pixel is from the nearest pixel that's of its kind in the other picture, as a fraction of the shape's longer side.
-
 ## What must always hold
 1. Edges that meet at a sharp corner never get the same set of channels.
 2. Every stored texel's median agrees with whether its center is inside the shape.
@@ -14,6 +9,9 @@
 6. A symbol, with its outline and glow, never spills out of its field's rectangle, and shows no box around it.
 
 ## Other rules
+- A sharp corner is a point where the visible border turns by more than 8.13 degrees. Curves are followed in chords that stray up to 2 degrees from them, so a turn of 4 to 12 degrees at the end of a curve may count or not.
+- Where the edges of several wedges meet at a point, as in a bow tie, only each wedge's two edges have to differ.
+- The error that a tolerance limits is the worst displacement, as a fraction of the shape's longer side.
 - A point that's exactly on the border is inside if the shape is to its right or below it.
 - A line that goes out and comes straight back has no area, and leaves no mark.
 - An outline that doesn't end at its start is closed with a straight line.
