@@ -1,5 +1,5 @@
 import vectors { vec2 }
-import ./core/samples { Doodles }
+import ./core/samples { Doodles, plain_distance, plain_points, plain_winding, sharp_corners }
 
 const star = "M50 0L79 90L2 35H98L21 90Z"
 
@@ -64,4 +64,87 @@ test "any numbers that make a shape can be baked and checked" (
   }
 
   expect check_sizes(shape, [8], 0.1, 1, 16).trials[0].measurement.error >= 0.0
+}
+
+const hill = "M0 100Q50 0 100 100Z"
+const white = Color.hex(0xffffff)
+
+fn recommended_for(shape: Shape) -> Int? {
+  recommended_size(check_sizes(shape, [12, 16, 20, 24, 32], 0.01))
+}
+
+// Every pixel that's more than two pixels inside the outline is opaque.
+fn expect_solid(shape: Shape, outline: Str) {
+  border = plain_points(parse_svg_path(outline)[0], 12)
+  for size in [16, 32] {
+    field = bake(shape, size)
+    for pixels in [32, 64, 256] {
+      image = render(field, pixels, Style { fill: white })
+      pixel_size = field.layout.texel_size * F64(size) / F64(pixels)
+      for i, pixel in image.pixels {
+        if pixel >> 24 == 255 { continue }
+        center = field.layout.origin
+          + vec2(F64(i % image.width) + 0.5, F64(i / image.width) + 0.5) * pixel_size
+        expect plain_winding(border, center) == 0
+          or plain_distance(border, center) <= 2.0 * pixel_size
+      }
+    }
+  }
+}
+
+test "parts that meet along a curve make one solid symbol" {
+  disc = "M0 50A50 50 0 0 1 100 50A50 50 0 0 1 0 50Z"
+  (parts, whole) = each(
+    (
+      "M50 0A50 50 0 0 0 50 100Q10 50 50 0ZM50 0A50 50 0 0 1 50 100Q22 65 33.2 30Q38 15 50 0Z",
+      disc,
+    ),
+    ("M0 100Q50 0 100 100ZM30 0H70V58Q50 42 30 58Z", "M0 100Q15 70 30 58V0H70V58Q85 70 100 100Z"),
+    (
+      "M0 50A50 50 0 0 1 100 50A50 50 0 0 1 0 50ZM20 50A30 30 0 0 0 80 50A30 30 0 0 0 20 50ZM68 26A30 30 0 0 1 32 74A30 30 0 0 1 68 26Z",
+      disc,
+    ),
+  )
+
+  shape = Shape.new(parse_svg_path(parts), each(FillRule.all))
+  expect shape.colored_loops().size == 1
+  expect recommended_for(shape) == 12 and recommended_for(shape_of(whole)) == 12
+  expect_solid(shape, whole)
+}
+
+test "two panels that meet along a curve have just the rectangle's corners" {
+  panels = "M0 0H45Q90 45 45 90H0ZM45 0H100V90H45Q75 60 65 30Q60 15 45 0Z"
+  shape = Shape.new(parse_svg_path(panels), each(FillRule.all))
+  expect shape.colored_loops().map(sides => sharp_corners(sides).size) == [4]
+  expect_solid(shape, "M0 0H100V90H0Z")
+}
+
+test "a notch in a curved side leaves no ghost of that side" {
+  shape = Shape.new(parse_svg_path("{hill}M30 58V80H70V58Q50 42 30 58Z"), each(FillRule.all))
+  expect shape.colored_loops().size == 1
+  expect (shape.size() - vec2(100.0, 42.0)).max_abs_component() <= 0.1
+
+  band = Band { color: white, width: 1.0 }
+  var image = Image.new(200, 200)
+  draw(
+    edit image,
+    bake(shape, 36, reach: 2),
+    Placement { offset: vec2(0.0, 0.0), scale: 2.0 },
+    Style { fill: white, outline: band, glow: band },
+  )
+  expect image.color_at(100, 104) == Color.transparent()
+}
+
+test "a narrow gap between two curves is real, and so is a stroke as narrow" {
+  (path, loops) = each(
+    ("M0 0H45Q90 45 45 90H0ZM45.3 0H100V90H45.3Q75.3 60 65.3 30Q60.3 15 45.3 0Z", 2),
+    ("M45 0Q90 45 45 90H45.3Q75.3 60 65.3 30Q60.3 15 45.3 0Z", 1),
+  )
+
+  expect Shape.new(parse_svg_path(path), each(FillRule.all)).colored_loops().size == loops
+}
+
+test "a hill that's drawn twice encloses no area, under the even-odd rule" {
+  twice = parse_svg_path("{hill}M0 100Q15 70 30 58Q65 30 100 100Z")
+  expect Shape.new(twice, :even_odd) fails :empty
 }

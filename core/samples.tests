@@ -1,6 +1,7 @@
 // Outlines that several modules' tests use.
 import vectors { vec2 }
 import ./curves { Outline, Point, Step }
+import ./shape { ColoredSide }
 
 // Few enough places that generated outlines often share points and lines.
 pub type Coordinate = Int where 0 <= it <= 8
@@ -65,4 +66,18 @@ pub fn plain_distance(polygon: [Point], point: Point) -> F64 {
   }
 
   least
+}
+
+// Returns the points at which a loop turns by more than 8.13 degrees.
+pub fn sharp_corners(sides: [ColoredSide]) -> List<Point> {
+  var corners = List<Point>()
+  for i, side in sides {
+    next = sides[(i + 1) % sides.size]
+    (before, after) = (side.to - side.from, next.to - next.from)
+    if before.cross(after).atan2(before.dot(after)).abs().to_degrees() > 8.13 {
+      corners.push(side.to)
+    }
+  }
+
+  corners
 }
