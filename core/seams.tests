@@ -1,0 +1,190 @@
+import math { tau }
+import vectors { vec2 }
+import ./curves { Cubic, Outline, Point, Step, curves_of }
+import ./filling { FillRule }
+import ./samples { Doodle, plain_distance, sharp_corners }
+import ./shape { Shape }
+import ./svg_path
+
+type Percent = Int where 0 <= it <= 100
+type Radius = Int where 2 <= it <= 50
+type Degrees = Int where 0 <= it < 360
+
+// A curve from left to right, which is within 100 of (0, 0) until it's turned.
+type Course = bezier([Percent; 4]) | arc(Radius)
+data Track { course: Course, turn: Degrees }
+
+// An outline follows the track between two places that are on it, and is straight elsewhere.
+type Place = on(F64) | off(Point)
+
+// One of the many ways to write the same outline. `cuts` are where it divides the track.
+data Spelling { cuts: List<Percent>, start: Percent, is_reversed: Bool } where cuts.size <= 4
+
+fn fraction(percent: Percent) -> F64 { F64(percent) / 100.0 }
+
+fn Track.at(self, t: F64) -> Point {
+  match @course {
+    :bezier(heights) => blossom(heights, t, t, t)
+    :arc(radius) => {
+      angle = (20.0 + 140.0 * t).to_radians()
+      vec2(50.0 - 50.0 * angle.cos(), -F64(radius) * angle.sin())
+    }
+  }
+}
+
+// The part of the curve from s to t has the control points (s, s, s), (s, s, t), (s, t, t) and
+// (t, t, t).
+fn blossom(heights: [Percent; 4], r: F64, s: F64, t: F64) -> Point {
+  var points = List.filled_by(4, i => vec2(F64(i) * 100.0 / 3.0, F64(heights[i])))
+  for weight in [r, s, t] {
+    points = List.filled_by(points.size - 1, i => points[i].mix(points[i + 1], weight))
+  }
+
+  points[0]
+}
+
+fn Track.turned(self, point: Point) -> Point {
+  angle = F64(@turn).to_radians()
+  point.rotate(vec2(angle.cos(), angle.sin()))
+}
+
+fn Track.text(self, point: Point) -> Text { "{@turned(point).x} {@turned(point).y} " }
+
+fn Track.command(self, s: F64, t: F64) -> Text {
+  match @course {
+    :bezier(heights) =>
+      "C{@text(blossom(heights, s, s, t))}{@text(blossom(heights, s, t, t))}{@text(@at(t))}"
+    :arc(radius) => "A50 {radius} {@turn} 0 {Int(s < t)} {@text(@at(t))}"
+  }
+}
+
+// Returns an outline that follows the track from `left` to `right`, and comes back at the height y.
+fn Track.block(self, left: F64, right: F64, y: F64, spelling: Spelling) -> Outline {
+  cuts = spelling.cuts.sorted().map(cut => fraction(cut)).filter(t => left < t < right)
+  var places: List<Place> = [:off(vec2(@at(left).x, y)), :on(left)]
+  for t in cuts { places.push(:on(t)) }
+  places.extend([:on(right), :off(vec2(@at(right).x, y))])
+  if spelling.is_reversed { places.reverse() }
+  start = spelling.start % places.size
+  @outline(places[start..] + places[..start])
+}
+
+fn Track.outline(self, places: [Place]) -> Outline {
+  var path = ""
+  for i in 0..=places.size {
+    path.add(match (places[max(i - 1, 0)], places[i % places.size]) {
+      (:on(s), :on(t)) if i > 0 => @command(s, t)
+      (_, :on(t)) => "{if i == 0 { "M" } else { "L" }}{@text(@at(t))}"
+      (_, :off(point)) => "{if i == 0 { "M" } else { "L" }}{@text(point)}"
+    })
+  }
+
+  svg_path.parse(path)[0]
+}
+
+fn expect_same_symbol(parts: Shape, whole: Shape) {
+  [sides] = parts.colored_loops() else panic("the parts have {parts.colored_loops().size} loops")
+  [true_sides] = whole.colored_loops() else panic("the whole has one loop")
+  expect (parts.size() - whole.size()).length() < 0.1
+
+  (corners, true_corners) = (sharp_corners(sides), sharp_corners(true_sides))
+  expect corners.size == true_corners.size
+  expect corners.all(a => true_corners.any(b => (a - b).length() < 0.001))
+
+  (border, true_border) = (sides.map(side => side.from), true_sides.map(side => side.from))
+  expect border.all(point => plain_distance(true_border, point) < 0.1)
+  expect true_border.all(point => plain_distance(border, point) < 0.1)
+}
+
+test "a block that shares some of the ground's curve gives the symbol of their single outline" (
+  track: Track,
+  ends: [Percent; 2],
+  spellings: [Spelling; 2],
+  stands_up: Bool,
+  rule: FillRule,
+) {
+  if ends[0] == ends[1] { return }
+  (left, right) = (fraction(min(ends[0], ends[1])), fraction(max(ends[0], ends[1])))
+  y = if stands_up { -70.0 } else { 110.0 }
+  parts = Shape.new(
+    [track.block(0.0, 1.0, 120.0, spellings[0]), track.block(left, right, y, spellings[1])],
+    rule,
+  )
+
+  // A block that hangs down is a notch, unless it only adds to the ground's count of turns.
+  is_inlay =
+    not stands_up and rule is :nonzero and spellings[0].is_reversed == spellings[1].is_reversed
+  var places: List<Place> = [:off(vec2(track.at(0.0).x, 120.0)), :on(0.0)]
+  if not is_inlay {
+    places.extend([:on(left), :off(vec2(track.at(left).x, y))])
+    places.extend([:off(vec2(track.at(right).x, y)), :on(right)])
+  }
+
+  places.extend([:on(1.0), :off(vec2(track.at(1.0).x, 120.0))])
+  expect_same_symbol(parts, Shape.new([track.outline(places)]))
+
+  // A texel's center may be anywhere, even right on the shared stretch.
+  if is_inlay { return }
+  for i in 1..20 {
+    point = track.at(left + (right - left) * F64(i) / 20.0)
+    for offset in [-1e-4, -1e-13, 0.0, 1e-13, 1e-4] {
+      expect parts.contains(track.turned(point + vec2(0.0, offset))) == stands_up
+    }
+  }
+}
+
+// Returns the same outline, with each curve cut at each of the places.
+fn divided(outline: Outline, spelling: Spelling) -> Outline {
+  var cubics = List<Cubic>()
+  for curve in curves_of(outline) {
+    [a, b, c, d] = curve.control_points()
+    var rest = Cubic { a, b, c, d }
+    for cut in spelling.cuts.filter(cut => 0 < cut < 100) {
+      (part, after) = rest.split(fraction(cut))
+      cubics.push(part)
+      rest = after
+    }
+
+    cubics.push(rest)
+  }
+
+  if cubics.is_empty() { return outline }
+  if spelling.is_reversed {
+    cubics = cubics.reversed().map(it => Cubic { a: it.d, b: it.c, c: it.b, d: it.a })
+  }
+
+  start = spelling.start % cubics.size
+  steps = (cubics[start..] + cubics[..start]).map(it => Step.cubic(it.b, it.c, it.d))
+  Outline { start: cubics[start].a, steps }
+}
+
+// These curves have loops and cusps, and cross each other.
+test "an outline cancels a copy of itself, however each is divided" (
+  doodle: Doodle,
+  spellings: [Spelling; 2],
+) {
+  outlines = spellings.map(spelling => divided(doodle.outline(), spelling))
+  expect Shape.new(outlines, :even_odd) fails :empty
+  if spellings[0].is_reversed != spellings[1].is_reversed {
+    expect Shape.new(outlines, :nonzero) fails :empty
+  }
+}
+
+// Returns an ellipse that starts anywhere, in arcs that end anywhere.
+fn oval(radius: Radius, spelling: Spelling) -> Outline {
+  var turns =
+    ([0, 40, 80, 100] + spelling.cuts).sorted().map(cut => F64(cut + spelling.start) / 100.0)
+  if spelling.is_reversed { turns.reverse() }
+  points = turns.map(turn => "{50.0 * (turn * tau).cos()} {F64(radius) * (turn * tau).sin()}")
+  arc = "A50 {radius} 0 0 {Int(not spelling.is_reversed)} "
+  svg_path.parse("M{points.join(arc)}")[0]
+}
+
+test "an ellipse that's drawn three times is one smooth loop" (
+  radius: Radius,
+  spellings: [Spelling; 3],
+  rule: FillRule,
+) {
+  ovals = spellings.map(spelling => oval(radius, spelling))
+  expect_same_symbol(Shape.new(ovals, rule), Shape.new(ovals[..1]))
+}
