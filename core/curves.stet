@@ -71,4 +71,26 @@ pub fn Cubic.split(self, t: F64) -> (Cubic, Cubic) {
   (Cubic { a: @a, b: ab, c: abc, d: middle }, Cubic { a: middle, b: bcd, c: cd, d: @d })
 }
 
+// Returns the part between two parameters.
+pub fn Cubic.part(self, from: F64, to: F64) -> Cubic {
+  require from < to
+
+  @split(to).0.split(from / to).1
+}
+
+pub fn Cubic.at(self, t: F64) -> Point { @split(t).0.d }
+
+pub fn Cubic.reversed(self) -> Cubic { Cubic { a: @d, b: @c, c: @b, d: @a } }
+
+// The top left and bottom right corners of the rectangle around the control points.
+pub fn Cubic.box(self) -> (Point, Point) {
+  (@a.min(@b).min(@c.min(@d)), @a.max(@b).max(@c.max(@d)))
+}
+
+// The longer side of that rectangle.
+pub fn Cubic.size(self) -> F64 {
+  (low, high) = @box()
+  (high - low).max_abs_component()
+}
+
 pub fn between(from: Point, to: Point, t: F64) -> Point { from + (to - from) * t }
