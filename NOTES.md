@@ -5,15 +5,18 @@
 2. Every stored texel's median agrees with whether its center is inside the shape.
 3. A size whose measured error exceeds the tolerance is never recommended.
 4. The recommended size is the smallest tried one that meets the tolerance, and there is one whenever any does.
-5. Outlines may run either way, overlap or touch, and no seam shows inside the symbol.
+5. Outlines may run either way, overlap or touch. Where they touch along a line or a curve, no seam shows inside the symbol, and no ghost outside it.
 6. A symbol, with its outline and glow, never spills out of its field's rectangle, and shows no box around it.
+7. Outlines that run along the same curve or arc give the symbol of the single outline of what they fill, under either fill rule, wherever each starts or is divided. A stretch that they bury or cancel has no loop, corner, outline or glow, and doesn't count in the shape's size.
+8. A gap or a stroke that's wider than a thousandth of the shape's longer side stays, and sharp tips stay sharp.
 
 ## Other rules
 - A sharp corner is a point where the visible border turns by more than 8.13 degrees. Curves are followed in chords that stray up to 2 degrees from them, so a turn of 4 to 12 degrees at the end of a curve may count or not.
 - Where the edges of several wedges meet at a point, as in a bow tie, only each wedge's two edges have to differ.
 - The error that a tolerance limits is the worst displacement, as a fraction of the shape's longer side.
 - A point that's exactly on the border is inside if the shape is to its right or below it.
-- A line that goes out and comes straight back has no area, and leaves no mark.
+- A line or a curve that goes out and comes back the same way has no area, and leaves no mark.
+- Curves count as one only along a stretch that goes from an end of either to an end of either, and only if their gap is the same at both ends, to within a 2,000th of the stretch's length. That keeps the sides of a tip apart. `contains` and the checker see the merged curves too.
 - An outline that doesn't end at its start is closed with a straight line.
 - Outlines that enclose no area, such as a font's space, are refused as `:empty`.
 - A shape is refused as `:out_of_range` if a coordinate isn't finite or is beyond 1e100, if it's smaller than 1e-100, or if it's more than 1e9 of its own sizes from (0, 0).

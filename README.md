@@ -3,6 +3,8 @@ Bakes outlines into tiny three-channel distance bitmaps, and draws them at any s
 
 Each edge is given two of the three channels, so that every corner falls between channels. Drawing interpolates the channels, and their median decides the coverage. Outlines may have lines and Bézier curves, run either way, and overlap or cross themselves.
 
+A symbol may be built from parts. Outlines that run along the same line, curve or arc leave no seam, wherever each is divided. Two curves count as one where they run side by side, **within a 20,000th of the larger one's size**. That's the longer side of the box around its control points, and an arc is followed in curves of up to 45 degrees. So a gap or a stroke that's wider than a thousandth of the shape stays, unless it runs along a curve that's over 20 times the size of the finished shape. Coordinates that were rounded more coarsely than the limit can still leave a seam.
+
 ## Using it
 Add the package with `stet add DIR you/sharpcorners`, where DIR is this folder.
 

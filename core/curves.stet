@@ -39,6 +39,8 @@ pub fn curves_of(outline: Outline) -> List<Curve> {
   curves
 }
 
+pub fn Curve.start(self) -> Point { @control_points()[0] }
+
 pub fn Curve.end(self) -> Point {
   match self {
     :line(_, to) => to
@@ -91,6 +93,12 @@ pub fn Cubic.box(self) -> (Point, Point) {
 pub fn Cubic.size(self) -> F64 {
   (low, high) = @box()
   (high - low).max_abs_component()
+}
+
+// Whether the control points are in line, but for the rounding of floats.
+pub fn Cubic.is_straight(self) -> Bool {
+  (b, c, d) = (@b - @a, @c - @a, @d - @a)
+  [b.cross(c), b.cross(d), c.cross(d)].all(area => area.abs() <= 1e-9 * @size().powi(2))
 }
 
 pub fn between(from: Point, to: Point, t: F64) -> Point { from + (to - from) * t }

@@ -1,6 +1,6 @@
 // Direct filling, which says what's inside a shape.
 //
-// It works on the curves as they were given, and shares nothing with the code that measures
+// It works on the curves and not their chords, and shares nothing with the code that measures
 // distances, so it can judge that code's results.
 import ./curves { Cubic, Curve }
 

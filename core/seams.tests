@@ -188,3 +188,62 @@ test "an ellipse that's drawn three times is one smooth loop" (
   ovals = spellings.map(spelling => oval(radius, spelling))
   expect_same_symbol(Shape.new(ovals, rule), Shape.new(ovals[..1]))
 }
+
+test "a tip keeps its length when one of its sides is divided close to it" {
+  t = each(0.003, 0.01, 0.03)
+  (side, rest) = Cubic {
+    a: vec2(0.0, 0.0),
+    b: vec2(30.0, 0.0),
+    c: vec2(70.0, 5.0),
+    d: vec2(100.0, 25.0),
+  }.split(t)
+
+  horn = Outline {
+    start: side.a,
+    steps: [
+      :cubic(side.b, side.c, side.d),
+      :cubic(rest.b, rest.c, rest.d),
+      :line(vec2(100.0, 50.0)),
+      :quadratic(vec2(50.0, 0.0), side.a),
+    ],
+  }
+
+  expect Shape.new([horn]).size().x == 100.0
+}
+
+// The outline has a cusp at its start, where its two curves are within the limit of each other.
+test "a curve that only comes close doesn't get between two copies" {
+  outline = svg_path.parse("M0 2C1 2 0 2 1 0C0 2 1 2 2 1")[0]
+  copies = [
+    divided(outline, Spelling { cuts: [4, 75, 67], start: 98, is_reversed: true }),
+    divided(outline, Spelling { cuts: [99, 50], start: 66, is_reversed: false }),
+  ]
+
+  expect Shape.new(copies, :even_odd) fails :empty
+}
+
+test "a gap closes if it's within a 20,000th of the larger curve's size" {
+  (gap, loops) = each((0.004, 1), (0.005, 2))
+  panels = "M0 0H45Q90 45 45 90H0Zm{45.0 + gap} 0H100V90H{45.0 + gap}q45 -45 0 -90"
+  expect Shape.new(svg_path.parse(panels)).colored_loops().size == loops
+}
+
+// Here the gap between two sets of cubics for one arc can look like a taper.
+test "two cuts may be close together at the tip of a thin ellipse" {
+  outlines = [[-0.9, -0.5, 0.01, 0.8, 0.9], [-0.9, -0.5, -0.075, 0.7, 0.9]].map(angles => {
+    points = angles.map(angle => "{50.0 * angle.cos()} {angle.sin()}")
+    svg_path.parse("M{points.join("A50 1 0 0 1 ")}")[0]
+  })
+
+  expect Shape.new(outlines, :even_odd) fails :empty
+}
+
+test "straight cubics that double back aren't bent toward each other" {
+  outline = svg_path.parse("M0 1L0 0C0 0 0 0 1 0C0 0 0 0 0 1C0 1 0 1 0 0")[0]
+  copies = [
+    divided(outline, Spelling { cuts: [56, 14, 75], start: 48, is_reversed: false }),
+    divided(outline, Spelling { cuts: [90, 82], start: 61, is_reversed: false }),
+  ]
+
+  expect Shape.new(copies, :even_odd) fails :empty
+}

@@ -6,6 +6,7 @@ import ./curves { Curve, Outline, Point, curves_of }
 import ./distances { Border }
 import ./filling { FillRule, Filler, Scanline }
 import ./grid { Grid, Node }
+import ./seams { without_seams }
 import ./snapping { links_of }
 
 // Within these limits, the square of a length neither overflows nor vanishes.
@@ -22,7 +23,7 @@ pub type Shape {
   internal readonly grid: Grid,
   internal readonly bounds: Bounds,
   internal readonly border: Border,
-  // Fills the traced border, in grid units, where `filler` fills the curves that were given.
+  // Fills the traced border, in grid units, where `filler` fills the curves themselves.
   internal readonly border_filler: Filler,
 }
 
@@ -42,16 +43,21 @@ pub ShapeError is Shown {
 pub data ColoredSide { from: Point, to: Point, channels: Channels }
 
 pub fn Shape.new(outlines: [Outline], rule: FillRule = :nonzero) -> Shape fails ShapeError {
-  chains = outlines.map(outline => curves_of(outline))
-  curves = chains.flat_map(chain => chain)
-  if not curves.all(curve => curve.control_points().all(point => is_in_range(point))) {
+  given = outlines.map(outline => curves_of(outline))
+  given_curves = given.flat_map(chain => chain)
+  if not given_curves.all(curve => curve.control_points().all(point => is_in_range(point))) {
     fail :out_of_range
   }
 
-  grid = Grid.around(curves) else fail :empty
-  if grid.size() < max(smallest_size, grid.origin.max_abs_component() / furthest_in_sizes) {
+  frame = Grid.around(given_curves) else fail :empty
+  if frame.size() < max(smallest_size, frame.origin.max_abs_component() / furthest_in_sizes) {
     fail :out_of_range
   }
+
+  // Merging two curves may bend one a little way out of the frame.
+  chains = without_seams(given, frame)
+  curves = chains.flat_map(chain => chain)
+  grid = Grid.around(given_curves + curves) else panic("the given curves have a size")
 
   // Loops start with different channels, which keeps a thin ring between two smooth ones whole.
   var loops = List<Loop>(), first = Channels.cyan
@@ -88,8 +94,8 @@ fn from_longest_side(nodes: [Node]) -> List<Node> {
   nodes[longest..] + nodes[..longest]
 }
 
-// Whether the point is inside the curves as they were given. A point that's exactly on the border
-// is inside if the shape is to its right, or below it.
+// Whether the point is inside the curves, where those that run together count as one. A point
+// that's exactly on the border is inside if the shape is to its right, or below it.
 pub fn Shape.contains(self, point: Point) -> Bool { @scanline(point.y).contains(point.x) }
 
 internal fn Shape.scanline(self, y: F64) -> Scanline { @filler.scanline(y) }
