@@ -247,3 +247,14 @@ test "straight cubics that double back aren't bent toward each other" {
 
   expect Shape.new(copies, :even_odd) fails :empty
 }
+
+// Each way along the diagonal rounds its middle to a different node.
+test "a line that's followed both ways leaves no hairline" {
+  outline = svg_path.parse("M0 1Q1 0 0 1Q1 0 0 0Q1 1 1 1")[0]
+  copies = [
+    divided(outline, Spelling { cuts: [65, 37, 55, 60], start: 51, is_reversed: true }),
+    divided(outline, Spelling { cuts: [59, 75], start: 82, is_reversed: false }),
+  ]
+
+  expect Shape.new(copies, :even_odd) fails :empty
+}
