@@ -79,3 +79,22 @@ test "links that are crowded onto a few nodes still join into loops" {
     expect Set.of(join(visible).flat_map(nodes => links_of(nodes))) == Set.of(visible)
   }
 }
+
+test "a line that runs to and fro from a square's corner leaves no mark, however it's rounded" {
+  (rule, (dx, dy)) = (each(FillRule.all), each((1, 0), (1, 1), (2, 1), (-1, -1), (-2, -1)))
+  corners = square(0, 0, 8)
+  var rng = random.new(3)
+  for _ in 0..40 {
+    var nodes = copy corners[..3]
+    for _ in 0..6 {
+      far = (1 + rng.below(3)) * step
+      nodes.push(Node {
+        x: corners[2].x + dx * far + rng.below(3) - 1,
+        y: corners[2].y + dy * far + rng.below(3) - 1,
+      })
+    }
+
+    expect trace_border([nodes + corners[2..]], rule).map(border => Set.of(border))
+      == [Set.of(corners)]
+  }
+}
