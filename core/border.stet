@@ -12,6 +12,10 @@ import ./snapping { Link, close_cracks, links_of, untangle }
 // one to the other is mostly rounding.
 const weld_distance = grid.span >> 18
 
+// Two runs along one line may be bent through different nodes, which leaves a sliver between them.
+// It's under this many grid units wide.
+const hairline = 4.0
+
 // Which side of a link is filled, if just one is.
 type Filled = right | left | both_or_neither
 
@@ -113,14 +117,36 @@ fn turns_further_right(link: Link, a: Link, b: Link) -> Bool {
   if a_side == b_side { b.side_of(a.to) > 0 } else { a_side > b_side }
 }
 
+// Leaves out the nodes that are on top of the one before, or at the end of a hairline.
 fn weld(nodes: [Node]) -> List<Node> {
-  var kept = List<Node>()
+  var kept = Deque<Node>()
   for node in nodes {
-    if not (kept.last() is some(last) and is_welded(last, node)) { kept.push(node) }
+    while kept.size >= 2 and is_hairpin(kept[kept.size - 2], kept[kept.size - 1], node) {
+      _ = kept.pop_back()
+    }
+
+    if not (kept.last() is some(last) and is_welded(last, node)) { kept.push_back(node) }
   }
 
-  while kept.size > 1 and is_welded(kept[0], kept[kept.size - 1]) { _ = kept.pop() }
-  kept
+  // The end has to be welded to the start as well.
+  while kept.size >= 3 {
+    (first, last) = (kept[0], kept[kept.size - 1])
+    if is_welded(first, last) or is_hairpin(kept[kept.size - 2], last, first) {
+      _ = kept.pop_back()
+    } else if is_hairpin(last, first, kept[1]) {
+      _ = kept.pop_front()
+    } else {
+      break
+    }
+  }
+
+  kept.map(node => node)
+}
+
+// Whether a path turns straight back at b, with no real width between its two sides.
+fn is_hairpin(a: Node, b: Node, c: Node) -> Bool {
+  (back, on) = (a.point() - b.point(), c.point() - b.point())
+  back.dot(on) > 0.0 and back.cross(on).abs() <= hairline * max(back.length(), on.length())
 }
 
 fn is_welded(a: Node, b: Node) -> Bool { max((a.x - b.x).abs(), (a.y - b.y).abs()) < weld_distance }
