@@ -148,3 +148,9 @@ test "a hill that's drawn twice encloses no area, under the even-odd rule" {
   twice = parse_svg_path("{hill}M0 100Q15 70 30 58Q65 30 100 100Z")
   expect Shape.new(twice, :even_odd) fails :empty
 }
+
+// 0.1 + 0.2 is a hair over 0.3, and the middle row of texels is right in the gap.
+test "parts that meet along a level line have no seam, though their sums round differently" {
+  shape = Shape.new(parse_svg_path("M0 0H.6V.3H0ZM0 .1m0 .2h.6V.6H0Z"), each(FillRule.all))
+  expect check_sizes(shape, [13], 0.01).trials[0].measurement.error == 0.0
+}
