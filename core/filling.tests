@@ -45,3 +45,25 @@ test "filling agrees with counting turns around a point" (
       == if rule is :nonzero { winding != 0 } else { winding.abs() % 2 == 1 }
   }
 }
+
+type Tenths = Int where 1 <= it <= 99
+
+test "two blocks that meet are one, however their sums were rounded" (
+  parts: [Tenths; 3],
+  is_stacked: Bool,
+  rule: FillRule,
+) {
+  ends = [F64(parts.sum()) / 10.0, parts.sum(part => F64(part) / 10.0)]
+  filler = filler_of(
+    if is_stacked {
+      [rectangle(0.0, 0.0, 30.0, ends[0]), rectangle(0.0, ends[1], 30.0, 30.0)]
+    } else {
+      [rectangle(0.0, 0.0, ends[0], 30.0), rectangle(ends[1], 0.0, 30.0, 30.0)]
+    },
+    rule,
+  )
+
+  for end in ends {
+    expect filler.contains(if is_stacked { vec2(1.0, end) } else { vec2(end, 1.0) })
+  }
+}
