@@ -14,7 +14,7 @@
 - A sharp corner is a point where the visible border turns by more than 8.13 degrees. Curves are followed in chords that stray up to 2 degrees from them, so a turn of 4 to 12 degrees at the end of a curve may count or not.
 - Where the edges of several wedges meet at a point, as in a bow tie, only each wedge's two edges have to differ.
 - The error that a tolerance limits is the worst displacement, as a fraction of the shape's longer side.
-- A point that's exactly on the border is inside if the shape is to its right or below it.
+- A point that's exactly on the border is inside if the shape is to its right or below it. Straight sides that differ only by the rounding of floats count as touching.
 - A line or a curve that goes out and comes back the same way has no area, and leaves no mark.
 - Curves count as one only along a stretch that goes from an end of either to an end of either, and only if their gap is the same at both ends, to within a 2,000th of the stretch's length. That keeps the sides of a tip apart. `contains` and the checker see the merged curves too.
 - An outline that doesn't end at its start is closed with a straight line.

@@ -2,13 +2,15 @@
 //
 // It works on the curves and not their chords, and shares nothing with the code that measures
 // distances, so it can judge that code's results.
-import ./curves { Cubic, Curve }
+import vectors { vec2 }
+import ./curves { Cubic, Curve, Point }
 
 // Which places count as inside when outlines overlap. These are SVG's two rules.
 pub type FillRule = nonzero | even_odd
 
-// Two crossings that are within `rounding` of each other count as being at the same place.
-pub type Filler { pieces: List<Piece>, rule: FillRule, rounding: F64 }
+// Two crossings that are within `rounding.x` of each other count as being at the same place, and a
+// scanline that's within `rounding.y` above a piece's end counts as being level with it.
+pub type Filler { pieces: List<Piece>, rule: FillRule, rounding: Point }
 
 // A part of an outline that only goes down or only goes up. It includes its top but not its bottom,
 // so a line through the joint of two pieces meets one of them.
@@ -44,12 +46,12 @@ pub fn Filler.new(curves: [Curve], rule: FillRule) -> Filler {
     }
   }
 
-  var furthest = 0.0
+  var furthest = vec2(0.0, 0.0)
   for curve in curves {
-    for point in curve.control_points() { furthest = max(furthest, point.x.abs()) }
+    for point in curve.control_points() { furthest = furthest.max(point.abs()) }
   }
 
-  Filler { pieces, rule, rounding: furthest * 1e-13 }
+  Filler { pieces, rule, rounding: furthest * vec2(1e-13, 1e-14) }
 }
 
 fn add_piece(edit pieces: List<Piece>, curve: Curve, from_y: F64, to_y: F64) {
@@ -77,15 +79,18 @@ fn turning_points(cubic: Cubic) -> List<F64> {
 
 pub fn Filler.scanline(self, y: F64) -> Scanline {
   var crossings = List<(F64, Int)>()
+  level = y + @rounding.y
   for piece in @pieces {
-    if piece.top <= y < piece.bottom { crossings.push((x_at(piece.curve, y), piece.winding)) }
+    if piece.top <= level < piece.bottom {
+      crossings.push((x_at(piece.curve, max(y, piece.top)), piece.winding))
+    }
   }
 
   crossings.sort_with((a, b) => a.0 < b.0)
   var flips = List<F64>(), winding = 0
   for (x, change) in crossings {
     if is_filled(@rule, winding) != is_filled(@rule, winding + change) {
-      if flips.last() is some(last) and x - last <= @rounding {
+      if flips.last() is some(last) and x - last <= @rounding.x {
         _ = flips.pop()
       } else {
         flips.push(x)
