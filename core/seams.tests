@@ -258,3 +258,13 @@ test "a line that's followed both ways leaves no hairline" {
 
   expect Shape.new(copies, :even_odd) fails :empty
 }
+
+test "a gap or a stroke along a gentle curve stays, beside far larger outlines that cancel" {
+  (path, corners) = each(
+    ("M0 0H50Q50.8 25 50.8 50Q50.8 75 50 100H0ZM50.3 0H100V100H50.3Q51.9 50 50.3 0Z", 8),
+    ("M50 0Q51.6 50 50 100Z", 2),
+  )
+
+  shape = Shape.new(svg_path.parse("{path}M0 0H9000V9000ZM0 0L9000 9000V0Z"))
+  expect shape.colored_loops().sum(sides => sharp_corners(sides).size) == corners
+}
