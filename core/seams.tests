@@ -268,3 +268,34 @@ test "a gap or a stroke along a gentle curve stays, beside far larger outlines t
   shape = Shape.new(svg_path.parse("{path}M0 0H9000V9000ZM0 0L9000 9000V0Z"))
   expect shape.colored_loops().sum(sides => sharp_corners(sides).size) == corners
 }
+
+fn moved(outline: Outline, offset: Point) -> Outline {
+  steps = outline.steps.map(step => match step {
+    :line(to) => Step.line(to + offset)
+    :quadratic(b, to) => Step.quadratic(b + offset, to + offset)
+    :cubic(b, c, to) => Step.cubic(b + offset, c + offset, to + offset)
+  })
+
+  Outline { start: outline.start + offset, steps }
+}
+
+test "a gap or a stroke of over a thousandth stays, however far a stray line goes" (
+  track: Track,
+  spellings: [Spelling; 2],
+  stray: Percent,
+  is_gap: Bool,
+) {
+  // The shape is under 220 across, and the curves are closest where they're steepest.
+  steps = List.filled_by(100, i => track.at(F64(i + 1) / 100.0) - track.at(F64(i) / 100.0))
+  lift = 0.23 * (steps.map(step => step.length() / step.x).max() else panic("there are steps"))
+  upper = track.block(0.0, 1.0, if is_gap { -70.0 } else { 120.0 + lift }, spellings[1])
+  outlines = [
+    track.block(0.0, 1.0, 120.0, spellings[0]),
+    moved(upper, track.turned(vec2(0.0, -lift))),
+    Outline.polygon([vec2(0.0, 0.0), vec2(100.0 * F64(stray), 0.0)]),
+  ]
+
+  loops = Shape.new(outlines, :even_odd).colored_loops()
+  expect loops.size == (if is_gap { 2 } else { 1 })
+  expect loops.all(sides => sharp_corners(sides).size == 4)
+}
