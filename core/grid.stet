@@ -5,8 +5,8 @@ import ./curves { Cubic, Curve, Point }
 // The number of grid units along a shape's longer side. An F32 holds every one of them exactly.
 pub const span = 1 << 24
 
-// A chord stays this close to its curve, in grid units.
-const chord_tolerance = F64(span >> 13)
+// A chord stays within this fraction of the shape's size from its curve.
+const chord_tolerance = 1.0 / 8192.0
 
 // A chord also stays within 2 degrees of its curve's direction, so that the joints between chords
 // are never mistaken for corners. This is that angle's tangent.
@@ -42,19 +42,16 @@ pub fn Grid.to_grid(self, point: Point) -> Point { (point - @origin) / @unit }
 
 pub fn Grid.to_shape(self, point: Point) -> Point { @origin + point * @unit }
 
-// Returns the corners of a polygon that follows a closed chain of curves.
-pub fn Grid.polygon(self, curves: [Curve]) -> List<Node> {
+// Returns the corners of a polygon that follows a closed chain of curves. `shape_size` is in grid
+// units.
+pub fn Grid.polygon(self, curves: [Curve], shape_size: F64 = F64(span)) -> List<Node> {
   var nodes = List<Node>()
   for curve in curves {
     match curve {
       :line(_, to) => nodes.push(nearest_node(@to_grid(to)))
       :cubic(Cubic { a, b, c, d }) => {
-        add_chords(edit nodes, Cubic {
-          a: @to_grid(a),
-          b: @to_grid(b),
-          c: @to_grid(c),
-          d: @to_grid(d),
-        })
+        cubic = Cubic { a: @to_grid(a), b: @to_grid(b), c: @to_grid(c), d: @to_grid(d) }
+        add_chords(edit nodes, cubic, shape_size * chord_tolerance)
       }
     }
   }
@@ -62,10 +59,10 @@ pub fn Grid.polygon(self, curves: [Curve]) -> List<Node> {
   nodes
 }
 
-fn add_chords(edit nodes: List<Node>, cubic: Cubic) {
+fn add_chords(edit nodes: List<Node>, cubic: Cubic, tolerance: F64) {
   var waiting: List<Cubic> = [cubic]
   while waiting.pop() is some(part) {
-    if is_one_chord(part) {
+    if is_one_chord(part, tolerance) {
       nodes.push(nearest_node(part.d))
     } else {
       (first, second) = part.split(0.5)
@@ -75,7 +72,7 @@ fn add_chords(edit nodes: List<Node>, cubic: Cubic) {
 }
 
 // A curve's direction is always a mix of the directions of its three legs.
-fn is_one_chord(cubic: Cubic) -> Bool {
+fn is_one_chord(cubic: Cubic, tolerance: F64) -> Bool {
   legs = [cubic.b - cubic.a, cubic.c - cubic.b, cubic.d - cubic.c]
   if legs.all(leg => leg.max_abs_component() <= smallest_part / 3.0) { return true }
 
@@ -83,7 +80,7 @@ fn is_one_chord(cubic: Cubic) -> Bool {
   bulge = 0.75 * max(along.cross(legs[0]).abs(), along.cross(legs[2]).abs())
 
   // The extra unit excuses a leg that's too short to have a direction on the grid.
-  bulge <= chord_tolerance
+  bulge <= tolerance
     and legs.all(leg => along.cross(leg).abs() <= chord_slope * along.dot(leg) + 1.0)
 }
 

@@ -5,7 +5,7 @@ import ./coloring { Channels, Loop }
 import ./curves { Curve, Outline, Point, curves_of }
 import ./distances { Border }
 import ./filling { FillRule, Filler, Scanline }
-import ./grid { Grid, Node }
+import ./grid { Grid, Node, span }
 import ./seams { without_seams }
 import ./snapping { links_of }
 
@@ -61,13 +61,13 @@ pub fn Shape.new(outlines: [Outline], rule: FillRule = :nonzero) -> Shape fails 
 
   // Loops start with different channels, which keeps a thin ring between two smooth ones whole.
   var loops = List<Loop>(), first = Channels.cyan
-  for nodes in trace_border(chains.map(chain => grid.polygon(chain)), rule) {
+  for nodes in border_of(chains, grid, rule) {
     loops.push(Loop.new(from_longest_side(nodes), first))
     first = first.next()
   }
 
   if loops.is_empty() { fail :empty }
-  bounds = union_of(loops.flat_map(each => each.nodes.map(node => Bounds.of(node, node))))
+  bounds = bounds_of(loops.flat_map(each => each.nodes))
   sides = loops
     .flat_map(each => links_of(each.nodes))
     .map(link => Curve.line(link.from.point(), link.to.point()))
@@ -79,6 +79,24 @@ pub fn Shape.new(outlines: [Outline], rule: FillRule = :nonzero) -> Shape fails 
     border_filler: Filler.new(sides, :nonzero),
     loops,
   }
+}
+
+// The grid also covers outlines that leave no mark. If the shape turns out to be much smaller, it's
+// traced again with chords to suit, since the first ones could bridge a real gap or lose a stroke.
+fn border_of(chains: [List<Curve>], grid: Grid, rule: FillRule) -> List<List<Node>> {
+  rough = trace_border(chains.map(chain => grid.polygon(chain)), rule)
+  nodes = rough.flat_map(each => each)
+  size = if nodes.is_empty() { 0.0 } else { bounds_of(nodes).size().max_abs_component() }
+  if size >= F64(span) / 4.0 { return rough }
+
+  // Any finer, and the chords would be lost in the grid's own rounding.
+  trace_border(chains.map(chain => grid.polygon(chain, max(size, F64(span) / 256.0))), rule)
+}
+
+fn bounds_of(nodes: [Node]) -> Bounds {
+  require not nodes.is_empty()
+
+  union_of(nodes.map(node => Bounds.of(node, node)))
 }
 
 fn is_in_range(point: Point) -> Bool {
