@@ -1,5 +1,8 @@
 # Notes
 
+## Open questions
+- **Must a thin gap stay even in a tiny remnant of outlines that cancel?** The limit for merging curves goes by their size, since an arc's cubics are only that exact. So rule 8 can fail in a shape that's under a 20th of a curve that it runs along. README.md gives the limits.
+
 ## What must always hold
 1. Edges that meet at a sharp corner never get the same set of channels.
 2. Every stored texel's median agrees with whether its center is inside the shape.

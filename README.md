@@ -3,7 +3,9 @@ Bakes outlines into tiny three-channel distance bitmaps, and draws them at any s
 
 Each edge is given two of the three channels, so that every corner falls between channels. Drawing interpolates the channels, and their median decides the coverage. Outlines may have lines and Bézier curves, run either way, and overlap or cross themselves.
 
-A symbol may be built from parts. Outlines that run along the same line, curve or arc leave no seam, wherever each is divided. Two curves count as one where they run side by side, **within a 20,000th of the larger one's size**. That's the longer side of the box around its control points, and an arc is followed in curves of up to 45 degrees. So a gap or a stroke that's wider than a thousandth of the shape stays, unless it runs along a curve that's over 20 times the size of the finished shape. Coordinates that were rounded more coarsely than the limit can still leave a seam.
+A symbol may be built from parts. Outlines that run along the same line, curve or arc leave no seam, wherever each is divided. Two curves count as one where they run side by side **within a 20,000th of the larger one's size**, which is the longer side of the box around its control points. An arc counts as curves of up to 45 degrees each. Parts whose coordinates were rounded more coarsely than that can still show a seam.
+
+So a gap or a stroke that's wider than a thousandth of the shape stays. The exception is a shape that's a tiny remnant of outlines that cancel: under a 20th of the curve that the gap runs along, or under a 250th of all its outlines.
 
 ## Using it
 Add the package with `stet add DIR you/sharpcorners`, where DIR is this folder.
@@ -71,8 +73,8 @@ These are bench/main.stet's times for a shield with a cross cut out of it, on on
 
 ## What's proved
 - In each loop of a shape's traced border, two sides that meet at a turn of more than 8.13 degrees never get the same set of channels. Tracing that border from the outlines is only tested.
-- In every field that `bake` returns, each texel's median is 128 or more exactly when `shape.contains` its center. That `contains` follows the curves correctly is only tested, against a count of turns around the point.
+- In every field that `bake` returns, each texel's median is 128 or more exactly when `shape.contains` its center. That `contains` follows the curves correctly is only tested, against a count of turns around the point, and it sees curves that run together as one.
 - `check_sizes` never recommends a field whose measured error exceeds the tolerance. If any tried size meets it, the smallest such size is recommended. The measuring itself is only tested, against a comparison of every pair of pixels.
 - `bake` and `check_sizes` fail only for a size that leaves no room inside the margins, and a `draw` that fails leaves the picture as it was.
 
-The distances, the removal of specks between texels, drawing and reading SVG paths are only tested. Indexes and sums that aren't proved safe are checked at run time, and some loops aren't proved to end.
+That parts leave no seam, and that real gaps stay, is only tested, on generated parts and the single outlines of what they fill. The distances, the removal of specks between texels, drawing and reading SVG paths are only tested too. Indexes and sums that aren't proved safe are checked at run time, and some loops aren't proved to end.

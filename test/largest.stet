@@ -1,7 +1,18 @@
-// Puts the largest field and picture, and an outline with very many sides, through a real build.
+// Puts the largest field and picture, and outlines with very many sides and shared curves, through
+// a real build.
 import math { tau }
 import sharpcorners { Color, Outline, Shape, Style }
 import vectors { vec2 }
+
+// A circle of many arcs, whose first one starts at the angle.
+fn circle(arcs: Int, start: F64) -> Outline {
+  points = List.filled_by(arcs + 1, i => {
+    angle = start + tau * F64(i % arcs) / F64(arcs)
+    "{angle.cos()} {angle.sin()}"
+  })
+
+  sharpcorners.parse_svg_path("M{points.join("A1 1 0 0 1 ")}")[0]
+}
 
 fn main() {
   star = Shape.new(sharpcorners.parse_svg_path("M50 0L79.4 90.5L2.4 34.5H97.6L20.6 90.5Z"))
@@ -22,4 +33,10 @@ fn main() {
 
   size = sharpcorners.check_sizes(gear, [8, 64], 0.01).recommended?.field.layout.width
   if size != 64 { panic("a gear of 200,000 sides should need 64 texels") }
+
+  disc = Shape.new([circle(100_000, 0.0), circle(70_001, 1.0), circle(3, 2.0)], :even_odd)
+  if disc.colored_loops().size != 1
+      or sharpcorners.check_sizes(disc, [12], 0.01).recommended is none {
+    panic("a circle that's drawn three times, in 170,000 arcs, should be a plain disc")
+  }
 }
