@@ -305,3 +305,28 @@ test "a gap or a stroke of over a thousandth stays, however far a stray line goe
   expect true_corners.size == 4 * loops.size
   expect true_corners.all(a => corners.any(b => (a - b).length() < 0.1))
 }
+
+test "a very thin ellipse that's cut close to its tip leaves no speck there" {
+  arc = "A40 0.4 30 0 0 "
+  points = [
+    "-34.62905004510548 -20.00285388489613",
+    "-26.64756487649386 -15.087807291176958",
+    "3.9702523942738708 2.750749738311308",
+    "34.640126321313396 20.00107058579797",
+    "34.6371628036366 19.987722122843916",
+    "29.469992418381118 16.769463934249032",
+    "-33.74912853405243 -19.586634711834733",
+    "-34.62905004510548 -20.00285388489613",
+  ]
+
+  other_points = [
+    "-24.35347552844783 -14.38708429162379",
+    "-15.994810760071315 -8.82368490575936",
+    "19.924985806942153 11.87998783188162",
+    "33.89458581790354 19.47103948598284",
+    "-24.35347552844783 -14.38708429162379",
+  ]
+
+  outlines = svg_path.parse("M{points.join(arc)}M{other_points.join(arc)}")
+  expect Shape.new(outlines, :even_odd) fails :empty
+}
