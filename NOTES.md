@@ -19,7 +19,7 @@
 - The error that a tolerance limits is the worst displacement, as a fraction of the shape's longer side.
 - A point that's exactly on the border is inside if the shape is to its right or below it. Straight sides that differ only by the rounding of floats count as touching.
 - A line or a curve that goes out and comes back the same way has no area, and leaves no mark.
-- Curves count as one only along a stretch that goes from an end of either to an end of either, and only if their gap is the same at both ends, to within a 2,000th of the stretch's length. That keeps the sides of a tip apart. `contains` and the checker see the merged curves too.
+- Curves count as one only along a stretch that goes from an end of either to an end of either, and only if their gap is the same at both ends, to within a 2,000th of the stretch's length. That keeps the sides of a tip apart. In a shape that has shared curves, the gap may also change by a 200,000th of the larger curve's size, so a tip can lose a part that's narrower than that. `contains` and the checker see the merged curves too.
 - An outline that doesn't end at its start is closed with a straight line.
 - Outlines that enclose no area, such as a font's space, are refused as `:empty`.
 - A shape is refused as `:out_of_range` if a coordinate isn't finite or is beyond 1e100, if it's smaller than 1e-100, or if it's more than 1e9 of its own sizes from (0, 0).

@@ -12,8 +12,8 @@ import ./stretches { Stretch, shared_stretch }
 const closeness = 1.0 / 20_000.0
 
 // Exact copies are merged first, so that a curve that only comes close can't get between them. The
-// last round is for short stretches, where a gap from rounding looks like a taper until the
-// stretches on either side have been merged.
+// last round is for short stretches, where the error of an arc's cubics looks like a taper until
+// the stretches on either side have been merged.
 const rounds = [1e-9, closeness, closeness]
 
 // A cubic, and how many more times the outlines follow it forward than backward.
@@ -95,11 +95,14 @@ fn Piece.forward(self) -> Cubic {
 
 // Has the smaller source stand for whatever the two share.
 fn merge(edit smaller: Source, edit larger: Source, tolerance: F64, edit lines: List<Curve>) {
+  // At the tip of a thin ellipse, a true copy tapers by about this much.
+  slack = tolerance / 10.0
+
   // A piece that's cut is replaced by others at the end of its list, which aren't visited again.
   for i in reverse 0..smaller.pieces.size {
     for j in reverse 0..larger.pieces.size {
       kept = smaller.pieces[i]
-      (other, stretch) = overlap(kept, larger.pieces[j], tolerance) else continue
+      (other, stretch) = overlap(kept, larger.pieces[j], tolerance, slack) else continue
       (from, to) = (stretch.from, stretch.to)
       _ = smaller.pieces.swap_remove(i)
       _ = larger.pieces.swap_remove(j)
@@ -126,9 +129,11 @@ fn merge(edit smaller: Source, edit larger: Source, tolerance: F64, edit lines: 
 
 // Returns the second piece, turned to go the same way as the first, and the stretch that they
 // share.
-fn overlap(first: Piece, second: Piece, tolerance: F64) -> (Piece, Stretch)? {
+fn overlap(first: Piece, second: Piece, tolerance: F64, slack: F64 = 0.0) -> (Piece, Stretch)? {
   [second, second.reversed()]
-    .filter_map(piece => shared_stretch(first.cubic, piece.cubic, tolerance).map(it => (piece, it)))
+    .filter_map(
+      piece => shared_stretch(first.cubic, piece.cubic, tolerance, slack).map(it => (piece, it))
+    )
     .max_by(((_, stretch)) => stretch.length)
 }
 

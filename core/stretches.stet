@@ -20,8 +20,8 @@ pub data Contact { point: Point, first: F64, second: F64, gap: Point }
 pub data Stretch { from: Contact, to: Contact, length: F64 }
 
 // Returns the longest stretch in which the curves go the same way, side by side, and are within
-// `tolerance` of each other.
-pub fn shared_stretch(first: Cubic, second: Cubic, tolerance: F64) -> Stretch? {
+// `tolerance` of each other. Their gap may change by `slack` without counting as a taper.
+pub fn shared_stretch(first: Cubic, second: Cubic, tolerance: F64, slack: F64 = 0.0) -> Stretch? {
   starts = contacts(first, second, 0.0, tolerance)
   if starts.is_empty() { return none }
   ends = contacts(first, second, 1.0, tolerance)
@@ -33,7 +33,7 @@ pub fn shared_stretch(first: Cubic, second: Cubic, tolerance: F64) -> Stretch? {
       (a, b) = (first.part(from.first, to.first), second.part(from.second, to.second))
       length = min(length_of_legs(a), length_of_legs(b))
       is_joint = from.point == to.point and length <= tolerance
-      is_parallel = (to.gap - from.gap).length() <= length * taper
+      is_parallel = (to.gap - from.gap).length() <= length * taper + slack
       if is_parallel and not is_joint and stay_together(a, b, tolerance) {
         stretches.push(Stretch { from, to, length })
       }
