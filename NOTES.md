@@ -1,8 +1,5 @@
 # Notes
 
-## Open questions
-- **Must a thin gap stay even in a tiny remnant of outlines that cancel?** The limit for merging curves goes by their size, since an arc's cubics are only that exact. So rule 8 can fail in a shape that's under a 20th of a curve that it runs along. README.md gives the limits.
-
 ## What must always hold
 1. Edges that meet at a sharp corner never get the same set of channels.
 2. Every stored texel's median agrees with whether its center is inside the shape.
@@ -11,19 +8,19 @@
 5. Outlines may run either way, overlap or touch. Where they touch along a line or a curve, no seam shows inside the symbol, and no ghost outside it.
 6. A symbol, with its outline and glow, never spills out of its field's rectangle, and shows no box around it.
 7. Outlines that run along the same curve or arc give the symbol of the single outline of what they fill, under either fill rule, wherever each starts or is divided. A stretch that they bury or cancel has no loop, corner, outline or glow, and doesn't count in the shape's size.
-8. A gap or a stroke that's wider than a thousandth of the shape's longer side stays, and sharp tips stay sharp.
+8. A gap or a stroke that's wider than a thousandth of the shape's longer side stays, and sharp tips stay sharp. Only a tiny remnant of outlines that cancel may lose a thin one, within the limits that README.md gives.
 
 ## Other rules
 - A sharp corner is a point where the visible border turns by more than 8.13 degrees. Curves are followed in chords that stray up to 2 degrees from them, so a turn of 4 to 12 degrees at the end of a curve may count or not.
 - Where the edges of several wedges meet at a point, as in a bow tie, only each wedge's two edges have to differ.
 - The error that a tolerance limits is the worst displacement, as a fraction of the shape's longer side.
-- A point that's exactly on the border is inside if the shape is to its right or below it. Straight sides that differ only by the rounding of floats count as touching.
+- A point that's exactly on the border is inside if the shape is to its right or below it.
 - A line or a curve that goes out and comes back the same way has no area, and leaves no mark.
 - Curves count as one only along a stretch that goes from an end of either to an end of either, and only if their gap is the same at both ends, to within a 2,000th of the stretch's length. That keeps the sides of a tip apart. In a shape that has shared curves, the gap may also change by a 200,000th of the larger curve's size, so a tip can lose a part that's narrower than that. `contains` and the checker see the merged curves too.
 - An outline that doesn't end at its start is closed with a straight line.
 - Outlines that enclose no area, such as a font's space, are refused as `:empty`.
 - A shape is refused as `:out_of_range` if a coordinate isn't finite or is beyond 1e100, if it's smaller than 1e-100, or if it's more than 1e9 of its own sizes from (0, 0).
-- Distances are to chords within an 8,000th of the outlines' extent from their curves. That extent includes control points and lines that leave no mark, so a shape that's under a quarter of it gets chords to suit its own size. Corners closer together than a 260,000th of the extent count as one, and a sliver that's narrower than a 4,000,000th of it is left out.
+- Distances are to chords within an 8,000th of the outlines' extent from their curves. That extent includes control points and lines that leave no mark, so a shape that's under a quarter of it gets chords to suit its own size. Corners closer together than a 260,000th of the extent count as one, and a sliver that's narrower than a 4,000,000th of it may be left out.
 - A loop with just one corner also changes channels on its far side. A loop with none has one set.
 - A field or a picture has at most 16,384 texels or pixels on a side, and a reach is at most 126.
 - Channels stop at `reach + 1.5` texels from the border. Where two unrelated edges would mix into a speck, a channel is moved toward its texel's median, so it's no longer a plain distance.

@@ -228,6 +228,19 @@ test "a gap closes if it's within a 20,000th of the larger curve's size" {
   expect Shape.new(svg_path.parse(panels)).colored_loops().size == loops
 }
 
+test "a gap between straight sides only closes if it's within the rounding of floats" {
+  (is_stacked, limit) = each((true, 1e-14), (false, 1e-13))
+  is_within = each(true, false)
+  gap = limit * if is_within { 90.0 } else { 110.0 }
+  (path, in_gap) = if is_stacked {
+    ("M0 0H100V40H0ZM0 {40.0 + gap}H100V100H0Z", vec2(50.0, 40.0))
+  } else {
+    ("M0 0H40V100H0ZM{40.0 + gap} 0H100V100H{40.0 + gap}Z", vec2(40.0, 50.0))
+  }
+
+  expect Shape.new(svg_path.parse(path)).contains(in_gap) == is_within
+}
+
 // Here the gap between two sets of cubics for one arc can look like a taper.
 test "two cuts may be close together at the tip of a thin ellipse" {
   outlines = [[-0.9, -0.5, 0.01, 0.8, 0.9], [-0.9, -0.5, -0.075, 0.7, 0.9]].map(angles => {
