@@ -69,12 +69,14 @@ pub fn plain_distance(polygon: [Point], point: Point) -> F64 {
 }
 
 // Returns the points at which a loop turns by more than 8.13 degrees.
-pub fn sharp_corners(sides: [ColoredSide]) -> List<Point> {
+pub fn sharp_corners(sides: [ColoredSide]) -> List<Point> { turns_over(8.13, sides) }
+
+pub fn turns_over(degrees: F64, sides: [ColoredSide]) -> List<Point> {
   var corners = List<Point>()
   for i, side in sides {
     next = sides[(i + 1) % sides.size]
     (before, after) = (side.to - side.from, next.to - next.from)
-    if before.cross(after).atan2(before.dot(after)).abs().to_degrees() > 8.13 {
+    if before.cross(after).atan2(before.dot(after)).abs().to_degrees() > degrees {
       corners.push(side.to)
     }
   }

@@ -1,0 +1,149 @@
+import vectors { vec2 }
+import ./baking { bake }
+import ./curves { Outline, Point, Step }
+import ./drawing { Band, Placement, Style, draw }
+import ./field { Field, Length, Reach }
+import ./filling { FillRule }
+import ./image { Color, Image }
+import ./samples { Spot, plain_distance, rectangle, turns_over }
+import ./shape { Shape }
+
+type SmallReach = Int where 0 <= it <= 2
+type SmallSize = Int where 12 <= it <= 32
+
+const white = Color.hex(0xffffff)
+
+// Draws what's within `radius` texels of a point, with `zoom` pixels to a texel.
+fn close_up(field: Field, point: Point, radius: Int, zoom: Int, style: Style) -> Image {
+  var image = Image.new(2 * radius * zoom, 2 * radius * zoom)
+  scale = F64(zoom) / field.layout.texel_size
+  offset = vec2(1.0, 1.0) * F64(radius * zoom) - point * scale
+  draw(edit image, field, Placement { offset, scale }, style)
+  image
+}
+
+fn degrees_between(a: Point, b: Point) -> F64 { a.cross(b).atan2(a.dot(b)).abs().to_degrees() }
+
+// Returns each lone corner of a shape with straight sides, between the corners next to it.
+fn plain_lone_corners(shape: Shape, texel_size: F64) -> List<[Point; 3]> {
+  var all = List<[Point; 3]>()
+  for sides in shape.colored_loops() {
+    // A side may come in several parts.
+    ends = turns_over(0.01, sides)
+    for i, tip in ends {
+      all.push([ends[(i + ends.size - 1) % ends.size], tip, ends[(i + 1) % ends.size]])
+    }
+  }
+
+  all.filter(([from, tip, to]) => {
+    near = all.count(other => plain_distance(other[1..], tip) < 2.999 * texel_size)
+    59.99 <= degrees_between(from - tip, to - tip) < 180.0 - 8.13 and near == 2
+  })
+}
+
+// Returns how many there were.
+fn expect_lone_corners_in_place(shape: Shape, size: Length, reach: Reach) -> Int {
+  field = bake(shape, size, reach)
+  texel_size = field.layout.texel_size
+  lone = plain_lone_corners(shape, texel_size)
+  for [from, tip, to] in lone {
+    image = close_up(field, tip, 1, 32, Style { fill: white })
+    for y in 0..64 {
+      dy = (F64(y) - 31.5) / 32.0
+      scanline = shape.scanline(tip.y + dy * texel_size)
+      for x in 0..64 {
+        dx = (F64(x) - 31.5) / 32.0
+        is_ink = image.pixels[y * 64 + x] >> 24 >= 128
+        if dx * dx + dy * dy > 1.0 or is_ink == scanline.contains(tip.x + dx * texel_size) {
+          continue
+        }
+
+        point = tip + vec2(dx, dy) * texel_size
+        distance = min(plain_distance([from, tip], point), plain_distance([tip, to], point))
+        expect distance / texel_size <= 0.05
+      }
+    }
+  }
+
+  lone.size
+}
+
+type Polygon = List<Spot> where 3 <= it.size <= 6
+type Polygons = List<Polygon> where 1 <= it.size <= 3
+
+test "the lone corners of polygons on round coordinates are drawn in their places" (
+  polygons: Polygons,
+  rule: FillRule,
+  size: SmallSize,
+  reach: SmallReach,
+) {
+  outlines = polygons.map(spots => Outline.polygon(spots.map(spot => spot.point())))
+  shape = Shape.new(outlines, rule) catch :empty { return }
+  _ = expect_lone_corners_in_place(shape, size, reach)
+}
+
+type Sign = Int where -1 <= it <= 1
+type Stride = Int where -3 <= it <= 3
+
+// A side that leaves a tip in the direction (x, y), and may curve to either hand.
+data Arm { x: Stride, y: Stride, bend: Sign }
+
+// The tip is on a texel's center, halfway between two, or halfway between four.
+data Kite { half_x: Bool, half_y: Bool, first: Arm, second: Arm, is_hole: Bool }
+
+fn Arm.span(self) -> Point {
+  vec2(F64(@x), F64(@y)) * (6.0 / F64(max(@x.abs(), @y.abs())))
+}
+
+// From the tip to the curve's control point.
+fn Arm.tangent(self) -> Point { @span() / 2.0 + @span().perpendicular() * (F64(@bend) / 6.0) }
+
+fn Arm.step(self, tip: Point, end: Point) -> Step {
+  if @bend == 0 { :line(end) } else { :quadratic(tip + @tangent(), end) }
+}
+
+fn Kite.tip(self) -> Point { vec2(F64(Int(@half_x)), F64(Int(@half_y))) / 2.0 }
+
+// Other outlines make the shape 24 wide and high, so the texels stay where they are.
+fn Kite.shape(self, tip: Point) -> Shape {
+  (first, second) = (@first.span(), @second.span())
+  middle = first / first.length() + second / second.length()
+  steps = [
+    @first.step(tip, tip + first),
+    Step.line(tip + middle * (8.0 / middle.length())),
+    Step.line(tip + second),
+    @second.step(tip, tip),
+  ]
+
+  others: List<Outline> = if @is_hole {
+    [rectangle(-12.0, -12.0, 12.0, 12.0)]
+  } else {
+    [rectangle(-12.0, -12.0, -11.0, -11.0), rectangle(11.0, 11.0, 12.0, 12.0)]
+  }
+
+  Shape.new(others + [Outline { start: tip, steps }], :even_odd)
+}
+
+test "a corner looks the same on round coordinates as a thousandth of a texel away" (
+  kite: Kite,
+  reach: SmallReach,
+  nudge: (Sign, Sign),
+) {
+  (first, second) = (kite.first, kite.second)
+  if first.x * second.y == first.y * second.x { return }
+
+  // Rounding to bytes, or mending a clash, moves a narrower tip by more, on any coordinates.
+  if degrees_between(first.tangent(), second.tangent()) < 35.0 { return }
+
+  style = Style { fill: white, outline: Band { color: Color.hex(0), width: F64(reach) / 2.0 } }
+  moved = kite.tip() + vec2(F64(nudge.0), F64(nudge.1)) * 0.001
+  round = close_up(bake(kite.shape(kite.tip()), 26 + 2 * reach, reach), kite.tip(), 2, 8, style)
+  nearby = close_up(bake(kite.shape(moved), 26 + 2 * reach, reach), kite.tip(), 2, 8, style)
+
+  // Red shows the fill, and alpha the outline too. A quarter of a pixel is a 32nd of a texel.
+  for i, pixel in round.pixels {
+    for shift in [0, 24] {
+      expect (Int((pixel >> shift) & 255) - Int((nearby.pixels[i] >> shift) & 255)).abs() <= 64
+    }
+  }
+}
