@@ -2,13 +2,14 @@
 
 ## What must always hold
 1. Edges that meet at a sharp corner never get the same set of channels.
-2. Every stored texel's median agrees with whether its center is inside the shape.
+2. Every stored texel's median agrees with whether its center is inside the shape, even when that center is on the border.
 3. A size whose measured error exceeds the tolerance is never recommended.
 4. The recommended size is the smallest tried one that meets the tolerance, and there is one whenever any does.
 5. Outlines may run either way, overlap or touch. Where they touch along a line or a curve, no seam shows inside the symbol, and no ghost outside it.
 6. A symbol, with its outline and glow, never spills out of its field's rectangle, and shows no box around it.
 7. Outlines that run along the same curve or arc give the symbol of the single outline of what they fill, under either fill rule, wherever each starts or is divided. A stretch that they bury or cancel has no loop, corner, outline or glow, and doesn't count in the shape's size.
 8. A gap or a stroke that's wider than a thousandth of the shape's longer side stays, and sharp tips stay sharp. Only a tiny remnant of outlines that cancel may lose a thin one, within the limits that README.md gives.
+9. A corner is as sharp on round coordinates as on any others nearby, whether it points in or out, has straight or curved sides, or has an outline.
 
 ## Other rules
 - A sharp corner is a point where the visible border turns by more than 8.13 degrees. Curves are followed in chords that stray up to 2 degrees from them, so a turn of 4 to 12 degrees at the end of a curve may count or not.

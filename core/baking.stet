@@ -89,8 +89,8 @@ fn estimate(shape: Shape, layout: Layout) -> List<Texel> {
 fn to_byte(level: F32) -> u8 { u8((level + 0.5).to_int_clamped(0, 255)) }
 
 // Puts each texel on its side of the traced border, at the distance that was measured. That fills
-// the shape's middle, and mends the sign beyond a tip that's too narrow for rounding to tell its
-// sides apart.
+// the shape's middle, and mends the sign on the border itself, and beyond a tip that's too narrow
+// for rounding to tell its sides apart.
 fn fill_border(edit texels: [Texel], shape: Shape, layout: Layout) {
   require texels.size == layout.width * layout.height
 
@@ -100,7 +100,7 @@ fn fill_border(edit texels: [Texel], shape: Shape, layout: Layout) {
     scanline = shape.border_filler.scanline(first.y)
     for x, edit texel in texels[y * layout.width..(y + 1) * layout.width] {
       if texel.is_inside() != scanline.contains(first.x + F64(x) * spacing) {
-        texel = Texel.gray(255 - texel.median())
+        texel = texel.with_median(255 - texel.median())
       }
     }
   }
@@ -128,6 +128,6 @@ fn on_side(texel: Texel, is_inside: Bool) -> Texel {
   if texel.is_inside() == is_inside {
     texel
   } else {
-    Texel.gray(if is_inside { 128 } else { 127 })
+    texel.with_median(if is_inside { 128 } else { 127 })
   }
 }

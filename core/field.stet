@@ -45,6 +45,19 @@ pub fn Texel.median(self) -> u8 {
 
 pub fn Texel.is_inside(self) -> Bool { @median() >= 128 }
 
+// Moves the median, and takes along only the channels that are in its way. One that's left may be
+// carrying an edge on past a corner.
+internal fn Texel.with_median(self, level: u8) -> Texel {
+  claim result.median() == level
+
+  (low, high) = (min(@median(), level), max(@median(), level))
+  Texel {
+    red: if low <= @red <= high { level } else { @red },
+    green: if low <= @green <= high { level } else { @green },
+    blue: if low <= @blue <= high { level } else { @blue },
+  }
+}
+
 pub fn Texel.gray(level: u8) -> Texel { Texel { red: level, green: level, blue: level } }
 
 pub fn Field.texel(self, x: Int, y: Int) -> Texel {
