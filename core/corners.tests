@@ -7,6 +7,7 @@ import ./filling { FillRule }
 import ./image { Color, Image }
 import ./samples { Spot, plain_distance, rectangle, turns_over }
 import ./shape { Shape }
+import ./svg_path
 
 type SmallReach = Int where 0 <= it <= 2
 type SmallSize = Int where 12 <= it <= 32
@@ -80,6 +81,16 @@ test "the lone corners of polygons on round coordinates are drawn in their place
   outlines = polygons.map(spots => Outline.polygon(spots.map(spot => spot.point())))
   shape = Shape.new(outlines, rule) catch :empty { return }
   _ = expect_lone_corners_in_place(shape, size, reach)
+}
+
+test "mending a clash nearby doesn't round off a lone corner" {
+  (path, size, reach) = each(
+    ("M13 15H15V22H13ZM6 15H11V20H6Z", 20, 2),
+    ("M1 5H8V7H5V8H1Z", 17, 2),
+    ("M8 0H0V1ZM7 2L0 1L3 8Z", 17, 1),
+  )
+
+  expect expect_lone_corners_in_place(Shape.new(svg_path.parse(path)), size, reach) > 0
 }
 
 type Sign = Int where -1 <= it <= 1
