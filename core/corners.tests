@@ -1,3 +1,5 @@
+import math { tau }
+import random
 import vectors { vec2 }
 import ./baking { bake }
 import ./curves { Outline, Point, Step }
@@ -93,6 +95,56 @@ test "mending a clash nearby doesn't round off a lone corner" {
   expect expect_lone_corners_in_place(Shape.new(svg_path.parse(path)), size, reach) > 0
 }
 
+fn polar(angle: F64, length: F64) -> Point { vec2(angle.cos(), angle.sin()) * length }
+
+// Makes a shape 24 wide and high, so its texels stay where they are whatever is put in its middle.
+fn backdrop(is_filled: Bool) -> List<Outline> {
+  if is_filled { return [rectangle(-12.0, -12.0, 12.0, 12.0)] }
+  [rectangle(-12.0, -12.0, -11.0, -11.0), rectangle(11.0, 11.0, 12.0, 12.0)]
+}
+
+// Bakes the polygons, which have to be within 12 of (0, 0), with a texel for each unit.
+fn expect_in_place_at_unit_size(polygons: [List<Point>], is_hole: Bool, reach: SmallReach) -> Int {
+  outlines = backdrop(is_hole) + polygons.map(corners => Outline.polygon(corners))
+  expect_lone_corners_in_place(Shape.new(outlines, :even_odd), 26 + 2 * reach, reach)
+}
+
+// A corner whose own outline, and a litter of shards, come almost within three texels of it.
+fn crowded_corner(edit rng: random.Rng) -> List<List<Point>> {
+  tip = vec2(rng.float(), rng.float())
+  (start, opening) = (rng.float() * tau, (60.0 + 111.0 * rng.float().powi(2)).to_radians())
+  var fan: List<Point> = [tip]
+  sides = 4 + rng.below(7)
+  for i in 0..=sides {
+    fan.push(tip + polar(start + opening * F64(i) / F64(sides), 3.25 + 2.0 * rng.float().powi(3)))
+  }
+
+  var polygons: List<List<Point>> = [fan]
+  for _ in 0..rng.below(12) {
+    (angle, size) = (rng.float() * tau, 0.5 + 2.5 * rng.float())
+    nearest = tip + polar(angle, 3.0 + 0.1 * rng.float())
+    var shard: List<Point> = [nearest]
+    for _ in 0..2 {
+      shard.push(nearest + polar(angle + 3.0 * (rng.float() - 0.5), size))
+    }
+
+    polygons.push(shard)
+  }
+
+  polygons
+}
+
+test "a lone corner is drawn in its place, however crowded it is beyond three texels" (
+  seed: Int,
+  is_hole: Bool,
+  reach: SmallReach,
+) {
+  var rng = random.new(seed)
+  for _ in 0..4 {
+    expect expect_in_place_at_unit_size(crowded_corner(edit rng), is_hole, reach) > 0
+  }
+}
+
 type Sign = Int where -1 <= it <= 1
 type Stride = Int where -3 <= it <= 3
 
@@ -115,7 +167,6 @@ fn Arm.step(self, tip: Point, end: Point) -> Step {
 
 fn Kite.tip(self) -> Point { vec2(F64(Int(@half_x)), F64(Int(@half_y))) / 2.0 }
 
-// Other outlines make the shape 24 wide and high, so the texels stay where they are.
 fn Kite.shape(self, tip: Point) -> Shape {
   (first, second) = (@first.span(), @second.span())
   middle = first / first.length() + second / second.length()
@@ -126,13 +177,7 @@ fn Kite.shape(self, tip: Point) -> Shape {
     @second.step(tip, tip),
   ]
 
-  others: List<Outline> = if @is_hole {
-    [rectangle(-12.0, -12.0, 12.0, 12.0)]
-  } else {
-    [rectangle(-12.0, -12.0, -11.0, -11.0), rectangle(11.0, 11.0, 12.0, 12.0)]
-  }
-
-  Shape.new(others + [Outline { start: tip, steps }], :even_odd)
+  Shape.new(backdrop(@is_hole) + [Outline { start: tip, steps }], :even_odd)
 }
 
 test "a corner looks the same on round coordinates as a thousandth of a texel away" (
