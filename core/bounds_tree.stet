@@ -92,3 +92,30 @@ pub fn BoundsTree.search(self, edit found: List<Size>, matches: fn(Bounds) -> Bo
 
   for edit item in found { item = @items[item] }
 }
+
+// Whether a search would find an item that's wanted. It stops at the first, however many match.
+pub fn BoundsTree.any(self, matches: fn(Bounds) -> Bool, is_wanted: fn(Size) -> Bool) -> Bool {
+  @any_in_group(@levels.size - 1, 0, matches, is_wanted)
+}
+
+simd fn BoundsTree.any_in_group(
+  self,
+  level: Int,
+  group: Int,
+  matches: fn(Bounds) -> Bool,
+  is_wanted: fn(Size) -> Bool,
+) -> Bool {
+  first = group * branches
+  for i, bounds in @levels[level][first..].first_items(branches) {
+    if not matches(bounds) { continue }
+    is_found = if level == 0 {
+      is_wanted(@items[first + i])
+    } else {
+      @any_in_group(level - 1, first + i, matches, is_wanted)
+    }
+
+    if is_found { return true }
+  }
+
+  false
+}

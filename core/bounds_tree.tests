@@ -16,6 +16,7 @@ test "a search finds just what looking at every item does" {
     tree.search(edit found, bounds => bounds.overlaps(query))
     expect found.sorted()
       == List.filled_by(count, i => Size(i)).filter(i => all[i].gap_squared(query) == 0.0)
+    expect tree.any(bounds => bounds.overlaps(query), i => i % 5 == 0) == found.any(i => i % 5 == 0)
   }
 }
 
@@ -33,4 +34,18 @@ test "a search of a small area looks at few items" {
   })
 
   expect found.has(5000) and looks < 200
+}
+
+test "looking for any item stops at the first" {
+  var looks = 0
+  node = Node { x: 0, y: 0 }
+  is_found = BoundsTree.new(List.filled(1000, Bounds.of(node, node))).any(
+    _ => true,
+    _ => {
+      looks += 1
+      true
+    },
+  )
+
+  expect is_found and looks == 1
 }
