@@ -1,6 +1,7 @@
 // Turns a shape into a field.
 import vectors { vec2 }
 import ./clashes { mend_clashes }
+import ./corners { LoneCorners }
 import ./distances { patch_side }
 import ./field { Field, Layout, Length, Reach, Texel }
 import ./probing { Probe }
@@ -32,7 +33,7 @@ pub fn bake(shape: Shape, size: Length, reach: Reach = 0) -> Field fails TooSmal
   var texels = estimate(shape, layout)
   fill_border(edit texels, shape, layout)
   settle_sides(edit texels, shape, layout)
-  mend_clashes(edit texels, shape, layout)
+  mend_clashes(edit texels, shape, layout, LoneCorners.new(shape, layout))
   Field { layout, texels }
 }
 

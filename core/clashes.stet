@@ -3,8 +3,10 @@
 // Where two unrelated edges are both near, neighboring texels can have different channels out of
 // step, and those mix into a median that's far from either texel's. Moving a stray channel toward
 // the median cures that, but would round off a corner that relied on it. So each move is judged by
-// whether it brings the interpolated field closer to the real one.
+// whether it brings the interpolated field closer to the real one, and none may take a lone corner
+// out of its place.
 import vectors { vec2 }
+import ./corners { LoneCorners }
 import ./distances { Lanes, lanes, patch_side }
 import ./field { Layout, Texel, median_of }
 import ./probing { Probe, out_of_sight }
@@ -36,7 +38,7 @@ type Judge {
 }
 
 // No texel's median changes.
-pub fn mend_clashes(edit texels: [Texel], shape: Shape, layout: Layout) {
+pub fn mend_clashes(edit texels: [Texel], shape: Shape, layout: Layout, lone: LoneCorners) {
   require texels.size == layout.width * layout.height
 
   claim every i, texel in texels { texel.median() == (old texels)[i].median() }
@@ -48,7 +50,7 @@ pub fn mend_clashes(edit texels: [Texel], shape: Shape, layout: Layout) {
       for _ in 0..moves_per_cell {
         corners = corners_of(cell, texels, layout)
         if has_one_median(corners) or not judge.is_suspect(corners) { break }
-        (at, limits) = judge.best_move(cell, texels) else break
+        (at, limits) = judge.best_move(cell, texels, lone) else break
         texels[at] = narrowed(texels[at], limits)
       }
     }
@@ -127,7 +129,7 @@ fn as_one_channel(take corners: [Texel; 4]) -> [Texel; 4] {
 }
 
 // Returns the position of the corner to narrow, and its limits, unless nothing helps.
-fn Judge.best_move(edit self, cell: Cell, texels: [Texel]) -> (Int, Limits)? {
+fn Judge.best_move(edit self, cell: Cell, texels: [Texel], lone: LoneCorners) -> (Int, Limits)? {
   corners = corners_of(cell, texels, @layout)
   truth = @true_medians_in(cell)
   fault = @fault(corners, truth)
@@ -141,7 +143,9 @@ fn Judge.best_move(edit self, cell: Cell, texels: [Texel]) -> (Int, Limits)? {
       changed[c] = narrowed(texel, limits)
       if changed[c] == texel or @fault(changed, truth) >= fault { continue }
       gain = @gain(x, y, changed[c], texels)
-      if gain > best_gain { (best, best_gain) = ((y * @layout.width + x, limits), gain) }
+      if gain > best_gain and lone.gain(x, y, changed[c], texels) >= 0.0 {
+        (best, best_gain) = ((y * @layout.width + x, limits), gain)
+      }
     }
   }
 

@@ -145,6 +145,22 @@ test "a lone corner is drawn in its place, however crowded it is beyond three te
   }
 }
 
+test "a corner is lone unless it's narrow or another side is near, however its sides are divided" {
+  (path, count) = each(
+    ("M0 0H12V12H0Z", 4),
+    ("M0 0H1H2H12V11V12H0Z", 4),
+    ("M0 0H12L0 12Z", 1),
+    ("M0 0H12V3H0Z", 4),
+    ("M0 0H12V2.9H0Z", 0),
+    ("M0 0H12V12H0ZM2 2V10H10V2Z", 0),
+    ("M0 0H12V12H0ZM3 3V9H9V3Z", 8),
+    ("M0 0H12V12Q0 12 0 0Z", 1),
+  )
+
+  shape = Shape.new(svg_path.parse(path))
+  expect LoneCorners.new(shape, bake(shape, 14).layout).corners.size == count
+}
+
 type Sign = Int where -1 <= it <= 1
 type Stride = Int where -3 <= it <= 3
 

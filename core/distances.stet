@@ -129,3 +129,30 @@ inline fn nearer(a: Nearest, b: Nearest) -> Nearest {
 
   best
 }
+
+// Whether any side that passes within `radius` of a point is wanted, going by its two ends.
+pub fn Border.any_side_near(
+  self,
+  point: Point,
+  radius: F64,
+  is_wanted: fn([Point; 2]) -> Bool,
+) -> Bool {
+  @cyan.any_side_near(point, radius, is_wanted)
+    or @magenta.any_side_near(point, radius, is_wanted)
+    or @yellow.any_side_near(point, radius, is_wanted)
+}
+
+fn Group.any_side_near(self, point: Point, radius: F64, is_wanted: fn([Point; 2]) -> Bool) -> Bool {
+  spot = Bounds { low: point, high: point }
+  @tree.any(
+    bounds => bounds.gap_squared(spot) < radius * radius,
+    i => {
+      side = @sides[i]
+      from = Point { x: F64(side.x), y: F64(side.y) }
+      (direction, length) = (Point { x: F64(side.dx), y: F64(side.dy) }, F64(side.length))
+      nearest = from + direction * direction.dot(point - from).clamp(0.0, length)
+      (nearest - point).length_squared() < radius * radius
+        and is_wanted([from, from + direction * length])
+    },
+  )
+}

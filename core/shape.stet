@@ -19,7 +19,7 @@ const furthest_in_sizes = 1e9
 
 pub type Shape {
   filler: Filler,
-  loops: List<Loop>,
+  internal readonly loops: List<Loop>,
   internal readonly grid: Grid,
   internal readonly bounds: Bounds,
   internal readonly border: Border,

@@ -1,0 +1,186 @@
+// Finds a field's lone corners, and judges how well the texels around them draw them.
+//
+// A lone corner is 60 degrees or more on its narrower side, and has no other side within three
+// texels. So the shape around it is a plain wedge, which is cheap to compare with closely.
+import vectors { vec2 }
+import ./coloring { Loop }
+import ./curves { Point }
+import ./distances { Lanes, lanes }
+import ./field { Layout, Texel, median_of }
+import ./sampling { mix }
+import ./shape { Shape }
+
+// These are three texels and the cosine of 60 degrees, with a little to spare for rounding.
+const clearance = 2.99
+const narrowest_cosine = 0.501
+
+// A side may come in several parts, which are in line to within this many texels.
+const straightness = 0.005
+
+// The fill has to be right within a texel of the tip, so the samples go a little further. They're
+// all drawn from one square block of texels.
+const samples_per_texel = 7
+const sampled_radius: F32 = 1.1
+const block_side = 4
+type Block = [Texel; block_side * block_side]
+
+// Further than this many texels from the border, a sample only has to be clearly on its side.
+const border_width: F32 = 0.1
+
+// The border may be a twentieth of a texel out. A sample is held to less, since the border can
+// stray further between samples, and a tip of 60 degrees moves twice as far as its sides.
+const slack: F32 = 0.02
+
+// The directions are those of the two sides, away from the tip, and have a length of 1.
+type Wedge { tip: Point, before: Point, after: Point }
+
+// `left` and `top` are the block's first column and row, which may be -1. The wedge is in texels
+// from the center of the block's first texel.
+type Corner { left: Int, top: Int, wedge: Wedge }
+
+// The corners are in order of `top`.
+pub type LoneCorners { layout: Layout, corners: List<Corner> }
+
+pub fn LoneCorners.new(shape: Shape, layout: Layout) -> LoneCorners {
+  texel_size = layout.texel_size / shape.grid.unit
+  first_center = shape.grid.to_grid(layout.center(0, 0))
+  var corners = List<Corner>()
+  for each in shape.loops {
+    for i in 0..each.nodes.size {
+      wedge = wedge_at(each, i, clearance * texel_size) else continue
+      if not wedge.is_lone(shape, texel_size) { continue }
+      tip = (wedge.tip - first_center) / texel_size
+      left = (tip.x.floor().to_int() else panic("the shape is inside the field")) - 1
+      top = (tip.y.floor().to_int() else panic("the shape is inside the field")) - 1
+      in_block = tip - vec2(F64(left), F64(top))
+      corners.push(Corner { left, top, wedge: Wedge { ..wedge, tip: in_block } })
+    }
+  }
+
+  corners.sort_by(corner => corner.top)
+  LoneCorners { layout, corners }
+}
+
+// Returns none unless node i is a corner whose edges both get `length` away from it.
+fn wedge_at(border: Loop, i: Int, length: F64) -> Wedge? {
+  if not starts_edge(border, i) { return none }
+  Wedge {
+    tip: border.nodes[i].point(),
+    before: try heading(border, i, -1, length),
+    after: try heading(border, i, 1, length),
+  }
+}
+
+fn starts_edge(border: Loop, i: Int) -> Bool {
+  border.channels[i] != border.channels[if i == 0 { border.channels.size - 1 } else { i - 1 }]
+}
+
+// The direction from a corner to the first node of its edge that's `length` away, if there is one.
+fn heading(border: Loop, corner: Int, step: Int, length: F64) -> Point? {
+  var at = corner
+  loop {
+    at = (at + step).floor_mod(border.nodes.size)
+    along = border.nodes[at].point() - border.nodes[corner].point()
+    if along.length_squared() >= length * length { return along / along.length() }
+    if starts_edge(border, at) { return none }
+  }
+}
+
+// The wedge and `texel_size` are in grid units.
+fn Wedge.is_lone(self, shape: Shape, texel_size: F64) -> Bool {
+  margin = straightness * texel_size
+  @before.dot(@after) <= narrowest_cosine
+    and not shape.border.any_side_near(@tip, clearance * texel_size, ends => {
+      not ends.all(end => is_on_ray(end - @tip, @before, margin))
+        and not ends.all(end => is_on_ray(end - @tip, @after, margin))
+    })
+}
+
+fn is_on_ray(point: Point, direction: Point, margin: F64) -> Bool {
+  direction.cross(point).abs() <= margin and direction.dot(point) >= -margin
+}
+
+// How much less the faults of the lone corners around a texel would be, if it were replaced.
+pub fn LoneCorners.gain(self, x: Int, y: Int, replacement: Texel, texels: [Texel]) -> F32 {
+  var gain = F32(0)
+  for corner in @corners[@corners.partition_point(corner => corner.top + block_side <= y)..] {
+    if corner.top > y { break }
+    if not (corner.left <= x < corner.left + block_side) { continue }
+    var block = corner.block(texels, @layout)
+    before = corner.fault(block, @layout)
+    block[(y - corner.top) * block_side + x - corner.left] = replacement
+    gain += before - corner.fault(block, @layout)
+  }
+
+  gain
+}
+
+// As in drawing, what's off the field is far outside.
+fn Corner.block(self, texels: [Texel], layout: Layout) -> Block {
+  var block = [Texel.gray(0); block_side * block_side]
+  for y in max(@top, 0)..min(@top + block_side, layout.height) {
+    for x in max(@left, 0)..min(@left + block_side, layout.width) {
+      block[(y - @top) * block_side + x - @left] = texels[y * layout.width + x]
+    }
+  }
+
+  block
+}
+
+// Where the columns and the rows of samples are, in texels from the tip. The last is too far to
+// count.
+const offsets: Lanes = sample_offsets()
+
+fn sample_offsets() -> Lanes {
+  var all = [F32(0); lanes]
+  for k in 0..lanes { all[k] = F32(k - samples_per_texel) / F32(samples_per_texel) }
+  all
+}
+
+// Adds up the squares of how far past their slack the samples' depths are. It's 0 for a corner
+// that's drawn right.
+simd fn Corner.fault(self, block: Block, layout: Layout) -> F32 {
+  (tip, before, after) = (@wedge.tip.to_f32(), @wedge.before.to_f32(), @wedge.after.to_f32())
+  points_out = after.cross(before) > 0.0
+  per_level = F32(layout.spread() / 127.5)
+
+  // With a reach of over 2, rounding to bytes needs more slack.
+  allowed = max(slack, 0.7 * per_level)
+
+  // Each row of the block is stretched to the samples' columns.
+  var red = [[F32(0); lanes]; block_side], green = copy red, blue = copy red
+  for i, texel in block {
+    (column, row) = (i % block_side, i / block_side)
+    for k in 0..lanes {
+      weight = (1.0 - (tip.x + offsets[k] - F32(column)).abs()).clamp(0.0, 1.0)
+      red[row][k] += weight * F32(texel.red)
+      green[row][k] += weight * F32(texel.green)
+      blue[row][k] += weight * F32(texel.blue)
+    }
+  }
+
+  var faults = [F32(0); lanes]
+  for y in offsets {
+    row = (tip.y + y).to_int_clamped(0, block_side - 2)
+    weight = tip.y + y - F32(row)
+    for k in 0..lanes {
+      x = offsets[k]
+      median = median_of(
+        mix(red[row][k], red[row + 1][k], weight),
+        mix(green[row][k], green[row + 1][k], weight),
+        mix(blue[row][k], blue[row + 1][k], weight),
+      )
+
+      (past_before, past_after) = (before.y * x - before.x * y, after.x * y - after.y * x)
+      truth = if (past_before < past_after) == points_out { past_before } else { past_after }
+      miss = near_border((median - 127.5) * per_level) - near_border(truth)
+      excess = (miss.abs() - allowed).clamp(0.0, 1.0)
+      is_counted = x * x + y * y <= sampled_radius * sampled_radius
+      faults[k] += if is_counted { excess * excess } else { 0.0 }
+    }
+  }
+
+  faults.sum()
+}
+
+inline fn near_border(depth: F32) -> F32 { depth.clamp(-border_width, border_width) }
