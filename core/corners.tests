@@ -95,6 +95,15 @@ test "mending a clash nearby doesn't round off a lone corner" {
   expect expect_lone_corners_in_place(Shape.new(svg_path.parse(path)), size, reach) > 0
 }
 
+test "a side that's over three texels away doesn't bend a lone corner's sides" {
+  (path, size, rule) = each(
+    ("M0 3L8 10L5 12L2 0L0 11L9 6Z", 17, FillRule.nonzero),
+    ("M2 2L4 1L3 3ZM4 2L0 0L1 2L3 0Z", 15, FillRule.even_odd),
+  )
+
+  expect expect_lone_corners_in_place(Shape.new(svg_path.parse(path), rule), size, 2) > 0
+}
+
 fn polar(angle: F64, length: F64) -> Point { vec2(angle.cos(), angle.sin()) * length }
 
 // Makes a shape 24 wide and high, so its texels stay where they are whatever is put in its middle.
