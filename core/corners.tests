@@ -143,14 +143,47 @@ fn crowded_corner(edit rng: random.Rng) -> List<List<Point>> {
   polygons
 }
 
+fn expect_crowded_corners_in_place(seed: Int, is_hole: Bool, reach: SmallReach) {
+  var rng = random.new(seed)
+  for _ in 0..4 {
+    expect expect_in_place_at_unit_size(crowded_corner(edit rng), is_hole, reach) > 0
+  }
+}
+
 test "a lone corner is drawn in its place, however crowded it is beyond three texels" (
+  seed: Int,
+  is_hole: Bool,
+  reach: SmallReach,
+) {
+  expect_crowded_corners_in_place(seed, is_hole, reach)
+}
+
+test "a crowded corner that took a long search to find is drawn in its place" {
+  expect_crowded_corners_in_place(1_573_119, false, 0)
+}
+
+// Its corners are hardly over three texels apart, so they want different things of the same texels.
+fn zigzag(edit rng: random.Rng) -> List<Point> {
+  var at = vec2(rng.float(), rng.float()), angle = rng.float() * tau, hand = 1.0
+  var corners: List<Point> = [at - polar(angle, 5.0), at]
+  for _ in 0..3 {
+    angle += hand * (120.0 - 100.0 * rng.float().powi(4)).to_radians()
+    at += polar(angle, 3.0 + 0.3 * rng.float().powi(2))
+    corners.push(at)
+    if rng.below(5) != 0 { hand = -hand }
+  }
+
+  corners + [polar(rng.float() * tau, 10.0)]
+}
+
+test "lone corners that share texels are all drawn in their places" (
   seed: Int,
   is_hole: Bool,
   reach: SmallReach,
 ) {
   var rng = random.new(seed)
   for _ in 0..4 {
-    expect expect_in_place_at_unit_size(crowded_corner(edit rng), is_hole, reach) > 0
+    _ = expect_in_place_at_unit_size([zigzag(edit rng)], is_hole, reach)
   }
 }
 
