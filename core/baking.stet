@@ -33,7 +33,9 @@ pub fn bake(shape: Shape, size: Length, reach: Reach = 0) -> Field fails TooSmal
   var texels = estimate(shape, layout)
   fill_border(edit texels, shape, layout)
   settle_sides(edit texels, shape, layout)
-  mend_clashes(edit texels, shape, layout, LoneCorners.new(shape, layout))
+  lone = LoneCorners.new(shape, layout)
+  lone.restore(edit texels)
+  mend_clashes(edit texels, shape, layout, lone)
   Field { layout, texels }
 }
 

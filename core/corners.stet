@@ -1,4 +1,4 @@
-// Finds a field's lone corners, and judges how well the texels around them draw them.
+// Keeps a field's lone corners in their places.
 //
 // A lone corner is 60 degrees or more on its narrower side, and has no other side within three
 // texels. So the shape around it is a plain wedge, which is cheap to compare with closely.
@@ -30,6 +30,14 @@ const border_width: F32 = 0.1
 // The border may be a twentieth of a texel out. A sample is held to less, since the border can
 // stray further between samples, and a tip of 60 degrees moves twice as far as its sides.
 const slack: F32 = 0.02
+
+// A channel is moved by one of these many levels at a time. Each level costs a little, so that the
+// smallest move that's enough is taken.
+const steps = [-128, -64, -32, -16, -8, 8, 16, 32, 64, 128]
+const cost_per_level: F32 = 1e-7
+
+// Enough to move each of a block's texels twice.
+const moves_per_corner = 32
 
 // The directions are those of the two sides, away from the tip, and have a length of 1.
 type Wedge { tip: Point, before: Point, after: Point }
@@ -99,6 +107,58 @@ fn Wedge.is_lone(self, shape: Shape, texel_size: F64) -> Bool {
 fn is_on_ray(point: Point, direction: Point, margin: F64) -> Bool {
   direction.cross(point).abs() <= margin and direction.dot(point) >= -margin
 }
+
+// A side that's three texels from a corner can still be nearer to one of the corner's texels, and
+// take the channel that the corner needs. This moves such channels until the corner is right. No
+// texel's median changes.
+pub fn LoneCorners.restore(self, edit texels: [Texel]) {
+  claim every i, texel in texels { texel.median() == (old texels)[i].median() }
+
+  for corner in @corners {
+    for _ in 0..moves_per_corner {
+      if corner.fault(corner.block(texels, @layout), @layout) == 0.0 { break }
+      (at, channel, step) = @best_move(corner, texels) else break
+      texels[at] = with_spare_moved(texels[at], channel, step)
+    }
+  }
+}
+
+// Returns the position of the texel to change, and how, unless nothing helps.
+fn LoneCorners.best_move(self, corner: Corner, texels: [Texel]) -> (Int, Channel, Int)? {
+  var best: (Int, Channel, Int)? = none, best_gain = F32(0)
+  for y in max(corner.top, 0)..min(corner.top + block_side, @layout.height) {
+    for x in max(corner.left, 0)..min(corner.left + block_side, @layout.width) {
+      at = y * @layout.width + x
+      for channel in Channel.all {
+        for step in steps {
+          changed = with_spare_moved(texels[at], channel, step)
+          if changed == texels[at] { continue }
+          gain = @gain(x, y, changed, texels) - F32(step.abs()) * cost_per_level
+          if gain > best_gain { (best, best_gain) = ((at, channel, step), gain) }
+        }
+      }
+    }
+  }
+
+  best
+}
+
+type Channel = red | green | blue
+
+// A channel is spare if the other two are equal. Moving any other could put a kink in the border
+// between two samples, so it's left alone.
+fn with_spare_moved(texel: Texel, channel: Channel, step: Int) -> Texel {
+  claim result.median() == texel.median()
+
+  match channel {
+    :red if texel.green == texel.blue => Texel { ..texel, red: moved(texel.red, step) }
+    :green if texel.red == texel.blue => Texel { ..texel, green: moved(texel.green, step) }
+    :blue if texel.red == texel.green => Texel { ..texel, blue: moved(texel.blue, step) }
+    else => texel
+  }
+}
+
+fn moved(level: u8, step: Int) -> u8 { u8((Int(level) + step).clamp(0, 255)) }
 
 // How much less the faults of the lone corners around a texel would be, if it were replaced.
 pub fn LoneCorners.gain(self, x: Int, y: Int, replacement: Texel, texels: [Texel]) -> F32 {
