@@ -104,6 +104,11 @@ test "a side that's over three texels away doesn't bend a lone corner's sides" {
   expect expect_lone_corners_in_place(Shape.new(svg_path.parse(path), rule), size, 2) > 0
 }
 
+test "the corners of very long sides are in their places in the largest field" {
+  bar = Shape.new(svg_path.parse("M0 0L16000 4L15998.6 7.4L-1.6 3.4Z"))
+  expect expect_lone_corners_in_place(bar, 16_384, 2) == 4
+}
+
 fn polar(angle: F64, length: F64) -> Point { vec2(angle.cos(), angle.sin()) * length }
 
 // Makes a shape 24 wide and high, so its texels stay where they are whatever is put in its middle.
