@@ -9,6 +9,10 @@ fn turn_in_degrees(a: ColoredSide, b: ColoredSide) -> F64 {
   before.cross(after).atan2(before.dot(after)).abs().to_degrees()
 }
 
+fn depth_past(side: ColoredSide, point: Point) -> F64 {
+  (side.to - side.from).cross(point - side.from) / (side.to - side.from).length()
+}
+
 expect Shape.new([]) fails :empty
 expect Shape.new([rectangle(1.0, 1.0, 1.0, 1.0)]) fails :empty
 expect Shape.new([rectangle(0.0, 0.0, 5.0, 0.0)]) fails :empty
@@ -83,6 +87,34 @@ test "past a corner, each edge's own channel carries straight on" {
       .map(each => F64(each.signed[0]) * unit)
       .sorted()
     == [-2.0, -2.0, -1.0]
+}
+
+// Around a convex polygon, that's the side whose line the point is furthest outside. The points are
+// a fraction of the largest field's texel apart.
+test "right beside a corner, the side that faces a point more squarely is the nearer one" (
+  spots: [Spot; 3],
+) {
+  shape = Shape.new([Outline.polygon(spots.map(spot => spot.point()))]) catch :empty { return }
+  sides = shape.colored_loops()[0]
+  texel = shape.grid.size() / 16_384.0
+  var scratch = List<Size>()
+  for i, before in sides {
+    after = sides[(i + 1) % sides.size]
+    if turn_in_degrees(before, after) > 120.0 { continue }
+    first = after.from - vec2(0.4, 0.5) * texel
+    patch = Patch {
+      first: shape.grid.to_grid(first),
+      spacing: 0.3 * texel / shape.grid.unit,
+      radius: 3.0 * texel / shape.grid.unit,
+    }
+
+    measured = shape.border.measure(patch, edit scratch) else panic("the corner is within 3")
+    for k, signed in measured.overall.signed {
+      point = first + vec2(F64(k % 4), F64(k / 4)) * (0.3 * texel)
+      expected = min(depth_past(before, point), depth_past(after, point))
+      expect (F64(signed) * shape.grid.unit / texel).is_near(expected / texel, 0.01)
+    }
+  }
 }
 
 // Rounding to the grid can lift the block a hair off the slope.
