@@ -13,8 +13,8 @@ pub type Lanes = [F32; lanes]
 // has to win. Counting the distance past a side's end for slightly more sees to that.
 const overshoot_weight: F32 = 1.0 + 1.0 / 256.0
 
-// A straight part of the border, in grid units. (dx, dy) is its direction, and has a length of 1.
-type Side { x: F32, y: F32, dx: F32, dy: F32, length: F32 }
+// A straight part of the border, in grid units. Its direction has a length of 1.
+type Side { from: Point, direction: Point, length: F64 }
 
 // The sides that have one set of channels.
 type Group { sides: List<Side>, tree: BoundsTree }
@@ -53,14 +53,7 @@ fn Group.new(loops: [Loop], channels: Channels) -> Group {
 fn Side.of(link: Link) -> Side {
   along = link.to.point() - link.from.point()
   length = along.length()
-  direction = (along / length).to_f32()
-  Side {
-    x: F32(link.from.x),
-    y: F32(link.from.y),
-    dx: direction.x,
-    dy: direction.y,
-    length: F32(length),
-  }
+  Side { from: link.from.point(), direction: along / length, length }
 }
 
 // The points to measure from, in grid units. Sides that are `radius` or more from a point are
@@ -72,21 +65,21 @@ pub data Patch { first: Point, spacing: F64, radius: F64 }
 pub simd fn Border.measure(self, patch: Patch, edit found: List<Size>) -> Distances? {
   var xs = [F32(0); lanes], ys = [F32(0); lanes]
   for k in 0..lanes {
-    xs[k] = F32(patch.first.x + F64(k % patch_side) * patch.spacing)
-    ys[k] = F32(patch.first.y + F64(k / patch_side) * patch.spacing)
+    xs[k] = F32(F64(k % patch_side) * patch.spacing)
+    ys[k] = F32(F64(k / patch_side) * patch.spacing)
   }
 
   var candidates = 0
   @cyan.search(patch, edit found)
   candidates += found.size
-  cyan = @cyan.nearest(found, xs, ys, F32(patch.radius))
+  cyan = @cyan.nearest(found, patch, xs, ys)
   @magenta.search(patch, edit found)
   candidates += found.size
-  magenta = @magenta.nearest(found, xs, ys, F32(patch.radius))
+  magenta = @magenta.nearest(found, patch, xs, ys)
   @yellow.search(patch, edit found)
   candidates += found.size
   if candidates == 0 { return none }
-  yellow = @yellow.nearest(found, xs, ys, F32(patch.radius))
+  yellow = @yellow.nearest(found, patch, xs, ys)
 
   red = nearer(magenta, yellow)
   Distances {
@@ -103,14 +96,19 @@ fn Group.search(self, patch: Patch, edit found: List<Size>) {
   @tree.search(edit found, bounds => bounds.gap_squared(area) < patch.radius * patch.radius)
 }
 
-inline fn Group.nearest(self, candidates: [Size], xs: Lanes, ys: Lanes, radius: F32) -> Nearest {
-  var squared = [radius * radius; lanes], signed = [F32.infinity(); lanes]
+// `xs` and `ys` are from the patch's first point, and so is every F32 here. From a long side's
+// start, their rounding would outweigh `overshoot_weight` at its other end.
+inline fn Group.nearest(self, candidates: [Size], patch: Patch, xs: Lanes, ys: Lanes) -> Nearest {
+  var squared = [F32(patch.radius * patch.radius); lanes], signed = [F32.infinity(); lanes]
   for i in candidates {
-    side = @sides[i]
+    Side { from, direction, length } = @sides[i]
+    start = direction.dot(from - patch.first)
+    (low, high) = (F32(start), F32(start + length))
+    offset = F32(direction.cross(from - patch.first))
+    (dx, dy) = (F32(direction.x), F32(direction.y))
     for k in 0..lanes {
-      (x, y) = (xs[k] - side.x, ys[k] - side.y)
-      (along, across) = (side.dx * x + side.dy * y, side.dx * y - side.dy * x)
-      overshoot = along - along.clamp(0.0, side.length)
+      (along, across) = (dx * xs[k] + dy * ys[k], dx * ys[k] - dy * xs[k] - offset)
+      overshoot = along - along.clamp(low, high)
       distance_squared = across * across + overshoot * overshoot * overshoot_weight
       signed[k] = if distance_squared < squared[k] { across } else { signed[k] }
       squared[k] = if distance_squared < squared[k] { distance_squared } else { squared[k] }
@@ -147,9 +145,7 @@ fn Group.any_side_near(self, point: Point, radius: F64, is_wanted: fn([Point; 2]
   @tree.any(
     bounds => bounds.gap_squared(spot) < radius * radius,
     i => {
-      side = @sides[i]
-      from = Point { x: F64(side.x), y: F64(side.y) }
-      (direction, length) = (Point { x: F64(side.dx), y: F64(side.dy) }, F64(side.length))
+      Side { from, direction, length } = @sides[i]
       nearest = from + direction * direction.dot(point - from).clamp(0.0, length)
       (nearest - point).length_squared() < radius * radius
         and is_wanted([from, from + direction * length])

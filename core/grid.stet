@@ -2,7 +2,7 @@
 import vectors { vec2 }
 import ./curves { Cubic, Curve, Point }
 
-// The number of grid units along a shape's longer side. An F32 holds every one of them exactly.
+// The number of grid units along a shape's longer side.
 pub const span = 1 << 24
 
 // A chord stays within this fraction of the shape's size from its curve.
