@@ -105,6 +105,10 @@ simd fn BoundsTree.any_in_group(
   matches: fn(Bounds) -> Bool,
   is_wanted: fn(Size) -> Bool,
 ) -> Bool {
+  require level >= 0
+
+  decreases level
+
   first = group * branches
   for i, bounds in @levels[level][first..].first_items(branches) {
     if not matches(bounds) { continue }

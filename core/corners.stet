@@ -17,9 +17,15 @@ const narrowest_cosine = 0.501
 // A side may come in several parts, which are in line to within this many texels.
 const straightness = 0.005
 
+// Where the columns and the rows of samples are, in texels from the tip. They're closest together
+// there, or a narrow tip could be blunted between them.
+const offsets: Lanes = [
+  -1.0, -0.84, -0.68, -0.52, -0.36, -0.22, -0.11, -0.035, 0.035, 0.11, 0.22, 0.36, 0.52, 0.68, 0.84,
+  1.0,
+]
+
 // The fill has to be right within a texel of the tip, so the samples go a little further. They're
 // all drawn from one square block of texels.
-const samples_per_texel = 7
 const sampled_radius: F32 = 1.1
 const block_side = 4
 type Block = [Texel; block_side * block_side]
@@ -185,16 +191,6 @@ fn Corner.block(self, texels: [Texel], layout: Layout) -> Block {
   }
 
   block
-}
-
-// Where the columns and the rows of samples are, in texels from the tip. The last is too far to
-// count.
-const offsets: Lanes = sample_offsets()
-
-fn sample_offsets() -> Lanes {
-  var all = [F32(0); lanes]
-  for k in 0..lanes { all[k] = F32(k - samples_per_texel) / F32(samples_per_texel) }
-  all
 }
 
 // Adds up the squares of how far past their slack the samples' depths are. It's 0 for a corner
