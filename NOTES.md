@@ -10,6 +10,7 @@
 7. Outlines that run along the same curve or arc give the symbol of the single outline of what they fill, under either fill rule, wherever each starts or is divided. A stretch that they bury or cancel has no loop, corner, outline or glow, and doesn't count in the shape's size.
 8. A gap or a stroke that's wider than a thousandth of the shape's longer side stays, and sharp tips stay sharp. Only a tiny remnant of outlines that cancel may lose a thin one, within the limits that README.md gives.
 9. A corner is as sharp on round coordinates as on any others nearby, whether it points in or out, has straight or curved sides, or has an outline.
+10. A lone corner is drawn in its place, at every size. README.md gives the exact rule.
 
 ## Other rules
 - A sharp corner is a point where the visible border turns by more than 8.13 degrees. Curves are followed in chords that stray up to 2 degrees from them, so a turn of 4 to 12 degrees at the end of a curve may count or not.
@@ -21,10 +22,10 @@
 - An outline that doesn't end at its start is closed with a straight line.
 - Outlines that enclose no area, such as a font's space, are refused as `:empty`.
 - A shape is refused as `:out_of_range` if a coordinate isn't finite or is beyond 1e100, if it's smaller than 1e-100, or if it's more than 1e9 of its own sizes from (0, 0).
-- Distances are to chords within an 8,000th of the outlines' extent from their curves. That extent includes control points and lines that leave no mark, so a shape that's under a quarter of it gets chords to suit its own size. Corners closer together than a 260,000th of the extent count as one, and a sliver that's narrower than a 4,000,000th of it may be left out.
+- Distances are to chords within an 8,000th of the outlines' extent from their curves. That extent includes control points and lines that leave no mark, so a shape that's under a quarter of it gets chords to suit its own size. Corners closer together than a 260,000th of the extent count as one, and a sliver that's narrower than a 4,000,000th of it may be left out. Corners are rounded to a 16,000,000th of the extent, so rule 10 needs texels that are over a 400,000th of it. Only a huge field of a tiny remnant has smaller ones.
 - A loop with just one corner also changes channels on its far side. A loop with none has one set.
 - A field or a picture has at most 16,384 texels or pixels on a side, and a reach is at most 126.
-- Channels stop at `reach + 1.5` texels from the border. Where two unrelated edges would mix into a speck, a channel is moved toward its texel's median, so it's no longer a plain distance.
+- Channels stop at `reach + 1.5` texels from the border. Where two unrelated edges would mix into a speck, a channel is moved toward its texel's median, so it's no longer a plain distance. Keeping a lone corner in its place comes first, and may move a channel too.
 - Outlines and glows are measured in texels, and so grow with the symbol. If together they're wider than the field's reach, drawing fails with `:beyond_reach`.
 - An outline is outside the fill, and a glow is outside that. Neither shows through a translucent fill.
 - An outline's corners are mitered, and round off from half the reach outward, or from 1.4 texels if that's more.

@@ -3,6 +3,8 @@ Bakes outlines into tiny three-channel distance bitmaps, and draws them at any s
 
 Each edge is given two of the three channels, so that every corner falls between channels. Drawing interpolates the channels, and their median decides the coverage. Outlines may have lines and Bézier curves, run either way, and overlap or cross themselves.
 
+Corners are as sharp on round coordinates as on any others. Between straight sides, a *lone corner* is a sharp one of 60 degrees or more on its narrower side, with no other side within three texels. At every size, with a reach of up to 2, the fill within a texel of it is drawn right, except within a twentieth of a texel of the true border.
+
 A symbol may be built from parts. Outlines that run along the same line, curve or arc leave no seam, wherever each is divided. Two curves count as one where they run side by side **within a 20,000th of the larger one's size**, which is the longer side of the box around its control points. An arc counts as curves of up to 45 degrees each. Parts whose coordinates were rounded more coarsely than that can still show a seam.
 
 That limit is only for curves. Straight sides count as touching where they differ just by the rounding of floats, which is **within 1e-14 of the outlines' largest coordinate** (1e-13 from left to right). Any wider gap between them can show a seam, so give parts that share a straight side exact coordinates.
@@ -68,7 +70,7 @@ These are bench/main.stet's times for a shield with a cross cut out of it, on on
 | Job | Time |
 |-|-|
 | Make the shape | 0.09 ms |
-| Bake 32 texels | 0.04 ms |
+| Bake 32 texels | 0.05 ms |
 | Check one size | 0.25 ms |
 | Draw at 64 pixels, with an outline and a glow | 0.009 ms |
 | The same at 1,024 pixels | 1.2 ms |
@@ -79,4 +81,4 @@ These are bench/main.stet's times for a shield with a cross cut out of it, on on
 - `check_sizes` never recommends a field whose measured error exceeds the tolerance. If any tried size meets it, the smallest such size is recommended. The measuring itself is only tested, against a comparison of every pair of pixels.
 - `bake` and `check_sizes` fail only for a size that leaves no room inside the margins, and a `draw` that fails leaves the picture as it was.
 
-That parts leave no seam, and that real gaps stay, is only tested, on generated parts and the single outlines of what they fill. The distances, the removal of specks between texels, drawing and reading SVG paths are only tested too. Indexes and sums that aren't proved safe are checked at run time, and some loops aren't proved to end.
+That parts leave no seam, and that real gaps stay, is only tested, on generated parts and the single outlines of what they fill. That lone corners are in their places, and that round coordinates make no difference, is only tested, on generated corners. The distances, the removal of specks between texels, drawing and reading SVG paths are only tested too. Indexes and sums that aren't proved safe are checked at run time, and some loops aren't proved to end.
