@@ -105,7 +105,7 @@ simd fn BoundsTree.any_in_group(
   matches: fn(Bounds) -> Bool,
   is_wanted: fn(Size) -> Bool,
 ) -> Bool {
-  require level >= 0
+  require 0 <= level < 20  // More levels would hold more items than a list can.
 
   decreases level
 
