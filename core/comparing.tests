@@ -1,9 +1,10 @@
 import vectors { vec2 }
 import ./baking { bake }
 import ./drawing { Placement, Style, draw }
-import ./field { Texel }
+import ./field { Layout, Texel }
+import ./filling { FillRule }
 import ./image { Color, Image }
-import ./samples { rectangle }
+import ./samples { Doodles, rectangle }
 import ./svg_path
 
 type Picture = List<List<Bool>>
@@ -67,6 +68,52 @@ test "the error is that of the picture that draw makes" {
 
   (distance, wrong_pixels) = plain_compare(drawn, filled)
   expect measure(field, shape, 50) == Measurement { error: distance / 50.0, wrong_pixels }
+}
+
+type Room = Int where 1 <= it <= 12
+type SmallReach = Int where 0 <= it <= 4
+type Quarters = Int where 5 <= it <= 12
+type Shift = Int where -1 <= it <= 1
+
+test "the error of any shape's field is that of the picture that draw makes" (
+  doodles: Doodles,
+  rule: FillRule,
+  room: Room,
+  reach: SmallReach,
+  zoom: Quarters,
+  shift: (Shift, Shift),
+) {
+  shape = Shape.new(doodles.map(doodle => doodle.outline()), rule) catch :empty { return }
+  var field = bake(shape, room + 2 * reach + 2, reach)
+
+  // Moving the field gives it errors of all sizes. The irrational parts keep the pixels' centers
+  // off the border, where rounding could put one on either side.
+  in_texels = vec2(F64(shift.0), F64(shift.1)) / 2.0 + vec2(2.0.ln(), 3.0.ln()) / 50.0
+  field.layout.origin += in_texels * field.layout.texel_size
+  expect_error_as_drawn(field, shape, (room * zoom).ceil_div(4))
+}
+
+// The picture has a pixel to spare on its right and below it.
+fn expect_error_as_drawn(field: Field, shape: Shape, enlarged_size: Length) {
+  Layout { width, height, origin, texel_size, .. } = field.layout
+  scale = F64(enlarged_size) / shape.size().max_abs_component()
+  columns = (F64(width) * texel_size * scale).to_int_clamped() + 2
+  rows = (F64(height) * texel_size * scale).to_int_clamped() + 2
+  var image = Image.new(columns, rows)
+  draw(
+    edit image,
+    field,
+    Placement { offset: origin * -scale, scale },
+    Style { fill: Color.hex(0) },
+  )
+  drawn = List.filled_by(rows, y => List.filled_by(columns, x => image.color_at(x, y).alpha >= 128))
+  filled = List.filled_by(rows, y => List.filled_by(columns, x => {
+    shape.contains(origin + vec2(F64(x) + 0.5, F64(y) + 0.5) / scale)
+  }))
+
+  (distance, wrong_pixels) = plain_compare(drawn, filled)
+  expect measure(field, shape, enlarged_size)
+    == Measurement { error: distance / F64(enlarged_size), wrong_pixels }
 }
 
 test "three channels keep the corners that one rounds off" {
