@@ -243,26 +243,73 @@ fn Kite.shape(self, tip: Point) -> Shape {
   Shape.new(backdrop(@is_hole) + [Outline { start: tip, steps }], :even_odd)
 }
 
+// Returns none if both arms end at the same point, or at opposite ones.
+fn Kite.degrees(self) -> F64? {
+  if @first.x * @second.y == @first.y * @second.x { return none }
+  degrees_between(@first.tangent(), @second.tangent())
+}
+
+// Rounding to bytes, or mending a clash, can move a narrower tip by over a 32nd of a texel, on any
+// coordinates.
+const narrow_degrees = 35.0
+
+// Draws the place of the kite's tip, with 8 pixels to a texel, after the kite is moved a little.
+fn Kite.picture(self, reach: SmallReach, nudge: Point = vec2(0.0, 0.0)) -> Image {
+  style = Style { fill: white, outline: Band { color: Color.hex(0), width: F64(reach) / 2.0 } }
+  close_up(bake(@shape(@tip() + nudge), 26 + 2 * reach, reach), @tip(), 2, 8, style)
+}
+
+// How far an edge has moved between two such pictures, in texels. Red shows the fill, and alpha the
+// outline too.
+fn shift_between(a: Image, b: Image) -> F64 {
+  var most = 0
+  for i, pixel in a.pixels {
+    for shift in [0, 24] {
+      most = max(most, (Int((pixel >> shift) & 255) - Int((b.pixels[i] >> shift) & 255)).abs())
+    }
+  }
+
+  F64(most) / 256.0 / 8.0
+}
+
 test "a corner looks the same on round coordinates as a thousandth of a texel away" (
   kite: Kite,
   reach: SmallReach,
   nudge: (Sign, Sign),
 ) {
-  (first, second) = (kite.first, kite.second)
-  if first.x * second.y == first.y * second.x { return }
+  if not (kite.degrees() is some(degrees) and degrees >= narrow_degrees) { return }
+  nearby = kite.picture(reach, vec2(F64(nudge.0), F64(nudge.1)) * 0.001)
+  expect shift_between(kite.picture(reach), nearby) <= 1.0 / 32.0
+}
 
-  // Rounding to bytes, or mending a clash, moves a narrower tip by more, on any coordinates.
-  if degrees_between(first.tangent(), second.tangent()) < 35.0 { return }
+fn random_arm(edit rng: random.Rng) -> Arm {
+  Arm { x: rng.below(7) - 3, y: rng.below(7) - 3, bend: rng.below(3) - 1 }
+}
 
-  style = Style { fill: white, outline: Band { color: Color.hex(0), width: F64(reach) / 2.0 } }
-  moved = kite.tip() + vec2(F64(nudge.0), F64(nudge.1)) * 0.001
-  round = close_up(bake(kite.shape(kite.tip()), 26 + 2 * reach, reach), kite.tip(), 2, 8, style)
-  nearby = close_up(bake(kite.shape(moved), 26 + 2 * reach, reach), kite.tip(), 2, 8, style)
+// The nudged copies of a narrow tip may differ from each other, so the round one only has to match
+// one of them. No nudge is along a side, where it would leave a texel's center on the border.
+fn expect_like_a_neighbor(kite: Kite, reach: SmallReach) {
+  round = kite.picture(reach)
+  nudges = List.filled_by(8, i => polar(0.2 + tau * F64(i) / 8.0, 0.001))
+  expect nudges.any(nudge => shift_between(round, kite.picture(reach, nudge)) <= 0.05)
+}
 
-  // Red shows the fill, and alpha the outline too. A quarter of a pixel is a 32nd of a texel.
-  for i, pixel in round.pixels {
-    for shift in [0, 24] {
-      expect (Int((pixel >> shift) & 255) - Int((nearby.pixels[i] >> shift) & 255)).abs() <= 64
-    }
+test "a narrow tip or a cusp looks no different for being on round coordinates" (
+  kite: Kite,
+  seed: Int,
+  reach: SmallReach,
+) {
+  var narrow = kite, rng = random.new(seed)
+  while not (narrow.degrees() is some(degrees) and degrees < narrow_degrees) {
+    narrow.first = random_arm(edit rng)
+    narrow.second = random_arm(edit rng)
   }
+
+  expect_like_a_neighbor(narrow, reach)
+}
+
+// Of all the narrow kites, this one differs most from its neighbors, by 0.04 texels.
+test "a narrow tip whose sides cross again looks no different for being on round coordinates" {
+  (first, second) = (Arm { x: -2, y: 1, bend: 1 }, Arm { x: -1, y: 0, bend: -1 })
+  expect_like_a_neighbor(Kite { half_x: true, half_y: false, first, second, is_hole: false }, 2)
 }
