@@ -1,6 +1,7 @@
 import ./baking { bake }
 import ./field { Reach }
-import ./samples { Doodles, rectangle }
+import ./filling { FillRule }
+import ./samples { Doodles, plain_distance, rectangle }
 import ./shape { Shape }
 import ./svg_path
 
@@ -100,42 +101,69 @@ test "a symbol can shrink to nothing, or grow to fill the picture" {
 }
 
 type Sixteenths = Int where 1 <= it <= 48
+type Room = Int where 1 <= it <= 16
+type SmallReach = Int where 0 <= it <= 5
+type Quarters = Int where 0 <= it <= 4
+
+// `zoom` is a texel's side, and `shift` is the field's place, in sixteenths of a pixel. The outline
+// has its share of the reach, and the glow has the rest.
+data View {
+  zoom: Sixteenths,
+  shift: (Sixteenths, Sixteenths),
+  outline_share: Quarters,
+  background: Color,
+}
 
 test "the picture is left alone beyond a symbol's bands" (
   doodles: Doodles,
-  zoom: Sixteenths,
-  background: Color,
+  rule: FillRule,
+  room: Room,
+  reach: SmallReach,
+  view: View,
 ) {
-  shape = Shape.new(doodles.map(doodle => doodle.outline())) catch :empty { return }
-  expect_clear_margin(shape, zoom, background)
+  shape = Shape.new(doodles.map(doodle => doodle.outline()), rule) catch :empty { return }
+  expect_no_box(shape, bake(shape, room + 2 * reach + 2, reach), view)
+}
+
+test "no box shows around the widest bands, where a byte's step is up to a texel" {
+  shape = Shape.new(svg_path.parse("M0 0L9 1L0 2Z"))
+  (reach, zoom, outline_share) = (each(20, 80, 126), each(5, 16), each(0, 4))
+  view = View { zoom, shift: (3, 24), outline_share, background: Color.transparent() }
+  expect_no_box(shape, bake(shape, 2 * reach + 11, reach), view)
 }
 
 test "two of the outermost texels don't mix into a speck of glow" {
   shape = Shape.new(svg_path.parse("M0 0Q3 0 0 2M2 8Q4 2 2 2Q0 0 3 2"))
-  expect_clear_margin(shape, 43, Color.transparent())
+  view = View { zoom: 43, shift: (32, 32), outline_share: 2, background: Color.transparent() }
+  expect_no_box(shape, bake(shape, 14, reach: 2), view)
 }
 
-fn expect_clear_margin(shape: Shape, zoom: Sixteenths, background: Color) {
-  field = bake(shape, 14, reach: 2)
-  band = Band { color: red, width: 1.0 }
-  scale = F64(zoom) / 16.0 / field.layout.texel_size
-  offset = vec2(2.0, 2.0) - field.layout.origin * scale
-  var image = Image.new(46, 46, background)
+fn expect_no_box(shape: Shape, field: Field, view: View) {
+  (layout, zoom) = (field.layout, F64(view.zoom) / 16.0)
+  (reach, corner) = (F64(layout.reach), vec2(F64(view.shift.0), F64(view.shift.1)) / 16.0)
+  outline = Band { color: red, width: reach * F64(view.outline_share) / 4.0 }
+  style = Style { fill: white, outline, glow: Band { color: blue, width: reach - outline.width } }
+  side = (layout.size() * view.zoom).ceil_div(16) + 5
+  var image = Image.new(side, side, view.background)
   untouched = image.pixels[0]
-  draw(
-    edit image,
-    field,
-    Placement { offset, scale },
-    Style { fill: white, outline: band, glow: band },
-  )
+  scale = zoom / layout.texel_size
+  draw(edit image, field, Placement { offset: corner - layout.origin * scale, scale }, style)
 
-  // The bands end before the centers of the outermost texels.
-  (half, size) =
-    (F64(zoom) / 32.0, vec2(F64(field.layout.width), F64(field.layout.height)) * (F64(zoom) / 16.0))
+  border = shape.colored_loops().map(sides => sides.map(each => each.from))
   for i, pixel in image.pixels {
-    (x, y) = (F64(i % 46 - 2), F64(i / 46 - 2))
-    if x + 1.0 <= half or y + 1.0 <= half or x >= size.x - half or y >= size.y - half {
-      expect pixel == untouched
-    }
+    if pixel == untouched { continue }
+
+    // The bands end before the centers of the outermost texels.
+    low = (vec2(F64(i % side), F64(i / side)) - corner) / zoom
+    high = low + vec2(1.0, 1.0) / zoom
+    expect high.x > 0.5 and low.x < F64(layout.width) - 0.5
+    expect high.y > 0.5 and low.y < F64(layout.height) - 0.5
+
+    // Nor is the rest of the rectangle tinted. The allowance is for miters and for the pixel's
+    // size.
+    center = layout.origin + (low + high) / 2.0 * layout.texel_size
+    allowed = (reach + 2.0 + 0.71 / zoom) * layout.texel_size
+    expect shape.contains(center)
+      or border.any(polygon => plain_distance(polygon, center) <= allowed)
   }
 }
