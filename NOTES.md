@@ -1,5 +1,8 @@
 # Notes
 
+## Open question
+Should drawn miters reach as far as stored ones? These notes said that an outline's corners round off from half the reach, or from 1.4 texels. That's true of the texels, but a pixel is mixed from texels further out, so a drawn corner starts to round off up to a texel sooner. With a reach of 1, that takes up to a quarter of a texel off a right angle's outline, and more off a narrow tip's. A full miter there would take a narrow tip's outline to the outermost texels, against rule 6, unless the margin grew. So baking is unchanged, and the line on miters below gives both limits.
+
 ## What must always hold
 1. Edges that meet at a sharp corner never get the same set of channels.
 2. Every stored texel's median agrees with whether its center is inside the shape, even when that center is on the border.
@@ -23,14 +26,16 @@
 - Outlines that enclose no area, such as a font's space, are refused as `:empty`.
 - A shape is refused as `:out_of_range` if a coordinate isn't finite or is beyond 1e100, if it's smaller than 1e-100, or if it's more than 1e9 of its own sizes from (0, 0).
 - Distances are to chords within an 8,000th of the outlines' extent from their curves. That extent includes control points and lines that leave no mark, so a shape that's under a quarter of it gets chords to suit its own size. Corners closer together than a 260,000th of the extent count as one, and a sliver that's narrower than a 4,000,000th of it may be left out. Corners are rounded to a 16,000,000th of the extent, so rule 10 needs texels that are over a 400,000th of it. Only a huge field of a tiny remnant has smaller ones.
+- Moving a tip of under 35 degrees by a thousandth of a texel can change how a clash beside it is mended, on any coordinates. So for such a tip, rule 9 means that it looks like one of its nudged copies, to within a twentieth of a texel.
 - A loop with just one corner also changes channels on its far side. A loop with none has one set.
 - A field or a picture has at most 16,384 texels or pixels on a side, and a reach is at most 126.
 - Channels stop at `reach + 1.5` texels from the border. Where two unrelated edges would mix into a speck, a channel is moved toward its texel's median, so it's no longer a plain distance. Keeping a lone corner in its place comes first, and may move a channel too.
 - Outlines and glows are measured in texels, and so grow with the symbol. If together they're wider than the field's reach, drawing fails with `:beyond_reach`.
 - An outline is outside the fill, and a glow is outside that. Neither shows through a translucent fill.
-- An outline's corners are mitered, and round off from half the reach outward, or from 1.4 texels if that's more.
+- An outline's corners are mitered in the texels, and round off from half the reach outward, or from 1.4 texels if that's more. As drawn, the miter is exact until a texel short of that. With a reach of 3 or more, it's within a fifth of a texel for the rest of the way.
+- An outline has its width to within a twentieth of a texel and half a byte's step, beside a straight side or a gentle curve. Where two sides' outlines meet, the crease may fill in by half a texel.
 - Colors are mixed as they're stored, with no gamma correction.
 - A field that's drawn smaller than it's stored is averaged over each pixel. A scale of 0 draws nothing.
-- An error is measured in whole pixels of the enlargement, so a flaw under a pixel wide may be missed.
+- An error is measured in whole pixels of the enlargement, so a flaw under a pixel wide may be missed. A pixel whose center is exactly on the border may count on either side. A field with more texels than the enlargement has pixels is sampled at each pixel's center, where drawing would average it.
 - The checker compares the margins too, so a size that's nearly all margin is slow to check: 255 texels with a reach of 126 take 6 seconds.
 - Making a shape slows down with the number of crossings. Half a million of them take half a minute.

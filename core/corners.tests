@@ -3,11 +3,11 @@ import random
 import vectors { vec2 }
 import ./baking { bake }
 import ./curves { Outline, Point, Step }
-import ./drawing { Band, Placement, Style, draw }
-import ./field { Field, Length, Reach }
+import ./drawing { Band, Style }
+import ./field { Length, Reach }
 import ./filling { FillRule }
 import ./image { Color, Image }
-import ./samples { Spot, plain_distance, rectangle, turns_over }
+import ./samples { Spot, backdrop, close_up, plain_distance, polar, turns_over }
 import ./shape { Shape }
 import ./svg_path
 
@@ -15,15 +15,6 @@ type SmallReach = Int where 0 <= it <= 2
 type SmallSize = Int where 12 <= it <= 32
 
 const white = Color.hex(0xffffff)
-
-// Draws what's within `radius` texels of a point, with `zoom` pixels to a texel.
-fn close_up(field: Field, point: Point, radius: Int, zoom: Int, style: Style) -> Image {
-  var image = Image.new(2 * radius * zoom, 2 * radius * zoom)
-  scale = F64(zoom) / field.layout.texel_size
-  offset = vec2(1.0, 1.0) * F64(radius * zoom) - point * scale
-  draw(edit image, field, Placement { offset, scale }, style)
-  image
-}
 
 fn degrees_between(a: Point, b: Point) -> F64 { a.cross(b).atan2(a.dot(b)).abs().to_degrees() }
 
@@ -107,14 +98,6 @@ test "a side that's over three texels away doesn't bend a lone corner's sides" {
 test "the corners of very long sides are in their places in the largest field" {
   bar = Shape.new(svg_path.parse("M0 0L16000 4L15998.6 7.4L-1.6 3.4Z"))
   expect expect_lone_corners_in_place(bar, 16_384, 2) == 4
-}
-
-fn polar(angle: F64, length: F64) -> Point { vec2(angle.cos(), angle.sin()) * length }
-
-// Makes a shape 24 wide and high, so its texels stay where they are whatever is put in its middle.
-fn backdrop(is_filled: Bool) -> List<Outline> {
-  if is_filled { return [rectangle(-12.0, -12.0, 12.0, 12.0)] }
-  [rectangle(-12.0, -12.0, -11.0, -11.0), rectangle(11.0, 11.0, 12.0, 12.0)]
 }
 
 // Bakes the polygons, which have to be within 12 of (0, 0), with a texel for each unit.

@@ -1,6 +1,9 @@
-// Outlines that several modules' tests use.
+// Outlines and helpers that several modules' tests use.
 import vectors { vec2 }
 import ./curves { Outline, Point, Step }
+import ./drawing { Placement, Style, draw }
+import ./field { Field }
+import ./image { Image }
 import ./shape { ColoredSide }
 
 // Few enough places that generated outlines often share points and lines.
@@ -24,6 +27,24 @@ pub fn Doodle.outline(self) -> Outline {
 
 pub fn rectangle(left: F64, top: F64, right: F64, bottom: F64) -> Outline {
   Outline.polygon([vec2(left, top), vec2(right, top), vec2(right, bottom), vec2(left, bottom)])
+}
+
+pub fn polar(angle: F64, length: F64) -> Point { vec2(angle.cos(), angle.sin()) * length }
+
+// Makes a shape that goes from -half to half each way, so its texels stay where they are whatever
+// is put in its middle.
+pub fn backdrop(is_filled: Bool, half: F64 = 12.0) -> List<Outline> {
+  if is_filled { return [rectangle(-half, -half, half, half)] }
+  [rectangle(-half, -half, 1.0 - half, 1.0 - half), rectangle(half - 1.0, half - 1.0, half, half)]
+}
+
+// Draws what's within `radius` texels of a point, with `zoom` pixels to a texel.
+pub fn close_up(field: Field, point: Point, radius: Int, zoom: Int, style: Style) -> Image {
+  var image = Image.new(2 * radius * zoom, 2 * radius * zoom)
+  scale = F64(zoom) / field.layout.texel_size
+  offset = vec2(1.0, 1.0) * F64(radius * zoom) - point * scale
+  draw(edit image, field, Placement { offset, scale }, style)
+  image
 }
 
 // Follows an outline in many equal steps, by the textbook formulas.

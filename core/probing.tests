@@ -1,0 +1,150 @@
+import math { tau }
+import random
+import vectors { vec2 }
+import ./baking { bake }
+import ./curves { Outline }
+import ./drawing { Band, Style }
+import ./field { Field }
+import ./image { Color }
+import ./samples { backdrop, close_up, plain_distance, plain_winding, polar }
+import ./svg_path
+
+type SmallReach = Int where 1 <= it <= 8
+type Tenths = Int where 1 <= it <= 10
+type Degrees = Int where 10 <= it <= 170
+
+// A corner near (0, 0). Its sides are long enough that their other ends don't matter.
+data Wedge { tip: Point, first: Point, second: Point, polygon: List<Point> }
+
+fn Wedge.new(seed: Int, degrees: Degrees, reach: SmallReach) -> Wedge {
+  var rng = random.new(seed)
+  (tip, middle) =
+    (vec2(F64(rng.below(16)), F64(rng.below(16))) / 16.0, tau * F64(rng.below(96)) / 96.0)
+  half = F64(degrees).to_radians() / 2.0
+  (first, second) = (polar(middle - half, 1.0), polar(middle + half, 1.0))
+  length = F64(2 * reach + 10)
+  polygon = [tip, tip + first * length, tip + polar(middle, length), tip + second * length]
+  Wedge { tip, first, second, polygon }
+}
+
+// How far a point is outside the further of the two sides' lines, which is what a miter goes by.
+fn Wedge.miter_distance(self, point: Point) -> F64 {
+  max(-@first.cross(point - @tip), @second.cross(point - @tip))
+}
+
+// How far a point is outside the wedge, which is negative inside it.
+fn Wedge.distance(self, point: Point) -> F64 {
+  distance = plain_distance(@polygon, point)
+  if plain_winding(@polygon, point) == 0 { distance } else { -distance }
+}
+
+// Bakes an outline, or a hole of its shape, with a texel for each unit.
+fn at_unit_size(outline: Outline, is_hole: Bool, reach: SmallReach) -> Field {
+  half = 3 * reach + 12
+  bake(
+    Shape.new(backdrop(is_hole, F64(half)) + [outline], :even_odd),
+    2 * (half + reach + 1),
+    reach,
+  )
+}
+
+// Draws the field with an outline, and returns the center of each pixel that's within `radius` of
+// the point, and whether the fill or the outline covers it.
+fn outlined(field: Field, width: F64, point: Point, radius: Int) -> List<(Point, Bool)> {
+  style = Style { fill: Color.hex(0xffffff), outline: Band { color: Color.hex(0), width } }
+  zoom = 24 / radius
+  image = close_up(field, point, radius, zoom, style)
+  pixels = List.filled_by(image.pixels.size, i => {
+    in_pixels = vec2(F64(i % image.width) + 0.5, F64(i / image.width) + 0.5)
+    (point + in_pixels / F64(zoom) - vec2(1.0, 1.0) * F64(radius), image.pixels[i] >> 24 >= 128)
+  })
+
+  pixels.filter(((center, _)) => (center - point).length() <= F64(radius))
+}
+
+// A twentieth of a texel, and half of a byte's step.
+fn allowance(reach: SmallReach) -> F64 { 0.05 + (F64(reach) + 1.5) / 255.0 }
+
+fn miter_limit(reach: SmallReach) -> F64 { max(F64(reach) / 2.0, 1.4) }
+
+test "the texels around a corner hold a miter, out to half the reach or 1.4 texels" (
+  seed: Int,
+  degrees: Degrees,
+  reach: SmallReach,
+) {
+  wedge = Wedge.new(seed, degrees, reach)
+  field = at_unit_size(Outline.polygon(wedge.polygon), false, reach)
+  for i, texel in field.texels {
+    center = field.layout.center(i % field.layout.width, i / field.layout.width)
+    from_tip = (center - wedge.tip).length()
+    if from_tip > F64(reach) + 1.5 { continue }
+    stored = (127.5 - F64(texel.median())) / 127.5 * field.layout.spread()
+    if from_tip <= miter_limit(reach) {
+      expect stored.is_near(wedge.miter_distance(center), allowance(reach))
+    } else if from_tip >= F64(reach) + 0.5 {
+      expect stored.is_near(wedge.distance(center), allowance(reach))
+    }
+  }
+}
+
+test "an outline has its width around a corner, and is mitered there" (
+  seed: Int,
+  degrees: Degrees,
+  reach: SmallReach,
+  tenths: Tenths,
+) {
+  (wedge, width) = (Wedge.new(seed, degrees, reach), F64(reach * tenths) / 10.0)
+  field = at_unit_size(Outline.polygon(wedge.polygon), false, reach)
+  for (point, is_covered) in outlined(field, width, wedge.tip, reach + 2) {
+    (distance, miter) = (wedge.distance(point), wedge.miter_distance(point))
+    if is_covered {
+      expect miter <= width + allowance(reach)
+      expect distance <= F64(reach) + 0.75
+      continue
+    }
+
+    expect distance >= width - allowance(reach)
+
+    // A pixel is mixed from texels that are further out, where the miter has begun to round off.
+    from_tip = (point - wedge.tip).length()
+    if from_tip <= miter_limit(reach) - 1.0 { expect miter >= width - allowance(reach) }
+    if from_tip <= miter_limit(reach) and reach >= 3 { expect miter >= width - 0.2 }
+  }
+}
+
+test "an outline has its width in a notch" (
+  seed: Int,
+  degrees: Degrees,
+  reach: SmallReach,
+  tenths: Tenths,
+) {
+  (wedge, width) = (Wedge.new(seed, degrees, reach), F64(reach * tenths) / 10.0)
+  field = at_unit_size(Outline.polygon(wedge.polygon), true, reach)
+  middle = (wedge.first + wedge.second).normalize_or_zero()
+  for (point, is_covered) in outlined(field, width, wedge.tip, reach + 2) {
+    distance = -wedge.distance(point)
+    if not is_covered { expect distance >= width - allowance(reach) }
+
+    // Where the two sides' outlines meet, the crease between them fills in a little.
+    is_on_crease = middle.cross(point - wedge.tip).abs() < 1.42
+    if is_covered {
+      expect distance <= width + if is_on_crease { 0.5 } else { allowance(reach) }
+    }
+  }
+}
+
+test "an outline has its width around a disc, and inside a round hole" (
+  angle: Degrees,
+  is_hole: Bool,
+  reach: SmallReach,
+  tenths: Tenths,
+) {
+  (radius, width) = (F64(reach + 5), F64(reach * tenths) / 10.0)
+  arc = "A{radius} {radius} 0 0 0"
+  field =
+    at_unit_size(svg_path.parse("M{radius} 0{arc} {-radius} 0{arc} {radius} 0")[0], is_hole, reach)
+  for (point, is_covered) in outlined(field, width, polar(F64(angle), radius), reach + 2) {
+    distance = if is_hole { radius - point.length() } else { point.length() - radius }
+    expect is_covered == (distance < width) or distance.is_near(width, allowance(reach))
+  }
+}
