@@ -10,7 +10,9 @@ import ./core/baking { agrees }
 import ./core/coloring
 import ./core/comparing
 import ./core/curves
-import ./core/drawing
+import ./core/drawing {
+  has_proportions, is_beyond_reach, is_good_place, is_same_outside, rectangle_of,
+}
 import ./core/field as fields
 import ./core/filling
 import ./core/image as images
@@ -73,13 +75,24 @@ pub fn bake(shape: Shape, size: Length, reach: Reach = 0) -> Field fails TooSmal
 
 // Draws a field over what's in the picture. Any part that's off the picture is left out.
 pub fn draw(edit image: Image, field: Field, placement: Placement, style: Style) fails DrawError {
+  // It only fails for a bad placement or for bands that are too wide, and then draws nothing.
+  claim (fails :bad_placement) == not is_good_place(placement, field.layout)
+  claim fails
+    == (not is_good_place(placement, field.layout) or is_beyond_reach(style, field.layout))
   claim if fails { identical(image, old image) }
+
+  // A pixel that's outside the field's rectangle is left alone.
+  claim is_same_outside(image, old image, rectangle_of(field.layout, placement))
 
   drawing.draw(edit image, field, placement, style)
 }
 
 // Returns a new picture of the whole field, margins included, whose longer side has `size` pixels.
 pub fn render(field: Field, size: Length, style: Style) -> Image fails DrawError {
+  claim fails == is_beyond_reach(style, field.layout)
+  claim if fails { fails :beyond_reach }
+  claim if succeeds { has_proportions(result, field.layout, size) }
+
   drawing.render(field, size, style)
 }
 

@@ -1,7 +1,7 @@
 // Draws a field at any size, with an outline and a glow if they're wanted.
 import vectors { vec2 }
 import ./curves { Point }
-import ./field { Field, Length }
+import ./field { Field, Layout, Length }
 import ./image { Color, Image, to_pixel }
 import ./sampling { Sampler, low_byte }
 
@@ -42,6 +42,10 @@ type Sums { fill: List<F32>, outline: List<F32>, glow: List<F32> }
 
 // Returns a new picture of the whole field, margins included, whose longer side has `size` pixels.
 pub fn render(field: Field, size: Length, style: Style) -> Image fails DrawError {
+  claim fails == is_beyond_reach(style, field.layout)
+  claim if fails { fails :beyond_reach }
+  claim if succeeds { has_proportions(result, field.layout, size) }
+
   (width, height) = (field.layout.width * size, field.layout.height * size)
   var image = Image.new(width.ceil_div(field.layout.size()), height.ceil_div(field.layout.size()))
   draw_texels(edit image, field, vec2(0.0, 0.0), F64(size) / F64(field.layout.size()), style)
@@ -50,16 +54,77 @@ pub fn render(field: Field, size: Length, style: Style) -> Image fails DrawError
 
 // Draws a field over what's in the picture. Any part that's off the picture is left out.
 pub fn draw(edit image: Image, field: Field, placement: Placement, style: Style) fails DrawError {
+  claim (fails :bad_placement) == not is_good_place(placement, field.layout)
+  claim fails
+    == (not is_good_place(placement, field.layout) or is_beyond_reach(style, field.layout))
   claim if fails { identical(image, old image) }
+  claim is_same_outside(image, old image, rectangle_of(field.layout, placement))
 
   corner = placement.offset + field.layout.origin * placement.scale
   draw_texels(edit image, field, corner, field.layout.texel_size * placement.scale, style)
 }
 
+// A field's place in a picture, in pixels.
+pub spec data Rectangle { low: Point, high: Point }
+
+pub spec fn rectangle_of(layout: Layout, placement: Placement) -> Rectangle {
+  rectangle_at(
+    placement.offset + layout.origin * placement.scale,
+    layout,
+    layout.texel_size * placement.scale,
+  )
+}
+
+spec fn rectangle_at(corner: Point, layout: Layout, zoom: F64) -> Rectangle {
+  Rectangle { low: corner, high: corner + vec2(F64(layout.width), F64(layout.height)) * zoom }
+}
+
+// A texel's side isn't negative, and the field's place is finite.
+pub spec fn is_good_place(placement: Placement, layout: Layout) -> Bool {
+  layout.texel_size * placement.scale >= 0.0 and rectangle_of(layout, placement).high.is_finite()
+}
+
+pub spec fn is_beyond_reach(style: Style, layout: Layout) -> Bool {
+  width_of(style.outline) + width_of(style.glow) > F64(layout.reach)
+}
+
+spec fn width_of(band: Band?) -> F64 {
+  if band is some(it) { it.width } else { 0.0 }
+}
+
+// The pictures have the same size, and differ only in pixels that overlap the rectangle.
+pub spec fn is_same_outside(after: Image, before: Image, rectangle: Rectangle) -> Bool {
+  after.width == before.width and after.height == before.height and every y in 0..after.height {
+    every x in 0..after.width {
+      after.pixels[y * after.width + x] == before.pixels[y * after.width + x]
+        or (overlaps(x, rectangle.low.x, rectangle.high.x)
+          and overlaps(y, rectangle.low.y, rectangle.high.y))
+    }
+  }
+}
+
+spec fn overlaps(pixel: Int, from: F64, to: F64) -> Bool {
+  0 <= pixel <= 16_384 and not (F64(pixel + 1) <= from) and F64(pixel) < to
+}
+
+// The picture's longer side has `size` pixels, and it's just large enough for the field at that
+// size.
+pub spec fn has_proportions(image: Image, layout: Layout, size: Length) -> Bool {
+  max(image.width, image.height) == size
+    and (image.width - 1) * layout.size() < layout.width * size <= image.width * layout.size()
+    and (image.height - 1) * layout.size() < layout.height * size <= image.height * layout.size()
+}
+
 // `corner` is where the field's top left corner goes, and `zoom` is a texel's side in pixels.
 fn draw_texels(edit image: Image, field: Field, corner: Point, zoom: F64, style: Style)
     fails DrawError {
+  spec rectangle = rectangle_at(corner, field.layout, zoom)
+  spec is_placed = zoom >= 0.0 and rectangle.high.is_finite()
+
+  claim (fails :bad_placement) == not is_placed
+  claim fails == (not is_placed or is_beyond_reach(style, field.layout))
   claim if fails { identical(image, old image) }
+  claim is_same_outside(image, old image, rectangle)
 
   layout = field.layout
   far_corner = corner + vec2(F64(layout.width), F64(layout.height)) * zoom
@@ -105,8 +170,16 @@ fn Sums.reset(edit self) {
   @glow.fill(0.0)
 }
 
+// Returns the first pixel that overlaps a range, and the one after the last.
 fn pixels_between(from: F64, to: F64, length: Length) -> (Int, Int) {
-  (from.floor().to_int_clamped(0, length), to.ceil().to_int_clamped(0, length))
+  claim 0 <= result.0 <= length and 0 <= result.1 <= length
+  claim every pixel in result.0..result.1 { overlaps(pixel, from, to) }
+
+  whole = to.to_int_clamped(0, length)
+  (
+    from.to_int_clamped(0, length),
+    if whole < length and F64(whole) < to { whole + 1 } else { whole },
+  )
 }
 
 fn Paint.new(style: Style, samples_per_texel: F64) -> Paint {

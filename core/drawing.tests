@@ -105,6 +105,34 @@ type Room = Int where 1 <= it <= 16
 type SmallReach = Int where 0 <= it <= 5
 type Quarters = Int where 0 <= it <= 4
 
+test "render makes the picture that draw does" (
+  doodles: Doodles,
+  room: Room,
+  reach: SmallReach,
+  zoom: Sixteenths,
+  colors: [Color; 3],
+) {
+  shape = Shape.new(doodles.map(doodle => doodle.outline())) catch :empty { return }
+  baked = bake(shape, room + 2 * reach + 2, reach)
+  field = Field {
+    ..baked,
+    layout: Layout { ..baked.layout, origin: vec2(0.0, 0.0), texel_size: 1.0 },
+  }
+
+  style = Style {
+    fill: colors[0],
+    outline: Band { color: colors[1], width: F64(reach) / 4.0 },
+    glow: Band { color: colors[2], width: F64(reach) / 2.0 },
+  }
+
+  size = (field.layout.size() * zoom).ceil_div(16)
+  rendered = render(field, size, style)
+  var drawn = Image.new(rendered.width, rendered.height)
+  scale = F64(size) / F64(field.layout.size())
+  draw(edit drawn, field, Placement { offset: vec2(0.0, 0.0), scale }, style)
+  expect rendered == drawn
+}
+
 // `zoom` is a texel's side, and `shift` is the field's place, in sixteenths of a pixel. The outline
 // has its share of the reach, and the glow has the rest.
 data View {
