@@ -5,6 +5,8 @@
 
 pub module
 
+must terminate
+
 import scan { ParseError }
 import ./core/baking { agrees }
 import ./core/coloring

@@ -94,7 +94,8 @@ fn join(links: [Link]) -> List<List<Node>> {
   var loops = List<List<Node>>(), is_used = List.filled(links.size, false)
   for first in 0..links.size {
     var nodes = List<Node>(), at: Size = first
-    while not is_used[at] {
+    for _ in 0..links.size {
+      if is_used[at] { break }
       is_used[at] = true
       link = links[at]
       nodes.push(link.from)

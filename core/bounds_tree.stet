@@ -43,11 +43,18 @@ pub type BoundsTree { levels: List<List<Bounds>>, items: List<Size> }
 pub fn BoundsTree.new(all: [Bounds]) -> BoundsTree {
   var items = List.filled_by(all.size, i => Size(i))
   items.sort_by_int(i => z_order(all[i].center()))
-  var levels: List<List<Bounds>> = [items.map(i => all[i])]
-  while levels[levels.size - 1].size > branches {
-    levels.push(levels[levels.size - 1].chunks(branches).map(group => union_of(group)))
+  var levels = List<List<Bounds>>(), top = items.map(i => all[i])
+  while top.size > branches {
+    decreases top.size
+
+    above = List.filled_by(
+      top.size.ceil_div(branches),
+      i => union_of(top[i * branches..].first_items(branches)),
+    )
+    levels.push(replace(edit top, above))
   }
 
+  levels.push(top)
   BoundsTree { levels, items }
 }
 

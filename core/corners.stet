@@ -91,13 +91,14 @@ fn starts_edge(border: Loop, i: Int) -> Bool {
 
 // The direction from a corner to the first node of its edge that's `length` away, if there is one.
 fn heading(border: Loop, corner: Int, step: Int, length: F64) -> Point? {
-  var at = corner
-  loop {
-    at = (at + step).floor_mod(border.nodes.size)
+  for steps_taken in 1..border.nodes.size {
+    at = (corner + steps_taken * step).floor_mod(border.nodes.size)
     along = border.nodes[at].point() - border.nodes[corner].point()
     if along.length_squared() >= length * length { return along / along.length() }
-    if starts_edge(border, at) { return none }
+    if starts_edge(border, at) { break }
   }
+
+  none
 }
 
 // The wedge and `texel_size` are in grid units.

@@ -16,6 +16,9 @@ const chord_slope = 0.0349
 // dividing at a cusp.
 const smallest_part = F64(span >> 16)
 
+// A leg that spans the whole grid is within a third of that after 18 halvings.
+const most_halvings = 20
+
 pub type Coordinate = Int where 0 <= it <= span
 pub data Node { x: Coordinate, y: Coordinate }
 
@@ -51,7 +54,7 @@ pub fn Grid.polygon(self, curves: [Curve], shape_size: F64 = F64(span)) -> List<
       :line(_, to) => nodes.push(nearest_node(@to_grid(to)))
       :cubic(Cubic { a, b, c, d }) => {
         cubic = Cubic { a: @to_grid(a), b: @to_grid(b), c: @to_grid(c), d: @to_grid(d) }
-        add_chords(edit nodes, cubic, shape_size * chord_tolerance)
+        add_chords(edit nodes, cubic, shape_size * chord_tolerance, 0)
       }
     }
   }
@@ -59,16 +62,20 @@ pub fn Grid.polygon(self, curves: [Curve], shape_size: F64 = F64(span)) -> List<
   nodes
 }
 
-fn add_chords(edit nodes: List<Node>, cubic: Cubic, tolerance: F64) {
-  var waiting: List<Cubic> = [cubic]
-  while waiting.pop() is some(part) {
-    if is_one_chord(part, tolerance) {
-      nodes.push(nearest_node(part.d))
-    } else {
-      (first, second) = part.split(0.5)
-      waiting.extend([second, first])
-    }
+fn add_chords(edit nodes: List<Node>, cubic: Cubic, tolerance: F64, halvings: Int) {
+  require 0 <= halvings <= most_halvings
+
+  decreases most_halvings - halvings
+
+  if is_one_chord(cubic, tolerance) {
+    nodes.push(nearest_node(cubic.d))
+    return
   }
+
+  if halvings == most_halvings { panic("halving a curve halves its legs") }
+  (first, second) = cubic.split(0.5)
+  add_chords(edit nodes, first, tolerance, halvings + 1)
+  add_chords(edit nodes, second, tolerance, halvings + 1)
 }
 
 // A curve's direction is always a mix of the directions of its three legs.

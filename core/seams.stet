@@ -161,7 +161,8 @@ fn into_chains(curves: [Curve]) -> List<List<Curve>> {
   var chains = List<List<Curve>>()
   for first in curves {
     var chain = List<Curve>(), at = first.start()
-    while exits.get_or_insert(key_of(at), []).pop() is some(curve) {
+    for _ in 0..curves.size {
+      curve = exits.get_or_insert(key_of(at), []).pop() else break
       chain.push(curve)
       at = curve.end()
     }

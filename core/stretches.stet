@@ -12,6 +12,9 @@ const samples = 16
 // cross there or taper to a tip, however close they are.
 const taper = 1.0 / 2000.0
 
+// A cusp is never gentle, so the halving stops at a millionth of a curve.
+const most_halvings = 20
+
 // A place where the curves touch. `point` is the end of one, `first` and `second` are the
 // parameters there, and `gap` leads from the first curve to the second.
 pub data Contact { point: Point, first: F64, second: F64, gap: Point }
@@ -64,21 +67,39 @@ fn contacts(first: Cubic, second: Cubic, end: F64, tolerance: F64) -> List<Conta
 // Returns a parameter for each time that the curve comes within `tolerance` of the point. A curve
 // with a loop or a cusp may do so twice, and a pass may be listed more than once.
 fn passes(cubic: Cubic, point: Point, tolerance: F64) -> List<F64> {
-  if not may_pass(cubic, point, tolerance) { return [] }
-  var found = List<F64>(), waiting: List<(Cubic, F64, F64)> = [(cubic, 0.0, 1.0)]
-  while waiting.pop() is some((piece, from, to)) {
-    if not may_pass(piece, point, tolerance) { continue }
-    middle = (from + to) / 2.0
-    if is_gentle(piece) or piece.size() <= tolerance or to - from < 1e-6 {
-      t = nearest(cubic, point, middle, from, to)
-      if (cubic.at(t) - point).length() <= tolerance { found.push(t) }
-    } else {
-      (before, after) = piece.split(0.5)
-      waiting.extend([(after, middle, to), (before, from, middle)])
-    }
+  var found = List<F64>()
+  add_passes(edit found, cubic, Part { cubic, from: 0.0, to: 1.0 }, point, tolerance, 0)
+  found
+}
+
+// The part of a curve between two of its parameters.
+data Part { cubic: Cubic, from: F64, to: F64 }
+
+fn add_passes(
+  edit found: List<F64>,
+  whole: Cubic,
+  part: Part,
+  point: Point,
+  tolerance: F64,
+  halvings: Int,
+) {
+  require 0 <= halvings <= most_halvings
+
+  decreases most_halvings - halvings
+
+  Part { cubic, from, to } = part
+  if not may_pass(cubic, point, tolerance) { return }
+  middle = (from + to) / 2.0
+  if is_gentle(cubic) or cubic.size() <= tolerance or halvings == most_halvings {
+    t = nearest(whole, point, middle, from, to)
+    if (whole.at(t) - point).length() <= tolerance { found.push(t) }
+    return
   }
 
-  found
+  (before, after) = cubic.split(0.5)
+  for half in [Part { cubic: before, from, to: middle }, Part { cubic: after, from: middle, to }] {
+    add_passes(edit found, whole, half, point, tolerance, halvings + 1)
+  }
 }
 
 // A curve stays inside its box, and bulges from its chord by no more than its control points do.

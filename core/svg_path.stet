@@ -27,10 +27,12 @@ pub fn parse(path: Str) -> List<Outline> fails ParseError {
 
   var command: u8 = 'M'
   while reader.peek() is some(next) {
+    decreases reader.scanner.remaining()
+
     if commands.has(next) {
       command = next
       _ = reader.scanner.next()
-    } else if next.is_letter() or command.lower_ascii() == 'z' {
+    } else if next.is_letter() or command is 'Z' | 'z' {
       fail reader.scanner.error("expected a path command")
     }
 
@@ -46,6 +48,9 @@ pub fn parse(path: Str) -> List<Outline> fails ParseError {
 }
 
 fn Reader.follow(edit self, command: u8) {
+  claim @scanner.remaining() <= old @scanner.remaining()
+  claim if succeeds and command is not 'Z' | 'z' { @scanner.remaining() < old @scanner.remaining() }
+
   kind = command.lower_ascii()
   base = if command == kind { @at } else { vec2(0.0, 0.0) }
   match kind {
@@ -100,29 +105,45 @@ fn Reader.add(edit self, step: Step) {
 }
 
 fn Reader.peek(edit self) -> u8? {
+  claim @scanner.remaining() <= old @scanner.remaining()
+  claim result is none or @scanner.remaining() > 0
+
   @scanner.skip_while(separators)
   @scanner.peek_byte()
 }
 
-fn Reader.point(edit self) -> Point { vec2(@number(), @number()) }
+fn Reader.point(edit self) -> Point {
+  claim @scanner.remaining() <= old @scanner.remaining()
+  claim if succeeds { @scanner.remaining() < old @scanner.remaining() }
+
+  vec2(@number(), @number())
+}
 
 // Numbers needn't be separated where that's unambiguous, so "1.5.5-2" is three of them.
 fn Reader.number(edit self) -> F64 {
+  claim @scanner.remaining() <= old @scanner.remaining()
+  claim if succeeds { @scanner.remaining() < old @scanner.remaining() }
+
   @scanner.skip_while(separators)
   start = @scanner.offset()
   @skip_signed_digits()
   if @scanner.eat(".") { @scanner.skip_while(digits) }
   if @scanner.eat("e") or @scanner.eat("E") { @skip_signed_digits() }
-  if @scanner.text_since(start).to_float() is some(number) and number.is_finite() { return number }
+  parsed = if @scanner.offset() > start { @scanner.text_since(start).to_float() } else { none }
+  if parsed is some(number) and number.is_finite() { return number }
   fail @scanner.error_at(start, "expected a number")
 }
 
 fn Reader.skip_signed_digits(edit self) {
+  claim @scanner.remaining() <= old @scanner.remaining()
+
   _ = @scanner.eat("-") or @scanner.eat("+")
   @scanner.skip_while(digits)
 }
 
 fn Reader.flag(edit self) -> Bool {
+  claim @scanner.remaining() <= old @scanner.remaining()
+
   @scanner.skip_while(separators)
   if @scanner.eat("1") { return true }
   if @scanner.eat("0") { return false }
