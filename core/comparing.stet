@@ -13,7 +13,12 @@ pub data Measurement { error: F64, wrong_pixels: Int }
 
 // The columns at which a row changes between blank and ink, in order. A row starts and ends blank,
 // and so is everything around the picture.
-type Row = List<Int>
+type Row = List<Position>
+
+// The largest picture is of a field that's all margin but for one texel, and has 255 times as many
+// pixels across as the shape.
+const most_pixels = 1 << 24
+type Position = Int where 0 <= it <= most_pixels
 
 // Enlarges a field that was baked from the shape until the shape's longer side has `enlarged_size`
 // pixels. All of the field is compared, margins included.
@@ -36,12 +41,15 @@ pub fn measure(field: Field, shape: Shape, enlarged_size: Length) -> Measurement
   Measurement { error: distance / F64(enlarged_size), wrong_pixels }
 }
 
-fn pixels_in(texels: Length, step: F64) -> Size {
-  (F64(texels) / step).ceil().to_int(0, 1 << 32) else panic("the field was baked from the shape")
+fn pixels_in(texels: Length, step: F64) -> Position {
+  (F64(texels) / step).ceil().to_int(0, most_pixels)
+    else panic("the field was baked from the shape")
 }
 
 // A pixel is ink if drawing would cover at least half of it.
 simd fn drawn_row(depths: [F32]) -> Row {
+  require depths.size <= most_pixels
+
   var row = Row(), is_ink = false
   for start in 0..depths.size by 64 {
     block = depths[start..min(start + 64, depths.size)]
@@ -60,7 +68,7 @@ simd fn drawn_row(depths: [F32]) -> Row {
   row
 }
 
-fn filled_row(scanline: Scanline, left: F64, pixel_size: F64, width: Size) -> Row {
+fn filled_row(scanline: Scanline, left: F64, pixel_size: F64, width: Position) -> Row {
   var row = Row()
   for flip in scanline.flips {
     // Two flips between the same two pixels' centers cancel out.
@@ -73,13 +81,17 @@ fn filled_row(scanline: Scanline, left: F64, pixel_size: F64, width: Size) -> Ro
 
 // Returns the worst distance in pixels, and the number of pixels that differ.
 fn compare(a: [Row], b: [Row]) -> (F64, Int) {
-  require a.size == b.size
+  require a.size == b.size <= most_pixels
 
   var worst = 0.0, wrong_pixels = 0
   for y in 0..a.size {
+    invariant 0 <= wrong_pixels <= y * most_pixels
+
     // The rows differ after an odd number of their changes.
     changes = (a[y] + b[y]).sorted()
     for i in 1..changes.size by 2 {
+      invariant 0 <= wrong_pixels <= y * most_pixels + (changes.get(i - 1) else most_pixels)
+
       wrong_pixels += changes[i] - changes[i - 1]
       var x = changes[i - 1]
       while x < changes[i] and worst.is_finite() {
@@ -97,7 +109,9 @@ fn compare(a: [Row], b: [Row]) -> (F64, Int) {
 
 // From ink, this is the distance to the nearest blank pixel, and from a blank one, to the nearest
 // ink.
-fn distance_to_other_kind(rows: [Row], x: Int, y: Size) -> F64 {
+fn distance_to_other_kind(rows: [Row], x: Position, y: Size) -> F64 {
+  require y < rows.size <= most_pixels
+
   wants_ink = changes_until(rows[y], x) % 2 == 0
   var best_squared = F64.infinity()
   for dy in 0..=rows.size {
@@ -112,7 +126,7 @@ fn distance_to_other_kind(rows: [Row], x: Int, y: Size) -> F64 {
 }
 
 // The distance along a row to the nearest pixel of one kind.
-fn gap(row: [Int], x: Int, wants_ink: Bool) -> F64 {
+fn gap(row: [Position], x: Position, wants_ink: Bool) -> F64 {
   passed = changes_until(row, x)
   if (passed % 2 == 1) == wants_ink { return 0.0 }
   left = if passed > 0 { F64(x - row[passed - 1] + 1) } else { F64.infinity() }
@@ -120,4 +134,6 @@ fn gap(row: [Int], x: Int, wants_ink: Bool) -> F64 {
   min(left, right)
 }
 
-fn changes_until(row: [Int], x: Int) -> Int { row.partition_point(change => change <= x) }
+inline fn changes_until(row: [Position], x: Position) -> Size {
+  row.partition_point(change => change <= x)
+}

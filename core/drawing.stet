@@ -39,6 +39,7 @@ type Paint {
 
 // For each column of samples, the total of how much the fill, the outline and the glow cover.
 type Sums { fill: List<F32>, outline: List<F32>, glow: List<F32> }
+  where outline.size == fill.size, glow.size == fill.size
 
 // Returns a new picture of the whole field, margins included, whose longer side has `size` pixels.
 pub fn render(field: Field, size: Length, style: Style) -> Image fails DrawError {
@@ -165,6 +166,8 @@ fn draw_texels(edit image: Image, field: Field, corner: Point, zoom: F64, style:
 }
 
 fn Sums.reset(edit self) {
+  claim @fill.size == old @fill.size
+
   @fill.fill(0.0)
   @outline.fill(0.0)
   @glow.fill(0.0)
@@ -241,9 +244,9 @@ simd fn Paint.draw_samples(self, depths: [F32], edit pixels: [u32]) {
 }
 
 simd fn Paint.add_samples(self, depths: [F32], edit sums: Sums) {
-  require sums.fill.size == depths.size,
-    sums.outline.size == depths.size,
-    sums.glow.size == depths.size
+  require sums.fill.size == depths.size
+
+  claim sums.fill.size == depths.size
 
   for i in 0..depths.size {
     (fill, outline, glow) = @shares_at(depths[i])
@@ -254,7 +257,9 @@ simd fn Paint.add_samples(self, depths: [F32], edit sums: Sums) {
 }
 
 // Each pixel is the mean of `fold` columns of `fold` samples.
-fn Paint.draw_sums(self, sums: Sums, fold: Int, edit pixels: [u32]) {
+fn Paint.draw_sums(self, sums: Sums, fold: Length, edit pixels: [u32]) {
+  require sums.fill.size == pixels.size * fold
+
   weight = 1.0 / F32(fold * fold)
   for x, edit pixel in pixels {
     var fill = F32(0), outline = F32(0), glow = F32(0)

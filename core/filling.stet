@@ -14,7 +14,10 @@ pub type Filler { pieces: List<Piece>, rule: FillRule, rounding: Point }
 
 // A part of an outline that only goes down or only goes up. It includes its top but not its bottom,
 // so a line through the joint of two pieces meets one of them.
-type Piece { top: F64, bottom: F64, winding: Int, curve: Curve }
+type Piece { top: F64, bottom: F64, winding: Direction, curve: Curve }
+
+// 1 for down, and -1 for up.
+type Direction = Int where -1 <= it <= 1
 
 // One horizontal line through a shape. It starts outside, and changes sides at each of `flips`,
 // which are in order from left to right.
@@ -78,7 +81,7 @@ fn turning_points(cubic: Cubic) -> List<F64> {
 }
 
 pub fn Filler.scanline(self, y: F64) -> Scanline {
-  var crossings = List<(F64, Int)>()
+  var crossings = List<(F64, Direction)>()
   level = y + @rounding.y
   for piece in @pieces {
     if piece.top <= level < piece.bottom {
@@ -88,7 +91,9 @@ pub fn Filler.scanline(self, y: F64) -> Scanline {
 
   crossings.sort_with((a, b) => a.0 < b.0)
   var flips = List<F64>(), winding = 0
-  for (x, change) in crossings {
+  for i, (x, change) in crossings {
+    invariant -i <= winding <= i
+
     if is_filled(@rule, winding) != is_filled(@rule, winding + change) {
       if flips.last() is some(last) and x - last <= @rounding.x {
         _ = flips.pop()

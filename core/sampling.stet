@@ -3,12 +3,13 @@
 // Each row of texels is stretched to the samples' columns once. A row of samples then only mixes
 // two stretched rows, which needs no lookups.
 import cpu/simd
-import ./field { Field, median_of }
+import ./field { Field, Length, median_of }
 
 // `upper` and `lower` hold the stretched rows `row` and `row + 1`. Rows and columns are counted in
 // a bitmap that has a ring of far outside texels around the field's own.
 pub type Sampler {
   field: read Field,
+  pub readonly count: Size,
   columns: List<u32>,
   weights: List<F32>,
   packed: List<u32>,
@@ -16,13 +17,24 @@ pub type Sampler {
   upper: Planes,
   lower: Planes,
 }
+  where columns.size == count,
+    weights.size == count,
+    upper.red.size == count,
+    lower.red.size == count,
+    packed.size == field.layout.width + 2,
+    columns.all(column => column + 1 < packed.size)
 
 type Planes { red: List<F32>, green: List<F32>, blue: List<F32> }
+  where green.size == red.size, blue.size == red.size
 
 // The samples of a row will be at `first_x + i * step`, in texels from the field's left side.
 pub fn Sampler.new(field: Field, first_x: F64, step: F64, count: Size) -> Sampler {
+  claim result.count == count
+
   var columns = List.filled(count, u32(0)), weights = List.filled(count, F32(0))
   for i in 0..count {
+    invariant columns.all(column => column <= field.layout.width)
+
     (column, weight) = locate(first_x + F64(i) * step, field.layout.width)
     (columns[i], weights[i]) = (u32(column), weight)
   }
@@ -30,13 +42,11 @@ pub fn Sampler.new(field: Field, first_x: F64, step: F64, count: Size) -> Sample
   plane = List.filled(count, F32(0))
   planes = Planes { red: plane, green: plane, blue: plane }
   packed = List.filled(field.layout.width + 2, u32(0))
-  Sampler { field, columns, weights, packed, upper: planes, lower: planes }
+  Sampler { field, count, columns, weights, packed, upper: planes, lower: planes }
 }
 
 // Returns the texel whose center comes before a position, and how far it is to the next one's.
-inline fn locate(position: F64, length: Int) -> (Int, F32) {
-  require length >= 0
-
+inline fn locate(position: F64, length: Length) -> (Int, F32) {
   in_ring = (position + 0.5).clamp(0.0, F64(length) + 1.0)
   texel = in_ring.to_int_clamped(0, length)
   (texel, F32(in_ring - F64(texel)))
@@ -45,6 +55,10 @@ inline fn locate(position: F64, length: Int) -> (Int, F32) {
 // Fills `depths` with how far inside the shape each sample is, in texels. `y` is in texels from the
 // field's top. It's fastest when each call is a little below the last.
 pub fn Sampler.read_row(edit self, y: F64, edit depths: [F32]) {
+  require depths.size == @count
+
+  claim @count == old @count
+
   (row, weight) = locate(y, @field.layout.height)
   if @row != row {
     if @row == row - 1 {
@@ -79,7 +93,9 @@ fn pack(field: Field, row: Int, edit packed: [u32]) {
 
 simd fn stretch(packed: [u32], columns: [u32], weights: [F32], edit planes: Planes) {
   require weights.size == columns.size, planes.red.size == columns.size
-  require planes.green.size == columns.size, planes.blue.size == columns.size
+  require columns.all(column => column + 1 < packed.size)
+
+  claim planes.red.size == columns.size
 
   simd.enable_gathers()
   for i in 0..columns.size {
@@ -92,8 +108,6 @@ simd fn stretch(packed: [u32], columns: [u32], weights: [F32], edit planes: Plan
 
 simd fn mix_rows(upper: Planes, lower: Planes, weight: F32, per_level: F32, edit depths: [F32]) {
   require upper.red.size == depths.size, lower.red.size == depths.size
-  require upper.green.size == depths.size, lower.green.size == depths.size
-  require upper.blue.size == depths.size, lower.blue.size == depths.size
 
   for i in 0..depths.size {
     red = mix(upper.red[i], lower.red[i], weight)
