@@ -21,6 +21,8 @@ type Filled = right | left | both_or_neither
 
 // Returns loops of at least three nodes, each with the shape on its right.
 pub fn trace_border(polygons: [List<Node>], rule: FillRule) -> List<List<Node>> {
+  claim result.all(nodes => nodes.size >= 3)
+
   links = untangle(close_cracks(polygons.flat_map(polygon => links_of(polygon))))
   join(visible_links(links, rule)).map(nodes => weld(nodes)).filter(nodes => nodes.size >= 3)
 }
@@ -48,6 +50,8 @@ fn visible_links(links: [Link], rule: FillRule) -> List<Link> {
 // Counts the links that a ray crosses on its way from the left to this link's middle. For a level
 // link, the ray comes from above, which is the same with x and y exchanged.
 fn filled_side(link: Link, links: [Link], tree: BoundsTree, rule: FillRule) -> Filled {
+  require tree.size == links.size
+
   is_level = link.from.y == link.to.y
   middle = link.bounds().center()
   ray = Bounds {

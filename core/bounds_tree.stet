@@ -5,6 +5,9 @@ import ./grid { Node }
 
 const branches = 8
 
+// More levels would hold more items than a list can.
+const most_levels = 20
+
 // A rectangle in grid units, which includes its sides.
 pub data Bounds { low: Point, high: Point }
 
@@ -38,13 +41,21 @@ pub fn Bounds.center(self) -> Point { (@low + @high) / 2.0 }
 
 // `levels[0]` has the items' bounds, in an order that keeps neighbors together, and `items` has
 // their original positions. Each bounds in a later level covers `branches` of the level before it.
-pub type BoundsTree { levels: List<List<Bounds>>, items: List<Size> }
+pub type BoundsTree { levels: List<List<Bounds>>, items: List<Size>, pub readonly size: Size }
+  where 1 <= levels.size <= most_levels,
+    levels[0].size == size,
+    items.size == size,
+    items.all(item => item < size)
 
 pub fn BoundsTree.new(all: [Bounds]) -> BoundsTree {
+  claim result.size == all.size
+
   var items = List.filled_by(all.size, i => Size(i))
   items.sort_by_int(i => z_order(all[i].center()))
   var levels = List<List<Bounds>>(), top = items.map(i => all[i])
   while top.size > branches {
+    invariant levels.size < most_levels and top.size <= 1 << (3 * (most_levels - levels.size))
+    invariant (levels.first()?.size else top.size) == all.size
     decreases top.size
 
     above = List.filled_by(
@@ -55,7 +66,7 @@ pub fn BoundsTree.new(all: [Bounds]) -> BoundsTree {
   }
 
   levels.push(top)
-  BoundsTree { levels, items }
+  BoundsTree { levels, items, size: all.size }
 }
 
 pub fn union_of(all: [Bounds]) -> Bounds {
@@ -81,23 +92,34 @@ fn z_order(point: Point) -> Int {
 // Replaces what's in `found` with the positions of the items whose bounds match. If some bounds
 // match, then so must any that contain them.
 pub fn BoundsTree.search(self, edit found: List<Size>, matches: fn(Bounds) -> Bool) {
+  claim found.all(item => item < @size)
+
   // `found` is also the queue. It holds the groups to look into at one level, and then their
   // matching members, which are the groups for the next.
   found.clear()
   found.push(0)
-  for level in reverse @levels {
-    groups = found.size
-    for i in 0..groups {
-      first = found[i] * branches
-      for member in first..min(first + branches, level.size) {
-        if matches(level[member]) { found.push(member) }
-      }
-    }
+  for level in reverse @levels[1..] { descend(edit found, level, matches) }
+  descend(edit found, @levels[0], matches)
+  for edit item in found { item = @items[item] }
+}
 
-    found.remove_range(0, groups)
+// Replaces the groups in `found` with those of their members in the level that match.
+inline fn descend(edit found: List<Size>, level: [Bounds], matches: fn(Bounds) -> Bool) {
+  claim found.all(member => member < level.size)
+
+  groups = found.size
+  for i in 0..groups {
+    invariant groups <= found.size and every k in groups..found.size { found[k] < level.size }
+
+    first = found[i] * branches
+    for member in first..min(first + branches, level.size) {
+      invariant groups <= found.size and every k in groups..found.size { found[k] < level.size }
+
+      if matches(level[member]) { found.push(member) }
+    }
   }
 
-  for edit item in found { item = @items[item] }
+  found.remove_range(0, groups)
 }
 
 // Whether a search would find an item that's wanted. It stops at the first, however many match.
@@ -108,21 +130,21 @@ pub fn BoundsTree.any(self, matches: fn(Bounds) -> Bool, is_wanted: fn(Size) -> 
 simd fn BoundsTree.any_in_group(
   self,
   level: Int,
-  group: Int,
+  group: Size,
   matches: fn(Bounds) -> Bool,
   is_wanted: fn(Size) -> Bool,
 ) -> Bool {
-  require 0 <= level < 20  // More levels would hold more items than a list can.
+  require 0 <= level < @levels.size
 
   decreases level
 
   first = group * branches
-  for i, bounds in @levels[level][first..].first_items(branches) {
-    if not matches(bounds) { continue }
+  for member in first..min(first + branches, @levels[level].size) {
+    if not matches(@levels[level][member]) { continue }
     is_found = if level == 0 {
-      is_wanted(@items[first + i])
+      is_wanted(@items[member])
     } else {
-      @any_in_group(level - 1, first + i, matches, is_wanted)
+      @any_in_group(level - 1, member, matches, is_wanted)
     }
 
     if is_found { return true }

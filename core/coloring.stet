@@ -21,8 +21,7 @@ claim every a: Channels {
 
 // A closed border. `channels[i]` is for the side from `nodes[i]` to the next node.
 pub type Loop { pub readonly nodes: List<Node>, pub readonly channels: List<Channels> }
-  claim @nodes.size >= 3 and @channels.size == @nodes.size
-
+  where nodes.size >= 3, channels.size == nodes.size
   // Edges that meet at a sharp corner never have the same channels.
   claim every i in 0..@nodes.size {
     if is_sharp(@nodes[before(i, @nodes.size)], @nodes[i], @nodes[after(i, @nodes.size)]) {
@@ -90,7 +89,8 @@ fn with_second_corner(take corners: List<Bool>) -> List<Bool> {
 
 // Returns the channels for each side, given whether it starts at a corner.
 fn assign(corners: [Bool], first: Channels) -> List<Channels> {
-  require corners.size >= 2, corners.count(it => it) != 1
+  require corners.size >= 2
+  proved require corners.count(it => it) != 1
 
   claim result.size == corners.size
   claim every i in 0..corners.size { corners[i] == (result[before(i, corners.size)] != result[i]) }

@@ -17,7 +17,7 @@ const overshoot_weight: F32 = 1.0 + 1.0 / 256.0
 type Side { from: Point, direction: Point, length: F64 }
 
 // The sides that have one set of channels.
-type Group { sides: List<Side>, tree: BoundsTree }
+type Group { sides: List<Side>, tree: BoundsTree } where tree.size == sides.size
 
 pub type Border { cyan: Group, magenta: Group, yellow: Group }
 
@@ -91,6 +91,8 @@ pub simd fn Border.measure(self, patch: Patch, edit found: List<Size>) -> Distan
 }
 
 fn Group.search(self, patch: Patch, edit found: List<Size>) {
+  claim found.all(i => i < @sides.size)
+
   last = patch.first + Point { x: 1.0, y: 1.0 } * (F64(patch_side - 1) * patch.spacing)
   area = Bounds { low: patch.first, high: last }
   @tree.search(edit found, bounds => bounds.gap_squared(area) < patch.radius * patch.radius)

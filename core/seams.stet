@@ -17,7 +17,10 @@ const closeness = 1.0 / 20_000.0
 const rounds = [1e-9, closeness, closeness]
 
 // A cubic, and how many more times the outlines follow it forward than backward.
-type Piece { cubic: Cubic, count: Int }
+type Piece { cubic: Cubic, count: Count }
+
+// It's never more than the number of curves.
+type Count = Int where -(1 << 56) <= it <= 1 << 56
 
 // The size of one of the given cubics, and the pieces of it that no other one stands for.
 type Source { size: F64, pieces: List<Piece> }
@@ -44,7 +47,8 @@ pub fn without_seams(chains: [List<Curve>], grid: Grid) -> List<List<Curve>> {
     cubics.map(cubic => Source { size: cubic.size(), pieces: [Piece { cubic, count: 1 }] })
   pairs = neighbors(cubics, grid)
   has_seams = pairs.any(((i, j)) => {
-    overlap(sources[i].pieces[0], sources[j].pieces[0], sources[j].size * closeness) is not none
+    (first, second) = (Piece { cubic: cubics[i], count: 1 }, Piece { cubic: cubics[j], count: 1 })
+    overlap(first, second, sources[j].size * closeness) is not none
   })
 
   if not has_seams { return copy chains }
@@ -66,6 +70,8 @@ pub fn without_seams(chains: [List<Curve>], grid: Grid) -> List<List<Curve>> {
 
 // Returns the positions of each two cubics that may touch, with the earlier one first.
 fn neighbors(cubics: [Cubic], grid: Grid) -> List<(Size, Size)> {
+  claim result.all(((i, j)) => i < j < cubics.size)
+
   all_bounds = cubics.map(cubic => bounds_of(cubic, grid))
   tree = BoundsTree.new(all_bounds)
   var pairs = List<(Size, Size)>(), found = List<Size>()
@@ -107,9 +113,10 @@ fn merge(edit smaller: Source, edit larger: Source, tolerance: F64, edit lines: 
       _ = smaller.pieces.swap_remove(i)
       _ = larger.pieces.swap_remove(j)
       (a, b) = (kept.cubic, other.cubic)
+      both = Count.of(kept.count + other.count) else panic("each curve is counted once")
       for (cubic, count) in [
         (bent(a.split(from.first).0, a.a, from.point), kept.count),
-        (bent(a.part(from.first, to.first), from.point, to.point), kept.count + other.count),
+        (bent(a.part(from.first, to.first), from.point, to.point), both),
         (bent(a.split(to.first).1, to.point, a.d), kept.count),
       ] {
         smaller.add(Piece { cubic, count }, tolerance, edit lines)

@@ -84,6 +84,8 @@ pub fn Shape.new(outlines: [Outline], rule: FillRule = :nonzero) -> Shape fails 
 // The grid also covers outlines that leave no mark. If the shape turns out to be much smaller, it's
 // traced again with chords to suit, since the first ones could bridge a real gap or lose a stroke.
 fn border_of(chains: [List<Curve>], grid: Grid, rule: FillRule) -> List<List<Node>> {
+  claim result.all(nodes => nodes.size >= 3)
+
   rough = trace_border(chains.map(chain => grid.polygon(chain)), rule)
   nodes = rough.flat_map(each => each)
   size = if nodes.is_empty() { 0.0 } else { bounds_of(nodes).size().max_abs_component() }
@@ -106,6 +108,8 @@ fn is_in_range(point: Point) -> Bool {
 // The first edge and the third always differ, so starting here gives the two long sides of a thin
 // bar different channels.
 fn from_longest_side(nodes: [Node]) -> List<Node> {
+  claim result.size == nodes.size
+
   longest = links_of(nodes).find_max_by(link => link.bounds().size().length_squared())
     else panic("a loop has sides")
 

@@ -4,7 +4,7 @@
 // each line is bent through every node of interest whose grid square it passes through. That's
 // known to leave no crossings at all (Hobby, 1999), and it needs only exact arithmetic.
 import ./bounds_tree { Bounds, BoundsTree }
-import ./grid { Node }
+import ./grid { Coordinate, Node }
 
 // Rounding moves a node and a line's ends by under 1 unit each, so a node that was on a line is
 // now well within this many of it.
@@ -26,15 +26,19 @@ pub fn Link.side_of(self, node: Node) -> Int {
 // Otherwise a hairline crack could open where one outline stands on another's slanted side.
 pub fn close_cracks(links: [Link]) -> List<Link> {
   tree = BoundsTree.new(links.map(link => Bounds.of(link.from, link.from).widened(crack_width)))
-  var bent = List<Link>(), found = List<Size>()
+  var bent = List<Link>(), found = List<Size>(), stops = List<Node>()
   for link in links {
     tree.search(edit found, bounds => link.is_near(bounds))
-    found.retain(i => link.grazes(links[i].from))
-    found.sort_by(i => link.progress_to(links[i].from))
-    var at = link.from
+    stops.clear()
     for i in found {
-      bent.push(Link { from: at, to: links[i].from })
-      at = links[i].from
+      if link.grazes(links[i].from) { stops.push(links[i].from) }
+    }
+
+    stops.sort_by(node => link.progress_to(node))
+    var at = link.from
+    for node in stops {
+      bent.push(Link { from: at, to: node })
+      at = node
     }
 
     bent.push(Link { from: at, to: link.to })
@@ -59,18 +63,24 @@ fn Link.grazes(self, node: Node) -> Bool {
 pub fn untangle(links: [Link]) -> List<Link> {
   nodes = nodes_of_interest(links)
   tree = BoundsTree.new(nodes.map(node => Bounds.of(node, node)))
-  var untangled = List<Link>(), found = List<Size>()
+  var untangled = List<Link>(), found = List<Size>(), stops = List<Node>()
   for link in links {
     tree.search(edit found, bounds => link.is_near(bounds))
-    found.retain(i => link.passes_square_of(nodes[i]))
-    (x_sign, y_sign) = ((link.to.x - link.from.x).sign(), (link.to.y - link.from.y).sign())
-    found.sort_by(i => x_sign * nodes[i].x + y_sign * nodes[i].y)
-    for i in 1..found.size {
-      untangled.push(Link { from: nodes[found[i - 1]], to: nodes[found[i]] })
+    stops.clear()
+    for i in found {
+      if link.passes_square_of(nodes[i]) { stops.push(nodes[i]) }
     }
+
+    stops.sort_by(node => link.steps_to(node))
+    for i in 1..stops.size { untangled.push(Link { from: stops[i - 1], to: stops[i] }) }
   }
 
   untangled
+}
+
+// Grows by 1 for each step across or down that goes the link's way.
+fn Link.steps_to(self, node: Node) -> Int {
+  (@to.x - @from.x).sign() * node.x + (@to.y - @from.y).sign() * node.y
 }
 
 // Returns the links' ends and the nodes nearest to their crossings, once each.
@@ -99,7 +109,9 @@ fn crossing(a: Link, b: Link) -> Node? {
 }
 
 // Rounds a half up, to agree with `passes_square_of`.
-fn part_way(from: Int, to: Int, part: Int, whole: Int) -> Int {
+fn part_way(from: Coordinate, to: Coordinate, part: Size, whole: Size) -> Coordinate {
+  require part <= whole, whole > 0
+
   scaled = i128(from) * (whole - part) + i128(to) * part
   Int((2 * scaled + whole) / (2 * whole))
 }
@@ -124,5 +136,7 @@ fn Link.is_near(self, bounds: Bounds) -> Bool {
 
 // Returns the sides of a polygon.
 pub fn links_of(corners: [Node]) -> List<Link> {
+  claim result.size == corners.size
+
   List.filled_by(corners.size, i => Link { from: corners[i], to: corners[(i + 1) % corners.size] })
 }

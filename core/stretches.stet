@@ -19,8 +19,8 @@ const most_halvings = 20
 // parameters there, and `gap` leads from the first curve to the second.
 pub data Contact { point: Point, first: F64, second: F64, gap: Point }
 
-// Both of the parameters are larger at `to`.
 pub data Stretch { from: Contact, to: Contact, length: F64 }
+  where from.first < to.first, from.second < to.second
 
 // Returns the longest stretch in which the curves go the same way, side by side, and are within
 // `tolerance` of each other. Their gap may change by `slack` without counting as a taper.
