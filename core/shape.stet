@@ -50,9 +50,7 @@ pub fn Shape.new(outlines: [Outline], rule: FillRule = :nonzero) -> Shape fails 
   }
 
   frame = Grid.around(given_curves) else fail :empty
-  if frame.size() < max(smallest_size, frame.origin.max_abs_component() / furthest_in_sizes) {
-    fail :out_of_range
-  }
+  if is_too_small(frame.size(), frame.origin) { fail :out_of_range }
 
   // Merging two curves may bend one a little way out of the frame.
   chains = without_seams(given, frame)
@@ -68,6 +66,12 @@ pub fn Shape.new(outlines: [Outline], rule: FillRule = :nonzero) -> Shape fails 
 
   if loops.is_empty() { fail :empty }
   bounds = bounds_of(loops.flat_map(each => each.nodes))
+
+  // The frame also covers outlines that leave no mark, so the shape itself may be far smaller.
+  if is_too_small(bounds.size().max_abs_component() * grid.unit, grid.to_shape(bounds.low)) {
+    fail :out_of_range
+  }
+
   sides = loops
     .flat_map(each => links_of(each.nodes))
     .map(link => Curve.line(link.from.point(), link.to.point()))
@@ -103,6 +107,10 @@ fn bounds_of(nodes: [Node]) -> Bounds {
 
 fn is_in_range(point: Point) -> Bool {
   point.x.abs() <= largest_coordinate and point.y.abs() <= largest_coordinate
+}
+
+fn is_too_small(size: F64, place: Point) -> Bool {
+  size < max(smallest_size, place.max_abs_component() / furthest_in_sizes)
 }
 
 // The first edge and the third always differ, so starting here gives the two long sides of a thin

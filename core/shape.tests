@@ -21,6 +21,13 @@ expect Shape.new([rectangle(-1e308, 0.0, 1e308, 1.0)]) fails :out_of_range
 expect Shape.new([rectangle(0.0, 0.0, 1e-200, 1e-200)]) fails :out_of_range
 expect Shape.new([rectangle(1e16, 0.0, 1e16 + 4.0, 4.0)]) fails :out_of_range
 
+// Its texels' centers would round to a few points, and miss the shape.
+test "a line that leaves no mark doesn't bring a tiny shape into range" {
+  (left, size, line) = each((9e8, 1e-5, 1.0), (0.0, 1e-103, 1e-99))
+  stray = Outline.polygon([vec2(left, 0.0), vec2(left + line, 0.0)])
+  expect Shape.new([rectangle(left, 0.0, left + size, size), stray]) fails :out_of_range
+}
+
 test "a shape's size leaves out its control points and stray lines" {
   expect Shape.new(svg_path.parse("M0 0Q2 4 4 0M4 0H8")).size() == vec2(4.0, 2.0)
 }
