@@ -6,6 +6,7 @@
 pub module
 
 must terminate
+must only panic explicitly
 
 import scan { ParseError }
 import ./core/baking { agrees }

@@ -92,28 +92,32 @@ fn transposed(link: Link) -> Link {
 // Joins links into loops. At a junction, a loop takes the sharpest right turn, so that it keeps to
 // one wedge of the shape.
 fn join(links: [Link]) -> List<List<Node>> {
-  var exits = Map<Node, List<Size>>()
-  for i, link in links { exits.get_or_insert(link.from, []).push(i) }
+  var exits = Map<Node, List<Link>>()
+  for link in links { exits.get_or_insert(link.from, []).push(link) }
 
-  var loops = List<List<Node>>(), is_used = List.filled(links.size, false)
-  for first in 0..links.size {
-    var nodes = List<Node>(), at: Size = first
-    for _ in 0..links.size {
-      if is_used[at] { break }
-      is_used[at] = true
-      link = links[at]
+  var loops = List<List<Node>>(), unused = Set.of(links)
+  for first in links {
+    var nodes = List<Node>(), link = first
+    while unused.swap_remove(link) {
+      decreases unused.size
+
       nodes.push(link.from)
-      choices = exits.get(link.to) else panic("as many visible links leave a node as reach it")
-      at = choices[0]
-      for choice in choices[1..] {
-        if turns_further_right(link, links[choice], links[at]) { at = choice }
-      }
+      link = sharpest_right(link, exits.get(link.to) else [])
     }
 
     if not nodes.is_empty() { loops.push(nodes) }
   }
 
   loops
+}
+
+fn sharpest_right(link: Link, choices: [Link]) -> Link {
+  var best = choices.first() else panic("as many visible links leave a node as reach it")
+  for choice in choices[1..] {
+    if turns_further_right(link, choice, best) { best = choice }
+  }
+
+  best
 }
 
 // Compares two different ways to go on from a link, neither of which goes straight back.

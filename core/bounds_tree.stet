@@ -122,19 +122,28 @@ inline fn descend(edit found: List<Size>, level: [Bounds], matches: fn(Bounds) -
   found.remove_range(0, groups)
 }
 
-// Whether a search would find an item that's wanted. It stops at the first, however many match.
-pub fn BoundsTree.any(self, matches: fn(Bounds) -> Bool, is_wanted: fn(Size) -> Bool) -> Bool {
-  @any_in_group(@levels.size - 1, 0, matches, is_wanted)
+// Whether a search would find one of `values` that's wanted. It stops at the first, however many
+// match.
+pub fn BoundsTree.any<T>(
+  self,
+  values: [T],
+  matches: fn(Bounds) -> Bool,
+  is_wanted: fn(T) -> Bool,
+) -> Bool {
+  require values.size == @size
+
+  @any_in_group(values, @levels.size - 1, 0, matches, is_wanted)
 }
 
-simd fn BoundsTree.any_in_group(
+simd fn BoundsTree.any_in_group<T>(
   self,
+  values: [T],
   level: Int,
   group: Size,
   matches: fn(Bounds) -> Bool,
-  is_wanted: fn(Size) -> Bool,
+  is_wanted: fn(T) -> Bool,
 ) -> Bool {
-  require 0 <= level < @levels.size
+  require values.size == @size, 0 <= level < @levels.size
 
   decreases level
 
@@ -142,9 +151,9 @@ simd fn BoundsTree.any_in_group(
   for member in first..min(first + branches, @levels[level].size) {
     if not matches(@levels[level][member]) { continue }
     is_found = if level == 0 {
-      is_wanted(@items[member])
+      is_wanted(values[@items[member]])
     } else {
-      @any_in_group(level - 1, member, matches, is_wanted)
+      @any_in_group(values, level - 1, member, matches, is_wanted)
     }
 
     if is_found { return true }

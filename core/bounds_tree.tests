@@ -10,13 +10,13 @@ test "a search finds just what looking at every item does" {
   count = each(0, 1, 8, 9, 64, 65, 1000)
   var rng = random.new(count), all = List<Bounds>(), found = List<Size>()
   for _ in 0..count { all.push(random_bounds(edit rng)) }
-  tree = BoundsTree.new(all)
+  (tree, positions) = (BoundsTree.new(all), List.filled_by(count, i => Size(i)))
   for _ in 0..50 {
     query = random_bounds(edit rng)
     tree.search(edit found, bounds => bounds.overlaps(query))
-    expect found.sorted()
-      == List.filled_by(count, i => Size(i)).filter(i => all[i].gap_squared(query) == 0.0)
-    expect tree.any(bounds => bounds.overlaps(query), i => i % 5 == 0) == found.any(i => i % 5 == 0)
+    expect found.sorted() == positions.filter(i => all[i].gap_squared(query) == 0.0)
+    expect tree.any(positions, bounds => bounds.overlaps(query), i => i % 5 == 0)
+      == found.any(i => i % 5 == 0)
   }
 }
 
@@ -40,6 +40,7 @@ test "looking for any item stops at the first" {
   var looks = 0
   node = Node { x: 0, y: 0 }
   is_found = BoundsTree.new(List.filled(1000, Bounds.of(node, node))).any(
+    List.filled(1000, node),
     _ => true,
     _ => {
       looks += 1

@@ -8,7 +8,7 @@
 import vectors { vec2 }
 import ./corners { LoneCorners }
 import ./distances { Lanes, lanes, patch_side }
-import ./field { Layout, Texel, median_of }
+import ./field { Layout, Place, Texel, median_of }
 import ./probing { Probe, out_of_sight }
 import ./sampling { mix }
 import ./shape { Shape }
@@ -24,7 +24,10 @@ const border_weight: F32 = 16.0
 const moves_per_cell = 4
 
 // A cell is the square between four texels' centers, and goes by the position of the top left one.
-type Cell { x: Int, y: Int }
+type Cell { x: Place, y: Place }
+
+// Whether all four of the cell's corners are in the field.
+fn Cell.is_in(self, layout: Layout) -> Bool { @x < layout.width - 1 and @y < layout.height - 1 }
 
 type Judge {
   layout: Layout,
@@ -40,6 +43,7 @@ type Judge {
 // No texel's median changes.
 pub fn mend_clashes(edit texels: [Texel], shape: Shape, layout: Layout, lone: LoneCorners) {
   require texels.size == layout.width * layout.height
+  require lone.layout.width == layout.width, lone.layout.height == layout.height
 
   claim every i, texel in texels { texel.median() == (old texels)[i].median() }
 
@@ -86,6 +90,8 @@ fn limits_to_try(texel: Texel) -> [Limits; 5] {
 
 // The top two and then the bottom two, each from left to right.
 inline fn corners_of(cell: Cell, texels: [Texel], layout: Layout) -> [Texel; 4] {
+  require texels.size == layout.width * layout.height, cell.is_in(layout)
+
   at = cell.y * layout.width + cell.x
   [texels[at], texels[at + 1], texels[at + layout.width], texels[at + layout.width + 1]]
 }
@@ -108,6 +114,8 @@ inline fn has_one_median(corners: [Texel; 4]) -> Bool {
 }
 
 fn Judge.new(shape: Shape, layout: Layout) -> Judge {
+  claim result.layout.width == layout.width and result.layout.height == layout.height
+
   per_level = layout.spread() / 127.5
   Judge {
     layout,
@@ -130,6 +138,11 @@ fn as_one_channel(take corners: [Texel; 4]) -> [Texel; 4] {
 
 // Returns the position of the corner to narrow, and its limits, unless nothing helps.
 fn Judge.best_move(edit self, cell: Cell, texels: [Texel], lone: LoneCorners) -> (Int, Limits)? {
+  require texels.size == @layout.width * @layout.height, cell.is_in(@layout)
+  require lone.layout.width == @layout.width, lone.layout.height == @layout.height
+
+  claim if result is some((at, _)) { 0 <= at < texels.size }
+
   corners = corners_of(cell, texels, @layout)
   truth = @true_medians_in(cell)
   fault = @fault(corners, truth)
@@ -153,11 +166,14 @@ fn Judge.best_move(edit self, cell: Cell, texels: [Texel], lone: LoneCorners) ->
 }
 
 // How much less the faults of the cells around a texel would be, if it were replaced.
-fn Judge.gain(edit self, x: Int, y: Int, replacement: Texel, texels: [Texel]) -> F32 {
+fn Judge.gain(edit self, x: Place, y: Place, replacement: Texel, texels: [Texel]) -> F32 {
+  require texels.size == @layout.width * @layout.height
+
   var gain = F32(0)
   for c in 0..4 {
+    if x < c % 2 or y < c / 2 { continue }
     cell = Cell { x: x - c % 2, y: y - c / 2 }
-    if not (0 <= cell.x < @layout.width - 1 and 0 <= cell.y < @layout.height - 1) { continue }
+    if not cell.is_in(@layout) { continue }
     truth = @true_medians_in(cell)
     var corners = corners_of(cell, texels, @layout)
     gain += @fault(corners, truth)

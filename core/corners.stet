@@ -6,7 +6,7 @@ import vectors { vec2 }
 import ./coloring { Loop }
 import ./curves { Point }
 import ./distances { Lanes, lanes }
-import ./field { Layout, Texel, median_of }
+import ./field { Layout, Place, Texel, median_of }
 import ./sampling { mix }
 import ./shape { Shape }
 
@@ -39,7 +39,7 @@ const slack: F32 = 0.02
 
 // A channel is moved by one of these many levels at a time. Each level costs a little, so that the
 // smallest move that's enough is taken.
-const steps = [-128, -64, -32, -16, -8, 8, 16, 32, 64, 128]
+const steps: [i16; 10] = [-128, -64, -32, -16, -8, 8, 16, 32, 64, 128]
 const cost_per_level: F32 = 1e-7
 
 // Enough to move each of a block's texels twice.
@@ -48,14 +48,18 @@ const moves_per_corner = 32
 // The directions are those of the two sides, away from the tip, and have a length of 1.
 type Wedge { tip: Point, before: Point, after: Point }
 
-// `left` and `top` are the block's first column and row, which may be -1. The wedge is in texels
-// from the center of the block's first texel.
-type Corner { left: Int, top: Int, wedge: Wedge }
+// A block's first column or row, which may be just off the field.
+type Start = Int where -2 <= it < 16_384
+
+// The wedge is in texels from the center of the block's first texel.
+type Corner { left: Start, top: Start, wedge: Wedge }
 
 // The corners are in order of `top`.
-pub type LoneCorners { layout: Layout, corners: List<Corner> }
+pub type LoneCorners { pub readonly layout: Layout, corners: List<Corner> }
 
 pub fn LoneCorners.new(shape: Shape, layout: Layout) -> LoneCorners {
+  claim result.layout.width == layout.width and result.layout.height == layout.height
+
   texel_size = layout.texel_size / shape.grid.unit
   first_center = shape.grid.to_grid(layout.center(0, 0))
   var corners = List<Corner>()
@@ -64,8 +68,10 @@ pub fn LoneCorners.new(shape: Shape, layout: Layout) -> LoneCorners {
       wedge = wedge_at(each, i, clearance * texel_size) else continue
       if not wedge.is_lone(shape, texel_size) { continue }
       tip = (wedge.tip - first_center) / texel_size
-      left = (tip.x.floor().to_int() else panic("the shape is inside the field")) - 1
-      top = (tip.y.floor().to_int() else panic("the shape is inside the field")) - 1
+      left =
+        (tip.x.floor().to_int(-1, layout.width) else panic("the shape is inside the field")) - 1
+      top = (tip.y.floor().to_int(-1, layout.height) else panic("the shape is inside the field"))
+        - 1
       in_block = tip - vec2(F64(left), F64(top))
       corners.push(Corner { left, top, wedge: Wedge { ..wedge, tip: in_block } })
     }
@@ -76,7 +82,9 @@ pub fn LoneCorners.new(shape: Shape, layout: Layout) -> LoneCorners {
 }
 
 // Returns none unless node i is a corner whose edges both get `length` away from it.
-fn wedge_at(border: Loop, i: Int, length: F64) -> Wedge? {
+fn wedge_at(border: Loop, i: Size, length: F64) -> Wedge? {
+  require i < border.nodes.size
+
   if not starts_edge(border, i) { return none }
   Wedge {
     tip: border.nodes[i].point(),
@@ -85,12 +93,16 @@ fn wedge_at(border: Loop, i: Int, length: F64) -> Wedge? {
   }
 }
 
-fn starts_edge(border: Loop, i: Int) -> Bool {
+fn starts_edge(border: Loop, i: Size) -> Bool {
+  require i < border.nodes.size
+
   border.channels[i] != border.channels[if i == 0 { border.channels.size - 1 } else { i - 1 }]
 }
 
 // The direction from a corner to the first node of its edge that's `length` away, if there is one.
-fn heading(border: Loop, corner: Int, step: Int, length: F64) -> Point? {
+fn heading(border: Loop, corner: Size, step: Int, length: F64) -> Point? {
+  require corner < border.nodes.size, -1 <= step <= 1
+
   for steps_taken in 1..border.nodes.size {
     at = (corner + steps_taken * step).floor_mod(border.nodes.size)
     along = border.nodes[at].point() - border.nodes[corner].point()
@@ -119,6 +131,8 @@ fn is_on_ray(point: Point, direction: Point, margin: F64) -> Bool {
 // take the channel that the corner needs. This moves such channels until the corner is right. No
 // texel's median changes.
 pub fn LoneCorners.restore(self, edit texels: [Texel]) {
+  require texels.size == @layout.width * @layout.height
+
   claim every i, texel in texels { texel.median() == (old texels)[i].median() }
 
   for corner in @corners {
@@ -131,8 +145,12 @@ pub fn LoneCorners.restore(self, edit texels: [Texel]) {
 }
 
 // Returns the position of the texel to change, and how, unless nothing helps.
-fn LoneCorners.best_move(self, corner: Corner, texels: [Texel]) -> (Int, Channel, Int)? {
-  var best: (Int, Channel, Int)? = none, best_gain = F32(0)
+fn LoneCorners.best_move(self, corner: Corner, texels: [Texel]) -> (Int, Channel, i16)? {
+  require texels.size == @layout.width * @layout.height
+
+  claim if result is some((at, _, _)) { 0 <= at < texels.size }
+
+  var best: (Int, Channel, i16)? = none, best_gain = F32(0)
   for y in max(corner.top, 0)..min(corner.top + block_side, @layout.height) {
     for x in max(corner.left, 0)..min(corner.left + block_side, @layout.width) {
       at = y * @layout.width + x
@@ -154,7 +172,7 @@ type Channel = red | green | blue
 
 // A channel is spare if the other two are equal. Moving any other could put a kink in the border
 // between two samples, so it's left alone.
-fn with_spare_moved(texel: Texel, channel: Channel, step: Int) -> Texel {
+fn with_spare_moved(texel: Texel, channel: Channel, step: i16) -> Texel {
   claim result.median() == texel.median()
 
   match channel {
@@ -165,14 +183,16 @@ fn with_spare_moved(texel: Texel, channel: Channel, step: Int) -> Texel {
   }
 }
 
-fn moved(level: u8, step: Int) -> u8 { u8((Int(level) + step).clamp(0, 255)) }
+fn moved(level: u8, step: i16) -> u8 { u8((Int(level) + step).clamp(0, 255)) }
 
 // How much less the faults of the lone corners around a texel would be, if it were replaced.
-pub fn LoneCorners.gain(self, x: Int, y: Int, replacement: Texel, texels: [Texel]) -> F32 {
+pub fn LoneCorners.gain(self, x: Place, y: Place, replacement: Texel, texels: [Texel]) -> F32 {
+  require texels.size == @layout.width * @layout.height
+
   var gain = F32(0)
   for corner in @corners[@corners.partition_point(corner => corner.top + block_side <= y)..] {
     if corner.top > y { break }
-    if not (corner.left <= x < corner.left + block_side) { continue }
+    if not corner.covers(x, y) { continue }
     var block = corner.block(texels, @layout)
     before = corner.fault(block, @layout)
     block[(y - corner.top) * block_side + x - corner.left] = replacement
@@ -182,8 +202,14 @@ pub fn LoneCorners.gain(self, x: Int, y: Int, replacement: Texel, texels: [Texel
   gain
 }
 
+fn Corner.covers(self, x: Place, y: Place) -> Bool {
+  @left <= x < @left + block_side and @top <= y < @top + block_side
+}
+
 // As in drawing, what's off the field is far outside.
 fn Corner.block(self, texels: [Texel], layout: Layout) -> Block {
+  require texels.size == layout.width * layout.height
+
   var block = [Texel.gray(0); block_side * block_side]
   for y in max(@top, 0)..min(@top + block_side, layout.height) {
     for x in max(@left, 0)..min(@left + block_side, layout.width) {

@@ -145,9 +145,9 @@ pub fn Border.any_side_near(
 fn Group.any_side_near(self, point: Point, radius: F64, is_wanted: fn([Point; 2]) -> Bool) -> Bool {
   spot = Bounds { low: point, high: point }
   @tree.any(
+    @sides,
     bounds => bounds.gap_squared(spot) < radius * radius,
-    i => {
-      Side { from, direction, length } = @sides[i]
+    (Side { from, direction, length }) => {
       nearest = from + direction * direction.dot(point - from).clamp(0.0, length)
       (nearest - point).length_squared() < radius * radius
         and is_wanted([from, from + direction * length])

@@ -5,6 +5,9 @@ import ./curves { Point }
 // A count of texels or pixels along one side. The limit is that of a GPU's textures.
 pub type Length = Int where 1 <= it <= 16_384
 
+// A texel's column or row.
+pub type Place = Int where 0 <= it < 16_384
+
 // How far an outline and a glow may extend from the shape together, in texels. Beyond the limit,
 // one step of a byte would be more than a texel.
 pub type Reach = Int where 0 <= it <= 126
