@@ -29,16 +29,16 @@ pub type Loop { pub readonly nodes: List<Node>, pub readonly channels: List<Chan
     }
   }
 
-spec fn before(i: Int, count: Int) -> Int {
+pub spec fn before(i: Int, count: Int) -> Int {
   if i == 0 { count - 1 } else { i - 1 }
 }
 
-spec fn after(i: Int, count: Int) -> Int {
+pub spec fn after(i: Int, count: Int) -> Int {
   if i == count - 1 { 0 } else { i + 1 }
 }
 
 // Whether a path turns at b by more than the angle whose tangent is 1/7, which is 8.13 degrees.
-spec fn is_sharp(a: Node, b: Node, c: Node) -> Bool {
+pub spec fn is_sharp(a: Node, b: Node, c: Node) -> Bool {
   sine = (b.x - a.x) * (c.y - b.y) - (b.y - a.y) * (c.x - b.x)
   cosine = (b.x - a.x) * (c.x - b.x) + (b.y - a.y) * (c.y - b.y)
   cosine < 0 or 7 * sine > cosine or -7 * sine > cosine

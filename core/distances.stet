@@ -1,6 +1,6 @@
 // Measures the distance to a border in each channel, for 16 points at a time.
 import ./bounds_tree { Bounds, BoundsTree }
-import ./coloring { Channels, Loop }
+import ./coloring { Channels, Loop, after }
 import ./curves { Point }
 import ./snapping { Link, links_of }
 
@@ -29,6 +29,8 @@ pub data Nearest { squared: Lanes, signed: Lanes }
 pub data Distances { red: Nearest, green: Nearest, blue: Nearest, overall: Nearest }
 
 pub fn Border.new(loops: [Loop]) -> Border {
+  claim result.is_of(loops)
+
   Border {
     cyan: Group.new(loops, :cyan),
     magenta: Group.new(loops, :magenta),
@@ -36,10 +38,38 @@ pub fn Border.new(loops: [Loop]) -> Border {
   }
 }
 
+// Each side of the loops is in the group for its channels, and the groups have no others.
+pub spec fn Border.is_of(self, loops: [Loop]) -> Bool {
+  identical(@cyan.sides, sides_with(:cyan, loops))
+    and identical(@magenta.sides, sides_with(:magenta, loops))
+    and identical(@yellow.sides, sides_with(:yellow, loops))
+}
+
+spec fn sides_with(channels: Channels, loops: [Loop]) -> [Side] {
+  loops.flat_map(each => links_with(channels, each, each.nodes.size)).map(link => Side.of(link))
+}
+
+// Those of a loop's first sides that have the channels.
+spec fn links_with(channels: Channels, border: Loop, count: Int) -> [Link] {
+  require 0 <= count <= border.nodes.size
+
+  range_list(0, count)
+    .filter(i => border.channels[i] == channels)
+    .map(i => Link { from: border.nodes[i], to: border.nodes[after(i, border.nodes.size)] })
+}
+
 fn Group.new(loops: [Loop], channels: Channels) -> Group {
+  claim identical(result.sides, sides_with(channels, loops))
+
   var links = List<Link>()
-  for each in loops {
+  for k, each in loops {
+    spec earlier = loops[..k].flat_map(it => links_with(channels, it, it.nodes.size))
+
+    invariant links == earlier
+
     for i, link in links_of(each.nodes) {
+      invariant links == earlier + links_with(channels, each, i)
+
       if each.channels[i] == channels { links.push(link) }
     }
   }

@@ -1,7 +1,7 @@
 // A set of outlines that's ready to be baked, at any number of sizes.
 import ./border { trace_border }
 import ./bounds_tree { Bounds, union_of }
-import ./coloring { Channels, Loop }
+import ./coloring { Channels, Loop, after, before, is_sharp }
 import ./curves { Curve, Outline, Point, curves_of }
 import ./distances { Border }
 import ./filling { FillRule, Filler, Scanline }
@@ -26,6 +26,8 @@ pub type Shape {
   // Fills the traced border, in grid units, where `filler` fills the curves themselves.
   internal readonly border_filler: Filler,
 }
+  // Distances are measured to the sides of these loops, in the channels that they were given.
+  claim @border.is_of(@loops)
 
 pub type ShapeError = out_of_range | empty
 
@@ -135,6 +137,21 @@ pub fn Shape.size(self) -> Point { @bounds.size() * @grid.unit }
 
 // Returns each loop of the visible border with the channels that it was given, for a tool to show.
 pub fn Shape.colored_loops(self) -> List<List<ColoredSide>> {
+  claim result.size == @loops.size and every k, each in @loops { shows(result[k], each, @grid) }
+
+  // The sides that meet at a sharp corner never have the same channels.
+  claim every k, each in @loops {
+    every i, node in each.nodes {
+      if is_sharp(
+        each.nodes[before(i, each.nodes.size)],
+        node,
+        each.nodes[after(i, each.nodes.size)],
+      ) {
+        result[k][before(i, each.nodes.size)].channels != result[k][i].channels
+      }
+    }
+  }
+
   @loops.map(each => {
     links = links_of(each.nodes)
     List.filled_by(links.size, i => ColoredSide {
@@ -143,4 +160,13 @@ pub fn Shape.colored_loops(self) -> List<List<ColoredSide>> {
       channels: each.channels[i],
     })
   })
+}
+
+// Side i goes from the loop's node i to the next one, and has the channels that it was given.
+spec fn shows(sides: [ColoredSide], border: Loop, grid: Grid) -> Bool {
+  sides.size == border.nodes.size and every i, side in sides {
+    identical(side.from, grid.to_shape(border.nodes[i].point()))
+      and identical(side.to, grid.to_shape(border.nodes[after(i, sides.size)].point()))
+      and side.channels == border.channels[i]
+  }
 }
