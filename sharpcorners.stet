@@ -22,6 +22,8 @@ import ./core/image as images
 import ./core/shape as shapes
 import ./core/svg_path
 
+pub type Channel = fields.Channel
+
 pub type Point = curves.Point
 pub type Step = curves.Step
 pub type Outline = curves.Outline

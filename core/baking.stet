@@ -69,7 +69,7 @@ fn estimate(shape: Shape, layout: Layout) -> List<Texel> {
   claim result.size == layout.width * layout.height
 
   var texels = List.filled(layout.width * layout.height, Texel.gray(0))
-  var probe = Probe.new(shape, layout)
+  probe = Probe.new(shape, layout)
   for top in 0..layout.height by patch_side {
     for left in 0..layout.width by patch_side {
       [red, green, blue] = probe.levels(layout.center(left, top), 1.0) else continue

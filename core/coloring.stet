@@ -1,6 +1,7 @@
 // Assigns a border's edges to channels, so that every corner falls between two sets of them.
 //
 // An edge is a run of sides from one corner to the next.
+import ./field { Channel }
 import ./grid { Node }
 
 // Each set has two of the three channels. So the median follows the nearest edge, while each edge
@@ -9,6 +10,14 @@ pub table Channels | has_red: Bool | has_green: Bool | has_blue: Bool {
   cyan             | false         | true            | true
   magenta          | true          | false           | true
   yellow           | true          | true            | false
+}
+
+pub spec fn Channels.has(self, channel: Channel) -> Bool {
+  match channel {
+    :red => @has_red
+    :green => @has_green
+    :blue => @has_blue
+  }
 }
 
 // Two sets that differ in name differ in their channels, and share just one.

@@ -6,7 +6,7 @@ import vectors { vec2 }
 import ./coloring { Loop }
 import ./curves { Point }
 import ./distances { Lanes, lanes }
-import ./field { Layout, Place, Texel, median_of }
+import ./field { Channel, Layout, Place, Texel, median_of }
 import ./sampling { mix }
 import ./shape { Shape }
 
@@ -167,8 +167,6 @@ fn LoneCorners.best_move(self, corner: Corner, texels: [Texel]) -> (Int, Channel
 
   best
 }
-
-type Channel = red | green | blue
 
 // A channel is spare if the other two are equal. Moving any other could put a kink in the border
 // between two samples, so it's left alone.

@@ -2,6 +2,7 @@
 import ./bounds_tree { Bounds, BoundsTree }
 import ./coloring { Channels, Loop, after }
 import ./curves { Point }
+import ./field { Channel }
 import ./snapping { Link, links_of }
 
 // A patch is 4 rows of 4 points, and each point has a lane.
@@ -27,6 +28,14 @@ pub data Nearest { squared: Lanes, signed: Lanes }
 
 // What's nearest in each channel, and in any.
 pub data Distances { red: Nearest, green: Nearest, blue: Nearest, overall: Nearest }
+
+pub spec fn Distances.of(self, channel: Channel) -> Nearest {
+  match channel {
+    :red => @red
+    :green => @green
+    :blue => @blue
+  }
+}
 
 pub fn Border.new(loops: [Loop]) -> Border {
   claim result.is_of(loops)
@@ -90,16 +99,29 @@ fn Side.of(link: Link) -> Side {
 // ignored, and if that leaves none, its distances are infinite.
 pub data Patch { first: Point, spacing: F64, radius: F64 }
 
-// Returns none, quickly, for most patches that have no side within their radius. `found` is scratch
-// space.
-pub simd fn Border.measure(self, patch: Patch, edit found: List<Size>) -> Distances? {
+// Returns none, quickly, for most patches that have no side within their radius.
+pub simd fn Border.measure(self, patch: Patch) -> Distances? {
+  // Each channel's distance is to a side that has that channel, or else is infinite.
+  claim if result is some(distances) {
+    every channel: Channel {
+      every k in 0..lanes {
+        (Channels.cyan.has(channel) and @cyan.gives(distances.of(channel).signed[k], patch, k))
+          or (Channels.magenta.has(channel)
+            and @magenta.gives(distances.of(channel).signed[k], patch, k))
+          or (Channels.yellow.has(channel)
+            and @yellow.gives(distances.of(channel).signed[k], patch, k))
+      }
+    }
+  }
+
   var xs = [F32(0); lanes], ys = [F32(0); lanes]
   for k in 0..lanes {
     xs[k] = F32(F64(k % patch_side) * patch.spacing)
     ys[k] = F32(F64(k / patch_side) * patch.spacing)
   }
 
-  var candidates = 0
+  var candidates = 0, found = List<Size>()
+  found.reserve(64)
   @cyan.search(patch, edit found)
   candidates += found.size
   cyan = @cyan.nearest(found, patch, xs, ys)
@@ -120,6 +142,26 @@ pub simd fn Border.measure(self, patch: Patch, edit found: List<Size>) -> Distan
   }
 }
 
+// Whether a signed distance is from a patch's point k to the line of one of the sides, or is
+// infinite.
+spec fn Group.gives(self, signed: F32, patch: Patch, k: Int) -> Bool {
+  require 0 <= k < lanes
+
+  (x, y) = (F32(F64(k % patch_side) * patch.spacing), F32(F64(k / patch_side) * patch.spacing))
+  @gives_at(signed, patch, x, y)
+}
+
+spec fn Group.gives_at(self, signed: F32, patch: Patch, x: F32, y: F32) -> Bool {
+  identical(signed, F32.infinity()) or any side in @sides {
+    identical(
+      signed,
+      F32(side.direction.x) * y
+        - F32(side.direction.y) * x
+        - F32(side.direction.cross(side.from - patch.first)),
+    )
+  }
+}
+
 fn Group.search(self, patch: Patch, edit found: List<Size>) {
   claim found.all(i => i < @sides.size)
 
@@ -131,14 +173,22 @@ fn Group.search(self, patch: Patch, edit found: List<Size>) {
 // `xs` and `ys` are from the patch's first point, and so is every F32 here. From a long side's
 // start, their rounding would outweigh `overshoot_weight` at its other end.
 inline fn Group.nearest(self, candidates: [Size], patch: Patch, xs: Lanes, ys: Lanes) -> Nearest {
+  require candidates.all(i => i < @sides.size)
+
+  claim every k in 0..lanes { @gives_at(result.signed[k], patch, xs[k], ys[k]) }
+
   var squared = [F32(patch.radius * patch.radius); lanes], signed = [F32.infinity(); lanes]
   for i in candidates {
+    invariant every k in 0..lanes { @gives_at(signed[k], patch, xs[k], ys[k]) }
+
     Side { from, direction, length } = @sides[i]
     start = direction.dot(from - patch.first)
     (low, high) = (F32(start), F32(start + length))
     offset = F32(direction.cross(from - patch.first))
     (dx, dy) = (F32(direction.x), F32(direction.y))
     for k in 0..lanes {
+      invariant every j in 0..lanes { @gives_at(signed[j], patch, xs[j], ys[j]) }
+
       (along, across) = (dx * xs[k] + dy * ys[k], dx * ys[k] - dy * xs[k] - offset)
       overshoot = along - along.clamp(low, high)
       distance_squared = across * across + overshoot * overshoot * overshoot_weight
@@ -151,6 +201,10 @@ inline fn Group.nearest(self, candidates: [Size], patch: Patch, xs: Lanes, ys: L
 }
 
 inline fn nearer(a: Nearest, b: Nearest) -> Nearest {
+  claim every k in 0..lanes {
+    identical(result.signed[k], if b.squared[k] < a.squared[k] { b.signed[k] } else { a.signed[k] })
+  }
+
   var best = a
   for k in 0..lanes {
     best.signed[k] = if b.squared[k] < a.squared[k] { b.signed[k] } else { a.signed[k] }

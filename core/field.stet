@@ -20,6 +20,8 @@ pub data Layout { width: Length, height: Length, reach: Reach, origin: Point, te
 // the same distance inside.
 pub data Texel { red: u8, green: u8, blue: u8 }
 
+pub type Channel = red | green | blue
+
 // The texels go row by row, from the top left.
 pub data Field { layout: Layout, texels: List<Texel> }
   where texels.size == layout.width * layout.height
@@ -44,6 +46,14 @@ pub fn Texel.median(self) -> u8 {
   claim Int(@red >= result) + Int(@green >= result) + Int(@blue >= result) >= 2
 
   max(min(@red, @green), min(max(@red, @green), @blue))
+}
+
+internal spec fn Texel.level(self, channel: Channel) -> u8 {
+  match channel {
+    :red => @red
+    :green => @green
+    :blue => @blue
+  }
 }
 
 pub fn Texel.is_inside(self) -> Bool { @median() >= 128 }

@@ -12,14 +12,14 @@ const extra_sight = 1.5
 // What it means when `levels` returns none.
 pub const out_of_sight = [[F32(0); lanes]; 3]
 
-pub type Probe { shape: read Shape, layout: Layout, scratch: List<Size> }
+pub type Probe { shape: read Shape, layout: Layout }
 
-pub fn Probe.new(shape: Shape, layout: Layout) -> Probe { Probe { shape, layout, scratch: [] } }
+pub fn Probe.new(shape: Shape, layout: Layout) -> Probe { Probe { shape, layout } }
 
 // Returns each channel's levels, from 0 to 255, for a patch of points that are `spacing` texels
 // apart. `first` is in the shape's coordinates. A point with no side in sight gets 0, even if it's
 // inside, and a patch of such points may give none.
-pub fn Probe.levels(edit self, first: Point, spacing: F64) -> [Lanes; 3]? {
+pub fn Probe.levels(self, first: Point, spacing: F64) -> [Lanes; 3]? {
   texel_size = @layout.texel_size / @shape.grid.unit
   patch = Patch {
     first: @shape.grid.to_grid(first),
@@ -27,7 +27,7 @@ pub fn Probe.levels(edit self, first: Point, spacing: F64) -> [Lanes; 3]? {
     radius: (@layout.spread() + extra_sight) * texel_size,
   }
 
-  to_levels(try @shape.border.measure(patch, edit @scratch), F32(texel_size), @layout)
+  to_levels(try @shape.border.measure(patch), F32(texel_size), @layout)
 }
 
 // `texel_size` is in grid units.
