@@ -2,8 +2,8 @@
 import vectors { vec2 }
 import ./clashes { mend_clashes }
 import ./corners { LoneCorners }
-import ./distances { patch_side }
-import ./field { Field, Layout, Length, Reach, Texel }
+import ./distances { Lanes, lanes, patch_side }
+import ./field { Channel, Field, Layout, Length, Place, Reach, Texel }
 import ./probing { Probe }
 import ./shape { Shape }
 
@@ -30,9 +30,7 @@ pub fn bake(shape: Shape, size: Length, reach: Reach = 0) -> Field fails TooSmal
 
   if size < 2 * reach + 3 { fail TooSmall { least_size: 2 * reach + 3 } }
   layout = fit(shape, size, reach)
-  var texels = estimate(shape, layout)
-  fill_border(edit texels, shape, layout)
-  settle_sides(edit texels, shape, layout)
+  var texels = measured(shape, layout)
   lone = LoneCorners.new(shape, layout)
   lone.restore(edit texels)
   mend_clashes(edit texels, shape, layout, lone)
@@ -63,30 +61,141 @@ fn fit(shape: Shape, size: Length, reach: Reach) -> Layout {
   Layout { width, height, reach, origin, texel_size }
 }
 
+// Returns the texels as they are before any corner is restored or any clash is mended.
+pub fn measured(shape: Shape, layout: Layout) -> List<Texel> {
+  claim result.size == layout.width * layout.height
+  claim every i, texel in result { agrees(texel, i, layout, shape) }
+
+  // Near the border, each channel holds its own distance, unless the texel had to change sides.
+  claim every y in 0..layout.height {
+    every x in 0..layout.width {
+      has_own_levels(result[y * layout.width + x], x, y, shape, layout)
+        or not is_on_its_side(estimate(shape, layout)[y * layout.width + x], x, y, shape, layout)
+    }
+  }
+
+  var texels = estimate(shape, layout)
+  fill_border(edit texels, shape, layout)
+  settle_sides(edit texels, shape, layout)
+  texels
+}
+
+// Whether a texel's median, the traced border and direct filling all put its center on one side.
+spec fn is_on_its_side(texel: Texel, x: Int, y: Int, shape: Shape, layout: Layout) -> Bool {
+  require 0 <= x < layout.width, 0 <= y < layout.height
+
+  texel.is_inside() == is_in_border(x, y, shape, layout)
+    and texel.is_inside() == shape.contains(layout.center(x, y))
+}
+
+spec fn is_in_border(x: Int, y: Int, shape: Shape, layout: Layout) -> Bool {
+  require 0 <= x < layout.width, 0 <= y < layout.height
+
+  first = shape.grid.to_grid(layout.center(0, y))
+  shape.border_filler.scanline(first.y)
+    .contains(first.x + F64(x) * (layout.texel_size / shape.grid.unit))
+}
+
 // Measures the texels near the border. The rest are left as far outside, even those that are
 // inside.
 fn estimate(shape: Shape, layout: Layout) -> List<Texel> {
   claim result.size == layout.width * layout.height
+  claim holds_own_levels(result, shape, layout, layout.height, 0)
 
   var texels = List.filled(layout.width * layout.height, Texel.gray(0))
   probe = Probe.new(shape, layout)
   for top in 0..layout.height by patch_side {
+    invariant top % patch_side == 0 and holds_own_levels(texels, shape, layout, top, 0)
+
     for left in 0..layout.width by patch_side {
-      [red, green, blue] = probe.levels(layout.center(left, top), 1.0) else continue
-      for row in 0..min(patch_side, layout.height - top) {
-        for column in 0..min(patch_side, layout.width - left) {
-          k = row * patch_side + column
-          texels[(top + row) * layout.width + left + column] = Texel {
-            red: to_byte(red[k]),
-            green: to_byte(green[k]),
-            blue: to_byte(blue[k]),
-          }
-        }
-      }
+      invariant left % patch_side == 0 and holds_own_levels(texels, shape, layout, top, left)
+
+      levels = probe.levels(layout.center(left, top), 1.0) else continue
+      store(edit texels, layout, left, top, levels)
     }
   }
 
   texels
+}
+
+// Stores the part of a patch that's in the field.
+inline fn store(edit texels: [Texel], layout: Layout, left: Place, top: Place, levels: [Lanes; 3]) {
+  require texels.size == layout.width * layout.height
+
+  spec patch = Stored { left, top, levels }
+
+  claim patch.is_in(texels, old texels, layout, top + patch_side, left)
+
+  for y in top..min(top + patch_side, layout.height) {
+    invariant patch.is_in(texels, old texels, layout, y, left)
+
+    for x in left..min(left + patch_side, layout.width) {
+      invariant patch.is_in(texels, old texels, layout, y, x)
+
+      texels[y * layout.width + x] = texel_of(levels, (y - top) * patch_side + x - left)
+    }
+  }
+}
+
+spec data Stored { left: Int, top: Int, levels: [Lanes; 3] }
+
+// Whether the patch's texels before (column, row) have been stored, and no others have changed.
+spec fn Stored.is_in(
+  self,
+  texels: [Texel],
+  before: [Texel],
+  layout: Layout,
+  row: Int,
+  column: Int,
+) -> Bool {
+  texels.size == before.size == layout.width * layout.height and every y in 0..layout.height {
+    every x in 0..layout.width {
+      texels[y * layout.width + x]
+        == if 0 <= x - @left < patch_side
+            and 0 <= y - @top < patch_side
+            and (y < row or (y == row and x < column)) {
+              texel_of(@levels, (y - @top) * patch_side + x - @left)
+            } else {
+              before[y * layout.width + x]
+            }
+    }
+  }
+}
+
+inline fn texel_of(levels: [Lanes; 3], k: Int) -> Texel {
+  require 0 <= k < lanes
+
+  Texel { red: to_byte(levels[0][k]), green: to_byte(levels[1][k]), blue: to_byte(levels[2][k]) }
+}
+
+// Whether the patches before the one at (left, top) hold each channel's own distance, wherever
+// they're near the border.
+spec fn holds_own_levels(
+  texels: [Texel],
+  shape: Shape,
+  layout: Layout,
+  top: Int,
+  left: Int,
+) -> Bool {
+  texels.size == layout.width * layout.height and every y in 0..layout.height {
+    every x in 0..layout.width {
+      if y < top or (y < top + patch_side and x < left) {
+        has_own_levels(texels[y * layout.width + x], x, y, shape, layout)
+      }
+    }
+  }
+}
+
+spec fn has_own_levels(texel: Texel, x: Int, y: Int, shape: Shape, layout: Layout) -> Bool {
+  require 0 <= x < layout.width, 0 <= y < layout.height
+
+  first = layout.center(x - x % patch_side, y - y % patch_side)
+  k = y % patch_side * patch_side + x % patch_side
+  every channel: Channel {
+    if Probe.new(shape, layout).own_level(first, 1.0, k, channel) is some(level) {
+      texel.level(channel) == to_byte(level)
+    }
+  }
 }
 
 fn to_byte(level: F32) -> u8 { u8((level + 0.5).to_int_clamped(0, 255)) }
@@ -96,6 +205,13 @@ fn to_byte(level: F32) -> u8 { u8((level + 0.5).to_int_clamped(0, 255)) }
 // for rounding to tell its sides apart.
 fn fill_border(edit texels: [Texel], shape: Shape, layout: Layout) {
   require texels.size == layout.width * layout.height
+
+  claim every y in 0..layout.height {
+    every x in 0..layout.width {
+      texels[y * layout.width + x] == (old texels)[y * layout.width + x]
+        or (old texels)[y * layout.width + x].is_inside() != is_in_border(x, y, shape, layout)
+    }
+  }
 
   spacing = layout.texel_size / shape.grid.unit
   for y in 0..layout.height {
@@ -115,6 +231,12 @@ fn settle_sides(edit texels: [Texel], shape: Shape, layout: Layout) {
   require texels.size == layout.width * layout.height
 
   claim every i, texel in texels { agrees(texel, i, layout, shape) }
+  claim every y in 0..layout.height {
+    every x in 0..layout.width {
+      texels[y * layout.width + x] == (old texels)[y * layout.width + x]
+        or (old texels)[y * layout.width + x].is_inside() != shape.contains(layout.center(x, y))
+    }
+  }
 
   for y in 0..layout.height {
     scanline = shape.scanline(layout.center_y(y))

@@ -62,6 +62,10 @@ pub fn Texel.is_inside(self) -> Bool { @median() >= 128 }
 // carrying an edge on past a corner.
 internal fn Texel.with_median(self, level: u8) -> Texel {
   claim result.median() == level
+  claim every channel: Channel {
+    result.level(channel) == @level(channel)
+      or min(@median(), level) <= @level(channel) <= max(@median(), level)
+  }
 
   (low, high) = (min(@median(), level), max(@median(), level))
   Texel {

@@ -1,7 +1,7 @@
 // Works out what a field's channels should hold at any point, before that's rounded to bytes.
 import ./curves { Point }
 import ./distances { Distances, Lanes, Patch, lanes }
-import ./field { Layout }
+import ./field { Channel, Layout }
 import ./sampling { mix }
 import ./shape { Shape }
 
@@ -20,18 +20,59 @@ pub fn Probe.new(shape: Shape, layout: Layout) -> Probe { Probe { shape, layout 
 // apart. `first` is in the shape's coordinates. A point with no side in sight gets 0, even if it's
 // inside, and a patch of such points may give none.
 pub fn Probe.levels(self, first: Point, spacing: F64) -> [Lanes; 3]? {
-  texel_size = @layout.texel_size / @shape.grid.unit
-  patch = Patch {
-    first: @shape.grid.to_grid(first),
-    spacing: spacing * texel_size,
-    radius: (@layout.spread() + extra_sight) * texel_size,
+  claim every channel: Channel {
+    every k in 0..lanes {
+      if @own_level(first, spacing, k, channel) is some(level) {
+        result is some(levels) and identical(levels[Int(channel)][k], level)
+      }
+    }
   }
 
-  to_levels(try @shape.border.measure(patch), F32(texel_size), @layout)
+  to_levels(try @shape.border.measure(@patch(first, spacing)), F32(@texel_size()), @layout)
+}
+
+// In grid units.
+fn Probe.texel_size(self) -> F64 { @layout.texel_size / @shape.grid.unit }
+
+fn Probe.patch(self, first: Point, spacing: F64) -> Patch {
+  Patch {
+    first: @shape.grid.to_grid(first),
+    spacing: spacing * @texel_size(),
+    radius: (@layout.spread() + extra_sight) * @texel_size(),
+  }
+}
+
+// The level for one channel's own distance from a patch's point k. It's none if the point is too
+// far from the border for a miter, or has no side with that channel in sight.
+pub spec fn Probe.own_level(self, first: Point, spacing: F64, k: Int, channel: Channel) -> F32? {
+  require 0 <= k < lanes
+
+  distances = try @shape.border.measure(@patch(first, spacing))
+  own_level_in(distances, k, channel, F32(@texel_size()), @layout)
+}
+
+spec fn own_level_in(
+  distances: Distances,
+  k: Int,
+  channel: Channel,
+  texel_size: F32,
+  layout: Layout,
+) -> F32? {
+  require 0 <= k < lanes
+
+  from_border = distances.overall.squared[k].sqrt() / texel_size
+  is_mitered = from_border <= 1.4 or from_border <= F32(layout.reach) / 2.0
+  signed = distances.of(channel).signed[k]
+  if not (is_mitered and signed < F32.infinity()) { return none }
+  (127.5 + signed / texel_size * (127.5 / F32(layout.spread()))).clamp(0.0, 255.0)
 }
 
 // `texel_size` is in grid units.
 simd fn to_levels(distances: Distances, texel_size: F32, layout: Layout) -> [Lanes; 3] {
+  claim every channel: Channel {
+    are_own(result[Int(channel)], lanes, distances, channel, texel_size, layout)
+  }
+
   spread = F32(layout.spread())
 
   // Edges that carry straight on make a miter, which at a narrow tip would take an outline or a
@@ -40,28 +81,66 @@ simd fn to_levels(distances: Distances, texel_size: F32, layout: Layout) -> [Lan
   blend_end = max(spread - 1.0, 1.5)
   blend_start = max(blend_end / 2.0, 1.42)
 
-  var true_depth = [F32(0); lanes], blend = [F32(0); lanes]
+  var from_border = [F32(0); lanes], true_depth = [F32(0); lanes], blend = [F32(0); lanes]
   for k in 0..lanes {
+    invariant every j in 0..k {
+      identical(from_border[j], distances.overall.squared[j].sqrt() / texel_size)
+    }
+
     distance = distances.overall.squared[k].sqrt() / texel_size
     signed = distances.overall.signed[k]
     is_inside = (signed > 0.0) & (signed < F32.infinity())
+    from_border[k] = distance
     true_depth[k] = if is_inside { distance } else { -distance }
     blend[k] = ((distance - blend_start) / (blend_end - blend_start)).clamp(0.0, 1.0)
   }
 
+  prove blend_start >= 1.4 and blend_start >= F32(layout.reach) / 2.0
+
   var channels = [[F32(0); lanes]; 3]
   for c, signed in [distances.red.signed, distances.green.signed, distances.blue.signed] {
+    invariant every channel: Channel {
+      if Int(channel) < c {
+        are_own(channels[Int(channel)], lanes, distances, channel, texel_size, layout)
+      }
+    }
+
+    var levels = [F32(0); lanes]
     for k in 0..lanes {
+      invariant every channel: Channel {
+        if Int(channel) == c { are_own(levels, k, distances, channel, texel_size, layout) }
+      }
+
       own = if signed[k] < F32.infinity() {
         signed[k] / texel_size
       } else {
         spread.copysign(true_depth[k])
       }
 
-      depth = mix(own, true_depth[k], blend[k])
-      channels[c][k] = (127.5 + depth * (127.5 / spread)).clamp(0.0, 255.0)
+      depth = if from_border[k] <= blend_start { own } else { mix(own, true_depth[k], blend[k]) }
+      levels[k] = (127.5 + depth * (127.5 / spread)).clamp(0.0, 255.0)
     }
+
+    channels[c] = levels
   }
 
   channels
+}
+
+// Whether the first of a channel's levels are for its own distances, where they should be.
+spec fn are_own(
+  levels: Lanes,
+  count: Int,
+  distances: Distances,
+  channel: Channel,
+  texel_size: F32,
+  layout: Layout,
+) -> Bool {
+  require count <= lanes
+
+  every k in 0..count {
+    if own_level_in(distances, k, channel, texel_size, layout) is some(level) {
+      identical(levels[k], level)
+    }
+  }
 }
