@@ -9,7 +9,7 @@ must terminate
 must only panic explicitly
 
 import scan { ParseError }
-import ./core/baking { agrees }
+import ./core/baking { agrees, keeps_measured_channels }
 import ./core/coloring
 import ./core/comparing
 import ./core/curves
@@ -74,6 +74,9 @@ pub fn bake(shape: Shape, size: Length, reach: Reach = 0) -> Field fails TooSmal
   claim if succeeds {
     every i, texel in result.texels { agrees(texel, i, result.layout, shape) }
   }
+
+  // The stored channels are the measured ones, unless a clash or a corner needs mending.
+  claim if succeeds { keeps_measured_channels(result, shape) }
 
   baking.bake(shape, size, reach)
 }

@@ -1,6 +1,6 @@
 // Turns a shape into a field.
 import vectors { vec2 }
-import ./clashes { mend_clashes }
+import ./clashes { has_no_clash, mend_clashes }
 import ./corners { LoneCorners }
 import ./distances { Lanes, lanes, patch_side }
 import ./field { Channel, Field, Layout, Length, Place, Reach, Texel }
@@ -28,6 +28,8 @@ pub fn bake(shape: Shape, size: Length, reach: Reach = 0) -> Field fails TooSmal
     every i, texel in result.texels { agrees(texel, i, result.layout, shape) }
   }
 
+  claim if succeeds { keeps_measured_channels(result, shape) }
+
   if size < 2 * reach + 3 { fail TooSmall { least_size: 2 * reach + 3 } }
   layout = fit(shape, size, reach)
   var texels = measured(shape, layout)
@@ -40,6 +42,15 @@ pub fn bake(shape: Shape, size: Length, reach: Reach = 0) -> Field fails TooSmal
 // Whether the median of the texel at position i agrees with whether its center is inside the shape.
 pub spec fn agrees(texel: Texel, i: Size, layout: Layout, shape: Shape) -> Bool {
   (texel.median() >= 128) == shape.contains(layout.center(i % layout.width, i / layout.width))
+}
+
+// Lone corners that are all in their places as measured stay there. If there's no clash either,
+// then no texel is changed.
+pub spec fn keeps_measured_channels(field: Field, shape: Shape) -> Bool {
+  (texels, lone) = (measured(shape, field.layout), LoneCorners.new(shape, field.layout))
+  if not lone.are_in_place(texels) { return true }
+  lone.are_in_place(field.texels)
+    and (field.texels == texels or not has_no_clash(texels, shape, field.layout))
 }
 
 fn fit(shape: Shape, size: Length, reach: Reach) -> Layout {

@@ -39,6 +39,14 @@ type Judge {
   per_level: F32,  // in texels
   true_medians: Map<Int, Lanes> = Map(),
 }
+  // What's remembered is never stale.
+  claim every y in 0..@layout.height - 1 {
+    every x in 0..@layout.width - 1 {
+      if @true_medians.get(y * @layout.width + x) is some(known) {
+        identical(known, medians_of(Cell { x, y }, @probe, @layout))
+      }
+    }
+  }
 
 // No texel's median changes.
 pub fn mend_clashes(edit texels: [Texel], shape: Shape, layout: Layout, lone: LoneCorners) {
@@ -46,6 +54,8 @@ pub fn mend_clashes(edit texels: [Texel], shape: Shape, layout: Layout, lone: Lo
   require lone.layout.width == layout.width, lone.layout.height == layout.height
 
   claim every i, texel in texels { texel.median() == (old texels)[i].median() }
+  claim lone.stay_in_place(old texels, texels)
+  claim if has_no_clash(old texels, shape, layout) { texels == old texels }
 
   var judge = Judge.new(shape, layout)
   for y in 0..layout.height - 1 {
@@ -59,6 +69,22 @@ pub fn mend_clashes(edit texels: [Texel], shape: Shape, layout: Layout, lone: Lo
       }
     }
   }
+}
+
+// Whether each cell either looks as it would with one channel, or is close to the real field.
+pub spec fn has_no_clash(texels: [Texel], shape: Shape, layout: Layout) -> Bool {
+  texels.size == layout.width * layout.height and every y in 0..layout.height - 1 {
+    every x in 0..layout.width - 1 { is_sound(Cell { x, y }, texels, shape, layout) }
+  }
+}
+
+spec fn is_sound(cell: Cell, texels: [Texel], shape: Shape, layout: Layout) -> Bool {
+  require texels.size == layout.width * layout.height, cell.is_in(layout)
+
+  (judge, corners) = (Judge.new(shape, layout), corners_of(cell, texels, layout))
+  has_one_median(corners)
+    or not judge.is_suspect(corners)
+    or judge.fault(corners, medians_of(cell, judge.probe, layout)) <= small_fault
 }
 
 // How far below and above its median a texel's channels may be.
@@ -142,6 +168,14 @@ fn Judge.best_move(edit self, cell: Cell, texels: [Texel], lone: LoneCorners) ->
   require lone.layout.width == @layout.width, lone.layout.height == @layout.height
 
   claim if result is some((at, _)) { 0 <= at < texels.size }
+  claim if result is some((at, limits)) {
+    lone.stay_in_place(texels, texels.with_item_at(at, narrowed(texels[at], limits)))
+  }
+
+  claim if @fault(corners_of(cell, texels, @layout), medians_of(cell, @probe, @layout))
+      <= small_fault {
+    result is none
+  }
 
   corners = corners_of(cell, texels, @layout)
   truth = @true_medians_in(cell)
@@ -156,7 +190,7 @@ fn Judge.best_move(edit self, cell: Cell, texels: [Texel], lone: LoneCorners) ->
       changed[c] = narrowed(texel, limits)
       if changed[c] == texel or @fault(changed, truth) >= fault { continue }
       gain = @gain(x, y, changed[c], texels)
-      if gain > best_gain and lone.gain(x, y, changed[c], texels) >= 0.0 {
+      if gain > best_gain and lone.allow(x, y, changed[c], texels) {
         (best, best_gain) = ((y * @layout.width + x, limits), gain)
       }
     }
@@ -185,18 +219,27 @@ fn Judge.gain(edit self, x: Place, y: Place, replacement: Texel, texels: [Texel]
 }
 
 fn Judge.true_medians_in(edit self, cell: Cell) -> Lanes {
+  require cell.is_in(@layout)
+
+  claim identical(result, medians_of(cell, @probe, @layout))
+
   key = cell.y * @layout.width + cell.x
   if @true_medians.get(key) is some(known) { return known }
+  medians = medians_of(cell, @probe, @layout)
+  @true_medians[key] = medians
+  medians
+}
 
+// The real field's medians at a cell's samples.
+fn medians_of(cell: Cell, probe: Probe, layout: Layout) -> Lanes {
   spacing = 1.0 / F64(patch_side)
-  first = @layout.center(cell.x, cell.y) + vec2(spacing, spacing) * (@layout.texel_size / 2.0)
-  levels = @probe.levels(first, spacing) else out_of_sight
+  first = layout.center(cell.x, cell.y) + vec2(spacing, spacing) * (layout.texel_size / 2.0)
+  levels = probe.levels(first, spacing) else out_of_sight
   var medians = [F32(0); lanes]
   for k in 0..lanes {
     medians[k] = median_of(levels[0][k], levels[1][k], levels[2][k])
   }
 
-  @true_medians[key] = medians
   medians
 }
 

@@ -1,5 +1,5 @@
 import random
-import ./baking { bake }
+import ./baking { bake, measured }
 import ./comparing { measure }
 import ./drawing { Band, Placement, Style, draw, render }
 import ./image { Color, Image }
@@ -35,6 +35,14 @@ test "a clash leaves no speck of outline in the glow" {
     expect is_beside
       or corners.any(corner => (corner - point).length() < 2.5 * field.layout.texel_size)
   }
+}
+
+// Otherwise the claim that a field with no clash is left alone would say nothing.
+test "a square has no clash, and a small star has" {
+  (path, is_clean) = each(("M0 0H12V12H0Z", true), (star, false))
+  shape = Shape.new(svg_path.parse(path))
+  layout = bake(shape, 14).layout
+  claim has_no_clash(measured(shape, layout), shape, layout) == is_clean
 }
 
 test "a cell that's passed over looks just as it would with one channel" {

@@ -54,8 +54,10 @@ type Start = Int where -2 <= it < 16_384
 // The wedge is in texels from the center of the block's first texel.
 type Corner { left: Start, top: Start, wedge: Wedge }
 
-// The corners are in order of `top`.
 pub type LoneCorners { pub readonly layout: Layout, corners: List<Corner> }
+  claim every j in 0..@corners.size {
+    every i in 0..j { @corners[i].top <= @corners[j].top }
+  }
 
 pub fn LoneCorners.new(shape: Shape, layout: Layout) -> LoneCorners {
   claim result.layout.width == layout.width and result.layout.height == layout.height
@@ -134,10 +136,11 @@ pub fn LoneCorners.restore(self, edit texels: [Texel]) {
   require texels.size == @layout.width * @layout.height
 
   claim every i, texel in texels { texel.median() == (old texels)[i].median() }
+  claim if @are_in_place(old texels) { texels == old texels }
 
   for corner in @corners {
     for _ in 0..moves_per_corner {
-      if corner.fault(corner.block(texels, @layout), @layout) == 0.0 { break }
+      if corner.is_in_place(texels, @layout) { break }
       (at, channel, step) = @best_move(corner, texels) else break
       texels[at] = with_spare_moved(texels[at], channel, step)
     }
@@ -184,38 +187,118 @@ fn with_spare_moved(texel: Texel, channel: Channel, step: i16) -> Texel {
 fn moved(level: u8, step: i16) -> u8 { u8((Int(level) + step).clamp(0, 255)) }
 
 // How much less the faults of the lone corners around a texel would be, if it were replaced.
-pub fn LoneCorners.gain(self, x: Place, y: Place, replacement: Texel, texels: [Texel]) -> F32 {
-  require texels.size == @layout.width * @layout.height
+fn LoneCorners.gain(self, x: Place, y: Place, replacement: Texel, texels: [Texel]) -> F32 {
+  require texels.size == @layout.width * @layout.height, x < @layout.width, y < @layout.height
 
   var gain = F32(0)
-  for corner in @corners[@corners.partition_point(corner => corner.top + block_side <= y)..] {
-    if corner.top > y { break }
+  for corner in @in_row(y) {
     if not corner.covers(x, y) { continue }
-    var block = corner.block(texels, @layout)
-    before = corner.fault(block, @layout)
-    block[(y - corner.top) * block_side + x - corner.left] = replacement
-    gain += before - corner.fault(block, @layout)
+    (before, after) = corner.faults_with(x, y, replacement, texels, @layout)
+    gain += before - after
   }
 
   gain
+}
+
+// Whether a texel can be replaced without making any lone corner worse.
+pub fn LoneCorners.allow(self, x: Place, y: Place, replacement: Texel, texels: [Texel]) -> Bool {
+  require texels.size == @layout.width * @layout.height, x < @layout.width, y < @layout.height
+
+  claim if result {
+    @stay_in_place(texels, texels.with_item_at(y * @layout.width + x, replacement))
+  }
+
+  @in_row(y).all(corner => {
+    if not corner.covers(x, y) { return true }
+    (before, after) = corner.faults_with(x, y, replacement, texels, @layout)
+    after <= before
+  })
+}
+
+// Whether each corner that was in its place still is.
+pub spec fn LoneCorners.stay_in_place(self, before: [Texel], after: [Texel]) -> Bool {
+  before.size == after.size == @layout.width * @layout.height and every corner in @corners {
+    if corner.is_in_place(before, @layout) { corner.is_in_place(after, @layout) }
+  }
+}
+
+pub spec fn LoneCorners.are_in_place(self, texels: [Texel]) -> Bool {
+  texels.size == @layout.width * @layout.height
+    and every corner in @corners { corner.is_in_place(texels, @layout) }
+}
+
+// The corners whose blocks have texels in the row.
+fn LoneCorners.in_row(self, y: Place) -> [Corner] {
+  claim every corner in @corners {
+    if corner.top <= y < corner.top + block_side {
+      any found in result { identical(found, corner) }
+    }
+  }
+
+  rest = @corners[@corners.partition_point(corner => corner.top + block_side <= y)..]
+  rest[..rest.partition_point(corner => corner.top <= y)]
+}
+
+fn Corner.is_in_place(self, texels: [Texel], layout: Layout) -> Bool {
+  require texels.size == layout.width * layout.height
+
+  @fault(@block(texels, layout), layout) <= 0.0
+}
+
+// The fault as it is, and as it would be if one of the block's texels were replaced.
+fn Corner.faults_with(
+  self,
+  x: Place,
+  y: Place,
+  replacement: Texel,
+  texels: [Texel],
+  layout: Layout,
+) -> (F32, F32) {
+  require texels.size == layout.width * layout.height,
+    x < layout.width,
+    y < layout.height,
+    @covers(x, y)
+
+  claim identical(result.0, @fault(@block(texels, layout), layout))
+  claim identical(
+    result.1,
+    @fault(@block(texels.with_item_at(y * layout.width + x, replacement), layout), layout),
+  )
+
+  var block = @block(texels, layout)
+  before = @fault(block, layout)
+  block[(y - @top) * block_side + x - @left] = replacement
+  (before, @fault(block, layout))
 }
 
 fn Corner.covers(self, x: Place, y: Place) -> Bool {
   @left <= x < @left + block_side and @top <= y < @top + block_side
 }
 
-// As in drawing, what's off the field is far outside.
 fn Corner.block(self, texels: [Texel], layout: Layout) -> Block {
   require texels.size == layout.width * layout.height
 
+  claim every i, texel in result {
+    texel == texel_at(@left + i % block_side, @top + i / block_side, texels, layout)
+  }
+
   var block = [Texel.gray(0); block_side * block_side]
-  for y in max(@top, 0)..min(@top + block_side, layout.height) {
-    for x in max(@left, 0)..min(@left + block_side, layout.width) {
-      block[(y - @top) * block_side + x - @left] = texels[y * layout.width + x]
-    }
+  for i, edit texel in block {
+    texel = texel_at(@left + i % block_side, @top + i / block_side, texels, layout)
   }
 
   block
+}
+
+// As in drawing, what's off the field is far outside.
+inline fn texel_at(x: Int, y: Int, texels: [Texel], layout: Layout) -> Texel {
+  require texels.size == layout.width * layout.height
+
+  if 0 <= x < layout.width and 0 <= y < layout.height {
+    texels[y * layout.width + x]
+  } else {
+    Texel.gray(0)
+  }
 }
 
 // Adds up the squares of how far past their slack the samples' depths are. It's 0 for a corner

@@ -1,7 +1,7 @@
 import math { tau }
 import random
 import vectors { vec2 }
-import ./baking { bake }
+import ./baking { bake, measured }
 import ./curves { Outline, Point, Step }
 import ./drawing { Band, Style }
 import ./field { Length, Reach }
@@ -189,6 +189,17 @@ test "a corner is lone unless it's narrow or another side is near, however its s
 
   shape = Shape.new(svg_path.parse(path))
   expect LoneCorners.new(shape, bake(shape, 14).layout).corners.size == count
+}
+
+// The claims about mending say nothing of a field whose lone corners start out of place.
+test "a square's corners are in their places as measured, and aren't once they're gray" {
+  shape = Shape.new(svg_path.parse("M0 0H12V12H0Z"))
+  field = bake(shape, each(12, 17, 32), each(0, 2))
+  (texels, corners) = (measured(shape, field.layout), LoneCorners.new(shape, field.layout).corners)
+  expect corners.size == 4 and corners.all(corner => corner.is_in_place(texels, field.layout))
+
+  gray = texels.map(texel => Texel.gray(texel.median()))
+  expect not corners.any(corner => corner.is_in_place(gray, field.layout))
 }
 
 type Sign = Int where -1 <= it <= 1

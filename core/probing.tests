@@ -1,7 +1,7 @@
 import math { tau }
 import random
 import vectors { vec2 }
-import ./baking { bake }
+import ./baking { bake, measured }
 import ./curves { Outline }
 import ./drawing { Band, Style }
 import ./field { Field }
@@ -83,6 +83,37 @@ test "the texels around a corner hold a miter, out to half the reach or 1.4 texe
       expect stored.is_near(wedge.miter_distance(center), allowance(reach))
     } else if from_tip >= F64(reach) + 0.5 {
       expect stored.is_near(wedge.distance(center), allowance(reach))
+    }
+  }
+}
+
+test "at a corner, the channel that each side has to itself holds the distance to its line" (
+  seed: Int,
+  degrees: Degrees,
+  reach: SmallReach,
+) {
+  wedge = Wedge.new(seed, degrees, reach)
+  shape = Shape.new(backdrop(false, F64(3 * reach + 12)) + [Outline.polygon(wedge.polygon)])
+  layout = bake(shape, 8 * reach + 26, reach).layout
+  [a, b] = shape.colored_loops()
+      .flat_map(sides => sides)
+      .filter(side => plain_distance([side.from, side.to], wedge.tip) < 0.01)
+    else panic("two sides meet at the tip")
+
+  for i, texel in measured(shape, layout) {
+    center = layout.center(i % layout.width, i / layout.width)
+    if (center - wedge.tip).length() > miter_limit(reach) { continue }
+    for (side, other) in [(a, b), (b, a)] {
+      level = if not other.channels.has_red {
+        texel.red
+      } else if not other.channels.has_green {
+        texel.green
+      } else {
+        texel.blue
+      }
+
+      depth = (side.to - side.from).normalize_or_zero().cross(center - side.from)
+      expect ((F64(level) - 127.5) / 127.5 * layout.spread()).is_near(depth, allowance(reach))
     }
   }
 }
