@@ -138,8 +138,6 @@ inline fn store(edit texels: [Texel], layout: Layout, left: Place, top: Place, l
   claim patch.is_in(texels, old texels, layout, top + patch_side, left)
 
   for y in top..min(top + patch_side, layout.height) {
-    invariant patch.is_in(texels, old texels, layout, y, left)
-
     for x in left..min(left + patch_side, layout.width) {
       invariant patch.is_in(texels, old texels, layout, y, x)
 

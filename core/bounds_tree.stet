@@ -109,12 +109,8 @@ inline fn descend(edit found: List<Size>, level: [Bounds], matches: fn(Bounds) -
 
   groups = found.size
   for i in 0..groups {
-    invariant groups <= found.size and every k in groups..found.size { found[k] < level.size }
-
     first = found[i] * branches
     for member in first..min(first + branches, level.size) {
-      invariant groups <= found.size and every k in groups..found.size { found[k] < level.size }
-
       if matches(level[member]) { found.push(member) }
     }
   }

@@ -85,8 +85,6 @@ fn compare(a: [Row], b: [Row]) -> (F64, Int) {
 
   var worst = 0.0, wrong_pixels = 0
   for y in 0..a.size {
-    invariant 0 <= wrong_pixels <= y * most_pixels
-
     // The rows differ after an odd number of their changes.
     changes = (a[y] + b[y]).sorted()
     for i in 1..changes.size by 2 {

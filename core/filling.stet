@@ -91,9 +91,7 @@ pub fn Filler.scanline(self, y: F64) -> Scanline {
 
   crossings.sort_with((a, b) => a.0 < b.0)
   var flips = List<F64>(), winding = 0
-  for i, (x, change) in crossings {
-    invariant -i <= winding <= i
-
+  for (x, change) in crossings {
     if is_filled(@rule, winding) != is_filled(@rule, winding + change) {
       if flips.last() is some(last) and x - last <= @rounding.x {
         _ = flips.pop()

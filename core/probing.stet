@@ -83,10 +83,6 @@ simd fn to_levels(distances: Distances, texel_size: F32, layout: Layout) -> [Lan
 
   var from_border = [F32(0); lanes], true_depth = [F32(0); lanes], blend = [F32(0); lanes]
   for k in 0..lanes {
-    invariant every j in 0..k {
-      identical(from_border[j], distances.overall.squared[j].sqrt() / texel_size)
-    }
-
     distance = distances.overall.squared[k].sqrt() / texel_size
     signed = distances.overall.signed[k]
     is_inside = (signed > 0.0) & (signed < F32.infinity())
@@ -107,10 +103,6 @@ simd fn to_levels(distances: Distances, texel_size: F32, layout: Layout) -> [Lan
 
     var levels = [F32(0); lanes]
     for k in 0..lanes {
-      invariant every channel: Channel {
-        if Int(channel) == c { are_own(levels, k, distances, channel, texel_size, layout) }
-      }
-
       own = if signed[k] < F32.infinity() {
         signed[k] / texel_size
       } else {

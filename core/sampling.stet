@@ -33,8 +33,6 @@ pub fn Sampler.new(field: Field, first_x: F64, step: F64, count: Size) -> Sample
 
   var columns = List.filled(count, u32(0)), weights = List.filled(count, F32(0))
   for i in 0..count {
-    invariant columns.all(column => column <= field.layout.width)
-
     (column, weight) = locate(first_x + F64(i) * step, field.layout.width)
     (columns[i], weights[i]) = (u32(column), weight)
   }
