@@ -109,8 +109,15 @@ inline fn descend(edit found: List<Size>, level: [Bounds], matches: fn(Bounds) -
 
   groups = found.size
   for i in 0..groups {
+    // The groups stay at the front, and the members follow. Without this, `stet add` counts a
+    // guard.
+    invariant groups <= found.size and every k in groups..found.size { found[k] < level.size }
+
     first = found[i] * branches
     for member in first..min(first + branches, level.size) {
+      // So do the members that this group adds.
+      invariant groups <= found.size and every k in groups..found.size { found[k] < level.size }
+
       if matches(level[member]) { found.push(member) }
     }
   }
