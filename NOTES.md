@@ -32,8 +32,8 @@ Should drawn miters reach as far as stored ones? These notes said that an outlin
 - Channels stop at `reach + 1.5` texels from the border. Where two unrelated edges would mix into a speck, a channel is moved toward its texel's median, so it's no longer a plain distance. Keeping a lone corner in its place comes first, and may move a channel too.
 - Outlines and glows are measured in texels, and so grow with the symbol. If together they're wider than the field's reach, drawing fails with `:beyond_reach`.
 - An outline is outside the fill, and a glow is outside that. Neither shows through a translucent fill.
-- An outline's corners are mitered in the texels, and round off from half the reach outward, or from 1.4 texels if that's more. As drawn, the miter is exact until a texel short of that. With a reach of 3 or more, it's within a fifth of a texel for the rest of the way.
-- An outline has its width to within a twentieth of a texel and half a byte's step, beside a straight side or a gentle curve. Where two sides' outlines meet, the crease may fill in by half a texel.
+- An outline's corners are mitered in the texels, and round off from half the reach outward, or from 1.4 texels if that's more. As drawn, the miter has its full width until a texel short of that. With a reach of 3 or more, it loses at most a fifth of a texel for the rest of the way, or half a byte's step more in a reach of over 8.
+- An outline has its width to within a twentieth of a texel and half a byte's step, beside a straight side or a gentle curve that has no other side near it. Where two sides' outlines meet, the crease may fill in by half a texel.
 - Colors are mixed as they're stored, with no gamma correction.
 - A field that's drawn smaller than it's stored is averaged over each pixel. A scale of 0 draws nothing.
 - An error is measured in whole pixels of the enlargement, so a flaw under a pixel wide may be missed. A pixel whose center is exactly on the border may count on either side. A field with more texels than the enlargement has pixels is sampled at each pixel's center, where drawing would average it.

@@ -76,9 +76,31 @@ These are bench/main.stet's times for a shield with a cross cut out of it, on on
 | The same at 1,024 pixels | 1.2 ms |
 
 ## What's proved
-- In each loop of a shape's traced border, two sides that meet at a turn of more than 8.13 degrees never get the same set of channels. Tracing that border from the outlines is only tested.
-- In every field that `bake` returns, each texel's median is 128 or more exactly when `shape.contains` its center. That `contains` follows the curves correctly is only tested, against a count of turns around the point, and it sees curves that run together as one.
-- `check_sizes` never recommends a field whose measured error exceeds the tolerance. If any tried size meets it, the smallest such size is recommended. The measuring itself is only tested, against a comparison of every pair of pixels.
-- `bake` and `check_sizes` fail only for a size that leaves no room inside the margins, and a `draw` that fails leaves the picture as it was.
+**Corners and channels**
+- In each loop of a shape's traced border, two sides that meet at a turn of more than 8.13 degrees never get the same set of channels. `colored_loops` returns just those sides, with those channels. Tracing that border from the outlines is only tested.
+- A channel's distance is always to the line of a side that has that channel, unless none was found. That the nearest such side is found is only tested.
+- Within 1.4 texels of the nearest side that was found, or half the reach if that's more, each channel of a texel is measured as its own distance. The exception is a texel that had to be moved to the other side of the border.
+- If the lone corners are all in their places as measured, they still are in the field that `bake` returns. If there's no clash either, that field has exactly the measured texels. Mending a clash never takes a lone corner out of its place. These three go by the package's own list of lone corners, and its own samples around them and of clashes, which are only tested. So is putting back a corner that starts out of place.
 
-That parts leave no seam, and that real gaps stay, is only tested, on generated parts and the single outlines of what they fill. That lone corners are in their places, and that round coordinates make no difference, is only tested, on generated corners. The distances, the removal of specks between texels, drawing and reading SVG paths are only tested too. Indexes and sums that aren't proved safe are checked at run time, and some loops aren't proved to end.
+**Medians and sizes**
+- In every field that `bake` returns, each texel's median is 128 or more exactly when `shape.contains` its center. That `contains` follows the curves correctly is only tested, against a count of turns around the point, and it sees curves that run together as one.
+- `check_sizes` never recommends a field whose measured error exceeds the tolerance. If any tried size meets it, the smallest such size is recommended. The measuring itself is only tested, against a comparison of every pair of pixels in what `draw` makes, for generated shapes, sizes and reaches.
+- `bake` and `check_sizes` fail exactly when a size leaves no room inside the margins.
+
+**Drawing**
+- `draw` never changes a pixel that's wholly outside the field's rectangle. What it draws inside is only tested.
+- `draw` fails exactly when the field's place isn't finite, its texels would have a negative size, or the outline and the glow are together wider than the reach. It then leaves the picture as it was.
+- `render` fails exactly when they're too wide. Its picture's longer side has the size that was asked for, and the other is just long enough for the field. That it has the pixels that `draw` makes is only tested.
+
+**Hangs and panics**
+- Every call ends, though no limit on its time is proved.
+- No index in the package's own code is out of range, and no sum overflows.
+- It still makes 12 checks at run time, and panics if one fails. Each says what it assumes, such as that a traced border closes, and `stet check -v` lists them. No input is known to fail one. The other proofs are about calls that don't panic. A caller's own mistake, such as asking for a texel that's off the field, panics too.
+
+## What's only tested
+- That parts leave no seam, and that real gaps stay, on generated parts and the single outlines of what they fill.
+- That lone corners are drawn in their places, on generated corners.
+- That round coordinates make no difference, on generated corners with straight and curved sides, down to cusps.
+- That no box shows around a symbol, on generated shapes, sizes, bands and placements, with reaches of up to 5, and on one shape with reaches of up to 126.
+- That an outline has its width and its miters, on generated corners, notches and discs, with reaches of up to 8.
+- The distances' values, the removal of specks between texels, the mixing of colors, which outlines are refused, and reading SVG paths.
