@@ -79,7 +79,7 @@ These are bench/main.stet's times for a shield with a cross cut out of it, on on
 **Corners and channels**
 - In each loop of a shape's traced border, two sides that meet at a turn of more than 8.13 degrees never get the same set of channels. `colored_loops` returns just those sides, with those channels. Tracing that border from the outlines is only tested.
 - A channel's distance is always to the line of a side that has that channel, unless none was found. That the nearest such side is found is only tested.
-- Within 1.4 texels of the nearest side that was found, or half the reach if that's more, each channel of a texel is measured as its own distance. The exception is a texel that had to be moved to the other side of the border.
+- Within 1.4 texels of the nearest side that was found, or half the reach if that's more, each channel of a texel is measured as its own distance. The exceptions are a channel with no side in sight, and a texel that had to be moved to the other side of the border.
 - If the lone corners are all in their places as measured, they still are in the field that `bake` returns. If there's no clash either, that field has exactly the measured texels. Mending a clash never takes a lone corner out of its place. These three go by the package's own list of lone corners, and its own samples around them and of clashes, which are only tested. So is putting back a corner that starts out of place.
 
 **Medians and sizes**
