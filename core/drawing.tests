@@ -100,6 +100,19 @@ test "a symbol can shrink to nothing, or grow to fill the picture" {
   expect ink(image) == expected
 }
 
+test "a symbol that has shrunk to almost nothing leaves no hole in the picture" {
+  var image = Image.new(4, 4, blue)
+  draw(edit image, square(), Placement { offset: vec2(1.5, 1.5), scale: 1e-310 }, plain)
+  expect image == Image.new(4, 4, blue)
+}
+
+test "a symbol that has shrunk to almost nothing leaves no dot at a pixel's center" {
+  field = bake(Shape.new([rectangle(-1.0, -1.0, 1.0, 1.0)]), 5)
+  var image = Image.new(4, 4)
+  draw(edit image, field, Placement { offset: vec2(1.5, 1.5), scale: 1e-6 }, plain)
+  expect ink(image) == 0.0
+}
+
 type Sixteenths = Int where 1 <= it <= 48
 type Room = Int where 1 <= it <= 16
 type SmallReach = Int where 0 <= it <= 5
