@@ -118,6 +118,40 @@ type Room = Int where 1 <= it <= 16
 type SmallReach = Int where 0 <= it <= 5
 type Quarters = Int where 0 <= it <= 4
 
+// A scale is halved a few times, or so often that it's near the smallest float.
+type Halvings = Int where 0 <= it <= 8
+
+// How much of a row or a column of pixels is within `half` of `middle`.
+fn covered_part(pixel: Int, middle: F64, half: F64) -> F64 {
+  max(min(F64(pixel + 1), middle + half) - max(F64(pixel), middle - half), 0.0)
+}
+
+test "a shrunken square changes each pixel by the part of it that it covers" (
+  room: Room,
+  zoom: Sixteenths,
+  halvings: Halvings,
+  is_vanishing: Bool,
+  place: (Quarters, Quarters),
+) {
+  half = F64(room) / 2.0
+  field = bake(Shape.new([rectangle(-half, -half, half, half)]), room + 2)
+  scale = F64(zoom) / 48.0 * 0.5.powi(halvings) * if is_vanishing { 1e-306 } else { 1.0 }
+
+  // The square may be in one pixel, across several, or partly off the picture.
+  offset = vec2(F64(place.0), F64(place.1)) / 2.0
+  var image = Image.new(2, 2, Color.hex(0))
+  draw(edit image, field, Placement { offset, scale }, plain)
+  for i in 0..4 {
+    (x, y) = (i % 2, i / 2)
+    covered = covered_part(x, offset.x, half * scale) * covered_part(y, offset.y, half * scale)
+    color = image.color_at(x, y)
+    expect color.alpha == 255
+
+    // A sample at a corner can be out by a quarter of its area, and a sample is at most a texel.
+    expect (F64(color.red) / 255.0).is_near(covered, scale * scale + 1.0 / 255.0)
+  }
+}
+
 test "render makes the picture that draw does" (
   doodles: Doodles,
   room: Room,
