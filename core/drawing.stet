@@ -139,18 +139,23 @@ fn draw_texels(edit image: Image, field: Field, corner: Point, zoom: F64, style:
   if zoom == 0.0 or left >= right or top >= bottom { return }
 
   // A field that's drawn smaller than it's stored gets a square of samples in each pixel, so that
-  // no thin stroke falls between them.
-  fold = (1.0 / zoom).ceil().to_int_clamped(1, layout.size())
-  step = 1.0 / (zoom * F64(fold))
-  first = (vec2(F64(left), F64(top)) - corner) / zoom + vec2(step, step) / 2.0
+  // no thin stroke falls between them. The square is no larger than the field, so if the pixel is,
+  // the square lies in the part of it that the field does.
+  is_averaged = zoom < 1.0
+  side = min(1.0 / zoom, F64(layout.size()))
+  fold = if is_averaged { side.ceil().to_int_clamped(1, layout.size()) } else { 1 }
+  step = side / F64(fold)
+  start = vec2(F64(left), F64(top)) - corner
+  first = vec2(square_start(start.x, zoom, side), square_start(start.y, zoom, side))
+    + vec2(step, step) / 2.0
   paint = Paint.new(style, 1.0 / step)
   count = (right - left) * fold
   var sampler = Sampler.new(field, first.x, step, count), depths = List.filled(count, F32(0))
-  zeros = List.filled(if fold > 1 { count } else { 0 }, F32(0))
+  zeros = List.filled(if is_averaged { count } else { 0 }, F32(0))
   var sums = Sums { fill: zeros, outline: zeros, glow: zeros }
   for y in top..bottom {
     edit row = image.pixels[y * image.width + left..y * image.width + right]
-    if fold == 1 {
+    if not is_averaged {
       sampler.read_row(first.y + F64(y - top) * step, edit depths)
       paint.draw_samples(depths, edit row)
     } else {
@@ -160,9 +165,15 @@ fn draw_texels(edit image: Image, field: Field, corner: Point, zoom: F64, style:
         paint.add_samples(depths, edit sums)
       }
 
-      paint.draw_sums(sums, fold, edit row)
+      paint.draw_sums(sums, fold, F32((step * zoom).powi(2)), edit row)
     }
   }
+}
+
+// Where the first pixel's square of samples starts, in texels. `start` is where that pixel does, in
+// pixels from the field's corner.
+fn square_start(start: F64, zoom: F64, side: F64) -> F64 {
+  max(start / zoom, min((start + 1.0) / zoom - side, 0.0))
 }
 
 fn Sums.reset(edit self) {
@@ -256,11 +267,10 @@ simd fn Paint.add_samples(self, depths: [F32], edit sums: Sums) {
   }
 }
 
-// Each pixel is the mean of `fold` columns of `fold` samples.
-fn Paint.draw_sums(self, sums: Sums, fold: Length, edit pixels: [u32]) {
+// Each pixel has `fold` columns of `fold` samples, and `weight` is a sample's part of its area.
+fn Paint.draw_sums(self, sums: Sums, fold: Length, weight: F32, edit pixels: [u32]) {
   require sums.fill.size == pixels.size * fold
 
-  weight = 1.0 / F32(fold * fold)
   for x, edit pixel in pixels {
     var fill = F32(0), outline = F32(0), glow = F32(0)
     for i in x * fold..(x + 1) * fold {

@@ -113,6 +113,14 @@ test "a symbol that has shrunk to almost nothing leaves no dot at a pixel's cent
   expect ink(image) == 0.0
 }
 
+test "a field of a single texel fades as it shrinks, too" {
+  layout = Layout { width: 1, height: 1, reach: 0, origin: vec2(0.0, 0.0), texel_size: 1.0 }
+  field = Field.from_rgb(layout, [255, 255, 255]) else panic("the sizes match")
+  var image = Image.new(1, 1)
+  draw(edit image, field, Placement { offset: vec2(0.25, 0.25), scale: 0.5 }, plain)
+  expect image.color_at(0, 0).alpha == 64
+}
+
 type Sixteenths = Int where 1 <= it <= 48
 type Room = Int where 1 <= it <= 16
 type SmallReach = Int where 0 <= it <= 5
