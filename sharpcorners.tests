@@ -155,6 +155,13 @@ test "parts that meet along a level line have no seam, though their sums round d
   expect check_sizes(shape, [13], 0.01).trials[0].measurement.error == 0.0
 }
 
+// The middle texel is on the line, where one part has a point that's rounded a hair off it.
+test "parts that meet along a gentle slope have no seam, though just one of them divides it" {
+  parts = "M0 500.1H10V505.2L0 505ZM0 505L5 505.1L10 505.2V510.1H0Z"
+  field = bake(Shape.new(parse_svg_path(parts), each(FillRule.all)), 13)
+  expect render(field, 13, Style { fill: white }).color_at(6, 6) == white
+}
+
 const diamond = "M12 0L24 12L12 24L0 12Z"
 
 fn worst_error(path: Str, rule: FillRule, sizes: [Length], reach: Reach) -> F64 {
