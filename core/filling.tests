@@ -1,5 +1,5 @@
 import vectors { vec2 }
-import ./curves { Outline, Point, curves_of }
+import ./curves { Outline, Point, Step, curves_of }
 import ./samples { Coordinate, Doodles, plain_distance, plain_points, plain_winding, rectangle }
 
 fn filler_of(outlines: [Outline], rule: FillRule = :nonzero) -> Filler {
@@ -65,5 +65,44 @@ test "two blocks that meet are one, however their sums were rounded" (
 
   for end in ends {
     expect filler.contains(if is_stacked { vec2(1.0, end) } else { vec2(end, 1.0) })
+  }
+}
+
+// The point at t along the x axis is at `y + t * rise`, before it's rounded.
+data Slope { y: Tenths, rise: Tenths, flatness: Digits, distance: Digits }
+type Digits = Int where 0 <= it <= 6
+
+fn Slope.at(self, tenths: Int) -> Point {
+  t = F64(tenths) / 10.0
+  vec2(t, F64(@y) / 10.0 + 10.0.powi(@distance) + t * F64(@rise - 50) * 0.1.powi(@flatness + 1))
+}
+
+// Follows the slope from end to end, with stops on the way, and comes back `depth` below it.
+fn Slope.part(self, stops: [Tenths], is_curve: Bool, depth: F64, is_upright: Bool) -> Outline {
+  along = stops.sorted().map(stop => @at(stop))
+  corners = (
+    [@at(0)] + along + [@at(100), @at(100) + vec2(0.0, depth), @at(0) + vec2(0.0, depth)]
+  ).map(point => if is_upright { vec2(point.y, point.x) } else { point })
+  steps = List.filled_by(corners.size - 1, i => {
+    (from, to) = (corners[i], corners[i + 1])
+    if is_curve { Step.cubic(from, to, to) } else { Step.line(to) }
+  })
+
+  Outline { start: corners[0], steps }
+}
+
+test "parts that share a straight side leave no gap or ghost on it, at any slope and place" (
+  slope: Slope,
+  stops: [[Tenths; 2]; 2],
+  are_curves: [Bool; 2],
+  is_notch: Bool,
+  is_upright: Bool,
+) {
+  ground = slope.part(stops[0], are_curves[0], 2.0, is_upright)
+  other = slope.part(stops[1], are_curves[1], if is_notch { 1.0 } else { -1.0 }, is_upright)
+  filler = filler_of([ground, other], :even_odd)
+  for tenths in 1..100 {
+    point = slope.at(tenths)
+    expect filler.contains(if is_upright { vec2(point.y, point.x) } else { point }) != is_notch
   }
 }
