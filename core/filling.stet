@@ -8,7 +8,7 @@ import ./curves { Cubic, Curve, Point }
 // Which places count as inside when outlines overlap. These are SVG's two rules.
 pub type FillRule = nonzero | even_odd
 
-// Two crossings that are within `rounding.x` of each other count as being at the same place, and a
+// Two pieces that are within `rounding` of each other, across or down, count as touching. A
 // scanline that's within `rounding.y` above a piece's end counts as being level with it.
 pub type Filler { pieces: List<Piece>, rule: FillRule, rounding: Point }
 
@@ -18,6 +18,9 @@ type Piece { top: F64, bottom: F64, winding: Direction, curve: Curve }
 
 // 1 for down, and -1 for up.
 type Direction = Int where -1 <= it <= 1
+
+// Where a scanline meets a piece.
+type Crossing { x: F64, piece: read Piece }
 
 // One horizontal line through a shape. It starts outside, and changes sides at each of `flips`,
 // which are in order from left to right.
@@ -49,12 +52,12 @@ pub fn Filler.new(curves: [Curve], rule: FillRule) -> Filler {
     }
   }
 
-  var furthest = vec2(0.0, 0.0)
+  var furthest = 0.0
   for curve in curves {
-    for point in curve.control_points() { furthest = furthest.max(point.abs()) }
+    for point in curve.control_points() { furthest = max(furthest, point.max_abs_component()) }
   }
 
-  Filler { pieces, rule, rounding: furthest * vec2(1e-13, 1e-14) }
+  Filler { pieces, rule, rounding: vec2(1e-13, 1e-14) * furthest }
 }
 
 fn add_piece(edit pieces: List<Piece>, curve: Curve, from_y: F64, to_y: F64) {
@@ -81,30 +84,49 @@ fn turning_points(cubic: Cubic) -> List<F64> {
 }
 
 pub fn Filler.scanline(self, y: F64) -> Scanline {
-  var crossings = List<(F64, Direction)>()
+  var crossings = List<Crossing>()
   level = y + @rounding.y
   for piece in @pieces {
     if piece.top <= level < piece.bottom {
-      crossings.push((x_at(piece.curve, max(y, piece.top)), piece.winding))
+      // A piece that's level but for rounding is met where it was found, which may be far along it.
+      is_level = piece.bottom - piece.top < 100.0 * @rounding.y
+      x = x_at(piece.curve, if is_level { level } else { max(y, piece.top) })
+      crossings.push(Crossing { x, piece })
     }
   }
 
-  crossings.sort_with((a, b) => a.0 < b.0)
-  var flips = List<F64>(), winding = 0
-  for (x, change) in crossings {
-    if is_filled(@rule, winding) != is_filled(@rule, winding + change) {
-      if flips.last() is some(last) and x - last <= @rounding.x {
+  crossings.sort_with((a, b) => a.x < b.x)
+  var flips = List<Crossing>(), winding = 0
+  for crossing in crossings {
+    if is_filled(@rule, winding) != is_filled(@rule, winding + crossing.piece.winding) {
+      if flips.last() is some(last) and @are_touching(last, crossing) {
         _ = flips.pop()
       } else {
-        flips.push(x)
+        flips.push(crossing)
       }
     }
 
-    winding += change
+    winding += crossing.piece.winding
   }
 
-  Scanline { flips }
+  Scanline { flips: flips.map(flip => flip.x) }
 }
+
+// Whether only rounding lies between a crossing and one to its right. On a gentle slope, a little
+// rounding in y moves a crossing a long way in x, though never off its piece. That rounding counts
+// twice, since a piece may also start that far below the scanline.
+fn Filler.are_touching(self, first: Crossing, second: Crossing) -> Bool {
+  slide = 2.0 * @rounding.y * min(first.piece.run(), second.piece.run())
+  second.x - first.x <= @rounding.x + slide
+    and min(second.x, second.piece.left()) - max(first.x, first.piece.right()) <= @rounding.x
+}
+
+fn Piece.left(self) -> F64 { min(@curve.start().x, @curve.end().x) }
+
+fn Piece.right(self) -> F64 { max(@curve.start().x, @curve.end().x) }
+
+// How far it goes across for each unit down.
+fn Piece.run(self) -> F64 { (@right() - @left()) / (@bottom - @top) }
 
 // A point that's exactly on the border is inside if the shape is to its right, or below it.
 pub fn Scanline.contains(self, x: F64) -> Bool {

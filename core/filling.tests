@@ -68,9 +68,10 @@ test "two blocks that meet are one, however their sums were rounded" (
   }
 }
 
-// The point at t along the x axis is at `y + t * rise`, before it's rounded.
-data Slope { y: Tenths, rise: Tenths, flatness: Digits, distance: Digits }
-type Digits = Int where 0 <= it <= 6
+// A line from x = 0 to 10. Its flatness and its distance from (0, 0) are powers of ten.
+data Slope { y: Tenths, rise: Tenths, flatness: Flatness, distance: Distance }
+type Flatness = Int where 0 <= it <= 18
+type Distance = Int where 0 <= it <= 6
 
 fn Slope.at(self, tenths: Int) -> Point {
   t = F64(tenths) / 10.0
@@ -98,6 +99,26 @@ test "parts that share a straight side leave no gap or ghost on it, at any slope
   is_notch: Bool,
   is_upright: Bool,
 ) {
+  expect_no_seam(slope, stops, are_curves, is_notch, is_upright)
+}
+
+test "parts leave no gap on a side that hardly rises by more than rounding" {
+  lines = [false, false]
+  slope = Slope { y: 1, rise: 51, flatness: 6, distance: 6 }
+  expect_no_seam(slope, [[1, 1], [46, 1]], lines, false, false)
+  expect_no_seam(slope, [[2, 1], [3, 3]], lines, false, false)
+
+  flatter = Slope { y: 1, rise: 33, flatness: 11, distance: 4 }
+  expect_no_seam(flatter, [[41, 1], [1, 1]], lines, false, false)
+}
+
+fn expect_no_seam(
+  slope: Slope,
+  stops: [[Tenths; 2]; 2],
+  are_curves: [Bool; 2],
+  is_notch: Bool,
+  is_upright: Bool,
+) {
   ground = slope.part(stops[0], are_curves[0], 2.0, is_upright)
   other = slope.part(stops[1], are_curves[1], if is_notch { 1.0 } else { -1.0 }, is_upright)
   filler = filler_of([ground, other], :even_odd)
@@ -105,4 +126,17 @@ test "parts that share a straight side leave no gap or ghost on it, at any slope
     point = slope.at(tenths)
     expect filler.contains(if is_upright { vec2(point.y, point.x) } else { point }) != is_notch
   }
+}
+
+test "a gap along a gentle slope stays, if it's wider than rounding" {
+  slope = Slope { y: 1, rise: 51, flatness: each(0, 3, 6), distance: each(0, 3) }
+  lower = slope.part([], false, 2.0, false)
+  upper = Outline.polygon([
+    vec2(0.0, 0.0),
+    slope.at(0) - vec2(0.0, 1e-9),
+    slope.at(100) - vec2(0.0, 1e-9),
+    vec2(10.0, 0.0),
+  ])
+
+  expect not filler_of([lower, upper]).contains(slope.at(37) - vec2(0.0, 5e-10))
 }
