@@ -221,6 +221,13 @@ test "two of the outermost texels don't mix into a speck of glow" {
   expect_no_box(shape, bake(shape, 14, reach: 2), view)
 }
 
+// The curve bulges past its chords by more than the margin of so large a field.
+test "a curve isn't cut off by the side of the largest field" {
+  field = bake(Shape.new(svg_path.parse("M0 0Q500 15.75 1000 3.5Z")), 16_384)
+  image = render(field, 16_384, plain)
+  expect every x in 0..image.width { image.color_at(x, image.height - 1).alpha == 0 }
+}
+
 fn expect_no_box(shape: Shape, field: Field, view: View) {
   (layout, zoom) = (field.layout, F64(view.zoom) / 16.0)
   (reach, corner) = (F64(layout.reach), vec2(F64(view.shift.0), F64(view.shift.1)) / 16.0)
