@@ -105,3 +105,26 @@ test "a texel on a hairline is only just on the hairline's side" {
   ends = [rectangle(0.0, 0.0, 1.0, 9.0), rectangle(8.0, 0.0, 9.0, 9.0)]
   expect bake(Shape.new([ends[0], ends[1], hairline]), 11).texel(5, 5) == Texel.gray(128)
 }
+
+// The outlines' own points may leave no mark, so direct filling is asked about the points beside
+// them.
+test "what's filled stays out of the margin, at any size" (
+  doodles: Doodles,
+  rule: FillRule,
+  size: Length,
+  reach: SmallReach,
+) {
+  outlines = doodles.map(doodle => doodle.outline())
+  shape = Shape.new(outlines, rule) catch :empty { return }
+  layout = fit(shape, max(size, 2 * reach + 3), reach)
+  margin = F64(reach + 1)
+  for on_outline in outlines.flat_map(outline => plain_points(outline, 200)) {
+    for offset in [vec2(0.02, 0.01), vec2(-0.02, -0.01)] {
+      point = on_outline + offset * layout.texel_size
+      place = (point - layout.origin) / layout.texel_size
+      to_far_sides = vec2(F64(layout.width), F64(layout.height)) - place
+      nearest = place.min(to_far_sides)
+      expect min(nearest.x, nearest.y) > margin - 0.05 or not shape.contains(point)
+    }
+  }
+}
