@@ -1,3 +1,4 @@
+import ./curves { Outline, Point }
 import ./filling { FillRule }
 import ./samples { Doodles, plain_distance, plain_points, plain_winding, rectangle }
 import ./svg_path
@@ -106,25 +107,36 @@ test "a texel on a hairline is only just on the hairline's side" {
   expect bake(Shape.new([ends[0], ends[1], hairline]), 11).texel(5, 5) == Texel.gray(128)
 }
 
-// The outlines' own points may leave no mark, so direct filling is asked about the points beside
-// them.
+// A point of an outline may leave no mark, so direct filling is asked about the points to one side
+// of it. They go far enough to leave a sliver that's too thin for chords to follow.
+fn is_beside_fill(shape: Shape, point: Point, texel_size: F64) -> Bool {
+  lengths = [texel_size / 100.0, shape.grid.size() / 2000.0]
+  [1.0, -1.0].any(side => lengths.all(length => {
+    [vec2(2.0, 1.0), vec2(1.0, 2.0)].all(offset => shape.contains(point + offset * (side * length)))
+  }))
+}
+
+fn expect_clear_margin(outlines: [Outline], rule: FillRule, size: Length, reach: SmallReach) {
+  shape = Shape.new(outlines, rule) catch :empty { return }
+  layout = fit(shape, max(size, 2 * reach + 3), reach)
+  for point in outlines.flat_map(outline => plain_points(outline, 200)) {
+    place = (point - layout.origin) / layout.texel_size
+    to_sides = place.min(vec2(F64(layout.width), F64(layout.height)) - place)
+    expect min(to_sides.x, to_sides.y) > F64(reach + 1) - 0.03
+      or not is_beside_fill(shape, point, layout.texel_size)
+  }
+}
+
 test "what's filled stays out of the margin, at any size" (
   doodles: Doodles,
   rule: FillRule,
   size: Length,
   reach: SmallReach,
 ) {
-  outlines = doodles.map(doodle => doodle.outline())
-  shape = Shape.new(outlines, rule) catch :empty { return }
-  layout = fit(shape, max(size, 2 * reach + 3), reach)
-  margin = F64(reach + 1)
-  for on_outline in outlines.flat_map(outline => plain_points(outline, 200)) {
-    for offset in [vec2(0.02, 0.01), vec2(-0.02, -0.01)] {
-      point = on_outline + offset * layout.texel_size
-      place = (point - layout.origin) / layout.texel_size
-      to_far_sides = vec2(F64(layout.width), F64(layout.height)) - place
-      nearest = place.min(to_far_sides)
-      expect min(nearest.x, nearest.y) > margin - 0.05 or not shape.contains(point)
-    }
-  }
+  expect_clear_margin(doodles.map(doodle => doodle.outline()), rule, size, reach)
+}
+
+test "a tip that tapers to a sliver stays out of the margin until it's too thin to count" {
+  expect_clear_margin(svg_path.parse("M2 1C2 6 2 1 6 3ZM4 2C2 6 2 1 6 3Z"), :even_odd, 4659, 0)
+  expect_clear_margin(svg_path.parse("M0 0L3 5Q4 2 6 2C2 2 3 5 0 1Z"), :nonzero, 267, 0)
 }

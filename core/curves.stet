@@ -1,5 +1,5 @@
 // The outlines that a caller passes in, and the lines and curves that they're made of.
-import vectors { Vec2 }
+import vectors { Vec2, vec2 }
 
 // As in SVG and in a bitmap, y grows downward.
 pub type Point = Vec2<F64>
@@ -83,6 +83,26 @@ pub fn Cubic.part(self, from: F64, to: F64) -> Cubic {
 pub fn Cubic.at(self, t: F64) -> Point { @split(t).0.d }
 
 pub fn Cubic.reversed(self) -> Cubic { Cubic { a: @d, b: @c, c: @b, d: @a } }
+
+// Returns the parameters, in order, at which the curve changes between going down and going up.
+pub fn Cubic.turning_points(self) -> List<F64> {
+  (p, q, r) = (@b.y - @a.y, @c.y - @b.y, @d.y - @c.y)
+
+  // The slope is a t² + 2 b t + p. This form of its roots stays accurate when a is almost 0, as it
+  // is for a quadratic curve. A root that doesn't exist comes out as an infinity or a NaN.
+  (a, b) = (p - 2.0 * q + r, q - p)
+  larger = -(b + (b * b - a * p).sqrt().copysign(b))
+  var roots = [larger / a, p / larger].filter(t => 0.0 < t < 1.0)
+  if roots.size == 2 and roots[0] > roots[1] { roots.swap(0, 1) }
+  roots
+}
+
+// Returns the points between its ends at which the curve turns back, in x or in y.
+pub fn Cubic.extremes(self) -> List<Point> {
+  Cubic { a, b, c, d } = self
+  transposed = Cubic { a: vec2(a.y, a.x), b: vec2(b.y, b.x), c: vec2(c.y, c.x), d: vec2(d.y, d.x) }
+  (@turning_points() + transposed.turning_points()).map(t => @at(t))
+}
 
 // The top left and bottom right corners of the rectangle around the control points.
 pub fn Cubic.box(self) -> (Point, Point) {

@@ -41,7 +41,7 @@ pub fn Filler.new(curves: [Curve], rule: FillRule) -> Filler {
       :line(from, to) => add_piece(edit pieces, curve, from.y, to.y)
       :cubic(cubic) => {
         var rest = cubic, done = 0.0
-        for t in turning_points(cubic) {
+        for t in cubic.turning_points() {
           (part, after) = rest.split((t - done) / (1.0 - done))
           add_piece(edit pieces, :cubic(part), part.a.y, part.d.y)
           (rest, done) = (after, t)
@@ -68,19 +68,6 @@ fn add_piece(edit pieces: List<Piece>, curve: Curve, from_y: F64, to_y: F64) {
   if to_y < from_y {
     pieces.push(Piece { top: to_y, bottom: from_y, winding: -1, curve })
   }
-}
-
-// Returns the parameters, in order, at which the curve changes between going down and going up.
-fn turning_points(cubic: Cubic) -> List<F64> {
-  (p, q, r) = (cubic.b.y - cubic.a.y, cubic.c.y - cubic.b.y, cubic.d.y - cubic.c.y)
-
-  // The slope is a t² + 2 b t + p. This form of its roots stays accurate when a is almost 0, as it
-  // is for a quadratic curve. A root that doesn't exist comes out as an infinity or a NaN.
-  (a, b) = (p - 2.0 * q + r, q - p)
-  larger = -(b + (b * b - a * p).sqrt().copysign(b))
-  var roots = [larger / a, p / larger].filter(t => 0.0 < t < 1.0)
-  if roots.size == 2 and roots[0] > roots[1] { roots.swap(0, 1) }
-  roots
 }
 
 pub fn Filler.scanline(self, y: F64) -> Scanline {

@@ -67,7 +67,8 @@ pub fn Shape.new(outlines: [Outline], rule: FillRule = :nonzero) -> Shape fails 
   }
 
   if loops.is_empty() { fail :empty }
-  bounds = bounds_of(loops.flat_map(each => each.nodes))
+  border = Border.new(loops)
+  bounds = with_bulges(bounds_of(loops.flat_map(each => each.nodes)), curves, grid, border)
 
   // The frame also covers outlines that leave no mark, so the shape itself may be far smaller.
   if is_too_small(bounds.size().max_abs_component() * grid.unit, grid.to_shape(bounds.low)) {
@@ -81,7 +82,7 @@ pub fn Shape.new(outlines: [Outline], rule: FillRule = :nonzero) -> Shape fails 
     filler: Filler.new(curves, rule),
     grid,
     bounds,
-    border: Border.new(loops),
+    border,
     border_filler: Filler.new(sides, :nonzero),
     loops,
   }
@@ -105,6 +106,26 @@ fn bounds_of(nodes: [Node]) -> Bounds {
   require not nodes.is_empty()
 
   union_of(nodes.map(node => Bounds.of(node, node)))
+}
+
+// Widens the bounds of a traced border to take in the curves, which bulge past its chords by up to
+// a 2,048th of its size. That's several texels of a large field. A curve that's further from the
+// border than that leaves no mark.
+fn with_bulges(traced: Bounds, curves: [Curve], grid: Grid, border: Border) -> Bounds {
+  bulge = traced.size().max_abs_component() / 2000.0
+  var bounds = traced
+  for curve in curves {
+    :cubic(cubic) = curve else continue
+    for extreme in cubic.extremes() {
+      // It's rounded as a node is, so one that a chord ends at changes nothing.
+      point = grid.to_grid(extreme).map(part => part.round())
+      if border.any_side_near(point, bulge, _ => true) {
+        bounds = bounds.union(Bounds { low: point, high: point })
+      }
+    }
+  }
+
+  bounds
 }
 
 fn is_in_range(point: Point) -> Bool {
