@@ -50,6 +50,15 @@ test "comparing runs agrees with comparing every pair of pixels" (a: [u16; 5], b
     == plain_compare(picture_of(a), picture_of(b))
 }
 
+fn run(from: Position, to: Position) -> Row { [from, to] }
+
+// These are the pictures of a bar with a dot below it that's lost, at the largest enlargement.
+test "a lost dot that's far from any ink doesn't take minutes to measure" {
+  drawn = List.filled_by(16_384, y => if y < 100 { run(0, 16_384) } else { Row() })
+  filled = List.filled_by(16_384, y => if y < 16_084 { drawn[y] } else { run(8000, 8300) })
+  expect compare(drawn, filled) == (16_284.0, 90_000)
+}
+
 test "the error is that of the picture that draw makes" {
   path = each("M0 0L10 3L1 7Z", "M0 0H10V10H0ZM4 1V9H4.4V1Z", "M0 5Q5 -5 10 5L5 3.1Z")
   shape = Shape.new(svg_path.parse(path))
