@@ -59,6 +59,29 @@ test "a lost dot that's far from any ink doesn't take minutes to measure" {
   expect compare(drawn, filled) == (16_284.0, 90_000)
 }
 
+type Breadth = Int where 40 <= it <= 50
+type Height = Int where 15_000 <= it <= 16_000
+
+// Looking for the nearest ink from each of the part's pixels would be past a test's limit.
+test "a long part that only one picture has is measured in time, to its far end" (
+  breadth: Breadth,
+  height: Height,
+  gap_to_bar: Breadth,
+  is_upside_down: Bool,
+  is_lost: Bool,
+) {
+  var bare: List<Row> = [run(0, 100)]
+  bare.grow_by(gap_to_bar + height, Row())
+  var whole = bare[..1 + gap_to_bar] + List.filled(height, run(40, 40 + breadth))
+  if is_upside_down {
+    bare.reverse()
+    whole.reverse()
+  }
+
+  expect (if is_lost { compare(bare, whole) } else { compare(whole, bare) })
+    == (F64(gap_to_bar + height), breadth * height)
+}
+
 test "the error is that of the picture that draw makes" {
   path = each("M0 0L10 3L1 7Z", "M0 0H10V10H0ZM4 1V9H4.4V1Z", "M0 5Q5 -5 10 5L5 3.1Z")
   shape = Shape.new(svg_path.parse(path))
