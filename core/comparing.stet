@@ -83,26 +83,53 @@ fn filled_row(scanline: Scanline, left: F64, pixel_size: F64, width: Position) -
 fn compare(a: [Row], b: [Row]) -> (F64, Int) {
   require a.size == b.size <= most_pixels
 
-  var worst = 0.0, wrong_pixels = 0
+  // A pixel is skipped if it can't be the worst. From the top down, each row of a lost part could
+  // be worse than the last and skip none, so rows that are far apart go first.
+  var worst = 0.0
+  for y in List.filled_by(a.size, y => y).sorted_by(y => -y.trailing_zeros()) {
+    worst = worst_with_row(a, b, y, worst)
+  }
+
+  (worst, count_differences(a, b))
+}
+
+// The rows differ after an odd number of these changes.
+inline fn differences(a: Row, b: Row) -> Row { (a + b).sorted() }
+
+fn count_differences(a: [Row], b: [Row]) -> Int {
+  require a.size == b.size <= most_pixels
+
+  var count = 0
   for y in 0..a.size {
-    // The rows differ after an odd number of their changes.
-    changes = (a[y] + b[y]).sorted()
+    changes = differences(a[y], b[y])
     for i in 1..changes.size by 2 {
-      invariant 0 <= wrong_pixels <= y * most_pixels + (changes.get(i - 1) else most_pixels)
+      invariant 0 <= count <= y * most_pixels + (changes.get(i - 1) else most_pixels)
 
-      wrong_pixels += changes[i] - changes[i - 1]
-      var x = changes[i - 1]
-      while x < changes[i] and worst.is_finite() {
-        distance = max(distance_to_other_kind(a, x, y), distance_to_other_kind(b, x, y))
-        worst = max(worst, distance)
-
-        // A step to the right adds at most 1 to either distance.
-        x += 1 + (worst - distance).to_int_clamped(0, changes[i] - changes[i - 1])
-      }
+      count += changes[i] - changes[i - 1]
     }
   }
 
-  (worst, wrong_pixels)
+  count
+}
+
+// Returns the worst distance in row y, or `known` if that's worse.
+fn worst_with_row(a: [Row], b: [Row], y: Size, known: F64) -> F64 {
+  require a.size == b.size <= most_pixels, y < a.size
+
+  changes = differences(a[y], b[y])
+  var worst = known
+  for i in 1..changes.size by 2 {
+    var x = changes[i - 1]
+    while x < changes[i] and worst.is_finite() {
+      distance = max(distance_to_other_kind(a, x, y), distance_to_other_kind(b, x, y))
+      worst = max(worst, distance)
+
+      // A step to the right adds at most 1 to either distance.
+      x += 1 + (worst - distance).to_int_clamped(0, changes[i] - changes[i - 1])
+    }
+  }
+
+  worst
 }
 
 // From ink, this is the distance to the nearest blank pixel, and from a blank one, to the nearest

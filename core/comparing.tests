@@ -59,18 +59,11 @@ test "a lost dot that's far from any ink doesn't take minutes to measure" {
   expect compare(drawn, filled) == (16_284.0, 90_000)
 }
 
-type Breadth = Int where 40 <= it <= 50
-type Height = Int where 15_000 <= it <= 16_000
-
 // Looking for the nearest ink from each of the part's pixels would be past a test's limit.
-test "a long part that only one picture has is measured in time, to its far end" (
-  breadth: Breadth,
-  height: Height,
-  gap_to_bar: Breadth,
-  is_upside_down: Bool,
-  is_lost: Bool,
-) {
-  var bare: List<Row> = [run(0, 100)]
+test "a large part that only one picture has is measured in time, to its far end" {
+  (breadth, height, gap_to_bar) = each((50, 16_000, 40), (300, 1000, 15_000))
+  (is_upside_down, is_lost) = (each(false, true), each(false, true))
+  var bare: List<Row> = [run(0, 400)]
   bare.grow_by(gap_to_bar + height, Row())
   var whole = bare[..1 + gap_to_bar] + List.filled(height, run(40, 40 + breadth))
   if is_upside_down {
