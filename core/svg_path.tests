@@ -47,6 +47,12 @@ test "a tilted ellipse that's too small grows until it reaches" {
   )
 }
 
+test "a circle that's too small grows until it reaches, however small it is" {
+  radius = each("4", "1e-9", "1e-200")
+  points = plain_points(parse("M-5 0A{radius} {radius} 0 0 1 5 0")[0], 8)
+  expect points.all(point => point.length().is_near(5.0, 1e-4))
+}
+
 test "a mistake is reported with its place" {
   (path, column, message) = each(
     ("L1 1", 1, "a path has to start with M or m"),
