@@ -161,7 +161,7 @@ fn Arc.steps_from(self, from: Point) -> List<Step> {
   // The work is done where the ellipse is a unit circle. Radii that are too short to reach grow.
   axis = direction(@rotation)
   asked_half = ((@to - from) / 2.0).rotate(vec2(axis.x, -axis.y)) / @radii
-  growth = max(asked_half.length(), 1.0)
+  growth = max(asked_half.x.hypot(asked_half.y), 1.0)
   (half, radii) = (asked_half / growth, @radii * growth)
 
   short_way = 2.0 * min(half.length(), 1.0).asin()
