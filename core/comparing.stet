@@ -83,34 +83,28 @@ fn filled_row(scanline: Scanline, left: F64, pixel_size: F64, width: Position) -
 fn compare(a: [Row], b: [Row]) -> (F64, Int) {
   require a.size == b.size <= most_pixels
 
-  // A pixel is skipped if it can't be the worst. From the top down, each row of a lost part could
-  // be worse than the last and skip none, so rows that are far apart go first.
-  var worst = 0.0
-  for y in List.filled_by(a.size, y => y).sorted_by(y => -y.trailing_zeros()) {
-    worst = worst_with_row(a, b, y, worst)
+  var wrong_rows = List<Size>(), wrong_pixels = 0
+  for y in 0..a.size {
+    if a[y] == b[y] { continue }
+    wrong_rows.push(y)
+    changes = differences(a[y], b[y])
+    for i in 1..changes.size by 2 {
+      invariant 0 <= wrong_pixels <= y * most_pixels + (changes.get(i - 1) else most_pixels)
+
+      wrong_pixels += changes[i] - changes[i - 1]
+    }
   }
 
-  (worst, count_differences(a, b))
+  // A pixel is skipped if it can't be the worst. From the top down, each row of a lost part could
+  // be worse than the last and skip none, so rows that are far apart go first.
+  wrong_rows.sort_by_int(y => -y.trailing_zeros())
+  var worst = 0.0
+  for y in wrong_rows { worst = worst_with_row(a, b, y, worst) }
+  (worst, wrong_pixels)
 }
 
 // The rows differ after an odd number of these changes.
 inline fn differences(a: Row, b: Row) -> Row { (a + b).sorted() }
-
-fn count_differences(a: [Row], b: [Row]) -> Int {
-  require a.size == b.size <= most_pixels
-
-  var count = 0
-  for y in 0..a.size {
-    changes = differences(a[y], b[y])
-    for i in 1..changes.size by 2 {
-      invariant 0 <= count <= y * most_pixels + (changes.get(i - 1) else most_pixels)
-
-      count += changes[i] - changes[i - 1]
-    }
-  }
-
-  count
-}
 
 // Returns the worst distance in row y, or `known` if that's worse.
 fn worst_with_row(a: [Row], b: [Row], y: Size, known: F64) -> F64 {
