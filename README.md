@@ -84,6 +84,7 @@ These are bench/main.stet's times for a shield with a cross cut out of it, on on
 
 **Medians and sizes**
 - In every field that `bake` returns, each texel's median is 128 or more exactly when `shape.contains` its center. That `contains` follows the curves correctly is only tested, against a count of turns around the point, and it sees curves that run together as one.
+- `field.rgb()` has just those texels' channels, in order, and `Field.from_rgb` reads them back. It returns none exactly when the number of bytes is wrong.
 - `check_sizes` never recommends a field whose measured error exceeds the tolerance. If any tried size meets it, the smallest such size is recommended. The measuring itself is only tested, against a comparison of every pair of pixels in what `draw` makes, for generated shapes, sizes and reaches.
 - `bake` and `check_sizes` fail exactly when a size leaves no room inside the margins.
 

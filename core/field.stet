@@ -85,6 +85,8 @@ pub fn Field.texel(self, x: Int, y: Int) -> Texel {
 
 // Returns three bytes for each texel, with nothing between the rows, to save or to upload.
 pub fn Field.rgb(self) -> List<u8> {
+  claim are_bytes_of(result, @texels)
+
   var bytes = List<u8>()
   for texel in @texels { bytes.extend([texel.red, texel.green, texel.blue]) }
   bytes
@@ -92,6 +94,11 @@ pub fn Field.rgb(self) -> List<u8> {
 
 // Undoes `rgb`. Returns none if there aren't three bytes for each texel.
 pub fn Field.from_rgb(layout: Layout, bytes: [u8]) -> Field? {
+  claim (result is none) == (bytes.size != 3 * layout.width * layout.height)
+  claim if result is some(field) {
+    identical(field.layout, layout) and are_bytes_of(bytes, field.texels)
+  }
+
   count = layout.width * layout.height
   if bytes.size != 3 * count { return none }
   texels = List.filled_by(count, i => Texel {
@@ -101,6 +108,12 @@ pub fn Field.from_rgb(layout: Layout, bytes: [u8]) -> Field? {
   })
 
   Field { layout, texels }
+}
+
+spec fn are_bytes_of(bytes: [u8], texels: [Texel]) -> Bool {
+  bytes.size == 3 * texels.size and every i, texel in texels {
+    bytes[3 * i] == texel.red and bytes[3 * i + 1] == texel.green and bytes[3 * i + 2] == texel.blue
+  }
 }
 
 // The same median for floats, in a form that takes four vector instructions.
