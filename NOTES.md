@@ -1,6 +1,8 @@
 # Notes
 
-## Open question
+## Open questions
+Should the checker see every gap and stroke that rule 8 keeps? It enlarges to 512 pixels by default, so a part that's between a 512th and a thousandth wide can fall between their centers. `M0 0H500V1000H0ZM501.5 0H1000V1000H501.5Z` at 14 texels has lost its gap, yet measures 0.2% and is recommended. At 1,024 pixels it measures 50%. A frame whose stroke is a 1,500th wide measures 0 for a field of 10 texels with nothing in it, since both pictures are blank. A default of 1,024 would cure the first, with four times the pixels to check, and calling two blank pictures an infinite error would cure the second. Either changes the errors that callers get, so measuring is unchanged, and README.md says how to choose `enlarged_size`.
+
 Should drawn miters reach as far as stored ones? These notes said that an outline's corners round off from half the reach, or from 1.4 texels. That's true of the texels, but a pixel is mixed from texels further out, so a drawn corner starts to round off up to a texel sooner. With a reach of 1, that takes up to a quarter of a texel off a right angle's outline, and more off a narrow tip's. A full miter there would take a narrow tip's outline to the outermost texels, against rule 6, unless the margin grew. So baking is unchanged, and the line on miters below gives both limits.
 
 ## What must always hold
@@ -19,13 +21,13 @@ Should drawn miters reach as far as stored ones? These notes said that an outlin
 - A sharp corner is a point where the visible border turns by more than 8.13 degrees. Curves are followed in chords that stray up to 2 degrees from them, so a turn of 4 to 12 degrees at the end of a curve may count or not.
 - Where the edges of several wedges meet at a point, as in a bow tie, only each wedge's two edges have to differ.
 - The error that a tolerance limits is the worst displacement, as a fraction of the shape's longer side.
-- A point that's exactly on the border is inside if the shape is to its right or below it.
+- A point that's exactly on the border is inside if the shape is just to its right. On a level side, it's inside if the shape is just below that.
 - A line or a curve that goes out and comes back the same way has no area, and leaves no mark.
 - Curves count as one only along a stretch that goes from an end of either to an end of either, and only if their gap is the same at both ends, to within a 2,000th of the stretch's length. That keeps the sides of a tip apart. In a shape that has shared curves, the gap may also change by a 200,000th of the larger curve's size, so a tip can lose a part that's narrower than that. `contains` and the checker see the merged curves too.
 - An outline that doesn't end at its start is closed with a straight line.
 - Outlines that enclose no area, such as a font's space, are refused as `:empty`.
 - A shape is refused as `:out_of_range` if a coordinate isn't finite or is beyond 1e100, if it's smaller than 1e-100, or if it's more than 1e9 of its own sizes from (0, 0).
-- Distances are to chords within an 8,000th of the outlines' extent from their curves. That extent includes control points and lines that leave no mark, so a shape that's under a quarter of it gets chords to suit its own size. Corners closer together than a 260,000th of the extent count as one, and a sliver that's narrower than a 4,000,000th of it may be left out. Corners are rounded to a 16,000,000th of the extent, so rule 10 needs texels that are over a 400,000th of it. Only a huge field of a tiny remnant has smaller ones.
+- Distances are to chords within an 8,000th of the outlines' extent from their curves. That extent includes control points and lines that leave no mark, so a shape that's under a quarter of it gets chords to suit its own size. Corners closer together than a 260,000th of the extent count as one, so a shape that's smaller than that is refused as `:empty`. A sliver that's narrower than a 4,000,000th of the extent may be left out, or a 4,000th beside a curve. So a cusp may end where it gets that thin, and the shape's size with it. Corners are rounded to a 16,000,000th of the extent, so rule 10 needs texels that are over a 400,000th of it. Only a huge field of a tiny remnant has smaller ones.
 - Moving a tip of under 35 degrees by a thousandth of a texel can change how a clash beside it is mended, on any coordinates. So for such a tip, rule 9 means that it looks like one of its nudged copies, to within a twentieth of a texel.
 - A loop with just one corner also changes channels on its far side. A loop with none has one set.
 - A field or a picture has at most 16,384 texels or pixels on a side, and a reach is at most 126.
@@ -35,7 +37,7 @@ Should drawn miters reach as far as stored ones? These notes said that an outlin
 - An outline's corners are mitered in the texels, and round off from half the reach outward, or from 1.4 texels if that's more. As drawn, the miter has its full width until a texel short of that. With a reach of 3 or more, it loses at most a fifth of a texel for the rest of the way, or half a byte's step more in a reach of over 8.
 - An outline has its width to within a twentieth of a texel and half a byte's step, beside a straight side or a gentle curve that has no other side near it. Where two sides' outlines meet, the crease may fill in by half a texel.
 - Colors are mixed as they're stored, with no gamma correction.
-- A field that's drawn smaller than it's stored is averaged over each pixel. A scale of 0 draws nothing.
+- A field that's drawn smaller than it's stored is averaged over each pixel, so one that's smaller than a pixel fades away. A scale of 0 draws nothing.
 - An error is measured in whole pixels of the enlargement, so a flaw under a pixel wide may be missed. A pixel whose center is exactly on the border may count on either side. A field with more texels than the enlargement has pixels is sampled at each pixel's center, where drawing would average it.
 - The checker compares the margins too, so a size that's nearly all margin is slow to check: 255 texels with a reach of 126 take 6 seconds.
-- Making a shape slows down with the number of crossings. Half a million of them take half a minute.
+- Making a shape slows down with the number of crossings. Half a million of them take half a minute. It also slows with the square of the number of outlines that share one curve: 500 copies of a circle take 6 seconds.

@@ -54,6 +54,8 @@ fn main() {
 
 The error is the furthest that any wrong pixel is from a pixel of its kind in the other picture, as a fraction of the shape's longer side. It covers the fill, and not outlines or glows. A larger field isn't always a better one, so use the size that was checked.
 
+**The checker can't see a gap or a stroke that's under a pixel of the enlargement,** and may recommend a field that has lost it. So make `enlarged_size` more than the shape's longer side divided by its thinnest part. 1,024 is enough for any part that's wider than a thousandth.
+
 To draw on a GPU, upload `field.rgb()` as a linear (not sRGB) texture with bilinear filtering. The depth inside the shape is then `(median(r, g, b) - 0.5) * 2 * field.layout.spread()` texels.
 
 ## The demo
@@ -102,6 +104,8 @@ These are bench/main.stet's times for a shield with a cross cut out of it, on on
 - That parts leave no seam, and that real gaps stay, on generated parts and the single outlines of what they fill.
 - That lone corners are drawn in their places, on generated corners.
 - That round coordinates make no difference, on generated corners with straight and curved sides, down to cusps.
+- That a field's layout keeps its shape out of the margin, on generated shapes at any size. The claims would hold of a layout that missed the shape.
+- That a shrunken symbol covers its part of each pixel, on generated squares.
 - That no box shows around a symbol, on generated shapes, sizes, bands and placements, with reaches of up to 5, and on one shape with reaches of up to 126.
 - That an outline has its width and its miters, on generated corners, notches and discs, with reaches of up to 8.
 - The distances' values, the removal of specks between texels, the mixing of colors, which outlines are refused, and reading SVG paths.

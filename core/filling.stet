@@ -115,7 +115,8 @@ fn Piece.right(self) -> F64 { max(@curve.start().x, @curve.end().x) }
 // How far it goes across for each unit down.
 fn Piece.run(self) -> F64 { (@right() - @left()) / (@bottom - @top) }
 
-// A point that's exactly on the border is inside if the shape is to its right, or below it.
+// A point that's exactly on the border is inside if the shape is just to its right, or on a level
+// side, just below that.
 pub fn Scanline.contains(self, x: F64) -> Bool {
   @flips.partition_point(flip => flip <= x) % 2 == 1
 }

@@ -148,7 +148,8 @@ fn from_longest_side(nodes: [Node]) -> List<Node> {
 }
 
 // Whether the point is inside the curves, where those that run together count as one. A point
-// that's exactly on the border is inside if the shape is to its right, or below it.
+// that's exactly on the border is inside if the shape is just to its right, or on a level side,
+// just below that.
 pub fn Shape.contains(self, point: Point) -> Bool { @scanline(point.y).contains(point.x) }
 
 internal fn Shape.scanline(self, y: F64) -> Scanline { @filler.scanline(y) }
