@@ -25,6 +25,32 @@ test "a tolerance that's just met is enough, and one that's just missed isn't" {
 expect recommended_size(check_sizes(shape_of(star), [], 1.0)) is none
 expect check_sizes(shape_of(star), [16, 6], 1.0, 2, 32) fails TooSmall { least_size: 7 }
 
+fn measurements(report: Report) -> List<Measurement> {
+  report.trials.map(trial => trial.measurement)
+}
+
+const nothing_seen = Measurement { error: F64.infinity(), wrong_pixels: 0 }
+
+test "a frame that's blank in both pictures only meets an infinite tolerance" {
+  frame = shape_of("M0 0H1500V1500H0ZM1 1V1499H1499V1Z")
+  report = check_sizes(frame, [10, 32], 0.01, enlarged_size: 512)
+  expect measurements(report) == [nothing_seen, nothing_seen]
+  expect recommended_size(report) is none
+  expect recommended_size(check_sizes(frame, [10, 32], F64.infinity(), enlarged_size: 512)) == 10
+}
+
+test "a frame that's too thin for the default enlargement gets no size" {
+  report = check_sizes(shape_of("M0 0H3000V3000H0ZM1 1V2999H2999V1Z"), [34, 66], 0.01)
+  expect measurements(report) == [nothing_seen, nothing_seen]
+  expect recommended_size(report) is none
+}
+
+test "one pixel of ink is enough to measure, but none isn't" {
+  report = check_sizes(shape_of("M0 0H30V30H0ZM10 10V20H20V10Z"), [3, 5], 0.01, enlarged_size: 1)
+  expect measurements(report) == [nothing_seen, Measurement { error: 0.0, wrong_pixels: 0 }]
+  expect recommended_size(report) == 5
+}
+
 type SmallSize = Int where 3 <= it <= 12
 type Percent = Int where 0 <= it <= 30
 
