@@ -132,6 +132,11 @@ pub fn check_sizes(
       and any trial in result.trials { identical(trial, chosen) }
   }
 
+  // Nor is one that the checker saw as blank, unless the tolerance is infinite.
+  claim if succeeds and tolerance.is_finite() and result.recommended is some(chosen) {
+    not comparing.looks_blank(chosen.field, shape, enlarged_size)
+  }
+
   // If any size meets the tolerance, then it or a smaller one is recommended.
   claim if succeeds {
     every trial in result.trials {

@@ -1,7 +1,8 @@
 // Compares an enlarged field with the direct filling of its shape.
 //
 // Both pictures are kept as runs, so their memory grows with their height and not their area.
-import ./field { Field, Length }
+import ./curves { Point }
+import ./field { Field, Layout, Length }
 import ./filling { Scanline }
 import ./sampling { Sampler }
 import ./shape { Shape }
@@ -20,25 +21,52 @@ type Row = List<Position>
 const most_pixels = 1 << 24
 type Position = Int where 0 <= it <= most_pixels
 
+// The pixels of both pictures, from a field's top left corner. A pixel's side is `pixel_size` in
+// the shape's coordinates, and `step` in texels.
+type Pixels { origin: Point, pixel_size: F64, step: F64, width: Position, height: Position }
+
 // Enlarges a field that was baked from the shape until the shape's longer side has `enlarged_size`
 // pixels. All of the field is compared, margins included.
 pub fn measure(field: Field, shape: Shape, enlarged_size: Length) -> Measurement {
-  layout = field.layout
+  claim if looks_blank(field, shape, enlarged_size) { result.error == F64.infinity() }
+
+  pixels = Pixels.new(field.layout, shape, enlarged_size)
+  (distance, wrong_pixels) = compare(pixels.drawn(field), pixels.filled(shape))
+  Measurement { error: distance / F64(enlarged_size), wrong_pixels }
+}
+
+// Whether the field's enlargement has no ink.
+pub spec fn looks_blank(field: Field, shape: Shape, enlarged_size: Length) -> Bool {
+  every row in Pixels.new(field.layout, shape, enlarged_size).drawn(field) { row.is_empty() }
+}
+
+fn Pixels.new(layout: Layout, shape: Shape, enlarged_size: Length) -> Pixels {
   pixel_size = shape.size().max_abs_component() / F64(enlarged_size)
   step = pixel_size / layout.texel_size
   (width, height) = (pixels_in(layout.width, step), pixels_in(layout.height, step))
+  Pixels { origin: layout.origin, pixel_size, step, width, height }
+}
 
-  var sampler = Sampler.new(field, step / 2.0, step, width), depths = List.filled(width, F32(0))
-  var drawn = List<Row>(), filled = List<Row>()
-  for y in 0..height {
-    sampler.read_row((F64(y) + 0.5) * step, edit depths)
-    drawn.push(drawn_row(depths))
-    scanline = shape.scanline(layout.origin.y + (F64(y) + 0.5) * pixel_size)
-    filled.push(filled_row(scanline, layout.origin.x, pixel_size, width))
+fn Pixels.drawn(self, field: Field) -> List<Row> {
+  claim result.size == @height
+
+  var sampler = Sampler.new(field, @step / 2.0, @step, @width), depths = List.filled(@width, F32(0))
+  var rows = List<Row>()
+  for y in 0..@height {
+    sampler.read_row((F64(y) + 0.5) * @step, edit depths)
+    rows.push(drawn_row(depths))
   }
 
-  (distance, wrong_pixels) = compare(drawn, filled)
-  Measurement { error: distance / F64(enlarged_size), wrong_pixels }
+  rows
+}
+
+fn Pixels.filled(self, shape: Shape) -> List<Row> {
+  claim result.size == @height
+
+  List.filled_by(@height, y => {
+    scanline = shape.scanline(@origin.y + (F64(y) + 0.5) * @pixel_size)
+    filled_row(scanline, @origin.x, @pixel_size, @width)
+  })
 }
 
 fn pixels_in(texels: Length, step: F64) -> Position {

@@ -1,7 +1,7 @@
 import vectors { vec2 }
 import ./baking { bake }
 import ./drawing { Placement, Style, draw }
-import ./field { Layout, Texel }
+import ./field { Texel }
 import ./filling { FillRule }
 import ./image { Color, Image }
 import ./samples { Doodles, rectangle }
@@ -11,6 +11,7 @@ type Picture = List<List<Bool>>
 
 // Tries every pair of pixels, including a blank ring around the pictures.
 fn plain_compare(a: Picture, b: Picture) -> (F64, Int) {
+  if not (a + b).any(row => row.has(true)) { return (F64.infinity(), 0) }
   var worst = 0.0, wrong_pixels = 0
   for y, row in a {
     for x, is_ink in row {
