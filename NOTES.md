@@ -16,6 +16,7 @@ Should drawn miters reach as far as stored ones? These notes said that an outlin
 8. A gap or a stroke that's wider than a thousandth of the shape's longer side stays, and sharp tips stay sharp. Only a tiny remnant of outlines that cancel may lose a thin one, within the limits that README.md gives.
 9. A corner is as sharp on round coordinates as on any others nearby, whether it points in or out, has straight or curved sides, or has an outline.
 10. A lone corner is drawn in its place, at every size. README.md gives the exact rule.
+11. With a finite tolerance, a field that the checker saw as blank is never recommended.
 
 ## Other rules
 - A sharp corner is a point where the visible border turns by more than 8.13 degrees. Curves are followed in chords that stray up to 2 degrees from them, so a turn of 4 to 12 degrees at the end of a curve may count or not.

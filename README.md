@@ -52,7 +52,7 @@ fn main() {
 | `render(field, size, style)` | Returns a new picture of the whole field. `image.rgba()` gives its bytes. |
 | `field.rgb()`, `Field.from_rgb(layout, bytes)` | Converts to and from three bytes a texel. |
 
-The error is the furthest that any wrong pixel is from a pixel of its kind in the other picture, as a fraction of the shape's longer side. It covers the fill, and not outlines or glows. A larger field isn't always a better one, so use the size that was checked.
+The error is the furthest that any wrong pixel is from a pixel of its kind in the other picture, as a fraction of the shape's longer side. It's infinite if either picture has no ink, even if both are blank and so no pixel is wrong. Only an infinite tolerance accepts that. The error covers the fill, and not outlines or glows. A larger field isn't always a better one, so use the size that was checked.
 
 **The checker can't see a gap or a stroke that's under a pixel of the enlargement,** and may recommend a field that has lost it. So make `enlarged_size` more than the shape's longer side divided by its thinnest part. 1,024 is enough for any part that's wider than a thousandth.
 
@@ -88,6 +88,7 @@ These are bench/main.stet's times for a shield with a cross cut out of it, on on
 - In every field that `bake` returns, each texel's median is 128 or more exactly when `shape.contains` its center. That `contains` follows the curves correctly is only tested, against a count of turns around the point, and it sees curves that run together as one.
 - `field.rgb()` has just those texels' channels, in order, and `Field.from_rgb` reads them back. It returns none exactly when the number of bytes is wrong.
 - `check_sizes` never recommends a field whose measured error exceeds the tolerance. If any tried size meets it, the smallest such size is recommended. The measuring itself is only tested, against a comparison of every pair of pixels in what `draw` makes, for generated shapes, sizes and reaches.
+- With a finite tolerance, it never recommends a field whose enlargement has no ink. That this enlargement is the picture that `draw` makes is only tested.
 - `bake` and `check_sizes` fail exactly when a size leaves no room inside the margins.
 
 **Drawing**

@@ -9,7 +9,7 @@ import ./shape { Shape }
 
 // `error` is the furthest that any wrong pixel is from a pixel that's of its kind, ink or blank, in
 // the other picture. That covers a lost corner, a stray speck and a gap that closed up. It's a
-// fraction of the shape's longer side, and is infinite if only one of the pictures has any ink.
+// fraction of the shape's longer side, and is infinite if either picture has no ink.
 pub data Measurement { error: F64, wrong_pixels: Int }
 
 // The columns at which a row changes between blank and ink, in order. A row starts and ends blank,
@@ -111,6 +111,8 @@ fn filled_row(scanline: Scanline, left: F64, pixel_size: F64, width: Position) -
 fn compare(a: [Row], b: [Row]) -> (F64, Int) {
   require a.size == b.size <= most_pixels
 
+  claim if is_blank(a) or is_blank(b) { result.0 == F64.infinity() }
+
   var wrong_rows = List<Size>(), wrong_pixels = 0
   for y in 0..a.size {
     if a[y] == b[y] { continue }
@@ -123,6 +125,9 @@ fn compare(a: [Row], b: [Row]) -> (F64, Int) {
     }
   }
 
+  // No shape is empty, so even two blank pictures show only that nothing was seen.
+  if is_blank(a) or is_blank(b) { return (F64.infinity(), wrong_pixels) }
+
   // A pixel is skipped if it can't be the worst. From the top down, each row of a lost part could
   // be worse than the last and skip none, so rows that are far apart go first.
   wrong_rows.sort_by_int(y => -y.trailing_zeros())
@@ -130,6 +135,8 @@ fn compare(a: [Row], b: [Row]) -> (F64, Int) {
   for y in wrong_rows { worst = worst_with_row(a, b, y, worst) }
   (worst, wrong_pixels)
 }
+
+fn is_blank(rows: [Row]) -> Bool { rows.all(row => row.is_empty()) }
 
 // The rows differ after an odd number of these changes.
 inline fn differences(a: Row, b: Row) -> Row { (a + b).sorted() }
@@ -142,7 +149,7 @@ fn worst_with_row(a: [Row], b: [Row], y: Size, known: F64) -> F64 {
   var worst = known
   for i in 1..changes.size by 2 {
     var x = changes[i - 1]
-    while x < changes[i] and worst.is_finite() {
+    while x < changes[i] {
       distance = max(distance_to_other_kind(a, x, y), distance_to_other_kind(b, x, y))
       worst = max(worst, distance)
 
