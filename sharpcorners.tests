@@ -51,6 +51,30 @@ test "one pixel of ink is enough to measure, but none isn't" {
   expect recommended_size(report) == 5
 }
 
+// The gap between them is a 667th of their size.
+const two_blocks = "M0 0H500V1000H0ZM501.5 0H1000V1000H501.5Z"
+
+test "two blocks that have run into one get no size, at the default enlargement" {
+  (path, sizes): (Str, List<Length>) =
+    each((two_blocks, [14, 16, 32, 64]), ("M0 0H1000V500H0ZM0 501.5H1000V1000H0Z", [14, 16]))
+  report = check_sizes(shape_of(path), sizes, 0.01)
+  expect report.trials.all(trial => 0.49 < trial.measurement.error < 0.51)
+  expect recommended_size(report) is none
+}
+
+test "an enlargement that's stated is used, even if a gap falls between its pixels" {
+  report = check_sizes(shape_of(two_blocks), [14, 16], 0.01, enlarged_size: 512)
+  one_pixel = Measurement { error: 1.0 / 512.0, wrong_pixels: 1 }
+  expect measurements(report) == [one_pixel, one_pixel]
+  expect recommended_size(report) == 14
+}
+
+test "a star needs 12 texels, or 20 with a reach of 3" {
+  shape = shape_of("M50 0L79.4 90.5L2.4 34.5H97.6L20.6 90.5Z")
+  expect recommended_size(check_sizes(shape, [12, 16, 20, 24, 32], 0.01, reach: 3)) == 20
+  expect recommended_size(check_sizes(shape, [8, 10, 12, 14, 16], 0.01)) == 12
+}
+
 type SmallSize = Int where 3 <= it <= 12
 type Percent = Int where 0 <= it <= 30
 
