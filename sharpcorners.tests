@@ -1,5 +1,7 @@
 import vectors { vec2 }
-import ./core/samples { Doodles, plain_distance, plain_points, plain_winding, sharp_corners }
+import ./core/samples {
+  Doodles, plain_distance, plain_points, plain_winding, polar, rectangle, sharp_corners,
+}
 
 const star = "M50 0L79 90L2 35H98L21 90Z"
 
@@ -60,6 +62,53 @@ test "two blocks that have run into one get no size, at the default enlargement"
   report = check_sizes(shape_of(path), sizes, 0.01)
   expect report.trials.all(trial => 0.49 < trial.measurement.error < 0.51)
   expect recommended_size(report) is none
+}
+
+type Hundredths = Int where -2000 <= it <= 2000
+type TenthsOfDegree = Int where 0 <= it <= 1800
+
+test "the default enlargement sees the least gap or stroke that it should, at any place and slope" (
+  place: (Hundredths, Hundredths),
+  slope: TenthsOfDegree,
+  is_gap: Bool,
+) {
+  expect_seen(vec2(F64(place.0), F64(place.1)) / 100.0, F64(slope) / 10.0, is_gap)
+}
+
+// These are the slopes at which a part can lie between two lines of pixels.
+test "the default enlargement sees a level, upright or diagonal part wherever it is in a pixel" {
+  shift = F64(each(0..12)) / 12.0
+  expect_seen(vec2(shift, -shift), each(0.0, 45.0, 90.0), each(false, true))
+}
+
+// The shape is 1,000 across, and the part is a hair over 1 by 10. Within 20 of the middle, it's too
+// far from the centers of a field of 6 texels to show, or to bend the rest's border.
+fn expect_seen(from_middle: Point, degrees: F64, is_gap: Bool) {
+  center = vec2(500.0, 500.0) + from_middle
+  (along, across) =
+    (polar(degrees.to_radians(), 5.001), polar((degrees + 90.0).to_radians(), 0.501))
+  part = Outline.polygon([
+    center - along - across,
+    center + along - across,
+    center + along + across,
+    center - along + across,
+  ])
+
+  rest: List<Outline> = if is_gap {
+    [rectangle(0.0, 0.0, 1000.0, 1000.0)]
+  } else {
+    [rectangle(0.0, 0.0, 250.0, 1000.0), rectangle(750.0, 0.0, 1000.0, 1000.0)]
+  }
+
+  // The worst of the wrong pixels are the part's, as far from the rest's border as it is.
+  distance = if is_gap {
+    500.0 - from_middle.max_abs_component()
+  } else {
+    250.0 - from_middle.x.abs()
+  }
+
+  report = check_sizes(Shape.new(rest + [part], :even_odd), [6], 0.01)
+  expect (report.trials[0].measurement.error * 1000.0).is_near(distance, 7.0)
 }
 
 test "an enlargement that's stated is used, even if a gap falls between its pixels" {
