@@ -1,8 +1,6 @@
 # Notes
 
 ## Open questions
-Should the checker see every gap and stroke that rule 8 keeps? It enlarges to 512 pixels by default, so a part that's between a 512th and a thousandth wide can fall between their centers. `M0 0H500V1000H0ZM501.5 0H1000V1000H501.5Z` at 14 texels has lost its gap, yet measures 0.2% and is recommended. At 1,024 pixels it measures 50%. A frame whose stroke is a 1,500th wide measures 0 for a field of 10 texels with nothing in it, since both pictures are blank. A default of 1,024 would cure the first, with four times the pixels to check, and calling two blank pictures an infinite error would cure the second. Either changes the errors that callers get, so measuring is unchanged, and README.md says how to choose `enlarged_size`.
-
 Should drawn miters reach as far as stored ones? These notes said that an outline's corners round off from half the reach, or from 1.4 texels. That's true of the texels, but a pixel is mixed from texels further out, so a drawn corner starts to round off up to a texel sooner. With a reach of 1, that takes up to a quarter of a texel off a right angle's outline, and more off a narrow tip's. A full miter there would take a narrow tip's outline to the outermost texels, against rule 6, unless the margin grew. So baking is unchanged, and the line on miters below gives both limits.
 
 ## What must always hold
@@ -17,6 +15,7 @@ Should drawn miters reach as far as stored ones? These notes said that an outlin
 9. A corner is as sharp on round coordinates as on any others nearby, whether it points in or out, has straight or curved sides, or has an outline.
 10. A lone corner is drawn in its place, at every size. README.md gives the exact rule.
 11. With a finite tolerance, a field that the checker saw as blank is never recommended.
+12. At the default enlargement, the checker sees every straight gap or stroke that's wider than a thousandth of the shape and longer than a hundredth, at any place and slope. Where a field has lost one, it counts wrong pixels there.
 
 ## Other rules
 - A sharp corner is a point where the visible border turns by more than 8.13 degrees. Curves are followed in chords that stray up to 2 degrees from them, so a turn of 4 to 12 degrees at the end of a curve may count or not.
@@ -41,5 +40,5 @@ Should drawn miters reach as far as stored ones? These notes said that an outlin
 - Colors are mixed as they're stored, with no gamma correction.
 - A field that's drawn smaller than it's stored is averaged over each pixel, so one that's smaller than a pixel fades away. A scale of 0 draws nothing.
 - An error is measured in whole pixels of the enlargement, so a flaw under a pixel wide may be missed. A pixel whose center is exactly on the border may count on either side. A field with more texels than the enlargement has pixels is sampled at each pixel's center, where drawing would average it.
-- The checker compares the margins too, so a size that's nearly all margin is slow to check: 255 texels with a reach of 126 take 6 seconds.
+- The checker compares the margins too, so a size that's nearly all margin is slow to check: 255 texels with a reach of 126 take half a minute at the default enlargement.
 - Making a shape slows down with the number of crossings. Half a million of them take half a minute. It also slows with the square of the number of outlines that share one curve: 500 copies of a circle take 6 seconds.

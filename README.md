@@ -47,14 +47,16 @@ fn main() {
 | `parse_svg_path(d)`, `Outline.polygon(points)` or `Outline { start, steps }` | Makes outlines. y grows downward, so flip a font's. |
 | `Shape.new(outlines, rule)` | Finds the visible border and assigns its channels. The rule is `:nonzero`, the default, or `:even_odd`. `colored_loops()` shows the result. |
 | `bake(shape, size, reach)` | Returns a `Field` whose longer side has `size` texels, including a margin of `reach + 1` all round. `reach` is how many texels of outline and glow it allows, and is 0 by default. |
-| `check_sizes(shape, sizes, tolerance, reach, enlarged_size)` | Bakes each size, enlarges the shape to `enlarged_size` pixels (512 by default), compares that with direct filling, and recommends the smallest that meets the tolerance. |
+| `check_sizes(shape, sizes, tolerance, reach, enlarged_size)` | Bakes each size, enlarges the shape to `enlarged_size` pixels (1,024 by default), compares that with direct filling, and recommends the smallest that meets the tolerance. |
 | `draw(edit image, field, placement, style)` | Draws over a picture. The shape's point p lands at `offset + p * scale`. |
 | `render(field, size, style)` | Returns a new picture of the whole field. `image.rgba()` gives its bytes. |
 | `field.rgb()`, `Field.from_rgb(layout, bytes)` | Converts to and from three bytes a texel. |
 
 The error is the furthest that any wrong pixel is from a pixel of its kind in the other picture, as a fraction of the shape's longer side. It's infinite if either picture has no ink, even if both are blank and so no pixel is wrong. Only an infinite tolerance accepts that. The error covers the fill, and not outlines or glows. A larger field isn't always a better one, so use the size that was checked.
 
-**The checker can't see a gap or a stroke that's under a pixel of the enlargement,** and may recommend a field that has lost it. So make `enlarged_size` more than the shape's longer side divided by its thinnest part. 1,024 is enough for any part that's wider than a thousandth.
+At the default enlargement, the checker sees every straight gap or stroke that's wider than a thousandth of the shape's longer side and longer than a hundredth, at any place and slope. Where a field has lost one, it counts wrong pixels. Their error is still a distance, so a lost stroke that's within the tolerance of other ink is accepted, and so is a lost gap that's as near to other blank space.
+
+**A thinner or shorter part can fall between the pixels' centers,** and the checker may then recommend a field that has lost it. That can be a hairline, the thin end of a tip, or a dot or a hole that's hardly a pixel across. To see one, make `enlarged_size` at least one and a half times the shape's longer side divided by the part's width.
 
 To draw on a GPU, upload `field.rgb()` as a linear (not sRGB) texture with bilinear filtering. The depth inside the shape is then `(median(r, g, b) - 0.5) * 2 * field.layout.spread()` texels.
 
@@ -71,11 +73,11 @@ These are bench/main.stet's times for a shield with a cross cut out of it, on on
 
 | Job | Time |
 |-|-|
-| Make the shape | 0.09 ms |
-| Bake 32 texels | 0.05 ms |
-| Check one size | 0.25 ms |
-| Draw at 64 pixels, with an outline and a glow | 0.009 ms |
-| The same at 1,024 pixels | 1.2 ms |
+| Make the shape | 0.11 ms |
+| Bake 32 texels | 0.06 ms |
+| Check one size, at the default 1,024 pixels | 0.75 ms |
+| Draw at 64 pixels, with an outline and a glow | 0.01 ms |
+| The same at 1,024 pixels | 1.4 ms |
 
 ## What's proved
 **Corners and channels**
@@ -103,6 +105,7 @@ These are bench/main.stet's times for a shield with a cross cut out of it, on on
 
 ## What's only tested
 - That parts leave no seam, and that real gaps stay, on generated parts and the single outlines of what they fill.
+- That the default enlargement sees thin gaps and strokes, on generated ones of the least width and length, at any slope and any place among the pixels.
 - That lone corners are drawn in their places, on generated corners.
 - That round coordinates make no difference, on generated corners with straight and curved sides, down to cusps.
 - That a field's layout keeps its shape out of the margin, on generated shapes at any size. The claims would hold of a layout that missed the shape.

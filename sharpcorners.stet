@@ -106,13 +106,15 @@ pub fn render(field: Field, size: Length, style: Style) -> Image fails DrawError
 
 // Bakes the shape at each size, enlarges it to `enlarged_size` pixels, and compares that with
 // direct filling. An error is measured in whole pixels, so choose an `enlarged_size` at which the
-// tolerance is a few of them. A larger field isn't always a better one, so every size is tried.
+// tolerance is a few of them. The default sees any straight gap or stroke that's wider than a
+// thousandth of the shape and longer than a hundredth. A larger field isn't always a better one, so
+// every size is tried.
 pub fn check_sizes(
   shape: Shape,
   sizes: [Length],
   tolerance: Tolerance,
   reach: Reach = 0,
-  enlarged_size: Length = 512,
+  enlarged_size: Length = 1024,
 ) -> Report fails TooSmall {
   claim fails == sizes.any(size => size < 2 * reach + 3)
   claim if succeeds {
