@@ -261,6 +261,19 @@ test "parts that meet along a gentle slope have no seam, though just one of them
   expect render(field, 13, Style { fill: white }).color_at(6, 6) == white
 }
 
+// The middle row of texels meets both shoulders, and the stem is between them.
+test "a stem has no slit where it meets shoulders that are level but for rounding" {
+  shape = shape_of(
+    "M4 0H6V5.00000000000009L10 5.00000000000013V10H0V5.00000000000013L4 5.00000000000009Z"
+  )
+  expect shape.contains(vec2(5.0, 5.0))
+
+  field = bake(shape, 13)
+  expect (field.layout.center(6, 6) - vec2(5.0, 5.0)).max_abs_component() < 1e-14
+  expect field.texel(6, 6).median() > 200
+  expect recommended_size(check_sizes(shape, [13], 0.01)) == 13
+}
+
 const diamond = "M12 0L24 12L12 24L0 12Z"
 
 fn worst_error(path: Str, rule: FillRule, sizes: [Length], reach: Reach) -> F64 {

@@ -140,3 +140,35 @@ test "a gap along a gentle slope stays, if it's wider than rounding" {
 
   expect not filler_of([lower, upper]).contains(slope.at(37) - vec2(0.0, 5e-10))
 }
+
+// A height near 5, in steps of a tenth of what counts as rounding in a shape that goes up to 10.
+type Hairs = Int where -15 <= it <= 15
+
+fn near_five(hairs: Int) -> F64 { 5.0 + F64(hairs) * 1e-14 }
+
+// From left to right, `heights` has each end of each shoulder.
+test "a stem or a slot is whole where it passes shoulders that are level but for rounding" (
+  heights: [Hairs; 4],
+  start: Tenths,
+  is_slot: Bool,
+  is_upside_down: Bool,
+) {
+  (left, right) = (F64(start) / 10.0, F64(start) / 10.0 + 0.05)
+  (tip, base) = if is_upside_down { (10.0, 0.0) } else { (0.0, 10.0) }
+  stem = Outline.polygon([
+    vec2(0.0, base),
+    vec2(0.0, near_five(heights[0])),
+    vec2(left, near_five(heights[1])),
+    vec2(left, tip),
+    vec2(right, tip),
+    vec2(right, near_five(heights[2])),
+    vec2(10.0, near_five(heights[3])),
+    vec2(10.0, base),
+  ])
+
+  filler =
+    filler_of(if is_slot { [rectangle(0.0, 0.0, 10.0, 10.0), stem] } else { [stem] }, :even_odd)
+  for hairs in -30..=15 {
+    expect filler.contains(vec2(left + 0.025, near_five(hairs))) != is_slot
+  }
+}
