@@ -274,6 +274,14 @@ test "a stem has no slit where it meets shoulders that are level but for roundin
   expect recommended_size(check_sizes(shape, [13], 0.01)) == 13
 }
 
+// The middle row of texels meets the base's top on both sides of its peak, which the stem covers.
+test "a stem that overlaps its base has no slit either" {
+  shape = shape_of("M0 5.00000000000013L5 5.00000000000009L10 5.00000000000013V10H0ZM4 0H6V8H4Z")
+  expect shape.contains(vec2(5.0, 5.0))
+  expect bake(shape, 13).texel(6, 6).median() > 200
+  expect recommended_size(check_sizes(shape, [13], 0.01)) == 13
+}
+
 const diamond = "M12 0L24 12L12 24L0 12Z"
 
 fn worst_error(path: Str, rule: FillRule, sizes: [Length], reach: Reach) -> F64 {
