@@ -172,3 +172,27 @@ test "a stem or a slot is whole where it passes shoulders that are level but for
     expect filler.contains(vec2(left + 0.025, near_five(hairs))) != is_slot
   }
 }
+
+type Copies = Int where 1 <= it <= 2
+
+// The base is in two halves, and `heights` has its top's ends and middle. Either half may be
+// doubled.
+test "a part stays whole where it overlaps a top that's level but for rounding" (
+  heights: [Hairs; 3],
+  start: Tenths,
+  width: Tenths,
+  copies: [Copies; 2],
+) {
+  (left, right) = (F64(start) / 10.0, F64(start) / 10.0 + F64(width) / 50.0)
+  var outlines: List<Outline> = [rectangle(left, 0.0, right, 8.0)]
+  for i, count in copies {
+    (from, to) = (5.0 * F64(i), 5.0 * F64(i + 1))
+    top = [vec2(from, near_five(heights[i])), vec2(to, near_five(heights[i + 1]))]
+    outlines.grow_by(count, Outline.polygon(top + [vec2(to, 10.0), vec2(from, 10.0)]))
+  }
+
+  filler = filler_of(outlines)
+  for hairs in -30..=15 {
+    expect filler.contains(vec2((left + right) / 2.0, near_five(hairs)))
+  }
+}
