@@ -83,20 +83,35 @@ pub fn Filler.scanline(self, y: F64) -> Scanline {
   }
 
   crossings.sort_with((a, b) => a.x < b.x)
-  var flips = List<Crossing>(), winding = 0
-  for crossing in crossings {
-    if is_filled(@rule, winding) != is_filled(@rule, winding + crossing.piece.winding) {
-      if flips.last() is some(last) and @are_touching(last, crossing) {
-        _ = flips.pop()
-      } else {
-        flips.push(crossing)
-      }
-    }
+  Scanline { flips: @flips_of(crossings).map(flip => flip.x) }
+}
 
+// Returns the crossings at which a scanline changes sides. Two of those that touch cancel out.
+fn Filler.flips_of(self, crossings: [Crossing]) -> List<Crossing> {
+  decreases crossings.size
+
+  // `buried` has the crossings inside the latest filled stretch.
+  var flips = List<Crossing>(), buried = List<Crossing>(), winding = 0
+  for i, crossing in crossings {
+    invariant buried.size <= i
+
+    was_filled = is_filled(@rule, winding)
     winding += crossing.piece.winding
+    if is_filled(@rule, winding) == was_filled {
+      buried.push(crossing)
+    } else if flips.last() is some(last) and @are_touching(last, crossing) {
+      _ = flips.pop()
+
+      // The stretch was only a sliver, but another part may pass through it.
+      // allow(deep-input): each level takes another part that overlaps all the others in one sliver
+      if was_filled { flips.append(@flips_of(replace(edit buried, []))) }
+    } else {
+      flips.push(crossing)
+      if not was_filled { buried.clear() }
+    }
   }
 
-  Scanline { flips: flips.map(flip => flip.x) }
+  flips
 }
 
 // Whether only rounding lies between a crossing and one to its right. On a gentle slope, a little
