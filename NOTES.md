@@ -1,7 +1,7 @@
 # Notes
 
 ## Open questions
-Should drawn miters reach as far as stored ones? These notes said that an outline's corners round off from half the reach, or from 1.4 texels. That's true of the texels, but a pixel is mixed from texels further out, so a drawn corner starts to round off up to a texel sooner. With a reach of 1, that takes up to a quarter of a texel off a right angle's outline, and more off a narrow tip's. A full miter there would take a narrow tip's outline to the outermost texels, against rule 6, unless the margin grew. So baking is unchanged, and the line on miters below gives both limits.
+None.
 
 ## What must always hold
 1. Edges that meet at a sharp corner never get the same set of channels.
@@ -13,7 +13,7 @@ Should drawn miters reach as far as stored ones? These notes said that an outlin
 7. Outlines that run along the same curve or arc give the symbol of the single outline of what they fill, under either fill rule, wherever each starts or is divided. A stretch that they bury or cancel has no loop, corner, outline or glow, and doesn't count in the shape's size.
 8. A gap or a stroke that's wider than a thousandth of the shape's longer side stays, and sharp tips stay sharp. Only a tiny remnant of outlines that cancel may lose a thin one, within the limits that README.md gives.
 9. A corner is as sharp on round coordinates as on any others nearby, whether it points in or out, has straight or curved sides, or has an outline.
-10. A lone corner is drawn in its place, at every size. README.md gives the exact rule.
+10. A lone corner is drawn in its place, at every size whose texels are over a 400,000th of the outlines' extent. README.md gives the exact rule.
 11. With a finite tolerance, a field that the checker saw as blank is never recommended.
 12. At the default enlargement, the checker sees every straight gap or stroke that's wider than a thousandth of the shape and longer than a hundredth, at any place and slope. Where a field has lost one, it counts wrong pixels there.
 
@@ -27,7 +27,7 @@ Should drawn miters reach as far as stored ones? These notes said that an outlin
 - An outline that doesn't end at its start is closed with a straight line.
 - Outlines that enclose no area, such as a font's space, are refused as `:empty`.
 - A shape is refused as `:out_of_range` if a coordinate isn't finite or is beyond 1e100, if it's smaller than 1e-100, or if it's more than 1e9 of its own sizes from (0, 0).
-- Distances are to chords within an 8,000th of the outlines' extent from their curves. That extent includes control points and lines that leave no mark, so a shape that's under a quarter of it gets chords to suit its own size. Corners closer together than a 260,000th of the extent count as one, so a shape that's smaller than that is refused as `:empty`. A sliver that's narrower than a 4,000,000th of the extent may be left out, or a 4,000th beside a curve. So a cusp may end where it gets that thin, and the shape's size with it. Corners are rounded to a 16,000,000th of the extent, so rule 10 needs texels that are over a 400,000th of it. Only a huge field of a tiny remnant has smaller ones.
+- Distances are to chords within an 8,000th of the outlines' extent from their curves. That extent includes control points and lines that leave no mark, so a shape that's under a quarter of it gets chords to suit its own size. Corners closer together than a 260,000th of the extent count as one, so a shape that's smaller than that is refused as `:empty`. A sliver that's narrower than a 4,000,000th of the extent may be left out, or a 4,000th beside a curve. So a cusp may end where it gets that thin, and the shape's size with it. Corners are rounded to a 16,000,000th of the extent, which sets rule 10's limit.
 - A shape's size takes in its curves, and not just their chords. A curve that leaves no mark may add to it, but only if it's within a 2,000th of that size from the border.
 - Moving a tip of under 35 degrees by a thousandth of a texel can change how a clash beside it is mended, on any coordinates. So for such a tip, rule 9 means that it looks like one of its nudged copies, to within a twentieth of a texel.
 - A loop with just one corner also changes channels on its far side. A loop with none has one set.

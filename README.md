@@ -3,7 +3,7 @@ Bakes outlines into tiny three-channel distance bitmaps, and draws them at any s
 
 Each edge is given two of the three channels, so that every corner falls between channels. Drawing interpolates the channels, and their median decides the coverage. Outlines may have lines and Bézier curves, run either way, and overlap or cross themselves.
 
-Corners are as sharp on round coordinates as on any others. Between straight sides, a *lone corner* is a sharp one of 60 degrees or more on its narrower side, with no other side within three texels. At every size, with a reach of up to 2, the fill within a texel of it is drawn right, except within a twentieth of a texel of the true border.
+Corners are as sharp on round coordinates as on any others. Between straight sides, a *lone corner* is a sharp one of 60 degrees or more on its narrower side, with no other side within three texels. With a reach of up to 2, the fill within a texel of it is drawn right, except within a twentieth of a texel of the true border. That holds at any size whose texels are **over a 400,000th of the outlines' extent**, which takes in their control points and any lines that leave no mark. Only a huge field of a shape that's a tiny part of that extent has smaller ones.
 
 A symbol may be built from parts. Outlines that run along the same line, curve or arc leave no seam, wherever each is divided. Two curves count as one where they run side by side **within a 20,000th of the larger one's size**, which is the longer side of the box around its control points. An arc counts as curves of up to 45 degrees each. Parts whose coordinates were rounded more coarsely than that can still show a seam.
 
@@ -57,6 +57,8 @@ The error is the furthest that any wrong pixel is from a pixel of its kind in th
 At the default enlargement, the checker sees every straight gap or stroke that's wider than a thousandth of the shape's longer side and longer than a hundredth, at any place and slope. Where a field has lost one, it counts wrong pixels. Their error is still a distance, so a lost stroke that's within the tolerance of other ink is accepted, and so is a lost gap that's as near to other blank space.
 
 **A thinner or shorter part can fall between the pixels' centers,** and the checker may then recommend a field that has lost it. That can be a hairline, the thin end of a tip, or a dot or a hole that's hardly a pixel across. To see one, make `enlarged_size` at least one and a half times the shape's longer side divided by the part's width.
+
+**For an outline whose miters are full, bake with a reach of at least twice the longest miter's length, plus 2.** A miter is `width / sin(angle / 2)` texels long. So an outline of 1 texel needs a reach of 5 for right angles, and 9 for a star's tips of 36 degrees. With less, its corners may round off, though the fill's stay sharp.
 
 To draw on a GPU, upload `field.rgb()` as a linear (not sRGB) texture with bilinear filtering. The depth inside the shape is then `(median(r, g, b) - 0.5) * 2 * field.layout.spread()` texels.
 

@@ -143,6 +143,22 @@ test "an outline has its width around a corner, and is mitered there" (
   }
 }
 
+// This is the widest outline for which README.md gives the reach.
+test "a miter is full if the reach is 2 more than twice its length" (
+  seed: Int,
+  degrees: Degrees,
+  reach: SmallReach,
+) {
+  width = (F64(reach) / 2.0 - 1.0) * (F64(degrees).to_radians() / 2.0).sin()
+  if width <= 0.0 { return }
+  wedge = Wedge.new(seed, degrees, reach)
+  field = at_unit_size(Outline.polygon(wedge.polygon), false, reach)
+  for (point, is_covered) in outlined(field, width, wedge.tip, reach + 2) {
+    miter = wedge.miter_distance(point)
+    expect is_covered == (miter < width) or miter.is_near(width, allowance(reach))
+  }
+}
+
 test "an outline has its width in a notch" (
   seed: Int,
   degrees: Degrees,
