@@ -1,7 +1,7 @@
 # Notes
 
 ## Open questions
-None.
+May baking change on level sides, to close one more seam? `M0 0H10V5.00000000000009H0ZM0 5.00000000000013H10V10H0Z` is two blocks that touch but for rounding, yet (5, 5) counts as outside, against rule 5. At 13 texels that cuts a slit, which the checker measures as 12%. Direct filling forgives rounding by looking 1e-14 of the largest coordinate below a point, and here that lands in the gap. So it takes a row of texels that far above the gap, to within the gap's own width. Looking on past every end that's within rounding of the last would close it, but would also move texels on the borders of shapes that are right today, such as the stem on shoulders in sharpcorners.tests. Baking was to stay unchanged, so it's left.
 
 ## What must always hold
 1. Edges that meet at a sharp corner never get the same set of channels.

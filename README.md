@@ -7,7 +7,7 @@ Corners are as sharp on round coordinates as on any others. Between straight sid
 
 A symbol may be built from parts. Outlines that run along the same line, curve or arc leave no seam, wherever each is divided. Two curves count as one where they run side by side **within a 20,000th of the larger one's size**, which is the longer side of the box around its control points. An arc counts as curves of up to 45 degrees each. Parts whose coordinates were rounded more coarsely than that can still show a seam.
 
-That limit is only for curves. Straight sides count as touching where they differ just by the rounding of floats, which is **within 1e-14 of the outlines' largest coordinate** (1e-13 from left to right). Any wider gap between them can show a seam, so give parts that share a straight side exact coordinates.
+That limit is only for curves. Straight sides count as touching where they differ just by the rounding of floats, which is **within 1e-14 of the outlines' largest coordinate** (1e-13 from left to right). Any wider gap between them can show a seam. So can a narrower level one, in the rare case that a row of texels is just that 1e-14 above it. So give parts that share a straight side exact coordinates.
 
 So a gap or a stroke that's wider than a thousandth of the shape stays. The exception is a shape that's a tiny remnant of outlines that cancel: under a 20th of the curve that the gap runs along, or under a 250th of all its outlines.
 
@@ -107,6 +107,7 @@ These are bench/main.stet's times for a shield with a cross cut out of it, on on
 
 ## What's only tested
 - That parts leave no seam, and that real gaps stay, on generated parts and the single outlines of what they fill.
+- That a stem or a slot stays whole beside sides that are level but for rounding, on generated ones.
 - That the default enlargement sees thin gaps and strokes, on generated ones of the least width and length, at any slope and any place among the pixels.
 - That lone corners are drawn in their places, on generated corners.
 - That round coordinates make no difference, on generated corners with straight and curved sides, down to cusps.
