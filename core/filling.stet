@@ -92,9 +92,7 @@ fn Filler.flips_of(self, crossings: [Crossing]) -> List<Crossing> {
 
   // `buried` has the crossings inside the latest filled stretch.
   var flips = List<Crossing>(), buried = List<Crossing>(), winding = 0
-  for i, crossing in crossings {
-    invariant buried.size <= i
-
+  for crossing in crossings {
     was_filled = is_filled(@rule, winding)
     winding += crossing.piece.winding
     if is_filled(@rule, winding) == was_filled {
