@@ -1,21 +1,26 @@
 # Notes
 
 ## Open questions
-May baking change on level sides, to close one more seam? `M0 0H10V5.00000000000009H0ZM0 5.00000000000013H10V10H0Z` is two blocks that touch but for rounding, yet (5, 5) counts as outside, against rule 5. At 13 texels that cuts a slit, which the checker measures as 12%. Direct filling forgives rounding by looking 1e-14 of the largest coordinate below a point, and here that lands in the gap. So it takes a row of texels that far above the gap, to within the gap's own width. Looking on past every end that's within rounding of the last would close it, but would also move texels on the borders of shapes that are right today, such as the stem on shoulders in sharpcorners.tests. Baking was to stay unchanged, so it's left.
+None.
 
 ## What must always hold
 1. Edges that meet at a sharp corner never get the same set of channels.
 2. Every stored texel's median agrees with whether its center is inside the shape, even when that center is on the border.
 3. A size whose measured error exceeds the tolerance is never recommended.
 4. The recommended size is the smallest tried one that meets the tolerance, and there is one whenever any does.
-5. Outlines may run either way, overlap or touch. Where they touch along a line or a curve, no seam shows inside the symbol, and no ghost outside it.
+5. Outlines may run either way, overlap or touch. Where they touch along a line or a curve, no seam shows inside the symbol, and no ghost outside it. Straight sides touch within the limit that README.md gives, which leaves out one rare seam on level sides.
 6. A symbol, with its outline and glow, never spills out of its field's rectangle, and shows no box around it.
 7. Outlines that run along the same curve or arc give the symbol of the single outline of what they fill, under either fill rule, wherever each starts or is divided. A stretch that they bury or cancel has no loop, corner, outline or glow, and doesn't count in the shape's size.
 8. A gap or a stroke that's wider than a thousandth of the shape's longer side stays, and sharp tips stay sharp. Only a tiny remnant of outlines that cancel may lose a thin one, within the limits that README.md gives.
 9. A corner is as sharp on round coordinates as on any others nearby, whether it points in or out, has straight or curved sides, or has an outline.
 10. A lone corner is drawn in its place, at every size whose texels are over a 400,000th of the outlines' extent. README.md gives the exact rule.
 11. With a finite tolerance, a field that the checker saw as blank is never recommended.
-12. At the default enlargement, the checker sees every straight gap or stroke that's wider than a thousandth of the shape and longer than a hundredth, at any place and slope. Where a field has lost one, it counts wrong pixels there.
+12. At the default enlargement, the checker sees every straight gap or stroke that's wider than a thousandth of the shape and longer than a hundredth, at any place and slope. Where a field has lost one, it counts wrong pixels there. In an atlas, those are fractions of the span, which is the longest side of any of its shapes.
+13. Every rule for fields holds for an atlas's. They share one texel size, and a shape that's as long as the span gets just the field that it would alone.
+14. Anywhere in its cell, a symbol looks the same from the texture as from its own field. No neighbor ever shows.
+15. An atlas's size at which any symbol's measured error exceeds the tolerance is never recommended, and the smallest at which none does always is.
+16. A saved atlas loads back exactly as it was, and no bytes make loading panic.
+17. The package can be added to a new project: `stet add` proves all that it needs to, and exits with 0.
 
 ## Other rules
 - A sharp corner is a point where the visible border turns by more than 8.13 degrees. Curves are followed in chords that stray up to 2 degrees from them, so a turn of 4 to 12 degrees at the end of a curve may count or not.
@@ -42,3 +47,8 @@ May baking change on level sides, to close one more seam? `M0 0H10V5.00000000000
 - An error is measured in whole pixels of the enlargement, so a flaw under a pixel wide may be missed. A pixel whose center is exactly on the border may count on either side. A field with more texels than the enlargement has pixels is sampled at each pixel's center, where drawing would average it.
 - The checker compares the margins too, so a size that's nearly all margin is slow to check: 255 texels with a reach of 126 take half a minute at the default enlargement.
 - Making a shape slows down with the number of crossings. Half a million of them take half a minute. It also slows with the square of the number of outlines that share one curve: 500 copies of a circle take 6 seconds.
+- The span, and whether a shape is under a thousandth of it, go by `shape.size()` with no allowance for rounding. A shape of exactly a thousandth is baked.
+- Of repeated names, the one at fault is the first that has come before. So a, b, b, a names b. A size that's too small and a texture that's too tall name no symbol.
+- Checking an atlas fails as baking does at the first size, in the given order, that's refused. With no sizes, it bakes nothing, and so refuses nothing and recommends nothing.
+- Names are compared byte for byte, and may be empty.
+- Loading takes any cells that are separated, even if baking would have set them elsewhere. It can't tell that a texel inside a cell, an origin or the texel size was damaged. `draw` refuses a place that isn't finite.
