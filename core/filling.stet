@@ -88,11 +88,18 @@ pub fn Filler.scanline(self, y: F64) -> Scanline {
 
 // Returns the crossings at which a scanline changes sides. Two of those that touch cancel out.
 fn Filler.flips_of(self, crossings: [Crossing]) -> List<Crossing> {
+  // This shows that the lists can't outgrow memory. `stet add` needs that to prove baking's claims,
+  // though `stet prove` doesn't, so don't prune it or the invariant.
+  claim result.size <= crossings.size
+
   decreases crossings.size
 
   // `buried` has the crossings inside the latest filled stretch.
   var flips = List<Crossing>(), buried = List<Crossing>(), winding = 0
-  for crossing in crossings {
+  for i, crossing in crossings {
+    // No crossing is in both lists.
+    invariant flips.size + buried.size <= i
+
     was_filled = is_filled(@rule, winding)
     winding += crossing.piece.winding
     if is_filled(@rule, winding) == was_filled {

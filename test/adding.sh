@@ -1,0 +1,11 @@
+#!/bin/sh
+# Adds the package to a new project, as a user would. That proves some claims afresh, without
+# proofs/, and can fail where `stet prove` passes here.
+set -e
+package=$PWD
+scratch=$(mktemp -d)
+trap 'rm -rf "$scratch"' EXIT
+cd "$scratch"
+stet new app tool empty >/dev/null
+cd app
+stet add "$package" you/sharpcorners
