@@ -31,7 +31,15 @@ pub fn bake(shape: Shape, size: Length, reach: Reach = 0) -> Field fails TooSmal
   claim if succeeds { keeps_measured_channels(result, shape) }
 
   if size < 2 * reach + 3 { fail TooSmall { least_size: 2 * reach + 3 } }
-  layout = fit(shape, size, reach)
+  bake_in(shape, fit(shape, shape.longer_side(), size, reach))
+}
+
+// Bakes a shape in a layout that `fit` gave it.
+pub fn bake_in(shape: Shape, layout: Layout) -> Field {
+  claim identical(result.layout, layout)
+  claim every i, texel in result.texels { agrees(texel, i, layout, shape) }
+  claim keeps_measured_channels(result, shape)
+
   var texels = measured(shape, layout)
   lone = LoneCorners.new(shape, layout)
   lone.restore(edit texels)
@@ -53,23 +61,32 @@ pub spec fn keeps_measured_channels(field: Field, shape: Shape) -> Bool {
     and (field.texels == texels or not has_no_clash(texels, shape, field.layout))
 }
 
-fn fit(shape: Shape, size: Length, reach: Reach) -> Layout {
+// Centers a shape in the fewest texels that hold it and its margins. The texels are those of a
+// field of `size` for a shape whose longer side is `span`, which this shape's mustn't exceed.
+pub fn fit(shape: Shape, span: F64, size: Length, reach: Reach) -> Layout {
   require size >= 2 * reach + 3
 
-  claim result.size() == size and result.reach == reach
+  claim result.size() <= size and result.reach == reach
+  claim result.size() == size or shape.longer_side() < span
+  claim identical(result.texel_size, span / F64(size - 2 * (reach + 1)))
 
   margins = 2 * (reach + 1)
   room = size - margins
   extent = shape.bounds.size()
   (longer, shorter) = (max(extent.x, extent.y), min(extent.x, extent.y))
-
-  // Without the allowance, rounding could cost a whole row of texels.
-  other = margins + (F64(room) * shorter / longer - 0.001).ceil().to_int_clamped(1, room)
-  (width, height) = if extent.x >= extent.y { (size, other) } else { (other, size) }
-  texel_size = longer * shape.grid.unit / F64(room)
+  in_texels = F64(room) * (shape.longer_side() / span)
+  along = margins + if shape.longer_side() < span { rounded_up(in_texels, room) } else { room }
+  across = margins + rounded_up(in_texels * shorter / longer, room)
+  (width, height) = if extent.x >= extent.y { (along, across) } else { (across, along) }
+  texel_size = span / F64(room)
   middle = shape.grid.to_shape(shape.bounds.center())
   origin = middle - vec2(F64(width), F64(height)) * (texel_size / 2.0)
   Layout { width, height, reach, origin, texel_size }
+}
+
+// Without the allowance, rounding could cost a whole row of texels.
+inline fn rounded_up(texels: F64, room: Length) -> Int {
+  (texels - 0.001).ceil().to_int_clamped(1, room)
 }
 
 // Returns the texels as they are before any corner is restored or any clash is mended.

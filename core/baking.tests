@@ -1,6 +1,6 @@
 import ./curves { Outline, Point }
 import ./filling { FillRule }
-import ./samples { Doodles, plain_distance, plain_points, plain_winding, rectangle }
+import ./samples { Doodles, Shrink, plain_distance, plain_points, plain_winding, rectangle }
 import ./svg_path
 
 type SmallSize = Int where 9 <= it <= 20
@@ -13,6 +13,20 @@ test "the shape is centered, inside a margin that fits its reach" {
   layout = bake(Shape.new([rectangle(0.0, 0.0, 20.0, 9.0)]), size, reach).layout
   expect layout.width == size and layout.height == height and layout.texel_size == 2.0
   expect (layout.origin - origin).length() < 1e-5
+}
+
+test "at the scale of a longer shape, both sides are rounded up, but not for a hair" {
+  (far_corner, texels) = each(
+    (vec2(45.0, 20.0), (9, 6)),
+    (vec2(20.005, 40.005), (6, 8)),
+    (vec2(20.02, 40.02), (7, 9)),
+    (vec2(0.1, 0.001), (5, 5)),
+  )
+
+  layout = fit(Shape.new([rectangle(0.0, 0.0, far_corner.x, far_corner.y)]), 100.0, 14, 1)
+  expect (layout.width, layout.height) == texels and layout.texel_size == 10.0
+  expect (layout.origin + vec2(F64(texels.0), F64(texels.1)) * 5.0 - far_corner / 2.0).length()
+    < 1e-5
 }
 
 test "a size with no room for the shape is refused" {
@@ -60,11 +74,27 @@ test "every median is on the side of its center, and no further than the border"
   size: SmallSize,
   reach: SmallReach,
 ) {
-  outlines = doodles.map(doodle => doodle.outline())
+  expect_medians(doodles.map(doodle => doodle.outline()), rule, size, reach, 1.0)
+}
+
+test "that holds at the scale of a longer shape too" (
+  doodles: Doodles,
+  rule: FillRule,
+  size: SmallSize,
+  reach: SmallReach,
+  shrink: Shrink,
+) {
+  expect_medians(doodles.map(doodle => doodle.outline()), rule, size, reach, shrink.times())
+}
+
+// The span is `times` the shape's longer side.
+fn expect_medians(outlines: [Outline], rule: FillRule, size: Length, reach: Reach, times: F64) {
+  require size >= 2 * reach + 3
+
   shape = Shape.new(outlines, rule) catch :empty { return }
   polygons = outlines.map(outline => plain_points(outline, 32))
   border = shape.colored_loops().map(sides => sides.map(side => side.from))
-  field = bake(shape, size, reach)
+  field = bake_in(shape, fit(shape, shape.longer_side() * times, size, reach))
   layout = field.layout
   for i, texel in field.texels {
     (x, y) = (i % layout.width, i / layout.width)
@@ -116,9 +146,16 @@ fn is_beside_fill(shape: Shape, point: Point, texel_size: F64) -> Bool {
   }))
 }
 
-fn expect_clear_margin(outlines: [Outline], rule: FillRule, size: Length, reach: SmallReach) {
+// The span is `times` the shape's longer side.
+fn expect_clear_margin(
+  outlines: [Outline],
+  rule: FillRule,
+  size: Length,
+  reach: SmallReach,
+  times: F64 = 1.0,
+) {
   shape = Shape.new(outlines, rule) catch :empty { return }
-  layout = fit(shape, max(size, 2 * reach + 3), reach)
+  layout = fit(shape, shape.longer_side() * times, max(size, 2 * reach + 3), reach)
   for point in outlines.flat_map(outline => plain_points(outline, 200)) {
     place = (point - layout.origin) / layout.texel_size
     to_sides = place.min(vec2(F64(layout.width), F64(layout.height)) - place)
@@ -134,6 +171,16 @@ test "what's filled stays out of the margin, at any size" (
   reach: SmallReach,
 ) {
   expect_clear_margin(doodles.map(doodle => doodle.outline()), rule, size, reach)
+}
+
+test "what's filled stays out of the margin, at the scale of a longer shape" (
+  doodles: Doodles,
+  rule: FillRule,
+  size: Length,
+  reach: SmallReach,
+  shrink: Shrink,
+) {
+  expect_clear_margin(doodles.map(doodle => doodle.outline()), rule, size, reach, shrink.times())
 }
 
 test "a tip that tapers to a sliver stays out of the margin until it's too thin to count" {

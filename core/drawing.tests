@@ -1,7 +1,7 @@
-import ./baking { bake }
+import ./baking { bake, bake_in, fit }
 import ./field { Reach }
 import ./filling { FillRule }
-import ./samples { Doodles, plain_distance, rectangle }
+import ./samples { Doodles, Shrink, plain_distance, rectangle }
 import ./shape { Shape }
 import ./svg_path
 
@@ -206,6 +206,19 @@ test "the picture is left alone beyond a symbol's bands" (
 ) {
   shape = Shape.new(doodles.map(doodle => doodle.outline()), rule) catch :empty { return }
   expect_no_box(shape, bake(shape, room + 2 * reach + 2, reach), view)
+}
+
+test "no box shows around a symbol that's baked at the scale of a longer one" (
+  doodles: Doodles,
+  rule: FillRule,
+  room: Room,
+  reach: SmallReach,
+  shrink: Shrink,
+  view: View,
+) {
+  shape = Shape.new(doodles.map(doodle => doodle.outline()), rule) catch :empty { return }
+  layout = fit(shape, shape.longer_side() * shrink.times(), room + 2 * reach + 2, reach)
+  expect_no_box(shape, bake_in(shape, layout), view)
 }
 
 test "no box shows around the widest bands, where a byte's step is up to a texel" {

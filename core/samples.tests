@@ -13,6 +13,11 @@ pub type Stroke = line(Spot) | quadratic(Spot, Spot) | cubic(Spot, Spot, Spot)
 pub data Doodle { start: Spot, strokes: List<Stroke> } where strokes.size <= 6
 pub type Doodles = List<Doodle> where it.size <= 3
 
+// How much shorter a shape is than an atlas's span, in hundredths of a power of ten.
+pub data Shrink { steps: Int } where 0 <= steps <= 300
+
+pub fn Shrink.times(self) -> F64 { 10.0.pow(F64(@steps) / 100.0) }
+
 pub fn Spot.point(self) -> Point { vec2(F64(@x), F64(@y)) }
 
 pub fn Doodle.outline(self) -> Outline {

@@ -157,6 +157,8 @@ internal fn Shape.scanline(self, y: F64) -> Scanline { @filler.scanline(y) }
 // The width and height of the smallest rectangle around the shape.
 pub fn Shape.size(self) -> Point { @bounds.size() * @grid.unit }
 
+internal fn Shape.longer_side(self) -> F64 { @size().max_abs_component() }
+
 // Returns each loop of the visible border with the channels that it was given, for a tool to show.
 pub fn Shape.colored_loops(self) -> List<List<ColoredSide>> {
   claim result.size == @loops.size and every k, each in @loops { shows(result[k], each, @grid) }
