@@ -11,8 +11,11 @@ pub const lanes = patch_side * patch_side
 pub type Lanes = [F32; lanes]
 
 // Beyond a corner, its two sides are equally near, and the one that faces the point more squarely
-// has to win. Counting the distance past a side's end for slightly more sees to that.
-const overshoot_weight: F32 = 1.0 + 1.0 / 256.0
+// has to win. Counting the distance past a side's end for slightly more sees to that. Around
+// a shape of under a quarter of a texel it's slighter still, or the shape's far side could win.
+pub fn overshoot_weight(shape_in_texels: F64) -> F32 {
+  F32(1.0 + min(4.0 * shape_in_texels, 1.0) / 256.0)
+}
 
 // A straight part of the border, in grid units. Its direction has a length of 1.
 type Side { from: Point, direction: Point, length: F64 }
@@ -97,7 +100,12 @@ fn Side.of(link: Link) -> Side {
 
 // The points to measure from, in grid units. Sides that are `radius` or more from a point are
 // ignored, and if that leaves none, its distances are infinite.
-pub data Patch { first: Point, spacing: F64, radius: F64 }
+pub data Patch {
+  first: Point,
+  spacing: F64,
+  radius: F64,
+  overshoot_weight: F32 = overshoot_weight(1.0),
+}
 
 // Returns none, quickly, for most patches that have no side within their radius.
 pub simd fn Border.measure(self, patch: Patch) -> Distances? {
@@ -191,7 +199,7 @@ inline fn Group.nearest(self, candidates: [Size], patch: Patch, xs: Lanes, ys: L
 
       (along, across) = (dx * xs[k] + dy * ys[k], dx * ys[k] - dy * xs[k] - offset)
       overshoot = along - along.clamp(low, high)
-      distance_squared = across * across + overshoot * overshoot * overshoot_weight
+      distance_squared = across * across + overshoot * overshoot * patch.overshoot_weight
       signed[k] = if distance_squared < squared[k] { across } else { signed[k] }
       squared[k] = if distance_squared < squared[k] { distance_squared } else { squared[k] }
     }

@@ -1,6 +1,6 @@
 // Works out what a field's channels should hold at any point, before that's rounded to bytes.
 import ./curves { Point }
-import ./distances { Distances, Lanes, Patch, lanes }
+import ./distances { Distances, Lanes, Patch, lanes, overshoot_weight }
 import ./field { Channel, Layout }
 import ./sampling { mix }
 import ./shape { Shape }
@@ -12,9 +12,15 @@ const extra_sight = 1.5
 // What it means when `levels` returns none.
 pub const out_of_sight = [[F32(0); lanes]; 3]
 
-pub type Probe { shape: read Shape, layout: Layout }
+pub type Probe { shape: read Shape, layout: Layout, overshoot_weight: F32 }
 
-pub fn Probe.new(shape: Shape, layout: Layout) -> Probe { Probe { shape, layout } }
+pub fn Probe.new(shape: Shape, layout: Layout) -> Probe {
+  Probe {
+    shape,
+    layout,
+    overshoot_weight: overshoot_weight(shape.longer_side() / layout.texel_size),
+  }
+}
 
 // Returns each channel's levels, from 0 to 255, for a patch of points that are `spacing` texels
 // apart. `first` is in the shape's coordinates. A point with no side in sight gets 0, even if it's
@@ -39,6 +45,7 @@ fn Probe.patch(self, first: Point, spacing: F64) -> Patch {
     first: @shape.grid.to_grid(first),
     spacing: spacing * @texel_size(),
     radius: (@layout.spread() + extra_sight) * @texel_size(),
+    overshoot_weight: @overshoot_weight,
   }
 }
 

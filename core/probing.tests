@@ -1,12 +1,12 @@
 import math { tau }
 import random
 import vectors { vec2 }
-import ./baking { bake, measured }
+import ./baking { bake, bake_in, fit, measured }
 import ./curves { Outline }
 import ./drawing { Band, Style }
 import ./field { Field }
 import ./image { Color }
-import ./samples { backdrop, close_up, plain_distance, plain_winding, polar }
+import ./samples { Shrink, backdrop, close_up, plain_distance, plain_winding, polar }
 import ./svg_path
 
 type SmallReach = Int where 1 <= it <= 8
@@ -193,5 +193,35 @@ test "an outline has its width around a disc, and inside a round hole" (
   for (point, is_covered) in outlined(field, width, polar(F64(angle), radius), reach + 2) {
     distance = if is_hole { radius - point.length() } else { point.length() - radius }
     expect is_covered == (distance < width) or distance.is_near(width, allowance(reach))
+  }
+}
+
+test "a triangle that's a tiny part of a texel has no ghost beyond its tip" {
+  expect_no_ghost(svg_path.parse("M0 8L1 2L5 8Z"), 1000.0, each(1, 3, 8))
+}
+
+type TipDegrees = Int where 20 <= it <= 140
+
+test "a shape of under a texel has no ghost, whichever way it points" (
+  direction: u8,
+  degrees: TipDegrees,
+  shrink: Shrink,
+  reach: SmallReach,
+) {
+  (middle, half) = (tau * F64(direction) / 256.0, F64(degrees).to_radians() / 2.0)
+  corners = [vec2(0.0, 0.0), polar(middle - half, 1.0), polar(middle + half, 1.0)]
+  expect_no_ghost([Outline.polygon(corners)], shrink.times(), reach)
+}
+
+// A texel is `times` the shape's longer side. Interpolating can spread the fill by half a texel.
+fn expect_no_ghost(outlines: [Outline], times: F64, reach: SmallReach) {
+  shape = Shape.new(outlines)
+  field = bake_in(shape, fit(shape, shape.longer_side() * times, 2 * reach + 3, reach))
+  middle = field.layout.center(reach + 1, reach + 1)
+  image = close_up(field, middle, reach + 2, 4, Style { fill: Color.hex(0xffffff) })
+  for i, pixel in image.pixels {
+    center = vec2(F64(i % image.width) + 0.5, F64(i / image.width) + 0.5) / 4.0
+    from_middle = center - vec2(1.0, 1.0) * F64(reach + 2)
+    expect pixel >> 24 < 128 or from_middle.max_abs_component() <= 0.5 + 0.5 / times
   }
 }
