@@ -87,8 +87,14 @@ pub fn Field.texel(self, x: Int, y: Int) -> Texel {
 pub fn Field.rgb(self) -> List<u8> {
   claim are_bytes_of(result, @texels)
 
+  bytes_of(@texels)
+}
+
+pub fn bytes_of(texels: [Texel]) -> List<u8> {
+  claim are_bytes_of(result, texels)
+
   var bytes = List<u8>()
-  for texel in @texels { bytes.extend([texel.red, texel.green, texel.blue]) }
+  for texel in texels { bytes.extend([texel.red, texel.green, texel.blue]) }
   bytes
 }
 
@@ -110,7 +116,7 @@ pub fn Field.from_rgb(layout: Layout, bytes: [u8]) -> Field? {
   Field { layout, texels }
 }
 
-spec fn are_bytes_of(bytes: [u8], texels: [Texel]) -> Bool {
+pub spec fn are_bytes_of(bytes: [u8], texels: [Texel]) -> Bool {
   bytes.size == 3 * texels.size and every i, texel in texels {
     bytes[3 * i] == texel.red and bytes[3 * i + 1] == texel.green and bytes[3 * i + 2] == texel.blue
   }

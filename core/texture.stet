@@ -1,0 +1,110 @@
+// A bitmap that holds many fields, each in its own cell.
+import ./field { Field, Length, Texel, are_bytes_of, bytes_of }
+import ./packing { Cell, are_separated }
+
+// The texels go row by row, from the top left.
+pub data Texture { width: Length, height: Length, texels: List<Texel> }
+  where texels.size == width * height
+
+pub fn Texture.texel(self, x: Int, y: Int) -> Texel {
+  require 0 <= x < @width, 0 <= y < @height
+
+  @texels[y * @width + x]
+}
+
+// Returns three bytes for each texel, with nothing between the rows, to upload.
+pub fn Texture.rgb(self) -> List<u8> {
+  claim are_bytes_of(result, @texels)
+
+  bytes_of(@texels)
+}
+
+// Whether these are the cell's texels, row by row.
+internal spec fn Texture.holds(self, cell: Cell, texels: [Texel]) -> Bool {
+  cell.is_within(@width, @height)
+    and texels.size == cell.width * cell.height
+    and every y in 0..cell.height {
+      every x in 0..cell.width {
+        @texel(cell.left + x, cell.top + y) == texels[y * cell.width + x]
+      }
+    }
+}
+
+internal spec fn Texture.is_blank_outside(self, cells: [Cell]) -> Bool {
+  every y in 0..@height {
+    every x in 0..@width {
+      @texel(x, y) == Texel.gray(0) or any cell in cells { cell.has(x, y) }
+    }
+  }
+}
+
+// Puts each field in its cell of a blank texture.
+internal fn Texture.of(width: Length, height: Length, cells: [Cell], fields: [Field]) -> Texture {
+  proved require are_separated(cells, width, height)
+  proved require fields.size == cells.size
+    and every i, cell in cells { fields[i].texels.size == cell.width * cell.height }
+
+  claim result.width == width and result.height == height
+  claim every i, cell in cells { result.holds(cell, fields[i].texels) }
+  claim result.is_blank_outside(cells)
+
+  var texture = Texture { width, height, texels: List.filled(width * height, Texel.gray(0)) }
+  for done, cell in cells {
+    invariant texture.width == width and texture.height == height
+    invariant every i in 0..done { texture.holds(cells[i], fields[i].texels) }
+    invariant texture.is_blank_outside(cells)
+
+    texture.paste(cell, fields[done].texels)
+  }
+
+  texture
+}
+
+fn Texture.paste(edit self, cell: Cell, texels: [Texel]) {
+  proved require cell.is_within(@width, @height) and texels.size == cell.width * cell.height
+
+  claim @width == old @width and @height == old @height
+  claim @holds(cell, texels)
+  claim every y in 0..@height {
+    every x in 0..@width { cell.has(x, y) or @texel(x, y) == (old self).texel(x, y) }
+  }
+
+  for row in 0..cell.height {
+    invariant @width == old @width and @height == old @height
+    invariant every y in 0..@height {
+      every x in 0..@width {
+        @texel(x, y)
+          == if cell.has(x, y) and y < cell.top + row {
+            texels[(y - cell.top) * cell.width + x - cell.left]
+          } else {
+            (old self).texel(x, y)
+          }
+      }
+    }
+
+    start = (cell.top + row) * @width + cell.left
+    @texels[start..start + cell.width].copy_from(texels[row * cell.width..(row + 1) * cell.width])
+  }
+}
+
+// Returns a copy of a cell's texels.
+internal fn Texture.cut(self, cell: Cell) -> List<Texel> {
+  proved require cell.is_within(@width, @height)
+
+  claim @holds(cell, result)
+
+  var texels = List<Texel>()
+  texels.reserve(cell.width * cell.height)
+  for row in 0..cell.height {
+    invariant texels.size == row * cell.width and every y in 0..row {
+      every x in 0..cell.width {
+        @texel(cell.left + x, cell.top + y) == texels[y * cell.width + x]
+      }
+    }
+
+    start = (cell.top + row) * @width + cell.left
+    texels.extend(@texels[start..start + cell.width])
+  }
+
+  texels
+}
