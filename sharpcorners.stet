@@ -2,6 +2,7 @@
 // corners still sharp.
 //
 // Make a `Shape`, `bake` it into a `Field` or have `check_sizes` choose one, and `draw` that.
+// `bake_atlas` puts many symbols in one texture, at one scale.
 
 pub module
 
@@ -9,6 +10,7 @@ must terminate
 must only panic explicitly
 
 import scan { ParseError }
+import ./core/atlas as atlases
 import ./core/baking { agrees, keeps_measured_channels }
 import ./core/coloring
 import ./core/comparing
@@ -21,6 +23,9 @@ import ./core/filling
 import ./core/image as images
 import ./core/shape as shapes
 import ./core/svg_path
+import ./core/texture as textures
+
+pub type Place = fields.Place
 
 pub type Channel = fields.Channel
 
@@ -39,6 +44,12 @@ pub type Layout = fields.Layout
 pub type Texel = fields.Texel
 pub type Field = fields.Field
 pub type TooSmall = baking.TooSmall
+
+pub type NamedShape = atlases.NamedShape
+pub type Atlas = atlases.Atlas
+pub type AtlasError = atlases.AtlasError
+pub type Symbol = atlases.Symbol
+pub type Texture = textures.Texture
 
 pub type Color = images.Color
 pub type Image = images.Image
@@ -161,4 +172,11 @@ pub fn check_sizes(
 
 spec fn is_measured(trial: Trial, shape: Shape, enlarged_size: Length) -> Bool {
   identical(trial.measurement, comparing.measure(trial.field, shape, enlarged_size))
+}
+
+// Bakes the shapes at one scale, and packs their fields in a texture that's `width` texels wide.
+// The span is the longest side of any shape, and a shape that long gets a field of `size` texels.
+pub fn bake_atlas(symbols: [NamedShape], size: Length, width: Length, reach: Reach = 0) -> Atlas
+    fails AtlasError {
+  atlases.bake(symbols, size, width, reach)
 }
