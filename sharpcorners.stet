@@ -70,6 +70,19 @@ pub data Trial { field: Field, measurement: Measurement }
 // that meets the tolerance, or none if none does.
 pub data Report { trials: List<Trial>, recommended: Trial? }
 
+// An atlas of one size, with a measurement for each symbol, in the order of its names. `error` is
+// the largest of their errors, and `worst` names the first symbol that has it.
+pub data AtlasTrial {
+  size: Length,
+  atlas: Atlas,
+  measurements: List<Measurement>,
+  error: F64,
+  worst: Text,
+}
+
+// As in a Report, there's a trial for each size, and the smallest that meets the tolerance.
+pub data AtlasReport { trials: List<AtlasTrial>, recommended: AtlasTrial? }
+
 // Reads the `d` attribute of an SVG path. A subpath that has no Z is closed anyway.
 pub fn parse_svg_path(path: Str) -> List<Outline> fails ParseError { svg_path.parse(path) }
 
@@ -147,7 +160,7 @@ pub fn check_sizes(
 
   // Nor is one that the checker saw as blank, unless the tolerance is infinite.
   claim if succeeds and tolerance.is_finite() and result.recommended is some(chosen) {
-    not comparing.looks_blank(chosen.field, shape, enlarged_size)
+    not comparing.looks_blank(chosen.field, shape.size().max_abs_component(), enlarged_size)
   }
 
   // If any size meets the tolerance, then it or a smaller one is recommended.
@@ -179,4 +192,48 @@ spec fn is_measured(trial: Trial, shape: Shape, enlarged_size: Length) -> Bool {
 pub fn bake_atlas(symbols: [NamedShape], size: Length, width: Length, reach: Reach = 0) -> Atlas
     fails AtlasError {
   atlases.bake(symbols, size, width, reach)
+}
+
+// Bakes an atlas at each size, and measures every symbol as `check_sizes` does. They're all
+// enlarged alike, so that the span has `enlarged_size` pixels, and errors are fractions of the
+// span.
+pub fn check_atlas_sizes(
+  symbols: [NamedShape],
+  sizes: [Length],
+  width: Length,
+  tolerance: Tolerance,
+  reach: Reach = 0,
+  enlarged_size: Length = 1024,
+) -> AtlasReport fails AtlasError {
+  var trials = List<AtlasTrial>()
+  for size in sizes {
+    trials.push(try_atlas(symbols, size, width, reach, enlarged_size))
+  }
+
+  passed = trials.filter(trial => trial.measurements.all(each => each.error <= tolerance))
+  AtlasReport { trials, recommended: passed.min_by(trial => trial.size) }
+}
+
+fn try_atlas(
+  symbols: [NamedShape],
+  size: Length,
+  width: Length,
+  reach: Reach,
+  enlarged_size: Length,
+) -> AtlasTrial fails AtlasError {
+  atlas = bake_atlas(symbols, size, width, reach)
+  span = atlases.span_of(symbols)
+  measurements = symbols.map(each => {
+    symbol = atlas.symbol(each.name) else panic("an atlas has every name that it was baked with")
+    comparing.measure_at(symbol.field, each.shape, span, enlarged_size)
+  })
+
+  worst = measurements.find_max_by(each => each.error) else panic("an atlas has a symbol")
+  AtlasTrial {
+    size,
+    atlas,
+    error: measurements[worst].error,
+    worst: symbols[worst].name,
+    measurements,
+  }
 }

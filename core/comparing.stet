@@ -9,7 +9,8 @@ import ./shape { Shape }
 
 // `error` is the furthest that any wrong pixel is from a pixel that's of its kind, ink or blank, in
 // the other picture. That covers a lost corner, a stray speck and a gap that closed up. It's a
-// fraction of the shape's longer side, and is infinite if either picture has no ink.
+// fraction of the shape's longer side, or of an atlas's span. It's infinite if either picture has
+// no ink.
 pub data Measurement { error: F64, wrong_pixels: Int }
 
 // The columns at which a row changes between blank and ink, in order. A row starts and ends blank,
@@ -17,7 +18,7 @@ pub data Measurement { error: F64, wrong_pixels: Int }
 type Row = List<Position>
 
 // The largest picture is of a field that's all margin but for one texel, and has 255 times as many
-// pixels across as the shape.
+// pixels across as the span.
 const most_pixels = 1 << 24
 type Position = Int where 0 <= it <= most_pixels
 
@@ -25,23 +26,30 @@ type Position = Int where 0 <= it <= most_pixels
 // the shape's coordinates, and `step` in texels.
 type Pixels { origin: Point, pixel_size: F64, step: F64, width: Position, height: Position }
 
-// Enlarges a field that was baked from the shape until the shape's longer side has `enlarged_size`
-// pixels. All of the field is compared, margins included.
+// Measures a field that was baked from the shape alone.
 pub fn measure(field: Field, shape: Shape, enlarged_size: Length) -> Measurement {
-  claim if looks_blank(field, shape, enlarged_size) { result.error == F64.infinity() }
+  claim if looks_blank(field, shape.longer_side(), enlarged_size) { result.error == F64.infinity() }
 
-  pixels = Pixels.new(field.layout, shape, enlarged_size)
+  measure_at(field, shape, shape.longer_side(), enlarged_size)
+}
+
+// Enlarges a field that was baked from the shape, at the scale of `span`, until that length has
+// `enlarged_size` pixels. All of the field is compared, margins included.
+pub fn measure_at(field: Field, shape: Shape, span: F64, enlarged_size: Length) -> Measurement {
+  claim if looks_blank(field, span, enlarged_size) { result.error == F64.infinity() }
+
+  pixels = Pixels.new(field.layout, span, enlarged_size)
   (distance, wrong_pixels) = compare(pixels.drawn(field), pixels.filled(shape))
   Measurement { error: distance / F64(enlarged_size), wrong_pixels }
 }
 
 // Whether the field's enlargement has no ink.
-pub spec fn looks_blank(field: Field, shape: Shape, enlarged_size: Length) -> Bool {
-  every row in Pixels.new(field.layout, shape, enlarged_size).drawn(field) { row.is_empty() }
+pub spec fn looks_blank(field: Field, span: F64, enlarged_size: Length) -> Bool {
+  every row in Pixels.new(field.layout, span, enlarged_size).drawn(field) { row.is_empty() }
 }
 
-fn Pixels.new(layout: Layout, shape: Shape, enlarged_size: Length) -> Pixels {
-  pixel_size = shape.size().max_abs_component() / F64(enlarged_size)
+fn Pixels.new(layout: Layout, span: F64, enlarged_size: Length) -> Pixels {
+  pixel_size = span / F64(enlarged_size)
   step = pixel_size / layout.texel_size
   (width, height) = (pixels_in(layout.width, step), pixels_in(layout.height, step))
   Pixels { origin: layout.origin, pixel_size, step, width, height }

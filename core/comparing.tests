@@ -1,5 +1,5 @@
 import vectors { vec2 }
-import ./baking { bake }
+import ./baking { bake, bake_in, fit }
 import ./drawing { Placement, Style, draw }
 import ./field { Texel }
 import ./filling { FillRule }
@@ -116,13 +116,31 @@ test "the error of any shape's field is that of the picture that draw makes" (
   // off the border, where rounding could put one on either side.
   in_texels = vec2(F64(shift.0), F64(shift.1)) / 2.0 + vec2(2.0.ln(), 3.0.ln()) / 50.0
   field.layout.origin += in_texels * field.layout.texel_size
-  expect_error_as_drawn(field, shape, (room * zoom).ceil_div(4))
+  enlarged_size = (room * zoom).ceil_div(4)
+  expect measure(field, shape, enlarged_size)
+    == as_drawn(field, shape, shape.longer_side(), enlarged_size)
+}
+
+test "so is the error of a field at the scale of a longer shape, as a fraction of that one" (
+  doodles: Doodles,
+  room: Room,
+  reach: SmallReach,
+  zoom: Quarters,
+  times: Quarters,
+) {
+  shape = Shape.new(doodles.map(doodle => doodle.outline())) catch :empty { return }
+  span = shape.longer_side() * F64(times) / 4.0
+  var field = bake_in(shape, fit(shape, span, room + 2 * reach + 2, reach))
+  field.layout.origin += vec2(2.0.ln(), 3.0.ln()) / 50.0 * field.layout.texel_size
+  enlarged_size = (room * zoom).ceil_div(4)
+  expect measure_at(field, shape, span, enlarged_size)
+    == as_drawn(field, shape, span, enlarged_size)
 }
 
 // The picture has a pixel to spare on its right and below it.
-fn expect_error_as_drawn(field: Field, shape: Shape, enlarged_size: Length) {
+fn as_drawn(field: Field, shape: Shape, span: F64, enlarged_size: Length) -> Measurement {
   Layout { width, height, origin, texel_size, .. } = field.layout
-  scale = F64(enlarged_size) / shape.size().max_abs_component()
+  scale = F64(enlarged_size) / span
   columns = (F64(width) * texel_size * scale).to_int_clamped() + 2
   rows = (F64(height) * texel_size * scale).to_int_clamped() + 2
   var image = Image.new(columns, rows)
@@ -138,8 +156,7 @@ fn expect_error_as_drawn(field: Field, shape: Shape, enlarged_size: Length) {
   }))
 
   (distance, wrong_pixels) = plain_compare(drawn, filled)
-  expect measure(field, shape, enlarged_size)
-    == Measurement { error: distance / F64(enlarged_size), wrong_pixels }
+  Measurement { error: distance / F64(enlarged_size), wrong_pixels }
 }
 
 test "three channels keep the corners that one rounds off" {

@@ -3,8 +3,7 @@ import sharpcorners {
   TooSmall, bake, bake_atlas, draw,
 }
 import vectors { vec2 }
-import ./symbols { bar, block, dot, known, named, slab }
-import ../core/samples { Doodle }
+import ./symbols { Sketches, bar, block, dot, known, named, shapes_of, slab }
 
 fn three(width: sharpcorners.Length = 128) -> Atlas {
   bake_atlas([dot(), block(), bar()], 14, width, reach: 1)
@@ -97,7 +96,6 @@ test "a symbol looks the same from the texture as from its field, right to its c
   expect_only_its_fields(atlas)
 }
 
-type Sketches = List<Doodle> where 1 <= it.size <= 5
 type Room = Int where 1 <= it <= 6
 type SmallReach = Int where 0 <= it <= 1
 type Spare = Int where 2 <= it <= 20
@@ -108,12 +106,7 @@ test "any shapes get fields at one scale, which are all that the texture has" (
   reach: SmallReach,
   spare: Spare,
 ) {
-  var symbols = List<NamedShape>()
-  for i, doodle in sketches {
-    shape = Shape.new([doodle.outline()]) catch :empty { continue }
-    symbols.push(NamedShape { name: "{i}", shape })
-  }
-
+  symbols = shapes_of(sketches)
   lengths = symbols.map(each => each.shape.size().max_abs_component())
   span = lengths.max() else return
   size = room + 2 * reach + 2
