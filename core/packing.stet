@@ -11,6 +11,11 @@ pub spec fn Cell.has(self, x: Int, y: Int) -> Bool {
   @left <= x < @left + @width and @top <= y < @top + @height
 }
 
+// Whether a texel is in it, or in the ring around it.
+pub spec fn Cell.is_near(self, x: Int, y: Int) -> Bool {
+  @left - 1 <= x <= @left + @width and @top - 1 <= y <= @top + @height
+}
+
 // At least one texel separates it from each of a texture's edges.
 pub spec fn Cell.is_within(self, width: Int, height: Int) -> Bool {
   1 <= @left and @left + @width < width and 1 <= @top and @top + @height < height

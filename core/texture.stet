@@ -108,3 +108,94 @@ internal fn Texture.cut(self, cell: Cell) -> List<Texel> {
 
   texels
 }
+
+// Whether blank texels separate the cells from each other and from the edges, and fill the rest.
+// However many cells there are, its time grows only with the texture's area.
+internal fn Texture.separates(self, cells: [Cell]) -> Bool {
+  claim result == (are_separated(cells, @width, @height) and @is_blank_outside(cells))
+
+  var taken = Mask { width: @width, height: @height, bits: List.filled(@texels.size, false) }
+  for done, cell in cells {
+    invariant taken.width == @width and taken.height == @height
+    invariant are_separated(cells[..done], @width, @height)
+    invariant every y in 0..@height {
+      every x in 0..@width {
+        taken.has(x, y) == any i in 0..done { cells[i].has(x, y) }
+      }
+    }
+
+    if not (1 <= cell.left < @width - cell.width and 1 <= cell.top < @height - cell.height) {
+      return false
+    }
+
+    if taken.touches(cell) { return false }
+
+    // If an earlier cell weren't apart from this one, (x, y) would be in it, and in this one's
+    // ring.
+    prove every i in 0..done { cells[i].is_apart_from(cell) } by {
+      spec x = max(cells[i].left, cell.left - 1)
+      spec y = max(cells[i].top, cell.top - 1)
+
+      prove cells[..done][i].is_within(@width, @height)
+      prove cells[i].is_apart_from(cell) or (cells[i].has(x, y) and cell.is_near(x, y))
+      prove cells[i].is_apart_from(cell) or taken.has(x, y)
+    }
+
+    taken.add(cell)
+  }
+
+  for y in 0..@height {
+    for x in 0..@width {
+      if not taken.has(x, y) and @texel(x, y) != Texel.gray(0) { return false }
+    }
+  }
+
+  true
+}
+
+// A set of a texture's texels.
+type Mask { width: Length, height: Length, bits: List<Bool> } where bits.size == width * height
+
+fn Mask.has(self, x: Int, y: Int) -> Bool {
+  require 0 <= x < @width, 0 <= y < @height
+
+  @bits[y * @width + x]
+}
+
+// Whether it has any texel of the cell, or of the ring around that.
+fn Mask.touches(self, cell: Cell) -> Bool {
+  proved require cell.is_within(@width, @height)
+
+  claim result != every y in 0..@height {
+    every x in 0..@width { not (cell.is_near(x, y) and @has(x, y)) }
+  }
+
+  for y in cell.top - 1..cell.top + cell.height + 1 {
+    for x in cell.left - 1..cell.left + cell.width + 1 {
+      if @has(x, y) { return true }
+    }
+  }
+
+  false
+}
+
+fn Mask.add(edit self, cell: Cell) {
+  proved require cell.is_within(@width, @height)
+
+  claim @width == old @width and @height == old @height
+  claim every y in 0..@height {
+    every x in 0..@width { @has(x, y) == ((old self).has(x, y) or cell.has(x, y)) }
+  }
+
+  for row in cell.top..cell.top + cell.height {
+    invariant @width == old @width and @height == old @height
+    invariant every y in 0..@height {
+      every x in 0..@width {
+        @has(x, y) == ((old self).has(x, y) or (cell.has(x, y) and y < row))
+      }
+    }
+
+    start = row * @width + cell.left
+    @bits[start..start + cell.width].fill(true)
+  }
+}

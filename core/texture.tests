@@ -31,3 +31,44 @@ test "a texture's bytes are its channels, in order" {
   texels = [Texel { red: 1, green: 2, blue: 3 }, Texel { red: 4, green: 5, blue: 6 }]
   expect Texture { width: 1, height: 2, texels: copy texels }.rgb() == [1, 2, 3, 4, 5, 6]
 }
+
+type Start = Int where 0 <= it <= 7
+type Side = Int where 1 <= it <= 2
+type Boxes = List<(Start, Start, Side, Side)> where it.size <= 3
+
+fn texels_in(cell: Cell, ring: Int) -> List<(Int, Int)> {
+  var texels = List<(Int, Int)>()
+  for y in cell.top - ring..cell.top + cell.height + ring {
+    for x in cell.left - ring..cell.left + cell.width + ring { texels.push((x, y)) }
+  }
+
+  texels
+}
+
+test "cells are separated unless one's ring meets another or leaves the texture, or ink strays" (
+  boxes: Boxes,
+  ink: (Start, Start)?,
+) {
+  cells = boxes.map(((left, top, width, height)) => Cell { left, top, width, height })
+  var texture = Texture { width: 9, height: 8, texels: List.filled(72, Texel.gray(0)) }
+  covered = cells.flat_map(cell => texels_in(cell, 0))
+  var expected = cells.all(cell => {
+    around = texels_in(cell, 1)
+    around.all(((x, y)) => 0 <= x < 9 and 0 <= y < 8)
+      and covered.count(texel => around.has(texel)) == cell.width * cell.height
+  })
+
+  if ink is some((x, y)) {
+    texture.texels[y * 9 + x].blue = 1
+    if not covered.has((x, y)) { expected = false }
+  }
+
+  expect texture.separates(cells) == expected
+}
+
+test "cells that meet only at a corner aren't separated" {
+  blank = Texture { width: 7, height: 7, texels: List.filled(49, Texel.gray(0)) }
+  (left, top) = (each(1..=5), each(1..=5))
+  cells = [Cell { left: 3, top: 3, width: 1, height: 1 }, Cell { left, top, width: 1, height: 1 }]
+  expect blank.separates(cells) == (left is 1 | 5 or top is 1 | 5)
+}
