@@ -21,6 +21,7 @@ import ./core/drawing {
 import ./core/field as fields
 import ./core/filling
 import ./core/image as images
+import ./core/saving
 import ./core/shape as shapes
 import ./core/svg_path
 import ./core/texture as textures
@@ -48,6 +49,7 @@ pub type TooSmall = baking.TooSmall
 pub type NamedShape = atlases.NamedShape
 pub type Atlas = atlases.Atlas
 pub type AtlasError = atlases.AtlasError
+pub type LoadError = saving.LoadError
 pub type Symbol = atlases.Symbol
 pub type Texture = textures.Texture
 

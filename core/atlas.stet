@@ -1,8 +1,8 @@
 // Many symbols in one texture, at one scale.
 import ./baking { TooSmall, bake_in, fit }
-import ./curves { Point }
 import ./field { Field, Layout, Length, Place, Reach, Texel }
 import ./packing { Cell, are_separated, pack }
+import ./saving { Contents, Entry, LoadError }
 import ./shape { Shape }
 import ./texture { Texture }
 
@@ -11,18 +11,14 @@ pub data NamedShape { name: Text, shape: Shape }
 // A symbol's field, and the column and row of the texture that its top left texel is in.
 pub data Symbol { left: Place, top: Place, field: Field }
 
-// The names, cells and origins are all in the order that the symbols were given.
-pub type Atlas {
-  pub readonly texture: Texture,
-  pub readonly reach: Reach,
-  pub readonly texel_size: F64,
-  named: Set<Text>,
-  cells: List<Cell>,
-  origins: List<Point>,
-} where cells.size == named.size, origins.size == named.size
+// `named` finds an entry's position by its name.
+pub type Atlas { contents: Contents, named: Set<Text> } where named.size == contents.entries.size
+  claim @named.keys() == @contents.names()
   // Blank texels separate the cells from each other, and from the texture's edges.
-  claim are_separated(@cells, @texture.width, @texture.height)
-  claim @texture.is_blank_outside(@cells)
+  claim are_separated(@contents.cells(), @contents.texture.width, @contents.texture.height)
+  claim @contents.texture.is_blank_outside(@contents.cells())
+
+pub Atlas is Equal
 
 // A case that holds a text names the first symbol at fault. `too_tall` has the rows it would take.
 pub type AtlasError =
@@ -46,25 +42,20 @@ pub AtlasError is Shown {
   }
 }
 
+pub fn Atlas.texture(self) -> read Texture { @contents.texture }
+
 // Returns the names in the order that they were given.
 pub fn Atlas.names(self) -> List<Text> { @named.keys() }
 
 // Returns a copy of the symbol that has exactly this name.
 pub fn Atlas.symbol(self, name: Str) -> Symbol? {
   claim (result is not none) == @names().has(name)
-  claim if result is some(symbol) { shows(@texture, symbol) }
+  claim if result is some(symbol) { shows(@texture(), symbol) }
 
-  i = try @named.position(name)
-  cell = @cells[i]
-  layout = Layout {
-    width: cell.width,
-    height: cell.height,
-    reach: @reach,
-    origin: @origins[i],
-    texel_size: @texel_size,
-  }
-
-  Symbol { left: cell.left, top: cell.top, field: Field { layout, texels: @texture.cut(cell) } }
+  Contents { texture, reach, texel_size, entries } = @contents
+  Entry { cell, origin, .. } = entries[try @named.position(name)]
+  layout = Layout { width: cell.width, height: cell.height, reach, origin, texel_size }
+  Symbol { left: cell.left, top: cell.top, field: Field { layout, texels: texture.cut(cell) } }
 }
 
 // Filtering anywhere in a cell reads its texels and the ring around them. Those are the field's
@@ -94,10 +85,8 @@ pub fn span_of(symbols: [NamedShape]) -> F64 {
 pub fn bake(symbols: [NamedShape], size: Length, width: Length, reach: Reach) -> Atlas
     fails AtlasError {
   if symbols.is_empty() { fail :no_symbols }
-
-  var named = Set<Text>()
-  for each in symbols {
-    if not named.add(each.name) { fail :repeated_name(each.name) }
+  named = set_of(symbols.map(each => each.name)) catch Repeated { name } {
+    fail :repeated_name(name)
   }
 
   span = span_of(symbols)
@@ -114,12 +103,35 @@ pub fn bake(symbols: [NamedShape], size: Length, width: Length, reach: Reach) ->
   packing = pack(layouts, width)
   height = Length.of(packing.height) else fail :too_tall(packing.height)
   fields = List.filled_by(symbols.size, i => bake_in(symbols[i].shape, layouts[i]))
-  Atlas {
-    texture: Texture.of(width, height, packing.cells, fields),
-    reach,
-    texel_size: layouts[0].texel_size,
-    named,
-    cells: packing.cells,
-    origins: layouts.map(layout => layout.origin),
+  entries = List.filled_by(symbols.size, i => Entry {
+    name: symbols[i].name,
+    cell: packing.cells[i],
+    origin: layouts[i].origin,
+  })
+
+  texture = Texture.of(width, height, packing.cells, fields)
+  Atlas { contents: Contents { texture, reach, texel_size: layouts[0].texel_size, entries }, named }
+}
+
+// Returns the bytes to save, in the format that README.md gives.
+pub fn Atlas.to_bytes(self) -> List<u8> { saving.encode(@contents) }
+
+// Undoes `to_bytes`.
+pub fn Atlas.from_bytes(bytes: [u8]) -> Atlas fails LoadError {
+  contents = saving.decode(bytes)
+  named = set_of(contents.names()) catch Repeated { name } { fail :repeated_name(name) }
+  if not contents.texture.separates(contents.cells()) { fail :not_separated }
+  Atlas { contents, named }
+}
+
+type Repeated { name: Text }
+
+// Fails with the first name that has come before.
+fn set_of(names: [Text]) -> Set<Text> fails Repeated {
+  var named = Set<Text>()
+  for name in names {
+    if not named.add(name) { fail Repeated { name } }
   }
+
+  named
 }

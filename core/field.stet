@@ -105,15 +105,20 @@ pub fn Field.from_rgb(layout: Layout, bytes: [u8]) -> Field? {
     identical(field.layout, layout) and are_bytes_of(bytes, field.texels)
   }
 
-  count = layout.width * layout.height
-  if bytes.size != 3 * count { return none }
-  texels = List.filled_by(count, i => Texel {
+  if bytes.size != 3 * layout.width * layout.height { return none }
+  Field { layout, texels: texels_of(bytes) }
+}
+
+pub fn texels_of(bytes: [u8]) -> List<Texel> {
+  require bytes.size % 3 == 0
+
+  claim are_bytes_of(bytes, result)
+
+  List.filled_by(bytes.size / 3, i => Texel {
     red: bytes[3 * i],
     green: bytes[3 * i + 1],
     blue: bytes[3 * i + 2],
   })
-
-  Field { layout, texels }
 }
 
 pub spec fn are_bytes_of(bytes: [u8], texels: [Texel]) -> Bool {

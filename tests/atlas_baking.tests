@@ -69,9 +69,9 @@ fn texel_or_blank(field: Field, x: Int, y: Int) -> Texel {
 
 // Goes by the bytes that would be uploaded.
 fn expect_only_its_fields(atlas: Atlas) {
-  (rgb, width) = (atlas.texture.rgb(), atlas.texture.width)
+  (rgb, width) = (atlas.texture().rgb(), atlas.texture().width)
   uploaded = rgb.chunks(3).map(bytes => Texel { red: bytes[0], green: bytes[1], blue: bytes[2] })
-  var expected = List.filled(width * atlas.texture.height, Texel.gray(0))
+  var expected = List.filled(width * atlas.texture().height, Texel.gray(0))
   for name in atlas.names() {
     Symbol { left, top, field } = known(atlas, name)
     for i, texel in field.texels {
@@ -92,7 +92,7 @@ fn expect_only_its_fields(atlas: Atlas) {
 test "a symbol looks the same from the texture as from its field, right to its cell's rim" {
   (width, height) = each((32, 16), (16, 29))
   atlas = three(width)
-  expect (atlas.texture.width, atlas.texture.height) == (width, height)
+  expect (atlas.texture().width, atlas.texture().height) == (width, height)
   expect_only_its_fields(atlas)
 }
 
@@ -151,11 +151,11 @@ test "a shape of just a thousandth of the span is baked" {
 
 test "a texture may be 16,384 texels high, and no more" {
   expect bake_atlas(blocks(1093), 14, 16) fails :too_tall(16_396)
-  texture = bake_atlas(blocks(1092), 14, 16).texture
+  texture = bake_atlas(blocks(1092), 14, 16).texture()
   expect (texture.width, texture.height) == (16, 16_381)
 
   post = [named("post", "M0 0H1V20000H0Z")]
-  expect bake_atlas(post, 16_382, 5).texture.height == 16_384
+  expect bake_atlas(post, 16_382, 5).texture().height == 16_384
   expect bake_atlas(post, 16_383, 5) fails :too_tall(16_385)
 }
 

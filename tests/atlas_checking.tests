@@ -30,7 +30,7 @@ test "one symbol is checked just as it is alone" {
   expect report.trials.flat_map(trial => trial.measurements)
     == alone.map(trial => trial.measurement)
   expect report.recommended is some(best)
-    and (best.size, best.atlas.texture.width, best.atlas.texture.height) == (20, 128, 22)
+    and (best.size, best.atlas.texture().width, best.atlas.texture().height) == (20, 128, 22)
 }
 
 test "a size's error is its worst symbol's, and the first of those that tie is named" {
@@ -125,7 +125,7 @@ test "the first size in order at which no symbol exceeds the tolerance is recomm
   report = check_atlas_sizes(symbols, sizes.map(size => Length(size)), 30, tolerance, 0, 24)
   for i, trial in report.trials {
     expect trial.size == sizes[i]
-      and trial.atlas.texture == bake_atlas(symbols, sizes[i], 30).texture
+      and trial.atlas.texture() == bake_atlas(symbols, sizes[i], 30).texture()
 
     errors = trial.measurements.map(each => each.error)
     expect errors.size == symbols.size and errors.all(error => error <= trial.error)
