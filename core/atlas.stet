@@ -2,7 +2,7 @@
 import ./baking { TooSmall, bake_in, fit }
 import ./field { Field, Layout, Length, Place, Reach, Texel }
 import ./packing { Cell, are_separated, pack }
-import ./saving { Contents, Entry, LoadError }
+import ./saving { Contents, Entry, LoadError, spells }
 import ./shape { Shape }
 import ./texture { Texture }
 
@@ -50,30 +50,46 @@ pub fn Atlas.names(self) -> List<Text> { @named.keys() }
 // Returns a copy of the symbol that has exactly this name.
 pub fn Atlas.symbol(self, name: Str) -> Symbol? {
   claim (result is not none) == @names().has(name)
-  claim if result is some(symbol) { shows(@texture(), symbol) }
+  claim if result is some(symbol) { shows(@texture(), symbol.left, symbol.top, symbol.field) }
 
   Contents { texture, reach, texel_size, entries } = @contents
-  Entry { cell, origin, .. } = entries[try @named.position(name)]
+  at = try @named.position(name)
+  Entry { cell, origin, .. } = entries[at]
   layout = Layout { width: cell.width, height: cell.height, reach, origin, texel_size }
-  Symbol { left: cell.left, top: cell.top, field: Field { layout, texels: texture.cut(cell) } }
+  prove @contents.cells()[at] == cell
+  field = Field { layout, texels: texture.cut(cell) }
+  proof shows_only_its_field(texture, @contents.cells(), at, field)
+  Symbol { left: cell.left, top: cell.top, field }
 }
 
 // Filtering anywhere in a cell reads its texels and the ring around them. Those are the field's
 // own, and then the 0 that `draw` puts around a field.
-spec fn shows(texture: Texture, symbol: Symbol) -> Bool {
-  Layout { width, height, .. } = symbol.field.layout
-  1 <= symbol.left < texture.width - width
-    and 1 <= symbol.top < texture.height - height
+spec fn shows(texture: Texture, left: Int, top: Int, field: Field) -> Bool {
+  Layout { width, height, .. } = field.layout
+  1 <= left < texture.width - width
+    and 1 <= top < texture.height - height
     and every y in -1..=height {
       every x in -1..=width {
-        texture.texel(symbol.left + x, symbol.top + y)
-          == if 0 <= x < width and 0 <= y < height {
-            symbol.field.texel(x, y)
-          } else {
-            Texel.gray(0)
-          }
+        texture.texel(left + x, top + y)
+          == if 0 <= x < width and 0 <= y < height { field.texel(x, y) } else { Texel.gray(0) }
       }
     }
+}
+
+proof fn shows_only_its_field(texture: Texture, cells: [Cell], at: Size, field: Field) {
+  require at < cells.size, are_separated(cells, texture.width, texture.height)
+  require texture.is_blank_outside(cells), texture.holds(cells[at], field.texels)
+  require field.layout.width == cells[at].width, field.layout.height == cells[at].height
+
+  claim shows(texture, cells[at].left, cells[at].top, field)
+
+  cell = cells[at]
+  prove every y in -1..=cell.height {
+    every x in -1..=cell.width {
+      cell.has(cell.left + x, cell.top + y)
+        or texture.texel(cell.left + x, cell.top + y) == Texel.gray(0)
+    }
+  }
 }
 
 // The longest side of any shape, or 0 if there are none.
@@ -114,24 +130,58 @@ pub fn bake(symbols: [NamedShape], size: Length, width: Length, reach: Reach) ->
 }
 
 // Returns the bytes to save, in the format that README.md gives.
-pub fn Atlas.to_bytes(self) -> List<u8> { saving.encode(@contents) }
+pub fn Atlas.to_bytes(self) -> List<u8> {
+  claim spells(result, @contents)
+
+  saving.encode(@contents)
+}
 
 // Undoes `to_bytes`.
 pub fn Atlas.from_bytes(bytes: [u8]) -> Atlas fails LoadError {
+  claim every atlas: Atlas {
+    if spells(bytes, atlas.contents) { succeeds and identical(result.contents, atlas.contents) }
+  }
+
   contents = saving.decode(bytes)
   named = set_of(contents.names()) catch Repeated { name } { fail :repeated_name(name) }
   if not contents.texture.separates(contents.cells()) { fail :not_separated }
   Atlas { contents, named }
 }
 
+// A saved atlas loads back exactly as it was.
+pub proof fn loads_back(atlas: Atlas) {
+  spec loaded = Atlas.from_bytes(atlas.to_bytes())
+
+  claim identical(loaded.contents, atlas.contents) and loaded.names() == atlas.names()
+  claim every name: Text { identical(loaded.symbol(name), atlas.symbol(name)) }
+}
+
 type Repeated { name: Text }
 
 // Fails with the first name that has come before.
 fn set_of(names: [Text]) -> Set<Text> fails Repeated {
+  claim succeeds == are_distinct(names)
+  claim if succeeds { result.keys() == names }
+  claim if fails Repeated { name } { is_first_repeat(name, names) }
+
   var named = Set<Text>()
-  for name in names {
+  for done, name in names {
+    invariant named.keys() == names[..done]
+
     if not named.add(name) { fail Repeated { name } }
   }
 
   named
+}
+
+pub spec fn are_distinct(names: [Text]) -> Bool {
+  every j in 0..names.size {
+    every i in 0..j { names[i] != names[j] }
+  }
+}
+
+pub spec fn is_first_repeat(name: Str, names: [Text]) -> Bool {
+  any i in 0..names.size {
+    names[i] == name and names[..i].has(name) and are_distinct(names[..i])
+  }
 }

@@ -1,4 +1,7 @@
 // The bytes that an atlas is saved as, which README.md describes.
+//
+// Each part has a spec function that gives its bytes. Its writer claims to append those, and its
+// reader claims that if they come next, it returns the same value and moves past them.
 import cursor { Cursor }
 import vectors { vec2 }
 import ./curves { Point }
@@ -42,7 +45,25 @@ pub LoadError is Shown {
   }
 }
 
+// Whether the bytes are those that the contents are saved as.
+pub spec fn spells(bytes: [u8], contents: Contents) -> Bool {
+  head = header_bytes(contents) + entries_bytes(contents.entries)
+  bytes.starts_with(head) and are_bytes_of(bytes[head.size..], contents.texture.texels)
+}
+
+spec fn header_bytes(contents: Contents) -> List<u8> {
+  signature.bytes
+    + big_endian_bytes(contents.texture.width, 2)
+    + big_endian_bytes(contents.texture.height, 2)
+    + big_endian_bytes(contents.reach, 2)
+    + float_bytes(contents.texel_size)
+}
+
+spec fn float_bytes(number: F64) -> List<u8> { big_endian_bytes(Int(number.bits()), 8) }
+
 pub fn encode(contents: Contents) -> List<u8> {
+  claim spells(result, contents)
+
   var out = List<u8>()
   out.extend(signature)
   out.put_be16(u16(contents.texture.width))
@@ -56,11 +77,19 @@ pub fn encode(contents: Contents) -> List<u8> {
 
 // It's left to the caller to check the names and the cells against each other.
 pub fn decode(bytes: [u8]) -> Contents fails LoadError {
+  claim every contents: Contents {
+    if spells(bytes, contents) { succeeds and identical(result, contents) }
+  }
+
   var input = cursor.new(bytes)
   read_contents(edit input) catch cursor.Error(_) { fail :cut_short }
 }
 
 fn read_contents(edit input: Cursor) -> Contents {
+  claim every contents: Contents {
+    if spells(old input.rest, contents) { succeeds and identical(result, contents) }
+  }
+
   if input.bytes(signature.size) != signature.bytes { fail LoadError.not_an_atlas }
   width = read_length(edit input)
   height = read_length(edit input)
@@ -77,20 +106,64 @@ fn read_contents(edit input: Cursor) -> Contents {
   }
 }
 
+spec fn entries_bytes(entries: [Entry]) -> List<u8> {
+  big_endian_bytes(entries.size, 8) + entries.flat_map(entry_bytes)
+}
+
 fn put_entries(edit out: List<u8>, entries: [Entry]) {
+  claim out == old out + entries_bytes(entries)
+
   out.put_be64(u64(entries.size))
-  for entry in entries { put_entry(edit out, entry) }
+  for i, entry in entries {
+    invariant out
+      == old out + big_endian_bytes(entries.size, 8) + entries[..i].flat_map(entry_bytes)
+
+    put_entry(edit out, entry)
+  }
 }
 
 // The count isn't trusted, so the list only grows as entries are read.
 fn read_entries(edit input: Cursor) -> List<Entry> {
+  claim every entries: List<Entry> {
+    if (old input.rest).starts_with(entries_bytes(entries)) {
+      succeeds
+        and identical(result, entries)
+        and old input.rest == entries_bytes(entries) + input.rest
+    }
+  }
+
   count = read_count(edit input)
   var found = List<Entry>()
-  for _ in 0..count { found.push(read_entry(edit input)) }
+  for i in 0..count {
+    invariant every entries: List<Entry> {
+      if (old input.rest).starts_with(entries_bytes(entries)) {
+        count == entries.size
+          and identical(found, entries[..i])
+          and old input.rest
+            == big_endian_bytes(count, 8) + entries[..i].flat_map(entry_bytes) + input.rest
+      }
+    }
+
+    found.push(read_entry(edit input))
+  }
+
   found
 }
 
+spec fn entry_bytes(entry: Entry) -> List<u8> {
+  big_endian_bytes(entry.cell.left, 2)
+    + big_endian_bytes(entry.cell.top, 2)
+    + big_endian_bytes(entry.cell.width, 2)
+    + big_endian_bytes(entry.cell.height, 2)
+    + float_bytes(entry.origin.x)
+    + float_bytes(entry.origin.y)
+    + big_endian_bytes(entry.name.size, 8)
+    + entry.name.bytes
+}
+
 fn put_entry(edit out: List<u8>, entry: Entry) {
+  claim out == old out + entry_bytes(entry)
+
   out.put_be16(u16(entry.cell.left))
   out.put_be16(u16(entry.cell.top))
   out.put_be16(u16(entry.cell.width))
@@ -102,6 +175,12 @@ fn put_entry(edit out: List<u8>, entry: Entry) {
 }
 
 fn read_entry(edit input: Cursor) -> Entry {
+  claim every entry: Entry {
+    if (old input.rest).starts_with(entry_bytes(entry)) {
+      succeeds and identical(result, entry) and old input.rest == entry_bytes(entry) + input.rest
+    }
+  }
+
   left = read_place(edit input)
   top = read_place(edit input)
   width = read_length(edit input)
