@@ -10,7 +10,7 @@ must terminate
 must only panic explicitly
 
 import scan { ParseError }
-import ./core/atlas as atlases
+import ./core/atlas as atlases { is_verdict, span_of }
 import ./core/baking { agrees, keeps_measured_channels }
 import ./core/coloring
 import ./core/comparing
@@ -193,6 +193,35 @@ spec fn is_measured(trial: Trial, shape: Shape, enlarged_size: Length) -> Bool {
 // The span is the longest side of any shape, and a shape that long gets a field of `size` texels.
 pub fn bake_atlas(symbols: [NamedShape], size: Length, width: Length, reach: Reach = 0) -> Atlas
     fails AtlasError {
+  // It fails for the first reason that applies, and for no other.
+  claim if fails problem { is_verdict(problem, symbols, size, width, reach) }
+  claim if succeeds { is_verdict(none, symbols, size, width, reach) }
+
+  claim if succeeds {
+    result.names() == symbols.map(each => each.name) and result.texture().width == width
+  }
+
+  // The fields share one texel size, and the rules for a single field hold for each.
+  claim if succeeds {
+    every each in symbols {
+      result.symbol(each.name) is some(Symbol { field, .. })
+        and identical(field.layout.texel_size, span_of(symbols) / F64(size - 2 * (reach + 1)))
+        and field.layout.reach == reach
+        and keeps_measured_channels(field, each.shape)
+        and every i, texel in field.texels { agrees(texel, i, field.layout, each.shape) }
+    }
+  }
+
+  // A shape that's as long as the span gets just the field that it would alone.
+  claim if succeeds {
+    every each in symbols {
+      if identical(each.shape.size().max_abs_component(), span_of(symbols)) {
+        result.symbol(each.name) is some(symbol)
+          and identical(symbol.field, bake(each.shape, size, reach))
+      }
+    }
+  }
+
   atlases.bake(symbols, size, width, reach)
 }
 
@@ -207,6 +236,40 @@ pub fn check_atlas_sizes(
   reach: Reach = 0,
   enlarged_size: Length = 1024,
 ) -> AtlasReport fails AtlasError {
+  claim fails == any size in sizes { bake_atlas(symbols, size, width, reach) fails _ }
+
+  // Each trial is of the atlas that `bake_atlas` makes, with a measurement of each of its symbols.
+  claim if succeeds {
+    result.trials.size == sizes.size and every i, trial in result.trials {
+      trial.size == sizes[i]
+        and identical(trial.atlas, bake_atlas(symbols, sizes[i], width, reach))
+        and are_measured(trial, symbols, enlarged_size)
+    }
+  }
+
+  // A size at which any symbol's measured error exceeds the tolerance is never recommended.
+  claim if succeeds and result.recommended is some(chosen) {
+    chosen.measurements.all(each => each.error <= tolerance)
+      and any trial in result.trials { identical(trial, chosen) }
+  }
+
+  // Nor is one at which the checker saw any symbol as blank, unless the tolerance is infinite.
+  claim if succeeds and tolerance.is_finite() and result.recommended is some(chosen) {
+    every each in symbols {
+      chosen.atlas.symbol(each.name) is some(symbol)
+        and not comparing.looks_blank(symbol.field, span_of(symbols), enlarged_size)
+    }
+  }
+
+  // If every symbol meets the tolerance at some size, then it or a smaller one is recommended.
+  claim if succeeds {
+    every trial in result.trials {
+      if trial.measurements.all(each => each.error <= tolerance) {
+        result.recommended is some(chosen) and chosen.size <= trial.size
+      }
+    }
+  }
+
   var trials = List<AtlasTrial>()
   for size in sizes {
     trials.push(try_atlas(symbols, size, width, reach, enlarged_size))
@@ -223,8 +286,15 @@ fn try_atlas(
   reach: Reach,
   enlarged_size: Length,
 ) -> AtlasTrial fails AtlasError {
+  claim fails == (bake_atlas(symbols, size, width, reach) fails _)
+  claim if succeeds {
+    result.size == size
+      and identical(result.atlas, bake_atlas(symbols, size, width, reach))
+      and are_measured(result, symbols, enlarged_size)
+  }
+
   atlas = bake_atlas(symbols, size, width, reach)
-  span = atlases.span_of(symbols)
+  span = span_of(symbols)
   measurements = symbols.map(each => {
     symbol = atlas.symbol(each.name) else panic("an atlas has every name that it was baked with")
     comparing.measure_at(symbol.field, each.shape, span, enlarged_size)
@@ -237,5 +307,15 @@ fn try_atlas(
     error: measurements[worst].error,
     worst: symbols[worst].name,
     measurements,
+  }
+}
+
+spec fn are_measured(trial: AtlasTrial, symbols: [NamedShape], enlarged_size: Length) -> Bool {
+  trial.measurements.size == symbols.size and every i, each in symbols {
+    trial.atlas.symbol(each.name) is some(symbol)
+      and identical(
+        trial.measurements[i],
+        comparing.measure_at(symbol.field, each.shape, span_of(symbols), enlarged_size),
+      )
   }
 }

@@ -51,15 +51,20 @@ pub fn Atlas.names(self) -> List<Text> { @named.keys() }
 pub fn Atlas.symbol(self, name: Str) -> Symbol? {
   claim (result is not none) == @names().has(name)
   claim if result is some(symbol) { shows(@texture(), symbol.left, symbol.top, symbol.field) }
+  claim every entry in @contents.entries {
+    if entry.name == name {
+      result is some(symbol)
+        and identical(symbol.field.layout, @contents.layout_of(entry))
+        and @texture().holds(entry.cell, symbol.field.texels)
+    }
+  }
 
-  Contents { texture, reach, texel_size, entries } = @contents
   at = try @named.position(name)
-  Entry { cell, origin, .. } = entries[at]
-  layout = Layout { width: cell.width, height: cell.height, reach, origin, texel_size }
-  prove @contents.cells()[at] == cell
-  field = Field { layout, texels: texture.cut(cell) }
-  proof shows_only_its_field(texture, @contents.cells(), at, field)
-  Symbol { left: cell.left, top: cell.top, field }
+  entry = @contents.entries[at]
+  prove @contents.cells()[at] == entry.cell
+  field = Field { layout: @contents.layout_of(entry), texels: @texture().cut(entry.cell) }
+  proof shows_only_its_field(@texture(), @contents.cells(), at, field)
+  Symbol { left: entry.cell.left, top: entry.cell.top, field }
 }
 
 // Filtering anywhere in a cell reads its texels and the ring around them. Those are the field's
@@ -94,12 +99,31 @@ proof fn shows_only_its_field(texture: Texture, cells: [Cell], at: Size, field: 
 
 // The longest side of any shape, or 0 if there are none.
 pub fn span_of(symbols: [NamedShape]) -> F64 {
+  claim every each in symbols { not (each.shape.longer_side() > result) }
+  claim symbols.is_empty() or any each in symbols { identical(each.shape.longer_side(), result) }
+
   symbols.map(each => each.shape.longer_side()).max() else 0.0
 }
 
 // Nothing is measured until the atlas is known to fit.
 pub fn bake(symbols: [NamedShape], size: Length, width: Length, reach: Reach) -> Atlas
     fails AtlasError {
+  claim if fails problem { is_verdict(problem, symbols, size, width, reach) }
+  claim if succeeds { is_verdict(none, symbols, size, width, reach) }
+  claim if succeeds {
+    result.names() == symbols.map(each => each.name) and result.texture().width == width
+  }
+
+  claim if succeeds {
+    every each in symbols {
+      result.symbol(each.name) is some(symbol)
+        and identical(
+          symbol.field,
+          bake_in(each.shape, fit(each.shape, span_of(symbols), size, reach)),
+        )
+    }
+  }
+
   if symbols.is_empty() { fail :no_symbols }
   named = set_of(symbols.map(each => each.name)) catch Repeated { name } {
     fail :repeated_name(name)
@@ -129,6 +153,34 @@ pub fn bake(symbols: [NamedShape], size: Length, width: Length, reach: Reach) ->
   Atlas { contents: Contents { texture, reach, texel_size: layouts[0].texel_size, entries }, named }
 }
 
+// Whether `problem` is the first reason that there is to refuse the symbols, or none if there's
+// none. Of the texture's height, this only says that it's no worse than a row for each symbol.
+pub spec fn is_verdict(
+  problem: AtlasError?,
+  symbols: [NamedShape],
+  size: Length,
+  width: Length,
+  reach: Reach,
+) -> Bool {
+  (names, span) = (symbols.map(each => each.name), span_of(symbols))
+  if symbols.is_empty() { return problem is some(:no_symbols) }
+  if not are_distinct(names) {
+    return problem is some(:repeated_name(name)) and is_first_repeat(name, names)
+  }
+
+  if symbols.find_where(each => each.shape.longer_side() < span / 1000.0) is some(i) {
+    return problem is some(:tiny_shape(name)) and name == names[i]
+  }
+
+  if size < 2 * reach + 3 { return problem is some(:too_small(_)) }
+  if symbols.find_where(each => fit(each.shape, span, size, reach).width > width - 2) is some(i) {
+    return problem is some(:too_wide(name)) and name == names[i]
+  }
+
+  problem is none
+    or (problem is some(:too_tall(rows)) and 16_384 < rows <= 1 + symbols.size * (size + 1))
+}
+
 // Returns the bytes to save, in the format that README.md gives.
 pub fn Atlas.to_bytes(self) -> List<u8> {
   claim spells(result, @contents)
@@ -138,6 +190,8 @@ pub fn Atlas.to_bytes(self) -> List<u8> {
 
 // Undoes `to_bytes`.
 pub fn Atlas.from_bytes(bytes: [u8]) -> Atlas fails LoadError {
+  claim never panics
+
   claim every atlas: Atlas {
     if spells(bytes, atlas.contents) { succeeds and identical(result.contents, atlas.contents) }
   }

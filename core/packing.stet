@@ -45,6 +45,11 @@ pub fn pack(layouts: [Layout], width: Length) -> Packing {
   }
 
   claim result.height >= 1 and are_separated(result.cells, width, result.height)
+  claim every tallest: Length {
+    if layouts.all(layout => layout.height <= tallest) {
+      result.height <= 1 + layouts.size * (tallest + 1)
+    }
+  }
 
   var order = List.filled_by(layouts.size, i => i)
   order.sort_by_int(i => -layouts[i].height)
@@ -57,6 +62,10 @@ pub fn pack(layouts: [Layout], width: Length) -> Packing {
     invariant 1 <= left <= width and 1 <= top <= height <= 1 + turn * 16_385
     invariant cells.size == layouts.size and every k, cell in cells {
       cell.width == layouts[k].width and cell.height == layouts[k].height
+    }
+
+    invariant every tallest: Length {
+      if layouts.all(layout => layout.height <= tallest) { height <= 1 + turn * (tallest + 1) }
     }
 
     invariant every earlier in 0..turn { cells[order[earlier]].left > 0 }

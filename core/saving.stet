@@ -5,7 +5,7 @@
 import cursor { Cursor }
 import vectors { vec2 }
 import ./curves { Point }
-import ./field { Length, Place, Reach, are_bytes_of, texels_of }
+import ./field { Layout, Length, Place, Reach, are_bytes_of, texels_of }
 import ./packing { Cell }
 import ./texture { Texture }
 
@@ -21,6 +21,16 @@ pub data Entry { name: Text, cell: Cell, origin: Point }
 pub fn Contents.names(self) -> List<Text> { @entries.map(entry => entry.name) }
 
 pub fn Contents.cells(self) -> List<Cell> { @entries.map(entry => entry.cell) }
+
+pub fn Contents.layout_of(self, entry: Entry) -> Layout {
+  Layout {
+    width: entry.cell.width,
+    height: entry.cell.height,
+    reach: @reach,
+    origin: entry.origin,
+    texel_size: @texel_size,
+  }
+}
 
 pub type LoadError =
   | not_an_atlas

@@ -30,6 +30,28 @@ internal spec fn Texture.holds(self, cell: Cell, texels: [Texel]) -> Bool {
     }
 }
 
+proof fn same_texel(texture: Texture, cell: Cell, a: [Texel], b: [Texel], x: Int, y: Int) {
+  require texture.holds(cell, a), texture.holds(cell, b), 0 <= x < cell.width, 0 <= y < cell.height
+
+  claim a[y * cell.width + x] == b[y * cell.width + x]
+}
+
+// A cell holds only one list of texels.
+pub proof fn holds_one(texture: Texture, cell: Cell, a: [Texel], b: [Texel]) {
+  about texture.holds(cell, a), texture.holds(cell, b)
+
+  claim if texture.holds(cell, a) and texture.holds(cell, b) { a == b }
+
+  if texture.holds(cell, a) and texture.holds(cell, b) {
+    prove every i in 0..a.size { a[i] == b[i] } by {
+      spec (x, y) = (i % cell.width, i / cell.width)
+
+      prove 0 <= y < cell.height and y * cell.width + x == i
+      same_texel(texture, cell, a, b, x, y)
+    }
+  }
+}
+
 internal spec fn Texture.is_blank_outside(self, cells: [Cell]) -> Bool {
   every y in 0..@height {
     every x in 0..@width {
