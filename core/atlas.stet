@@ -54,6 +54,7 @@ pub fn Atlas.symbol(self, name: Str) -> Symbol? {
   claim every entry in @contents.entries {
     if entry.name == name {
       result is some(symbol)
+        and (symbol.left, symbol.top) == (entry.cell.left, entry.cell.top)
         and identical(symbol.field.layout, @contents.layout_of(entry))
         and @texture().holds(entry.cell, symbol.field.texels)
     }
