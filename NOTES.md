@@ -1,7 +1,7 @@
 # Notes
 
 ## Open questions
-None.
+May single fields change, to remove a rare ghost at wide reaches? `M4 6L1 2L2 6L3 8L8 0Z` at 54 texels with a reach of 20 has ink over two texels outside the shape's rectangle, against rule 5. The checker measures it as 11%. About one random polygon in a thousand has such a ghost at that reach, and none was seen at a reach of 8. It was there before atlases, and single fields were to keep their answers, so it's left. An atlas's fields can have it too, more often the shorter the shape is. With a reach of 8 or more, a narrow tip on a shape of a few hundredths of a texel or less can also blot its outline, which the checker doesn't measure.
 
 ## What must always hold
 1. Edges that meet at a sharp corner never get the same set of channels.

@@ -62,6 +62,98 @@ At the default enlargement, the checker sees every straight gap or stroke that's
 
 To draw on a GPU, upload `field.rgb()` as a linear (not sRGB) texture with bilinear filtering. The depth inside the shape is then `(median(r, g, b) - 0.5) * 2 * field.layout.spread()` texels.
 
+## Atlases
+An atlas holds a font or an icon set in one texture, at one scale, so every symbol's outline has the same weight.
+
+```stet
+import vectors { vec2 }
+import you/sharpcorners { Atlas, Color, Image, NamedShape, Placement, Shape, Style }
+
+fn named(name: Str, path: Str) -> NamedShape {
+  NamedShape { name, shape: Shape.new(sharpcorners.parse_svg_path(path)) }
+}
+
+fn main() {
+  symbols = [
+    named("stop", "M0 0H100V100H0Z"),
+    named("play", "M0 10L70 50L0 90Z"),
+    named("minus", "M0 40H45V60H0Z"),
+  ]
+
+  // Find the smallest of these sizes at which no symbol is off by more than 1% of the longest one,
+  // in a texture that's 128 texels wide.
+  report = sharpcorners.check_atlas_sizes(symbols, [14, 20, 24, 32], 128, 0.01, reach: 1)
+  best = report.recommended else {
+    for trial in report.trials { Console.print("at {trial.size}, {trial.worst} is the worst") }
+    return
+  }
+
+  saved = best.atlas.to_bytes()
+
+  // The game needs only those bytes.
+  atlas = Atlas.from_bytes(saved)
+  play = atlas.symbol("play") else panic("the atlas has that name")
+  var screen = Image.new(640, 640)
+  placement = Placement { offset: vec2(120.0, 120.0), scale: 4.0 }
+  sharpcorners.draw(edit screen, play.field, placement, Style { fill: Color.hex(0xffd447) })
+  Console.print("play is at {play.left}, {play.top} in {atlas.texture().height} rows")
+}
+```
+
+| Call | What it does |
+|-|-|
+| `bake_atlas(symbols, size, width, reach)` | Returns an `Atlas` whose texture is `width` texels wide. `reach` is 0 by default. |
+| `check_atlas_sizes(symbols, sizes, width, tolerance, reach, enlarged_size)` | Bakes an atlas at each size, and recommends the smallest at which every symbol meets the tolerance. Each trial has its `size`, its `atlas`, a measurement for each symbol, the largest `error`, and the name of the `worst` symbol, which is the first on a tie. |
+| `atlas.names()` | Lists the names in the order that they were given. |
+| `atlas.symbol(name)` | Returns the `left` and `top` of that symbol's cell, and a copy of its `field`. It's none unless the name is exact. |
+| `atlas.texture()` | Has a `width`, a `height` and `rgb()`, which gives three bytes a texel. |
+| `atlas.to_bytes()`, `Atlas.from_bytes(bytes)` | Saves and loads. |
+
+The *span* is the longest side of any shape. A shape that long gets just the field that `bake` gives it at `size`. The others have texels of the same size, and as few as hold the shape and its margins. The checker enlarges them all alike, so that the span has `enlarged_size` pixels. Its errors, and its limits on thin parts, are then **fractions of the span, and not of each symbol.** One blank symbol makes a size's error infinite.
+
+Cells are set in rows, tallest first, with ties in the given order. A texel of 0 separates each from the others and from the edges, and every other texel outside them is 0 too.
+
+Baking fails with the first of these that applies: `:no_symbols`, `:repeated_name`, `:tiny_shape` for one under a thousandth of the span, `:too_small` for the reach, `:too_wide` for the texture, and `:too_tall` for over 16,384 rows. Those that are about a symbol hold the first such symbol's name. Checking fails if baking would at any of its sizes.
+
+### Drawing from the texture on a GPU
+Upload `atlas.texture().rgb()` as a linear (not sRGB) texture with bilinear filtering. Its rows have no padding, so set OpenGL's `GL_UNPACK_ALIGNMENT` to 1. **Use no mipmaps, anisotropic filtering or compression,** since those would reach past the one blank texel to a neighbor.
+
+Draw a rectangle for each symbol, where `layout` is `symbol.field.layout`:
+
+| Corner | In the shape's coordinates | In the texture's, from 0 to 1 |
+|-|-|-|
+| Top left | `layout.origin` | `(left, top) / (texture.width, texture.height)` |
+| Bottom right | `layout.origin + (layout.width, layout.height) * layout.texel_size` | `(left + layout.width, top + layout.height) / (texture.width, texture.height)` |
+
+```glsl
+// `spread` is layout.spread(), and `zoom` is layout.texel_size * scale, in pixels.
+// With multisampling, declare uv as `centroid`, so that it stays in the cell.
+vec3 c = texture(atlas, uv).rgb;
+float depth = (max(min(c.r, c.g), min(max(c.r, c.g), c.b)) - 0.5) * 2.0 * spread;
+float fill = clamp(depth * max(zoom, 1.0) + 0.5, 0.0, 1.0);
+float with_outline = clamp((depth + outline_width) * max(zoom, 1.0) + 0.5, 0.0, 1.0);
+```
+
+### The saved format
+Numbers are big-endian. Integers are unsigned, and floats are IEEE 754 doubles.
+
+| Bytes | What they hold |
+|-|-|
+| 4 | `SCA1`, in ASCII |
+| 2, 2 | The texture's width and height, each from 1 to 16,384 |
+| 2 | The reach, up to 126 |
+| 8 | The texel size, as a float |
+| 8 | The number of symbols |
+| | **For each symbol, in the given order:** |
+| 2, 2, 2, 2 | Its cell's left, top, width and height |
+| 8, 8 | Its origin's x and y, as floats |
+| 8 | The number of bytes in its name |
+| that many | Its name, in UTF-8 |
+| | **And last:** |
+| 3 × width × height | The texture's red, green and blue, row by row from the top left |
+
+Loading fails with `:not_an_atlas`, `:cut_short`, `:runs_on`, `:out_of_range`, `:invalid_name` or `:repeated_name`, or with `:not_separated` if a cell touches another or an edge, or a texel outside the cells isn't 0. There's no checksum.
+
 ## The demo
 ```sh
 stet build demo/main.stet -o tmp/demo
@@ -80,6 +172,8 @@ These are bench/main.stet's times for a shield with a cross cut out of it, on on
 | Check one size, at the default 1,024 pixels | 0.75 ms |
 | Draw at 64 pixels, with an outline and a glow | 0.01 ms |
 | The same at 1,024 pixels | 1.4 ms |
+
+test/large_atlases.stet makes 2,500 stars, bakes them into an atlas of 1,051 by 1,051 texels, saves and loads it, and draws each by name at 32 pixels. That takes 0.2 s in all.
 
 ## What's proved
 **Corners and channels**
@@ -100,10 +194,18 @@ These are bench/main.stet's times for a shield with a cross cut out of it, on on
 - `draw` fails exactly when the field's place isn't finite, its texels would have a negative size, or the outline and the glow are together wider than the reach. It then leaves the picture as it was.
 - `render` fails exactly when they're too wide. Its picture's longer side has the size that was asked for, and the other is just long enough for the field. That it has the pixels that `draw` makes is only tested.
 
+**Atlases**
+- Each symbol's field has the atlas's one texel size and reach, and what's proved above of a baked field's medians and channels holds for it. A shape that's as long as the span gets exactly the field that `bake` gives it. How many texels a shorter one gets, and that it's centered, are only tested.
+- The names come back in the given order, and a name gives a symbol exactly when it's one of them.
+- In every atlas, baked or loaded, at least one texel separates any two cells, and each from the edges, and every texel outside them is 0. A symbol's cell holds its field's texels, and the ring around it is 0, which is all that bilinear filtering reads in the cell. `texture.rgb()` has just those texels' channels, in order.
+- `bake_atlas` fails for the first reason that applies, names the first symbol at fault, and fails for no other reason. The exception is the height: it's only proved that a texture that's refused as too tall would be too tall with a row of the full size for each symbol. That it's as tall as the cells' rows, with one more below, is tested against a plain model.
+- `check_atlas_sizes` fails exactly when baking does at one of its sizes. It never recommends a size at which any symbol's measured error exceeds the tolerance, or, with a finite tolerance, one at which it saw any symbol as blank. If every symbol meets the tolerance at some size, the smallest such size is recommended. The measuring, and a trial's `error` and `worst`, are only tested.
+- A saved atlas loads back with the same names, order, cells, layouts and texture. No bytes make loading panic. That bytes which are cut short or run on are refused is only tested.
+
 **Hangs and panics**
 - Every call ends, though no limit on its time is proved.
 - No index in the package's own code is out of range, and no sum overflows.
-- It still makes 12 checks at run time, and panics if one fails. Each says what it assumes, such as that a traced border closes, and `stet check -v` lists them. No input is known to fail one. The other proofs are about calls that don't panic. A caller's own mistake, such as asking for a texel that's off the field, panics too.
+- It still makes 14 checks at run time, and panics if one fails. Each says what it assumes, such as that a traced border closes, and `stet check -v` lists them. No input is known to fail one. The other proofs are about calls that don't panic. A caller's own mistake, such as asking for a texel that's off the field, panics too.
 
 ## What's only tested
 - That parts leave no seam, and that real gaps stay, on generated parts and the single outlines of what they fill.
@@ -111,8 +213,10 @@ These are bench/main.stet's times for a shield with a cross cut out of it, on on
 - That the default enlargement sees thin gaps and strokes, on generated ones of the least width and length, at any slope and any place among the pixels.
 - That lone corners are drawn in their places, on generated corners.
 - That round coordinates make no difference, on generated corners with straight and curved sides, down to cusps.
-- That a field's layout keeps its shape out of the margin, on generated shapes at any size. The claims would hold of a layout that missed the shape.
+- That a field's layout keeps its shape out of the margin, on generated shapes at any size, alone or at an atlas's scale. The claims would hold of a layout that missed the shape.
 - That a shrunken symbol covers its part of each pixel, on generated squares.
 - That no box shows around a symbol, on generated shapes, sizes, bands and placements, with reaches of up to 5, and on one shape with reaches of up to 126.
 - That an outline has its width and its miters, on generated corners, notches and discs, with reaches of up to 8.
+- That a shape of under a texel, as an atlas can have, shows no ink away from it, on generated triangles with tips of 20 degrees or more and reaches of up to 8.
+- That the package can be added to a new project, by test/adding.sh.
 - The distances' values, the removal of specks between texels, the mixing of colors, which outlines are refused, and reading SVG paths.
