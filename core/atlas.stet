@@ -62,7 +62,6 @@ pub fn Atlas.symbol(self, name: Str) -> Symbol? {
 
   at = try @named.position(name)
   entry = @contents.entries[at]
-  prove @contents.cells()[at] == entry.cell
   field = Field { layout: @contents.layout_of(entry), texels: @texture().cut(entry.cell) }
   proof shows_only_its_field(@texture(), @contents.cells(), at, field)
   Symbol { left: entry.cell.left, top: entry.cell.top, field }

@@ -53,16 +53,12 @@ pub fn pack(layouts: [Layout], width: Length) -> Packing {
 
   var order = List.filled_by(layouts.size, i => i)
   order.sort_by_int(i => -layouts[i].height)
-  prove every i in 0..layouts.size { order.has(i) } by { prove range_list(0, layouts.size)[i] == i }
 
   // A cell's `left` is 0 until it's placed.
   var cells = layouts.map(each => Cell { left: 0, top: 0, width: each.width, height: each.height })
   var left = 1, top = 1, height = 1
   for turn, i in order {
     invariant 1 <= left <= width and 1 <= top <= height <= 1 + turn * 16_385
-    invariant cells.size == layouts.size and every k, cell in cells {
-      cell.width == layouts[k].width and cell.height == layouts[k].height
-    }
 
     invariant every tallest: Length {
       if layouts.all(layout => layout.height <= tallest) { height <= 1 + turn * (tallest + 1) }

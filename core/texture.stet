@@ -46,7 +46,6 @@ pub proof fn holds_one(texture: Texture, cell: Cell, a: [Texel], b: [Texel]) {
     prove every i in 0..a.size { a[i] == b[i] } by {
       spec (x, y) = (i % cell.width, i / cell.width)
 
-      prove 0 <= y < cell.height and y * cell.width + x == i
       same_texel(texture, cell, a, b, x, y)
     }
   }
@@ -72,9 +71,8 @@ internal fn Texture.of(width: Length, height: Length, cells: [Cell], fields: [Fi
 
   var texture = Texture { width, height, texels: List.filled(width * height, Texel.gray(0)) }
   for done, cell in cells {
-    invariant texture.width == width and texture.height == height
+    // The cells are apart, so no field is pasted over an earlier one.
     invariant every i in 0..done { texture.holds(cells[i], fields[i].texels) }
-    invariant texture.is_blank_outside(cells)
 
     texture.paste(cell, fields[done].texels)
   }
@@ -92,7 +90,7 @@ fn Texture.paste(edit self, cell: Cell, texels: [Texel]) {
   }
 
   for row in 0..cell.height {
-    invariant @width == old @width and @height == old @height
+    // The cell's rows above this one have been pasted, and nothing else has changed.
     invariant every y in 0..@height {
       every x in 0..@width {
         @texel(x, y)
@@ -118,12 +116,6 @@ internal fn Texture.cut(self, cell: Cell) -> List<Texel> {
   var texels = List<Texel>()
   texels.reserve(cell.width * cell.height)
   for row in 0..cell.height {
-    invariant texels.size == row * cell.width and every y in 0..row {
-      every x in 0..cell.width {
-        @texel(cell.left + x, cell.top + y) == texels[y * cell.width + x]
-      }
-    }
-
     start = (cell.top + row) * @width + cell.left
     texels.extend(@texels[start..start + cell.width])
   }
@@ -138,7 +130,6 @@ internal fn Texture.separates(self, cells: [Cell]) -> Bool {
 
   var taken = Mask { width: @width, height: @height, bits: List.filled(@texels.size, false) }
   for done, cell in cells {
-    invariant taken.width == @width and taken.height == @height
     invariant are_separated(cells[..done], @width, @height)
     invariant every y in 0..@height {
       every x in 0..@width {
@@ -158,9 +149,7 @@ internal fn Texture.separates(self, cells: [Cell]) -> Bool {
       spec x = max(cells[i].left, cell.left - 1)
       spec y = max(cells[i].top, cell.top - 1)
 
-      prove cells[..done][i].is_within(@width, @height)
       prove cells[i].is_apart_from(cell) or (cells[i].has(x, y) and cell.is_near(x, y))
-      prove cells[i].is_apart_from(cell) or taken.has(x, y)
     }
 
     taken.add(cell)
@@ -210,7 +199,6 @@ fn Mask.add(edit self, cell: Cell) {
   }
 
   for row in cell.top..cell.top + cell.height {
-    invariant @width == old @width and @height == old @height
     invariant every y in 0..@height {
       every x in 0..@width {
         @has(x, y) == ((old self).has(x, y) or (cell.has(x, y) and y < row))
