@@ -1,0 +1,82 @@
+// Away from its border, a symbol has no hole, and no speck shows around it.
+import sharpcorners { Color, Field, Image, Placement, Point, Shape, Style, Texel }
+import vectors { vec2 }
+import ../core/samples { plain_distance }
+import ./symbols { named }
+
+const plus = "M40 0H60V40H100V60H60V100H40V60H0V40H40Z"
+const arrow = "M0 40H60V15L100 50L60 85V60H0Z"
+const k = "M186 -1556H371V-637L920 -1120H1155L561 -596L1180 0H940L371 -547V0H186Z"
+const bar = "M260 -1565H430V483H260Z"
+const sliver = "M4 6L1 2L2 6L3 8L8 0Z"
+
+const white = Color.hex(0xffffff)
+const black = Color.hex(0)
+
+fn shape_of(path: Str) -> Shape { Shape.new(sharpcorners.parse_svg_path(path)) }
+
+fn picture(field: Field, side: sharpcorners.Length, placement: Placement) -> Image {
+  var image = Image.new(side, side, black)
+  sharpcorners.draw(edit image, field, placement, Style { fill: white })
+  image
+}
+
+test "a plus sign has no hole in its arms" {
+  field = sharpcorners.bake(shape_of(plus), 34, reach: 4)
+  image = picture(field, 440, Placement { offset: vec2(20.5, 20.5), scale: 4.0 })
+  for (x, y) in [(145, 220), (295, 220), (220, 145), (220, 295)] {
+    expect image.color_at(x, y) == white
+  }
+}
+
+test "a small plus sign has no gray dot" {
+  field = sharpcorners.bake(shape_of(plus), 30, reach: 4)
+  image = picture(field, 60, Placement { offset: vec2(5.25, 5.5), scale: 0.5 })
+  expect image.color_at(21, 30) == white
+}
+
+test "a small arrow has no gray dot" {
+  field = sharpcorners.bake(shape_of(arrow), 26, reach: 2)
+  image = picture(field, 40, Placement { offset: vec2(5.375, 5.0), scale: 0.25 })
+  expect image.color_at(18, 17) == white
+}
+
+test "no hole keeps a size from being recommended" {
+  (path, size) = each((plus, 34), (plus, 30), (k, 52))
+  expect sharpcorners.check_sizes(shape_of(path), [size], 0.01, reach: 4).recommended is not none
+}
+
+test "no hole keeps an atlas from being recommended" {
+  symbols = [named("k", k), named("bar", bar)]
+  expect sharpcorners.check_atlas_sizes(symbols, [64], 128, 0.01, reach: 4).recommended?.size == 64
+}
+
+// What a GPU's bilinear filter gives, at a place that's in texels from the first one's center.
+fn filtered_median(field: Field, place: Point) -> F64 {
+  left = place.x.to_int_clamped(0, field.layout.width - 2)
+  top = place.y.to_int_clamped(0, field.layout.height - 2)
+  var levels = [0.0; 3]
+  for (x, y) in [(left, top), (left + 1, top), (left, top + 1), (left + 1, top + 1)] {
+    weight = (1.0 - (place.x - F64(x)).abs()) * (1.0 - (place.y - F64(y)).abs())
+    Texel { red, green, blue } = field.texel(x, y)
+    for c, level in [red, green, blue] { levels[c] += weight * F64(level) }
+  }
+
+  levels.sort_by(level => level)
+  levels[1]
+}
+
+test "a sliver has no ghost beyond its tip, at a wide reach" {
+  shape = shape_of(sliver)
+  field = sharpcorners.bake(shape, 54, reach: 20)
+  (layout, border) = (field.layout, shape.colored_loops().map(sides => sides.map(it => it.from)))
+  for y in 0..=8 * (layout.height - 1) {
+    for x in 0..=8 * (layout.width - 1) {
+      place = vec2(F64(x), F64(y)) / 8.0
+      point = layout.center(0, 0) + place * layout.texel_size
+      expect filtered_median(field, place) < 127.5
+        or shape.contains(point)
+        or border.any(polygon => plain_distance(polygon, point) < 1.5 * layout.texel_size)
+    }
+  }
+}
