@@ -1,7 +1,7 @@
 # Notes
 
 ## Open questions
-May single fields change, to remove a rare ghost at wide reaches? `M4 6L1 2L2 6L3 8L8 0Z` at 54 texels with a reach of 20 has ink over two texels outside the shape's rectangle, against rule 5. The checker measures it as 11%. About one random polygon in a thousand has such a ghost at that reach, and none was seen at a reach of 8. It was there before atlases, and single fields were to keep their answers, so it's left. An atlas's fields can have it too, more often the shorter the shape is. With a reach of 8 or more, a narrow tip on a shape of a few hundredths of a texel or less can also blot its outline, which the checker doesn't measure.
+None.
 
 ## What must always hold
 1. Edges that meet at a sharp corner never get the same set of channels.
@@ -21,6 +21,7 @@ May single fields change, to remove a rare ghost at wide reaches? `M4 6L1 2L2 6L
 15. An atlas's size at which any symbol's measured error exceeds the tolerance is never recommended, and the smallest at which none does always is.
 16. A saved atlas loads back exactly as it was, and no bytes make loading panic.
 17. The package can be added to a new project: `stet add` proves all that it needs to, and exits with 0.
+18. Away from its border, a symbol has no hole, and no speck shows around it. Drawn at its stored size or larger, a pixel that's one and a half texels or more from the border gets all of the fill or none. Beyond a tip or a notch of under 60 degrees, and with a reach of over 20, it only has to be on the right side. Corners stay as sharp for it, and outlines keep their widths and miters.
 
 ## Other rules
 - A sharp corner is a point where the visible border turns by more than 8.13 degrees. Curves are followed in chords that stray up to 2 degrees from them, so a turn of 4 to 12 degrees at the end of a curve may count or not.

@@ -1,0 +1,163 @@
+// A pixel is clear if its center is a texel and a half or more from the border. It gets all of the
+// fill or none, or beyond a narrow tip and at a reach of over 20, is at least on the right side.
+import math { tau }
+import random
+import sharpcorners {
+  Color, Field, FillRule, Image, NamedShape, Outline, Placement, Point, Reach, Shape, Style,
+}
+import vectors { vec2 }
+import ../core/samples { Doodles, Shrink, Spot, backdrop, plain_distance, polar, rectangle }
+import ./symbols { known }
+
+type Room = Int where 1 <= it <= 24
+type WideReach = Int where 0 <= it <= 20
+
+// The corners of under 60 degrees, whether they point in or out.
+fn narrow_tips(polygon: [Point]) -> List<Point> {
+  var tips = List<Point>()
+  for i, tip in polygon {
+    a = polygon[(i + polygon.size - 1) % polygon.size] - tip
+    b = polygon[(i + 1) % polygon.size] - tip
+    if a.dot(b) > 0.5 * a.length() * b.length() { tips.push(tip) }
+  }
+
+  tips
+}
+
+// Draws at one pixel to a texel, where a weak depth shows most, and at enough offsets to put a
+// pixel's center on every `1 / steps` of a texel.
+fn expect_clear_pixels(shape: Shape, baked: Field, steps: Int = 6) {
+  layout = baked.layout
+  border = shape.colored_loops()
+    .map(sides => sides.map(side => (side.from - layout.origin) / layout.texel_size))
+  tips = border.flat_map(polygon => narrow_tips(polygon))
+  var field = copy baked
+  field.layout.origin = vec2(0.0, 0.0)
+  field.layout.texel_size = 1.0
+  for step in 0..steps * steps {
+    offset = vec2(F64(step % steps), F64(step / steps)) / F64(steps)
+    var image = Image.new(layout.width + 1, layout.height + 1)
+    sharpcorners.draw(
+      edit image,
+      field,
+      Placement { offset, scale: 1.0 },
+      Style { fill: Color.hex(0xffffff) },
+    )
+
+    for i, pixel in image.pixels {
+      center = vec2(F64(i % image.width) + 0.5, F64(i / image.width) + 0.5) - offset
+
+      // A clear pixel is on the same side as the nearest texel's center.
+      x = center.x.to_int_clamped(0, layout.width - 1)
+      is_inside = field.texel(x, center.y.to_int_clamped(0, layout.height - 1)).is_inside()
+      alpha = pixel >> 24
+      if alpha == if is_inside { 255 } else { 0 } { continue }
+      distance = border.map(polygon => plain_distance(polygon, center)).min() else panic("a loop")
+      if distance < 1.5 { continue }
+      expect (alpha >= 128) == is_inside
+      expect layout.reach > 20 or tips.any(tip => (tip - center).length() <= distance + 1e-9)
+    }
+  }
+}
+
+fn expect_clear_alone(outlines: [Outline], rule: FillRule, room: Room, reach: Reach) {
+  shape = Shape.new(outlines, rule) catch :empty { return }
+  expect_clear_pixels(shape, sharpcorners.bake(shape, room + 2 * reach + 2, reach))
+}
+
+type Polygon = List<Spot> where 3 <= it.size <= 6
+type Polygons = List<Polygon> where 1 <= it.size <= 3
+
+fn outlines_of(polygons: Polygons) -> List<Outline> {
+  polygons.map(spots => Outline.polygon(spots.map(spot => spot.point())))
+}
+
+test "a polygon's clear pixels are right" (
+  polygons: Polygons,
+  rule: FillRule,
+  room: Room,
+  reach: WideReach,
+) {
+  expect_clear_alone(outlines_of(polygons), rule, room, reach)
+}
+
+type SmallReach = Int where 0 <= it <= 8
+
+test "a curved shape's clear pixels are right" (
+  doodles: Doodles,
+  rule: FillRule,
+  room: Room,
+  reach: SmallReach,
+) {
+  expect_clear_alone(doodles.map(doodle => doodle.outline()), rule, room, reach)
+}
+
+test "a clear pixel is on the right side at any reach" (
+  polygon: Polygon,
+  room: Room,
+  reach: Reach,
+) {
+  shape = Shape.new(outlines_of([polygon])) catch :empty { return }
+  expect_clear_pixels(shape, sharpcorners.bake(shape, room + 2 * reach + 2, reach), 2)
+}
+
+test "the clear pixels of an atlas's shorter symbol are right" (
+  polygons: Polygons,
+  room: Room,
+  reach: WideReach,
+  shrink: Shrink,
+) {
+  shape = Shape.new(outlines_of(polygons)) catch :empty { return }
+  span = shape.size().max_abs_component() * min(shrink.times(), 999.0)
+  symbols = [
+    NamedShape { name: "long", shape: Shape.new([rectangle(0.0, 0.0, span, span / 8.0)]) },
+    NamedShape { name: "short", shape },
+  ]
+
+  atlas = sharpcorners.bake_atlas(symbols, room + 2 * reach + 2, 128, reach)
+  expect_clear_pixels(shape, known(atlas, "short").field)
+}
+
+// Bakes outlines that are within 9 of (0, 0), or holes of their shapes, with a texel for each unit.
+fn expect_clear_at_unit_size(outlines: [Outline], is_hole: Bool, reach: Reach) {
+  figure =
+    Shape.new(outlines).colored_loops().map(sides => Outline.polygon(sides.map(side => side.from)))
+  expect_clear_alone(backdrop(is_hole, 10.0) + figure, :even_odd, 20, reach)
+}
+
+// As in a letter, the strokes are a few texels wide, and are often level or upright.
+test "strokes that meet are solid" (seed: Int, is_hole: Bool, reach: SmallReach) {
+  var rng = random.new(seed), strokes = List<Outline>()
+  for i in 0..2 + rng.below(2) {
+    angle = tau * if rng.below(3) == 0 { rng.float() } else { F64(i) / 4.0 }
+    (along, across) = (polar(angle, 6.0), polar(angle + tau / 4.0, 1.5 + 1.5 * rng.float()))
+    middle = polar(tau * rng.float(), 2.0 * rng.float())
+    strokes.push(Outline.polygon([
+      middle - along - across,
+      middle + along - across,
+      middle + along + across,
+      middle - along + across,
+    ]))
+  }
+
+  expect_clear_at_unit_size(strokes, is_hole, reach)
+}
+
+// A miter is nearer than its tip, so here even a field with one channel could be too shallow.
+test "the space between tips that face each other is clear" (
+  seed: Int,
+  is_hole: Bool,
+  reach: SmallReach,
+) {
+  var rng = random.new(seed)
+  (count, start) = (2 + rng.below(4), tau * F64(rng.below(16)) / 16.0)
+  middle = vec2(F64(rng.below(2)), F64(rng.below(2))) / 2.0
+  wedges = List.filled_by(count, i => {
+    angle = start + tau * F64(i) / F64(count)
+    tip = middle + polar(angle, 1.501 + rng.float().powi(4))
+    half = (30.01 + 20.0 * rng.float().powi(4)).to_radians()
+    Outline.polygon([tip, tip + polar(angle - half, 5.0), tip + polar(angle + half, 5.0)])
+  })
+
+  expect_clear_at_unit_size(wedges, is_hole, reach)
+}
