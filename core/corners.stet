@@ -291,7 +291,7 @@ fn Corner.block(self, texels: [Texel], layout: Layout) -> Block {
 }
 
 // As in drawing, what's off the field is far outside.
-inline fn texel_at(x: Int, y: Int, texels: [Texel], layout: Layout) -> Texel {
+pub inline fn texel_at(x: Int, y: Int, texels: [Texel], layout: Layout) -> Texel {
   require texels.size == layout.width * layout.height
 
   if 0 <= x < layout.width and 0 <= y < layout.height {

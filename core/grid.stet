@@ -6,7 +6,7 @@ import ./curves { Cubic, Curve, Point }
 pub const span = 1 << 24
 
 // A chord stays within this fraction of the shape's size from its curve.
-const chord_tolerance = 1.0 / 8192.0
+pub const chord_tolerance = 1.0 / 8192.0
 
 // A chord also stays within 2 degrees of its curve's direction, so that the joints between chords
 // are never mistaken for corners. This is that angle's tangent.

@@ -5,7 +5,7 @@ import ./coloring { Channels, Loop, after, before, is_sharp }
 import ./curves { Curve, Outline, Point, curves_of }
 import ./distances { Border }
 import ./filling { FillRule, Filler, Scanline }
-import ./grid { Grid, Node, span }
+import ./grid { Grid, Node, chord_tolerance, span }
 import ./seams { without_seams }
 import ./snapping { links_of }
 
@@ -23,6 +23,8 @@ pub type Shape {
   internal readonly grid: Grid,
   internal readonly bounds: Bounds,
   internal readonly border: Border,
+  // How far the border's sides may be from the curves, in grid units.
+  internal readonly chord_error: F64,
   // Fills the traced border, in grid units, where `filler` fills the curves themselves.
   internal readonly border_filler: Filler,
 }
@@ -59,9 +61,11 @@ pub fn Shape.new(outlines: [Outline], rule: FillRule = :nonzero) -> Shape fails 
   curves = chains.flat_map(chain => chain)
   grid = Grid.around(given_curves + curves) else panic("the given curves have a size")
 
+  (polygons, chord_error) = border_of(chains, grid, rule)
+
   // Loops start with different channels, which keeps a thin ring between two smooth ones whole.
   var loops = List<Loop>(), first = Channels.cyan
-  for nodes in border_of(chains, grid, rule) {
+  for nodes in polygons {
     loops.push(Loop.new(from_longest_side(nodes), first))
     first = first.next()
   }
@@ -83,6 +87,7 @@ pub fn Shape.new(outlines: [Outline], rule: FillRule = :nonzero) -> Shape fails 
     grid,
     bounds,
     border,
+    chord_error: if curves.any(curve => curve is :cubic(_)) { chord_error } else { 0.0 },
     border_filler: Filler.new(sides, :nonzero),
     loops,
   }
@@ -90,16 +95,18 @@ pub fn Shape.new(outlines: [Outline], rule: FillRule = :nonzero) -> Shape fails 
 
 // The grid also covers outlines that leave no mark. If the shape turns out to be much smaller, it's
 // traced again with chords to suit, since the first ones could bridge a real gap or lose a stroke.
-fn border_of(chains: [List<Curve>], grid: Grid, rule: FillRule) -> List<List<Node>> {
-  claim result.all(nodes => nodes.size >= 3)
+// Returns the loops, and how far their chords may be from their curves.
+fn border_of(chains: [List<Curve>], grid: Grid, rule: FillRule) -> (List<List<Node>>, F64) {
+  claim result.0.all(nodes => nodes.size >= 3)
 
   rough = trace_border(chains.map(chain => grid.polygon(chain)), rule)
   nodes = rough.flat_map(each => each)
   size = if nodes.is_empty() { 0.0 } else { bounds_of(nodes).size().max_abs_component() }
-  if size >= F64(span) / 4.0 { return rough }
+  if size >= F64(span) / 4.0 { return (rough, F64(span) * chord_tolerance) }
 
   // Any finer, and the chords would be lost in the grid's own rounding.
-  trace_border(chains.map(chain => grid.polygon(chain, max(size, F64(span) / 256.0))), rule)
+  finer = max(size, F64(span) / 256.0)
+  (trace_border(chains.map(chain => grid.polygon(chain, finer)), rule), finer * chord_tolerance)
 }
 
 fn bounds_of(nodes: [Node]) -> Bounds {
