@@ -2,8 +2,10 @@
 import vectors { vec2 }
 import ./clashes { has_no_clash, mend_clashes }
 import ./corners { LoneCorners }
+import ./deepening { fill_holes }
 import ./distances { Lanes, lanes, patch_side }
 import ./field { Channel, Field, Layout, Length, Place, Reach, Texel }
+import ./holes { has_no_hole }
 import ./probing { Probe }
 import ./shape { Shape }
 
@@ -44,6 +46,7 @@ pub fn bake_in(shape: Shape, layout: Layout) -> Field {
   lone = LoneCorners.new(shape, layout)
   lone.restore(edit texels)
   mend_clashes(edit texels, shape, layout, lone)
+  fill_holes(edit texels, shape, layout, lone)
   Field { layout, texels }
 }
 
@@ -52,13 +55,15 @@ pub spec fn agrees(texel: Texel, i: Size, layout: Layout, shape: Shape) -> Bool 
   (texel.median() >= 128) == shape.contains(layout.center(i % layout.width, i / layout.width))
 }
 
-// Lone corners that are all in their places as measured stay there. If there's no clash either,
-// then no texel is changed.
+// Lone corners that are all in their places as measured stay there. If there's no clash or hole
+// either, then no texel is changed.
 pub spec fn keeps_measured_channels(field: Field, shape: Shape) -> Bool {
   (texels, lone) = (measured(shape, field.layout), LoneCorners.new(shape, field.layout))
   if not lone.are_in_place(texels) { return true }
   lone.are_in_place(field.texels)
-    and (field.texels == texels or not has_no_clash(texels, shape, field.layout))
+    and (field.texels == texels
+      or not has_no_clash(texels, shape, field.layout)
+      or not has_no_hole(texels, shape, field.layout))
 }
 
 // Centers a shape in the fewest texels that hold it and its margins. The texels are those of a
@@ -89,7 +94,7 @@ inline fn rounded_up(texels: F64, room: Length) -> Int {
   (texels - 0.001).ceil().to_int_clamped(1, room)
 }
 
-// Returns the texels as they are before any corner is restored or any clash is mended.
+// Returns the texels as they are before any corner, clash or hole is mended.
 pub fn measured(shape: Shape, layout: Layout) -> List<Texel> {
   claim result.size == layout.width * layout.height
   claim every i, texel in result { agrees(texel, i, layout, shape) }

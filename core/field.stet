@@ -48,7 +48,7 @@ pub fn Texel.median(self) -> u8 {
   max(min(@red, @green), min(max(@red, @green), @blue))
 }
 
-internal spec fn Texel.level(self, channel: Channel) -> u8 {
+internal fn Texel.level(self, channel: Channel) -> u8 {
   match channel {
     :red => @red
     :green => @green

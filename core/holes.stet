@@ -99,6 +99,11 @@ pub fn Inspector.new(shape: Shape, layout: Layout) -> Inspector {
 // The shallowest level that's deep enough for a clear point.
 pub fn Inspector.deep_level(self) -> u8 { u8(Int(@deep).ceil_div(per_level)) }
 
+pub spec fn has_no_hole(texels: [Texel], shape: Shape, layout: Layout) -> Bool {
+  texels.size == layout.width * layout.height
+    and Inspector.new(shape, layout).holes(texels).is_empty()
+}
+
 // Returns the holes, row by row.
 pub fn Inspector.holes(self, texels: [Texel]) -> List<Hole> {
   require texels.size == @layout.width * @layout.height
