@@ -161,3 +161,31 @@ test "the space between tips that face each other is clear" (
 
   expect_clear_at_unit_size(wedges, is_hole, reach)
 }
+
+type LongRoom = Int where 1500 <= it <= 4500
+type Tenths = Int where -40 <= it <= 40
+
+// A slab has a texel for each unit, and a top that's an arch or a dip. A line that leaves no mark
+// makes its chords as coarse as those of a field that's almost four times as large.
+test "clear pixels are right beside a curve whose chords stray by texels" (
+  room: LongRoom,
+  sag: Tenths,
+  shift: u8,
+) {
+  (length, middle) = (F64(room), F64(sag) / 10.0)
+  path = "M0 0Q{length / 2.0} {2.0 * middle} {length} 0V8H0ZM0 0H{3.9 * length}"
+  field = sharpcorners.bake(Shape.new(sharpcorners.parse_svg_path(path)), room + 2)
+
+  // The scale is a hair over one pixel to a texel, whichever way the texel's size was rounded.
+  placement = Placement { offset: vec2(0.0, 7.0 + F64(shift) / 256.0), scale: 1.000001 }
+  var image = Image.new(room, 14)
+  sharpcorners.draw(edit image, field, placement, Style { fill: Color.hex(0xffffff) })
+  for x in 2..room - 2 by 7 {
+    for y in 0..14 {
+      center = (vec2(F64(x) + 0.5, F64(y) + 0.5) - placement.offset) / placement.scale
+      depth = center.y - 4.0 * middle * (center.x / length) * (1.0 - center.x / length)
+      alpha = image.color_at(x, y).alpha
+      expect depth.abs() < 1.501 or alpha == if depth > 0.0 { 255 } else { 0 }
+    }
+  }
+}
