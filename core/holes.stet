@@ -7,7 +7,7 @@
 import vectors { vec2 }
 import ./corners { texel_at }
 import ./curves { Point }
-import ./distances { lanes }
+import ./distances { Border, lanes }
 import ./field { Layout, Texel }
 import ./shape { Shape }
 import ./squares { Levels, Tile, per_level, whole_cell }
@@ -81,6 +81,8 @@ pub fn Hole.is_filled_by(self, corners: [Texel; 4]) -> Bool {
 pub type Inspector {
   shape: read Shape,
   layout: Layout,
+  // In a very large field, the shape's own chords are too far from its curves to say what's clear.
+  finer_border: Border?,
   // How far the border's sides may be from its curves, in texels.
   stray: F32,
   // The median that a clear point needs.
@@ -92,8 +94,15 @@ pub fn Inspector.new(shape: Shape, layout: Layout) -> Inspector {
   step = layout.spread() / 127.5
   depth = min(0.5, 0.6 - step / 2.0)
   levels = (depth / step * F64(per_level)).to_int_clamped(0, 127 * per_level)
-  stray = F32(min(shape.chord_error * shape.grid.unit / layout.texel_size, most_stray))
-  Inspector { shape, layout, stray, deep: barely_inside + u16(levels) }
+  texel_size = layout.texel_size / shape.grid.unit
+  stray = shape.chord_error / texel_size
+  Inspector {
+    shape,
+    layout,
+    finer_border: if stray > most_stray { shape.finer_border(most_stray * texel_size) } else { none },
+    stray: F32(min(stray, most_stray)),
+    deep: barely_inside + u16(levels),
+  }
 }
 
 // The shallowest level that's deep enough for a clear point.
@@ -243,7 +252,8 @@ simd fn Inspector.needs(self, tile: Tile, sides: [Side]) -> Levels {
 fn Inspector.any_side_near(self, cell: Cell, radius: F64, is_wanted: fn(Side) -> Bool) -> Bool {
   texel_size = @layout.texel_size / @shape.grid.unit
   first = @shape.grid.to_grid(@layout.center(cell.x, cell.y))
-  @shape.border.any_side_near(
+  border = if @finer_border is some(finer) { finer } else { @shape.border }
+  border.any_side_near(
     first + vec2(0.5, 0.5) * texel_size,
     radius * texel_size,
     ([from, to]) => {

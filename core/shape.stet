@@ -17,7 +17,13 @@ const smallest_size = 1e-100
 // round to the same point.
 const furthest_in_sizes = 1e9
 
+// Chords suit a shape of at least this many grid units. Any finer, and they'd be lost in the grid's
+// own rounding.
+const finest_size = F64(span) / 256.0
+
 pub type Shape {
+  chains: List<List<Curve>>,
+  rule: FillRule,
   filler: Filler,
   internal readonly loops: List<Loop>,
   internal readonly grid: Grid,
@@ -83,6 +89,8 @@ pub fn Shape.new(outlines: [Outline], rule: FillRule = :nonzero) -> Shape fails 
     .flat_map(each => links_of(each.nodes))
     .map(link => Curve.line(link.from.point(), link.to.point()))
   Shape {
+    chains,
+    rule,
     filler: Filler.new(curves, rule),
     grid,
     bounds,
@@ -103,10 +111,16 @@ fn border_of(chains: [List<Curve>], grid: Grid, rule: FillRule) -> (List<List<No
   nodes = rough.flat_map(each => each)
   size = if nodes.is_empty() { 0.0 } else { bounds_of(nodes).size().max_abs_component() }
   if size >= F64(span) / 4.0 { return (rough, F64(span) * chord_tolerance) }
-
-  // Any finer, and the chords would be lost in the grid's own rounding.
-  finer = max(size, F64(span) / 256.0)
+  finer = max(size, finest_size)
   (trace_border(chains.map(chain => grid.polygon(chain, finer)), rule), finer * chord_tolerance)
+}
+
+// Traces the border again, with chords that stray at most `error` grid units, or as little as the
+// grid allows. Its channels mean nothing.
+internal fn Shape.finer_border(self, error: F64) -> Border {
+  size = max(error / chord_tolerance, finest_size)
+  polygons = trace_border(@chains.map(chain => @grid.polygon(chain, size)), @rule)
+  Border.new(polygons.map(nodes => Loop.new(nodes, :cyan)))
 }
 
 fn bounds_of(nodes: [Node]) -> Bounds {
