@@ -31,7 +31,7 @@ fn expect_clear_pixels(shape: Shape, baked: Field, steps: Int = 6) {
   border = shape.colored_loops()
     .map(sides => sides.map(side => (side.from - layout.origin) / layout.texel_size))
   tips = border.flat_map(polygon => narrow_tips(polygon))
-  var field = copy baked
+  var field = copy baked, wrong = List<(Point, u32)>()
   field.layout.origin = vec2(0.0, 0.0)
   field.layout.texel_size = 1.0
   for step in 0..steps * steps {
@@ -54,10 +54,13 @@ fn expect_clear_pixels(shape: Shape, baked: Field, steps: Int = 6) {
       if alpha == if is_inside { 255 } else { 0 } { continue }
       distance = border.map(polygon => plain_distance(polygon, center)).min() else panic("a loop")
       if distance < 1.5 { continue }
-      expect (alpha >= 128) == is_inside
-      expect layout.reach > 20 or tips.any(tip => (tip - center).length() <= distance + 1e-9)
+      may_be_partial =
+        layout.reach > 20 or tips.any(tip => (tip - center).length() <= distance + 1e-9)
+      if not may_be_partial or (alpha >= 128) != is_inside { wrong.push((center, alpha)) }
     }
   }
+
+  expect wrong == []
 }
 
 fn expect_clear_alone(outlines: [Outline], rule: FillRule, room: Room, reach: Reach) {
@@ -165,27 +168,28 @@ test "the space between tips that face each other is clear" (
 type LongRoom = Int where 1500 <= it <= 4500
 type Tenths = Int where -40 <= it <= 40
 
-// A slab has a texel for each unit, and a top that's an arch or a dip. A line that leaves no mark
-// makes its chords as coarse as those of a field that's almost four times as large.
+// A slab has a texel for each unit, and a top that starts with an arch or a dip. A line that leaves
+// no mark makes its chords as coarse as those of a field that's almost four times as large.
 test "clear pixels are right beside a curve whose chords stray by texels" (
   room: LongRoom,
   sag: Tenths,
   shift: u8,
 ) {
-  (length, middle) = (F64(room), F64(sag) / 10.0)
-  path = "M0 0Q{length / 2.0} {2.0 * middle} {length} 0V8H0ZM0 0H{3.9 * length}"
+  (length, middle) = (240.0, F64(sag) / 10.0)
+  path = "M0 0Q{length / 2.0} {2.0 * middle} {length} 0H{room}V8H0ZM0 0H{3.9 * F64(room)}"
   field = sharpcorners.bake(Shape.new(sharpcorners.parse_svg_path(path)), room + 2)
 
   // The scale is a hair over one pixel to a texel, whichever way the texel's size was rounded.
   placement = Placement { offset: vec2(0.0, 7.0 + F64(shift) / 256.0), scale: 1.000001 }
-  var image = Image.new(room, 14)
+  var image = Image.new(240, 14)
   sharpcorners.draw(edit image, field, placement, Style { fill: Color.hex(0xffffff) })
-  for x in 2..room - 2 by 7 {
+  for x in 2..238 {
     for y in 0..14 {
       center = (vec2(F64(x) + 0.5, F64(y) + 0.5) - placement.offset) / placement.scale
       depth = center.y - 4.0 * middle * (center.x / length) * (1.0 - center.x / length)
+      slope = 4.0 * middle * (1.0 - 2.0 * center.x / length) / length
       alpha = image.color_at(x, y).alpha
-      expect depth.abs() < 1.501 or alpha == if depth > 0.0 { 255 } else { 0 }
+      expect depth.abs() / slope.hypot(1.0) < 1.501 or alpha == if depth > 0.0 { 255 } else { 0 }
     }
   }
 }

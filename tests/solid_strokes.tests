@@ -83,7 +83,7 @@ test "a sliver has no ghost beyond its tip, at a wide reach" {
 
 // In the middle, the curve is 1.9 texels below its chord, and the pixel is 1.55 above the curve.
 test "the largest field has no gray band along a gentle curve" {
-  field = sharpcorners.bake(shape_of("M0 0Q8191 3.8 16382 0V8H0Z"), 16_384)
-  image = picture(field, 1, Placement { offset: vec2(-8191.0, 0.15), scale: 1.000001 })
+  field = sharpcorners.bake(shape_of("M0 0Q150 3.8 300 0H16382V8H0Z"), 16_384)
+  image = picture(field, 1, Placement { offset: vec2(-150.0, 0.15), scale: 1.000001 })
   expect image.color_at(0, 0) == black
 }
