@@ -4,7 +4,7 @@
 // move the border beside a texel, so the texels that are nearest to the border are moved least.
 import ./corners { LoneCorners }
 import ./field { Channel, Layout, Place, Texel }
-import ./holes { Hole, Inspector, as_inside }
+import ./holes { Hole, Inspector, as_inside, has_no_hole }
 import ./shape { Shape }
 
 const all_levels = List.filled_by(256, level => u8(level))
@@ -29,6 +29,9 @@ pub fn fill_holes(edit texels: [Texel], shape: Shape, layout: Layout, lone: Lone
   require texels.size == layout.width * layout.height
   require lone.layout.width == layout.width, lone.layout.height == layout.height
 
+  claim are_as_deep(texels, old texels) and lone.stay_in_place(old texels, texels)
+  claim if has_no_hole(old texels, shape, layout) { texels == old texels }
+
   inspector = Inspector.new(shape, layout)
   for hole in inspector.holes(texels) { fill(edit texels, hole, inspector.deep_level(), lone) }
 }
@@ -37,19 +40,33 @@ pub fn fill_holes(edit texels: [Texel], shape: Shape, layout: Layout, lone: Lone
 fn fill(edit texels: [Texel], hole: Hole, deep: u8, lone: LoneCorners) {
   require texels.size == lone.layout.width * lone.layout.height
 
+  claim are_as_deep(texels, old texels) and lone.stay_in_place(old texels, texels)
+
   spots = spots_of(hole, texels, lone.layout)
   for limit in Limit.all {
+    invariant are_as_deep(texels, old texels) and lone.stay_in_place(old texels, texels)
+
     if hole.is_filled_by(hole.cell.corners(texels, lone.layout)) { break }
-    for spot in reverse spots { spot.deepen(edit texels, limit, deep, lone) }
+    for spot in reverse spots {
+      invariant are_as_deep(texels, old texels) and lone.stay_in_place(old texels, texels)
+
+      spot.move_to(spot.deepest_level(texels, limit, deep, lone), edit texels, lone)
+    }
   }
 
-  for spot in spots { spot.take_back(edit texels, hole, lone) }
+  for spot in spots {
+    invariant are_as_deep(texels, old texels) and lone.stay_in_place(old texels, texels)
+
+    spot.move_to(spot.least_level(texels, hole, lone), edit texels, lone)
+  }
 }
 
 // Those nearest to the border come first. Of a texel's channels, the one that's deepest over the
 // whole cell is first, since moving that one helps least.
 fn spots_of(hole: Hole, texels: [Texel], layout: Layout) -> List<Spot> {
   require texels.size == layout.width * layout.height
+
+  claim every spot in result { spot.is_from(texels, layout) }
 
   corners = hole.cell.corners(texels, layout).map(texel => as_inside(texel))
   var spots = List<Spot>()
@@ -76,39 +93,98 @@ fn Spot.ceiling(self, limit: Limit, deep: u8) -> u8 {
   })
 }
 
-fn Spot.deepen(self, edit texels: [Texel], limit: Limit, deep: u8, lone: LoneCorners) {
-  at = @y * lone.layout.width + @x
-  (texel, ceiling) = (texels[at], @ceiling(limit, deep))
-  deeper = all_levels[Int(as_inside(texel).level(@channel)) + 1..]
-  count = deeper.partition_point(level => {
+// How far the limit and the lone corners let the channel go.
+fn Spot.deepest_level(self, texels: [Texel], limit: Limit, deep: u8, lone: LoneCorners) -> u8 {
+  proved require @is_in(texels, lone.layout)
+
+  claim result >= @before.level(@channel)
+
+  (texel, ceiling) = (texels[@y * lone.layout.width + @x], @ceiling(limit, deep))
+  now = as_inside(texel).level(@channel)
+  steps = all_levels[Int(now) + 1..].partition_point(level => {
     moved = @moved(texel, level)
-    (level <= ceiling
-        or (limit is :median_at_true_distance and as_inside(moved).median() <= ceiling))
-      and lone.allow(@x, @y, moved, texels)
+    is_spare = limit is :median_at_true_distance and as_inside(moved).median() <= ceiling
+    (level <= ceiling or is_spare) and lone.allow(@x, @y, moved, texels)
   })
 
-  if count > 0 { texels[at] = @moved(texel, deeper[count - 1]) }
+  now + u8(steps)
 }
 
-fn Spot.take_back(self, edit texels: [Texel], hole: Hole, lone: LoneCorners) {
-  at = @y * lone.layout.width + @x
-  texel = texels[at]
+// How far the channel can go back, with the hole still filled.
+fn Spot.least_level(self, texels: [Texel], hole: Hole, lone: LoneCorners) -> u8 {
+  proved require @is_in(texels, lone.layout)
+
+  claim result >= @before.level(@channel)
+
+  texel = texels[@y * lone.layout.width + @x]
   var corners = hole.cell.corners(texels, lone.layout)
-  shallower = all_levels[@before.level(@channel)..as_inside(texel).level(@channel)]
-  count = shallower.partition_point(level => {
+  (first, now) = (@before.level(@channel), as_inside(texel).level(@channel))
+  too_shallow = all_levels[first..now].partition_point(level => {
     corners[@corner] = @moved(texel, level)
     not (hole.is_filled_by(corners) and lone.allow(@x, @y, corners[@corner], texels))
   })
 
-  if count < shallower.size { texels[at] = @moved(texel, shallower[count]) }
+  first + u8(too_shallow)
+}
+
+fn Spot.move_to(self, level: u8, edit texels: [Texel], lone: LoneCorners) {
+  proved require @is_in(texels, lone.layout), level >= @before.level(@channel)
+
+  claim lone.stay_in_place(old texels, texels)
+  claim every start: List<Texel> {
+    if @is_from(start, lone.layout) and are_as_deep(old texels, start) {
+      are_as_deep(texels, start)
+    }
+  }
+
+  at = @y * lone.layout.width + @x
+  moved = @moved(texels[at], level)
+  if lone.allow(@x, @y, moved, texels) { texels[at] = moved }
 }
 
 // Sets the channel to a level, which is turned over if the texel is outside.
 fn Spot.moved(self, texel: Texel, level: u8) -> Texel {
+  claim every start: Texel {
+    if @before == as_inside(start)
+        and is_as_deep(texel, start)
+        and level >= @before.level(@channel) {
+      is_as_deep(result, start)
+    }
+  }
+
   stored = if texel.is_inside() { level } else { 255 - level }
   match @channel {
     :red => Texel { ..texel, red: stored }
     :green => Texel { ..texel, green: stored }
     :blue => Texel { ..texel, blue: stored }
   }
+}
+
+// Every texel is on the side that it was, and none of its channels is shallower on that side.
+spec fn are_as_deep(texels: [Texel], before: [Texel]) -> Bool {
+  texels.size == before.size and every i, texel in texels { is_as_deep(texel, before[i]) }
+}
+
+spec fn is_as_deep(texel: Texel, before: Texel) -> Bool {
+  if before.is_inside() {
+    texel.red >= before.red and texel.green >= before.green and texel.blue >= before.blue
+  } else {
+    texel.red <= before.red and texel.green <= before.green and texel.blue <= before.blue
+  }
+}
+
+// Whether the spot is in the field, and was made from these texels.
+spec fn Spot.is_from(self, texels: [Texel], layout: Layout) -> Bool {
+  texels.size == layout.width * layout.height
+    and @x < layout.width
+    and @y < layout.height
+    and @before == as_inside(texels[@y * layout.width + @x])
+}
+
+// Whether the spot is in the field, and its channel is no shallower than it started.
+spec fn Spot.is_in(self, texels: [Texel], layout: Layout) -> Bool {
+  texels.size == layout.width * layout.height
+    and @x < layout.width
+    and @y < layout.height
+    and @before.level(@channel) <= as_inside(texels[@y * layout.width + @x]).level(@channel)
 }

@@ -87,7 +87,7 @@ pub type Inspector {
   stray: F32,
   // The median that a clear point needs.
   deep: u16,
-}
+} where deep <= 255 * per_level
 
 pub fn Inspector.new(shape: Shape, layout: Layout) -> Inspector {
   // With a reach of over 20, rounding to bytes can take a wide corner's miter under half a texel.
@@ -99,7 +99,11 @@ pub fn Inspector.new(shape: Shape, layout: Layout) -> Inspector {
   Inspector {
     shape,
     layout,
-    finer_border: if stray > most_stray { shape.finer_border(most_stray * texel_size) } else { none },
+    finer_border: if stray > most_stray {
+      shape.finer_border(most_stray * texel_size)
+    } else {
+      none
+    },
     stray: F32(min(stray, most_stray)),
     deep: barely_inside + u16(levels),
   }
@@ -253,13 +257,9 @@ fn Inspector.any_side_near(self, cell: Cell, radius: F64, is_wanted: fn(Side) ->
   texel_size = @layout.texel_size / @shape.grid.unit
   first = @shape.grid.to_grid(@layout.center(cell.x, cell.y))
   border = if @finer_border is some(finer) { finer } else { @shape.border }
-  border.any_side_near(
-    first + vec2(0.5, 0.5) * texel_size,
-    radius * texel_size,
-    ([from, to]) => {
-      is_wanted(Side.new((from - first) / texel_size, (to - first) / texel_size))
-    },
-  )
+  border.any_side_near(first + vec2(0.5, 0.5) * texel_size, radius * texel_size, ([from, to]) => {
+    is_wanted(Side.new((from - first) / texel_size, (to - first) / texel_size))
+  })
 }
 
 // A side as it's seen from a cell's top left corner, in texels. Its line has the direction (dx, dy)

@@ -1,4 +1,4 @@
-type Square = Int where 0 <= it < lanes
+type Lane = Int where 0 <= it < lanes
 type Tenths = Int where 0 <= it <= 10
 
 // In 256ths of a level, at a point that's in texels from the cell's top left corner.
@@ -15,8 +15,8 @@ fn plain_median(corners: [Texel; 4], x: F64, y: F64) -> F64 {
 
 test "the median is nowhere in a square below its bound, and is near it at the center" (
   corners: [Texel; 4],
-  divided: Square?,
-  k: Square,
+  divided: Lane?,
+  k: Lane,
   place: (Tenths, Tenths),
 ) {
   tile = if divided is some(square) { Tile.in_square(square) } else { whole_cell }
