@@ -39,12 +39,12 @@ test "a clash leaves no speck of outline in the glow" {
 }
 
 // Otherwise the claim that a field with no clash or hole is left alone would say nothing.
-test "a square has no clash or hole, and a small star has a clash" {
+test "a square has no clash, a small star has, and neither has a hole" {
   (path, is_clean) = each(("M0 0H12V12H0Z", true), (star, false))
   shape = Shape.new(svg_path.parse(path))
   layout = bake(shape, 14).layout
   claim has_no_clash(measured(shape, layout), shape, layout) == is_clean
-  claim has_no_hole(measured(shape, layout), shape, layout) or not is_clean
+  claim has_no_hole(measured(shape, layout), shape, layout)
 }
 
 test "a cell that's passed over looks just as it would with one channel" {
