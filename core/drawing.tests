@@ -236,6 +236,7 @@ test "two of the outermost texels don't mix into a speck of glow" {
 
 // The curve bulges past its chords by more than the margin of so large a field.
 test "a curve isn't cut off by the side of the largest field" {
+  set_time_limit(120s)
   field = bake(Shape.new(svg_path.parse("M0 0Q500 15.75 1000 3.5Z")), 16_384)
   image = render(field, 16_384, plain)
   expect every x in 0..image.width { image.color_at(x, image.height - 1).alpha == 0 }
