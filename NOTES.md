@@ -1,7 +1,9 @@
 # Notes
 
 ## Open questions
-None.
+Where a lone corner's place and a clear pixel need the same channels, which comes first? The corner does now, by rule 10, so rule 18 can fall short where several lone corners face each other from hardly three texels apart. That was seen in one of 800,000 shapes that were made to crowd them, and a clear pixel there gets 94% of the fill: `M-12-12H12V12H-12ZM2.07708 1.57707L7.87428 3.12383L3.62389 7.37426ZM-1.16018 1.48934L-2.85367 7.24539L-7.06563 2.5503ZM-1.07708-1.57708L-6.9055-3.00169L-2.50169-7.4055ZM2.07708-1.57708L3.56964-7.38847L7.88847-3.06964Z`, even-odd, at 28 texels with a reach of 1.
+
+May rule 18 have a limit on the outlines' extent, as rule 10 has? A curve that's under a 65,000th of the extent is traced as one chord, so with texels of under a 50,000th, a clear pixel beside one may be partly covered. That takes a shape that's a small part of its own outlines, such as under an 800th at 64 texels.
 
 ## What must always hold
 1. Edges that meet at a sharp corner never get the same set of channels.
@@ -38,13 +40,13 @@ None.
 - Moving a tip of under 35 degrees by a thousandth of a texel can change how a clash beside it is mended, on any coordinates. So for such a tip, rule 9 means that it looks like one of its nudged copies, to within a twentieth of a texel.
 - A loop with just one corner also changes channels on its far side. A loop with none has one set.
 - A field or a picture has at most 16,384 texels or pixels on a side, and a reach is at most 126.
-- Channels stop at `reach + 1.5` texels from the border. Where two unrelated edges would mix into a speck, a channel is moved toward its texel's median, so it's no longer a plain distance. Keeping a lone corner in its place comes first, and may move a channel too.
+- Channels stop at `reach + 1.5` texels from the border. Where two unrelated edges would mix into a speck, a channel is moved toward its texel's median, so it's no longer a plain distance. Keeping a lone corner in its place comes first, and may move a channel too. Filling a hole moves channels further to their texel's side, sparing the texels that are nearest to the border. It only moves a median if it has to, as where a miter runs close by another side, and never past the texel's true distance.
 - Outlines and glows are measured in texels, and so grow with the symbol. If together they're wider than the field's reach, drawing fails with `:beyond_reach`.
 - An outline is outside the fill, and a glow is outside that. Neither shows through a translucent fill.
 - An outline's corners are mitered in the texels, and round off from half the reach outward, or from 1.4 texels if that's more. As drawn, the miter has its full width until a texel short of that. With a reach of 3 or more, it loses at most a fifth of a texel for the rest of the way, or half a byte's step more in a reach of over 8.
 - An outline has its width to within a twentieth of a texel and half a byte's step, beside a straight side or a gentle curve that has no other side near it. Where two sides' outlines meet, the crease may fill in by half a texel.
 - Colors are mixed as they're stored, with no gamma correction.
-- A field that's drawn smaller than it's stored is averaged over each pixel, so one that's smaller than a pixel fades away. A scale of 0 draws nothing.
+- A field that's drawn smaller than it's stored is averaged over each pixel, so one that's smaller than a pixel fades away. That goes by `layout.texel_size * scale < 1`, even if only rounding makes it so. A scale of 0 draws nothing.
 - An error is measured in whole pixels of the enlargement, so a flaw under a pixel wide may be missed. A pixel whose center is exactly on the border may count on either side. A field with more texels than the enlargement has pixels is sampled at each pixel's center, where drawing would average it.
 - The checker compares the margins too, so a size that's nearly all margin is slow to check: 255 texels with a reach of 126 take half a minute at the default enlargement.
 - Making a shape slows down with the number of crossings. Half a million of them take half a minute. It also slows with the square of the number of outlines that share one curve: 500 copies of a circle take 6 seconds.

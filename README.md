@@ -5,6 +5,12 @@ Each edge is given two of the three channels, so that every corner falls between
 
 Corners are as sharp on round coordinates as on any others. Between straight sides, a *lone corner* is a sharp one of 60 degrees or more on its narrower side, with no other side within three texels. With a reach of up to 2, the fill within a texel of it is drawn right, except within a twentieth of a texel of the true border. That holds at any size whose texels are **over a 400,000th of the outlines' extent**, which takes in their control points and any lines that leave no mark. Only a huge field of a shape that's a tiny part of that extent has smaller ones.
 
+Away from its border, a symbol has no hole, and no speck shows around it. A pixel is *clear* if its center is **one and a half texels or more** from the true border. When a field is drawn at its stored size or larger, at any offset, a clear pixel gets all of the fill if it's inside the shape, and none if it's outside. That goes for single fields, for atlases and for the shader below. There are two exceptions, where a clear pixel may be partly covered, but is never on the wrong side, so the checker never counts it as wrong:
+- **Beyond a tip or a notch of under 60 degrees,** which is where that corner is the border's nearest point.
+- **With a reach of over 20.**
+
+NOTES.md asks about two rare cases that fall short: several lone corners that face each other from hardly three texels apart, and texels that are under a 50,000th of the outlines' extent.
+
 A symbol may be built from parts. Outlines that run along the same line, curve or arc leave no seam, wherever each is divided. Two curves count as one where they run side by side **within a 20,000th of the larger one's size**, which is the longer side of the box around its control points. An arc counts as curves of up to 45 degrees each. Parts whose coordinates were rounded more coarsely than that can still show a seam.
 
 That limit is only for curves. Straight sides count as touching where they differ just by the rounding of floats, which is **within 1e-14 of the outlines' largest coordinate** (1e-13 from left to right). Any wider gap between them can show a seam. So can a narrower level one, in the rare case that a row of texels is just that 1e-14 above it. So give parts that share a straight side exact coordinates.
@@ -111,6 +117,8 @@ fn main() {
 
 The *span* is the longest side of any shape. A shape that long gets just the field that `bake` gives it at `size`. The others have texels of the same size, and as few as hold the shape and its margins. The checker enlarges them all alike, so that the span has `enlarged_size` pixels. Its errors, and its limits on thin parts, are then **fractions of the span, and not of each symbol.** One blank symbol makes a size's error infinite.
 
+**A shape that's only a few hundredths of a texel long, or less, can have a blot on its outline or its glow,** beyond a narrow tip. That mostly takes a reach of 8 or more, but at a thousandth of a texel, 4 can be enough. The fill isn't affected, and the checker doesn't measure it.
+
 Cells are set in rows, tallest first, with ties in the given order. A texel of 0 separates each from the others and from the edges, and every other texel outside them is 0 too.
 
 Baking fails with the first of these that applies: `:no_symbols`, `:repeated_name`, `:tiny_shape` for one under a thousandth of the span, `:too_small` for the reach, `:too_wide` for the texture, and `:too_tall` for over 16,384 rows. Those that are about a symbol hold the first such symbol's name. Checking fails if baking would at any of its sizes.
@@ -168,7 +176,7 @@ These are bench/main.stet's times for a shield with a cross cut out of it, on on
 | Job | Time |
 |-|-|
 | Make the shape | 0.11 ms |
-| Bake 32 texels | 0.06 ms |
+| Bake 32 texels | 0.08 ms |
 | Check one size, at the default 1,024 pixels | 0.75 ms |
 | Draw at 64 pixels, with an outline and a glow | 0.01 ms |
 | The same at 1,024 pixels | 1.4 ms |
@@ -180,7 +188,12 @@ test/large_atlases.stet makes 2,500 stars, bakes them into an atlas of 1,051 by 
 - In each loop of a shape's traced border, two sides that meet at a turn of more than 8.13 degrees never get the same set of channels. `colored_loops` returns just those sides, with those channels. Tracing that border from the outlines is only tested.
 - A channel's distance is always to the line of a side that has that channel, unless none was found. That the nearest such side is found is only tested.
 - Within 1.4 texels of the nearest side that was found, or half the reach if that's more, each channel of a texel is measured as its own distance. The exceptions are a channel with no side in sight, and a texel that had to be moved to the other side of the border.
-- If the lone corners are all in their places as measured, they still are in the field that `bake` returns. If there's no clash either, that field has exactly the measured texels. Mending a clash never takes a lone corner out of its place. These three go by the package's own list of lone corners, and its own samples around them and of clashes, which are only tested. So is putting back a corner that starts out of place.
+- If the lone corners are all in their places as measured, they still are in the field that `bake` returns. If there's no clash or hole either, that field has exactly the measured texels. Mending a clash or filling a hole never takes a lone corner out of its place. These three go by the package's own list of lone corners, its own samples around them and of clashes, and its own search for holes, which are only tested. So is putting back a corner that starts out of place.
+
+**Holes**
+- The search for holes works out a bound for each small square between the texels' centers. With exact bilinear filtering, the median is at least that bound at every point of the square, so no dip can fall between samples.
+- Filling holes only moves channels further to their texel's own side of the border.
+- That the search looks at all the squares it should, and that filling leaves no hole, are only tested.
 
 **Medians and sizes**
 - In every field that `bake` returns, each texel's median is 128 or more exactly when `shape.contains` its center. That `contains` follows the curves correctly is only tested, against a count of turns around the point, and it sees curves that run together as one.
@@ -208,6 +221,7 @@ test/large_atlases.stet makes 2,500 stars, bakes them into an atlas of 1,051 by 
 - It still makes 14 checks at run time, and panics if one fails. Each says what it assumes, such as that a traced border closes, and `stet check -v` lists them. No input is known to fail one. The other proofs are about calls that don't panic. A caller's own mistake, such as asking for a texel that's off the field, panics too.
 
 ## What's only tested
+- That clear pixels are right, on generated polygons, crossing strokes, facing tips, curves and an atlas's shorter symbols, with reaches of up to 8 for all of them, 20 for polygons and 126 for single ones. Also beside generated curves in fields of thousands of texels, and by test/solid_strokes.stet, for four symbols at 49 sizes and four reaches. The shader's formula is the one that `draw` uses, but the shader itself hasn't been run.
 - That parts leave no seam, and that real gaps stay, on generated parts and the single outlines of what they fill.
 - That a stem or a slot stays whole beside sides that are level but for rounding, on generated ones.
 - That the default enlargement sees thin gaps and strokes, on generated ones of the least width and length, at any slope and any place among the pixels.
@@ -219,4 +233,4 @@ test/large_atlases.stet makes 2,500 stars, bakes them into an atlas of 1,051 by 
 - That an outline has its width and its miters, on generated corners, notches and discs, with reaches of up to 8.
 - That a shape of under a texel, as an atlas can have, shows no ink away from it, on generated triangles with tips of 20 degrees or more and reaches of up to 8.
 - That the package can be added to a new project, by test/adding.sh.
-- The distances' values, the removal of specks between texels, the mixing of colors, which outlines are refused, and reading SVG paths.
+- The distances' values, the removal of specks in an outline or near the border, the mixing of colors, which outlines are refused, and reading SVG paths.
