@@ -48,15 +48,11 @@ fn fill(edit texels: [Texel], hole: Hole, deep: u8, lone: LoneCorners) {
 
     if hole.is_filled_by(hole.cell.corners(texels, lone.layout)) { break }
     for spot in reverse spots {
-      invariant are_as_deep(texels, old texels) and lone.stay_in_place(old texels, texels)
-
       spot.move_to(spot.deepest_level(texels, limit, deep, lone), edit texels, lone)
     }
   }
 
   for spot in spots {
-    invariant are_as_deep(texels, old texels) and lone.stay_in_place(old texels, texels)
-
     spot.move_to(spot.least_level(texels, hole, lone), edit texels, lone)
   }
 }

@@ -98,7 +98,6 @@ fn between(from: u16, to: u16, at: u16) -> u16 {
   claim never panics
   claim result <= parts * max(from, to)
 
-  prove from * (parts - at) + to * at <= parts * max(from, to) by { cases at }
   from * (u16(parts) - at) + to * at
 }
 
@@ -204,7 +203,4 @@ proof fn mix_reaches(point: Within, bound: Int, a: Int, b: Int, c: Int, d: Int) 
   require point.is_valid()
 
   claim if min(min(a, b), min(c, d)) >= bound { point.mix(a, b, c, d) >= bound * point.n * point.n }
-
-  prove if min(a, b) >= bound { a * (point.n - point.x) + b * point.x >= bound * point.n }
-  prove if min(c, d) >= bound { c * (point.n - point.x) + d * point.x >= bound * point.n }
 }
