@@ -232,5 +232,5 @@ test/large_atlases.stet makes 2,500 stars, bakes them into an atlas of 1,051 by 
 - That no box shows around a symbol, on generated shapes, sizes, bands and placements, with reaches of up to 5, and on one shape with reaches of up to 126.
 - That an outline has its width and its miters, on generated corners, notches and discs, with reaches of up to 8.
 - That a shape of under a texel, as an atlas can have, shows no ink away from it, on generated triangles with tips of 20 degrees or more and reaches of up to 8.
-- That the package can be added to a new project, by test/adding.sh.
+- That the package can be added to a new project, by slow/adding.sh, which has to be run by hand.
 - The distances' values, the removal of specks in an outline or near the border, the mixing of colors, which outlines are refused, and reading SVG paths.
