@@ -1,9 +1,7 @@
 # Notes
 
 ## Open questions
-Where a lone corner's place and a clear pixel need the same channels, which comes first? The corner does now, by rule 10, so rule 18 can fall short where several lone corners face each other from hardly three texels apart. That was seen in one of 800,000 shapes that were made to crowd them, and a clear pixel there gets 94% of the fill: `M-12-12H12V12H-12ZM2.07708 1.57707L7.87428 3.12383L3.62389 7.37426ZM-1.16018 1.48934L-2.85367 7.24539L-7.06563 2.5503ZM-1.07708-1.57708L-6.9055-3.00169L-2.50169-7.4055ZM2.07708-1.57708L3.56964-7.38847L7.88847-3.06964Z`, even-odd, at 28 texels with a reach of 1.
-
-May rule 18 have a limit on the outlines' extent, as rule 10 has? A curve that's under a 65,000th of the extent is traced as one chord, so with texels of under a 50,000th, a clear pixel beside one may be partly covered. That takes a shape that's a small part of its own outlines, such as under an 800th at 64 texels.
+May a shadow leave its field's rectangle? Its offset was given no limit, but rule 6 keeps everything in that rectangle, and a picture of the whole field has no room beyond it. So rule 6 wins, and a shadow that wouldn't fit is refused as `:beyond_reach`, since cutting it off would show the box. Baking with more reach makes room for it.
 
 ## What must always hold
 1. Edges that meet at a sharp corner never get the same set of channels.
@@ -11,7 +9,7 @@ May rule 18 have a limit on the outlines' extent, as rule 10 has? A curve that's
 3. A size whose measured error exceeds the tolerance is never recommended.
 4. The recommended size is the smallest tried one that meets the tolerance, and there is one whenever any does.
 5. Outlines may run either way, overlap or touch. Where they touch along a line or a curve, no seam shows inside the symbol, and no ghost outside it. Straight sides touch within the limit that README.md gives, which leaves out one rare seam on level sides.
-6. A symbol, with its outline and glow, never spills out of its field's rectangle, and shows no box around it.
+6. A symbol, with its outline, glow and shadow, never spills out of its field's rectangle, and shows no box around it.
 7. Outlines that run along the same curve or arc give the symbol of the single outline of what they fill, under either fill rule, wherever each starts or is divided. A stretch that they bury or cancel has no loop, corner, outline or glow, and doesn't count in the shape's size.
 8. A gap or a stroke that's wider than a thousandth of the shape's longer side stays, and sharp tips stay sharp. Only a tiny remnant of outlines that cancel may lose a thin one, within the limits that README.md gives.
 9. A corner is as sharp on round coordinates as on any others nearby, whether it points in or out, has straight or curved sides, or has an outline.
@@ -23,7 +21,10 @@ May rule 18 have a limit on the outlines' extent, as rule 10 has? A curve that's
 15. An atlas's size at which any symbol's measured error exceeds the tolerance is never recommended, and the smallest at which none does always is.
 16. A saved atlas loads back exactly as it was, and no bytes make loading panic.
 17. The package can be added to a new project: `stet add` proves all that it needs to, and exits with 0.
-18. Away from its border, a symbol has no hole, and no speck shows around it. Drawn at its stored size or larger, a pixel that's one and a half texels or more from the border gets all of the fill or none. Beyond a tip or a notch of under 60 degrees, and with a reach of over 20, it only has to be on the right side. Corners stay as sharp for it, and outlines keep their widths and miters.
+18. Away from its border, a symbol has no hole, and no speck shows around it. Drawn at its stored size or larger, a pixel that's one and a half texels or more from the border gets all of the fill or none. Beyond a tip or a notch of under 60 degrees, and with a reach of over 20, it only has to be on the right side. Corners stay as sharp for it, and outlines keep their widths and miters. It holds for texels of at least a 50,000th of the outlines' extent. Where crowded lone corners and a clear pixel need the same channels, the corner comes first.
+19. A shadow is the fill and the outline together, moved by its offset, and its corners are as sharp as theirs.
+20. A shadow never changes a pixel that the fill and the outline wholly cover, even if they're translucent. With an offset of (0, 0), it changes none.
+21. A style with no shadow pays nothing for shadows: it draws the same pixels, as fast.
 
 ## Other rules
 - A sharp corner is a point where the visible border turns by more than 8.13 degrees. Curves are followed in chords that stray up to 2 degrees from them, so a turn of 4 to 12 degrees at the end of a curve may count or not.
@@ -43,6 +44,9 @@ May rule 18 have a limit on the outlines' extent, as rule 10 has? A curve that's
 - Channels stop at `reach + 1.5` texels from the border. Where two unrelated edges would mix into a speck, a channel is moved toward its texel's median, so it's no longer a plain distance. Keeping a lone corner in its place comes first, and may move a channel too. Filling a hole moves channels further to their texel's side, sparing the texels that are nearest to the border. It only moves a median if it has to, as where a miter runs close by another side, and never past the texel's true distance.
 - Outlines and glows are measured in texels, and so grow with the symbol. If together they're wider than the field's reach, drawing fails with `:beyond_reach`.
 - An outline is outside the fill, and a glow is outside that. Neither shows through a translucent fill.
+- A shadow's offset that isn't finite is refused as `:bad_offset`. That comes after `:bad_placement`, and before `:beyond_reach`. A shadow is refused whatever its color or the scale, even if nothing would be drawn.
+- The room for a shadow is the margin of `reach + 1` texels, on every side. The half texel or less that a shape may have to spare, where it doesn't fill a whole number of texels, isn't counted for the outline's width and the offset.
+- At an edge, a shadow gets as much of a pixel as it covers beyond what the symbol does. So where its edge meets the symbol's from the other side, as when a stroke is moved by just its own width, up to half of the background can show in a line of one pixel.
 - An outline's corners are mitered in the texels, and round off from half the reach outward, or from 1.4 texels if that's more. As drawn, the miter has its full width until a texel short of that. With a reach of 3 or more, it loses at most a fifth of a texel for the rest of the way, or half a byte's step more in a reach of over 8.
 - An outline has its width to within a twentieth of a texel and half a byte's step, beside a straight side or a gentle curve that has no other side near it. Where two sides' outlines meet, the crease may fill in by half a texel.
 - Colors are mixed as they're stored, with no gamma correction.
