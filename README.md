@@ -9,7 +9,9 @@ Away from its border, a symbol has no hole, and no speck shows around it. A pixe
 - **Beyond a tip or a notch of under 60 degrees,** which is where that corner is the border's nearest point.
 - **With a reach of over 20.**
 
-NOTES.md asks about two rare cases that fall short: several lone corners that face each other from hardly three texels apart, and texels that are under a 50,000th of the outlines' extent.
+The rule on clear pixels also has two limits, which are seldom met:
+- **A lone corner's place comes first.** Where several face each other from hardly three texels apart, a corner and a clear pixel can need the same channels, and the pixel may then be partly covered.
+- **It holds for texels of at least a 50,000th of the outlines' extent.** Smaller ones take a shape that's a small part of its own outlines, such as under an 800th at 64 texels. A clear pixel beside a tiny curve may then be partly covered.
 
 A symbol may be built from parts. Outlines that run along the same line, curve or arc leave no seam, wherever each is divided. Two curves count as one where they run side by side **within a 20,000th of the larger one's size**, which is the longer side of the box around its control points. An arc counts as curves of up to 45 degrees each. Parts whose coordinates were rounded more coarsely than that can still show a seam.
 
