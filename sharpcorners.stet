@@ -16,7 +16,7 @@ import ./core/coloring
 import ./core/comparing
 import ./core/curves
 import ./core/drawing {
-  has_proportions, is_beyond_reach, is_good_place, is_same_outside, rectangle_of,
+  has_bad_offset, has_proportions, is_beyond_reach, is_good_place, is_same_outside, rectangle_of,
 }
 import ./core/field as fields
 import ./core/filling
@@ -56,6 +56,7 @@ pub type Texture = textures.Texture
 pub type Color = images.Color
 pub type Image = images.Image
 pub type Band = drawing.Band
+pub type Shadow = drawing.Shadow
 pub type Style = drawing.Style
 pub type Placement = drawing.Placement
 pub type DrawError = drawing.DrawError
@@ -109,10 +110,14 @@ pub fn bake(shape: Shape, size: Length, reach: Reach = 0) -> Field fails TooSmal
 
 // Draws a field over what's in the picture. Any part that's off the picture is left out.
 pub fn draw(edit image: Image, field: Field, placement: Placement, style: Style) fails DrawError {
-  // It only fails for a bad placement or for bands that are too wide, and then draws nothing.
+  // It only fails for a bad placement or offset, or for a style that needs more reach, and then
+  // draws nothing.
   claim (fails :bad_placement) == not is_good_place(placement, field.layout)
+  claim (fails :bad_offset) == (is_good_place(placement, field.layout) and has_bad_offset(style))
   claim fails
-    == (not is_good_place(placement, field.layout) or is_beyond_reach(style, field.layout))
+    == (not is_good_place(placement, field.layout)
+      or has_bad_offset(style)
+      or is_beyond_reach(style, field.layout))
   claim if fails { identical(image, old image) }
 
   // A pixel that's outside the field's rectangle is left alone.
@@ -123,8 +128,11 @@ pub fn draw(edit image: Image, field: Field, placement: Placement, style: Style)
 
 // Returns a new picture of the whole field, margins included, whose longer side has `size` pixels.
 pub fn render(field: Field, size: Length, style: Style) -> Image fails DrawError {
-  claim fails == is_beyond_reach(style, field.layout)
-  claim if fails { fails :beyond_reach }
+  claim fails == (has_bad_offset(style) or is_beyond_reach(style, field.layout))
+  claim if fails {
+    if has_bad_offset(style) { fails :bad_offset } else { fails :beyond_reach }
+  }
+
   claim if succeeds { has_proportions(result, field.layout, size) }
 
   drawing.render(field, size, style)

@@ -1,4 +1,4 @@
-// Draws a field at any size, with an outline and a glow if they're wanted.
+// Draws a field at any size, with an outline, a glow and a shadow if they're wanted.
 import vectors { vec2 }
 import ./curves { Point }
 import ./field { Field, Layout, Length }
@@ -8,21 +8,25 @@ import ./sampling { Sampler, low_byte }
 // A band around the shape. Its width is in texels, so it grows with the symbol.
 pub data Band { color: Color, width: F64 } where width >= 0.0
 
-// The outline lies outside the fill, and the glow fades away outside that. Neither shows through a
-// translucent fill.
-pub data Style { fill: Color, outline: Band? = none, glow: Band? = none }
+// The fill and the outline together, in one color, moved right and down by `offset` texels.
+pub data Shadow { color: Color, offset: Point }
+
+// The outline lies outside the fill, the glow fades away outside that, and the shadow is under them
+// all. None of them shows through a translucent fill or outline.
+pub data Style { fill: Color, outline: Band? = none, glow: Band? = none, shadow: Shadow? = none }
 
 // The shape's point p is drawn at `offset + p * scale`, in pixels.
 pub data Placement { offset: Point, scale: F64 }
 
-pub type DrawError = beyond_reach | bad_placement
+pub type DrawError = beyond_reach | bad_placement | bad_offset
 
 pub DrawError is Shown {
   fn text(self) -> Text {
     match self {
       :beyond_reach =>
-        "the outline and the glow are wider than the reach that the field was baked with"
+        "the outline, the glow or the shadow needs more reach than the field was baked with"
       :bad_placement => "the field's place has to be finite, and its scale can't be negative"
+      :bad_offset => "the shadow's offset has to be finite"
     }
   }
 }
@@ -35,16 +39,25 @@ type Paint {
   fill: [F32; 4],
   outline: [F32; 4],
   glow: [F32; 4],
+  shadow: [F32; 4],
 }
 
 // For each column of samples, the total of how much the fill, the outline and the glow cover.
 type Sums { fill: List<F32>, outline: List<F32>, glow: List<F32> }
   where outline.size == fill.size, glow.size == fill.size
 
+// Samples the field a second time, for a shadow. `depths` has the last row that was read. If the
+// field is averaged, `sums` has the total of how much of the shadow shows in each column.
+type ShadowRows { sampler: Sampler, first_y: F64, depths: List<F32>, sums: List<F32> }
+  where depths.size == sampler.count, sums.size == sampler.count
+
 // Returns a new picture of the whole field, margins included, whose longer side has `size` pixels.
 pub fn render(field: Field, size: Length, style: Style) -> Image fails DrawError {
-  claim fails == is_beyond_reach(style, field.layout)
-  claim if fails { fails :beyond_reach }
+  claim fails == (has_bad_offset(style) or is_beyond_reach(style, field.layout))
+  claim if fails {
+    if has_bad_offset(style) { fails :bad_offset } else { fails :beyond_reach }
+  }
+
   claim if succeeds { has_proportions(result, field.layout, size) }
 
   (width, height) = (field.layout.width * size, field.layout.height * size)
@@ -56,8 +69,11 @@ pub fn render(field: Field, size: Length, style: Style) -> Image fails DrawError
 // Draws a field over what's in the picture. Any part that's off the picture is left out.
 pub fn draw(edit image: Image, field: Field, placement: Placement, style: Style) fails DrawError {
   claim (fails :bad_placement) == not is_good_place(placement, field.layout)
+  claim (fails :bad_offset) == (is_good_place(placement, field.layout) and has_bad_offset(style))
   claim fails
-    == (not is_good_place(placement, field.layout) or is_beyond_reach(style, field.layout))
+    == (not is_good_place(placement, field.layout)
+      or has_bad_offset(style)
+      or is_beyond_reach(style, field.layout))
   claim if fails { identical(image, old image) }
   claim is_same_outside(image, old image, rectangle_of(field.layout, placement))
 
@@ -85,8 +101,15 @@ pub spec fn is_good_place(placement: Placement, layout: Layout) -> Bool {
   layout.texel_size * placement.scale >= 0.0 and rectangle_of(layout, placement).high.is_finite()
 }
 
+pub spec fn has_bad_offset(style: Style) -> Bool {
+  style.shadow is some(shadow) and not shadow.offset.is_finite()
+}
+
+// The bands are wider than the reach, or the shadow would leave the field's rectangle.
 pub spec fn is_beyond_reach(style: Style, layout: Layout) -> Bool {
   width_of(style.outline) + width_of(style.glow) > F64(layout.reach)
+    or (style.shadow is some(shadow)
+      and width_of(style.outline) + shadow.offset.max_abs_component() > F64(layout.reach + 1))
 }
 
 spec fn width_of(band: Band?) -> F64 {
@@ -123,16 +146,15 @@ fn draw_texels(edit image: Image, field: Field, corner: Point, zoom: F64, style:
   spec is_placed = zoom >= 0.0 and rectangle.high.is_finite()
 
   claim (fails :bad_placement) == not is_placed
-  claim fails == (not is_placed or is_beyond_reach(style, field.layout))
+  claim (fails :bad_offset) == (is_placed and has_bad_offset(style))
+  claim fails == (not is_placed or has_bad_offset(style) or is_beyond_reach(style, field.layout))
   claim if fails { identical(image, old image) }
   claim is_same_outside(image, old image, rectangle)
 
   layout = field.layout
   far_corner = corner + vec2(F64(layout.width), F64(layout.height)) * zoom
   if not (zoom >= 0.0 and far_corner.is_finite()) { fail :bad_placement }
-  if (style.outline?.width else 0.0) + (style.glow?.width else 0.0) > F64(layout.reach) {
-    fail :beyond_reach
-  }
+  check_style(style, field)
 
   (left, right) = pixels_between(corner.x, far_corner.x, image.width)
   (top, bottom) = pixels_between(corner.y, far_corner.y, image.height)
@@ -153,21 +175,58 @@ fn draw_texels(edit image: Image, field: Field, corner: Point, zoom: F64, style:
   var sampler = Sampler.new(field, first.x, step, count), depths = List.filled(count, F32(0))
   zeros = List.filled(if is_averaged { count } else { 0 }, F32(0))
   var sums = Sums { fill: zeros, outline: zeros, glow: zeros }
+  var shadow: ShadowRows? = if style.shadow is some(it) {
+    ShadowRows.new(field, first - it.offset, step, count)
+  } else {
+    none
+  }
+
   for y in top..bottom {
     edit row = image.pixels[y * image.width + left..y * image.width + right]
     if not is_averaged {
       sampler.read_row(first.y + F64(y - top) * step, edit depths)
-      paint.draw_samples(depths, edit row)
+      if edit shadow is some(rows) {
+        rows.read(F64(y - top) * step)
+        paint.draw_with_shadow(depths, rows.depths, edit row)
+      } else {
+        paint.draw_samples(depths, edit row)
+      }
     } else {
       sums.reset()
+      if edit shadow is some(rows) { rows.sums.fill(0.0) }
       for n in (y - top) * fold..(y - top + 1) * fold {
         sampler.read_row(first.y + F64(n) * step, edit depths)
         paint.add_samples(depths, edit sums)
+        if edit shadow is some(rows) {
+          rows.read(F64(n) * step)
+          paint.add_shadow(depths, rows.depths, edit rows.sums)
+        }
       }
 
-      paint.draw_sums(sums, fold, F32((step * zoom).powi(2)), edit row)
+      weight = F32((step * zoom).powi(2))
+      if shadow is some(rows) {
+        paint.draw_sums_with_shadow(sums, rows.sums, fold, weight, edit row)
+      } else {
+        paint.draw_sums(sums, fold, weight, edit row)
+      }
     }
   }
+}
+
+// Refuses a style that can't be drawn whole inside the field's rectangle.
+fn check_style(style: Style, field: Field) fails DrawError {
+  claim fails == (has_bad_offset(style) or is_beyond_reach(style, field.layout))
+  claim if fails {
+    if has_bad_offset(style) { fails :bad_offset } else { fails :beyond_reach }
+  }
+
+  (reach, outline_width) = (field.layout.reach, style.outline?.width else 0.0)
+  if style.shadow is some(Shadow { offset, .. }) {
+    if not offset.is_finite() { fail :bad_offset }
+    if outline_width + offset.max_abs_component() > F64(reach + 1) { fail :beyond_reach }
+  }
+
+  if outline_width + (style.glow?.width else 0.0) > F64(reach) { fail :beyond_reach }
 }
 
 // Where the first pixel's square of samples starts, in texels. `start` is where that pixel does, in
@@ -182,6 +241,22 @@ fn Sums.reset(edit self) {
   @fill.fill(0.0)
   @outline.fill(0.0)
   @glow.fill(0.0)
+}
+
+// `first` is where the top left sample is, in texels from the field's corner.
+fn ShadowRows.new(field: Field, first: Point, step: F64, count: Size) -> ShadowRows {
+  claim result.sampler.count == count
+
+  zeros = List.filled(count, F32(0))
+  sampler = Sampler.new(field, first.x, step, count)
+  ShadowRows { sampler, first_y: first.y, depths: zeros, sums: zeros }
+}
+
+// Reads the row that's `down` texels below the first.
+fn ShadowRows.read(edit self, down: F64) {
+  claim @sampler.count == old @sampler.count
+
+  @sampler.read_row(@first_y + down, edit @depths)
 }
 
 // Returns the first pixel that overlaps a range, and the one after the last.
@@ -214,18 +289,36 @@ fn Paint.new(style: Style, samples_per_texel: F64) -> Paint {
     fill: style.fill.premultiplied(),
     outline: outline.color.premultiplied(),
     glow: glow.color.premultiplied(),
+    shadow: (style.shadow?.color else Color.transparent()).premultiplied(),
   }
 }
 
-// The next three functions keep to plain numbers, since a record or a loop in one of them would
-// stop its callers' loops from being vectorized.
+// The inline functions from here to `blend` keep to plain numbers, since a record or a loop in one
+// of them would stop its callers' loops from being vectorized.
+
+// How much of a sample the fill and the outline cover together.
+inline fn Paint.solid_at(self, depth: F32) -> F32 {
+  ((depth + @outline_width) * @sharpness + 0.5).clamp(0.0, 1.0)
+}
+
+// The glow's strength, from 0 to 1.
+inline fn Paint.glow_at(self, depth: F32) -> F32 {
+  nearness = ((depth + @outline_width) * @glow_slope + 1.0).clamp(0.0, 1.0)
+  nearness * nearness
+}
 
 // How much of a sample the fill, the outline and the glow each cover.
 inline fn Paint.shares_at(self, depth: F32) -> (F32, F32, F32) {
   fill = (depth * @sharpness + 0.5).clamp(0.0, 1.0)
-  solid = ((depth + @outline_width) * @sharpness + 0.5).clamp(0.0, 1.0)
-  nearness = ((depth + @outline_width) * @glow_slope + 1.0).clamp(0.0, 1.0)
-  (fill, solid - fill, nearness * nearness * (1.0 - solid))
+  solid = @solid_at(depth)
+  (fill, solid - fill, @glow_at(depth) * (1.0 - solid))
+}
+
+// How much of a sample the shadow shows in, past the symbol and through the glow. The symbol's part
+// is subtracted, since multiplying by the rest would leave a fringe where they share an edge.
+inline fn Paint.shadow_at(self, depth: F32, shadow_depth: F32) -> F32 {
+  exposed = (@solid_at(shadow_depth) - @solid_at(depth)).clamp(0.0, 1.0)
+  exposed * (1.0 - @glow_at(depth) * (@glow[3] / 255.0))
 }
 
 inline fn Paint.channel(self, c: Int, fill: F32, outline: F32, glow: F32) -> F32 {
@@ -235,12 +328,41 @@ inline fn Paint.channel(self, c: Int, fill: F32, outline: F32, glow: F32) -> F32
 }
 
 inline fn Paint.over(self, pixel: u32, fill: F32, outline: F32, glow: F32) -> u32 {
-  alpha = @channel(3, fill, outline, glow)
+  blend(
+    pixel,
+    @channel(0, fill, outline, glow),
+    @channel(1, fill, outline, glow),
+    @channel(2, fill, outline, glow),
+    @channel(3, fill, outline, glow),
+  )
+}
+
+// This and its callers are kept apart from the plain ones, so that a style with no shadow does none
+// of a shadow's arithmetic.
+inline fn Paint.over_with_shadow(
+  self,
+  pixel: u32,
+  fill: F32,
+  outline: F32,
+  glow: F32,
+  shadow: F32,
+) -> u32 {
+  blend(
+    pixel,
+    @channel(0, fill, outline, glow) + @shadow[0] * shadow,
+    @channel(1, fill, outline, glow) + @shadow[1] * shadow,
+    @channel(2, fill, outline, glow) + @shadow[2] * shadow,
+    @channel(3, fill, outline, glow) + @shadow[3] * shadow,
+  )
+}
+
+// Lays a premultiplied color over a pixel.
+inline fn blend(pixel: u32, red: F32, green: F32, blue: F32, alpha: F32) -> u32 {
   uncovered = 1.0 - alpha * (1.0 / 255.0)
   to_pixel(
-    @channel(0, fill, outline, glow) + low_byte(pixel) * uncovered,
-    @channel(1, fill, outline, glow) + low_byte(pixel >> 8) * uncovered,
-    @channel(2, fill, outline, glow) + low_byte(pixel >> 16) * uncovered,
+    red + low_byte(pixel) * uncovered,
+    green + low_byte(pixel >> 8) * uncovered,
+    blue + low_byte(pixel >> 16) * uncovered,
     alpha + low_byte(pixel >> 24) * uncovered,
   )
 }
@@ -251,6 +373,16 @@ simd fn Paint.draw_samples(self, depths: [F32], edit pixels: [u32]) {
   for i in 0..pixels.size {
     (fill, outline, glow) = @shares_at(depths[i])
     pixels[i] = @over(pixels[i], fill, outline, glow)
+  }
+}
+
+simd fn Paint.draw_with_shadow(self, depths: [F32], shadow_depths: [F32], edit pixels: [u32]) {
+  require depths.size == pixels.size, shadow_depths.size == pixels.size
+
+  for i in 0..pixels.size {
+    (fill, outline, glow) = @shares_at(depths[i])
+    shadow = @shadow_at(depths[i], shadow_depths[i])
+    pixels[i] = @over_with_shadow(pixels[i], fill, outline, glow, shadow)
   }
 }
 
@@ -267,16 +399,47 @@ simd fn Paint.add_samples(self, depths: [F32], edit sums: Sums) {
   }
 }
 
+simd fn Paint.add_shadow(self, depths: [F32], shadow_depths: [F32], edit sums: [F32]) {
+  require depths.size == sums.size, shadow_depths.size == sums.size
+
+  for i in 0..sums.size { sums[i] += @shadow_at(depths[i], shadow_depths[i]) }
+}
+
 // Each pixel has `fold` columns of `fold` samples, and `weight` is a sample's part of its area.
 fn Paint.draw_sums(self, sums: Sums, fold: Length, weight: F32, edit pixels: [u32]) {
   require sums.fill.size == pixels.size * fold
 
   for x, edit pixel in pixels {
-    var fill = F32(0), outline = F32(0), glow = F32(0)
-    for i in x * fold..(x + 1) * fold {
-      (fill, outline, glow) = (fill + sums.fill[i], outline + sums.outline[i], glow + sums.glow[i])
-    }
-
+    (fill, outline, glow) = sums.of_pixel(x, fold)
     pixel = @over(pixel, fill * weight, outline * weight, glow * weight)
   }
+}
+
+fn Paint.draw_sums_with_shadow(
+  self,
+  sums: Sums,
+  shadow_sums: [F32],
+  fold: Length,
+  weight: F32,
+  edit pixels: [u32],
+) {
+  require sums.fill.size == pixels.size * fold, shadow_sums.size == sums.fill.size
+
+  for x, edit pixel in pixels {
+    (fill, outline, glow) = sums.of_pixel(x, fold)
+    shadow = shadow_sums[x * fold..(x + 1) * fold].sum()
+    pixel =
+      @over_with_shadow(pixel, fill * weight, outline * weight, glow * weight, shadow * weight)
+  }
+}
+
+inline fn Sums.of_pixel(self, x: Size, fold: Length) -> (F32, F32, F32) {
+  require (x + 1) * fold <= @fill.size
+
+  var fill = F32(0), outline = F32(0), glow = F32(0)
+  for i in x * fold..(x + 1) * fold {
+    (fill, outline, glow) = (fill + @fill[i], outline + @outline[i], glow + @glow[i])
+  }
+
+  (fill, outline, glow)
 }

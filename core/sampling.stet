@@ -51,8 +51,9 @@ inline fn locate(position: F64, length: Length) -> (Int, F32) {
 }
 
 // Fills `depths` with how far inside the shape each sample is, in texels. `y` is in texels from the
-// field's top. It's fastest when each call is a little below the last.
-pub fn Sampler.read_row(edit self, y: F64, edit depths: [F32]) {
+// field's top. It's fastest when each call is a little below the last. Without `inline`, drawing a
+// small symbol takes up to 8% more instructions.
+pub inline fn Sampler.read_row(edit self, y: F64, edit depths: [F32]) {
   require depths.size == @count
 
   claim @count == old @count

@@ -1,0 +1,149 @@
+// Drop shadows, on a square whose texels are 10 units.
+import sharpcorners { Atlas, Band, Color, Field, Image, Placement, Reach, Shadow, Style }
+import vectors { vec2 }
+import ./symbols { block, known, named, star }
+
+const white = Color.hex(0xffffff)
+const black = Color.hex(0x000000)
+const red = Color.hex(0xff0000)
+const blue = Color.hex(0x0000c8)
+const placement = Placement { offset: vec2(50.0, 50.0), scale: 1.0 }
+
+fn square(reach: Reach = 4) -> Field { sharpcorners.bake(block().shape, 12 + 2 * reach, reach) }
+
+fn shadowed(x: F64, y: F64, color: Color = black) -> Style {
+  Style { fill: white, shadow: Shadow { color, offset: vec2(x, y) } }
+}
+
+fn outlined(style: Style, width: F64 = 1.0) -> Style {
+  Style { ..style, outline: Band { color: red, width } }
+}
+
+fn drawn(field: Field, style: Style) -> Image {
+  var image = Image.new(200, 200, blue)
+  sharpcorners.draw(edit image, field, placement, style)
+  image
+}
+
+// Each channel may be off by 2.
+fn expect_color(image: Image, expected: Color, pixels: [(Int, Int)]) {
+  for (x, y) in pixels {
+    color = image.color_at(x, y)
+    expect (Int(color.red) - Int(expected.red)).abs() <= 2
+    expect (Int(color.green) - Int(expected.green)).abs() <= 2
+    expect (Int(color.blue) - Int(expected.blue)).abs() <= 2
+    expect color.alpha == expected.alpha
+  }
+}
+
+test "a shadow is the symbol, moved right and down" {
+  image = drawn(square(), shadowed(2.0, 1.0))
+  expect_color(image, white, [(100, 100)])
+  expect_color(image, black, [(160, 100), (100, 155), (168, 158)])
+  expect_color(image, blue, [(171, 158), (168, 161), (160, 55), (60, 155)])
+}
+
+test "a shadow may be translucent, and its offset negative or a fraction" {
+  image = drawn(square(), shadowed(-1.5, 0.0, Color { ..black, alpha: 128 }))
+  expect_color(image, Color { red: 0, green: 0, blue: 100 }, [(37, 100), (37, 52)])
+  expect_color(image, blue, [(33, 100), (160, 100)])
+}
+
+test "the outline casts a shadow too" {
+  image = drawn(square(), outlined(shadowed(1.0, 1.0)))
+  expect_color(image, red, [(155, 100)])
+  expect_color(image, black, [(165, 100), (165, 165)])
+  expect_color(image, blue, [(172, 100), (165, 45)])
+}
+
+test "a shadow doesn't show through a translucent fill, as a black copy does" {
+  faded = Color { ..white, alpha: 128 }
+  image = drawn(square(), Style { ..shadowed(2.0, 1.0), fill: faded })
+  expect_color(image, Color { red: 128, green: 128, blue: 228 }, [(55, 55), (100, 100)])
+  expect_color(image, black, [(160, 100)])
+
+  var twice = Image.new(200, 200, blue)
+  moved = Placement { offset: vec2(70.0, 60.0), scale: 1.0 }
+  sharpcorners.draw(edit twice, square(), moved, Style { fill: black })
+  sharpcorners.draw(edit twice, square(), placement, Style { fill: faded })
+  expect_color(twice, Color { red: 128, green: 128, blue: 128 }, [(100, 100)])
+}
+
+test "the glow lies over the shadow, and casts none" {
+  glow = Band { color: Color.hex(0x00ff00), width: 2.0 }
+  image = drawn(square(), Style { ..shadowed(1.0, 0.0), glow })
+  expect_color(image, Color { red: 0, green: 135, blue: 0 }, [(155, 100)])
+  expect_color(image, Color { red: 0, green: 14, blue: 189 }, [(165, 100)])
+  expect_color(image, blue, [(175, 100)])
+}
+
+test "a shadow that isn't moved is wholly hidden" {
+  (field, size) = (sharpcorners.bake(star().shape, 20, reach: 3), each(10, 20, 333))
+  style = each(shadowed(0.0, 0.0), outlined(shadowed(0.0, 0.0)))
+  expect sharpcorners.render(field, size, style)
+    == sharpcorners.render(field, size, Style { ..style, shadow: none })
+}
+
+test "a field that's drawn smaller than it's stored has its shadow" {
+  var image = Image.new(15, 15, blue)
+  small = Placement { offset: vec2(5.0, 5.0), scale: 0.05 }
+  sharpcorners.draw(edit image, square(), small, shadowed(2.0, 0.0))
+  expect_color(image, white, [(7, 7)])
+  expect_color(image, black, [(10, 7)])
+  expect_color(image, blue, [(11, 7), (4, 7)])
+}
+
+test "a loaded atlas's symbol has the same shadow, in a picture of its whole field too" {
+  baked = sharpcorners.bake_atlas([block(), named("play", "M0 10L70 50L0 90Z")], 20, 64, reach: 4)
+  field = known(Atlas.from_bytes(baked.to_bytes()), "block").field
+  expected = drawn(square(), shadowed(2.0, 1.0))
+  expect drawn(field, shadowed(2.0, 1.0)) == expected
+
+  whole = sharpcorners.render(field, 200, shadowed(2.0, 1.0))
+  for i in 0..200 * 200 {
+    color = expected.color_at(i % 200, i / 200)
+    if color == white or color == black { expect whole.color_at(i % 200, i / 200) == color }
+    if color == blue {
+      expect whole.color_at(i % 200, i / 200) == Color.transparent()
+    }
+
+    // The rounding of texels leaves a pixel at the border a level short of either.
+    expect Int(whole.color_at(i % 200, i / 200).alpha) is 0 | 1 | 254 | 255
+  }
+}
+
+test "an offset that isn't finite is refused, and nothing is drawn" {
+  bad = each(F64.nan(), F64.infinity(), -F64.infinity())
+  style = each(shadowed(bad, 0.0), shadowed(1.0, bad), outlined(shadowed(bad, bad), 9.0))
+  var image = Image.new(200, 200, blue)
+  expect sharpcorners.draw(edit image, square(), placement, style) fails :bad_offset
+  expect image == Image.new(200, 200, blue)
+  expect sharpcorners.render(square(), 20, style) fails :bad_offset
+}
+
+test "a shadow may use all of the margin, but one that would leave the rectangle is refused" {
+  (reach, width) = each((0, 0.0), (4, 0.0), (4, 1.0))
+  (x, y) = each((1.0, 0.0), (-1.0, 0.0), (0.0, 1.0), (0.0, -1.0), (1.0, -1.0))
+  (field, room) = (square(reach), F64(reach + 1) - width)
+  size = 4 * field.layout.size()
+  image = sharpcorners.render(field, size, outlined(shadowed(x * room, y * room), width))
+
+  is_inked = image.pixels.map(pixel => pixel >> 24 > 240)
+  expect (any i in 0..size { is_inked[i * size] }) == (x < 0.0)
+  expect (any i in 0..size { is_inked[i * size + size - 1] }) == (x > 0.0)
+  expect is_inked.first_items(size).has(true) == (y < 0.0)
+  expect is_inked.last_items(size).has(true) == (y > 0.0)
+
+  further = room + each(0.01, 1e300)
+  expect sharpcorners.render(
+    field,
+    size,
+    outlined(shadowed(x * further, y * further), width),
+  ) fails :beyond_reach
+}
+
+test "the glow takes none of the shadow's room" {
+  glow = Band { color: Color.transparent(), width: 4.0 }
+  expect drawn(square(), Style { ..shadowed(5.0, 5.0), glow })
+    == drawn(square(), shadowed(5.0, 5.0))
+}
