@@ -3,7 +3,7 @@
 // Each row of texels is stretched to the samples' columns once. A row of samples then only mixes
 // two stretched rows, which needs no lookups.
 import cpu/simd
-import ./field { Field, Length, median_of }
+import ./field { Field, Length, Texel, median_of }
 
 // `upper` and `lower` hold the stretched rows `row` and `row + 1`. Rows and columns are counted in
 // a bitmap that has a ring of far outside texels around the field's own.
@@ -114,6 +114,64 @@ simd fn mix_rows(upper: Planes, lower: Planes, weight: F32, per_level: F32, edit
     blue = mix(upper.blue[i], lower.blue[i], weight)
     depths[i] = (median_of(red, green, blue) - 127.5) * per_level
   }
+}
+
+// A line right across a field, at that many texels from its left side or its top.
+pub type Line = upright(F64) | level(F64)
+
+// Returns the greatest depth at any point of a line, in texels. That may be between the texels'
+// centers, as it is where the line crosses a narrow tip.
+pub fn deepest_on(field: Field, line: Line) -> F64 {
+  var deepest = F32(0), last = [F32(0); 3]
+  for n in 1..=field.layout.size() {
+    levels = levels_on(field, line, n)
+    deepest = max(deepest, highest_median(last, levels))
+    last = levels
+  }
+
+  (F64(deepest) - 127.5) * field.layout.spread() / 127.5
+}
+
+// The channels where an upright line passes row n's centers, or a level one passes column n's.
+fn levels_on(field: Field, line: Line, n: Length) -> [F32; 3] {
+  (from, to, weight) = match line {
+    :upright(x) => {
+      (column, part) = locate(x, field.layout.width)
+      (ringed_texel(field, column, n), ringed_texel(field, column + 1, n), part)
+    }
+    :level(y) => {
+      (row, part) = locate(y, field.layout.height)
+      (ringed_texel(field, n, row), ringed_texel(field, n, row + 1), part)
+    }
+  }
+
+  [
+    mix(F32(from.red), F32(to.red), weight),
+    mix(F32(from.green), F32(to.green), weight),
+    mix(F32(from.blue), F32(to.blue), weight),
+  ]
+}
+
+fn ringed_texel(field: Field, column: Int, row: Int) -> Texel {
+  if 1 <= column <= field.layout.width and 1 <= row <= field.layout.height {
+    field.texel(column - 1, row - 1)
+  } else {
+    Texel.gray(0)
+  }
+}
+
+// Each channel changes evenly from one point to the next, so the median can only peak at the end,
+// or where two channels cross. It's then their common level. The start is left to the caller.
+fn highest_median(from: [F32; 3], to: [F32; 3]) -> F32 {
+  var highest = median_of(to[0], to[1], to[2])
+  for c in 0..3 {
+    (gap_before, gap_after) = (from[c] - from[(c + 1) % 3], to[c] - to[(c + 1) % 3])
+    if gap_before * gap_after < 0.0 {
+      highest = max(highest, mix(from[c], to[c], gap_before / (gap_before - gap_after)))
+    }
+  }
+
+  highest
 }
 
 pub inline fn low_byte(word: u32) -> F32 { F32(i32(word & 255)) }

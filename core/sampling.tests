@@ -32,3 +32,20 @@ test "rows of samples match the plain version, in any order and off the field's 
     }
   }
 }
+
+// A channel changes by at most 7 texels of depth from one texel to the next, so samples that are a
+// 200th of a texel apart come within 0.02 of any peak.
+test "a line's deepest point is as deep as the deepest of many plain samples along it" {
+  (width, height, at) = (each(1, 2, 7), each(1, 3), each(-0.7, 0.0, 0.5, 0.8, 1.25, 2.9, 6.6, 9.0))
+  var rng = random.new(width + height + (at * 100.0).to_int_clamped(0, 999))
+  layout = Layout { width, height, reach: 2, origin: vec2(0.0, 0.0), texel_size: 1.0 }
+  field = Field.from_rgb(layout, rng.bytes(3 * width * height)) else panic("the sizes match")
+  var upright = -F64.infinity(), level = -F64.infinity()
+  for i in -200..1600 {
+    upright = max(upright, plain_depth(field, at, F64(i) / 200.0))
+    level = max(level, plain_depth(field, F64(i) / 200.0, at))
+  }
+
+  expect -1e-5 < deepest_on(field, :upright(at)) - upright < 0.02
+  expect -1e-5 < deepest_on(field, :level(at)) - level < 0.02
+}
