@@ -117,7 +117,7 @@ pub fn draw(edit image: Image, field: Field, placement: Placement, style: Style)
   claim fails
     == (not is_good_place(placement, field.layout)
       or has_bad_offset(style)
-      or is_beyond_reach(style, field.layout))
+      or is_beyond_reach(style, field))
   claim if fails { identical(image, old image) }
 
   // A pixel that's outside the field's rectangle is left alone.
@@ -128,7 +128,7 @@ pub fn draw(edit image: Image, field: Field, placement: Placement, style: Style)
 
 // Returns a new picture of the whole field, margins included, whose longer side has `size` pixels.
 pub fn render(field: Field, size: Length, style: Style) -> Image fails DrawError {
-  claim fails == (has_bad_offset(style) or is_beyond_reach(style, field.layout))
+  claim fails == (has_bad_offset(style) or is_beyond_reach(style, field))
   claim if fails {
     if has_bad_offset(style) { fails :bad_offset } else { fails :beyond_reach }
   }

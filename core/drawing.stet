@@ -3,7 +3,7 @@ import vectors { vec2 }
 import ./curves { Point }
 import ./field { Field, Layout, Length }
 import ./image { Color, Image, to_pixel }
-import ./sampling { Sampler, low_byte }
+import ./sampling { Sampler, deepest_on, low_byte }
 
 // A band around the shape. Its width is in texels, so it grows with the symbol.
 pub data Band { color: Color, width: F64 } where width >= 0.0
@@ -53,7 +53,7 @@ type ShadowRows { sampler: Sampler, first_y: F64, depths: List<F32>, sums: List<
 
 // Returns a new picture of the whole field, margins included, whose longer side has `size` pixels.
 pub fn render(field: Field, size: Length, style: Style) -> Image fails DrawError {
-  claim fails == (has_bad_offset(style) or is_beyond_reach(style, field.layout))
+  claim fails == (has_bad_offset(style) or is_beyond_reach(style, field))
   claim if fails {
     if has_bad_offset(style) { fails :bad_offset } else { fails :beyond_reach }
   }
@@ -73,7 +73,7 @@ pub fn draw(edit image: Image, field: Field, placement: Placement, style: Style)
   claim fails
     == (not is_good_place(placement, field.layout)
       or has_bad_offset(style)
-      or is_beyond_reach(style, field.layout))
+      or is_beyond_reach(style, field))
   claim if fails { identical(image, old image) }
   claim is_same_outside(image, old image, rectangle_of(field.layout, placement))
 
@@ -106,10 +106,12 @@ pub spec fn has_bad_offset(style: Style) -> Bool {
 }
 
 // The bands are wider than the reach, or the shadow would leave the field's rectangle.
-pub spec fn is_beyond_reach(style: Style, layout: Layout) -> Bool {
-  width_of(style.outline) + width_of(style.glow) > F64(layout.reach)
-    or (style.shadow is some(shadow)
-      and width_of(style.outline) + shadow.offset.max_abs_component() > F64(layout.reach + 1))
+pub spec fn is_beyond_reach(style: Style, field: Field) -> Bool {
+  (reach, outline_width) = (field.layout.reach, width_of(style.outline))
+  outline_width + width_of(style.glow) > F64(reach)
+    or (style.shadow is some(Shadow { offset, .. })
+      and (outline_width + offset.max_abs_component() > F64(reach + 1)
+        or (outline_width > 0.0 and moves_miter_out(field, outline_width, offset))))
 }
 
 spec fn width_of(band: Band?) -> F64 {
@@ -147,7 +149,7 @@ fn draw_texels(edit image: Image, field: Field, corner: Point, zoom: F64, style:
 
   claim (fails :bad_placement) == not is_placed
   claim (fails :bad_offset) == (is_placed and has_bad_offset(style))
-  claim fails == (not is_placed or has_bad_offset(style) or is_beyond_reach(style, field.layout))
+  claim fails == (not is_placed or has_bad_offset(style) or is_beyond_reach(style, field))
   claim if fails { identical(image, old image) }
   claim is_same_outside(image, old image, rectangle)
 
@@ -215,7 +217,7 @@ fn draw_texels(edit image: Image, field: Field, corner: Point, zoom: F64, style:
 
 // Refuses a style that can't be drawn whole inside the field's rectangle.
 fn check_style(style: Style, field: Field) fails DrawError {
-  claim fails == (has_bad_offset(style) or is_beyond_reach(style, field.layout))
+  claim fails == (has_bad_offset(style) or is_beyond_reach(style, field))
   claim if fails {
     if has_bad_offset(style) { fails :bad_offset } else { fails :beyond_reach }
   }
@@ -224,9 +226,24 @@ fn check_style(style: Style, field: Field) fails DrawError {
   if style.shadow is some(Shadow { offset, .. }) {
     if not offset.is_finite() { fail :bad_offset }
     if outline_width + offset.max_abs_component() > F64(reach + 1) { fail :beyond_reach }
+    if outline_width > 0.0 and moves_miter_out(field, outline_width, offset) { fail :beyond_reach }
   }
 
   if outline_width + (style.glow?.width else 0.0) > F64(reach) { fail :beyond_reach }
+}
+
+// A miter goes further from the shape than its outline's width, by a length that only the texels
+// can tell. It's moved out of the field's rectangle if it crosses a line that's moved onto a side.
+fn moves_miter_out(field: Field, outline_width: F64, offset: Point) -> Bool {
+  layout = field.layout
+  x = if offset.x > 0.0 { F64(layout.width) - offset.x } else { -offset.x }
+  y = if offset.y > 0.0 { F64(layout.height) - offset.y } else { -offset.y }
+
+  // An outline that only touches the line may seem to cross it by half a byte's step, and a hair
+  // more for the rounding of floats.
+  limit = 0.51 * layout.spread() / 127.5 - outline_width
+  (offset.x != 0.0 and deepest_on(field, :upright(x)) > limit)
+    or (offset.y != 0.0 and deepest_on(field, :level(y)) > limit)
 }
 
 // Where the first pixel's square of samples starts, in texels. `start` is where that pixel does, in

@@ -147,3 +147,34 @@ test "the glow takes none of the shadow's room" {
   expect drawn(square(), Style { ..shadowed(5.0, 5.0), glow })
     == drawn(square(), shadowed(5.0, 5.0))
 }
+
+// The tip has 36 degrees, so an outline of 1 texel has a miter of 3.24. The margin is 10 texels.
+// The rounding of bytes, and the allowance for it, can each move so narrow a tip by 0.14.
+test "a shadow keeps its outline's whole miter, or else is refused" {
+  (path, x, y) = each(
+    ("M0 0L100 32.5L0 65Z", 1.0, 0.0),
+    ("M100 0L0 32.5L100 65Z", -1.0, 0.0),
+    ("M0 0L32.5 100L65 0Z", 0.0, 1.0),
+    ("M0 100L32.5 0L65 100Z", 0.0, -1.0),
+  )
+
+  field = sharpcorners.bake(named("tip", path).shape, 40, reach: 9)
+  expect sharpcorners.render(field, 8, outlined(shadowed(7.1 * x, 7.1 * y))) fails :beyond_reach
+
+  // A texel is 8 pixels. One texel from the side, the miter is some 5 pixels wide.
+  image = sharpcorners.render(field, 320, outlined(shadowed(6.7 * x, 6.7 * y)))
+  middle = vec2(F64(image.width), F64(image.height)) / 2.0
+  near_tip = middle + vec2(x, y) * (160.0 - 8.0)
+  expect image.color_at(near_tip.x.to_int_clamped(0, 319), near_tip.y.to_int_clamped(0, 319))
+    == black
+
+  // Without an outline there's no miter, and at the base the miters go no further than its side.
+  _ = sharpcorners.render(field, 8, shadowed(10.0 * x, 10.0 * y))
+  _ = sharpcorners.render(field, 8, outlined(shadowed(-9.0 * x, -9.0 * y)))
+}
+
+test "a shadow that isn't moved is accepted even on a field that has no margin" {
+  layout = square().layout
+  field = Field.from_rgb(layout, List.filled(1200, u8(255))) else panic("the sizes match")
+  expect drawn(field, outlined(shadowed(0.0, 0.0))) == drawn(field, outlined(Style { fill: white }))
+}
