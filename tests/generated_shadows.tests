@@ -1,0 +1,210 @@
+// Compares shadows with what drawing makes without them, on generated shapes and styles.
+import sharpcorners {
+  Band, Color, Field, Image, Layout, Placement, Point, Shadow, Shape, Style, Texel,
+}
+import vectors { vec2 }
+import ../core/samples { Doodles }
+
+const white = Color.hex(0xffffff)
+const clear = Color.transparent()
+
+type Room = Int where 1 <= it <= 10
+type SmallReach = Int where 0 <= it <= 5
+type Quarters = Int where 0 <= it <= 4
+type Sevenths = Int where -7 <= it <= 7
+type Sixteenths = Int where 1 <= it <= 48
+
+// The outline has its share of the reach, and the glow has the rest. The offset is in sevenths of
+// what the outline leaves of the margin, so only a miter can make it too long.
+pub data Look {
+  reach: SmallReach,
+  outline_share: Quarters,
+  offset: (Sevenths, Sevenths),
+  colors: [Color; 4],
+}
+
+fn Look.outline_width(self) -> F64 { F64(@reach) * F64(@outline_share) / 4.0 }
+
+fn Look.shadow(self) -> Shadow {
+  parts = vec2(F64(@offset.0) / 7.0, F64(@offset.1) / 7.0)
+  Shadow { color: @colors[3], offset: parts * (F64(@reach + 1) - @outline_width()) }
+}
+
+pub fn Look.style(self) -> Style {
+  Style {
+    fill: @colors[0],
+    outline: Band { color: @colors[1], width: @outline_width() },
+    glow: Band { color: @colors[2], width: F64(@reach) - @outline_width() },
+    shadow: @shadow(),
+  }
+}
+
+// The fill and the outline in one color.
+fn Look.silhouette(self, color: Color) -> Style {
+  Style { fill: color, outline: Band { color, width: @outline_width() } }
+}
+
+// It's none if the outlines are empty, or if the shadow has no room for a miter.
+fn field_for(doodles: Doodles, room: Room, look: Look) -> Field? {
+  shape = Shape.new(doodles.map(doodle => doodle.outline())) catch :empty { return none }
+  field = sharpcorners.bake(shape, room + 2 * look.reach + 2, look.reach)
+  _ = sharpcorners.render(field, 1, look.style()) catch :beyond_reach {
+    expect look.outline_width() > 0.0
+    return none
+  }
+
+  field
+}
+
+// `corner` is where the field's top left corner goes, and `zoom` is a texel's side, in pixels.
+pub fn picture(
+  field: Field,
+  style: Style,
+  side: Int,
+  corner: Point,
+  zoom: F64,
+  background: Color = clear,
+) -> Image {
+  var image = Image.new(side, side, background)
+  in_texels = Field {
+    ..field,
+    layout: Layout { ..field.layout, origin: vec2(0.0, 0.0), texel_size: 1.0 },
+  }
+
+  sharpcorners.draw(edit image, in_texels, Placement { offset: corner, scale: zoom }, style)
+  image
+}
+
+// Channel 3 is alpha, and the others are premultiplied.
+pub fn level(pixel: u32, channel: Int) -> F64 { F64(pixel.le_bytes()[channel]) }
+
+test "a shadow is all of the moved symbol that the symbol doesn't cover, corners included" (
+  doodles: Doodles,
+  room: Room,
+  look: Look,
+  enlargement: Sixteenths,
+) {
+  field = field_for(doodles, room, look) else return
+  (layout, offset) = (field.layout, look.shadow().offset)
+  zoom = 1.0 + F64(enlargement - 1) / 24.0
+  (side, corner) = ((F64(layout.size()) * zoom).to_int_clamped(1, 99) + 8, vec2(3.3, 3.8))
+  only_shadow = Style { ..look.silhouette(clear), shadow: Shadow { color: white, offset } }
+  shadow = picture(field, only_shadow, side, corner, zoom)
+  symbol = picture(field, look.silhouette(white), side, corner, zoom)
+  moved = picture(field, look.silhouette(white), side, corner + offset * zoom, zoom)
+
+  far_corner = corner + vec2(F64(layout.width), F64(layout.height)) * zoom
+  for i, pixel in shadow.pixels {
+    (x, y) = (F64(i % side), F64(i / side))
+    if corner.x - 1.0 < x < far_corner.x and corner.y - 1.0 < y < far_corner.y {
+      exposed = max(level(moved.pixels[i], 3) - level(symbol.pixels[i], 3), 0.0)
+      expect level(pixel, 3).is_near(exposed, 1.0)
+    } else {
+      // Out here, the moved symbol has only the smoothing beyond a tip, and half a byte's step of
+      // depth more, which is `spread` levels for each pixel in a texel.
+      expect pixel == 0 and level(moved.pixels[i], 3) <= 128.0 + layout.spread() * zoom
+    }
+  }
+}
+
+test "a shadow that isn't moved changes no pixel, at any size" (
+  doodles: Doodles,
+  room: Room,
+  look: Look,
+  zoom: Sixteenths,
+  background: Color,
+) {
+  unmoved = Look { ..look, offset: (0, 0) }
+  shape = Shape.new(doodles.map(doodle => doodle.outline())) catch :empty { return }
+  field = sharpcorners.bake(shape, room + 2 * look.reach + 2, look.reach)
+  side = (field.layout.size() * zoom).ceil_div(16) + 1
+  (style, corner, scale) = (unmoved.style(), vec2(0.3, 0.8), F64(zoom) / 16.0)
+  expect picture(field, style, side, corner, scale, background)
+    == picture(field, Style { ..style, shadow: none }, side, corner, scale, background)
+}
+
+type Fold = Int where 2 <= it <= 30
+
+// No generated offset is longer.
+const padding = 6
+
+// The same field amid blank texels, which is what sampling finds around it anyway.
+fn padded(field: Field) -> Field {
+  layout = field.layout
+  (width, height) = (layout.width + 2 * padding, layout.height + 2 * padding)
+  texels = List.filled_by(width * height, i => {
+    (x, y) = (i % width - padding, i / width - padding)
+    if 0 <= x < layout.width and 0 <= y < layout.height { field.texel(x, y) } else { Texel.gray(0) }
+  })
+
+  Field { layout: Layout { ..layout, width, height }, texels }
+}
+
+fn average(image: Image, left: Int, top: Int, fold: Int, channel: Int) -> F64 {
+  var total = 0.0
+  for k in 0..fold * fold {
+    total += level(image.pixels[(top + k / fold) * image.width + left + k % fold], channel)
+  }
+
+  total / F64(fold * fold)
+}
+
+test "a shrunken picture with a shadow is the average of one at the stored size" (
+  doodles: Doodles,
+  room: Room,
+  look: Look,
+  fold: Fold,
+  background: Color,
+) {
+  field = field_for(doodles, room, look) else return
+  side = (field.layout.size() + 1).ceil_div(fold)
+  corner = vec2(1.0, 0.0)
+
+  // The hair keeps rounding from adding a row of samples.
+  small =
+    picture(field, look.style(), side, corner / F64(fold), (1.0 + 1e-12) / F64(fold), background)
+
+  // These are the same unless the smoothing beyond a shadow's tip leaves the rectangle. A shrunken
+  // pixel that's partly outside it may have some of that.
+  stored = picture(field, look.style(), side * fold, corner, 1.0, background)
+  roomy = picture(
+    padded(field),
+    look.style(),
+    side * fold,
+    corner - vec2(1.0, 1.0) * F64(padding),
+    1.0,
+    background,
+  )
+  for i, pixel in small.pixels {
+    for channel in 0..4 {
+      a = average(stored, i % side * fold, i / side * fold, fold, channel)
+      b = average(roomy, i % side * fold, i / side * fold, fold, channel)
+      expect min(a, b) - 1.0 <= level(pixel, channel) <= max(a, b) + 1.0
+    }
+  }
+}
+
+test "a shadow changes no pixel that's well within a square's fill and outline, at any size" (
+  room: Room,
+  look: Look,
+  zoom: Sixteenths,
+  background: Color,
+) {
+  square = Shape.new(sharpcorners.parse_svg_path("M0 0H1V1H0Z"))
+  field = sharpcorners.bake(square, room + 2 * look.reach + 2, look.reach)
+  side = (field.layout.size() * zoom).ceil_div(16)
+  (style, corner, scale) = (look.style(), vec2(0.0, 0.0), F64(zoom) / 16.0)
+  shadowed = picture(field, style, side, corner, scale, background)
+  plain = picture(field, Style { ..style, shadow: none }, side, corner, scale, background)
+
+  // Going by the distance from the square keeps clear of the outline's corners, which may be round.
+  middle = F64(field.layout.size()) / 2.0
+  for i in 0..side * side {
+    from_middle =
+      (vec2(F64(i % side) + 0.5, F64(i / side) + 0.5) / scale - vec2(middle, middle)).abs()
+    past_sides = from_middle + vec2(1.0, 1.0) * (0.5 / scale + 0.25 - F64(room) / 2.0)
+    if past_sides.max(vec2(0.0, 0.0)).length() <= look.outline_width() {
+      expect shadowed.pixels[i] == plain.pixels[i]
+    }
+  }
+}
