@@ -45,7 +45,7 @@ May a shadow leave its field's rectangle? Its offset was given no limit, but rul
 - Outlines and glows are measured in texels, and so grow with the symbol. If together they're wider than the field's reach, drawing fails with `:beyond_reach`.
 - An outline is outside the fill, and a glow is outside that. Neither shows through a translucent fill.
 - A shadow's offset that isn't finite is refused as `:bad_offset`. That comes after `:bad_placement`, and before `:beyond_reach`. A shadow is refused whatever its color or the scale, even if nothing would be drawn.
-- A shape that doesn't fill a whole number of texels has up to half a texel to spare on a side. A shadow's miters may use that, but its offset and the outline's width may not. A shadow still fits if it's over the rectangle's side by only half a byte's step of depth, or by the smoothing beyond a narrow tip, and it loses that part.
+- A shape that doesn't fill a whole number of texels has up to half a texel to spare on a side. A shadow's miters may use that, but its offset and the outline's width may not. A shadow still fits if it's over the rectangle's side by only half a byte's step of depth, or by the smoothing beyond a narrow tip, and it loses that part. With no outline, only the true shape has to fit, so a shadow may also lose stray ink that a coarse field draws outside the shape's bounds.
 - At an edge, a shadow gets as much of a pixel as it covers beyond what the symbol does. So where its edge meets the symbol's from the other side, as when a stroke is moved by just its own width, up to half of the background can show in a line of one pixel.
 - An outline's corners are mitered in the texels, and round off from half the reach outward, or from 1.4 texels if that's more. As drawn, the miter has its full width until a texel short of that. With a reach of 3 or more, it loses at most a fifth of a texel for the rest of the way, or half a byte's step more in a reach of over 8.
 - An outline has its width to within a twentieth of a texel and half a byte's step, beside a straight side or a gentle curve that has no other side near it. Where two sides' outlines meet, the crease may fill in by half a texel.

@@ -44,9 +44,8 @@ fn Look.silhouette(self, color: Color) -> Style {
   Style { fill: color, outline: Band { color, width: @outline_width() } }
 }
 
-// It's none if the outlines are empty, or if the shadow has no room for a miter.
-fn field_for(doodles: Doodles, room: Room, look: Look) -> Field? {
-  shape = Shape.new(doodles.map(doodle => doodle.outline())) catch :empty { return none }
+// It's none if the shadow has no room for a miter.
+fn field_for(shape: Shape, room: Room, look: Look) -> Field? {
   field = sharpcorners.bake(shape, room + 2 * look.reach + 2, look.reach)
   _ = sharpcorners.render(field, 1, look.style()) catch :beyond_reach {
     expect look.outline_width() > 0.0
@@ -84,7 +83,19 @@ test "a shadow is all of the moved symbol that the symbol doesn't cover, corners
   look: Look,
   enlargement: Sixteenths,
 ) {
-  field = field_for(doodles, room, look) else return
+  shape = Shape.new(doodles.map(doodle => doodle.outline())) catch :empty { return }
+  expect_moved_symbol(shape, room, look, enlargement)
+}
+
+// The loop is far thinner than a texel, and its field draws a speck beside its bounds.
+test "stray ink doesn't get a shadow refused, and doesn't spill" {
+  shape = Shape.new(sharpcorners.parse_svg_path("M1 2C0 4 2 0 0 7Z"))
+  look = Look { reach: 0, outline_share: 0, offset: (6, 0), colors: [clear; 4] }
+  expect_moved_symbol(shape, 9, look, 22)
+}
+
+fn expect_moved_symbol(shape: Shape, room: Room, look: Look, enlargement: Sixteenths) {
+  field = field_for(shape, room, look) else return
   (layout, offset) = (field.layout, look.shadow().offset)
   zoom = 1.0 + F64(enlargement - 1) / 24.0
   (side, corner) = ((F64(layout.size()) * zoom).to_int_clamped(1, 99) + 8, vec2(3.3, 3.8))
@@ -100,9 +111,16 @@ test "a shadow is all of the moved symbol that the symbol doesn't cover, corners
       exposed = max(level(moved.pixels[i], 3) - level(symbol.pixels[i], 3), 0.0)
       expect level(pixel, 3).is_near(exposed, 1.0)
     } else {
-      // Out here, the moved symbol has only the smoothing beyond a tip, and half a byte's step of
-      // depth more, which is `spread` levels for each pixel in a texel.
-      expect pixel == 0 and level(moved.pixels[i], 3) <= 128.0 + layout.spread() * zoom
+      expect pixel == 0
+
+      // Out here, a moved outline has only the smoothing beyond a tip, and half a byte's step of
+      // depth more, which is `spread` levels for each pixel in a texel. With no outline, any more
+      // than that has to be stray ink, from where the true shape isn't.
+      if level(moved.pixels[i], 3) > 128.0 + layout.spread() * zoom {
+        in_texels = (vec2(x + 0.5, y + 0.5) - corner) / zoom - offset
+        expect look.outline_width() == 0.0
+          and not shape.contains(layout.origin + in_texels * layout.texel_size)
+      }
     }
   }
 }
@@ -156,7 +174,8 @@ test "a shrunken picture with a shadow is the average of one at the stored size"
   fold: Fold,
   background: Color,
 ) {
-  field = field_for(doodles, room, look) else return
+  shape = Shape.new(doodles.map(doodle => doodle.outline())) catch :empty { return }
+  field = field_for(shape, room, look) else return
   side = (field.layout.size() + 1).ceil_div(fold)
   corner = vec2(1.0, 0.0)
 
