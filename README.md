@@ -54,13 +54,13 @@ fn main() {
 |-|-|
 | `parse_svg_path(d)`, `Outline.polygon(points)` or `Outline { start, steps }` | Makes outlines. y grows downward, so flip a font's. |
 | `Shape.new(outlines, rule)` | Finds the visible border and assigns its channels. The rule is `:nonzero`, the default, or `:even_odd`. `colored_loops()` shows the result. |
-| `bake(shape, size, reach)` | Returns a `Field` whose longer side has `size` texels, including a margin of `reach + 1` all round. `reach` is how many texels of outline and glow it allows, and is 0 by default. |
+| `bake(shape, size, reach)` | Returns a `Field` whose longer side has `size` texels, including a margin of `reach + 1` all round. `reach` is how many texels of outline and glow it allows, and is 0 by default. A shadow needs room in that margin too. |
 | `check_sizes(shape, sizes, tolerance, reach, enlarged_size)` | Bakes each size, enlarges the shape to `enlarged_size` pixels (1,024 by default), compares that with direct filling, and recommends the smallest that meets the tolerance. |
 | `draw(edit image, field, placement, style)` | Draws over a picture. The shape's point p lands at `offset + p * scale`. |
 | `render(field, size, style)` | Returns a new picture of the whole field. `image.rgba()` gives its bytes. |
 | `field.rgb()`, `Field.from_rgb(layout, bytes)` | Converts to and from three bytes a texel. |
 
-The error is the furthest that any wrong pixel is from a pixel of its kind in the other picture, as a fraction of the shape's longer side. It's infinite if either picture has no ink, even if both are blank and so no pixel is wrong. Only an infinite tolerance accepts that. The error covers the fill, and not outlines or glows. A larger field isn't always a better one, so use the size that was checked.
+The error is the furthest that any wrong pixel is from a pixel of its kind in the other picture, as a fraction of the shape's longer side. It's infinite if either picture has no ink, even if both are blank and so no pixel is wrong. Only an infinite tolerance accepts that. The error covers the fill, and not outlines, glows or shadows. A larger field isn't always a better one, so use the size that was checked.
 
 At the default enlargement, the checker sees every straight gap or stroke that's wider than a thousandth of the shape's longer side and longer than a hundredth, at any place and slope. Where a field has lost one, it counts wrong pixels. Their error is still a distance, so a lost stroke that's within the tolerance of other ink is accepted, and so is a lost gap that's as near to other blank space.
 
@@ -69,6 +69,22 @@ At the default enlargement, the checker sees every straight gap or stroke that's
 **For an outline whose miters are full, bake with a reach of at least twice the longest miter's length, plus 2.** A miter is `width / sin(angle / 2)` texels long. So an outline of 1 texel needs a reach of 5 for right angles, and 9 for a star's tips of 36 degrees. With less, its corners may round off, though the fill's stay sharp.
 
 To draw on a GPU, upload `field.rgb()` as a linear (not sRGB) texture with bilinear filtering. The depth inside the shape is then `(median(r, g, b) - 0.5) * 2 * field.layout.spread()` texels.
+
+## Shadows
+A style may have a drop shadow, and has none by default.
+
+```stet
+style = Style {
+  fill: Color.hex(0xffffff),
+  shadow: Shadow { color: Color.hex(0x000000), offset: vec2(2.0, 1.0) },
+}
+```
+
+The shadow is the fill and the outline together, in that one color, moved right and down by the offset. That's in texels, so it grows with the symbol, and either part may be negative or a fraction. It isn't blurred, and its edges are smoothed as the symbol's are. The glow casts no shadow, and lies over this one. The shadow never shows through a translucent fill or outline, so a label can fade, and with an offset of (0, 0) it's wholly hidden. An offset that isn't finite is refused as `:bad_offset`.
+
+**A shadow has to fit in its field's rectangle, or drawing fails with `:beyond_reach`.** The margin is `reach + 1` texels, and the glow takes none of it from the shadow.
+- With no outline, each part of the offset may be up to `reach + 1`, either way.
+- An outline's width comes off that. So does the rest of any miter that would be moved over the rectangle's side, so a pointed symbol may be refused where a round one isn't. To suit every symbol, bake with a reach of at least the offset's longer part plus the longest miter's length.
 
 ## Atlases
 An atlas holds a font or an icon set in one texture, at one scale, so every symbol's outline has the same weight.
@@ -137,12 +153,30 @@ Draw a rectangle for each symbol, where `layout` is `symbol.field.layout`:
 
 ```glsl
 // `spread` is layout.spread(), and `zoom` is layout.texel_size * scale, in pixels.
+float depth_at(vec2 at) {
+  vec3 c = texture(atlas, at).rgb;
+  return (max(min(c.r, c.g), min(max(c.r, c.g), c.b)) - 0.5) * 2.0 * spread;
+}
+
+float coverage(float depth) { return clamp(depth * max(zoom, 1.0) + 0.5, 0.0, 1.0); }
+
 // With multisampling, declare uv as `centroid`, so that it stays in the cell.
-vec3 c = texture(atlas, uv).rgb;
-float depth = (max(min(c.r, c.g), min(max(c.r, c.g), c.b)) - 0.5) * 2.0 * spread;
-float fill = clamp(depth * max(zoom, 1.0) + 0.5, 0.0, 1.0);
-float with_outline = clamp((depth + outline_width) * max(zoom, 1.0) + 0.5, 0.0, 1.0);
+vec4 color_at(vec2 uv) {
+  float depth = depth_at(uv);
+  float fill = coverage(depth);
+  float with_outline = coverage(depth + outline_width);
+
+  // `top_left` and `bottom_right` are the cell's corners in the texture, as in the table. The clamp
+  // stops at the blank texels around the cell, so that no neighbor casts a shadow into it.
+  vec2 texel = 1.0 / vec2(textureSize(atlas, 0));
+  vec2 moved = clamp(uv - shadow_offset * texel, top_left - 0.5 * texel, bottom_right + 0.5 * texel);
+  float shadow = max(coverage(depth_at(moved) + outline_width) - with_outline, 0.0);
+
+  // The colors are premultiplied by their alphas, so blend with (GL_ONE, GL_ONE_MINUS_SRC_ALPHA).
+  return fill_color * fill + outline_color * (with_outline - fill) + shadow_color * shadow;
+}
 ```
+A shadow needs no larger rectangle. The shader can't refuse one that doesn't fit, and cuts it off, so try each symbol's style with `render` first.
 
 ### The saved format
 Numbers are big-endian. Integers are unsigned, and floats are IEEE 754 doubles.

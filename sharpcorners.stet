@@ -90,7 +90,8 @@ pub data AtlasReport { trials: List<AtlasTrial>, recommended: AtlasTrial? }
 pub fn parse_svg_path(path: Str) -> List<Outline> fails ParseError { svg_path.parse(path) }
 
 // Returns a field whose longer side has `size` texels. `reach` is how many texels of outline and
-// glow it can be drawn with. The shape is in its middle, with a margin of `reach + 1` texels.
+// glow it can be drawn with. The shape is in its middle, with a margin of `reach + 1` texels, which
+// a shadow has to fit in.
 pub fn bake(shape: Shape, size: Length, reach: Reach = 0) -> Field fails TooSmall {
   claim fails == (size < 2 * reach + 3)
   claim if succeeds {

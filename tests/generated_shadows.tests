@@ -16,7 +16,7 @@ type Sixteenths = Int where 1 <= it <= 48
 
 // The outline has its share of the reach, and the glow has the rest. The offset is in sevenths of
 // what the outline leaves of the margin, so only a miter can make it too long.
-pub data Look {
+data Look {
   reach: SmallReach,
   outline_share: Quarters,
   offset: (Sevenths, Sevenths),
@@ -30,7 +30,7 @@ fn Look.shadow(self) -> Shadow {
   Shadow { color: @colors[3], offset: parts * (F64(@reach + 1) - @outline_width()) }
 }
 
-pub fn Look.style(self) -> Style {
+fn Look.style(self) -> Style {
   Style {
     fill: @colors[0],
     outline: Band { color: @colors[1], width: @outline_width() },
