@@ -239,9 +239,11 @@ test/large_atlases.stet makes 2,500 stars, bakes them into an atlas of 1,051 by 
 - `bake` and `check_sizes` fail exactly when a size leaves no room inside the margins.
 
 **Drawing**
-- `draw` never changes a pixel that's wholly outside the field's rectangle. What it draws inside is only tested.
-- `draw` fails exactly when the field's place isn't finite, its texels would have a negative size, or the outline and the glow are together wider than the reach. It then leaves the picture as it was.
-- `render` fails exactly when they're too wide. Its picture's longer side has the size that was asked for, and the other is just long enough for the field. That it has the pixels that `draw` makes is only tested.
+- `draw` never changes a pixel that's wholly outside the field's rectangle, even with a shadow. What it draws inside is only tested.
+- `draw` fails exactly when the field's place isn't finite, its texels would have a negative size, the outline and the glow are together wider than the reach, or a shadow's offset isn't finite or has no room. It then leaves the picture as it was.
+- A shadow has no room exactly when the outline's width and the offset's longer part are together over `reach + 1`, or there's an outline and a miter is found to cross the rectangle's side. Finding those miters is only tested.
+- Given a sample's depth in the symbol and in its shadow, the shadow gets none of the part that the fill and the outline cover. It gets nothing if they cover it all, or if both depths are the same. Reading those depths, and mixing the parts into a pixel, are only tested.
+- `render` fails exactly when the bands are too wide, or a shadow's offset isn't finite or has no room. Its picture's longer side has the size that was asked for, and the other is just long enough for the field. That it has the pixels that `draw` makes is only tested.
 
 **Atlases**
 - Each symbol's field has the atlas's one texel size and reach, and what's proved above of a baked field's medians and channels holds for it. A shape that's as long as the span gets exactly the field that `bake` gives it. How many texels a shorter one gets, and that it's centered, are only tested.
@@ -267,6 +269,7 @@ test/large_atlases.stet makes 2,500 stars, bakes them into an atlas of 1,051 by 
 - That a shrunken symbol covers its part of each pixel, on generated squares.
 - That no box shows around a symbol, on generated shapes, sizes, bands and placements, with reaches of up to 5, and on one shape with reaches of up to 126.
 - That an outline has its width and its miters, on generated corners, notches and discs, with reaches of up to 8.
+- That a shadow is the moved symbol, corners included, that it leaves covered pixels alone, that an unmoved one changes nothing, and that a shrunken one is averaged, on generated shapes and styles with reaches of up to 5. The shader's shadow is compared with `draw`'s through a copy of its formula in Stet.
 - That a shape of under a texel, as an atlas can have, shows no ink away from it, on generated triangles with tips of 20 degrees or more and reaches of up to 8.
 - That the package can be added to a new project, by slow/adding.sh, which has to be run by hand.
 - The distances' values, the removal of specks in an outline or near the border, the mixing of colors, which outlines are refused, and reading SVG paths.

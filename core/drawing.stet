@@ -41,6 +41,8 @@ type Paint {
   glow: [F32; 4],
   shadow: [F32; 4],
 }
+  claim 1.0 <= @sharpness <= 1e30 and 0.0 <= @outline_width <= 126.0 and @glow_slope.is_finite()
+  claim 0.0 <= @glow[3] <= 255.0
 
 // For each column of samples, the total of how much the fill, the outline and the glow cover.
 type Sums { fill: List<F32>, outline: List<F32>, glow: List<F32> }
@@ -289,6 +291,8 @@ fn pixels_between(from: F64, to: F64, length: Length) -> (Int, Int) {
 }
 
 fn Paint.new(style: Style, samples_per_texel: F64) -> Paint {
+  proved require width_of(style.outline) <= 126.0, not samples_per_texel.is_nan()
+
   none_at_all = Band { color: Color.transparent(), width: 0.0 }
   outline = style.outline else none_at_all
   glow = if style.glow is some(band) and F32(band.width) >= F32.smallest_normal() {
@@ -334,8 +338,26 @@ inline fn Paint.shares_at(self, depth: F32) -> (F32, F32, F32) {
 // How much of a sample the shadow shows in, past the symbol and through the glow. The symbol's part
 // is subtracted, since multiplying by the rest would leave a fringe where they share an edge.
 inline fn Paint.shadow_at(self, depth: F32, shadow_depth: F32) -> F32 {
+  // No field's spread is as large as this.
+  spec are_depths = depth.abs() <= 128.0 and shadow_depth.abs() <= 128.0
+
+  // None of it shows where the fill and the outline cover everything, or where it isn't moved.
+  claim if are_depths and @solid_at(depth) == 1.0 { result == 0.0 }
+  claim if are_depths and identical(shadow_depth, depth) { result == 0.0 }
+
+  // Nor does it ever take any of their part of a sample.
+  claim if are_depths { 0.0 <= result <= 1.0 - @solid_at(depth) }
+
   exposed = (@solid_at(shadow_depth) - @solid_at(depth)).clamp(0.0, 1.0)
-  exposed * (1.0 - @glow_at(depth) * (@glow[3] / 255.0))
+  through_glow = 1.0 - @glow_at(depth) * (@glow[3] / 255.0)
+  prove if are_depths { 0.0 <= @glow_at(depth) <= 1.0 }
+  prove if are_depths { 0.0 <= through_glow <= 1.0 }
+  prove if are_depths {
+    0.0 <= @solid_at(depth) <= 1.0 and 0.0 <= @solid_at(shadow_depth) <= 1.0
+  }
+
+  prove if are_depths { 0.0 <= exposed <= 1.0 - @solid_at(depth) }
+  exposed * through_glow
 }
 
 inline fn Paint.channel(self, c: Int, fill: F32, outline: F32, glow: F32) -> F32 {
