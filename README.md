@@ -216,6 +216,7 @@ These are bench/main.stet's times for a shield with a cross cut out of it, on on
 | Check one size, at the default 1,024 pixels | 0.75 ms |
 | Draw at 64 pixels, with an outline and a glow | 0.01 ms |
 | The same at 1,024 pixels | 1.4 ms |
+| The same with a shadow too | 1.9 ms |
 
 test/large_atlases.stet makes 2,500 stars, bakes them into an atlas of 1,051 by 1,051 texels, saves and loads it, and draws each by name at 32 pixels. That takes 0.2 s in all.
 

@@ -1,5 +1,5 @@
 // Times each of the package's jobs on a symbol with curves, corners and a hole.
-import sharpcorners { Band, Color, Image, Placement, Shape, Style }
+import sharpcorners { Band, Color, Image, Placement, Shadow, Shape, Style }
 import vectors { vec2 }
 import extra/timing
 
@@ -12,6 +12,7 @@ fn main() {
   field = sharpcorners.bake(shape, 32, reach: 3)
   band = Band { color: Color.hex(0xff6a2a), width: 1.5 }
   style = Style { fill: Color.hex(0xffffff), outline: band, glow: band }
+  shadowed = Style { ..style, shadow: Shadow { color: Color.hex(0), offset: vec2(1.0, 1.0) } }
   var image = Image.new(1024, 1024)
 
   once = timing.inputs([0])
@@ -31,6 +32,11 @@ fn main() {
       placement = Placement { offset: vec2(0.0, 0.0) - field.layout.origin * scale, scale }
       bench.time("draw {pixels} pixels", once, _ => {
         sharpcorners.draw(edit image, field, placement, style)
+        image.pixels[0]
+      })
+
+      bench.time("draw {pixels} with a shadow", once, _ => {
+        sharpcorners.draw(edit image, field, placement, shadowed)
         image.pixels[0]
       })
     }

@@ -1,7 +1,7 @@
 // Puts the largest field and picture, and outlines with very many sides and shared curves, through
 // a real build.
 import math { tau }
-import sharpcorners { Color, Outline, Shape, Style }
+import sharpcorners { Color, Field, Length, Outline, Shadow, Shape, Style }
 import vectors { vec2 }
 
 // A circle of many arcs, whose first one starts at the angle.
@@ -14,10 +14,22 @@ fn circle(arcs: Int, start: F64) -> Outline {
   sharpcorners.parse_svg_path("M{points.join("A1 1 0 0 1 ")}")[0]
 }
 
+// Only the shadow has any blue.
+fn check_shadow(field: Field, size: Length) {
+  shadow = Shadow { color: Color.hex(0x0000ff), offset: vec2(1.0, 1.0) }
+  image = sharpcorners.render(field, size, Style { fill: Color.hex(0xff0000), shadow })
+  if image.color_at(size / 2, size / 2) != Color.hex(0xff0000)
+      or not image.pixels.any(pixel => (pixel >> 16) & 255 > 0) {
+    panic("the largest field's shadow is wrong at {size} pixels")
+  }
+}
+
 fn main() {
   star = Shape.new(sharpcorners.parse_svg_path("M50 0L79.4 90.5L2.4 34.5H97.6L20.6 90.5Z"))
   report = sharpcorners.check_sizes(star, [16_384], 0.0005, enlarged_size: 16_384)
   if report.recommended is none { panic("the largest field is off by more than 8 pixels") }
+
+  for size in [4096, 16_384] { check_shadow(report.trials[0].field, size) }
 
   image = sharpcorners.render(report.trials[0].field, 16_384, Style { fill: Color.hex(0xffffff) })
   if image.color_at(8192, 8192).alpha != 255 or image.color_at(100, 100).alpha != 0 {
