@@ -222,36 +222,43 @@ test/large_atlases.stet makes 2,500 stars, bakes them into an atlas of 1,051 by 
 
 ## What's proved
 **Corners and channels**
-- In each loop of a shape's traced border, two sides that meet at a turn of more than 8.13 degrees never get the same set of channels. `colored_loops` returns just those sides, with those channels. Tracing that border from the outlines is only tested.
-- A channel's distance is always to the line of a side that has that channel, unless none was found. That the nearest such side is found is only tested.
-- Within 1.4 texels of the nearest side that was found, or half the reach if that's more, each channel of a texel is measured as its own distance. The exceptions are a channel with no side in sight, and a texel that had to be moved to the other side of the border.
-- If the lone corners are all in their places as measured, they still are in the field that `bake` returns. If there's no clash or hole either, that field has exactly the measured texels. Mending a clash or filling a hole never takes a lone corner out of its place. These three go by the package's own list of lone corners, its own samples around them and of clashes, and its own search for holes, which are only tested. So is putting back a corner that starts out of place.
 
-**Holes**
-- The search for holes works out a bound for each small square between the texels' centers. With exact bilinear filtering, the median is at least that bound at every point of the square, so no dip can fall between samples.
-- Filling holes only moves channels further to their texel's own side of the border.
-- That the search looks at all the squares it should, and that filling leaves no hole, are only tested.
+A shape's *border* is the loops of straight sides that `colored_loops` returns. Tracing it from the outlines is only tested.
+- Two sides that meet at a turn of more than 8.13 degrees never get the same set of channels. This is only about sides that touch. **A corner with a tiny extra side, as where a path just misses its start, counts as two, and can be drawn blunt.**
+- Each channel is measured to the line of a side that has that channel, unless none was found. That the nearest such side is found is only tested.
+- Near the border, each of a texel's channels starts out as that measurement. Near means within 1.4 texels of the nearest side that was found, or half the reach if that's more. The exceptions are a channel with no side in sight, and a texel that had to be moved to the other side of the border.
+- Baking then mends three things: lone corners that are out of place, holes, and *clashes*, where two unrelated edges mix into a speck. If it finds none of them, it changes no texel.
+- Mending a clash or a hole never takes a lone corner out of its place. If all the lone corners start in their places, they still are in the field that `bake` returns.
+- Filling a hole only moves channels further to their texel's own side of the border.
+- The search for holes gives each small square that it looks at a bound. With exact bilinear filtering, the median is at least that everywhere in the square, so no dip can fall between samples.
+
+Finding lone corners, clashes and holes, judging whether a corner is in its place, and whether the mending works are only tested. So it isn't proved that a corner is drawn sharp, or that a symbol has no hole.
 
 **Medians and sizes**
 - In every field that `bake` returns, each texel's median is 128 or more exactly when `shape.contains` its center. That `contains` follows the curves correctly is only tested, against a count of turns around the point, and it sees curves that run together as one.
 - `field.rgb()` has just those texels' channels, in order, and `Field.from_rgb` reads them back. It returns none exactly when the number of bytes is wrong.
-- `check_sizes` never recommends a field whose measured error exceeds the tolerance. If any tried size meets it, the smallest such size is recommended. The measuring itself is only tested, against a comparison of every pair of pixels in what `draw` makes, for generated shapes, sizes and reaches.
-- With a finite tolerance, it never recommends a field whose enlargement has no ink. That this enlargement is the picture that `draw` makes is only tested.
+- `check_sizes` never recommends a field whose measured error exceeds the tolerance. If any tried size meets it, the smallest such size is recommended.
+- With a finite tolerance, it never recommends a field that it saw as blank.
 - `bake` and `check_sizes` fail exactly when a size leaves no room inside the margins.
 
+The measuring itself is only tested, for fields and for atlases, and so is that the checker sees the picture that `draw` makes. The tests compare every pair of pixels, for generated shapes, sizes and reaches.
+
 **Drawing**
-- `draw` never changes a pixel that's wholly outside the field's rectangle, even with a shadow. What it draws inside is only tested.
+- `draw` never changes a pixel that's wholly outside the field's rectangle, even with a shadow.
 - `draw` fails exactly when the field's place isn't finite, its texels would have a negative size, the outline and the glow are together wider than the reach, or a shadow's offset isn't finite or has no room. It then leaves the picture as it was.
-- A shadow has no room exactly when the outline's width and the offset's longer part are together over `reach + 1`, or there's an outline and a miter is found to cross the rectangle's side. Finding those miters is only tested.
-- Given a sample's depth in the symbol and in its shadow, the shadow gets none of the part that the fill and the outline cover. It gets nothing if they cover it all, or if both depths are the same. Reading those depths, and mixing the parts into a pixel, are only tested.
-- `render` fails exactly when the bands are too wide, or a shadow's offset isn't finite or has no room. Its picture's longer side has the size that was asked for, and the other is just long enough for the field. That it has the pixels that `draw` makes is only tested.
+- A shadow has no room if the outline's width and the offset's longer part are together over `reach + 1`. Otherwise, one with no outline always has room. One with an outline has none only if a search finds it crossing the rectangle's side. That search is only tested, so it isn't proved that every shadow that fits is accepted, or that an accepted one is whole.
+- At each point that's sampled, the shadow gets no more than the share that the fill and the outline leave. It gets nothing if they leave none, or if the point is just as deep in the shadow as in the symbol.
+- `render` fails exactly when the outline and the glow are too wide, or a shadow's offset isn't finite or has no room. Its picture's longer side has the size that was asked for, and the other is just long enough for the field.
+
+The pixels inside the rectangle are only tested, for both `draw` and `render`. That includes reading the depths, working out the fill's and the outline's shares, and mixing the colors. So it isn't proved that a shadow leaves a covered pixel as it was.
 
 **Atlases**
 - Each symbol's field has the atlas's one texel size and reach, and what's proved above of a baked field's medians and channels holds for it. A shape that's as long as the span gets exactly the field that `bake` gives it. How many texels a shorter one gets, and that it's centered, are only tested.
 - The names come back in the given order, and a name gives a symbol exactly when it's one of them.
-- In every atlas, baked or loaded, at least one texel separates any two cells, and each from the edges, and every texel outside them is 0. A symbol's cell holds its field's texels, and the ring around it is 0, which is all that bilinear filtering reads in the cell. `texture.rgb()` has just those texels' channels, in order.
-- `bake_atlas` fails for the first reason that applies, names the first symbol at fault, and fails for no other reason. The exception is the height: it's only proved that a texture that's refused as too tall would be too tall with a row of the full size for each symbol. That it's as tall as the cells' rows, with one more below, is tested against a plain model.
-- `check_atlas_sizes` fails exactly when baking does at one of its sizes. It never recommends a size at which any symbol's measured error exceeds the tolerance, or, with a finite tolerance, one at which it saw any symbol as blank. If every symbol meets the tolerance at some size, the smallest such size is recommended. The measuring, and a trial's `error` and `worst`, are only tested.
+- In every atlas, baked or loaded, at least one texel separates any two cells, and each from the edges, and every texel outside them is 0. A symbol's cell holds its field's texels, and the ring around it is 0, which is all that bilinear filtering reads in the cell. The shader's shadow is read from outside the cell, and that its clamp keeps neighbors out is only tested.
+- `texture.rgb()` has just the texture's channels, in order.
+- `bake_atlas` fails for the first reason that applies, names the first symbol at fault, and fails for no other reason. Less is proved of `:too_tall`: only that the texture would be too tall if each symbol had a row of the full size. Its real height is tested against a plain model.
+- `check_atlas_sizes` fails exactly when baking does at one of its sizes. It never recommends a size at which any symbol's measured error exceeds the tolerance, or, with a finite tolerance, one at which it saw any symbol as blank. If every symbol meets the tolerance at some size, the smallest such size is recommended. A trial's `error` and `worst` are only tested.
 - A saved atlas loads back with the same names, order, cells, layouts and texture. No bytes make loading panic. That bytes which are cut short or run on are refused is only tested.
 
 **Hangs and panics**
