@@ -32,3 +32,41 @@ These went through a built caller, and were compared with separately written fil
 - Large shapes, such as a 177 by 177 QR code and 3,600 halftone dots. The dots took 13 s at size 512 with a reach of 32, and 71 s at 1,024 with a reach of 126. With reaches of up to 8, nothing took over 4 s.
 
 The GLSL was read and not run. No case was found for the two limits of the rule on clear pixels, or for a tiny shape's blot.
+
+## 2027-01-09, a second review, of bf9b48b
+Two more bugs were found. The code is the same as above, so that review's bug and gaps are still open. Each picture here is drawn at a scale of 2 and an offset of (80, 80), on 400 by 400 transparent pixels, unless it says otherwise.
+
+### Bug: a stray dot of outline and glow floats beside a crescent's horn
+**Input.** `M61.25 1.28A50 50 0 0 0 38.75 98.72A40 50 13 0 1 61.25 1.28Z` is a tilted crescent moon. Bake it at 48 with a reach of 8, and draw it with an opaque outline of 2.
+
+**The right answer** leaves the pixel (193, 122) blank. It's 6.2 texels from the shape, which is three times the outline's width, and it's off to the side of the horn, where no miter goes. README.md only allows a blot on a shape that's a few hundredths of a texel long, and this one is 30.
+
+**The program** gives that pixel all of the outline's color, in a dot of 8 pixels with nothing around it. A shadow copies the dot, and an atlas has it too. With just a glow of 8, the pixel's alpha is 194, and it's 13 and 15 a texel to either side. Nothing warns of it: `check_sizes` only measures the fill, and finds an error of 0.35%.
+
+More cases:
+- README.md's own style shows it, with an outline of 0.5 and a glow of 2.5. Bake `M62.94 1.7A50 50 0 0 0 37.06 98.3A40 50 15 0 1 62.94 1.7Z` at 64 with a reach of 3, where its error is 0.2%, and draw it at a scale of 4 and (40, 40), on 500 by 500 pixels. The pixel (183, 450) is 2.6 texels out, where the glow should be nearly gone, and its alpha is 241.
+- Whole coordinates have it too. `M100 40Q70 40 40 10L100 70Q70 40 100 40Z`, at 24 with a reach of 4 and an outline of 1, has a dot at (258, 241), which is 3.5 texels out.
+- Crescents at every tilt were baked 4,272 times, at 24 to 64 texels with reaches of 3 to 8. Of those fields, 139 had such a spot, and 22 of the 139 met a tolerance of 1%. The spots that were looked at were all near a horn.
+
+### Bug: a bend in a hairline grows blobs of fill, on clear pixels
+**Input.** `M0 50H50L80 40L100 100L80 39.99L50 50V100H0Z` is a square with a bent line that goes out and comes back 0.01 off, as rounding can leave it. Bake it at 32 with a reach of 8, and draw just its fill.
+
+**The right answer** leaves the pixel (253, 129) blank. It's 2.3 texels from the border, so rule 18 gives it none of the fill. The nearest corner is the bend, of 90 degrees, so neither exception applies, and they wouldn't allow the wrong side anyway. With `40` in place of `39.99`, nothing is drawn there.
+
+**The program** fills that pixel wholly. Around the bend it draws blobs that cover 99 clear pixels. The line's area is 0.25 square units, and about 114 are inked along it. The checker rejects this size, but `bake` gives no warning.
+
+More cases:
+- `M0 60V100H100V60L50 10L0 60L50 10.11L100 60Z` is a block with a thin roof. At 12 with a reach of 2, it has a spike of fill over the roof's peak, and (183, 39) is filled, 1.8 texels from the border.
+- With a reach of 0, clear pixels were only partly covered. Roofs and chevrons that were 0.2 or more thick at the bend had no such fault.
+
+### The first review's bug isn't only at a path's start
+`M3.34 17L12 2H12.001L20.66 17Z` has its tiny flat in the middle of the path. It's off by 2.5% at size 6 and 1.4% at 24, and by about 0.1% without the flat.
+
+### What else was tried
+These went through a built caller. The fields were compared with a separately written SVG reader, filling and distances. None gave a panic.
+- The 710 paths of the Adwaita icons, in 60,000 bakes with reaches of up to 20, and most of them in saved and loaded atlases. All were read rightly, and none had a wrong clear pixel. In the atlases, none showed a box. A few with hairlines or narrow tips had small spots of outline. Scaling by 1e60 or 1e-60, or moving by a million, changed no error by over 1%.
+- Those icons laid over divided and reversed copies of themselves, 22,000 times. They always canceled when they should, and otherwise differed only in slivers.
+- 330,000 bakes of cusps, needles, fans, retraced lines, and outlines that miss each other by 1e-15 to 1e-2 of their size. Both bugs came from these. The wrong clear pixels that were looked at were all on or beside hairlines.
+- Heavy shapes, such as a coast of 200,000 points, 600 overlapping discs and 2,000 rays from one point, and checking hairlines at 16,384 pixels. No call took over 4 s.
+
+Twelve atlas triangles of a hundredth to a tenth of a texel didn't show the tiny shape's blot. The GLSL still hasn't been run.
