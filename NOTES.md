@@ -1,15 +1,12 @@
 # Notes
 
-## Open questions
-May a shadow leave its field's rectangle? Its offset was given no limit, but rule 6 keeps everything in that rectangle, and a picture of the whole field has no room beyond it. So rule 6 wins, and a shadow that wouldn't fit is refused as `:beyond_reach`, since cutting it off would show the box. Baking with more reach makes room for it.
-
 ## What must always hold
 1. Edges that meet at a sharp corner never get the same set of channels.
-2. Every stored texel's median agrees with whether its center is inside the shape, even when that center is on the border.
+2. Every stored texel's median agrees with whether its center is inside the shape, even when that center is on the border, or in a tiny flaw.
 3. A size whose measured error exceeds the tolerance is never recommended.
 4. The recommended size is the smallest tried one that meets the tolerance, and there is one whenever any does.
 5. Outlines may run either way, overlap or touch. Where they touch along a line or a curve, no seam shows inside the symbol, and no ghost outside it. Straight sides touch within the limit that README.md gives, which leaves out one rare seam on level sides.
-6. A symbol, with its outline, glow and shadow, never spills out of its field's rectangle, and shows no box around it.
+6. A symbol, with its outline, glow and shadow, never spills out of its field's rectangle, and shows no box around it. A shadow that wouldn't fit is refused.
 7. Outlines that run along the same curve or arc give the symbol of the single outline of what they fill, under either fill rule, wherever each starts or is divided. A stretch that they bury or cancel has no loop, corner, outline or glow, and doesn't count in the shape's size.
 8. A gap or a stroke that's wider than a thousandth of the shape's longer side stays, and sharp tips stay sharp. Only a tiny remnant of outlines that cancel may lose a thin one, within the limits that README.md gives.
 9. A corner is as sharp on round coordinates as on any others nearby, whether it points in or out, has straight or curved sides, or has an outline.
@@ -25,10 +22,13 @@ May a shadow leave its field's rectangle? Its offset was given no limit, but rul
 19. A shadow is the fill and the outline together, moved by its offset, and its corners are as sharp as theirs.
 20. A shadow never changes a pixel that the fill and the outline wholly cover, even if they're translucent. With an offset of (0, 0), it changes none.
 21. A style with no shadow pays nothing for shadows: it draws the same pixels, as fast.
+22. A tiny flaw never costs a corner its sharpness, and a real bevel stays a bevel. README.md gives the limit. In every other rule, such a corner counts as the plain one.
 
 ## Other rules
 - A sharp corner is a point where the visible border turns by more than 8.13 degrees. Curves are followed in chords that stray up to 2 degrees from them, so a turn of 4 to 12 degrees at the end of a curve may count or not.
 - Where the edges of several wedges meet at a point, as in a bow tie, only each wedge's two edges have to differ.
+- A flaw's limit depends on the texel size, so the same shape may have a plain corner in a small field and a bevel in a large one. One that's up to twice the limit across may be taken out too, and so may a tiny step in a smooth edge. The edges beside it may then lean over by up to twice the limit.
+- Sides that would meet over eight times that limit from a flat are a stroke's, and the flat is its end. Where a narrow tip's sides cross short of its flaw, the sliver beyond is left out, if it's under ten times the limit long. A speck that's not beside a corner stays.
 - The error that a tolerance limits is the worst displacement, as a fraction of the shape's longer side.
 - A point that's exactly on the border is inside if the shape is just to its right. On a level side, it's inside if the shape is just below that.
 - A line or a curve that goes out and comes back the same way has no area, and leaves no mark.

@@ -5,6 +5,8 @@ Each edge is given two of the three channels, so that every corner falls between
 
 Corners are as sharp on round coordinates as on any others. Between straight sides, a *lone corner* is a sharp one of 60 degrees or more on its narrower side, with no other side within three texels. With a reach of up to 2, the fill within a texel of it is drawn right, except within a twentieth of a texel of the true border. That holds at any size whose texels are **over a 400,000th of the outlines' extent**, which takes in their control points and any lines that leave no mark. Only a huge field of a shape that's a tiny part of that extent has smaller ones.
 
+A corner with a tiny flaw, as where a rounded path just misses its start, is drawn as the plain corner is. A flaw is *tiny* if all of it is nearer to the corner than **both a thousandth of the shape's longer side and a twentieth of a texel.** It may be a flat, a step, a spike or a loop, and the corner may point in or out, and have straight or curved sides. Where the plain corner would be a lone one, the fill is right except within a tenth of a texel of the true border, and the outline is within a fifth of a texel of the plain corner's. A bevel whose ends are over twice that limit apart always stays a bevel, and so does the end of a stroke.
+
 Away from its border, a symbol has no hole, and no speck shows around it. A pixel is *clear* if its center is **one and a half texels or more** from the true border. When a field is drawn at its stored size or larger, at any offset, a clear pixel gets all of the fill if it's inside the shape, and none if it's outside. That goes for single fields, for atlases and for the shader below. There are two exceptions, where a clear pixel may be partly covered, but is never on the wrong side, so the checker never counts it as wrong:
 - **Beyond a tip or a notch of under 60 degrees,** which is where that corner is the border's nearest point.
 - **With a reach of over 20.**
@@ -53,7 +55,7 @@ fn main() {
 | Call | What it does |
 |-|-|
 | `parse_svg_path(d)`, `Outline.polygon(points)` or `Outline { start, steps }` | Makes outlines. y grows downward, so flip a font's. |
-| `Shape.new(outlines, rule)` | Finds the visible border and assigns its channels. The rule is `:nonzero`, the default, or `:even_odd`. `colored_loops()` shows the result. |
+| `Shape.new(outlines, rule)` | Finds the visible border and assigns its channels. The rule is `:nonzero`, the default, or `:even_odd`. `colored_loops()` shows the result, with any tiny flaws still in it. |
 | `bake(shape, size, reach)` | Returns a `Field` whose longer side has `size` texels, including a margin of `reach + 1` all round. `reach` is how many texels of outline and glow it allows, and is 0 by default. A shadow needs room in that margin too. |
 | `check_sizes(shape, sizes, tolerance, reach, enlarged_size)` | Bakes each size, enlarges the shape to `enlarged_size` pixels (1,024 by default), compares that with direct filling, and recommends the smallest that meets the tolerance. |
 | `draw(edit image, field, placement, style)` | Draws over a picture. The shape's point p lands at `offset + p * scale`. |

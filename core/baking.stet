@@ -42,6 +42,19 @@ pub fn bake_in(shape: Shape, layout: Layout) -> Field {
   claim every i, texel in result.texels { agrees(texel, i, layout, shape) }
   claim keeps_measured_channels(result, shape)
 
+  if shape.suited_to(layout.texel_size) is some(suited) {
+    bake_border(suited, layout)
+  } else {
+    bake_border(shape, layout)
+  }
+}
+
+// Bakes the shape's border just as it is.
+fn bake_border(shape: Shape, layout: Layout) -> Field {
+  claim identical(result.layout, layout)
+  claim every i, texel in result.texels { agrees(texel, i, layout, shape) }
+  claim keeps_channels_of_border(result, shape)
+
   var texels = measured(shape, layout)
   lone = LoneCorners.new(shape, layout)
   lone.restore(edit texels)
@@ -55,9 +68,14 @@ pub spec fn agrees(texel: Texel, i: Size, layout: Layout, shape: Shape) -> Bool 
   (texel.median() >= 128) == shape.contains(layout.center(i % layout.width, i / layout.width))
 }
 
+// The channels are measured to the border that suits the field's texels.
+pub spec fn keeps_measured_channels(field: Field, shape: Shape) -> Bool {
+  keeps_channels_of_border(field, shape.suited_to(field.layout.texel_size) else shape)
+}
+
 // Lone corners that are all in their places as measured stay there. If there's no clash or hole
 // either, then no texel is changed.
-pub spec fn keeps_measured_channels(field: Field, shape: Shape) -> Bool {
+spec fn keeps_channels_of_border(field: Field, shape: Shape) -> Bool {
   (texels, lone) = (measured(shape, field.layout), LoneCorners.new(shape, field.layout))
   if not lone.are_in_place(texels) { return true }
   lone.are_in_place(field.texels)

@@ -77,6 +77,12 @@ pub fn union_of(all: [Bounds]) -> Bounds {
   whole
 }
 
+pub fn bounds_of(nodes: [Node]) -> Bounds {
+  require not nodes.is_empty()
+
+  union_of(nodes.map(node => Bounds.of(node, node)))
+}
+
 // Interleaves the top 16 bits of a point's coordinates.
 fn z_order(point: Point) -> Int {
   var both = (u64(point.x.to_int_clamped(0, grid.span - 1) >> 8) << 32)

@@ -51,8 +51,10 @@ type Wedge { tip: Point, before: Point, after: Point }
 // A block's first column or row, which may be just off the field.
 type Start = Int where -2 <= it < 16_384
 
-// The wedge is in texels from the center of the block's first texel.
-type Corner { left: Start, top: Start, wedge: Wedge }
+// The wedge is in texels from the center of the block's first texel. `forced` is the furthest that
+// a flaw has made one of the block's medians move, in texels, which no other channel can make up
+// for.
+type Corner { left: Start, top: Start, wedge: Wedge, forced: F32 }
 
 pub type LoneCorners { pub readonly layout: Layout, corners: List<Corner> }
   claim every j in 0..@corners.size {
@@ -64,18 +66,26 @@ pub fn LoneCorners.new(shape: Shape, layout: Layout) -> LoneCorners {
 
   texel_size = layout.texel_size / shape.grid.unit
   first_center = shape.grid.to_grid(layout.center(0, 0))
+
+  // A corner that had a flaw, or its neighbor, may be a little way from where the plain one is.
+  radius = clearance * texel_size - 2.0 * shape.flaw_error
+  cosine = narrowest_cosine + shape.flaw_error / radius
   var corners = List<Corner>()
   for each in shape.loops {
     for i in 0..each.nodes.size {
-      wedge = wedge_at(each, i, clearance * texel_size) else continue
-      if not wedge.is_lone(shape, texel_size) { continue }
+      wedge = wedge_at(each, i, radius) else continue
+      if wedge.before.dot(wedge.after) > cosine or not wedge.is_lone(shape, radius, texel_size) {
+        continue
+      }
+
       tip = (wedge.tip - first_center) / texel_size
       left =
         (tip.x.floor().to_int(-1, layout.width) else panic("the shape is inside the field")) - 1
       top = (tip.y.floor().to_int(-1, layout.height) else panic("the shape is inside the field"))
         - 1
-      in_block = tip - vec2(F64(left), F64(top))
-      corners.push(Corner { left, top, wedge: Wedge { ..wedge, tip: in_block } })
+      in_block = Wedge { ..wedge, tip: tip - vec2(F64(left), F64(top)) }
+      forced = in_block.forced_by_flaws(left, top, shape, layout)
+      corners.push(Corner { left, top, wedge: in_block, forced })
     }
   }
 
@@ -115,14 +125,32 @@ fn heading(border: Loop, corner: Size, step: Int, length: F64) -> Point? {
   none
 }
 
-// The wedge and `texel_size` are in grid units.
-fn Wedge.is_lone(self, shape: Shape, texel_size: F64) -> Bool {
+// Whether it has no other side within the radius. All of these are in grid units.
+fn Wedge.is_lone(self, shape: Shape, radius: F64, texel_size: F64) -> Bool {
   margin = straightness * texel_size
-  @before.dot(@after) <= narrowest_cosine
-    and not shape.border.any_side_near(@tip, clearance * texel_size, ends => {
-      not ends.all(end => is_on_ray(end - @tip, @before, margin))
-        and not ends.all(end => is_on_ray(end - @tip, @after, margin))
-    })
+  not shape.border.any_side_near(@tip, radius, ends => {
+    not ends.all(end => is_on_ray(end - @tip, @before, margin))
+      and not ends.all(end => is_on_ray(end - @tip, @after, margin))
+  })
+}
+
+// A texel whose center is in a flaw has to be on the flaw's side, and not on the wedge's.
+fn Wedge.forced_by_flaws(self, left: Start, top: Start, shape: Shape, layout: Layout) -> F32 {
+  if shape.flaw_error == 0.0 { return 0.0 }
+  var furthest = 0.0
+  for i in 0..block_side * block_side {
+    (column, row) = (i % block_side, i / block_side)
+    from_tip = vec2(F64(column), F64(row)) - @tip
+    (past_before, past_after) = (from_tip.cross(@before), @after.cross(from_tip))
+    points_out = @after.cross(@before) > 0.0
+    depth = if (past_before < past_after) == points_out { past_before } else { past_after }
+    if depth.abs() * layout.texel_size <= shape.flaw_error * shape.grid.unit
+        and (depth > 0.0) != shape.contains(layout.center(left + column, top + row)) {
+      furthest = max(furthest, depth.abs())
+    }
+  }
+
+  F32(furthest)
 }
 
 fn is_on_ray(point: Point, direction: Point, margin: F64) -> Bool {
@@ -309,7 +337,7 @@ simd fn Corner.fault(self, block: Block, layout: Layout) -> F32 {
   per_level = F32(layout.spread() / 127.5)
 
   // With a reach of over 2, rounding to bytes needs more slack.
-  allowed = max(slack, 0.7 * per_level)
+  allowed = max(slack, 0.7 * per_level) + @forced
 
   // Each row of the block is stretched to the samples' columns.
   var red = [[F32(0); lanes]; block_side], green = copy red, blue = copy red

@@ -104,7 +104,7 @@ pub fn Inspector.new(shape: Shape, layout: Layout) -> Inspector {
     } else {
       none
     },
-    stray: F32(min(stray, most_stray)),
+    stray: F32(min(stray, most_stray) + shape.flaw_error / texel_size),
     deep: barely_inside + u16(levels),
   }
 }

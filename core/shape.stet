@@ -1,10 +1,11 @@
 // A set of outlines that's ready to be baked, at any number of sizes.
 import ./border { trace_border }
-import ./bounds_tree { Bounds, union_of }
+import ./bounds_tree { Bounds, bounds_of }
 import ./coloring { Channels, Loop, after, before, is_sharp }
 import ./curves { Curve, Outline, Point, curves_of }
 import ./distances { Border }
 import ./filling { FillRule, Filler, Scanline }
+import ./flaws { has_tiny_side, without_flaws }
 import ./grid { Grid, Node, chord_tolerance, span }
 import ./seams { without_seams }
 import ./snapping { links_of }
@@ -21,6 +22,10 @@ const furthest_in_sizes = 1e9
 // own rounding.
 const finest_size = F64(span) / 256.0
 
+// A flaw is tiny if it's within both these parts of the shape's longer side and of a texel.
+const flaw_in_shape = 0.001
+const flaw_in_texel = 0.05
+
 pub type Shape {
   chains: List<List<Curve>>,
   rule: FillRule,
@@ -33,6 +38,8 @@ pub type Shape {
   internal readonly chord_error: F64,
   // Fills the traced border, in grid units, where `filler` fills the curves themselves.
   internal readonly border_filler: Filler,
+  // How far taking out its flaws may have moved the border, in grid units.
+  internal readonly flaw_error: F64 = 0.0,
 }
   // Distances are measured to the sides of these loops, in the channels that they were given.
   claim @border.is_of(@loops)
@@ -68,14 +75,7 @@ pub fn Shape.new(outlines: [Outline], rule: FillRule = :nonzero) -> Shape fails 
   grid = Grid.around(given_curves + curves) else panic("the given curves have a size")
 
   (polygons, chord_error) = border_of(chains, grid, rule)
-
-  // Loops start with different channels, which keeps a thin ring between two smooth ones whole.
-  var loops = List<Loop>(), first = Channels.cyan
-  for nodes in polygons {
-    loops.push(Loop.new(from_longest_side(nodes), first))
-    first = first.next()
-  }
-
+  loops = colored(polygons)
   if loops.is_empty() { fail :empty }
   border = Border.new(loops)
   bounds = with_bulges(bounds_of(loops.flat_map(each => each.nodes)), curves, grid, border)
@@ -85,9 +85,6 @@ pub fn Shape.new(outlines: [Outline], rule: FillRule = :nonzero) -> Shape fails 
     fail :out_of_range
   }
 
-  sides = loops
-    .flat_map(each => links_of(each.nodes))
-    .map(link => Curve.line(link.from.point(), link.to.point()))
   Shape {
     chains,
     rule,
@@ -96,7 +93,44 @@ pub fn Shape.new(outlines: [Outline], rule: FillRule = :nonzero) -> Shape fails 
     bounds,
     border,
     chord_error: if curves.any(curve => curve is :cubic(_)) { chord_error } else { 0.0 },
-    border_filler: Filler.new(sides, :nonzero),
+    border_filler: filler_of(loops),
+    loops,
+  }
+}
+
+// Loops start with different channels, which keeps a thin ring between two smooth ones whole.
+fn colored(polygons: [List<Node>]) -> List<Loop> {
+  require polygons.all(nodes => nodes.size >= 3)
+
+  var loops = List<Loop>(), first = Channels.cyan
+  for nodes in polygons {
+    loops.push(Loop.new(from_longest_side(nodes), first))
+    first = first.next()
+  }
+
+  loops
+}
+
+fn filler_of(loops: [Loop]) -> Filler {
+  sides = loops
+    .flat_map(each => links_of(each.nodes))
+    .map(link => Curve.line(link.from.point(), link.to.point()))
+  Filler.new(sides, :nonzero)
+}
+
+// Returns the shape with a border that has none of the flaws that are tiny at this texel size, or
+// none if it has no such flaw. What the shape contains is unchanged.
+internal fn Shape.suited_to(self, texel_size: F64) -> Shape? {
+  claim if result is some(suited) { identical(suited.filler, @filler) }
+
+  radius = min(flaw_in_shape * @longer_side(), flaw_in_texel * texel_size) / @grid.unit
+  if not @loops.any(each => has_tiny_side(each.nodes, radius)) { return none }
+  loops = colored(try without_flaws(@loops.map(each => each.nodes), radius))
+  Shape {
+    ..self,
+    border: Border.new(loops),
+    border_filler: filler_of(loops),
+    flaw_error: 2.0 * radius,
     loops,
   }
 }
@@ -121,12 +155,6 @@ internal fn Shape.finer_border(self, error: F64) -> Border {
   size = max(error / chord_tolerance, finest_size)
   polygons = trace_border(@chains.map(chain => @grid.polygon(chain, size)), @rule)
   Border.new(polygons.map(nodes => Loop.new(nodes, :cyan)))
-}
-
-fn bounds_of(nodes: [Node]) -> Bounds {
-  require not nodes.is_empty()
-
-  union_of(nodes.map(node => Bounds.of(node, node)))
 }
 
 // Widens the bounds of a traced border to take in the curves, which bulge past its chords by up to

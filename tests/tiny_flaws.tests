@@ -54,3 +54,14 @@ test "an atlas's shorter symbol keeps its flawed tip" {
   atlas = sharpcorners.bake_atlas([block(), named("triangle", triangle)], 60, 128)
   expect fill_of(known(atlas, "triangle").field).color_at(240, 55).alpha == 255
 }
+
+// The bevel is a 2,000th of the shape, and two texels long.
+test "a flaw that's tiny beside the shape is still a bevel in a large field" {
+  image = drawn(baked("M2 0H4000V8H0V2Z", 4002), just_fill, 10.0, 0.0, 30)
+  expect image.color_at(8, 8).alpha == 0 and image.color_at(11, 11).alpha == 255
+}
+
+test "a narrow tip with a flat or a twist is drawn as well as the plain one" {
+  tip = each("M50 0", "M49.97 0H50.03", "M50.03 0H49.97")
+  expect meets_one_percent("{tip}L79.4 90.5L2.4 34.5H97.6L20.6 90.5Z", each(12, 16, 24))
+}
