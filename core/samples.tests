@@ -1,4 +1,6 @@
 // Outlines and helpers that several modules' tests use.
+import math { tau }
+import random
 import vectors { vec2 }
 import ./curves { Outline, Point, Step }
 import ./drawing { Placement, Style, draw }
@@ -41,6 +43,20 @@ pub fn polar(angle: F64, length: F64) -> Point { vec2(angle.cos(), angle.sin()) 
 pub fn backdrop(is_filled: Bool, half: F64 = 12.0) -> List<Outline> {
   if is_filled { return [rectangle(-half, -half, half, half)] }
   [rectangle(-half, -half, 1.0 - half, 1.0 - half), rectangle(half - 1.0, half - 1.0, half, half)]
+}
+
+// A line that goes out with a few bends, and comes back from 1e-5 to 0.3 off. Its sides may cross,
+// and its ends may be points or flats. It's within 9 of (0, 0).
+pub fn hairline(edit rng: random.Rng) -> Outline {
+  width = 0.3 * 10.0.pow(-4.5 * rng.float())
+  var out = List<Point>(), back = List<Point>()
+  for _ in 0..3 + rng.below(3) {
+    point = polar(tau * rng.float(), 8.5 * rng.float().sqrt())
+    out.push(point)
+    back.push(point + polar(tau * rng.float(), if rng.below(3) == 0 { 0.0 } else { width }))
+  }
+
+  Outline.polygon(out + back.reversed())
 }
 
 // Draws what's within `radius` texels of a point, with `zoom` pixels to a texel.

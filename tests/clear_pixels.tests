@@ -6,7 +6,9 @@ import sharpcorners {
   Color, Field, FillRule, Image, NamedShape, Outline, Placement, Point, Reach, Shape, Style,
 }
 import vectors { vec2 }
-import ../core/samples { Doodles, Shrink, Spot, backdrop, plain_distance, polar, rectangle }
+import ../core/samples {
+  Doodles, Shrink, Spot, backdrop, hairline, plain_distance, polar, rectangle,
+}
 import ./symbols { known }
 
 type Room = Int where 1 <= it <= 24
@@ -163,6 +165,16 @@ test "the space between tips that face each other is clear" (
   })
 
   expect_clear_at_unit_size(wedges, is_hole, reach)
+}
+
+test "the clear pixels around a bent hairline are right, whether it's a stroke or a crack" (
+  seed: Int,
+  is_crack: Bool,
+  room: Room,
+  reach: SmallReach,
+) {
+  var rng = random.new(seed)
+  expect_clear_alone(backdrop(is_crack, 10.0) + [hairline(edit rng)], :even_odd, room, reach)
 }
 
 type LongRoom = Int where 1500 <= it <= 4500
