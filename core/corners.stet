@@ -128,9 +128,12 @@ fn heading(border: Loop, corner: Size, step: Int, length: F64) -> Point? {
 // Whether it has no other side within the radius. All of these are in grid units.
 fn Wedge.is_lone(self, shape: Shape, radius: F64, texel_size: F64) -> Bool {
   margin = straightness * texel_size
-  not shape.border.any_side_near(@tip, radius, ends => {
-    not ends.all(end => is_on_ray(end - @tip, @before, margin))
-      and not ends.all(end => is_on_ray(end - @tip, @after, margin))
+
+  // Its own sides come in along one ray and leave along the other. One that runs the opposite way
+  // is the far side of a hairline, where there's no wedge to draw.
+  not shape.border.any_side_near(@tip, radius, ([from, to]) => {
+    not runs_out(to - @tip, from - @tip, @before, margin)
+      and not runs_out(from - @tip, to - @tip, @after, margin)
   })
 }
 
@@ -151,6 +154,13 @@ fn Wedge.forced_by_flaws(self, left: Start, top: Start, shape: Shape, layout: La
   }
 
   F32(furthest)
+}
+
+// Whether both points are on the ray, and the second is the further out.
+fn runs_out(first: Point, second: Point, direction: Point, margin: F64) -> Bool {
+  is_on_ray(first, direction, margin)
+    and is_on_ray(second, direction, margin)
+    and direction.dot(second - first) > 0.0
 }
 
 fn is_on_ray(point: Point, direction: Point, margin: F64) -> Bool {

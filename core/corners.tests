@@ -185,6 +185,7 @@ test "a corner is lone unless it's narrow or another side is near, however its s
     ("M0 0H12V12H0ZM2 2V10H10V2Z", 0),
     ("M0 0H12V12H0ZM3 3V9H9V3Z", 8),
     ("M0 0H12V12Q0 12 0 0Z", 1),
+    ("M0 0H12V12L11.999 .001Z", 0),
   )
 
   shape = Shape.new(svg_path.parse(path))

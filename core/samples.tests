@@ -45,9 +45,9 @@ pub fn backdrop(is_filled: Bool, half: F64 = 12.0) -> List<Outline> {
   [rectangle(-half, -half, 1.0 - half, 1.0 - half), rectangle(half - 1.0, half - 1.0, half, half)]
 }
 
-// A line that goes out with a few bends, and comes back from 1e-5 to 0.3 off. Its sides may cross,
-// and its ends may be points or flats. It's within 9 of (0, 0).
-pub fn hairline(edit rng: random.Rng) -> Outline {
+// The corners of a line that goes out with a few bends, and comes back from 1e-5 to 0.3 off. Its
+// sides may cross, and its ends may be points or flats. It's within 9 of (0, 0).
+pub fn hairline(edit rng: random.Rng) -> List<Point> {
   width = 0.3 * 10.0.pow(-4.5 * rng.float())
   var out = List<Point>(), back = List<Point>()
   for _ in 0..3 + rng.below(3) {
@@ -56,7 +56,7 @@ pub fn hairline(edit rng: random.Rng) -> Outline {
     back.push(point + polar(tau * rng.float(), if rng.below(3) == 0 { 0.0 } else { width }))
   }
 
-  Outline.polygon(out + back.reversed())
+  out + back.reversed()
 }
 
 // Draws what's within `radius` texels of a point, with `zoom` pixels to a texel.

@@ -27,8 +27,9 @@ fn narrow_tips(polygon: [Point]) -> List<Point> {
 }
 
 // Draws at one pixel to a texel, where a weak depth shows most, and at enough offsets to put a
-// pixel's center on every `1 / steps` of a texel.
-fn expect_clear_pixels(shape: Shape, baked: Field, steps: Int = 6) {
+// pixel's center on every `1 / steps` of a texel. `hair` is a polygon that's part of the true
+// border, though it may be too thin to trace.
+fn expect_clear_pixels(shape: Shape, baked: Field, steps: Int = 6, hair: [Point] = []) {
   layout = baked.layout
   border = shape.colored_loops()
     .map(sides => sides.map(side => (side.from - layout.origin) / layout.texel_size))
@@ -55,7 +56,8 @@ fn expect_clear_pixels(shape: Shape, baked: Field, steps: Int = 6) {
       alpha = pixel >> 24
       if alpha == if is_inside { 255 } else { 0 } { continue }
       distance = border.map(polygon => plain_distance(polygon, center)).min() else panic("a loop")
-      if distance < 1.5 { continue }
+      to_hair = plain_distance(hair, layout.origin + center * layout.texel_size)
+      if min(distance, to_hair / layout.texel_size) < 1.5 { continue }
       may_be_partial =
         layout.reach > 20 or tips.any(tip => (tip - center).length() <= distance + 1e-9)
       if not may_be_partial or (alpha >= 128) != is_inside { wrong.push((center, alpha)) }
@@ -173,8 +175,18 @@ test "the clear pixels around a bent hairline are right, whether it's a stroke o
   room: Room,
   reach: SmallReach,
 ) {
+  expect_clear_around_hairline(seed, is_crack, room, reach)
+}
+
+test "a texel that's on a hairline too thin to trace inks nothing away from it" {
+  expect_clear_around_hairline(208_834, false, 23, 8)
+}
+
+fn expect_clear_around_hairline(seed: Int, is_crack: Bool, room: Room, reach: SmallReach) {
   var rng = random.new(seed)
-  expect_clear_alone(backdrop(is_crack, 10.0) + [hairline(edit rng)], :even_odd, room, reach)
+  hair = hairline(edit rng)
+  shape = Shape.new(backdrop(is_crack, 10.0) + [Outline.polygon(hair)], :even_odd)
+  expect_clear_pixels(shape, sharpcorners.bake(shape, room + 2 * reach + 2, reach), 6, hair)
 }
 
 type LongRoom = Int where 1500 <= it <= 4500
