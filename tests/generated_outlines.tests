@@ -1,0 +1,188 @@
+// No outline shows a texel and a half or more from where it belongs, counting full miters, and no
+// glow is stronger than it ought to be somewhere that near. Both go by the filtered depth, so each
+// point is tried with the narrowest outline that would show there.
+import math { tau }
+import random
+import sharpcorners { Field, FillRule, NamedShape, Outline, Point, Shape }
+import vectors { vec2 }
+import ../core/samples {
+  Doodles, Shrink, Spot, backdrop, hairline, plain_distance, polar, rectangle,
+}
+import ./pictures { baked, drawn, outlined, shape_of }
+import ./symbols { known }
+
+// A corner that points out. The directions are those of its sides, away from the tip.
+data Miter { tip: Point, before: Point, after: Point }
+
+// The sine of half of the corner's angle.
+fn Miter.slope(self) -> F64 { (@after - @before).length() / 2.0 }
+
+// How far a point is from what the miter adds to an outline. A needle's is cut off far away.
+fn Miter.distance(self, point: Point, width: F64) -> F64 {
+  (first, second) = (@before.perpendicular() * width, @after.perpendicular() * -width)
+  length = min(width * (1.0 - @slope().powi(2)).sqrt() / @slope(), 1000.0)
+  kite = [vec2(0.0, 0.0), first, first - @before * length, second - @after * length, second]
+  from_tip = point - @tip
+  is_within = from_tip.dot(@before) <= 0.0
+    and from_tip.dot(@after) <= 0.0
+    and max(from_tip.dot(first), from_tip.dot(second)) <= width * width
+  if is_within { 0.0 } else { plain_distance(kite, from_tip) }
+}
+
+// With the sides of any tiny flaws left out, the next ones meet as at the plain corner.
+fn miters_of(polygon: [Point], shortest: F64) -> List<Miter> {
+  sides = List
+    .filled_by(polygon.size, i => (polygon[i], polygon[(i + 1) % polygon.size]))
+    .filter(((from, to)) => (to - from).length() > shortest)
+  var miters = List<Miter>()
+  for i, (from, tip) in sides {
+    (start, end) = sides[(i + 1) % sides.size]
+    (before, after) = ((from - tip).normalize_or_zero(), (end - start).normalize_or_zero())
+    if after.cross(before) >= 0.0 { miters.push(Miter { tip, before, after }) }
+  }
+
+  miters
+}
+
+// How far outside the shape the field puts a point, which is in texels from its top left corner.
+fn filtered_distance(field: Field, point: Point) -> F64 {
+  (left, top) = ((point.x - 0.5).to_int_clamped(0, 999), (point.y - 0.5).to_int_clamped(0, 999))
+  var channels = [0.0; 3]
+  for (x, y) in [(left, top), (left + 1, top), (left, top + 1), (left + 1, top + 1)] {
+    weight = (1.0 - (F64(x) + 0.5 - point.x).abs()) * (1.0 - (F64(y) + 0.5 - point.y).abs())
+    texel = field.texel(x, y)
+    for c, level in [texel.red, texel.green, texel.blue] { channels[c] += weight * F64(level) }
+  }
+
+  (127.5 - channels.sorted()[1]) / 127.5 * field.layout.spread()
+}
+
+// `hair` is a polygon that's part of the true border, though it may be too thin to trace.
+fn expect_no_stray(shape: Shape, field: Field, hair: [Point] = [], steps: Int = 4) {
+  layout = field.layout
+  border = shape.colored_loops()
+    .map(sides => sides.map(side => (side.from - layout.origin) / layout.texel_size))
+  lines = border + [hair.map(point => (point - layout.origin) / layout.texel_size)]
+  flaw = 2.0 * min(shape.size().max_abs_component() / layout.texel_size / 1000.0, 0.05)
+  miters = border.flat_map(polygon => miters_of(polygon, 0.0) + miters_of(polygon, flaw))
+
+  var wrong = List<(Point, F64)>()
+  for i, texel in field.texels {
+    (x, y) = (i % layout.width, i / layout.width)
+    if texel.is_inside() or x == layout.width - 1 or y == layout.height - 1 { continue }
+    center = vec2(F64(x) + 0.5, F64(y) + 0.5)
+    room = lines.map(polygon => plain_distance(polygon, center)).min() else panic("a loop")
+    for step in 0..steps * steps {
+      offset = vec2(F64(step % steps), F64(step / steps)) / F64(steps)
+      (point, distance) = (center + offset, filtered_distance(field, center + offset))
+
+      // At the stored size, an outline's smoothing goes half a texel past it.
+      width = max(distance - 0.5, 0.001)
+      if width > F64(layout.reach) or room + offset.length() - width < 1.5 { continue }
+      if lines.any(polygon => plain_distance(polygon, point) - width < 1.5) { continue }
+      if miters.any(miter => miter.distance(point, width) < 1.5) { continue }
+
+      // Beyond the miter of a tip of under 40 degrees, the smoothing alone goes further than that.
+      // The outline itself mustn't, but for the rounding of a byte.
+      solid = max(distance, 0.0) + layout.spread() / 255.0
+      if miters.any(miter => miter.slope() < 0.35 and miter.distance(point, solid) < 1.5) {
+        continue
+      }
+
+      wrong.push((point, distance))
+    }
+  }
+
+  expect wrong == []
+}
+
+type Room = Int where 1 <= it <= 32
+type SmallReach = Int where 1 <= it <= 8
+
+fn expect_none_alone(outlines: [Outline], rule: FillRule, room: Room, reach: SmallReach) {
+  shape = Shape.new(outlines, rule) catch :empty { return }
+  expect_no_stray(shape, sharpcorners.bake(shape, room + 2 * reach + 2, reach))
+}
+
+test "a crescent has no stray outline or glow" (seed: Int, room: Room, reach: SmallReach) {
+  var rng = random.new(seed)
+  (tilt, inner) = (tau * rng.float(), 25.0 + 24.0 * rng.float())
+  Point { x, y } = polar(tilt + tau / 4.0, 50.0)
+  path = "M{-x} {-y}A50 50 0 0 0 {x} {y}A{inner} 50 {tilt.to_degrees()} 0 1 {-x} {-y}Z"
+  expect_none_alone(sharpcorners.parse_svg_path(path), :nonzero, room, reach)
+}
+
+test "a bent hairline has no stray outline or glow" (seed: Int, room: Room, reach: SmallReach) {
+  var rng = random.new(seed)
+  hair = hairline(edit rng)
+  shape = Shape.new(backdrop(false, 10.0) + [Outline.polygon(hair)], :even_odd)
+  expect_no_stray(shape, sharpcorners.bake(shape, room + 2 * reach + 2, reach), hair)
+}
+
+test "a curved shape has no stray outline or glow" (
+  doodles: Doodles,
+  rule: FillRule,
+  room: Room,
+  reach: SmallReach,
+) {
+  expect_none_alone(doodles.map(doodle => doodle.outline()), rule, room, reach)
+}
+
+type Polygon = List<Spot> where 3 <= it.size <= 6
+type Polygons = List<Polygon> where 1 <= it.size <= 3
+type WideReach = Int where 1 <= it <= 20
+
+// Under a tenth of a texel, a shape may have a blot.
+test "an atlas's polygon has no stray outline or glow" (
+  polygons: Polygons,
+  rule: FillRule,
+  room: Room,
+  reach: WideReach,
+  shrink: Shrink,
+) {
+  outlines = polygons.map(spots => Outline.polygon(spots.map(spot => spot.point())))
+  shape = Shape.new(outlines, rule) catch :empty { return }
+  span = shape.size().max_abs_component() * min(shrink.times().cbrt(), 10.0)
+  symbols = [
+    NamedShape { name: "long", shape: Shape.new([rectangle(0.0, 0.0, span, span / 8.0)]) },
+    NamedShape { name: "short", shape },
+  ]
+
+  atlas = sharpcorners.bake_atlas(symbols, room + 2 * reach + 2, 128, reach)
+  expect_no_stray(shape, known(atlas, "short").field)
+}
+
+// Each texel between the tips goes by the miter that's nearest to it.
+test "the space between tips that face each other has no stray outline or glow" (
+  seed: Int,
+  reach: SmallReach,
+) {
+  var rng = random.new(seed)
+  (count, start) = (2 + rng.below(4), tau * F64(rng.below(16)) / 16.0)
+  middle = vec2(F64(rng.below(2)), F64(rng.below(2))) / 2.0
+  (gap, half) = (1.5 + 2.0 * rng.float(), (20.0 + 25.0 * rng.float()).to_radians())
+  wedges = List.filled_by(count, i => {
+    angle = start + tau * F64(i) / F64(count)
+    tip = middle + polar(angle, gap)
+    Outline.polygon([tip, tip + polar(angle - half, 5.0), tip + polar(angle + half, 5.0)])
+  })
+
+  expect_none_alone(backdrop(false, 10.0) + wedges, :nonzero, 20, reach)
+}
+
+type LongRoom = Int where 1500 <= it <= 4500
+
+// A slab has a texel for each unit, and a top that starts with a dip. A line that leaves no mark
+// makes its chords as coarse as those of a field that's almost four times as large.
+test "an outline keeps to a curve whose chords would stray by texels" (room: LongRoom, sag: u8) {
+  (length, middle) = (240.0, F64(sag) / 64.0)
+  path = "M0 0Q{length / 2.0} {2.0 * middle} {length} 0H{room}V8H0ZM0 0H{3.9 * F64(room)}"
+  image = drawn(baked(path, room + 4, 1), outlined(1.0), 1.000001, 7.3, 240)
+  for x in 10..240 {
+    along = (F64(x) + 0.5 - 7.3) / length
+    for y in 0..14 {
+      height = 4.0 * middle * along * (1.0 - along) - (F64(y) + 0.5 - 7.3)
+      expect height < 2.51 or image.color_at(x, y).alpha == 0
+    }
+  }
+}
