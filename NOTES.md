@@ -1,5 +1,8 @@
 # Notes
 
+## Open questions
+May the smoothing of a narrow miter show a texel and a half beyond it? Rule 23 says that no outline shows there, but outlines also keep their miters, and under 39 degrees no field can do both at its stored size. The miter wins, as it does for the fill in rule 18. So beyond the miter of a tip of under 60 degrees, or with a reach of over 20, a pixel may be up to about half covered.
+
 ## What must always hold
 1. Edges that meet at a sharp corner never get the same set of channels.
 2. Every stored texel's median agrees with whether its center is inside the shape, even when that center is on the border, or in a tiny flaw.
@@ -23,11 +26,12 @@
 20. A shadow never changes a pixel that the fill and the outline wholly cover, even if they're translucent. With an offset of (0, 0), it changes none.
 21. A style with no shadow pays nothing for shadows: it draws the same pixels, as fast.
 22. A tiny flaw never costs a corner its sharpness, and a real bevel stays a bevel. README.md gives the limit. In every other rule, such a corner counts as the plain one.
+23. No stray fill, outline or glow shows away from a symbol, even beside a horn or a hairline. Drawn at its stored size or larger, no outline shows one and a half texels or more from where it belongs, counting full miters, and a glow is never stronger than it ought to be somewhere that near. README.md gives the limits.
 
 ## Other rules
 - A sharp corner is a point where the visible border turns by more than 8.13 degrees. Curves are followed in chords that stray up to 2 degrees from them, so a turn of 4 to 12 degrees at the end of a curve may count or not.
 - Where the edges of several wedges meet at a point, as in a bow tie, only each wedge's two edges have to differ.
-- A flaw's limit depends on the texel size, so the same shape may have a plain corner in a small field and a bevel in a large one. One that's up to twice the limit across may be taken out too, and so may a tiny step in a smooth edge. The edges beside it may then lean over by up to twice the limit.
+- A flaw's limit depends on the texel size, so the same shape may have a plain corner in a small field and a bevel in a large one. One that's up to about twice the limit across may be taken out too, and so may a tiny step in a smooth edge. The edges beside it may then lean over by up to twice the limit.
 - Sides that would meet over eight times that limit from a flat are a stroke's, and the flat is its end. Where a narrow tip's sides cross short of its flaw, the sliver beyond is left out, if it's under ten times the limit long. A speck that's not beside a corner stays.
 - The error that a tolerance limits is the worst displacement, as a fraction of the shape's longer side.
 - A point that's exactly on the border is inside if the shape is just to its right. On a level side, it's inside if the shape is just below that.
@@ -36,12 +40,12 @@
 - An outline that doesn't end at its start is closed with a straight line.
 - Outlines that enclose no area, such as a font's space, are refused as `:empty`.
 - A shape is refused as `:out_of_range` if a coordinate isn't finite or is beyond 1e100, if it's smaller than 1e-100, or if it's more than 1e9 of its own sizes from (0, 0).
-- Distances are to chords within an 8,000th of the outlines' extent from their curves. That extent includes control points and lines that leave no mark, so a shape that's under a quarter of it gets chords to suit its own size. Corners closer together than a 260,000th of the extent count as one, so a shape that's smaller than that is refused as `:empty`. A sliver that's narrower than a 4,000,000th of the extent may be left out, or a 4,000th beside a curve. So a cusp may end where it gets that thin, and the shape's size with it. Corners are rounded to a 16,000,000th of the extent, which sets rule 10's limit.
+- Distances are to chords within an 8,000th of the outlines' extent from their curves. That extent includes control points and lines that leave no mark, so a shape that's under a quarter of it gets chords to suit its own size. A very large field gets chords within a quarter of a texel, unless they'd find a sliver beyond the shape's bounds. Corners closer together than a 260,000th of the extent count as one, so a shape that's smaller than that is refused as `:empty`. A sliver that's narrower than a 4,000,000th of the extent may be left out, or a 4,000th beside a curve. So a cusp may end where it gets that thin, and the shape's size with it. Corners are rounded to a 16,000,000th of the extent, which sets rule 10's limit.
 - A shape's size takes in its curves, and not just their chords. A curve that leaves no mark may add to it, but only if it's within a 2,000th of that size from the border.
 - Moving a tip of under 35 degrees by a thousandth of a texel can change how a clash beside it is mended, on any coordinates. So for such a tip, rule 9 means that it looks like one of its nudged copies, to within a twentieth of a texel.
 - A loop with just one corner also changes channels on its far side. A loop with none has one set.
 - A field or a picture has at most 16,384 texels or pixels on a side, and a reach is at most 126.
-- Channels stop at `reach + 1.5` texels from the border. Where two unrelated edges would mix into a speck, a channel is moved toward its texel's median, so it's no longer a plain distance. Keeping a lone corner in its place comes first, and may move a channel too. Filling a hole moves channels further to their texel's side, sparing the texels that are nearest to the border. It only moves a median if it has to, as where a miter runs close by another side, and never past the texel's true distance.
+- Channels stop at `reach + 1.5` texels from the border. Where two unrelated edges would mix into a speck, a channel is moved toward its texel's median, so it's no longer a plain distance. Keeping a lone corner in its place comes first, and may move a channel too. Filling a hole, or removing a stray outline, moves channels further to their texel's side, sparing the texels that are nearest to the border. It only moves a median if it has to, as where a miter runs close by another side, and never past the texel's true distance.
 - Outlines and glows are measured in texels, and so grow with the symbol. If together they're wider than the field's reach, drawing fails with `:beyond_reach`.
 - An outline is outside the fill, and a glow is outside that. Neither shows through a translucent fill.
 - A shadow's offset that isn't finite is refused as `:bad_offset`. That comes after `:bad_placement`, and before `:beyond_reach`. A shadow is refused whatever its color or the scale, even if nothing would be drawn.

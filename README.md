@@ -11,9 +11,13 @@ Away from its border, a symbol has no hole, and no speck shows around it. A pixe
 - **Beyond a tip or a notch of under 60 degrees,** which is where that corner is the border's nearest point.
 - **With a reach of over 20.**
 
+A hairline that's too thin for its field may be broken or lost, but the pixels around it are still right, even at a bend.
+
 The rule on clear pixels also has two limits, which are seldom met:
 - **A lone corner's place comes first.** Where several face each other from hardly three texels apart, a corner and a clear pixel can need the same channels, and the pixel may then be partly covered.
 - **It holds for texels of at least a 50,000th of the outlines' extent.** Smaller ones take a shape that's a small part of its own outlines, such as under an 800th at 64 texels. A clear pixel beside a tiny curve may then be partly covered.
+
+No stray outline or glow shows either. When a field is drawn at its stored size or larger, no outline shows **one and a half texels or more** from where it belongs, counting full miters, and a glow is never stronger than it ought to be somewhere that near. That goes for shadows, atlases and the shader too. The two limits above apply, and so does the one for a tiny shape's blot, under Atlases. A narrow miter is so shallow that the smoothing of its edge goes further. So **beyond the miter of a tip of under 60 degrees,** or of any corner with a reach of over 20, a pixel may be partly covered, by up to about a half.
 
 A symbol may be built from parts. Outlines that run along the same line, curve or arc leave no seam, wherever each is divided. Two curves count as one where they run side by side **within a 20,000th of the larger one's size**, which is the longer side of the box around its control points. An arc counts as curves of up to 45 degrees each. Parts whose coordinates were rounded more coarsely than that can still show a seam.
 

@@ -141,12 +141,13 @@ pub simd fn Border.measure(self, patch: Patch) -> Distances? {
   if candidates == 0 { return none }
   yellow = @yellow.nearest(found, patch, xs, ys)
 
+  // A tie goes to cyan and then to magenta, so the side that's nearest overall is in two channels.
   red = nearer(magenta, yellow)
   Distances {
     red,
     green: nearer(cyan, yellow),
     blue: nearer(cyan, magenta),
-    overall: nearer(red, cyan),
+    overall: nearer(cyan, red),
   }
 }
 

@@ -1,16 +1,20 @@
-// Finds the holes in a field's fill, and the specks around it.
+// Finds the holes in a field's fill, and the specks of fill, outline and glow around it.
 //
 // A point is clear if it's a texel and a half or more from the border. Filtering has to put it half
 // a texel deep on its side, or a pixel there would be partly covered at the stored size. A cell
 // that has a clear point is all on one side, and a speck is a hole in the outside, so the texels of
 // a cell that's outside are turned over, and both are treated alike.
+//
+// Outside, a point also has to be half a texel beyond every outline that it's clear of, or that
+// outline would show there. A glow is then never too strong either.
 import vectors { vec2 }
+import ./coloring { Loop }
 import ./corners { texel_at }
 import ./curves { Point }
 import ./distances { Border, lanes }
-import ./field { Layout, Texel }
-import ./shape { Shape }
-import ./squares { Levels, Tile, per_level, whole_cell }
+import ./field { Layout, Reach, Texel }
+import ./shape { Shape, most_stray }
+import ./squares { Levels, Tile, finest_radius, per_level, whole_cell }
 
 // This is a texel and a half, with a little to spare for a GPU's rounding of positions.
 const clearance: F32 = 1.49
@@ -18,9 +22,6 @@ const clearance: F32 = 1.49
 // A clear point is at least this many texels from the line of its nearest side, unless it's beyond
 // a narrow tip. It would be 0.75 at 60 degrees, but a chord strays 2 degrees from its curve.
 const least_miter: F32 = 0.7
-
-// Allowing for chords that stray more texels than this would take plain borders for holes.
-const most_stray = 0.25
 
 // Beyond a narrow tip, the miter is shallow by design, so a point only has to be on its side.
 const barely_inside = u16(255 * per_level / 2 + per_level / 32)
@@ -81,12 +82,15 @@ pub fn Hole.is_filled_by(self, corners: [Texel; 4]) -> Bool {
 pub type Inspector {
   shape: read Shape,
   layout: Layout,
-  // In a very large field, the shape's own chords are too far from its curves to say what's clear.
+  // In a very large field, the shape's own chords may be too far from its curves to say what's
+  // clear.
   finer_border: Border?,
-  // How far the border's sides may be from its curves, in texels.
+  // How far the border's sides may be from its curves and its flaws, in texels.
   stray: F32,
   // The median that a clear point needs.
   deep: u16,
+  // One step of a byte, in texels.
+  step: F32,
 } where deep <= 255 * per_level
 
 pub fn Inspector.new(shape: Shape, layout: Layout) -> Inspector {
@@ -95,17 +99,13 @@ pub fn Inspector.new(shape: Shape, layout: Layout) -> Inspector {
   depth = min(0.5, 0.6 - step / 2.0)
   levels = (depth / step * F64(per_level)).to_int_clamped(0, 127 * per_level)
   texel_size = layout.texel_size / shape.grid.unit
-  stray = shape.chord_error / texel_size
   Inspector {
     shape,
     layout,
-    finer_border: if stray > most_stray {
-      shape.finer_border(most_stray * texel_size)
-    } else {
-      none
-    },
-    stray: F32(min(stray, most_stray) + shape.flaw_error / texel_size),
+    finer_border: shape.finer_border(layout.texel_size),
+    stray: F32(min(shape.chord_error / texel_size, most_stray) + shape.flaw_error / texel_size),
     deep: barely_inside + u16(levels),
+    step: F32(step),
   }
 }
 
@@ -117,61 +117,137 @@ pub spec fn has_no_hole(texels: [Texel], shape: Shape, layout: Layout) -> Bool {
     and Inspector.new(shape, layout).holes(texels).is_empty()
 }
 
-// Returns the holes, row by row.
 pub fn Inspector.holes(self, texels: [Texel]) -> List<Hole> {
   require texels.size == @layout.width * @layout.height
 
+  @doubtful_cells(texels).filter_map(cell => @hole_in(cell, cell.corners(texels, @layout)))
+}
+
+// Returns the cells that may have a hole, which are all on one side. Some may come twice.
+fn Inspector.doubtful_cells(self, texels: [Texel]) -> List<Cell> {
+  require texels.size == @layout.width * @layout.height
+
+  // A texel's median is never shallower than the miter that's nearest to it, so filtering medians
+  // alone would make no stray outline. That fails if they were measured to chords that stray.
+  has_outline = @layout.reach > 0
+  trusts_medians = @finer_border is none
+
   width = @layout.width
-  ring = marks_of(Texel.gray(0), @deep_level())
-  var holes = List<Hole>(), above = List.filled(width + 2, ring), below = copy above
+  ring = marks_of(Texel.gray(0), @deep_level(), trusts_medians)
+  var cells = List<Cell>(), above = List.filled(width + 2, ring), below = copy above
   for y in -1..@layout.height {
     swap(edit above, edit below)
     if y + 1 < @layout.height {
-      mark(texels[(y + 1) * width..(y + 2) * width], @deep_level(), edit below[1..width + 1])
+      row = texels[(y + 1) * width..(y + 2) * width]
+      mark(row, @deep_level(), trusts_medians, edit below[1..width + 1])
     } else {
       below.fill(ring)
     }
 
     for x in -1..width {
       shared = above[x + 1] & above[x + 2] & below[x + 1] & below[x + 2]
-      if shared != inside_mark and shared != outside_mark { continue }
-      cell = Cell { x, y }
-      if @hole_in(cell, all_as_inside(cell.corners(texels, @layout))) is some(hole) {
-        holes.push(hole)
+      is_shallow = shared & deep_marks == 0 and shared & (inside_mark | outside_mark) != 0
+      if is_shallow or (has_outline and shared & (outside_mark | steady_marks) == outside_mark) {
+        cells.push(Cell { x, y })
       }
     }
   }
 
-  holes
+  var crowded = Set<Cell>()
+  if has_outline {
+    for each in @shape.loops { @add_crowded_miters(each, texels, edit crowded) }
+  }
+
+  cells + crowded.keys()
 }
 
 // A texel has a mark for its side, and one for each pair of channels that's deep on that side. A
-// cell can only have a hole if its corners share a side, and share no deep pair.
-const inside_mark: u8 = 1 << 6
-const outside_mark: u8 = 1 << 7
+// cell's fill can only have a hole if its corners share a side, and share no deep pair.
+const deep_marks: u16 = 0b11_1111
+const inside_mark: u16 = 1 << 6
+const outside_mark: u16 = 1 << 7
 
-simd fn mark(texels: [Texel], deep: u8, edit marks: [u8]) {
+// A pair is steady if both are as far outside as the median. A cell whose corners share one is
+// nowhere shallower than their medians would make it.
+const steady_marks: u16 = 0b111 << 8
+
+simd fn mark(texels: [Texel], deep: u8, trusts_medians: Bool, edit marks: [u16]) {
   require marks.size == texels.size
 
-  for i in 0..texels.size { marks[i] = marks_of(texels[i], deep) }
+  for i in 0..texels.size { marks[i] = marks_of(texels[i], deep, trusts_medians) }
 }
 
-inline fn marks_of(texel: Texel, deep: u8) -> u8 {
+inline fn marks_of(texel: Texel, deep: u8, trusts_medians: Bool) -> u16 {
   Texel { red, green, blue } = texel
   far = 255 - deep
-  u8(min(red, green) >= deep)
-    | (u8(min(green, blue) >= deep) << 1)
-    | (u8(min(blue, red) >= deep) << 2)
-    | (u8(max(red, green) <= far) << 3)
-    | (u8(max(green, blue) <= far) << 4)
-    | (u8(max(blue, red) <= far) << 5)
+  steady = if trusts_medians { texel.median() } else { 0 }
+  u16(min(red, green) >= deep)
+    | (u16(min(green, blue) >= deep) << 1)
+    | (u16(min(blue, red) >= deep) << 2)
+    | (u16(max(red, green) <= far) << 3)
+    | (u16(max(green, blue) <= far) << 4)
+    | (u16(max(blue, red) <= far) << 5)
+    | (u16(max(red, green) <= steady) << 8)
+    | (u16(max(green, blue) <= steady) << 9)
+    | (u16(max(blue, red) <= steady) << 10)
     | if texel.is_inside() { inside_mark } else { outside_mark }
 }
 
-// The corners are as they'd be inside the shape.
-fn Inspector.hole_in(self, cell: Cell, corners: [Texel; 4]) -> Hole? {
+// A narrow miter deepens so slowly that even medians can be too shallow, in a cell that it shares
+// with something nearer.
+fn Inspector.add_crowded_miters(self, border: Loop, texels: [Texel], edit cells: Set<Cell>) {
+  require texels.size == @layout.width * @layout.height
+
+  // A point is on average within 0.71 texels of its cell's corners, which leaves 0.78 of the
+  // clearance. Over that length, a miter that's this steep deepens by more than the smoothing.
+  steep = min((0.5 + F64(@step / 2.0 + @stray)) / 0.78, 0.9)
+  nodes = border.nodes
+  for i, node in nodes {
+    before = nodes[if i == 0 { nodes.size - 1 } else { i - 1 }].point() - node.point()
+    after = nodes[if i == nodes.size - 1 { 0 } else { i + 1 }].point() - node.point()
+    if after.cross(before) < 0.0 { continue }
+    first = before.perpendicular() / before.length()
+    second = -after.perpendicular() / after.length()
+    if (first + second).length() / 2.0 >= steep { continue }
+    tip = (@shape.grid.to_shape(node.point()) - @layout.center(0, 0)) / @layout.texel_size
+    @add_cells_in(Miter { tip, first, second }, texels, edit cells)
+  }
+}
+
+// A corner that points out, in texels from the first one's center, and the normals of its sides.
+type Miter { tip: Point, first: Point, second: Point }
+
+// Adds the cells beyond the tip that have a corner that's shallower than this miter would make it.
+fn Inspector.add_cells_in(self, miter: Miter, texels: [Texel], edit cells: Set<Cell>) {
+  require texels.size == @layout.width * @layout.height
+
+  // Further out, no corner of a cell is mitered.
+  radius = F64(@layout.reach) + 1.25
+  Miter { tip, first, second } = miter
+  for y in cell_at(tip.y - radius)..min(cell_at(tip.y + radius) + 1, @layout.height) {
+    for x in cell_at(tip.x - radius)..min(cell_at(tip.x + radius) + 1, @layout.width) {
+      middle = vec2(F64(x) + 0.5, F64(y) + 0.5) - tip
+      is_beyond = first.cross(middle) >= 0.0 and second.cross(middle) <= 0.0
+      if not is_beyond or middle.length_squared() > radius * radius { continue }
+      corners = Cell { x, y }.corners(texels, @layout)
+      if corners.any(texel => texel.is_inside()) { continue }
+      for c, texel in corners {
+        corner = middle + vec2(F64(c % 2) - 0.5, F64(c / 2) - 0.5)
+        depth = (128.5 - F32(texel.median())) * @step
+        if F64(depth) < max(first.dot(corner), second.dot(corner)) { cells.add(Cell { x, y }) }
+      }
+    }
+  }
+}
+
+fn cell_at(position: F64) -> Index { position.floor().to_int_clamped(-1, 16_383) }
+
+fn Inspector.hole_in(self, cell: Cell, stored: [Texel; 4]) -> Hole? {
+  // The widest outline that could show in the cell.
+  reach = if stored[0].is_inside() { 0 } else { @layout.reach }
+  corners = all_as_inside(stored)
   least = whole_cell.least_medians(corners)
-  if @is_only_shallow_near_border(cell, least) { return none }
+  if @is_only_shallow_near_border(cell, least, reach) { return none }
 
   // A side that's further away than this has no miter in the cell.
   var sides = List<Side>()
@@ -180,12 +256,16 @@ fn Inspector.hole_in(self, cell: Cell, corners: [Texel; 4]) -> Hole? {
     false
   })
 
+  // Leaving out those that can't be almost the nearest anywhere in it only saves time.
+  nearest = sides.map(side => side.distances(0.5, 0.5).0).min() else 0.0
+  sides.retain(side => side.distances(0.5, 0.5).0 <= nearest + 2.0 * (1.0 + @stray))
+
   // Only the squares that are in doubt are divided.
-  needs = @needs(whole_cell, sides)
+  needs = @needs(whole_cell, sides, reach)
   var demands = List<Demand>()
   for k in 0..lanes {
     if least[k] >= needs[k] { continue }
-    demand = Demand { tile: Tile.in_square(k), needs: @needs(Tile.in_square(k), sides) }
+    demand = Demand { tile: Tile.in_square(k), needs: @needs(Tile.in_square(k), sides, reach) }
     if not demand.is_met(corners) { demands.push(demand) }
   }
 
@@ -202,15 +282,27 @@ fn Inspector.hole_in(self, cell: Cell, corners: [Texel; 4]) -> Hole? {
 
 // Most of the cells beside the border are like this, and the first side or two that's found shows
 // it.
-simd fn Inspector.is_only_shallow_near_border(self, cell: Cell, least: Levels) -> Bool {
-  near = clearance - whole_cell.radius() - @stray
-  var shallow = [u16(0); lanes]
-  for k in 0..lanes { shallow[k] = u16(least[k] < @deep) }
-  @any_side_near(cell, 1.25, side => {
+simd fn Inspector.is_only_shallow_near_border(
+  self,
+  cell: Cell,
+  least: Levels,
+  reach: Reach,
+) -> Bool {
+  // A square is excused by a side that's within `near` of its center.
+  var shallow = [u16(0); lanes], near = [F32(0); lanes], furthest = F32(0)
+  deepest = @deepest_need(reach)
+  for k in 0..lanes {
+    shallow[k] = u16(least[k] < deepest)
+    widest_hidden = ((F32(least[k]) / F32(per_level) - 127.5) * @step - 0.5).clamp(0.0, F32(reach))
+    near[k] = widest_hidden + clearance - whole_cell.radius() - @stray
+    furthest = max(furthest, widest_hidden)
+  }
+
+  @any_side_near(cell, 1.25 + F64(furthest), side => {
     var left: u16 = 0
     for k in 0..lanes {
       (x, y) = whole_cell.center(k)
-      shallow[k] &= u16(side.distances(x, y).0 >= near)
+      shallow[k] &= u16(side.distances(x, y).0 >= near[k])
       left |= shallow[k]
     }
 
@@ -218,9 +310,18 @@ simd fn Inspector.is_only_shallow_near_border(self, cell: Cell, least: Levels) -
   })
 }
 
+// What a point needs if it's far from the border.
+fn Inspector.deepest_need(self, reach: Reach) -> u16 {
+  if reach == 0 { @deep } else { @level_at(F32(reach) + 0.5) }
+}
+
+inline fn Inspector.level_at(self, depth: F32) -> u16 {
+  u16(((127.5 + depth / @step) * F32(per_level)).to_int_clamped(0, 255 * per_level))
+}
+
 // Returns the most that any point of each square needs, which is 0 if none of them can be clear.
-simd fn Inspector.needs(self, tile: Tile, sides: [Side]) -> Levels {
-  if sides.is_empty() { return [@deep; lanes] }
+simd fn Inspector.needs(self, tile: Tile, sides: [Side], reach: Reach) -> Levels {
+  if sides.is_empty() { return [@deepest_need(reach); lanes] }
 
   var nearest = [F32.infinity(); lanes]
   for side in sides {
@@ -233,23 +334,45 @@ simd fn Inspector.needs(self, tile: Tile, sides: [Side]) -> Levels {
 
   // Any side that's almost the nearest to a square's center may be the nearest elsewhere in it.
   play = tile.radius() + @stray
-  var miters = [F32(0); lanes]
+  var miters = [F32(0); lanes], own_miters = [F32(0); lanes]
   for side in sides {
     for k in 0..lanes {
       (x, y) = tile.center(k)
       (distance, to_line) = side.distances(x, y)
       counts = (distance <= nearest[k] + 2.0 * play) & (to_line > miters[k])
       miters[k] = if counts { to_line } else { miters[k] }
+      is_nearest = (distance <= nearest[k] * 1.0001) & (to_line > own_miters[k])
+      own_miters[k] = if is_nearest { to_line } else { own_miters[k] }
     }
   }
 
   var needs = [u16(0); lanes]
   for k in 0..lanes {
-    need = if miters[k] + tile.radius() >= least_miter { @deep } else { barely_inside }
+    for_fill = if miters[k] + tile.radius() >= least_miter { @deep } else { barely_inside }
+    for_outline = @level_at(@outline_need(nearest[k], own_miters[k], tile.radius(), reach))
+    need = if reach == 0 { for_fill } else { max(for_fill, for_outline) }
     needs[k] = if nearest[k] + play >= clearance { need } else { 0 }
   }
 
   needs
+}
+
+// How deep the points within `radius` of a center have to be. That center is `distance` from the
+// border, and on the edge of a mitered outline whose width is `miter`.
+inline fn Inspector.outline_need(
+  self,
+  distance: F32,
+  miter: F32,
+  radius: F32,
+  reach: Reach,
+) -> F32 {
+  // On the way to the border's nearest point, the width falls evenly to 0.
+  widest_clear = miter * (1.0 - (clearance - radius) / distance) + @stray
+
+  // Asking more than the miter's own depth would blunt a narrow one. What's allowed for is the size
+  // of the smallest squares, and rounding to bytes.
+  own_depth = miter + radius - 2.0 * finest_radius - 0.51 * @step
+  min(min(widest_clear, F32(reach)) + 0.5, own_depth)
 }
 
 // Whether any side that passes within `radius` texels of the cell's center is wanted.

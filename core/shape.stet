@@ -26,6 +26,10 @@ const finest_size = F64(span) / 256.0
 const flaw_in_shape = 0.001
 const flaw_in_texel = 0.05
 
+// A field's border has chords within this many texels of its curves. Allowing for any more would
+// take plain borders for holes.
+pub const most_stray = 0.25
+
 pub type Shape {
   chains: List<List<Curve>>,
   rule: FillRule,
@@ -118,21 +122,62 @@ fn filler_of(loops: [Loop]) -> Filler {
   Filler.new(sides, :nonzero)
 }
 
-// Returns the shape with a border that has none of the flaws that are tiny at this texel size, or
-// none if it has no such flaw. What the shape contains is unchanged.
+// Returns the shape with a border that has no flaw that's tiny at this texel size, and whose chords
+// are fine enough for it. It's none if the shape's own border will do. What the shape contains is
+// unchanged.
 internal fn Shape.suited_to(self, texel_size: F64) -> Shape? {
   claim if result is some(suited) { identical(suited.filler, @filler) }
 
-  radius = min(flaw_in_shape * @longer_side(), flaw_in_texel * texel_size) / @grid.unit
-  if not @loops.any(each => has_tiny_side(each.nodes, radius)) { return none }
-  loops = colored(try without_flaws(@loops.map(each => each.nodes), radius))
-  Shape {
-    ..self,
-    border: Border.new(loops),
-    border_filler: filler_of(loops),
-    flaw_error: 2.0 * radius,
-    loops,
+  // Finer chords may find a sliver beyond the shape's bounds, where its outline would be cut off.
+  radius = @flaw_radius(texel_size)
+  room = @bounds.widened(1.0)
+  if @finer_polygons(texel_size) is some(finer)
+      and not finer.is_empty()
+      and finer.all(nodes => room.union(bounds_of(nodes)) == room) {
+    chord_error = @chord_limit(texel_size)
+    tidy = without_flaws(finer, radius) else return @with_border(finer, chord_error, 0.0)
+    return @with_border(tidy, chord_error, 2.0 * radius)
   }
+
+  if not @loops.any(each => has_tiny_side(each.nodes, radius)) { return none }
+  @with_border(
+    try without_flaws(@loops.map(each => each.nodes), radius),
+    @chord_error,
+    2.0 * radius,
+  )
+}
+
+fn Shape.with_border(self, polygons: [List<Node>], chord_error: F64, flaw_error: F64) -> Shape {
+  require polygons.all(nodes => nodes.size >= 3)
+
+  claim identical(result.filler, @filler)
+
+  loops = colored(polygons)
+  border = Border.new(loops)
+  Shape { ..self, border, border_filler: filler_of(loops), chord_error, flaw_error, loops }
+}
+
+// Both of these are in grid units.
+fn Shape.flaw_radius(self, texel_size: F64) -> F64 {
+  min(flaw_in_shape * @longer_side(), flaw_in_texel * texel_size) / @grid.unit
+}
+
+fn Shape.chord_limit(self, texel_size: F64) -> F64 { most_stray * texel_size / @grid.unit }
+
+// Traces the border again if its chords stray too far, with ones that don't, or that stray as
+// little as the grid allows.
+fn Shape.finer_polygons(self, texel_size: F64) -> List<List<Node>>? {
+  claim if result is some(polygons) { polygons.all(nodes => nodes.size >= 3) }
+
+  if @chord_error <= @chord_limit(texel_size) { return none }
+  size = max(@chord_limit(texel_size) / chord_tolerance, finest_size)
+  trace_border(@chains.map(chain => @grid.polygon(chain, size)), @rule)
+}
+
+// The same as a border, with no tiny flaws. Its channels mean nothing.
+internal fn Shape.finer_border(self, texel_size: F64) -> Border? {
+  finer = try @finer_polygons(texel_size)
+  Border.new(colored(without_flaws(finer, @flaw_radius(texel_size)) else finer))
 }
 
 // The grid also covers outlines that leave no mark. If the shape turns out to be much smaller, it's
@@ -147,14 +192,6 @@ fn border_of(chains: [List<Curve>], grid: Grid, rule: FillRule) -> (List<List<No
   if size >= F64(span) / 4.0 { return (rough, F64(span) * chord_tolerance) }
   finer = max(size, finest_size)
   (trace_border(chains.map(chain => grid.polygon(chain, finer)), rule), finer * chord_tolerance)
-}
-
-// Traces the border again, with chords that stray at most `error` grid units, or as little as the
-// grid allows. Its channels mean nothing.
-internal fn Shape.finer_border(self, error: F64) -> Border {
-  size = max(error / chord_tolerance, finest_size)
-  polygons = trace_border(@chains.map(chain => @grid.polygon(chain, size)), @rule)
-  Border.new(polygons.map(nodes => Loop.new(nodes, :cyan)))
 }
 
 // Widens the bounds of a traced border to take in the curves, which bulge past its chords by up to

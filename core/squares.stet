@@ -37,7 +37,8 @@ pub inline fn Tile.center(self, k: Int) -> (F32, F32) {
 }
 
 // Half of a square's diagonal, in texels.
-pub inline fn Tile.radius(self) -> F32 { F32(@step) * (0.7072 / F32(parts)) }
+pub const finest_radius = 0.7072 / F32(parts)
+pub inline fn Tile.radius(self) -> F32 { F32(@step) * finest_radius }
 
 // Returns a level for each square, which the median is nowhere below in it. The corners are the
 // cell's top two and then its bottom two, each from left to right.

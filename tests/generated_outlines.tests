@@ -82,10 +82,10 @@ fn expect_no_stray(shape: Shape, field: Field, hair: [Point] = [], steps: Int = 
       if lines.any(polygon => plain_distance(polygon, point) - width < 1.5) { continue }
       if miters.any(miter => miter.distance(point, width) < 1.5) { continue }
 
-      // Beyond the miter of a tip of under 40 degrees, the smoothing alone goes further than that.
-      // The outline itself mustn't, but for the rounding of a byte.
+      // Beyond the miter of a tip of under 53 degrees, the smoothing alone may go further than
+      // that. The outline itself mustn't, but for the rounding of a byte.
       solid = max(distance, 0.0) + layout.spread() / 255.0
-      if miters.any(miter => miter.slope() < 0.35 and miter.distance(point, solid) < 1.5) {
+      if miters.any(miter => miter.slope() < 0.45 and miter.distance(point, solid) < 1.5) {
         continue
       }
 
