@@ -26,6 +26,9 @@ const sharp_slope = 1.0 / 7.0
 const chord_slope = 1.0 / 14.0
 const least_slope = 1.0 / 200.0
 
+// A node's place in its polygon, on the first or the second time round.
+type Position = Int where 0 <= it <= 1 << 57
+
 // Returns the polygons as they'd be with plain corners, or none if they have no flaw.
 pub fn without_flaws(polygons: [List<Node>], radius: F64) -> List<List<Node>>? {
   require polygons.all(nodes => nodes.size >= 3)
@@ -78,17 +81,23 @@ fn turns_over(before: Point, after: Point, slope: F64) -> Bool {
 fn turns_at(nodes: [Node], position: Int, slope: F64) -> Bool {
   require not nodes.is_empty()
 
-  here = node_at(nodes, position)
-  turns_over(here - node_at(nodes, position - 1), node_at(nodes, position + 1) - here, slope)
+  i = position.floor_mod(nodes.size)
+  turns_over(
+    node_at(nodes, i) - node_at(nodes, i - 1),
+    node_at(nodes, i + 1) - node_at(nodes, i),
+    slope,
+  )
 }
 
 // A node at which a polygon turns, and the length of the path to it from the last such node.
-type Bend { position: Int, run_up: F64 }
+type Bend { position: Position, run_up: F64 }
 
 // They start after the longest run, so that no flaw has bends at both ends of the list.
 fn bends_of(nodes: [Node], slope: F64) -> List<Bend> {
   var bends = List<Bend>(), run_up = 0.0
   for position, node in nodes {
+    invariant bends.all(bend => bend.position < nodes.size)
+
     run_up += (node.point() - node_at(nodes, position - 1)).length()
     if turns_at(nodes, position, slope) {
       bends.push(Bend { position, run_up: replace(edit run_up, 0.0) })
@@ -101,7 +110,7 @@ fn bends_of(nodes: [Node], slope: F64) -> List<Bend> {
 }
 
 // The nodes from `first` to `last` stand for a plain corner at `tip`.
-type Flaw { first: Int, last: Int, tip: Point }
+type Flaw { first: Position, last: Position, tip: Point }
 
 // A flaw is a huddle of bends, with none just before it or just after it.
 fn flaws_in(nodes: [Node], slope: F64, radius: F64) -> List<Flaw> {
@@ -130,7 +139,7 @@ fn flaws_in(nodes: [Node], slope: F64, radius: F64) -> List<Flaw> {
 
 // Returns none unless the nodes from `first` to `last` are a flaw. The path runs on for `clearance`
 // either way, with no bend.
-fn Flaw.of(nodes: [Node], first: Int, last: Int, clearance: F64, radius: F64) -> Flaw? {
+fn Flaw.of(nodes: [Node], first: Position, last: Position, clearance: F64, radius: F64) -> Flaw? {
   require not nodes.is_empty()
 
   (entry, exit) = (node_at(nodes, first), node_at(nodes, last))
@@ -172,7 +181,9 @@ fn Flaw.of(nodes: [Node], first: Int, last: Int, clearance: F64, radius: F64) ->
 }
 
 // The direction from a node to the first one, going that way, that's too far off to share a flaw.
-fn heading(nodes: [Node], from: Int, step: Int, radius: F64) -> Point? {
+fn heading(nodes: [Node], from: Position, step: Int, radius: F64) -> Point? {
+  require -1 <= step <= 1
+
   for steps_taken in 1..nodes.size {
     along = node_at(nodes, from + steps_taken * step) - node_at(nodes, from)
     if along.length() > flaw_width * radius { return along.normalize() }
