@@ -174,10 +174,10 @@ fn Flaw.of(nodes: [Node], first: Position, last: Position, clearance: F64, radiu
   // A curve may start with a chord that's this short, but its next is then short too.
   if is_slight and clearance < flaw_length * radius { return none }
 
-  // The tip goes toward where the sides meet, by up to a radius.
+  // The tip goes toward where the sides meet, by up to a radius, and no further than the grid does.
   to_meeting = entry + before * (gap.cross(after) / before.cross(after)) - middle
   step = (to_meeting.normalize() else vec2(0.0, 0.0)) * min(to_meeting.length(), radius)
-  Flaw { first, last, tip: if step.is_finite() { middle + step } else { middle } }
+  Flaw { first, last, tip: on_grid(if step.is_finite() { middle + step } else { middle }).point() }
 }
 
 // The direction from a node to the first one, going that way, that's too far off to share a flaw.
@@ -247,14 +247,15 @@ fn leaning(nodes: [Node], from: Int, to: Int, first_shift: Point, last_shift: Po
     length += (node_at(nodes, position + 1) - node_at(nodes, position)).length()
   }
 
-  starts.map(((point, along)) => {
-    // An edge that's on the grid's rim can't lean out past it.
-    moved = point + between(first_shift, last_shift, along / length)
-    Node {
-      x: moved.x.round().to_int_clamped(0, grid.span),
-      y: moved.y.round().to_int_clamped(0, grid.span),
-    }
-  })
+  starts.map(((point, along)) => on_grid(point + between(first_shift, last_shift, along / length)))
+}
+
+// The nearest node. A corner or an edge that's on the grid's rim can't move out past it.
+fn on_grid(point: Point) -> Node {
+  Node {
+    x: point.x.round().to_int_clamped(0, grid.span),
+    y: point.y.round().to_int_clamped(0, grid.span),
+  }
 }
 
 // Leaves out the loops that are part of a larger one's flaw. A speck that's on its own stays.

@@ -55,3 +55,12 @@ test "what's too large for a flaw, or isn't at a corner, stays" {
 test "a curve that starts with a tiny chord has no flaw" {
   expect tidied("M0 0C0 0 {each(20, 40, 80, 160)} 0 100 100H0Z") is none
 }
+
+// The sides would meet just off the grid. Their first chords are about 10 long.
+test "a tip on the grid's rim doesn't swing its curved sides' miter" {
+  path = "M-1024 .6Q-1004 20-1010 50H0V-50H-1010Q-1004-20-1024-.6Z"
+  some([nodes]) = tidied(path) else panic("it has a flaw, and one loop")
+  tip = nodes.find_min_by(node => node.x) else panic("it has nodes")
+  along = node_at(nodes, tip + 1) - node_at(nodes, tip)
+  expect along.y.abs().atan2(along.x).to_degrees().is_near(46.0, 1.5)
+}
