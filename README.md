@@ -229,19 +229,19 @@ test/large_atlases.stet makes 2,500 stars, bakes them into an atlas of 1,051 by 
 ## What's proved
 **Corners and channels**
 
-A shape's *border* is the loops of straight sides that `colored_loops` returns. Tracing it from the outlines is only tested.
-- Two sides that meet at a turn of more than 8.13 degrees never get the same set of channels. This is only about sides that touch. **A corner with a tiny extra side, as where a path just misses its start, counts as two, and can be drawn blunt.**
+A shape's *border* is the loops of straight sides that `colored_loops` returns. A field is measured to that border with its tiny flaws taken out, and with finer chords if the field is very large. Tracing the border and taking out flaws are only tested.
+- Two sides that meet at a turn of more than 8.13 degrees never get the same set of channels, in the shape's border or in a field's. This is only about sides that touch, so it isn't proved that the sides of a flawed corner end up doing so.
 - Each channel is measured to the line of a side that has that channel, unless none was found. That the nearest such side is found is only tested.
 - Near the border, each of a texel's channels starts out as that measurement. Near means within 1.4 texels of the nearest side that was found, or half the reach if that's more. The exceptions are a channel with no side in sight, and a texel that had to be moved to the other side of the border.
-- Baking then mends three things: lone corners that are out of place, holes, and *clashes*, where two unrelated edges mix into a speck. If it finds none of them, it changes no texel.
+- Baking then mends three things: lone corners that are out of place, holes, and *clashes*, where two unrelated edges mix into a speck. A spot of stray fill, outline or glow counts as a hole in the outside. If it finds none of them, it changes no texel.
 - Mending a clash or a hole never takes a lone corner out of its place. If all the lone corners start in their places, they still are in the field that `bake` returns.
 - Filling a hole only moves channels further to their texel's own side of the border.
 - The search for holes gives each small square that it looks at a bound. With exact bilinear filtering, the median is at least that everywhere in the square, so no dip can fall between samples.
 
-Finding lone corners, clashes and holes, judging whether a corner is in its place, and whether the mending works are only tested. So it isn't proved that a corner is drawn sharp, or that a symbol has no hole.
+Finding lone corners, clashes and holes, judging whether a corner is in its place, and whether the mending works are only tested. So it isn't proved that a corner is drawn sharp, or that a symbol has no hole or stray ink.
 
 **Medians and sizes**
-- In every field that `bake` returns, each texel's median is 128 or more exactly when `shape.contains` its center. That `contains` follows the curves correctly is only tested, against a count of turns around the point, and it sees curves that run together as one.
+- In every field that `bake` returns, each texel's median is 128 or more exactly when `shape.contains` its center, tiny flaws included. That `contains` follows the curves correctly is only tested, against a count of turns around the point, and it sees curves that run together as one.
 - `field.rgb()` has just those texels' channels, in order, and `Field.from_rgb` reads them back. It returns none exactly when the number of bytes is wrong.
 - `check_sizes` never recommends a field whose measured error exceeds the tolerance. If any tried size meets it, the smallest such size is recommended.
 - With a finite tolerance, it never recommends a field that it saw as blank.
@@ -273,7 +273,9 @@ The pixels inside the rectangle are only tested, for both `draw` and `render`. T
 - It still makes 14 checks at run time, and panics if one fails. Each says what it assumes, such as that a traced border closes, and `stet check -v` lists them. No input is known to fail one. The other proofs are about calls that don't panic. A caller's own mistake, such as asking for a texel that's off the field, panics too.
 
 ## What's only tested
-- That clear pixels are right, on generated polygons, crossing strokes, facing tips, curves and an atlas's shorter symbols, with reaches of up to 8 for all of them, 20 for polygons and 126 for single ones. Also beside generated curves in fields of thousands of texels, and by test/solid_strokes.stet, for four symbols at 49 sizes and four reaches. The shader's formula is the one that `draw` uses, but the shader itself hasn't been run.
+- That clear pixels are right, on generated polygons, crossing strokes, facing tips, bent hairlines, curves and an atlas's shorter symbols, with reaches of up to 8 for all of them, 20 for polygons and 126 for single ones. Also beside generated curves in fields of thousands of texels, and by test/solid_strokes.stet, for four symbols at 49 sizes and four reaches. The shader's formula is the one that `draw` uses, but the shader itself hasn't been run.
+- That no stray outline or glow shows, at any width, on generated crescents, bent hairlines, curves and facing tips with reaches of up to 8, and an atlas's polygons with reaches of up to 20. Also beside generated curves in fields of thousands of texels.
+- That a corner with a tiny flaw is drawn as the plain one, on generated flats, steps, spikes, loops, roundings and specks, at tips and notches of 60 degrees or more, with straight and curved sides and reaches of up to 8. Narrower tips, bevels and strokes' ends only have examples.
 - That parts leave no seam, and that real gaps stay, on generated parts and the single outlines of what they fill.
 - That a stem or a slot stays whole beside sides that are level but for rounding, on generated ones.
 - That the default enlargement sees thin gaps and strokes, on generated ones of the least width and length, at any slope and any place among the pixels.
