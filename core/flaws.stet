@@ -96,6 +96,9 @@ type Bend { position: Position, run_up: F64 }
 fn bends_of(nodes: [Node], slope: F64) -> List<Bend> {
   var bends = List<Bend>(), run_up = 0.0
   for position, node in nodes {
+    // They're all from the first time round. Without this, `stet add` counts a guard.
+    invariant bends.all(bend => bend.position < nodes.size)
+
     run_up += (node.point() - node_at(nodes, position - 1)).length()
     if turns_at(nodes, position, slope) {
       bends.push(Bend { position, run_up: replace(edit run_up, 0.0) })
