@@ -1,7 +1,7 @@
 # Notes
 
 ## Open questions
-May the smoothing of a narrow miter show a texel and a half beyond it? Rule 23 says that no outline shows there, but outlines also keep their miters, and under 39 degrees no field can do both at its stored size. The miter wins, as it does for the fill in rule 18. So beyond the miter of a tip of under 60 degrees, or with a reach of over 20, a pixel may be up to about half covered.
+May the smoothing of a narrow miter show a texel and a half beyond it? Rule 23 says that no outline shows there, but outlines also keep their miters, and under 39 degrees no field can do both at its stored size. Rounding to bytes raises that angle, by more as the reach grows. The miter wins, with the bounds that rule 18 has for the fill. So beyond the miter of a tip of under 60 degrees, or of any corner with a reach of over 20, a pixel may be up to about half covered.
 
 ## What must always hold
 1. Edges that meet at a sharp corner never get the same set of channels.
