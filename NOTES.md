@@ -1,54 +1,43 @@
 # Notes
 
-## Open questions
-May the smoothing of a narrow miter show a texel and a half beyond it? Rule 23 says that no outline shows there, but outlines also keep their miters, and under 39 degrees no field can do both at its stored size. Rounding to bytes raises that angle, by more as the reach grows. The miter wins, with the bounds that rule 18 has for the fill. So beyond the miter of a tip of under 60 degrees, or of any corner with a reach of over 20, a pixel may be up to about half covered.
-
 ## What must always hold
+README.md gives the limits of these rules.
+
 1. Edges that meet at a sharp corner never get the same set of channels.
 2. Every stored texel's median agrees with whether its center is inside the shape, even when that center is on the border, or in a tiny flaw.
-3. A size whose measured error exceeds the tolerance is never recommended.
-4. The recommended size is the smallest tried one that meets the tolerance, and there is one whenever any does.
-5. Outlines may run either way, overlap or touch. Where they touch along a line or a curve, no seam shows inside the symbol, and no ghost outside it. Straight sides touch within the limit that README.md gives, which leaves out one rare seam on level sides.
-6. A symbol, with its outline, glow and shadow, never spills out of its field's rectangle, and shows no box around it. A shadow that wouldn't fit is refused.
-7. Outlines that run along the same curve or arc give the symbol of the single outline of what they fill, under either fill rule, wherever each starts or is divided. A stretch that they bury or cancel has no loop, corner, outline or glow, and doesn't count in the shape's size.
-8. A gap or a stroke that's wider than a thousandth of the shape's longer side stays, and sharp tips stay sharp. Only a tiny remnant of outlines that cancel may lose a thin one, within the limits that README.md gives.
-9. A corner is as sharp on round coordinates as on any others nearby, whether it points in or out, has straight or curved sides, or has an outline.
-10. A lone corner is drawn in its place, at every size whose texels are over a 400,000th of the outlines' extent. README.md gives the exact rule.
-11. With a finite tolerance, a field that the checker saw as blank is never recommended.
-12. At the default enlargement, the checker sees every straight gap or stroke that's wider than a thousandth of the shape and longer than a hundredth, at any place and slope. Where a field has lost one, it counts wrong pixels there. In an atlas, those are fractions of the span, which is the longest side of any of its shapes.
-13. Every rule for fields holds for an atlas's. They share one texel size, and a shape that's as long as the span gets just the field that it would alone.
-14. Anywhere in its cell, a symbol looks the same from the texture as from its own field. No neighbor ever shows.
-15. An atlas's size at which any symbol's measured error exceeds the tolerance is never recommended, and the smallest at which none does always is.
-16. A saved atlas loads back exactly as it was, and no bytes make loading panic.
-17. The package can be added to a new project: `stet add` proves all that it needs to, and exits with 0.
-18. Away from its border, a symbol has no hole, and no speck shows around it. Drawn at its stored size or larger, a pixel that's one and a half texels or more from the border gets all of the fill or none. Beyond a tip or a notch of under 60 degrees, and with a reach of over 20, it only has to be on the right side. Corners stay as sharp for it, and outlines keep their widths and miters. It holds for texels of at least a 50,000th of the outlines' extent. Where crowded lone corners and a clear pixel need the same channels, the corner comes first.
-19. A shadow is the fill and the outline together, moved by its offset, and its corners are as sharp as theirs.
-20. A shadow never changes a pixel that the fill and the outline wholly cover, even if they're translucent. With an offset of (0, 0), it changes none.
-21. A style with no shadow pays nothing for shadows: it draws the same pixels, as fast.
-22. A tiny flaw never costs a corner its sharpness, and a real bevel stays a bevel. README.md gives the limit. In every other rule, such a corner counts as the plain one.
-23. No stray fill, outline or glow shows away from a symbol, even beside a horn or a hairline. Drawn at its stored size or larger, no outline shows one and a half texels or more from where it belongs, counting full miters, and a glow is never stronger than it ought to be somewhere that near. README.md gives the limits.
+3. The recommended size is the smallest tried one that meets the tolerance, and there is one whenever any does. A size is never recommended if any symbol's measured error exceeds the tolerance, or if the tolerance is finite and the checker saw any symbol as blank.
+4. At the default enlargement, the checker sees every straight gap or stroke that's wider than a thousandth of the shape and longer than a hundredth, at any place and slope. Where a field has lost one, it counts wrong pixels there. In an atlas, those are fractions of the span.
+5. Outlines may run either way, overlap or touch. Those that share a line, a curve or an arc give the symbol of the single outline of what they fill, under either fill rule, wherever each starts or is divided. A stretch that they bury or cancel has no seam, ghost, loop, corner, outline or glow, and doesn't count in the shape's size.
+6. A gap or a stroke that's wider than a thousandth of the shape's longer side stays, and sharp tips stay sharp.
+7. A lone corner is drawn in its place. Any corner is as sharp on round coordinates as on others nearby, whether it points in or out, has straight or curved sides, or has an outline.
+8. A tiny flaw never costs a corner its sharpness, and a real bevel stays a bevel. In every other rule, such a corner counts as the plain one.
+9. Away from its border, a symbol has no hole, and no stray fill, outline or glow shows around it, even beside a horn or a hairline. Drawn at its stored size or larger, a pixel that's one and a half texels or more from the border gets all of the fill or none. No outline shows that far from where it belongs, counting full miters, and a glow is never stronger than it ought to be somewhere that near. A lone corner's place and an outline's width and miter come first, so the smoothing beyond a narrow tip or its miter may show.
+10. A symbol, with its outline, glow and shadow, never spills out of its field's rectangle, and shows no box around it. A shadow that wouldn't fit is refused.
+11. A shadow is the fill and the outline together, moved by its offset, and its corners are as sharp as theirs. It never changes a pixel that they wholly cover, even if they're translucent, and with an offset of (0, 0) it changes none. A style with no shadow does none of a shadow's work.
+12. Every rule for fields holds for an atlas's. They share one texel size, and a shape that's as long as the span gets just the field that it would alone. Anywhere in its cell, a symbol looks the same from the texture as from its own field, and no neighbor shows.
+13. A saved atlas loads back exactly as it was, and no bytes make loading panic.
+14. The package can be added to a new project: `stet add` proves all that it needs to, and exits with 0.
 
 ## Other rules
 - A sharp corner is a point where the visible border turns by more than 8.13 degrees. Curves are followed in chords that stray up to 2 degrees from them, so a turn of 4 to 12 degrees at the end of a curve may count or not.
 - Where the edges of several wedges meet at a point, as in a bow tie, only each wedge's two edges have to differ.
 - A flaw's limit depends on the texel size, so the same shape may have a plain corner in a small field and a bevel in a large one. One that's up to about twice the limit across may be taken out too, and so may a tiny step in a smooth edge. The edges beside it may then lean over by up to twice the limit.
 - Sides that would meet over eight times that limit from a flat are a stroke's, and the flat is its end. Where a narrow tip's sides cross short of its flaw, the sliver beyond is left out, if it's under ten times the limit long. A speck that's not beside a corner stays.
-- The error that a tolerance limits is the worst displacement, as a fraction of the shape's longer side.
 - A point that's exactly on the border is inside if the shape is just to its right. On a level side, it's inside if the shape is just below that.
 - A line or a curve that goes out and comes back the same way has no area, and leaves no mark.
 - Curves count as one only along a stretch that goes from an end of either to an end of either, and only if their gap is the same at both ends, to within a 2,000th of the stretch's length. That keeps the sides of a tip apart. In a shape that has shared curves, the gap may also change by a 200,000th of the larger curve's size, so a tip can lose a part that's narrower than that. `contains` and the checker see the merged curves too.
 - An outline that doesn't end at its start is closed with a straight line.
 - Outlines that enclose no area, such as a font's space, are refused as `:empty`.
 - A shape is refused as `:out_of_range` if a coordinate isn't finite or is beyond 1e100, if it's smaller than 1e-100, or if it's more than 1e9 of its own sizes from (0, 0).
-- Distances are to chords within an 8,000th of the outlines' extent from their curves. That extent includes control points and lines that leave no mark, so a shape that's under a quarter of it gets chords to suit its own size. A very large field gets chords within a quarter of a texel, unless they'd find a sliver beyond the shape's bounds. Corners closer together than a 260,000th of the extent count as one, so a shape that's smaller than that is refused as `:empty`. A sliver that's narrower than a 4,000,000th of the extent may be left out, or a 4,000th beside a curve. So a cusp may end where it gets that thin, and the shape's size with it. Corners are rounded to a 16,000,000th of the extent, which sets rule 10's limit.
+- Distances are to chords within an 8,000th of the outlines' extent from their curves. That extent includes control points and lines that leave no mark, so a shape that's under a quarter of it gets chords to suit its own size. A very large field gets chords within a quarter of a texel, unless they'd find a sliver beyond the shape's bounds. Corners closer together than a 260,000th of the extent count as one, so a shape that's smaller than that is refused as `:empty`. A sliver that's narrower than a 4,000,000th of the extent may be left out, or a 4,000th beside a curve. So a cusp may end where it gets that thin, and the shape's size with it. Corners are rounded to a 16,000,000th of the extent, which sets README.md's limit for lone corners.
 - A shape's size takes in its curves, and not just their chords. A curve that leaves no mark may add to it, but only if it's within a 2,000th of that size from the border.
-- Moving a tip of under 35 degrees by a thousandth of a texel can change how a clash beside it is mended, on any coordinates. So for such a tip, rule 9 means that it looks like one of its nudged copies, to within a twentieth of a texel.
+- Moving a tip of under 35 degrees by a thousandth of a texel can change how a clash beside it is mended, on any coordinates. So for such a tip, rule 7 means that it looks like one of its nudged copies, to within a twentieth of a texel.
 - A loop with just one corner also changes channels on its far side. A loop with none has one set.
 - A field or a picture has at most 16,384 texels or pixels on a side, and a reach is at most 126.
 - Channels stop at `reach + 1.5` texels from the border. Where two unrelated edges would mix into a speck, a channel is moved toward its texel's median, so it's no longer a plain distance. Keeping a lone corner in its place comes first, and may move a channel too. Filling a hole, or removing a stray outline, moves channels further to their texel's side, sparing the texels that are nearest to the border. It only moves a median if it has to, as where a miter runs close by another side, and never past the texel's true distance.
 - Outlines and glows are measured in texels, and so grow with the symbol. If together they're wider than the field's reach, drawing fails with `:beyond_reach`.
 - An outline is outside the fill, and a glow is outside that. Neither shows through a translucent fill.
-- A shadow's offset that isn't finite is refused as `:bad_offset`. That comes after `:bad_placement`, and before `:beyond_reach`. A shadow is refused whatever its color or the scale, even if nothing would be drawn.
+- Of drawing's failures, `:bad_placement` comes first, then `:bad_offset`, and then `:beyond_reach`. A shadow is refused whatever its color or the scale, even if nothing would be drawn.
 - A shape that doesn't fill a whole number of texels has up to half a texel to spare on a side. A shadow's miters may use that, but its offset and the outline's width may not. A shadow still fits if it's over the rectangle's side by only half a byte's step of depth, or by the smoothing beyond a narrow tip, and it loses that part. With no outline, only the true shape has to fit, so a shadow may also lose stray ink that a coarse field draws outside the shape's bounds.
 - At an edge, a shadow gets as much of a pixel as it covers beyond what the symbol does. So where its edge meets the symbol's from the other side, as when a stroke is moved by just its own width, up to half of the background can show in a line of one pixel.
 - An outline's corners are mitered in the texels, and round off from half the reach outward, or from 1.4 texels if that's more. As drawn, the miter has its full width until a texel short of that. With a reach of 3 or more, it loses at most a fifth of a texel for the rest of the way, or half a byte's step more in a reach of over 8.
