@@ -25,6 +25,16 @@ test "an enlarged square is exact, right into its corners" {
   }
 }
 
+test "a wide field is rendered in proportion, and bands with no width change nothing" {
+  field = bake(Shape.new([rectangle(0.0, 0.0, 20.0, 9.0)]), 12)
+  image = render(field, 100, plain)
+  expect (image.width, image.height) == (100, 59) and image.color_at(50, 29).alpha == 255
+  expect image.color_at(2, 29).alpha == 0 and image.color_at(50, 58).alpha == 0
+
+  band = Band { color: red, width: 0.0 }
+  expect render(field, 100, Style { ..plain, outline: band, glow: band }) == image
+}
+
 test "a symbol has its own amount of ink at every size, even a thin one" {
   scale = each(0.02, 0.1, 0.3, 0.9, 1.0, 1.7)
   var image = Image.new(90, 90)

@@ -52,6 +52,21 @@ test "the format is the one that README.md gives" {
   expect bytes[texture_start..] == two().texture().rgb()
 }
 
+test "an atlas that was written by hand loads, with its cell where baking wouldn't set it" {
+  header = [
+    "53434131 0007 0006 0000 4000000000000000 0000000000000001",
+    "0003 0002 0003 0003 c000000000000000 c000000000000000 0000000000000001 61",
+  ].join("").replace(" ", "")
+  texture = with_bytes(List.filled(3 * 7 * 6, u8(0)), 3 * (3 * 7 + 4), [255, 255, 255])
+  bytes = (codec.from_hex(header) else panic("it's hex")) + texture
+
+  atlas = Atlas.from_bytes(bytes)
+  symbol = known(atlas, "a")
+  expect (symbol.left, symbol.top) == (3, 2) and symbol.field.texels.size == 9
+  expect every i, texel in symbol.field.texels { texel.is_inside() == (i == 4) }
+  expect atlas.to_bytes() == bytes
+}
+
 test "bytes that are cut short at any point, or that run on, are refused" {
   bytes = three().to_bytes()
   for size in 0..bytes.size { expect Atlas.from_bytes(bytes[..size]) fails :cut_short }

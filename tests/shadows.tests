@@ -25,13 +25,13 @@ fn drawn(field: Field, style: Style) -> Image {
   image
 }
 
-// Each channel may be off by 2.
-fn expect_color(image: Image, expected: Color, pixels: [(Int, Int)]) {
+// Each channel but alpha may be off by the allowance.
+fn expect_color(image: Image, expected: Color, pixels: [(Int, Int)], allowance: Int = 2) {
   for (x, y) in pixels {
     color = image.color_at(x, y)
-    expect (Int(color.red) - Int(expected.red)).abs() <= 2
-    expect (Int(color.green) - Int(expected.green)).abs() <= 2
-    expect (Int(color.blue) - Int(expected.blue)).abs() <= 2
+    expect (Int(color.red) - Int(expected.red)).abs() <= allowance
+    expect (Int(color.green) - Int(expected.green)).abs() <= allowance
+    expect (Int(color.blue) - Int(expected.blue)).abs() <= allowance
     expect color.alpha == expected.alpha
   }
 }
@@ -93,6 +93,16 @@ test "a field that's drawn smaller than it's stored has its shadow" {
   expect_color(image, blue, [(11, 7), (4, 7)])
 }
 
+test "a shrunken symbol's outline casts a shadow, which its translucent fill hides" {
+  var image = Image.new(15, 15, blue)
+  style = outlined(Style { ..shadowed(2.0, 0.0), fill: Color { ..white, alpha: 128 } }, 2.0)
+  sharpcorners.draw(edit image, square(), Placement { offset: vec2(5.0, 5.0), scale: 0.05 }, style)
+  expect_color(image, blue, [(3, 7), (12, 7)], 3)
+  expect_color(image, red, [(4, 7), (10, 7)], 3)
+  expect_color(image, Color { red: 128, green: 128, blue: 228 }, [(7, 7)], 3)
+  expect_color(image, black, [(11, 7)], 3)
+}
+
 test "a loaded atlas's symbol has the same shadow, in a picture of its whole field too" {
   baked = sharpcorners.bake_atlas([block(), named("play", "M0 10L70 50L0 90Z")], 20, 64, reach: 4)
   field = known(Atlas.from_bytes(baked.to_bytes()), "block").field
@@ -119,6 +129,25 @@ test "an offset that isn't finite is refused, and nothing is drawn" {
   expect sharpcorners.draw(edit image, square(), placement, style) fails :bad_offset
   expect image == Image.new(200, 200, blue)
   expect sharpcorners.render(square(), 20, style) fails :bad_offset
+}
+
+test "a bad placement is refused before a bad offset" {
+  var image = Image.new(8, 8)
+  mirrored = Placement { offset: vec2(0.0, 0.0), scale: -1.0 }
+  expect sharpcorners.draw(
+    edit image,
+    square(),
+    mirrored,
+    shadowed(F64.nan(), 0.0),
+  ) fails :bad_placement
+}
+
+test "a shadow that has no room is refused even if none of it would be drawn" {
+  (left, scale, color) =
+    each((0.0, 0.0, black), (0.0, 1.0, Color.transparent()), (-1000.0, 1.0, black))
+  var image = Image.new(8, 8)
+  (place, style) = (Placement { offset: vec2(left, 0.0), scale }, shadowed(6.0, 0.0, color))
+  expect sharpcorners.draw(edit image, square(), place, style) fails :beyond_reach
 }
 
 test "a shadow may use all of the margin, but one that would leave the rectangle is refused" {

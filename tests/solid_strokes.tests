@@ -87,3 +87,15 @@ test "the largest field has no gray band along a gentle curve" {
   image = picture(field, 1, Placement { offset: vec2(-150.0, 0.15), scale: 1.000001 })
   expect image.color_at(0, 0) == black
 }
+
+// Finer chords would find the sliver, which is off the field, so it's measured to the coarse ones.
+test "nor has one that can't be measured to finer chords" {
+  path = "M0 0Q150 3.8 300 0H16382V8H0ZM0 40Q8191 43 16382 40Z"
+  field = sharpcorners.bake(shape_of(path), 16_384)
+  expect (field.layout.width, field.layout.height) == (16_384, 10)
+
+  var image = Image.new(8, 8)
+  placement = Placement { offset: vec2(-150.0, 0.15), scale: 1.000001 }
+  sharpcorners.draw(edit image, field, placement, Style { fill: white })
+  expect image.color_at(0, 0).alpha == 0 and image.color_at(0, 4).alpha == 255
+}

@@ -1,5 +1,5 @@
 // No outline or glow shows away from a symbol.
-import sharpcorners { Atlas, Band, Field, Image, Shadow, Style }
+import sharpcorners { Atlas, Band, Field, Image, Placement, Shadow, Style }
 import vectors { vec2 }
 import ./pictures { baked, drawn, just_fill, outlined, red }
 import ./symbols { known, named }
@@ -38,4 +38,17 @@ test "a crescent's glow has no bright spot" {
 test "a horn on whole coordinates has no dot of outline" {
   field = baked("M100 40Q70 40 40 10L100 70Q70 40 100 40Z", 24, 4)
   expect picture(field, outlined(1.0)).color_at(258, 241).alpha == 0
+}
+
+// The tip has 20 degrees, and the first pixel is 1.6 texels beyond its miter.
+test "the smoothing beyond a narrow miter shows, since the miter is kept whole" {
+  var image = Image.new(40, 40)
+  field = baked("M0 0L100 17.63V-17.63Z", 76, 12)
+  sharpcorners.draw(
+    edit image,
+    field,
+    Placement { offset: vec2(20.0, 20.5), scale: 0.5 },
+    outlined(0.5),
+  )
+  expect 40 <= image.color_at(15, 20).alpha <= 70 and image.color_at(13, 20).alpha == 0
 }

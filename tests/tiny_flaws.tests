@@ -65,3 +65,16 @@ test "a narrow tip with a flat or a twist is drawn as well as the plain one" {
   tip = each("M50 0", "M49.97 0H50.03", "M50.03 0H49.97")
   expect meets_one_percent("{tip}L79.4 90.5L2.4 34.5H97.6L20.6 90.5Z", each(12, 16, 24))
 }
+
+test "a tiny hole that's far from any corner stays" {
+  path = "M0 0H100V100H0ZM54.98 54.98v.04h.04v-.04z"
+  expect shape_of(path).colored_loops().size == 2
+
+  field = baked(path, 12)
+  for y in 1..=10 {
+    for x in 1..=10 { expect field.texel(x, y).is_inside() == ((x, y) != (6, 6)) }
+  }
+
+  image = drawn(field, just_fill, 1.0, 0.0, 100)
+  expect image.color_at(39, 55).alpha == 255 and image.color_at(70, 55).alpha == 255
+}
