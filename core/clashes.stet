@@ -36,7 +36,7 @@ type Judge {
   // border.
   visible: (F32, F32),
   border: (F32, F32),
-  per_level: F32,  // in texels
+  byte_step: F32,
   true_medians: Map<Int, Lanes> = Map(),
 }
   // What's remembered is never stale.
@@ -142,13 +142,13 @@ inline fn has_one_median(corners: [Texel; 4]) -> Bool {
 fn Judge.new(shape: Shape, layout: Layout) -> Judge {
   claim result.layout.width == layout.width and result.layout.height == layout.height
 
-  per_level = layout.spread() / 127.5
+  byte_step = layout.byte_step()
   Judge {
     layout,
     probe: Probe.new(shape, layout),
-    visible: (F32(127.5 - (F64(layout.reach) + 0.5) / per_level), F32(127.5 + 0.5 / per_level)),
-    border: (F32(127.5 - border_width / per_level), F32(127.5 + border_width / per_level)),
-    per_level: F32(per_level),
+    visible: (F32(127.5 - (F64(layout.reach) + 0.5) / byte_step), F32(127.5 + 0.5 / byte_step)),
+    border: (F32(127.5 - border_width / byte_step), F32(127.5 + border_width / byte_step)),
+    byte_step: F32(byte_step),
   }
 }
 
@@ -257,7 +257,7 @@ simd fn Judge.fault(self, corners: [Texel; 4], truth: Lanes) -> F32 {
     quarters[k] = (faults[k] + faults[k + 4]) + (faults[k + 8] + faults[k + 12])
   }
 
-  ((quarters[0] + quarters[1]) + (quarters[2] + quarters[3])) * @per_level * @per_level
+  ((quarters[0] + quarters[1]) + (quarters[2] + quarters[3])) * @byte_step * @byte_step
 }
 
 // Where a cell's samples are, as fractions of its side.

@@ -344,10 +344,10 @@ pub inline fn texel_at(x: Int, y: Int, texels: [Texel], layout: Layout) -> Texel
 simd fn Corner.fault(self, block: Block, layout: Layout) -> F32 {
   (tip, before, after) = (@wedge.tip.to_f32(), @wedge.before.to_f32(), @wedge.after.to_f32())
   points_out = after.cross(before) > 0.0
-  per_level = F32(layout.spread() / 127.5)
+  byte_step = F32(layout.byte_step())
 
   // With a reach of over 2, rounding to bytes needs more slack.
-  allowed = max(slack, 0.7 * per_level) + @forced
+  allowed = max(slack, 0.7 * byte_step) + @forced
 
   // Each row of the block is stretched to the samples' columns.
   var red = [[F32(0); lanes]; block_side], green = copy red, blue = copy red
@@ -375,7 +375,7 @@ simd fn Corner.fault(self, block: Block, layout: Layout) -> F32 {
 
       (past_before, past_after) = (before.y * x - before.x * y, after.x * y - after.y * x)
       truth = if (past_before < past_after) == points_out { past_before } else { past_after }
-      miss = near_border((median - 127.5) * per_level) - near_border(truth)
+      miss = near_border((median - 127.5) * byte_step) - near_border(truth)
       excess = (miss.abs() - allowed).clamp(0.0, 1.0)
       is_counted = x * x + y * y <= sampled_radius * sampled_radius
       faults[k] += if is_counted { excess * excess } else { 0.0 }

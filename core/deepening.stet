@@ -69,7 +69,7 @@ fn spots_of(hole: Hole, texels: [Texel], layout: Layout) -> List<Spot> {
   for corner in 0..4 {
     (x, y) = (hole.cell.x + corner % 2, hole.cell.y + corner / 2)
     if not (0 <= x < layout.width and 0 <= y < layout.height) { continue }
-    level = 128.0 + F64(hole.distances[corner]) * 127.5 / layout.spread()
+    level = 128.0 + layout.steps_in(F64(hole.distances[corner]))
     true_level = u8(level.to_int_clamped(128, 255))
     for channel in Channel.all {
       spots.push(Spot { corner, x, y, channel, before: corners[corner], true_level })

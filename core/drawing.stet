@@ -243,7 +243,7 @@ fn moves_miter_out(field: Field, outline_width: F64, offset: Point) -> Bool {
 
   // An outline that only touches the line may seem to cross it by half a byte's step, and a hair
   // more for the rounding of floats.
-  limit = 0.51 * layout.spread() / 127.5 - outline_width
+  limit = layout.distance_of(0.51) - outline_width
   (offset.x != 0.0 and deepest_on(field, :upright(x)) > limit)
     or (offset.y != 0.0 and deepest_on(field, :level(y)) > limit)
 }

@@ -30,6 +30,14 @@ pub data Field { layout: Layout, texels: List<Texel> }
 // diagonal, so that nothing that's drawn is interpolated from a value that was cut off.
 pub fn Layout.spread(self) -> F64 { F64(@reach) + 1.5 }
 
+// How many texels of distance some steps of a byte stand for, and the reverse.
+internal fn Layout.distance_of(self, steps: F64) -> F64 { steps * @spread() / 127.5 }
+
+internal fn Layout.steps_in(self, distance: F64) -> F64 { distance * 127.5 / @spread() }
+
+// One step of a byte, in texels.
+internal fn Layout.byte_step(self) -> F64 { @distance_of(1.0) }
+
 // Where a texel's center is, in the shape's coordinates.
 pub fn Layout.center(self, x: Int, y: Int) -> Point { vec2(@center_x(x), @center_y(y)) }
 

@@ -14,7 +14,7 @@ import ./curves { Point }
 import ./distances { Border, lanes }
 import ./field { Layout, Reach, Texel }
 import ./shape { Shape, most_stray }
-import ./squares { Levels, Tile, finest_radius, per_level, whole_cell }
+import ./squares { Levels, Tile, finest_radius, level_scale, whole_cell }
 
 // This is a texel and a half, with a little to spare for a GPU's rounding of positions.
 const clearance: F32 = 1.49
@@ -24,7 +24,7 @@ const clearance: F32 = 1.49
 const least_miter: F32 = 0.7
 
 // Beyond a narrow tip, the miter is shallow by design, so a point only has to be on its side.
-const barely_inside = u16(255 * per_level / 2 + per_level / 32)
+const barely_inside = u16(255 * level_scale / 2 + level_scale / 32)
 
 // Filtering reads a ring of far outside texels around the field, so the first cell is at -1.
 type Index = Int where -1 <= it < 16_384
@@ -89,15 +89,14 @@ pub type Inspector {
   stray: F32,
   // The median that a clear point needs.
   deep: u16,
-  // One step of a byte, in texels.
-  step: F32,
-} where deep <= 255 * per_level
+  byte_step: F32,
+} where deep <= 255 * level_scale
 
 pub fn Inspector.new(shape: Shape, layout: Layout) -> Inspector {
   // With a reach of over 20, rounding to bytes can take a wide corner's miter under half a texel.
-  step = layout.spread() / 127.5
-  depth = min(0.5, 0.6 - step / 2.0)
-  levels = (depth / step * F64(per_level)).to_int_clamped(0, 127 * per_level)
+  byte_step = layout.byte_step()
+  depth = min(0.5, 0.6 - byte_step / 2.0)
+  levels = (depth / byte_step * F64(level_scale)).to_int_clamped(0, 127 * level_scale)
   texel_size = layout.texel_size / shape.grid.unit
   Inspector {
     shape,
@@ -105,12 +104,12 @@ pub fn Inspector.new(shape: Shape, layout: Layout) -> Inspector {
     finer_border: shape.finer_border(layout.texel_size),
     stray: F32(min(shape.chord_error / texel_size, most_stray) + shape.flaw_error / texel_size),
     deep: barely_inside + u16(levels),
-    step: F32(step),
+    byte_step: F32(byte_step),
   }
 }
 
 // The shallowest level that's deep enough for a clear point.
-pub fn Inspector.deep_level(self) -> u8 { u8(Int(@deep).ceil_div(per_level)) }
+pub fn Inspector.deep_level(self) -> u8 { u8(Int(@deep).ceil_div(level_scale)) }
 
 pub spec fn has_no_hole(texels: [Texel], shape: Shape, layout: Layout) -> Bool {
   texels.size == layout.width * layout.height
@@ -200,7 +199,7 @@ fn Inspector.add_crowded_miters(self, border: Loop, texels: [Texel], edit cells:
 
   // A point is on average within 0.71 texels of its cell's corners, which leaves 0.78 of the
   // clearance. Over that length, a miter that's this steep deepens by more than the smoothing.
-  steep = min((0.5 + F64(@step / 2.0 + @stray)) / 0.78, 0.9)
+  steep = min((0.5 + F64(@byte_step / 2.0 + @stray)) / 0.78, 0.9)
   nodes = border.nodes
   for i, node in nodes {
     before = nodes[if i == 0 { nodes.size - 1 } else { i - 1 }].point() - node.point()
@@ -233,7 +232,7 @@ fn Inspector.add_cells_in(self, miter: Miter, texels: [Texel], edit cells: Set<C
       if corners.any(texel => texel.is_inside()) { continue }
       for c, texel in corners {
         corner = middle + vec2(F64(c % 2) - 0.5, F64(c / 2) - 0.5)
-        depth = (128.5 - F32(texel.median())) * @step
+        depth = (128.5 - F32(texel.median())) * @byte_step
         if F64(depth) < max(first.dot(corner), second.dot(corner)) { cells.add(Cell { x, y }) }
       }
     }
@@ -293,7 +292,8 @@ simd fn Inspector.is_only_shallow_near_border(
   deepest = @deepest_need(reach)
   for k in 0..lanes {
     shallow[k] = u16(least[k] < deepest)
-    widest_hidden = ((F32(least[k]) / F32(per_level) - 127.5) * @step - 0.5).clamp(0.0, F32(reach))
+    widest_hidden =
+      ((F32(least[k]) / F32(level_scale) - 127.5) * @byte_step - 0.5).clamp(0.0, F32(reach))
     near[k] = widest_hidden + clearance - whole_cell.radius() - @stray
     furthest = max(furthest, widest_hidden)
   }
@@ -316,7 +316,7 @@ fn Inspector.deepest_need(self, reach: Reach) -> u16 {
 }
 
 inline fn Inspector.level_at(self, depth: F32) -> u16 {
-  u16(((127.5 + depth / @step) * F32(per_level)).to_int_clamped(0, 255 * per_level))
+  u16(((127.5 + depth / @byte_step) * F32(level_scale)).to_int_clamped(0, 255 * level_scale))
 }
 
 // Returns the most that any point of each square needs, which is 0 if none of them can be clear.
@@ -371,7 +371,7 @@ inline fn Inspector.outline_need(
 
   // Asking more than the miter's own depth would blunt a narrow one. What's allowed for is the size
   // of the smallest squares, and rounding to bytes.
-  own_depth = miter + radius - 2.0 * finest_radius - 0.51 * @step
+  own_depth = miter + radius - 2.0 * finest_radius - 0.51 * @byte_step
   min(min(widest_clear, F32(reach)) + 0.5, own_depth)
 }
 

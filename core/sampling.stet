@@ -72,7 +72,7 @@ pub inline fn Sampler.read_row(edit self, y: F64, edit depths: [F32]) {
     @row = row
   }
 
-  mix_rows(@upper, @lower, weight, F32(@field.layout.spread() / 127.5), edit depths)
+  mix_rows(@upper, @lower, weight, F32(@field.layout.byte_step()), edit depths)
 }
 
 // Puts each texel of a row in one word, so that one lookup gets all of its channels.
@@ -105,14 +105,14 @@ simd fn stretch(packed: [u32], columns: [u32], weights: [F32], edit planes: Plan
   }
 }
 
-simd fn mix_rows(upper: Planes, lower: Planes, weight: F32, per_level: F32, edit depths: [F32]) {
+simd fn mix_rows(upper: Planes, lower: Planes, weight: F32, byte_step: F32, edit depths: [F32]) {
   require upper.red.size == depths.size, lower.red.size == depths.size
 
   for i in 0..depths.size {
     red = mix(upper.red[i], lower.red[i], weight)
     green = mix(upper.green[i], lower.green[i], weight)
     blue = mix(upper.blue[i], lower.blue[i], weight)
-    depths[i] = (median_of(red, green, blue) - 127.5) * per_level
+    depths[i] = (median_of(red, green, blue) - 127.5) * byte_step
   }
 }
 
@@ -129,7 +129,7 @@ pub fn deepest_on(field: Field, line: Line) -> F64 {
     last = levels
   }
 
-  (F64(deepest) - 127.5) * field.layout.spread() / 127.5
+  field.layout.distance_of(F64(deepest) - 127.5)
 }
 
 // The channels where an upright line passes row n's centers, or a level one passes column n's.

@@ -10,7 +10,7 @@ pub const parts = patch_side * patch_side
 type Part = Int where 0 <= it <= parts
 
 // A level for each square of a tile, in 256ths, which makes filtering at their corners exact.
-pub const per_level = parts * parts
+pub const level_scale = parts * parts
 pub type Levels = [u16; lanes]
 
 // Four rows of four squares, whose sides are `step` parts long.
