@@ -1,7 +1,7 @@
 // Many symbols in one texture, at one scale.
 import ./baking { TooSmall, bake_in, fit }
 import ./field { Field, Layout, Length, Place, Reach, Texel }
-import ./packing { Cell, are_separated, pack }
+import ./packing { AtlasCell, are_separated, pack }
 import ./saving { Contents, Entry, LoadError, spells }
 import ./shape { Shape }
 import ./texture { Texture }
@@ -81,7 +81,7 @@ spec fn shows(texture: Texture, left: Int, top: Int, field: Field) -> Bool {
     }
 }
 
-proof fn shows_only_its_field(texture: Texture, cells: [Cell], at: Size, field: Field) {
+proof fn shows_only_its_field(texture: Texture, cells: [AtlasCell], at: Size, field: Field) {
   require at < cells.size, are_separated(cells, texture.width, texture.height)
   require texture.is_blank_outside(cells), texture.holds(cells[at], field.texels)
   require field.layout.width == cells[at].width, field.layout.height == cells[at].height

@@ -6,7 +6,7 @@ import cursor { Cursor }
 import vectors { vec2 }
 import ./curves { Point }
 import ./field { Layout, Length, Place, Reach, are_bytes_of, texels_of }
-import ./packing { Cell }
+import ./packing { AtlasCell }
 import ./texture { Texture }
 
 const signature = "SCA1"
@@ -15,12 +15,12 @@ const signature = "SCA1"
 pub data Contents { texture: Texture, reach: Reach, texel_size: F64, entries: List<Entry> }
 
 // `origin` is the top left corner of the symbol's field, in its shape's coordinates.
-pub data Entry { name: Text, cell: Cell, origin: Point }
+pub data Entry { name: Text, cell: AtlasCell, origin: Point }
   where 0 <= cell.left < 16_384, 0 <= cell.top < 16_384
 
 pub fn Contents.names(self) -> List<Text> { @entries.map(entry => entry.name) }
 
-pub fn Contents.cells(self) -> List<Cell> { @entries.map(entry => entry.cell) }
+pub fn Contents.cells(self) -> List<AtlasCell> { @entries.map(entry => entry.cell) }
 
 pub fn Contents.layout_of(self, entry: Entry) -> Layout {
   Layout {
@@ -199,7 +199,7 @@ fn read_entry(edit input: Cursor) -> Entry {
   y = F64.from_bits(input.be64())
   name_size = read_count(edit input)
   name = input.bytes(name_size).utf8() else fail LoadError.invalid_name
-  Entry { name, cell: Cell { left, top, width, height }, origin: vec2(x, y) }
+  Entry { name, cell: AtlasCell { left, top, width, height }, origin: vec2(x, y) }
 }
 
 fn read_place(edit input: Cursor) -> Place {

@@ -1,6 +1,6 @@
 // A bitmap that holds many fields, each in its own cell.
 import ./field { Field, Length, Texel, are_bytes_of, bytes_of }
-import ./packing { Cell, are_separated }
+import ./packing { AtlasCell, are_separated }
 
 // The texels go row by row, from the top left.
 pub data Texture { width: Length, height: Length, texels: List<Texel> }
@@ -20,7 +20,7 @@ pub fn Texture.rgb(self) -> List<u8> {
 }
 
 // Whether these are the cell's texels, row by row.
-internal spec fn Texture.holds(self, cell: Cell, texels: [Texel]) -> Bool {
+internal spec fn Texture.holds(self, cell: AtlasCell, texels: [Texel]) -> Bool {
   cell.is_within(@width, @height)
     and texels.size == cell.width * cell.height
     and every y in 0..cell.height {
@@ -30,14 +30,14 @@ internal spec fn Texture.holds(self, cell: Cell, texels: [Texel]) -> Bool {
     }
 }
 
-proof fn same_texel(texture: Texture, cell: Cell, a: [Texel], b: [Texel], x: Int, y: Int) {
+proof fn same_texel(texture: Texture, cell: AtlasCell, a: [Texel], b: [Texel], x: Int, y: Int) {
   require texture.holds(cell, a), texture.holds(cell, b), 0 <= x < cell.width, 0 <= y < cell.height
 
   claim a[y * cell.width + x] == b[y * cell.width + x]
 }
 
 // A cell holds only one list of texels.
-pub proof fn holds_one(texture: Texture, cell: Cell, a: [Texel], b: [Texel]) {
+pub proof fn holds_one(texture: Texture, cell: AtlasCell, a: [Texel], b: [Texel]) {
   about texture.holds(cell, a), texture.holds(cell, b)
 
   claim if texture.holds(cell, a) and texture.holds(cell, b) { a == b }
@@ -51,7 +51,7 @@ pub proof fn holds_one(texture: Texture, cell: Cell, a: [Texel], b: [Texel]) {
   }
 }
 
-internal spec fn Texture.is_blank_outside(self, cells: [Cell]) -> Bool {
+internal spec fn Texture.is_blank_outside(self, cells: [AtlasCell]) -> Bool {
   every y in 0..@height {
     every x in 0..@width {
       @texel(x, y) == Texel.gray(0) or any cell in cells { cell.has(x, y) }
@@ -60,7 +60,12 @@ internal spec fn Texture.is_blank_outside(self, cells: [Cell]) -> Bool {
 }
 
 // Puts each field in its cell of a blank texture.
-internal fn Texture.of(width: Length, height: Length, cells: [Cell], fields: [Field]) -> Texture {
+internal fn Texture.of(
+  width: Length,
+  height: Length,
+  cells: [AtlasCell],
+  fields: [Field],
+) -> Texture {
   proved require are_separated(cells, width, height)
   proved require fields.size == cells.size
     and every i, cell in cells { fields[i].texels.size == cell.width * cell.height }
@@ -80,7 +85,7 @@ internal fn Texture.of(width: Length, height: Length, cells: [Cell], fields: [Fi
   texture
 }
 
-fn Texture.paste(edit self, cell: Cell, texels: [Texel]) {
+fn Texture.paste(edit self, cell: AtlasCell, texels: [Texel]) {
   proved require cell.is_within(@width, @height) and texels.size == cell.width * cell.height
 
   claim @width == old @width and @height == old @height
@@ -108,7 +113,7 @@ fn Texture.paste(edit self, cell: Cell, texels: [Texel]) {
 }
 
 // Returns a copy of a cell's texels.
-internal fn Texture.cut(self, cell: Cell) -> List<Texel> {
+internal fn Texture.cut(self, cell: AtlasCell) -> List<Texel> {
   proved require cell.is_within(@width, @height)
 
   claim @holds(cell, result)
@@ -125,7 +130,7 @@ internal fn Texture.cut(self, cell: Cell) -> List<Texel> {
 
 // Whether blank texels separate the cells from each other and from the edges, and fill the rest.
 // However many cells there are, its time grows only with the texture's area.
-internal fn Texture.separates(self, cells: [Cell]) -> Bool {
+internal fn Texture.separates(self, cells: [AtlasCell]) -> Bool {
   claim result == (are_separated(cells, @width, @height) and @is_blank_outside(cells))
 
   var taken = Mask { width: @width, height: @height, bits: List.filled(@texels.size, false) }
@@ -174,7 +179,7 @@ fn Mask.has(self, x: Int, y: Int) -> Bool {
 }
 
 // Whether it has any texel of the cell, or of the ring around that.
-fn Mask.touches(self, cell: Cell) -> Bool {
+fn Mask.touches(self, cell: AtlasCell) -> Bool {
   proved require cell.is_within(@width, @height)
 
   claim result != every y in 0..@height {
@@ -190,7 +195,7 @@ fn Mask.touches(self, cell: Cell) -> Bool {
   false
 }
 
-fn Mask.add(edit self, cell: Cell) {
+fn Mask.add(edit self, cell: AtlasCell) {
   proved require cell.is_within(@width, @height)
 
   claim @width == old @width and @height == old @height

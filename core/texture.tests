@@ -2,7 +2,7 @@ import vectors { vec2 }
 import ./field { Layout }
 
 // Its texels count up from `first`.
-fn numbered(cell: Cell, first: u8) -> Field {
+fn numbered(cell: AtlasCell, first: u8) -> Field {
   Field {
     layout: Layout {
       width: cell.width,
@@ -17,8 +17,8 @@ fn numbered(cell: Cell, first: u8) -> Field {
 
 test "each field goes in its cell, row by row, and comes back out" {
   cells = [
-    Cell { left: 4, top: 1, width: 1, height: 3 },
-    Cell { left: 1, top: 2, width: 2, height: 2 },
+    AtlasCell { left: 4, top: 1, width: 1, height: 3 },
+    AtlasCell { left: 1, top: 2, width: 2, height: 2 },
   ]
   fields = [numbered(cells[0], 1), numbered(cells[1], 4)]
   texture = Texture.of(6, 5, cells, fields)
@@ -36,7 +36,7 @@ type Start = Int where 0 <= it <= 7
 type Side = Int where 1 <= it <= 2
 type Boxes = List<(Start, Start, Side, Side)> where it.size <= 3
 
-fn texels_in(cell: Cell, ring: Int) -> List<(Int, Int)> {
+fn texels_in(cell: AtlasCell, ring: Int) -> List<(Int, Int)> {
   var texels = List<(Int, Int)>()
   for y in cell.top - ring..cell.top + cell.height + ring {
     for x in cell.left - ring..cell.left + cell.width + ring { texels.push((x, y)) }
@@ -49,7 +49,7 @@ test "cells are separated unless one's ring meets another or leaves the texture,
   boxes: Boxes,
   ink: (Start, Start)?,
 ) {
-  cells = boxes.map(((left, top, width, height)) => Cell { left, top, width, height })
+  cells = boxes.map(((left, top, width, height)) => AtlasCell { left, top, width, height })
   var texture = Texture { width: 9, height: 8, texels: List.filled(72, Texel.gray(0)) }
   covered = cells.flat_map(cell => texels_in(cell, 0))
   var expected = cells.all(cell => {
@@ -69,6 +69,9 @@ test "cells are separated unless one's ring meets another or leaves the texture,
 test "cells that meet only at a corner aren't separated" {
   blank = Texture { width: 7, height: 7, texels: List.filled(49, Texel.gray(0)) }
   (left, top) = (each(1..=5), each(1..=5))
-  cells = [Cell { left: 3, top: 3, width: 1, height: 1 }, Cell { left, top, width: 1, height: 1 }]
+  cells = [
+    AtlasCell { left: 3, top: 3, width: 1, height: 1 },
+    AtlasCell { left, top, width: 1, height: 1 },
+  ]
   expect blank.separates(cells) == (left is 1 | 5 or top is 1 | 5)
 }
