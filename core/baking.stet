@@ -4,7 +4,7 @@ import ./clashes { has_no_clash, mend_clashes }
 import ./corners { LoneCorners }
 import ./deepening { fill_holes }
 import ./distances { Lanes, lanes, patch_side }
-import ./field { Channel, Field, Layout, Length, Place, Reach, Texel }
+import ./field { Channel, Field, Layout, Length, Place, Reach, Texel, far_outside }
 import ./holes { has_no_hole }
 import ./probing { Probe }
 import ./shape { Shape }
@@ -153,7 +153,7 @@ fn estimate(shape: Shape, layout: Layout) -> List<Texel> {
   claim result.size == layout.width * layout.height
   claim holds_own_levels(result, shape, layout, layout.height, 0)
 
-  var texels = List.filled(layout.width * layout.height, Texel.gray(0))
+  var texels = List.filled(layout.width * layout.height, far_outside)
   probe = Probe.new(shape, layout)
   for top in 0..layout.height by patch_side {
     invariant top % patch_side == 0 and holds_own_levels(texels, shape, layout, top, 0)

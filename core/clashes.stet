@@ -6,6 +6,7 @@
 // whether it brings the interpolated field closer to the real one, and none may take a lone corner
 // out of its place.
 import vectors { vec2 }
+import ./cells { Cell }
 import ./corners { LoneCorners }
 import ./distances { Lanes, lanes, patch_side }
 import ./field { Layout, Place, Texel, median_of }
@@ -22,12 +23,6 @@ const border_weight: F32 = 16.0
 
 // Enough to move each of a cell's corners once.
 const moves_per_cell = 4
-
-// A cell is the square between four texels' centers, and goes by the position of the top left one.
-type Cell { x: Place, y: Place }
-
-// Whether all four of the cell's corners are in the field.
-fn Cell.is_in(self, layout: Layout) -> Bool { @x < layout.width - 1 and @y < layout.height - 1 }
 
 type Judge {
   layout: Layout,
@@ -62,7 +57,7 @@ pub fn mend_clashes(edit texels: [Texel], shape: Shape, layout: Layout, lone: Lo
     for x in 0..layout.width - 1 {
       cell = Cell { x, y }
       for _ in 0..moves_per_cell {
-        corners = corners_of(cell, texels, layout)
+        corners = cell.corners(texels, layout)
         if has_one_median(corners) or not judge.is_suspect(corners) { break }
         (at, limits) = judge.best_move(cell, texels, lone) else break
         texels[at] = narrowed(texels[at], limits)
@@ -81,7 +76,7 @@ pub spec fn has_no_clash(texels: [Texel], shape: Shape, layout: Layout) -> Bool 
 spec fn is_sound(cell: Cell, texels: [Texel], shape: Shape, layout: Layout) -> Bool {
   require texels.size == layout.width * layout.height, cell.is_in(layout)
 
-  (judge, corners) = (Judge.new(shape, layout), corners_of(cell, texels, layout))
+  (judge, corners) = (Judge.new(shape, layout), cell.corners(texels, layout))
   has_one_median(corners)
     or not judge.is_suspect(corners)
     or judge.fault(corners, medians_of(cell, judge.probe, layout)) <= small_fault
@@ -112,14 +107,6 @@ fn limits_to_try(texel: Texel) -> [Limits; 5] {
     Limits { below, above: 0 },
     Limits { below: 0, above: 0 },
   ]
-}
-
-// The top two and then the bottom two, each from left to right.
-inline fn corners_of(cell: Cell, texels: [Texel], layout: Layout) -> [Texel; 4] {
-  require texels.size == layout.width * layout.height, cell.is_in(layout)
-
-  at = cell.y * layout.width + cell.x
-  [texels[at], texels[at + 1], texels[at + layout.width], texels[at + layout.width + 1]]
 }
 
 // If the same channel is between the other two at every corner, or the same two are equal, that's
@@ -172,12 +159,11 @@ fn Judge.best_move(edit self, cell: Cell, texels: [Texel], lone: LoneCorners) ->
     lone.stay_in_place(texels, texels.with_item_at(at, narrowed(texels[at], limits)))
   }
 
-  claim if @fault(corners_of(cell, texels, @layout), medians_of(cell, @probe, @layout))
-      <= small_fault {
+  claim if @fault(cell.corners(texels, @layout), medians_of(cell, @probe, @layout)) <= small_fault {
     result is none
   }
 
-  corners = corners_of(cell, texels, @layout)
+  corners = cell.corners(texels, @layout)
   truth = @true_medians_in(cell)
   fault = @fault(corners, truth)
   if fault <= small_fault { return none }
@@ -209,7 +195,7 @@ fn Judge.gain(edit self, x: Place, y: Place, replacement: Texel, texels: [Texel]
     cell = Cell { x: x - c % 2, y: y - c / 2 }
     if not cell.is_in(@layout) { continue }
     truth = @true_medians_in(cell)
-    var corners = corners_of(cell, texels, @layout)
+    var corners = cell.corners(texels, @layout)
     gain += @fault(corners, truth)
     corners[c] = replacement
     gain -= @fault(corners, truth)

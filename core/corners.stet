@@ -6,7 +6,7 @@ import vectors { vec2 }
 import ./coloring { Loop }
 import ./curves { Point }
 import ./distances { Lanes, lanes }
-import ./field { Channel, Layout, Place, Texel, median_of }
+import ./field { Channel, Layout, Place, Texel, median_of, texel_at }
 import ./sampling { mix }
 import ./shape { Shape }
 
@@ -326,17 +326,6 @@ fn Corner.block(self, texels: [Texel], layout: Layout) -> Block {
   }
 
   block
-}
-
-// As in drawing, what's off the field is far outside.
-pub inline fn texel_at(x: Int, y: Int, texels: [Texel], layout: Layout) -> Texel {
-  require texels.size == layout.width * layout.height
-
-  if 0 <= x < layout.width and 0 <= y < layout.height {
-    texels[y * layout.width + x]
-  } else {
-    Texel.gray(0)
-  }
 }
 
 // Adds up the squares of how far past their slack the samples' depths are. It's 0 for a corner

@@ -91,6 +91,20 @@ pub fn Field.texel(self, x: Int, y: Int) -> Texel {
   @texels[y * @layout.width + x]
 }
 
+// What's off a field is far outside its shape, in baking as in drawing.
+pub const far_outside = Texel.gray(0)
+
+// Unlike `Field.texel`, this takes a place that's off the field.
+pub inline fn texel_at(x: Int, y: Int, texels: [Texel], layout: Layout) -> Texel {
+  require texels.size == layout.width * layout.height
+
+  if 0 <= x < layout.width and 0 <= y < layout.height {
+    texels[y * layout.width + x]
+  } else {
+    far_outside
+  }
+}
+
 // Returns three bytes for each texel, with nothing between the rows, to save or to upload.
 pub fn Field.rgb(self) -> List<u8> {
   claim are_bytes_of(result, @texels)

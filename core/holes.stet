@@ -8,11 +8,11 @@
 // Outside, a point also has to be half a texel beyond every outline that it's clear of, or that
 // outline would show there. A glow is then never too strong either.
 import vectors { vec2 }
+import ./cells { Cell, Index }
 import ./coloring { Loop }
-import ./corners { texel_at }
 import ./curves { Point }
 import ./distances { Border, lanes }
-import ./field { Layout, Reach, Texel }
+import ./field { Layout, Reach, Texel, far_outside }
 import ./shape { Shape, most_stray }
 import ./squares { Levels, Tile, finest_radius, level_scale, whole_cell }
 
@@ -25,24 +25,6 @@ const least_miter: F32 = 0.7
 
 // Beyond a narrow tip, the miter is shallow by design, so a point only has to be on its side.
 const barely_inside = u16(255 * level_scale / 2 + level_scale / 32)
-
-// Filtering reads a ring of far outside texels around the field, so the first cell is at -1.
-type Index = Int where -1 <= it < 16_384
-
-// A cell goes by the position of its top left texel.
-pub data Cell { x: Index, y: Index }
-
-// The top two and then the bottom two, each from left to right.
-pub fn Cell.corners(self, texels: [Texel], layout: Layout) -> [Texel; 4] {
-  require texels.size == layout.width * layout.height
-
-  [
-    texel_at(@x, @y, texels, layout),
-    texel_at(@x + 1, @y, texels, layout),
-    texel_at(@x, @y + 1, texels, layout),
-    texel_at(@x + 1, @y + 1, texels, layout),
-  ]
-}
 
 // The same distances, with the inside and the outside exchanged.
 fn turned_over(texel: Texel) -> Texel {
@@ -132,7 +114,7 @@ fn Inspector.doubtful_cells(self, texels: [Texel]) -> List<Cell> {
   trusts_medians = @finer_border is none
 
   width = @layout.width
-  ring = marks_of(Texel.gray(0), @deep_level(), trusts_medians)
+  ring = marks_of(far_outside, @deep_level(), trusts_medians)
   var cells = List<Cell>(), above = List.filled(width + 2, ring), below = copy above
   for y in -1..@layout.height {
     swap(edit above, edit below)

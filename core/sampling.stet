@@ -3,7 +3,7 @@
 // Each row of texels is stretched to the samples' columns once. A row of samples then only mixes
 // two stretched rows, which needs no lookups.
 import cpu/simd
-import ./field { Field, Length, Texel, median_of }
+import ./field { Field, Length, Place, median_of, texel_at }
 
 // `upper` and `lower` hold the stretched rows `row` and `row + 1`. Rows and columns are counted in
 // a bitmap that has a ring of far outside texels around the field's own.
@@ -43,7 +43,8 @@ pub fn Sampler.new(field: Field, first_x: F64, step: F64, count: Size) -> Sample
   Sampler { field, count, columns, weights, packed, upper: planes, lower: planes }
 }
 
-// Returns the texel whose center comes before a position, and how far it is to the next one's.
+// Returns the texel whose center comes before a position, and how far it is to the next one's. It's
+// counted with the ring, so among the field's own texels, that's the number of the next one.
 inline fn locate(position: F64, length: Length) -> (Int, F32) {
   in_ring = (position + 0.5).clamp(0.0, F64(length) + 1.0)
   texel = in_ring.to_int_clamped(0, length)
@@ -123,7 +124,7 @@ pub type Line = upright(F64) | level(F64)
 // centers, as it is where the line crosses a narrow tip.
 pub fn deepest_on(field: Field, line: Line) -> F64 {
   var deepest = F32(0), last = [F32(0); 3]
-  for n in 1..=field.layout.size() {
+  for n in 0..field.layout.size() {
     levels = levels_on(field, line, n)
     deepest = max(deepest, highest_median(last, levels))
     last = levels
@@ -133,15 +134,16 @@ pub fn deepest_on(field: Field, line: Line) -> F64 {
 }
 
 // The channels where an upright line passes row n's centers, or a level one passes column n's.
-fn levels_on(field: Field, line: Line, n: Length) -> [F32; 3] {
+fn levels_on(field: Field, line: Line, n: Place) -> [F32; 3] {
+  Field { layout, texels } = field
   (from, to, weight) = match line {
     :upright(x) => {
-      (column, part) = locate(x, field.layout.width)
-      (ringed_texel(field, column, n), ringed_texel(field, column + 1, n), part)
+      (next, part) = locate(x, layout.width)
+      (texel_at(next - 1, n, texels, layout), texel_at(next, n, texels, layout), part)
     }
     :level(y) => {
-      (row, part) = locate(y, field.layout.height)
-      (ringed_texel(field, n, row), ringed_texel(field, n, row + 1), part)
+      (next, part) = locate(y, layout.height)
+      (texel_at(n, next - 1, texels, layout), texel_at(n, next, texels, layout), part)
     }
   }
 
@@ -150,14 +152,6 @@ fn levels_on(field: Field, line: Line, n: Length) -> [F32; 3] {
     mix(F32(from.green), F32(to.green), weight),
     mix(F32(from.blue), F32(to.blue), weight),
   ]
-}
-
-fn ringed_texel(field: Field, column: Int, row: Int) -> Texel {
-  if 1 <= column <= field.layout.width and 1 <= row <= field.layout.height {
-    field.texel(column - 1, row - 1)
-  } else {
-    Texel.gray(0)
-  }
 }
 
 // Each channel changes evenly from one point to the next, so the median can only peak at the end,

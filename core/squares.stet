@@ -1,7 +1,7 @@
 // Bounds the median that filtering gives over the small squares of a cell.
 //
-// A cell is the square between four texels' centers. Its channels can cross so steeply that the
-// median dips between any samples, but no dip gets past these bounds.
+// A cell's channels can cross so steeply that the median dips between any samples, but no dip gets
+// past these bounds.
 import ./distances { lanes, patch_side }
 import ./field { Channel, Texel }
 
