@@ -143,7 +143,7 @@ spec fn is_in_border(x: Int, y: Int, shape: Shape, layout: Layout) -> Bool {
   require 0 <= x < layout.width, 0 <= y < layout.height
 
   first = shape.grid.to_grid(layout.center(0, y))
-  shape.border_filler.scanline(first.y)
+  shape.tracing.filler.scanline(first.y)
     .contains(first.x + F64(x) * (layout.texel_size / shape.grid.unit))
 }
 
@@ -265,7 +265,7 @@ fn fill_border(edit texels: [Texel], shape: Shape, layout: Layout) {
   spacing = layout.texel_size / shape.grid.unit
   for y in 0..layout.height {
     first = shape.grid.to_grid(layout.center(0, y))
-    scanline = shape.border_filler.scanline(first.y)
+    scanline = shape.tracing.filler.scanline(first.y)
     for x, edit texel in texels[y * layout.width..(y + 1) * layout.width] {
       if texel.is_inside() != scanline.contains(first.x + F64(x) * spacing) {
         texel = texel.with_median(255 - texel.median())

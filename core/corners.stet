@@ -71,7 +71,7 @@ pub fn LoneCorners.new(shape: Shape, layout: Layout) -> LoneCorners {
   radius = clearance * texel_size - 2.0 * shape.flaw_error
   cosine = narrowest_cosine + shape.flaw_error / radius
   var corners = List<Corner>()
-  for each in shape.loops {
+  for each in shape.tracing.loops {
     for i in 0..each.nodes.size {
       wedge = wedge_at(each, i, radius) else continue
       if wedge.before.dot(wedge.after) > cosine or not wedge.is_lone(shape, radius, texel_size) {
@@ -131,7 +131,7 @@ fn Wedge.is_lone(self, shape: Shape, radius: F64, texel_size: F64) -> Bool {
 
   // Its own sides come in along one ray and leave along the other. One that runs the opposite way
   // is the far side of a hairline, where there's no wedge to draw.
-  not shape.border.any_side_near(@tip, radius, ([from, to]) => {
+  not shape.tracing.sides.any_side_near(@tip, radius, ([from, to]) => {
     not runs_out(to - @tip, from - @tip, @before, margin)
       and not runs_out(from - @tip, to - @tip, @after, margin)
   })

@@ -84,7 +84,9 @@ pub fn Inspector.new(shape: Shape, layout: Layout) -> Inspector {
     shape,
     layout,
     finer_border: shape.finer_border(layout.texel_size),
-    stray: F32(min(shape.chord_error / texel_size, most_stray) + shape.flaw_error / texel_size),
+    stray: F32(
+      min(shape.tracing.chord_error / texel_size, most_stray) + shape.flaw_error / texel_size
+    ),
     deep: barely_inside + u16(levels),
     byte_step: F32(byte_step),
   }
@@ -136,7 +138,7 @@ fn Inspector.doubtful_cells(self, texels: [Texel]) -> List<Cell> {
 
   var crowded = Set<Cell>()
   if has_outline {
-    for each in @shape.loops { @add_crowded_miters(each, texels, edit crowded) }
+    for each in @shape.tracing.loops { @add_crowded_miters(each, texels, edit crowded) }
   }
 
   cells + crowded.keys()
@@ -361,7 +363,7 @@ inline fn Inspector.outline_need(
 fn Inspector.any_side_near(self, cell: Cell, radius: F64, is_wanted: fn(Side) -> Bool) -> Bool {
   texel_size = @layout.texel_size / @shape.grid.unit
   first = @shape.grid.to_grid(@layout.center(cell.x, cell.y))
-  border = if @finer_border is some(finer) { finer } else { @shape.border }
+  border = if @finer_border is some(finer) { finer } else { @shape.tracing.sides }
   border.any_side_near(first + vec2(0.5, 0.5) * texel_size, radius * texel_size, ([from, to]) => {
     is_wanted(Side.new((from - first) / texel_size, (to - first) / texel_size))
   })

@@ -34,7 +34,7 @@ pub fn Probe.levels(self, first: Point, spacing: F64) -> [Lanes; 3]? {
     }
   }
 
-  to_levels(try @shape.border.measure(@patch(first, spacing)), F32(@texel_size()), @layout)
+  to_levels(try @shape.tracing.sides.measure(@patch(first, spacing)), F32(@texel_size()), @layout)
 }
 
 // In grid units.
@@ -54,7 +54,7 @@ fn Probe.patch(self, first: Point, spacing: F64) -> Patch {
 pub spec fn Probe.own_level(self, first: Point, spacing: F64, k: Int, channel: Channel) -> F32? {
   require 0 <= k < lanes
 
-  distances = try @shape.border.measure(@patch(first, spacing))
+  distances = try @shape.tracing.sides.measure(@patch(first, spacing))
   own_level_in(distances, k, channel, F32(@texel_size()), @layout)
 }
 

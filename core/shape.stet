@@ -9,6 +9,7 @@ import ./flaws { has_tiny_side, without_flaws }
 import ./grid { Grid, Node, chord_tolerance, span }
 import ./seams { without_seams }
 import ./snapping { links_of }
+import ./tracing { Tracing }
 
 // Within these limits, the square of a length neither overflows nor vanishes.
 const largest_coordinate = 1e100
@@ -34,19 +35,12 @@ pub type Shape {
   chains: List<List<Curve>>,
   rule: FillRule,
   filler: Filler,
-  internal readonly loops: List<Loop>,
   internal readonly grid: Grid,
   internal readonly bounds: Bounds,
-  internal readonly border: Border,
-  // How far the border's sides may be from the curves, in grid units.
-  internal readonly chord_error: F64,
-  // Fills the traced border, in grid units, where `filler` fills the curves themselves.
-  internal readonly border_filler: Filler,
+  internal readonly tracing: Tracing,
   // How far taking out its flaws may have moved the border, in grid units.
   internal readonly flaw_error: F64 = 0.0,
 }
-  // Distances are measured to the sides of these loops, in the channels that they were given.
-  claim @border.is_of(@loops)
 
 pub type ShapeError = out_of_range | empty
 
@@ -79,47 +73,18 @@ pub fn Shape.new(outlines: [Outline], rule: FillRule = :nonzero) -> Shape fails 
   grid = Grid.around(given_curves + curves) else panic("the given curves have a size")
 
   (polygons, chord_error) = border_of(chains, grid, rule)
-  loops = colored(polygons)
-  if loops.is_empty() { fail :empty }
-  border = Border.new(loops)
-  bounds = with_bulges(bounds_of(loops.flat_map(each => each.nodes)), curves, grid, border)
+  if polygons.is_empty() { fail :empty }
+  has_chords = curves.any(curve => curve is :cubic(_))
+  tracing = Tracing.new(polygons, if has_chords { chord_error } else { 0.0 })
+  traced_bounds = bounds_of(tracing.loops.flat_map(each => each.nodes))
+  bounds = with_bulges(traced_bounds, curves, grid, tracing.sides)
 
   // The frame also covers outlines that leave no mark, so the shape itself may be far smaller.
   if is_too_small(bounds.size().max_abs_component() * grid.unit, grid.to_shape(bounds.low)) {
     fail :out_of_range
   }
 
-  Shape {
-    chains,
-    rule,
-    filler: Filler.new(curves, rule),
-    grid,
-    bounds,
-    border,
-    chord_error: if curves.any(curve => curve is :cubic(_)) { chord_error } else { 0.0 },
-    border_filler: filler_of(loops),
-    loops,
-  }
-}
-
-// Loops start with different channels, which keeps a thin ring between two smooth ones whole.
-fn colored(polygons: [List<Node>]) -> List<Loop> {
-  require polygons.all(nodes => nodes.size >= 3)
-
-  var loops = List<Loop>(), first = Channels.cyan
-  for nodes in polygons {
-    loops.push(Loop.new(from_longest_side(nodes), first))
-    first = first.next()
-  }
-
-  loops
-}
-
-fn filler_of(loops: [Loop]) -> Filler {
-  sides = loops
-    .flat_map(each => links_of(each.nodes))
-    .map(link => Curve.line(link.from.point(), link.to.point()))
-  Filler.new(sides, :nonzero)
+  Shape { chains, rule, filler: Filler.new(curves, rule), grid, bounds, tracing }
 }
 
 // Returns the shape with a border that has no flaw that's tiny at this texel size, and whose chords
@@ -139,10 +104,10 @@ internal fn Shape.suited_to(self, texel_size: F64) -> Shape? {
     return @with_border(tidy, chord_error, 2.0 * radius)
   }
 
-  if not @loops.any(each => has_tiny_side(each.nodes, radius)) { return none }
+  if not @tracing.loops.any(each => has_tiny_side(each.nodes, radius)) { return none }
   @with_border(
-    try without_flaws(@loops.map(each => each.nodes), radius),
-    @chord_error,
+    try without_flaws(@tracing.loops.map(each => each.nodes), radius),
+    @tracing.chord_error,
     2.0 * radius,
   )
 }
@@ -152,9 +117,7 @@ fn Shape.with_border(self, polygons: [List<Node>], chord_error: F64, flaw_error:
 
   claim identical(result.filler, @filler)
 
-  loops = colored(polygons)
-  border = Border.new(loops)
-  Shape { ..self, border, border_filler: filler_of(loops), chord_error, flaw_error, loops }
+  Shape { ..self, tracing: Tracing.new(polygons, chord_error), flaw_error }
 }
 
 // Both of these are in grid units.
@@ -169,7 +132,7 @@ fn Shape.chord_limit(self, texel_size: F64) -> F64 { most_stray * texel_size / @
 fn Shape.finer_polygons(self, texel_size: F64) -> List<List<Node>>? {
   claim if result is some(polygons) { polygons.all(nodes => nodes.size >= 3) }
 
-  if @chord_error <= @chord_limit(texel_size) { return none }
+  if @tracing.chord_error <= @chord_limit(texel_size) { return none }
   size = max(@chord_limit(texel_size) / chord_tolerance, finest_size)
   trace_border(@chains.map(chain => @grid.polygon(chain, size)), @rule)
 }
@@ -177,7 +140,7 @@ fn Shape.finer_polygons(self, texel_size: F64) -> List<List<Node>>? {
 // The same as a border, with no tiny flaws. Its channels mean nothing.
 internal fn Shape.finer_border(self, texel_size: F64) -> Border? {
   finer = try @finer_polygons(texel_size)
-  Border.new(colored(without_flaws(finer, @flaw_radius(texel_size)) else finer))
+  Tracing.new(without_flaws(finer, @flaw_radius(texel_size)) else finer, 0.0).sides
 }
 
 // The grid also covers outlines that leave no mark. If the shape turns out to be much smaller, it's
@@ -222,17 +185,6 @@ fn is_too_small(size: F64, place: Point) -> Bool {
   size < max(smallest_size, place.max_abs_component() / furthest_in_sizes)
 }
 
-// The first edge and the third always differ, so starting here gives the two long sides of a thin
-// bar different channels.
-fn from_longest_side(nodes: [Node]) -> List<Node> {
-  claim result.size == nodes.size
-
-  longest = links_of(nodes).find_max_by(link => link.bounds().size().length_squared())
-    else panic("a loop has sides")
-
-  nodes[longest..] + nodes[..longest]
-}
-
 // Whether the point is inside the curves, where those that run together count as one. A point
 // that's exactly on the border is inside if the shape is just to its right, or on a level side,
 // just below that.
@@ -247,10 +199,11 @@ internal fn Shape.longer_side(self) -> F64 { @size().max_abs_component() }
 
 // Returns each loop of the visible border with the channels that it was given, for a tool to show.
 pub fn Shape.colored_loops(self) -> List<List<ColoredSide>> {
-  claim result.size == @loops.size and every k, each in @loops { shows(result[k], each, @grid) }
+  claim result.size == @tracing.loops.size
+    and every k, each in @tracing.loops { shows(result[k], each, @grid) }
 
   // The sides that meet at a sharp corner never have the same channels.
-  claim every k, each in @loops {
+  claim every k, each in @tracing.loops {
     every i, node in each.nodes {
       if is_sharp(
         each.nodes[before(i, each.nodes.size)],
@@ -262,7 +215,7 @@ pub fn Shape.colored_loops(self) -> List<List<ColoredSide>> {
     }
   }
 
-  @loops.map(each => {
+  @tracing.loops.map(each => {
     links = links_of(each.nodes)
     List.filled_by(links.size, i => ColoredSide {
       from: @grid.to_shape(links[i].from.point()),

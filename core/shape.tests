@@ -68,7 +68,7 @@ test "each channel's distance is to the nearest side that has it" (doodles: Dood
     radius: 20.0 / unit,
   }
 
-  measured = shape.border.measure(patch) else panic("every side is within 20")
+  measured = shape.tracing.sides.measure(patch) else panic("every side is within 20")
   for (nearest, own) in [
     (measured.red, sides.filter(side => side.channels.has_red)),
     (measured.green, sides.filter(side => side.channels.has_green)),
@@ -87,7 +87,7 @@ test "past a corner, each edge's own channel carries straight on" {
   shape = Shape.new([rectangle(0.0, 0.0, 8.0, 8.0)])
   unit = shape.grid.unit
   patch = Patch { first: shape.grid.to_grid(vec2(9.0, 10.0)), spacing: 0.0, radius: 4.0 / unit }
-  measured = shape.border.measure(patch) else panic("the corner is within 4")
+  measured = shape.tracing.sides.measure(patch) else panic("the corner is within 4")
   expect [measured.red, measured.green, measured.blue]
       .map(each => F64(each.signed[0]) * unit)
       .sorted()
@@ -112,7 +112,7 @@ test "right beside a corner, the side that faces a point more squarely is the ne
       radius: 3.0 * texel / shape.grid.unit,
     }
 
-    measured = shape.border.measure(patch) else panic("the corner is within 3")
+    measured = shape.tracing.sides.measure(patch) else panic("the corner is within 3")
     for k, signed in measured.overall.signed {
       point = first + vec2(F64(k % 4), F64(k / 4)) * (0.3 * texel)
       expected = min(depth_past(before, point), depth_past(after, point))
