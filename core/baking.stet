@@ -5,6 +5,7 @@ import ./corners { LoneCorners }
 import ./deepening { fill_holes }
 import ./distances { Lanes, lanes, patch_side }
 import ./field { Channel, Field, Layout, Length, Place, Reach, Texel, far_outside }
+import ./field_border { FieldBorder }
 import ./holes { has_no_hole }
 import ./probing { Probe }
 import ./shape { Shape }
@@ -42,24 +43,12 @@ pub fn bake_in(shape: Shape, layout: Layout) -> Field {
   claim every i, texel in result.texels { agrees(texel, i, layout, shape) }
   claim keeps_measured_channels(result, shape)
 
-  if shape.suited_to(layout.texel_size) is some(suited) {
-    bake_border(suited, layout)
-  } else {
-    bake_border(shape, layout)
-  }
-}
-
-// Bakes the shape's border just as it is.
-fn bake_border(shape: Shape, layout: Layout) -> Field {
-  claim identical(result.layout, layout)
-  claim every i, texel in result.texels { agrees(texel, i, layout, shape) }
-  claim keeps_channels_of_border(result, shape)
-
-  var texels = measured(shape, layout)
-  lone = LoneCorners.new(shape, layout)
+  border = FieldBorder.new(shape, layout)
+  var texels = measured(border)
+  lone = LoneCorners.new(border)
   lone.restore(edit texels)
-  mend_clashes(edit texels, shape, layout, lone)
-  fill_holes(edit texels, shape, layout, lone)
+  mend_clashes(edit texels, border, lone)
+  fill_holes(edit texels, border, lone)
   Field { layout, texels }
 }
 
@@ -68,20 +57,16 @@ pub spec fn agrees(texel: Texel, i: Size, layout: Layout, shape: Shape) -> Bool 
   (texel.median() >= 128) == shape.contains(layout.center(i % layout.width, i / layout.width))
 }
 
-// The channels are measured to the border that suits the field's texels.
-pub spec fn keeps_measured_channels(field: Field, shape: Shape) -> Bool {
-  keeps_channels_of_border(field, shape.suited_to(field.layout.texel_size) else shape)
-}
-
 // Lone corners that are all in their places as measured stay there. If there's no clash or hole
 // either, then no texel is changed.
-spec fn keeps_channels_of_border(field: Field, shape: Shape) -> Bool {
-  (texels, lone) = (measured(shape, field.layout), LoneCorners.new(shape, field.layout))
+pub spec fn keeps_measured_channels(field: Field, shape: Shape) -> Bool {
+  border = FieldBorder.new(shape, field.layout)
+  (texels, lone) = (measured(border), LoneCorners.new(border))
   if not lone.are_in_place(texels) { return true }
   lone.are_in_place(field.texels)
     and (field.texels == texels
-      or not has_no_clash(texels, shape, field.layout)
-      or not has_no_hole(texels, shape, field.layout))
+      or not has_no_clash(texels, border)
+      or not has_no_hole(texels, border))
 }
 
 // Centers a shape in the fewest texels that hold it and its margins. The texels are those of a
@@ -113,53 +98,53 @@ inline fn rounded_up(texels: F64, room: Length) -> Int {
 }
 
 // Returns the texels as they are before any corner, clash or hole is mended.
-pub fn measured(shape: Shape, layout: Layout) -> List<Texel> {
-  claim result.size == layout.width * layout.height
-  claim every i, texel in result { agrees(texel, i, layout, shape) }
+pub fn measured(border: FieldBorder) -> List<Texel> {
+  claim result.size == border.layout.width * border.layout.height
+  claim every i, texel in result { agrees(texel, i, border.layout, border.shape) }
 
   // Near the border, each channel holds its own distance, unless the texel had to change sides.
-  claim every y in 0..layout.height {
-    every x in 0..layout.width {
-      has_own_levels(result[y * layout.width + x], x, y, shape, layout)
-        or not is_on_its_side(estimate(shape, layout)[y * layout.width + x], x, y, shape, layout)
+  claim every y in 0..border.layout.height {
+    every x in 0..border.layout.width {
+      has_own_levels(result[y * border.layout.width + x], x, y, border)
+        or not is_on_its_side(estimate(border)[y * border.layout.width + x], x, y, border)
     }
   }
 
-  var texels = estimate(shape, layout)
-  fill_border(edit texels, shape, layout)
-  settle_sides(edit texels, shape, layout)
+  var texels = estimate(border)
+  fill_border(edit texels, border)
+  settle_sides(edit texels, border)
   texels
 }
 
 // Whether a texel's median, the traced border and direct filling all put its center on one side.
-spec fn is_on_its_side(texel: Texel, x: Int, y: Int, shape: Shape, layout: Layout) -> Bool {
-  require 0 <= x < layout.width, 0 <= y < layout.height
+spec fn is_on_its_side(texel: Texel, x: Int, y: Int, border: FieldBorder) -> Bool {
+  require 0 <= x < border.layout.width, 0 <= y < border.layout.height
 
-  texel.is_inside() == is_in_border(x, y, shape, layout)
-    and texel.is_inside() == shape.contains(layout.center(x, y))
+  texel.is_inside() == is_in_border(x, y, border)
+    and texel.is_inside() == border.shape.contains(border.layout.center(x, y))
 }
 
-spec fn is_in_border(x: Int, y: Int, shape: Shape, layout: Layout) -> Bool {
-  require 0 <= x < layout.width, 0 <= y < layout.height
+spec fn is_in_border(x: Int, y: Int, border: FieldBorder) -> Bool {
+  require 0 <= x < border.layout.width, 0 <= y < border.layout.height
 
-  first = shape.grid.to_grid(layout.center(0, y))
-  shape.tracing.filler.scanline(first.y)
-    .contains(first.x + F64(x) * (layout.texel_size / shape.grid.unit))
+  first = border.shape.grid.to_grid(border.layout.center(0, y))
+  border.tracing().filler.scanline(first.y).contains(first.x + F64(x) * border.units_per_texel)
 }
 
 // Measures the texels near the border. The rest are left as far outside, even those that are
 // inside.
-fn estimate(shape: Shape, layout: Layout) -> List<Texel> {
-  claim result.size == layout.width * layout.height
-  claim holds_own_levels(result, shape, layout, layout.height, 0)
+fn estimate(border: FieldBorder) -> List<Texel> {
+  claim result.size == border.layout.width * border.layout.height
+  claim holds_own_levels(result, border, border.layout.height, 0)
 
+  layout = border.layout
   var texels = List.filled(layout.width * layout.height, far_outside)
-  probe = Probe.new(shape, layout)
+  probe = Probe.new(border)
   for top in 0..layout.height by patch_side {
-    invariant top % patch_side == 0 and holds_own_levels(texels, shape, layout, top, 0)
+    invariant top % patch_side == 0 and holds_own_levels(texels, border, top, 0)
 
     for left in 0..layout.width by patch_side {
-      invariant left % patch_side == 0 and holds_own_levels(texels, shape, layout, top, left)
+      invariant left % patch_side == 0 and holds_own_levels(texels, border, top, left)
 
       levels = probe.levels(layout.center(left, top), 1.0) else continue
       store(edit texels, layout, left, top, levels)
@@ -219,29 +204,24 @@ inline fn texel_of(levels: [Lanes; 3], k: Int) -> Texel {
 
 // Whether the patches before the one at (left, top) hold each channel's own distance, wherever
 // they're near the border.
-spec fn holds_own_levels(
-  texels: [Texel],
-  shape: Shape,
-  layout: Layout,
-  top: Int,
-  left: Int,
-) -> Bool {
+spec fn holds_own_levels(texels: [Texel], border: FieldBorder, top: Int, left: Int) -> Bool {
+  layout = border.layout
   texels.size == layout.width * layout.height and every y in 0..layout.height {
     every x in 0..layout.width {
       if y < top or (y < top + patch_side and x < left) {
-        has_own_levels(texels[y * layout.width + x], x, y, shape, layout)
+        has_own_levels(texels[y * layout.width + x], x, y, border)
       }
     }
   }
 }
 
-spec fn has_own_levels(texel: Texel, x: Int, y: Int, shape: Shape, layout: Layout) -> Bool {
-  require 0 <= x < layout.width, 0 <= y < layout.height
+spec fn has_own_levels(texel: Texel, x: Int, y: Int, border: FieldBorder) -> Bool {
+  require 0 <= x < border.layout.width, 0 <= y < border.layout.height
 
-  first = layout.center(x - x % patch_side, y - y % patch_side)
+  first = border.layout.center(x - x % patch_side, y - y % patch_side)
   k = y % patch_side * patch_side + x % patch_side
   every channel: Channel {
-    if Probe.new(shape, layout).own_level(first, 1.0, k, channel) is some(level) {
+    if Probe.new(border).own_level(first, 1.0, k, channel) is some(level) {
       texel.level(channel) == to_byte(level)
     }
   }
@@ -252,22 +232,22 @@ fn to_byte(level: F32) -> u8 { u8((level + 0.5).to_int_clamped(0, 255)) }
 // Puts each texel on its side of the traced border, at the distance that was measured. That fills
 // the shape's middle, and mends the sign on the border itself, and beyond a tip that's too narrow
 // for rounding to tell its sides apart.
-fn fill_border(edit texels: [Texel], shape: Shape, layout: Layout) {
-  require texels.size == layout.width * layout.height
+fn fill_border(edit texels: [Texel], border: FieldBorder) {
+  require texels.size == border.layout.width * border.layout.height
 
-  claim every y in 0..layout.height {
-    every x in 0..layout.width {
-      texels[y * layout.width + x] == (old texels)[y * layout.width + x]
-        or (old texels)[y * layout.width + x].is_inside() != is_in_border(x, y, shape, layout)
+  claim every y in 0..border.layout.height {
+    every x in 0..border.layout.width {
+      texels[y * border.layout.width + x] == (old texels)[y * border.layout.width + x]
+        or (old texels)[y * border.layout.width + x].is_inside() != is_in_border(x, y, border)
     }
   }
 
-  spacing = layout.texel_size / shape.grid.unit
+  layout = border.layout
   for y in 0..layout.height {
-    first = shape.grid.to_grid(layout.center(0, y))
-    scanline = shape.tracing.filler.scanline(first.y)
+    first = border.shape.grid.to_grid(layout.center(0, y))
+    scanline = border.tracing().filler.scanline(first.y)
     for x, edit texel in texels[y * layout.width..(y + 1) * layout.width] {
-      if texel.is_inside() != scanline.contains(first.x + F64(x) * spacing) {
+      if texel.is_inside() != scanline.contains(first.x + F64(x) * border.units_per_texel) {
         texel = texel.with_median(255 - texel.median())
       }
     }
@@ -276,19 +256,21 @@ fn fill_border(edit texels: [Texel], shape: Shape, layout: Layout) {
 
 // Direct filling has the last word. It only differs from the traced border between a curve and its
 // chord, or on a line too thin to trace, so a texel that it moves is right beside the real border.
-fn settle_sides(edit texels: [Texel], shape: Shape, layout: Layout) {
-  require texels.size == layout.width * layout.height
+fn settle_sides(edit texels: [Texel], border: FieldBorder) {
+  require texels.size == border.layout.width * border.layout.height
 
-  claim every i, texel in texels { agrees(texel, i, layout, shape) }
-  claim every y in 0..layout.height {
-    every x in 0..layout.width {
-      texels[y * layout.width + x] == (old texels)[y * layout.width + x]
-        or (old texels)[y * layout.width + x].is_inside() != shape.contains(layout.center(x, y))
+  claim every i, texel in texels { agrees(texel, i, border.layout, border.shape) }
+  claim every y in 0..border.layout.height {
+    every x in 0..border.layout.width {
+      texels[y * border.layout.width + x] == (old texels)[y * border.layout.width + x]
+        or (old texels)[y * border.layout.width + x].is_inside()
+          != border.shape.contains(border.layout.center(x, y))
     }
   }
 
+  layout = border.layout
   for y in 0..layout.height {
-    scanline = shape.scanline(layout.center_y(y))
+    scanline = border.shape.scanline(layout.center_y(y))
     for x in 0..layout.width {
       at = y * layout.width + x
       texels[at] = on_side(texels[at], scanline.contains(layout.center_x(x)))

@@ -10,9 +10,9 @@ import ./cells { Cell }
 import ./corners { LoneCorners }
 import ./distances { Lanes, lanes, patch_side }
 import ./field { Layout, Place, Texel, median_of }
+import ./field_border { FieldBorder }
 import ./probing { Probe, out_of_sight }
 import ./sampling { mix }
-import ./shape { Shape }
 
 // A fault of this size or less, in squared texels over a cell's samples, is left alone.
 const small_fault: F32 = 0.02
@@ -30,7 +30,7 @@ type Judge {
   // The levels between which a difference can show in a drawing, and those that are near the
   // border.
   visible: (F32, F32),
-  border: (F32, F32),
+  near_border: (F32, F32),
   byte_step: F32,
   true_medians: Map<Int, Lanes> = Map(),
 }
@@ -44,20 +44,20 @@ type Judge {
   }
 
 // No texel's median changes.
-pub fn mend_clashes(edit texels: [Texel], shape: Shape, layout: Layout, lone: LoneCorners) {
-  require texels.size == layout.width * layout.height
-  require lone.layout.width == layout.width, lone.layout.height == layout.height
+pub fn mend_clashes(edit texels: [Texel], border: FieldBorder, lone: LoneCorners) {
+  require texels.size == border.layout.width * border.layout.height
+  require lone.layout.width == border.layout.width, lone.layout.height == border.layout.height
 
   claim every i, texel in texels { texel.median() == (old texels)[i].median() }
   claim lone.stay_in_place(old texels, texels)
-  claim if has_no_clash(old texels, shape, layout) { texels == old texels }
+  claim if has_no_clash(old texels, border) { texels == old texels }
 
-  var judge = Judge.new(shape, layout)
-  for y in 0..layout.height - 1 {
-    for x in 0..layout.width - 1 {
+  var judge = Judge.new(border)
+  for y in 0..border.layout.height - 1 {
+    for x in 0..border.layout.width - 1 {
       cell = Cell { x, y }
       for _ in 0..moves_per_cell {
-        corners = cell.corners(texels, layout)
+        corners = cell.corners(texels, border.layout)
         if has_one_median(corners) or not judge.is_suspect(corners) { break }
         (at, limits) = judge.best_move(cell, texels, lone) else break
         texels[at] = narrowed(texels[at], limits)
@@ -67,19 +67,20 @@ pub fn mend_clashes(edit texels: [Texel], shape: Shape, layout: Layout, lone: Lo
 }
 
 // Whether each cell either looks as it would with one channel, or is close to the real field.
-pub spec fn has_no_clash(texels: [Texel], shape: Shape, layout: Layout) -> Bool {
-  texels.size == layout.width * layout.height and every y in 0..layout.height - 1 {
-    every x in 0..layout.width - 1 { is_sound(Cell { x, y }, texels, shape, layout) }
-  }
+pub spec fn has_no_clash(texels: [Texel], border: FieldBorder) -> Bool {
+  texels.size == border.layout.width * border.layout.height
+    and every y in 0..border.layout.height - 1 {
+      every x in 0..border.layout.width - 1 { is_sound(Cell { x, y }, texels, border) }
+    }
 }
 
-spec fn is_sound(cell: Cell, texels: [Texel], shape: Shape, layout: Layout) -> Bool {
-  require texels.size == layout.width * layout.height, cell.is_in(layout)
+spec fn is_sound(cell: Cell, texels: [Texel], border: FieldBorder) -> Bool {
+  require texels.size == border.layout.width * border.layout.height, cell.is_in(border.layout)
 
-  (judge, corners) = (Judge.new(shape, layout), cell.corners(texels, layout))
+  (judge, corners) = (Judge.new(border), cell.corners(texels, border.layout))
   has_one_median(corners)
     or not judge.is_suspect(corners)
-    or judge.fault(corners, medians_of(cell, judge.probe, layout)) <= small_fault
+    or judge.fault(corners, medians_of(cell, judge.probe, border.layout)) <= small_fault
 }
 
 // How far below and above its median a texel's channels may be.
@@ -126,15 +127,16 @@ inline fn has_one_median(corners: [Texel; 4]) -> Bool {
   rising.count_ones() >= 2 or falling.count_ones() >= 2 or (rising & falling) != 0
 }
 
-fn Judge.new(shape: Shape, layout: Layout) -> Judge {
-  claim result.layout.width == layout.width and result.layout.height == layout.height
+fn Judge.new(border: FieldBorder) -> Judge {
+  claim result.layout.width == border.layout.width and result.layout.height == border.layout.height
 
+  layout = border.layout
   byte_step = layout.byte_step()
   Judge {
     layout,
-    probe: Probe.new(shape, layout),
+    probe: Probe.new(border),
     visible: (F32(127.5 - (F64(layout.reach) + 0.5) / byte_step), F32(127.5 + 0.5 / byte_step)),
-    border: (F32(127.5 - border_width / byte_step), F32(127.5 + border_width / byte_step)),
+    near_border: (F32(127.5 - border_width / byte_step), F32(127.5 + border_width / byte_step)),
     byte_step: F32(byte_step),
   }
 }
@@ -234,7 +236,8 @@ simd fn Judge.fault(self, corners: [Texel; 4], truth: Lanes) -> F32 {
   var faults = [F32(0); lanes]
   for k in 0..lanes {
     anywhere = medians[k].clamp(@visible.0, @visible.1) - truth[k].clamp(@visible.0, @visible.1)
-    at_border = medians[k].clamp(@border.0, @border.1) - truth[k].clamp(@border.0, @border.1)
+    at_border = medians[k].clamp(@near_border.0, @near_border.1)
+      - truth[k].clamp(@near_border.0, @near_border.1)
     faults[k] = anywhere * anywhere + at_border * at_border * border_weight
   }
 

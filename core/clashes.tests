@@ -5,6 +5,7 @@ import ./drawing { Band, Placement, Style, draw, render }
 import ./holes { has_no_hole }
 import ./image { Color, Image }
 import ./samples { plain_distance }
+import ./shape { Shape }
 import ./svg_path
 
 const star = "M50 0L79.4 90.5L2.4 34.5H97.6L20.6 90.5Z"
@@ -42,9 +43,9 @@ test "a clash leaves no speck of outline in the glow" {
 test "a square has no clash, a small star has, and neither has a hole" {
   (path, is_clean) = each(("M0 0H12V12H0Z", true), (star, false))
   shape = Shape.new(svg_path.parse(path))
-  layout = bake(shape, 14).layout
-  claim has_no_clash(measured(shape, layout), shape, layout) == is_clean
-  claim has_no_hole(measured(shape, layout), shape, layout)
+  border = FieldBorder.new(shape, bake(shape, 14).layout)
+  claim has_no_clash(measured(border), border) == is_clean
+  claim has_no_hole(measured(border), border)
 }
 
 test "a cell that's passed over looks just as it would with one channel" {

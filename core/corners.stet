@@ -7,8 +7,8 @@ import ./coloring { Loop }
 import ./curves { Point }
 import ./distances { Lanes, lanes }
 import ./field { Channel, Layout, Place, Texel, median_of, texel_at }
+import ./field_border { FieldBorder }
 import ./sampling { mix }
-import ./shape { Shape }
 
 // These are three texels and the cosine of 60 degrees, with a little to spare for rounding.
 const clearance = 2.99
@@ -61,30 +61,28 @@ pub type LoneCorners { pub readonly layout: Layout, corners: List<Corner> }
     every i in 0..j { @corners[i].top <= @corners[j].top }
   }
 
-pub fn LoneCorners.new(shape: Shape, layout: Layout) -> LoneCorners {
-  claim result.layout.width == layout.width and result.layout.height == layout.height
+pub fn LoneCorners.new(border: FieldBorder) -> LoneCorners {
+  claim result.layout.width == border.layout.width and result.layout.height == border.layout.height
 
-  texel_size = layout.texel_size / shape.grid.unit
-  first_center = shape.grid.to_grid(layout.center(0, 0))
+  layout = border.layout
+  first_center = border.shape.grid.to_grid(layout.center(0, 0))
 
   // A corner that had a flaw, or its neighbor, may be a little way from where the plain one is.
-  radius = clearance * texel_size - 2.0 * shape.flaw_error
-  cosine = narrowest_cosine + shape.flaw_error / radius
+  radius = clearance * border.units_per_texel - 2.0 * border.flaw_error()
+  cosine = narrowest_cosine + border.flaw_error() / radius
   var corners = List<Corner>()
-  for each in shape.tracing.loops {
+  for each in border.tracing().loops {
     for i in 0..each.nodes.size {
       wedge = wedge_at(each, i, radius) else continue
-      if wedge.before.dot(wedge.after) > cosine or not wedge.is_lone(shape, radius, texel_size) {
-        continue
-      }
+      if wedge.before.dot(wedge.after) > cosine or not wedge.is_lone(border, radius) { continue }
 
-      tip = (wedge.tip - first_center) / texel_size
+      tip = (wedge.tip - first_center) / border.units_per_texel
       left =
         (tip.x.floor().to_int(-1, layout.width) else panic("the shape is inside the field")) - 1
       top = (tip.y.floor().to_int(-1, layout.height) else panic("the shape is inside the field"))
         - 1
       in_block = Wedge { ..wedge, tip: tip - vec2(F64(left), F64(top)) }
-      forced = in_block.forced_by_flaws(left, top, shape, layout)
+      forced = in_block.forced_by_flaws(left, top, border)
       corners.push(Corner { left, top, wedge: in_block, forced })
     }
   }
@@ -125,21 +123,22 @@ fn heading(border: Loop, corner: Size, step: Int, length: F64) -> Point? {
   none
 }
 
-// Whether it has no other side within the radius. All of these are in grid units.
-fn Wedge.is_lone(self, shape: Shape, radius: F64, texel_size: F64) -> Bool {
-  margin = straightness * texel_size
+// Whether it has no other side within the radius. The wedge and the radius are in grid units.
+fn Wedge.is_lone(self, border: FieldBorder, radius: F64) -> Bool {
+  margin = straightness * border.units_per_texel
 
   // Its own sides come in along one ray and leave along the other. One that runs the opposite way
   // is the far side of a hairline, where there's no wedge to draw.
-  not shape.tracing.sides.any_side_near(@tip, radius, ([from, to]) => {
+  not border.tracing().sides.any_side_near(@tip, radius, ([from, to]) => {
     not runs_out(to - @tip, from - @tip, @before, margin)
       and not runs_out(from - @tip, to - @tip, @after, margin)
   })
 }
 
 // A texel whose center is in a flaw has to be on the flaw's side, and not on the wedge's.
-fn Wedge.forced_by_flaws(self, left: Start, top: Start, shape: Shape, layout: Layout) -> F32 {
-  if shape.flaw_error == 0.0 { return 0.0 }
+fn Wedge.forced_by_flaws(self, left: Start, top: Start, border: FieldBorder) -> F32 {
+  if border.flaw_error() == 0.0 { return 0.0 }
+  (shape, layout) = (border.shape, border.layout)
   var furthest = 0.0
   for i in 0..block_side * block_side {
     (column, row) = (i % block_side, i / block_side)
@@ -147,7 +146,7 @@ fn Wedge.forced_by_flaws(self, left: Start, top: Start, shape: Shape, layout: La
     (past_before, past_after) = (from_tip.cross(@before), @after.cross(from_tip))
     points_out = @after.cross(@before) > 0.0
     depth = if (past_before < past_after) == points_out { past_before } else { past_after }
-    if depth.abs() * layout.texel_size <= shape.flaw_error * shape.grid.unit
+    if depth.abs() * layout.texel_size <= border.flaw_error() * shape.grid.unit
         and (depth > 0.0) != shape.contains(layout.center(left + column, top + row)) {
       furthest = max(furthest, depth.abs())
     }

@@ -189,14 +189,15 @@ test "a corner is lone unless it's narrow or another side is near, however its s
   )
 
   shape = Shape.new(svg_path.parse(path))
-  expect LoneCorners.new(shape, bake(shape, 14).layout).corners.size == count
+  expect LoneCorners.new(FieldBorder.new(shape, bake(shape, 14).layout)).corners.size == count
 }
 
 // The claims about mending say nothing of a field whose lone corners start out of place.
 test "a square's corners are in their places as measured, and aren't once they're gray" {
   shape = Shape.new(svg_path.parse("M0 0H12V12H0Z"))
   field = bake(shape, each(12, 17, 32), each(0, 2))
-  (texels, corners) = (measured(shape, field.layout), LoneCorners.new(shape, field.layout).corners)
+  border = FieldBorder.new(shape, field.layout)
+  (texels, corners) = (measured(border), LoneCorners.new(border).corners)
   expect corners.size == 4 and corners.all(corner => corner.is_in_place(texels, field.layout))
 
   gray = texels.map(texel => Texel.gray(texel.median()))

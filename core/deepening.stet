@@ -4,8 +4,8 @@
 // move the border beside a texel, so the texels that are nearest to the border are moved least.
 import ./corners { LoneCorners }
 import ./field { Channel, Layout, Place, Texel }
+import ./field_border { FieldBorder }
 import ./holes { Hole, Inspector, as_inside, has_no_hole }
-import ./shape { Shape }
 
 const all_levels = List.filled_by(256, level => u8(level))
 
@@ -25,14 +25,14 @@ type Spot { corner: Int, x: Place, y: Place, channel: Channel, before: Texel, tr
   where 0 <= corner < 4
 
 // No lone corner is taken out of its place, even if that leaves some of a hole.
-pub fn fill_holes(edit texels: [Texel], shape: Shape, layout: Layout, lone: LoneCorners) {
-  require texels.size == layout.width * layout.height
-  require lone.layout.width == layout.width, lone.layout.height == layout.height
+pub fn fill_holes(edit texels: [Texel], border: FieldBorder, lone: LoneCorners) {
+  require texels.size == border.layout.width * border.layout.height
+  require lone.layout.width == border.layout.width, lone.layout.height == border.layout.height
 
   claim are_as_deep(texels, old texels) and lone.stay_in_place(old texels, texels)
-  claim if has_no_hole(old texels, shape, layout) { texels == old texels }
+  claim if has_no_hole(old texels, border) { texels == old texels }
 
-  inspector = Inspector.new(shape, layout)
+  inspector = Inspector.new(border)
   for hole in inspector.holes(texels) { fill(edit texels, hole, inspector.deep_level(), lone) }
 }
 

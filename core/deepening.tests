@@ -1,17 +1,19 @@
 import ./baking { bake, measured }
 import ./clashes { mend_clashes }
 import ./field { Length, Reach }
+import ./shape { Shape }
 import ./svg_path
 
 // Returns the texels as they are before and after the holes are filled.
 fn around_filling(shape: Shape, size: Length, reach: Reach) -> (List<Texel>, List<Texel>) {
   field = bake(shape, size, reach)
-  (layout, lone) = (field.layout, LoneCorners.new(shape, field.layout))
-  var before = measured(shape, layout)
+  border = FieldBorder.new(shape, field.layout)
+  lone = LoneCorners.new(border)
+  var before = measured(border)
   lone.restore(edit before)
-  mend_clashes(edit before, shape, layout, lone)
+  mend_clashes(edit before, border, lone)
 
-  inspector = Inspector.new(shape, layout)
+  inspector = Inspector.new(border)
   expect not inspector.holes(before).is_empty() and inspector.holes(field.texels).is_empty()
   (before, field.texels)
 }

@@ -13,7 +13,7 @@ import ./coloring { Loop }
 import ./curves { Point }
 import ./distances { Border, lanes }
 import ./field { Layout, Reach, Texel, far_outside }
-import ./shape { Shape, most_stray }
+import ./field_border { FieldBorder }
 import ./squares { Levels, Tile, finest_radius, level_scale, whole_cell }
 
 // This is a texel and a half, with a little to spare for a GPU's rounding of positions.
@@ -62,11 +62,7 @@ pub fn Hole.is_filled_by(self, corners: [Texel; 4]) -> Bool {
 }
 
 pub type Inspector {
-  shape: read Shape,
-  layout: Layout,
-  // In a very large field, the shape's own chords may be too far from its curves to say what's
-  // clear.
-  finer_border: Border?,
+  border: read FieldBorder,
   // How far the border's sides may be from its curves and its flaws, in texels.
   stray: F32,
   // The median that a clear point needs.
@@ -74,19 +70,14 @@ pub type Inspector {
   byte_step: F32,
 } where deep <= 255 * level_scale
 
-pub fn Inspector.new(shape: Shape, layout: Layout) -> Inspector {
+pub fn Inspector.new(border: FieldBorder) -> Inspector {
   // With a reach of over 20, rounding to bytes can take a wide corner's miter under half a texel.
-  byte_step = layout.byte_step()
+  byte_step = border.layout.byte_step()
   depth = min(0.5, 0.6 - byte_step / 2.0)
   levels = (depth / byte_step * F64(level_scale)).to_int_clamped(0, 127 * level_scale)
-  texel_size = layout.texel_size / shape.grid.unit
   Inspector {
-    shape,
-    layout,
-    finer_border: shape.finer_border(layout.texel_size),
-    stray: F32(
-      min(shape.tracing.chord_error / texel_size, most_stray) + shape.flaw_error / texel_size
-    ),
+    border,
+    stray: border.stray(),
     deep: barely_inside + u16(levels),
     byte_step: F32(byte_step),
   }
@@ -95,32 +86,32 @@ pub fn Inspector.new(shape: Shape, layout: Layout) -> Inspector {
 // The shallowest level that's deep enough for a clear point.
 pub fn Inspector.deep_level(self) -> u8 { u8(Int(@deep).ceil_div(level_scale)) }
 
-pub spec fn has_no_hole(texels: [Texel], shape: Shape, layout: Layout) -> Bool {
-  texels.size == layout.width * layout.height
-    and Inspector.new(shape, layout).holes(texels).is_empty()
+pub spec fn has_no_hole(texels: [Texel], border: FieldBorder) -> Bool {
+  texels.size == border.layout.width * border.layout.height
+    and Inspector.new(border).holes(texels).is_empty()
 }
 
 pub fn Inspector.holes(self, texels: [Texel]) -> List<Hole> {
-  require texels.size == @layout.width * @layout.height
+  require texels.size == @border.layout.width * @border.layout.height
 
-  @doubtful_cells(texels).filter_map(cell => @hole_in(cell, cell.corners(texels, @layout)))
+  @doubtful_cells(texels).filter_map(cell => @hole_in(cell, cell.corners(texels, @border.layout)))
 }
 
 // Returns the cells that may have a hole, which are all on one side. Some may come twice.
 fn Inspector.doubtful_cells(self, texels: [Texel]) -> List<Cell> {
-  require texels.size == @layout.width * @layout.height
+  require texels.size == @border.layout.width * @border.layout.height
 
   // A texel's median is never shallower than the miter that's nearest to it, so filtering medians
   // alone would make no stray outline. That fails if they were measured to chords that stray.
-  has_outline = @layout.reach > 0
-  trusts_medians = @finer_border is none
+  has_outline = @border.layout.reach > 0
+  trusts_medians = not @border.has_coarse_chords()
 
-  width = @layout.width
+  width = @border.layout.width
   ring = marks_of(far_outside, @deep_level(), trusts_medians)
   var cells = List<Cell>(), above = List.filled(width + 2, ring), below = copy above
-  for y in -1..@layout.height {
+  for y in -1..@border.layout.height {
     swap(edit above, edit below)
-    if y + 1 < @layout.height {
+    if y + 1 < @border.layout.height {
       row = texels[(y + 1) * width..(y + 2) * width]
       mark(row, @deep_level(), trusts_medians, edit below[1..width + 1])
     } else {
@@ -138,7 +129,7 @@ fn Inspector.doubtful_cells(self, texels: [Texel]) -> List<Cell> {
 
   var crowded = Set<Cell>()
   if has_outline {
-    for each in @shape.tracing.loops { @add_crowded_miters(each, texels, edit crowded) }
+    for each in @border.tracing().loops { @add_crowded_miters(each, texels, edit crowded) }
   }
 
   cells + crowded.keys()
@@ -179,7 +170,7 @@ inline fn marks_of(texel: Texel, deep: u8, trusts_medians: Bool) -> u16 {
 // A narrow miter deepens so slowly that even medians can be too shallow, in a cell that it shares
 // with something nearer.
 fn Inspector.add_crowded_miters(self, border: Loop, texels: [Texel], edit cells: Set<Cell>) {
-  require texels.size == @layout.width * @layout.height
+  require texels.size == @border.layout.width * @border.layout.height
 
   // A point is on average within 0.71 texels of its cell's corners, which leaves 0.78 of the
   // clearance. Over that length, a miter that's this steep deepens by more than the smoothing.
@@ -192,7 +183,8 @@ fn Inspector.add_crowded_miters(self, border: Loop, texels: [Texel], edit cells:
     first = before.perpendicular() / before.length()
     second = -after.perpendicular() / after.length()
     if (first + second).length() / 2.0 >= steep { continue }
-    tip = (@shape.grid.to_shape(node.point()) - @layout.center(0, 0)) / @layout.texel_size
+    tip = (@border.shape.grid.to_shape(node.point()) - @border.layout.center(0, 0))
+      / @border.layout.texel_size
     @add_cells_in(Miter { tip, first, second }, texels, edit cells)
   }
 }
@@ -202,17 +194,17 @@ type Miter { tip: Point, first: Point, second: Point }
 
 // Adds the cells beyond the tip that have a corner that's shallower than this miter would make it.
 fn Inspector.add_cells_in(self, miter: Miter, texels: [Texel], edit cells: Set<Cell>) {
-  require texels.size == @layout.width * @layout.height
+  require texels.size == @border.layout.width * @border.layout.height
 
   // Further out, no corner of a cell is mitered.
-  radius = F64(@layout.reach) + 1.25
+  radius = F64(@border.layout.reach) + 1.25
   Miter { tip, first, second } = miter
-  for y in cell_at(tip.y - radius)..min(cell_at(tip.y + radius) + 1, @layout.height) {
-    for x in cell_at(tip.x - radius)..min(cell_at(tip.x + radius) + 1, @layout.width) {
+  for y in cell_at(tip.y - radius)..min(cell_at(tip.y + radius) + 1, @border.layout.height) {
+    for x in cell_at(tip.x - radius)..min(cell_at(tip.x + radius) + 1, @border.layout.width) {
       middle = vec2(F64(x) + 0.5, F64(y) + 0.5) - tip
       is_beyond = first.cross(middle) >= 0.0 and second.cross(middle) <= 0.0
       if not is_beyond or middle.length_squared() > radius * radius { continue }
-      corners = Cell { x, y }.corners(texels, @layout)
+      corners = Cell { x, y }.corners(texels, @border.layout)
       if corners.any(texel => texel.is_inside()) { continue }
       for c, texel in corners {
         corner = middle + vec2(F64(c % 2) - 0.5, F64(c / 2) - 0.5)
@@ -227,14 +219,14 @@ fn cell_at(position: F64) -> Index { position.floor().to_int_clamped(-1, 16_383)
 
 fn Inspector.hole_in(self, cell: Cell, stored: [Texel; 4]) -> Hole? {
   // The widest outline that could show in the cell.
-  reach = if stored[0].is_inside() { 0 } else { @layout.reach }
+  reach = if stored[0].is_inside() { 0 } else { @border.layout.reach }
   corners = all_as_inside(stored)
   least = whole_cell.least_medians(corners)
   if @is_only_shallow_near_border(cell, least, reach) { return none }
 
   // A side that's further away than this has no miter in the cell.
   var sides = List<Side>()
-  _ = @any_side_near(cell, @layout.spread() + 1.5, side => {
+  _ = @any_side_near(cell, @border.layout.spread() + 1.5, side => {
     sides.push(side)
     false
   })
@@ -253,7 +245,7 @@ fn Inspector.hole_in(self, cell: Cell, stored: [Texel; 4]) -> Hole? {
   }
 
   if demands.is_empty() { return none }
-  var distances = [F32(@layout.spread()); 4]
+  var distances = [F32(@border.layout.spread()); 4]
   for side in sides {
     for c, edit distance in distances {
       distance = min(distance, side.distances(F32(c % 2), F32(c / 2)).0 + @stray)
@@ -361,11 +353,11 @@ inline fn Inspector.outline_need(
 
 // Whether any side that passes within `radius` texels of the cell's center is wanted.
 fn Inspector.any_side_near(self, cell: Cell, radius: F64, is_wanted: fn(Side) -> Bool) -> Bool {
-  texel_size = @layout.texel_size / @shape.grid.unit
-  first = @shape.grid.to_grid(@layout.center(cell.x, cell.y))
-  border = if @finer_border is some(finer) { finer } else { @shape.tracing.sides }
-  border.any_side_near(first + vec2(0.5, 0.5) * texel_size, radius * texel_size, ([from, to]) => {
-    is_wanted(Side.new((from - first) / texel_size, (to - first) / texel_size))
+  units = @border.units_per_texel
+  first = @border.shape.grid.to_grid(@border.layout.center(cell.x, cell.y))
+  sides = @border.close_tracing().sides
+  sides.any_side_near(first + vec2(0.5, 0.5) * units, radius * units, ([from, to]) => {
+    is_wanted(Side.new((from - first) / units, (to - first) / units))
   })
 }
 

@@ -2,6 +2,7 @@ import math { tau }
 import ./baking { fit, measured }
 import ./curves { Outline }
 import ./samples { backdrop, polar, rectangle }
+import ./shape { Shape }
 
 // A square from 0 to 12 with a texel for each unit, so that texel (2, 2) is its first.
 fn square() -> (Shape, Layout) {
@@ -12,10 +13,11 @@ fn square() -> (Shape, Layout) {
 // Gives two texels that are side by side the same median, and channels that cross between them.
 fn cells_with_holes(x: Int, y: Int, median: u8, stray: u8) -> List<(Int, Int)> {
   (shape, layout) = square()
-  var texels = measured(shape, layout)
+  border = FieldBorder.new(shape, layout)
+  var texels = measured(border)
   texels[y * layout.width + x] = Texel { red: median, green: median, blue: stray }
   texels[y * layout.width + x + 1] = Texel { red: median, green: stray, blue: median }
-  Inspector.new(shape, layout).holes(texels).map(hole => (Int(hole.cell.x), Int(hole.cell.y)))
+  Inspector.new(border).holes(texels).map(hole => (Int(hole.cell.x), Int(hole.cell.y)))
 }
 
 // Half a texel deep is a level of 153.
@@ -50,6 +52,7 @@ test "a corner with nothing near it has no hole, however narrow" (
   ends = [middle - half, middle, middle + half].map(angle => tip + polar(angle, 14.0))
   shape = Shape.new(backdrop(is_hole, 20.0) + [Outline.polygon([tip] + ends)], :even_odd)
   layout = fit(shape, 40.0, 42 + 2 * reach, reach)
-  holes = Inspector.new(shape, layout).holes(measured(shape, layout))
+  border = FieldBorder.new(shape, layout)
+  holes = Inspector.new(border).holes(measured(border))
   expect holes.all(hole => (tip - layout.center(hole.cell.x, hole.cell.y)).length() > 4.0)
 }

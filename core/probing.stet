@@ -2,8 +2,8 @@
 import ./curves { Point }
 import ./distances { Distances, Lanes, Patch, lanes, overshoot_weight }
 import ./field { Channel, Layout }
+import ./field_border { FieldBorder }
 import ./sampling { mix }
-import ./shape { Shape }
 
 // Sides are seen from this many texels beyond the spread, so that a texel sees both sides of a thin
 // stroke, and so does every point between it and its neighbors.
@@ -12,14 +12,11 @@ const extra_sight = 1.5
 // What it means when `levels` returns none.
 pub const out_of_sight = [[F32(0); lanes]; 3]
 
-pub type Probe { shape: read Shape, layout: Layout, overshoot_weight: F32 }
+pub type Probe { border: read FieldBorder, overshoot_weight: F32 }
 
-pub fn Probe.new(shape: Shape, layout: Layout) -> Probe {
-  Probe {
-    shape,
-    layout,
-    overshoot_weight: overshoot_weight(shape.longer_side() / layout.texel_size),
-  }
+pub fn Probe.new(border: FieldBorder) -> Probe {
+  in_texels = border.shape.longer_side() / border.layout.texel_size
+  Probe { border, overshoot_weight: overshoot_weight(in_texels) }
 }
 
 // Returns each channel's levels, from 0 to 255, for a patch of points that are `spacing` texels
@@ -34,17 +31,15 @@ pub fn Probe.levels(self, first: Point, spacing: F64) -> [Lanes; 3]? {
     }
   }
 
-  to_levels(try @shape.tracing.sides.measure(@patch(first, spacing)), F32(@texel_size()), @layout)
+  distances = try @border.tracing().sides.measure(@patch(first, spacing))
+  to_levels(distances, F32(@border.units_per_texel), @border.layout)
 }
-
-// In grid units.
-fn Probe.texel_size(self) -> F64 { @layout.texel_size / @shape.grid.unit }
 
 fn Probe.patch(self, first: Point, spacing: F64) -> Patch {
   Patch {
-    first: @shape.grid.to_grid(first),
-    spacing: spacing * @texel_size(),
-    radius: (@layout.spread() + extra_sight) * @texel_size(),
+    first: @border.shape.grid.to_grid(first),
+    spacing: spacing * @border.units_per_texel,
+    radius: (@border.layout.spread() + extra_sight) * @border.units_per_texel,
     overshoot_weight: @overshoot_weight,
   }
 }
@@ -54,30 +49,29 @@ fn Probe.patch(self, first: Point, spacing: F64) -> Patch {
 pub spec fn Probe.own_level(self, first: Point, spacing: F64, k: Int, channel: Channel) -> F32? {
   require 0 <= k < lanes
 
-  distances = try @shape.tracing.sides.measure(@patch(first, spacing))
-  own_level_in(distances, k, channel, F32(@texel_size()), @layout)
+  distances = try @border.tracing().sides.measure(@patch(first, spacing))
+  own_level_in(distances, k, channel, F32(@border.units_per_texel), @border.layout)
 }
 
 spec fn own_level_in(
   distances: Distances,
   k: Int,
   channel: Channel,
-  texel_size: F32,
+  units_per_texel: F32,
   layout: Layout,
 ) -> F32? {
   require 0 <= k < lanes
 
-  from_border = distances.overall.squared[k].sqrt() / texel_size
+  from_border = distances.overall.squared[k].sqrt() / units_per_texel
   is_mitered = from_border <= 1.4 or from_border <= F32(layout.reach) / 2.0
   signed = distances.of(channel).signed[k]
   if not (is_mitered and signed < F32.infinity()) { return none }
-  (127.5 + signed / texel_size * (127.5 / F32(layout.spread()))).clamp(0.0, 255.0)
+  (127.5 + signed / units_per_texel * (127.5 / F32(layout.spread()))).clamp(0.0, 255.0)
 }
 
-// `texel_size` is in grid units.
-simd fn to_levels(distances: Distances, texel_size: F32, layout: Layout) -> [Lanes; 3] {
+simd fn to_levels(distances: Distances, units_per_texel: F32, layout: Layout) -> [Lanes; 3] {
   claim every channel: Channel {
-    are_own(result[Int(channel)], lanes, distances, channel, texel_size, layout)
+    are_own(result[Int(channel)], lanes, distances, channel, units_per_texel, layout)
   }
 
   spread = F32(layout.spread())
@@ -90,7 +84,7 @@ simd fn to_levels(distances: Distances, texel_size: F32, layout: Layout) -> [Lan
 
   var from_border = [F32(0); lanes], true_depth = [F32(0); lanes], blend = [F32(0); lanes]
   for k in 0..lanes {
-    distance = distances.overall.squared[k].sqrt() / texel_size
+    distance = distances.overall.squared[k].sqrt() / units_per_texel
     signed = distances.overall.signed[k]
     is_inside = (signed > 0.0) & (signed < F32.infinity())
     from_border[k] = distance
@@ -104,14 +98,14 @@ simd fn to_levels(distances: Distances, texel_size: F32, layout: Layout) -> [Lan
   for c, signed in [distances.red.signed, distances.green.signed, distances.blue.signed] {
     invariant every channel: Channel {
       if Int(channel) < c {
-        are_own(channels[Int(channel)], lanes, distances, channel, texel_size, layout)
+        are_own(channels[Int(channel)], lanes, distances, channel, units_per_texel, layout)
       }
     }
 
     var levels = [F32(0); lanes]
     for k in 0..lanes {
       own = if signed[k] < F32.infinity() {
-        signed[k] / texel_size
+        signed[k] / units_per_texel
       } else {
         spread.copysign(true_depth[k])
       }
@@ -132,13 +126,13 @@ spec fn are_own(
   count: Int,
   distances: Distances,
   channel: Channel,
-  texel_size: F32,
+  units_per_texel: F32,
   layout: Layout,
 ) -> Bool {
   require count <= lanes
 
   every k in 0..count {
-    if own_level_in(distances, k, channel, texel_size, layout) is some(level) {
+    if own_level_in(distances, k, channel, units_per_texel, layout) is some(level) {
       identical(levels[k], level)
     }
   }

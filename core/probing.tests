@@ -7,6 +7,7 @@ import ./drawing { Band, Style }
 import ./field { Field }
 import ./image { Color }
 import ./samples { Shrink, backdrop, close_up, plain_distance, plain_winding, polar }
+import ./shape { Shape }
 import ./svg_path
 
 type SmallReach = Int where 1 <= it <= 8
@@ -100,7 +101,7 @@ test "at a corner, the channel that each side has to itself holds the distance t
       .filter(side => plain_distance([side.from, side.to], wedge.tip) < 0.01)
     else panic("two sides meet at the tip")
 
-  for i, texel in measured(shape, layout) {
+  for i, texel in measured(FieldBorder.new(shape, layout)) {
     center = layout.center(i % layout.width, i / layout.width)
     if (center - wedge.tip).length() > miter_limit(reach) { continue }
     for (side, other) in [(a, b), (b, a)] {

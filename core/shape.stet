@@ -5,7 +5,6 @@ import ./coloring { Channels, Loop, after, before, is_sharp }
 import ./curves { Curve, Outline, Point, curves_of }
 import ./distances { Border }
 import ./filling { FillRule, Filler, Scanline }
-import ./flaws { has_tiny_side, without_flaws }
 import ./grid { Grid, Node, chord_tolerance, span }
 import ./seams { without_seams }
 import ./snapping { links_of }
@@ -23,14 +22,6 @@ const furthest_in_sizes = 1e9
 // own rounding.
 const finest_size = F64(span) / 256.0
 
-// A flaw is tiny if it's within both these parts of the shape's longer side and of a texel.
-const flaw_in_shape = 0.001
-const flaw_in_texel = 0.05
-
-// A field's border has chords within this many texels of its curves. Allowing for any more would
-// take plain borders for holes.
-pub const most_stray = 0.25
-
 pub type Shape {
   chains: List<List<Curve>>,
   rule: FillRule,
@@ -38,8 +29,6 @@ pub type Shape {
   internal readonly grid: Grid,
   internal readonly bounds: Bounds,
   internal readonly tracing: Tracing,
-  // How far taking out its flaws may have moved the border, in grid units.
-  internal readonly flaw_error: F64 = 0.0,
 }
 
 pub type ShapeError = out_of_range | empty
@@ -87,60 +76,13 @@ pub fn Shape.new(outlines: [Outline], rule: FillRule = :nonzero) -> Shape fails 
   Shape { chains, rule, filler: Filler.new(curves, rule), grid, bounds, tracing }
 }
 
-// Returns the shape with a border that has no flaw that's tiny at this texel size, and whose chords
-// are fine enough for it. It's none if the shape's own border will do. What the shape contains is
-// unchanged.
-internal fn Shape.suited_to(self, texel_size: F64) -> Shape? {
-  claim if result is some(suited) { identical(suited.filler, @filler) }
+// Traces the border again, with chords that stray by at most `chord_error` grid units, or as little
+// as the grid allows.
+internal fn Shape.retraced(self, chord_error: F64) -> List<List<Node>> {
+  claim result.all(nodes => nodes.size >= 3)
 
-  // Finer chords may find a sliver beyond the shape's bounds, where its outline would be cut off.
-  radius = @flaw_radius(texel_size)
-  room = @bounds.widened(1.0)
-  if @finer_polygons(texel_size) is some(finer)
-      and not finer.is_empty()
-      and finer.all(nodes => room.union(bounds_of(nodes)) == room) {
-    chord_error = @chord_limit(texel_size)
-    tidy = without_flaws(finer, radius) else return @with_border(finer, chord_error, 0.0)
-    return @with_border(tidy, chord_error, 2.0 * radius)
-  }
-
-  if not @tracing.loops.any(each => has_tiny_side(each.nodes, radius)) { return none }
-  @with_border(
-    try without_flaws(@tracing.loops.map(each => each.nodes), radius),
-    @tracing.chord_error,
-    2.0 * radius,
-  )
-}
-
-fn Shape.with_border(self, polygons: [List<Node>], chord_error: F64, flaw_error: F64) -> Shape {
-  require polygons.all(nodes => nodes.size >= 3)
-
-  claim identical(result.filler, @filler)
-
-  Shape { ..self, tracing: Tracing.new(polygons, chord_error), flaw_error }
-}
-
-// Both of these are in grid units.
-fn Shape.flaw_radius(self, texel_size: F64) -> F64 {
-  min(flaw_in_shape * @longer_side(), flaw_in_texel * texel_size) / @grid.unit
-}
-
-fn Shape.chord_limit(self, texel_size: F64) -> F64 { most_stray * texel_size / @grid.unit }
-
-// Traces the border again if its chords stray too far, with ones that don't, or that stray as
-// little as the grid allows.
-fn Shape.finer_polygons(self, texel_size: F64) -> List<List<Node>>? {
-  claim if result is some(polygons) { polygons.all(nodes => nodes.size >= 3) }
-
-  if @tracing.chord_error <= @chord_limit(texel_size) { return none }
-  size = max(@chord_limit(texel_size) / chord_tolerance, finest_size)
+  size = max(chord_error / chord_tolerance, finest_size)
   trace_border(@chains.map(chain => @grid.polygon(chain, size)), @rule)
-}
-
-// The same as a border, with no tiny flaws. Its channels mean nothing.
-internal fn Shape.finer_border(self, texel_size: F64) -> Border? {
-  finer = try @finer_polygons(texel_size)
-  Tracing.new(without_flaws(finer, @flaw_radius(texel_size)) else finer, 0.0).sides
 }
 
 // The grid also covers outlines that leave no mark. If the shape turns out to be much smaller, it's
