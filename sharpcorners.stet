@@ -103,7 +103,7 @@ pub fn bake(shape: Shape, size: Length, reach: Reach = 0) -> Field fails TooSmal
     every i, texel in result.texels { agrees(texel, i, result.layout, shape) }
   }
 
-  // The stored channels are the measured ones, unless a corner, a clash or a hole needs mending.
+  // The stored channels are the measured ones, unless a corner, a clash or a shallow needs mending.
   claim if succeeds { keeps_measured_channels(result, shape) }
 
   baking.bake(shape, size, reach)

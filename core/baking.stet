@@ -2,11 +2,11 @@
 import vectors { vec2 }
 import ./clashes { has_no_clash, mend_clashes }
 import ./corners { LoneCorners }
-import ./deepening { fill_holes }
+import ./deepening { deepen_shallows }
 import ./distances { Lanes, lanes, patch_side }
 import ./field { Channel, Field, Layout, Length, Place, Reach, Texel, far_outside }
 import ./field_border { FieldBorder }
-import ./holes { has_no_hole }
+import ./shallows { has_no_shallow }
 import ./probing { Probe }
 import ./shape { Shape }
 
@@ -48,7 +48,7 @@ pub fn bake_in(shape: Shape, layout: Layout) -> Field {
   lone = LoneCorners.new(border)
   lone.restore(edit texels)
   mend_clashes(edit texels, border, lone)
-  fill_holes(edit texels, border, lone)
+  deepen_shallows(edit texels, border, lone)
   Field { layout, texels }
 }
 
@@ -57,7 +57,7 @@ pub spec fn agrees(texel: Texel, i: Size, layout: Layout, shape: Shape) -> Bool 
   (texel.median() >= 128) == shape.contains(layout.center(i % layout.width, i / layout.width))
 }
 
-// Lone corners that are all in their places as measured stay there. If there's no clash or hole
+// Lone corners that are all in their places as measured stay there. If there's no clash or shallow
 // either, then no texel is changed.
 pub spec fn keeps_measured_channels(field: Field, shape: Shape) -> Bool {
   border = FieldBorder.new(shape, field.layout)
@@ -66,7 +66,7 @@ pub spec fn keeps_measured_channels(field: Field, shape: Shape) -> Bool {
   lone.are_in_place(field.texels)
     and (field.texels == texels
       or not has_no_clash(texels, border)
-      or not has_no_hole(texels, border))
+      or not has_no_shallow(texels, border))
 }
 
 // Centers a shape in the fewest texels that hold it and its margins. The texels are those of a
@@ -97,7 +97,7 @@ inline fn rounded_up(texels: F64, room: Length) -> Int {
   (texels - 0.001).ceil().to_int_clamped(1, room)
 }
 
-// Returns the texels as they are before any corner, clash or hole is mended.
+// Returns the texels as they are before any corner, clash or shallow is mended.
 pub fn measured(border: FieldBorder) -> List<Texel> {
   claim result.size == border.layout.width * border.layout.height
   claim every i, texel in result { agrees(texel, i, border.layout, border.shape) }

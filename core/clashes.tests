@@ -2,7 +2,7 @@ import random
 import ./baking { bake, measured }
 import ./comparing { measure }
 import ./drawing { Band, Placement, Style, draw, render }
-import ./holes { has_no_hole }
+import ./shallows { has_no_shallow }
 import ./image { Color, Image }
 import ./samples { plain_distance }
 import ./shape { Shape }
@@ -39,13 +39,13 @@ test "a clash leaves no speck of outline in the glow" {
   }
 }
 
-// Otherwise the claim that a field with no clash or hole is left alone would say nothing.
-test "a square has no clash, a small star has, and neither has a hole" {
+// Otherwise the claim that a field with no clash or shallow is left alone would say nothing.
+test "a square has no clash, a small star has, and neither has a shallow" {
   (path, is_clean) = each(("M0 0H12V12H0Z", true), (star, false))
   shape = Shape.new(svg_path.parse(path))
   border = FieldBorder.new(shape, bake(shape, 14).layout)
   claim has_no_clash(measured(border), border) == is_clean
-  claim has_no_hole(measured(border), border)
+  claim has_no_shallow(measured(border), border)
 }
 
 test "a cell that's passed over looks just as it would with one channel" {

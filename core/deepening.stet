@@ -1,75 +1,78 @@
-// Fills a field's holes, by moving channels further to their texels' own side of the border.
+// Mends a field's shallows, by moving channels further to their texels' own side of the border.
 //
-// That can only deepen the median in the other cells on that side, so it never opens a hole. It can
-// move the border beside a texel, so the texels that are nearest to the border are moved least.
+// That can only deepen the median in the other cells on that side, so it never makes a new shallow.
+// It can move the border beside a texel, so the texels that are nearest to the border are moved
+// least.
 import ./corners { LoneCorners }
 import ./field { Channel, Layout, Place, Texel }
 import ./field_border { FieldBorder }
-import ./holes { Hole, Inspector, as_inside, has_no_hole }
+import ./shallows { Shallow, Inspector, as_inside, has_no_shallow }
 
 const all_levels = List.filled_by(256, level => u8(level))
 
 // How deep a channel may be moved. Each limit is only tried if the one before wasn't enough.
 type Limit =
-  // No median changes. This fills nearly every hole.
+  // No median changes. This mends nearly every shallow.
   | own_median
   // Where a miter runs close by another side, medians have to move too.
   | clear_depth
-  // This is enough for any hole, unless a lone corner holds some of its channels in place.
+  // This is enough for any shallow, unless a lone corner holds some of its channels in place.
   | true_distance
   // The other channels then have to make up for those.
   | median_at_true_distance
 
-// One channel of one of a hole's corners. The levels are as they'd be inside the shape.
+// One channel of one of a shallow's corners. The levels are as they'd be inside the shape.
 type Spot { corner: Int, x: Place, y: Place, channel: Channel, before: Texel, true_level: u8 }
   where 0 <= corner < 4
 
-// No lone corner is taken out of its place, even if that leaves some of a hole.
-pub fn fill_holes(edit texels: [Texel], border: FieldBorder, lone: LoneCorners) {
+// No lone corner is taken out of its place, even if that leaves some of a shallow.
+pub fn deepen_shallows(edit texels: [Texel], border: FieldBorder, lone: LoneCorners) {
   require texels.size == border.layout.width * border.layout.height
   require lone.layout.width == border.layout.width, lone.layout.height == border.layout.height
 
   claim are_as_deep(texels, old texels) and lone.stay_in_place(old texels, texels)
-  claim if has_no_hole(old texels, border) { texels == old texels }
+  claim if has_no_shallow(old texels, border) { texels == old texels }
 
   inspector = Inspector.new(border)
-  for hole in inspector.holes(texels) { fill(edit texels, hole, inspector.deep_level(), lone) }
+  for shallow in inspector.shallows(texels) {
+    deepen(edit texels, shallow, inspector.deep_level(), lone)
+  }
 }
 
 // Moves channels as far as they may go, and then takes back all that isn't needed.
-fn fill(edit texels: [Texel], hole: Hole, deep: u8, lone: LoneCorners) {
+fn deepen(edit texels: [Texel], shallow: Shallow, deep: u8, lone: LoneCorners) {
   require texels.size == lone.layout.width * lone.layout.height
 
   claim are_as_deep(texels, old texels) and lone.stay_in_place(old texels, texels)
 
-  spots = spots_of(hole, texels, lone.layout)
+  spots = spots_of(shallow, texels, lone.layout)
   for limit in Limit.all {
     invariant are_as_deep(texels, old texels) and lone.stay_in_place(old texels, texels)
 
-    if hole.is_filled_by(hole.cell.corners(texels, lone.layout)) { break }
+    if shallow.is_mended_by(shallow.cell.corners(texels, lone.layout)) { break }
     for spot in reverse spots {
       spot.move_to(spot.deepest_level(texels, limit, deep, lone), edit texels, lone)
     }
   }
 
   for spot in spots {
-    spot.move_to(spot.least_level(texels, hole, lone), edit texels, lone)
+    spot.move_to(spot.least_level(texels, shallow, lone), edit texels, lone)
   }
 }
 
 // Those nearest to the border come first. Of a texel's channels, the one that's deepest over the
 // whole cell is first, since moving that one helps least.
-fn spots_of(hole: Hole, texels: [Texel], layout: Layout) -> List<Spot> {
+fn spots_of(shallow: Shallow, texels: [Texel], layout: Layout) -> List<Spot> {
   require texels.size == layout.width * layout.height
 
   claim every spot in result { spot.is_from(texels, layout) }
 
-  corners = hole.cell.corners(texels, layout).map(texel => as_inside(texel))
+  corners = shallow.cell.corners(texels, layout).map(texel => as_inside(texel))
   var spots = List<Spot>()
   for corner in 0..4 {
-    (x, y) = (hole.cell.x + corner % 2, hole.cell.y + corner / 2)
+    (x, y) = (shallow.cell.x + corner % 2, shallow.cell.y + corner / 2)
     if not (0 <= x < layout.width and 0 <= y < layout.height) { continue }
-    level = 128.0 + layout.steps_in(F64(hole.distances[corner]))
+    level = 128.0 + layout.steps_in(F64(shallow.distances[corner]))
     true_level = u8(level.to_int_clamped(128, 255))
     for channel in Channel.all {
       spots.push(Spot { corner, x, y, channel, before: corners[corner], true_level })
@@ -106,18 +109,18 @@ fn Spot.deepest_level(self, texels: [Texel], limit: Limit, deep: u8, lone: LoneC
   now + u8(steps)
 }
 
-// How far the channel can go back, with the hole still filled.
-fn Spot.least_level(self, texels: [Texel], hole: Hole, lone: LoneCorners) -> u8 {
+// How far the channel can go back, with the shallow still mended.
+fn Spot.least_level(self, texels: [Texel], shallow: Shallow, lone: LoneCorners) -> u8 {
   proved require @is_in(texels, lone.layout)
 
   claim result >= @before.level(@channel)
 
   texel = texels[@y * lone.layout.width + @x]
-  var corners = hole.cell.corners(texels, lone.layout)
+  var corners = shallow.cell.corners(texels, lone.layout)
   (first, now) = (@before.level(@channel), as_inside(texel).level(@channel))
   too_shallow = all_levels[first..now].partition_point(level => {
     corners[@corner] = @moved(texel, level)
-    not (hole.is_filled_by(corners) and lone.allow(@x, @y, corners[@corner], texels))
+    not (shallow.is_mended_by(corners) and lone.allow(@x, @y, corners[@corner], texels))
   })
 
   first + u8(too_shallow)

@@ -12,7 +12,7 @@ const flaw_in_shape = 0.001
 const flaw_in_texel = 0.05
 
 // Chords are wanted within this many texels of their curves. Allowing for any more would take plain
-// borders for holes.
+// borders for shallows.
 const most_stray = 0.25
 
 pub type FieldBorder {

@@ -11,36 +11,36 @@ fn square() -> (Shape, Layout) {
 }
 
 // Gives two texels that are side by side the same median, and channels that cross between them.
-fn cells_with_holes(x: Int, y: Int, median: u8, stray: u8) -> List<(Int, Int)> {
+fn shallow_cells(x: Int, y: Int, median: u8, stray: u8) -> List<(Int, Int)> {
   (shape, layout) = square()
   border = FieldBorder.new(shape, layout)
   var texels = measured(border)
   texels[y * layout.width + x] = Texel { red: median, green: median, blue: stray }
   texels[y * layout.width + x + 1] = Texel { red: median, green: stray, blue: median }
-  Inspector.new(border).holes(texels).map(hole => (Int(hole.cell.x), Int(hole.cell.y)))
+  Inspector.new(border).shallows(texels).map(shallow => (Int(shallow.cell.x), Int(shallow.cell.y)))
 }
 
 // Half a texel deep is a level of 153.
 test "a dip is a hole in the cells on both sides, however thin, unless it stays deep enough" {
-  expect cells_with_holes(7, 7, 255, 50) == [(7, 6), (7, 7)]
-  expect cells_with_holes(7, 7, 255, 52).is_empty()
+  expect shallow_cells(7, 7, 255, 50) == [(7, 6), (7, 7)]
+  expect shallow_cells(7, 7, 255, 52).is_empty()
 }
 
 // Row 2 is half a texel inside, and row 3 is just clear.
 test "a dip that's near the border is no hole" {
-  expect cells_with_holes(7, 2, 153, 140).is_empty()
-  expect cells_with_holes(7, 3, 204, 90) == [(7, 2), (7, 3)]
+  expect shallow_cells(7, 2, 153, 140).is_empty()
+  expect shallow_cells(7, 3, 204, 90) == [(7, 2), (7, 3)]
 }
 
 test "a speck is found outside the shape, even beyond the outermost texels" {
-  expect cells_with_holes(7, 0, 51, 255) == [(7, -1), (7, 0)]
+  expect shallow_cells(7, 0, 51, 255) == [(7, -1), (7, 0)]
 }
 
 type Degrees = Int where 10 <= it <= 170
 type SmallReach = Int where 0 <= it <= 8
 
-// Otherwise filling holes would change its miter.
-test "a corner with nothing near it has no hole, however narrow" (
+// Otherwise deepening would change its miter.
+test "a corner with nothing near it has no shallow, however narrow" (
   place: (u8, u8),
   direction: u8,
   degrees: Degrees,
@@ -53,6 +53,8 @@ test "a corner with nothing near it has no hole, however narrow" (
   shape = Shape.new(backdrop(is_hole, 20.0) + [Outline.polygon([tip] + ends)], :even_odd)
   layout = fit(shape, 40.0, 42 + 2 * reach, reach)
   border = FieldBorder.new(shape, layout)
-  holes = Inspector.new(border).holes(measured(border))
-  expect holes.all(hole => (tip - layout.center(hole.cell.x, hole.cell.y)).length() > 4.0)
+  shallows = Inspector.new(border).shallows(measured(border))
+  expect shallows.all(
+    shallow => (tip - layout.center(shallow.cell.x, shallow.cell.y)).length() > 4.0
+  )
 }

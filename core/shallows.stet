@@ -1,9 +1,10 @@
-// Finds the holes in a field's fill, and the specks of fill, outline and glow around it.
+// Finds a field's shallows, where filtering doesn't put a point deep enough on its side of the
+// border. One shows as a hole in the fill, or as a speck of fill, outline or glow outside it.
 //
 // A point is clear if it's a texel and a half or more from the border. Filtering has to put it half
 // a texel deep on its side, or a pixel there would be partly covered at the stored size. A cell
-// that has a clear point is all on one side, and a speck is a hole in the outside, so the texels of
-// a cell that's outside are turned over, and both are treated alike.
+// that has a clear point is all on one side, so the texels of a cell that's outside are turned
+// over, and both sides are treated alike.
 //
 // Outside, a point also has to be half a texel beyond every outline that it's clear of, or that
 // outline would show there. A glow is then never too strong either.
@@ -52,11 +53,15 @@ simd fn Demand.is_met(self, corners: [Texel; 4]) -> Bool {
 
 // `distances` are the furthest that the cell's corners may be from the border, in texels, up to the
 // layout's spread.
-pub type Hole { pub readonly cell: Cell, pub readonly distances: [F32; 4], demands: List<Demand> }
+pub type Shallow {
+  pub readonly cell: Cell,
+  pub readonly distances: [F32; 4],
+  demands: List<Demand>,
+}
 
-// Whether the hole would be gone with these corners, if they're no shallower than it was found
+// Whether the shallow would be gone with these corners, if they're no shallower than it was found
 // with.
-pub fn Hole.is_filled_by(self, corners: [Texel; 4]) -> Bool {
+pub fn Shallow.is_mended_by(self, corners: [Texel; 4]) -> Bool {
   inside = all_as_inside(corners)
   @demands.all(demand => demand.is_met(inside))
 }
@@ -86,18 +91,19 @@ pub fn Inspector.new(border: FieldBorder) -> Inspector {
 // The shallowest level that's deep enough for a clear point.
 pub fn Inspector.deep_level(self) -> u8 { u8(Int(@deep).ceil_div(level_scale)) }
 
-pub spec fn has_no_hole(texels: [Texel], border: FieldBorder) -> Bool {
+pub spec fn has_no_shallow(texels: [Texel], border: FieldBorder) -> Bool {
   texels.size == border.layout.width * border.layout.height
-    and Inspector.new(border).holes(texels).is_empty()
+    and Inspector.new(border).shallows(texels).is_empty()
 }
 
-pub fn Inspector.holes(self, texels: [Texel]) -> List<Hole> {
+pub fn Inspector.shallows(self, texels: [Texel]) -> List<Shallow> {
   require texels.size == @border.layout.width * @border.layout.height
 
-  @doubtful_cells(texels).filter_map(cell => @hole_in(cell, cell.corners(texels, @border.layout)))
+  @doubtful_cells(texels)
+    .filter_map(cell => @shallow_in(cell, cell.corners(texels, @border.layout)))
 }
 
-// Returns the cells that may have a hole, which are all on one side. Some may come twice.
+// Returns the cells that may have a shallow, which are all on one side. Some may come twice.
 fn Inspector.doubtful_cells(self, texels: [Texel]) -> List<Cell> {
   require texels.size == @border.layout.width * @border.layout.height
 
@@ -217,7 +223,7 @@ fn Inspector.add_cells_in(self, miter: Miter, texels: [Texel], edit cells: Set<C
 
 fn cell_at(position: F64) -> Index { position.floor().to_int_clamped(-1, 16_383) }
 
-fn Inspector.hole_in(self, cell: Cell, stored: [Texel; 4]) -> Hole? {
+fn Inspector.shallow_in(self, cell: Cell, stored: [Texel; 4]) -> Shallow? {
   // The widest outline that could show in the cell.
   reach = if stored[0].is_inside() { 0 } else { @border.layout.reach }
   corners = all_as_inside(stored)
@@ -252,7 +258,7 @@ fn Inspector.hole_in(self, cell: Cell, stored: [Texel; 4]) -> Hole? {
     }
   }
 
-  Hole { cell, distances, demands }
+  Shallow { cell, distances, demands }
 }
 
 // Most of the cells beside the border are like this, and the first side or two that's found shows
