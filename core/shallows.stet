@@ -9,12 +9,13 @@
 // Outside, a point also has to be half a texel beyond every outline that it's clear of, or that
 // outline would show there. A glow is then never too strong either.
 import vectors { vec2 }
-import ./cells { Cell, Index }
-import ./coloring { Loop }
+import ./cells { Cell }
+import ./crowded_miters { crowded_cells }
 import ./curves { Point }
 import ./distances { Border, lanes }
-import ./field { Layout, Reach, Texel, far_outside }
+import ./field { Reach, Texel }
 import ./field_border { FieldBorder }
+import ./screening { doubtful_cells }
 import ./squares { Levels, Tile, finest_radius, level_scale, whole_cell }
 
 // This is a texel and a half, with a little to spare for a GPU's rounding of positions.
@@ -99,129 +100,12 @@ pub spec fn has_no_shallow(texels: [Texel], border: FieldBorder) -> Bool {
 pub fn Inspector.shallows(self, texels: [Texel]) -> List<Shallow> {
   require texels.size == @border.layout.width * @border.layout.height
 
-  @doubtful_cells(texels)
-    .filter_map(cell => @shallow_in(cell, cell.corners(texels, @border.layout)))
-}
-
-// Returns the cells that may have a shallow, which are all on one side. Some may come twice.
-fn Inspector.doubtful_cells(self, texels: [Texel]) -> List<Cell> {
-  require texels.size == @border.layout.width * @border.layout.height
-
-  // A texel's median is never shallower than the miter that's nearest to it, so filtering medians
-  // alone would make no stray outline. That fails if they were measured to chords that stray.
+  // The miters' cells may come twice.
   has_outline = @border.layout.reach > 0
-  trusts_medians = not @border.has_coarse_chords()
-
-  width = @border.layout.width
-  ring = marks_of(far_outside, @deep_level(), trusts_medians)
-  var cells = List<Cell>(), above = List.filled(width + 2, ring), below = copy above
-  for y in -1..@border.layout.height {
-    swap(edit above, edit below)
-    if y + 1 < @border.layout.height {
-      row = texels[(y + 1) * width..(y + 2) * width]
-      mark(row, @deep_level(), trusts_medians, edit below[1..width + 1])
-    } else {
-      below.fill(ring)
-    }
-
-    for x in -1..width {
-      shared = above[x + 1] & above[x + 2] & below[x + 1] & below[x + 2]
-      is_shallow = shared & deep_marks == 0 and shared & (inside_mark | outside_mark) != 0
-      if is_shallow or (has_outline and shared & (outside_mark | steady_marks) == outside_mark) {
-        cells.push(Cell { x, y })
-      }
-    }
-  }
-
-  var crowded = Set<Cell>()
-  if has_outline {
-    for each in @border.tracing().loops { @add_crowded_miters(each, texels, edit crowded) }
-  }
-
-  cells + crowded.keys()
+  var cells = doubtful_cells(texels, @border, @deep_level(), has_outline)
+  if has_outline { cells.extend(crowded_cells(texels, @border)) }
+  cells.filter_map(cell => @shallow_in(cell, cell.corners(texels, @border.layout)))
 }
-
-// A texel has a mark for its side, and one for each pair of channels that's deep on that side. A
-// cell's fill can only have a hole if its corners share a side, and share no deep pair.
-const deep_marks: u16 = 0b11_1111
-const inside_mark: u16 = 1 << 6
-const outside_mark: u16 = 1 << 7
-
-// A pair is steady if both are as far outside as the median. A cell whose corners share one is
-// nowhere shallower than their medians would make it.
-const steady_marks: u16 = 0b111 << 8
-
-simd fn mark(texels: [Texel], deep: u8, trusts_medians: Bool, edit marks: [u16]) {
-  require marks.size == texels.size
-
-  for i in 0..texels.size { marks[i] = marks_of(texels[i], deep, trusts_medians) }
-}
-
-inline fn marks_of(texel: Texel, deep: u8, trusts_medians: Bool) -> u16 {
-  Texel { red, green, blue } = texel
-  far = 255 - deep
-  steady = if trusts_medians { texel.median() } else { 0 }
-  u16(min(red, green) >= deep)
-    | (u16(min(green, blue) >= deep) << 1)
-    | (u16(min(blue, red) >= deep) << 2)
-    | (u16(max(red, green) <= far) << 3)
-    | (u16(max(green, blue) <= far) << 4)
-    | (u16(max(blue, red) <= far) << 5)
-    | (u16(max(red, green) <= steady) << 8)
-    | (u16(max(green, blue) <= steady) << 9)
-    | (u16(max(blue, red) <= steady) << 10)
-    | if texel.is_inside() { inside_mark } else { outside_mark }
-}
-
-// A narrow miter deepens so slowly that even medians can be too shallow, in a cell that it shares
-// with something nearer.
-fn Inspector.add_crowded_miters(self, border: Loop, texels: [Texel], edit cells: Set<Cell>) {
-  require texels.size == @border.layout.width * @border.layout.height
-
-  // A point is on average within 0.71 texels of its cell's corners, which leaves 0.78 of the
-  // clearance. Over that length, a miter that's this steep deepens by more than the smoothing.
-  steep = min((0.5 + F64(@byte_step / 2.0 + @stray)) / 0.78, 0.9)
-  nodes = border.nodes
-  for i, node in nodes {
-    before = nodes[if i == 0 { nodes.size - 1 } else { i - 1 }].point() - node.point()
-    after = nodes[if i == nodes.size - 1 { 0 } else { i + 1 }].point() - node.point()
-    if after.cross(before) < 0.0 { continue }
-    first = before.perpendicular() / before.length()
-    second = -after.perpendicular() / after.length()
-    if (first + second).length() / 2.0 >= steep { continue }
-    tip = (@border.shape.grid.to_shape(node.point()) - @border.layout.center(0, 0))
-      / @border.layout.texel_size
-    @add_cells_in(Miter { tip, first, second }, texels, edit cells)
-  }
-}
-
-// A corner that points out, in texels from the first one's center, and the normals of its sides.
-type Miter { tip: Point, first: Point, second: Point }
-
-// Adds the cells beyond the tip that have a corner that's shallower than this miter would make it.
-fn Inspector.add_cells_in(self, miter: Miter, texels: [Texel], edit cells: Set<Cell>) {
-  require texels.size == @border.layout.width * @border.layout.height
-
-  // Further out, no corner of a cell is mitered.
-  radius = F64(@border.layout.reach) + 1.25
-  Miter { tip, first, second } = miter
-  for y in cell_at(tip.y - radius)..min(cell_at(tip.y + radius) + 1, @border.layout.height) {
-    for x in cell_at(tip.x - radius)..min(cell_at(tip.x + radius) + 1, @border.layout.width) {
-      middle = vec2(F64(x) + 0.5, F64(y) + 0.5) - tip
-      is_beyond = first.cross(middle) >= 0.0 and second.cross(middle) <= 0.0
-      if not is_beyond or middle.length_squared() > radius * radius { continue }
-      corners = Cell { x, y }.corners(texels, @border.layout)
-      if corners.any(texel => texel.is_inside()) { continue }
-      for c, texel in corners {
-        corner = middle + vec2(F64(c % 2) - 0.5, F64(c / 2) - 0.5)
-        depth = (128.5 - F32(texel.median())) * @byte_step
-        if F64(depth) < max(first.dot(corner), second.dot(corner)) { cells.add(Cell { x, y }) }
-      }
-    }
-  }
-}
-
-fn cell_at(position: F64) -> Index { position.floor().to_int_clamped(-1, 16_383) }
 
 fn Inspector.shallow_in(self, cell: Cell, stored: [Texel; 4]) -> Shallow? {
   // The widest outline that could show in the cell.

@@ -1,6 +1,7 @@
 import math { tau }
 import ./baking { fit, measured }
 import ./curves { Outline }
+import ./field { Layout }
 import ./samples { backdrop, polar, rectangle }
 import ./shape { Shape }
 
