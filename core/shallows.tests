@@ -1,4 +1,5 @@
 import math { tau }
+import vectors { vec2 }
 import ./baking { fit, measured }
 import ./curves { Outline }
 import ./field { Layout }
