@@ -25,6 +25,7 @@ import ./core/saving
 import ./core/shape as shapes
 import ./core/svg_path
 import ./core/texture as textures
+import ./core/styles
 
 pub type Place = fields.Place
 
@@ -55,9 +56,9 @@ pub type Texture = textures.Texture
 
 pub type Color = images.Color
 pub type Image = images.Image
-pub type Band = drawing.Band
-pub type Shadow = drawing.Shadow
-pub type Style = drawing.Style
+pub type Band = styles.Band
+pub type Shadow = styles.Shadow
+pub type Style = styles.Style
 pub type Placement = drawing.Placement
 pub type DrawError = drawing.DrawError
 

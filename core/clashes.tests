@@ -1,11 +1,12 @@
 import random
 import ./baking { bake, measured }
 import ./comparing { measure }
-import ./drawing { Band, Placement, Style, draw, render }
+import ./drawing { Placement, draw, render }
 import ./shallows { has_no_shallow }
 import ./image { Color, Image }
 import ./samples { plain_distance }
 import ./shape { Shape }
+import ./styles { Band, Style }
 import ./svg_path
 
 const star = "M50 0L79.4 90.5L2.4 34.5H97.6L20.6 90.5Z"

@@ -1,10 +1,11 @@
 import vectors { vec2 }
 import ./baking { bake, bake_in, fit }
-import ./drawing { Placement, Style, draw }
+import ./drawing { Placement, draw }
 import ./field { Texel }
 import ./filling { FillRule }
 import ./image { Color, Image }
 import ./samples { Doodles, rectangle }
+import ./styles { Style }
 import ./svg_path
 
 type Picture = List<List<Bool>>

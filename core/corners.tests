@@ -3,12 +3,12 @@ import random
 import vectors { vec2 }
 import ./baking { bake, measured }
 import ./curves { Outline, Point, Step }
-import ./drawing { Band, Style }
 import ./field { Length, Reach }
 import ./filling { FillRule }
 import ./image { Color, Image }
 import ./samples { Spot, backdrop, close_up, plain_distance, polar, turns_over }
 import ./shape { Shape }
+import ./styles { Band, Style }
 import ./svg_path
 
 type SmallReach = Int where 0 <= it <= 2

@@ -1,8 +1,10 @@
 import ./baking { bake, bake_in, fit }
 import ./field { Reach }
 import ./filling { FillRule }
+import ./image { Color }
 import ./samples { Doodles, Shrink, plain_distance, rectangle }
 import ./shape { Shape }
+import ./styles { Band }
 import ./svg_path
 
 const white = Color.hex(0xffffff)

@@ -3,11 +3,11 @@ import random
 import vectors { vec2 }
 import ./baking { bake, bake_in, fit, measured }
 import ./curves { Outline }
-import ./drawing { Band, Style }
 import ./field { Field }
 import ./image { Color }
 import ./samples { Shrink, backdrop, close_up, plain_distance, plain_winding, polar }
 import ./shape { Shape }
+import ./styles { Band, Style }
 import ./svg_path
 
 type SmallReach = Int where 1 <= it <= 8

@@ -3,10 +3,11 @@ import math { tau }
 import random
 import vectors { vec2 }
 import ./curves { Outline, Point, Step }
-import ./drawing { Placement, Style, draw }
+import ./drawing { Placement, draw }
 import ./field { Field }
 import ./image { Image }
 import ./shape { ColoredSide }
+import ./styles { Style }
 
 // Few enough places that generated outlines often share points and lines.
 pub type Coordinate = Int where 0 <= it <= 8
