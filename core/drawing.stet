@@ -1,10 +1,10 @@
 // Draws a field at any size, with an outline, a glow and a shadow if they're wanted.
 import vectors { vec2 }
+import ./brushes { Brush, PlainBrush, Samples, ShadowBrush }
 import ./curves { Point }
-import ./field { Field, Layout, Length }
+import ./field { Field, Layout, Length, Place }
 import ./image { Image }
-import ./paint { Paint, Sums }
-import ./sampling { Sampler, deepest_on }
+import ./sampling { deepest_on }
 import ./styles { Shadow, Style, width_of }
 
 // The shape's point p is drawn at `offset + p * scale`, in pixels.
@@ -22,11 +22,6 @@ pub DrawError is Shown {
     }
   }
 }
-
-// Samples the field a second time, for a shadow. `depths` has the last row that was read. If the
-// field is averaged, `sums` has the total of how much of the shadow shows in each column.
-type ShadowRows { sampler: Sampler, first_y: F64, depths: List<F32>, sums: List<F32> }
-  where depths.size == sampler.count, sums.size == sampler.count
 
 // Returns a new picture of the whole field, margins included, whose longer side has `size` pixels.
 pub fn render(field: Field, size: Length, style: Style) -> Image fails DrawError {
@@ -131,61 +126,71 @@ fn draw_texels(edit image: Image, field: Field, corner: Point, zoom: F64, style:
   if not (zoom >= 0.0 and far_corner.is_finite()) { fail :bad_placement }
   check_style(style, field)
 
-  (left, right) = pixels_between(corner.x, far_corner.x, image.width)
-  (top, bottom) = pixels_between(corner.y, far_corner.y, image.height)
-  if zoom == 0.0 or left >= right or top >= bottom { return }
-
-  // A field that's drawn smaller than it's stored gets a square of samples in each pixel, so that
-  // no thin stroke falls between them. The square is no larger than the field, so if the pixel is,
-  // the square lies in the part of it that the field does.
-  is_averaged = zoom < 1.0
-  side = min(1.0 / zoom, F64(layout.size()))
-  fold = if is_averaged { side.ceil().to_int_clamped(1, layout.size()) } else { 1 }
-  step = side / F64(fold)
-  start = vec2(F64(left), F64(top)) - corner
-  first = vec2(square_start(start.x, zoom, side), square_start(start.y, zoom, side))
-    + vec2(step, step) / 2.0
-  paint = Paint.new(style, 1.0 / step)
-  count = (right - left) * fold
-  var sampler = Sampler.new(field, first.x, step, count), depths = List.filled(count, F32(0))
-  zeros = List.filled(if is_averaged { count } else { 0 }, F32(0))
-  var sums = Sums { fill: zeros, outline: zeros, glow: zeros }
-  var shadow: ShadowRows? = if style.shadow is some(it) {
-    ShadowRows.new(field, first - it.offset, step, count)
+  window = Window.between(corner, far_corner, image) else return
+  if zoom == 0.0 { return }
+  start = vec2(F64(window.left), F64(window.top)) - corner
+  samples = Samples.new(layout, start, zoom, window.right - window.left)
+  if style.shadow is some(shadow) {
+    paint_window(edit image, window, samples, ShadowBrush.new(field, style, shadow, samples))
   } else {
-    none
+    paint_window(edit image, window, samples, PlainBrush.new(field, style, samples))
   }
+}
 
-  for y in top..bottom {
-    edit row = image.pixels[y * image.width + left..y * image.width + right]
-    if not is_averaged {
-      sampler.read_row(first.y + F64(y - top) * step, edit depths)
-      if edit shadow is some(rows) {
-        rows.read(F64(y - top) * step)
-        paint.draw_with_shadow(depths, rows.depths, edit row)
-      } else {
-        paint.draw_samples(depths, edit row)
-      }
-    } else {
-      sums.reset()
-      if edit shadow is some(rows) { rows.sums.fill(0.0) }
-      for n in (y - top) * fold..(y - top + 1) * fold {
-        sampler.read_row(first.y + F64(n) * step, edit depths)
-        paint.add_samples(depths, edit sums)
-        if edit shadow is some(rows) {
-          rows.read(F64(n) * step)
-          paint.add_shadow(depths, rows.depths, edit rows.sums)
-        }
-      }
+inline fn paint_window(edit image: Image, window: Window, samples: Samples, take brush: any Brush) {
+  require window.right <= image.width, window.bottom <= image.height
+  proved require samples.pixels == window.right - window.left, brush.suits(samples)
 
-      weight = F32((step * zoom).powi(2))
-      if shadow is some(rows) {
-        paint.draw_sums_with_shadow(sums, rows.sums, fold, weight, edit row)
-      } else {
-        paint.draw_sums(sums, fold, weight, edit row)
-      }
+  claim image.width == old image.width and image.height == old image.height
+  claim every y in 0..image.height {
+    every x in 0..image.width {
+      image.pixels[y * image.width + x] == (old image).pixels[y * image.width + x]
+        or window.has(x, y)
     }
   }
+
+  Window { left, right, top, bottom } = window
+  for y in top..bottom {
+    edit row = image.pixels[y * image.width + left..y * image.width + right]
+    if samples.is_averaged {
+      for n in (y - top) * samples.fold..(y - top + 1) * samples.fold { brush.add_row(n, samples) }
+      brush.paint_averages(samples, edit row)
+    } else {
+      brush.paint_row(y - top, samples, edit row)
+    }
+  }
+}
+
+// The pixels that a field overlaps. `right` and `bottom` are just past them.
+type Window { left: Place, right: Length, top: Place, bottom: Length }
+  where left < right, top < bottom
+
+spec fn Window.has(self, x: Int, y: Int) -> Bool { @left <= x < @right and @top <= y < @bottom }
+
+// Returns none if the rectangle is off the picture.
+fn Window.between(low: Point, high: Point, image: Image) -> Window? {
+  claim if result is some(window) {
+    window.right <= image.width
+      and window.bottom <= image.height
+      and (every x in window.left..window.right { overlaps(x, low.x, high.x) })
+      and every y in window.top..window.bottom { overlaps(y, low.y, high.y) }
+  }
+
+  (left, right) = pixels_between(low.x, high.x, image.width)
+  (top, bottom) = pixels_between(low.y, high.y, image.height)
+  if left < right and top < bottom { Window { left, right, top, bottom } } else { none }
+}
+
+// Returns the first pixel that overlaps a range, and the one after the last.
+fn pixels_between(from: F64, to: F64, length: Length) -> (Int, Int) {
+  claim 0 <= result.0 <= length and 0 <= result.1 <= length
+  claim every pixel in result.0..result.1 { overlaps(pixel, from, to) }
+
+  whole = to.to_int_clamped(0, length)
+  (
+    from.to_int_clamped(0, length),
+    if whole < length and F64(whole) < to { whole + 1 } else { whole },
+  )
 }
 
 // Refuses a style that can't be drawn whole inside the field's rectangle.
@@ -217,38 +222,4 @@ fn moves_miter_out(field: Field, outline_width: F64, offset: Point) -> Bool {
   limit = layout.distance_of(0.51) - outline_width
   (offset.x != 0.0 and deepest_on(field, :upright(x)) > limit)
     or (offset.y != 0.0 and deepest_on(field, :level(y)) > limit)
-}
-
-// Where the first pixel's square of samples starts, in texels. `start` is where that pixel does, in
-// pixels from the field's corner.
-fn square_start(start: F64, zoom: F64, side: F64) -> F64 {
-  max(start / zoom, min((start + 1.0) / zoom - side, 0.0))
-}
-
-// `first` is where the top left sample is, in texels from the field's corner.
-fn ShadowRows.new(field: Field, first: Point, step: F64, count: Size) -> ShadowRows {
-  claim result.sampler.count == count
-
-  zeros = List.filled(count, F32(0))
-  sampler = Sampler.new(field, first.x, step, count)
-  ShadowRows { sampler, first_y: first.y, depths: zeros, sums: zeros }
-}
-
-// Reads the row that's `down` texels below the first.
-fn ShadowRows.read(edit self, down: F64) {
-  claim @sampler.count == old @sampler.count
-
-  @sampler.read_row(@first_y + down, edit @depths)
-}
-
-// Returns the first pixel that overlaps a range, and the one after the last.
-fn pixels_between(from: F64, to: F64, length: Length) -> (Int, Int) {
-  claim 0 <= result.0 <= length and 0 <= result.1 <= length
-  claim every pixel in result.0..result.1 { overlaps(pixel, from, to) }
-
-  whole = to.to_int_clamped(0, length)
-  (
-    from.to_int_clamped(0, length),
-    if whole < length and F64(whole) < to { whole + 1 } else { whole },
-  )
 }

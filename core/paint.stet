@@ -4,7 +4,8 @@ import ./image { Color, to_pixel }
 import ./sampling { low_byte }
 import ./styles { Band, Style, width_of }
 
-// A style, worked out for one size. `sharpness` is the number of samples in a texel.
+// A style's fill, outline and glow, worked out for one size. `sharpness` is the number of samples
+// in a texel. A shadow's color is passed to the functions that need it.
 pub type Paint {
   sharpness: F32,
   outline_width: F32,
@@ -12,7 +13,6 @@ pub type Paint {
   fill: [F32; 4],
   outline: [F32; 4],
   glow: [F32; 4],
-  shadow: [F32; 4],
 }
   claim 1.0 <= @sharpness <= 1e30 and 0.0 <= @outline_width <= 126.0 and @glow_slope.is_finite()
   claim 0.0 <= @glow[3] <= 255.0
@@ -41,7 +41,6 @@ pub fn Paint.new(style: styles.Style, samples_per_texel: F64) -> Paint {
     fill: style.fill.premultiplied(),
     outline: outline.color.premultiplied(),
     glow: glow.color.premultiplied(),
-    shadow: (style.shadow?.color else Color.transparent()).premultiplied(),
   }
 }
 
@@ -115,14 +114,15 @@ inline fn Paint.over_with_shadow(
   fill: F32,
   outline: F32,
   glow: F32,
+  shadow_color: [F32; 4],
   shadow: F32,
 ) -> u32 {
   blend(
     pixel,
-    @channel(0, fill, outline, glow) + @shadow[0] * shadow,
-    @channel(1, fill, outline, glow) + @shadow[1] * shadow,
-    @channel(2, fill, outline, glow) + @shadow[2] * shadow,
-    @channel(3, fill, outline, glow) + @shadow[3] * shadow,
+    @channel(0, fill, outline, glow) + shadow_color[0] * shadow,
+    @channel(1, fill, outline, glow) + shadow_color[1] * shadow,
+    @channel(2, fill, outline, glow) + shadow_color[2] * shadow,
+    @channel(3, fill, outline, glow) + shadow_color[3] * shadow,
   )
 }
 
@@ -146,13 +146,19 @@ pub simd fn Paint.draw_samples(self, depths: [F32], edit pixels: [u32]) {
   }
 }
 
-pub simd fn Paint.draw_with_shadow(self, depths: [F32], shadow_depths: [F32], edit pixels: [u32]) {
+pub simd fn Paint.draw_with_shadow(
+  self,
+  depths: [F32],
+  shadow_color: [F32; 4],
+  shadow_depths: [F32],
+  edit pixels: [u32],
+) {
   require depths.size == pixels.size, shadow_depths.size == pixels.size
 
   for i in 0..pixels.size {
     (fill, outline, glow) = @shares_at(depths[i])
     shadow = @shadow_at(depths[i], shadow_depths[i])
-    pixels[i] = @over_with_shadow(pixels[i], fill, outline, glow, shadow)
+    pixels[i] = @over_with_shadow(pixels[i], fill, outline, glow, shadow_color, shadow)
   }
 }
 
@@ -188,6 +194,7 @@ pub fn Paint.draw_sums(self, sums: Sums, fold: Length, weight: F32, edit pixels:
 pub fn Paint.draw_sums_with_shadow(
   self,
   sums: Sums,
+  shadow_color: [F32; 4],
   shadow_sums: [F32],
   fold: Length,
   weight: F32,
@@ -198,8 +205,14 @@ pub fn Paint.draw_sums_with_shadow(
   for x, edit pixel in pixels {
     (fill, outline, glow) = sums.of_pixel(x, fold)
     shadow = shadow_sums[x * fold..(x + 1) * fold].sum()
-    pixel =
-      @over_with_shadow(pixel, fill * weight, outline * weight, glow * weight, shadow * weight)
+    pixel = @over_with_shadow(
+      pixel,
+      fill * weight,
+      outline * weight,
+      glow * weight,
+      shadow_color,
+      shadow * weight,
+    )
   }
 }
 

@@ -10,6 +10,7 @@ import ./field { Field, Length, Place, median_of, texel_at }
 pub type Sampler {
   field: read Field,
   pub readonly count: Size,
+  byte_step: F32,
   columns: List<u32>,
   weights: List<F32>,
   packed: List<u32>,
@@ -40,7 +41,8 @@ pub fn Sampler.new(field: Field, first_x: F64, step: F64, count: Size) -> Sample
   plane = List.filled(count, F32(0))
   planes = Planes { red: plane, green: plane, blue: plane }
   packed = List.filled(field.layout.width + 2, u32(0))
-  Sampler { field, count, columns, weights, packed, upper: planes, lower: planes }
+  byte_step = F32(field.layout.byte_step())
+  Sampler { field, count, byte_step, columns, weights, packed, upper: planes, lower: planes }
 }
 
 // Returns the texel whose center comes before a position, and how far it is to the next one's. It's
@@ -73,7 +75,7 @@ pub inline fn Sampler.read_row(edit self, y: F64, edit depths: [F32]) {
     @row = row
   }
 
-  mix_rows(@upper, @lower, weight, F32(@field.layout.byte_step()), edit depths)
+  mix_rows(@upper, @lower, weight, @byte_step, edit depths)
 }
 
 // Puts each texel of a row in one word, so that one lookup gets all of its channels.
