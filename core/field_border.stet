@@ -62,6 +62,8 @@ pub fn FieldBorder.new(shape: Shape, layout: Layout) -> FieldBorder {
 // The layout only has room for what's in the shape's bounds. A sliver beyond them would have its
 // outline cut off.
 fn fits_bounds(polygons: [List<Node>], shape: Shape) -> Bool {
+  require polygons.all(nodes => nodes.size >= 3)
+
   room = shape.bounds.widened(1.0)
   not polygons.is_empty() and polygons.all(nodes => room.union(bounds_of(nodes)) == room)
 }
