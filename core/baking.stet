@@ -112,7 +112,7 @@ pub fn measured(border: FieldBorder) -> List<Texel> {
 
   var texels = estimate(border)
   fill_border(edit texels, border)
-  settle_sides(edit texels, border)
+  settle_sides(edit texels, border.shape, border.layout)
   texels
 }
 
@@ -256,21 +256,19 @@ fn fill_border(edit texels: [Texel], border: FieldBorder) {
 
 // Direct filling has the last word. It only differs from the traced border between a curve and its
 // chord, or on a line too thin to trace, so a texel that it moves is right beside the real border.
-fn settle_sides(edit texels: [Texel], border: FieldBorder) {
-  require texels.size == border.layout.width * border.layout.height
+fn settle_sides(edit texels: [Texel], shape: Shape, layout: Layout) {
+  require texels.size == layout.width * layout.height
 
-  claim every i, texel in texels { agrees(texel, i, border.layout, border.shape) }
-  claim every y in 0..border.layout.height {
-    every x in 0..border.layout.width {
-      texels[y * border.layout.width + x] == (old texels)[y * border.layout.width + x]
-        or (old texels)[y * border.layout.width + x].is_inside()
-          != border.shape.contains(border.layout.center(x, y))
+  claim every i, texel in texels { agrees(texel, i, layout, shape) }
+  claim every y in 0..layout.height {
+    every x in 0..layout.width {
+      texels[y * layout.width + x] == (old texels)[y * layout.width + x]
+        or (old texels)[y * layout.width + x].is_inside() != shape.contains(layout.center(x, y))
     }
   }
 
-  layout = border.layout
   for y in 0..layout.height {
-    scanline = border.shape.scanline(layout.center_y(y))
+    scanline = shape.scanline(layout.center_y(y))
     for x in 0..layout.width {
       at = y * layout.width + x
       texels[at] = on_side(texels[at], scanline.contains(layout.center_x(x)))

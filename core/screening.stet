@@ -49,8 +49,10 @@ pub fn doubtful_cells(
       below.fill(ring)
     }
 
+    var left = above[0] & below[0]
     for x in -1..width {
-      shared = above[x + 1] & above[x + 2] & below[x + 1] & below[x + 2]
+      right = above[x + 2] & below[x + 2]
+      shared = replace(edit left, right) & right
       if may_spoil_fill(shared) or (has_outline and may_show_outline(shared)) {
         cells.push(Cell { x, y })
       }
