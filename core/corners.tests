@@ -6,7 +6,7 @@ import ./curves { Outline, Point, Step }
 import ./field { Length, Reach }
 import ./filling { FillRule }
 import ./image { Color, Image }
-import ./samples { Spot, backdrop, close_up, plain_distance, polar, turns_over }
+import ./samples { Polygons, backdrop, close_up, outlines_of, plain_distance, polar, turns_over }
 import ./shape { Shape }
 import ./styles { Band, Style }
 import ./svg_path
@@ -62,17 +62,13 @@ fn expect_lone_corners_in_place(shape: Shape, size: Length, reach: Reach) -> Int
   lone.size
 }
 
-type Polygon = List<Spot> where 3 <= it.size <= 6
-type Polygons = List<Polygon> where 1 <= it.size <= 3
-
 test "the lone corners of polygons on round coordinates are drawn in their places" (
   polygons: Polygons,
   rule: FillRule,
   size: SmallSize,
   reach: SmallReach,
 ) {
-  outlines = polygons.map(spots => Outline.polygon(spots.map(spot => spot.point())))
-  shape = Shape.new(outlines, rule) catch :empty { return }
+  shape = Shape.new(outlines_of(polygons), rule) catch :empty { return }
   _ = expect_lone_corners_in_place(shape, size, reach)
 }
 

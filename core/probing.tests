@@ -5,7 +5,7 @@ import ./baking { bake, bake_in, fit, measured }
 import ./curves { Outline }
 import ./field { Field }
 import ./image { Color }
-import ./samples { Shrink, backdrop, close_up, plain_distance, plain_winding, polar }
+import ./samples { Shrink, backdrop, close_up, ink_around, plain_distance, plain_winding, polar }
 import ./shape { Shape }
 import ./styles { Band, Style }
 import ./svg_path
@@ -49,18 +49,11 @@ fn at_unit_size(outline: Outline, is_hole: Bool, reach: SmallReach) -> Field {
   )
 }
 
-// Draws the field with an outline, and returns the center of each pixel that's within `radius` of
-// the point, and whether the fill or the outline covers it.
-fn outlined(field: Field, width: F64, point: Point, radius: Int) -> List<(Point, Bool)> {
+// The pixels that are within `radius` of the point, and whether the fill or an outline covers each.
+fn ink_within(field: Field, width: F64, point: Point, radius: Int) -> List<(Point, Bool)> {
   style = Style { fill: Color.hex(0xffffff), outline: Band { color: Color.hex(0), width } }
-  zoom = 24 / radius
-  image = close_up(field, point, radius, zoom, style)
-  pixels = List.filled_by(image.pixels.size, i => {
-    in_pixels = vec2(F64(i % image.width) + 0.5, F64(i / image.width) + 0.5)
-    (point + in_pixels / F64(zoom) - vec2(1.0, 1.0) * F64(radius), image.pixels[i] >> 24 >= 128)
-  })
-
-  pixels.filter(((center, _)) => (center - point).length() <= F64(radius))
+  ink_around(field, point, radius, 24 / radius, style)
+    .filter(((center, _)) => (center - point).length() <= F64(radius))
 }
 
 // A twentieth of a texel, and half of a byte's step.
@@ -127,7 +120,7 @@ test "an outline has its width around a corner, and is mitered there" (
 ) {
   (wedge, width) = (Wedge.new(seed, degrees, reach), F64(reach * tenths) / 10.0)
   field = at_unit_size(Outline.polygon(wedge.polygon), false, reach)
-  for (point, is_covered) in outlined(field, width, wedge.tip, reach + 2) {
+  for (point, is_covered) in ink_within(field, width, wedge.tip, reach + 2) {
     (distance, miter) = (wedge.distance(point), wedge.miter_distance(point))
     if is_covered {
       expect miter <= width + allowance(reach)
@@ -154,7 +147,7 @@ test "a miter is full if the reach is 2 more than twice its length" (
   if width <= 0.0 { return }
   wedge = Wedge.new(seed, degrees, reach)
   field = at_unit_size(Outline.polygon(wedge.polygon), false, reach)
-  for (point, is_covered) in outlined(field, width, wedge.tip, reach + 2) {
+  for (point, is_covered) in ink_within(field, width, wedge.tip, reach + 2) {
     miter = wedge.miter_distance(point)
     expect is_covered == (miter < width) or miter.is_near(width, allowance(reach))
   }
@@ -169,7 +162,7 @@ test "an outline has its width in a notch" (
   (wedge, width) = (Wedge.new(seed, degrees, reach), F64(reach * tenths) / 10.0)
   field = at_unit_size(Outline.polygon(wedge.polygon), true, reach)
   middle = (wedge.first + wedge.second).normalize_or_zero()
-  for (point, is_covered) in outlined(field, width, wedge.tip, reach + 2) {
+  for (point, is_covered) in ink_within(field, width, wedge.tip, reach + 2) {
     distance = -wedge.distance(point)
     if not is_covered { expect distance >= width - allowance(reach) }
 
@@ -191,7 +184,7 @@ test "an outline has its width around a disc, and inside a round hole" (
   arc = "A{radius} {radius} 0 0 0"
   field =
     at_unit_size(svg_path.parse("M{radius} 0{arc} {-radius} 0{arc} {radius} 0")[0], is_hole, reach)
-  for (point, is_covered) in outlined(field, width, polar(F64(angle), radius), reach + 2) {
+  for (point, is_covered) in ink_within(field, width, polar(F64(angle), radius), reach + 2) {
     distance = if is_hole { radius - point.length() } else { point.length() - radius }
     expect is_covered == (distance < width) or distance.is_near(width, allowance(reach))
   }

@@ -15,6 +15,8 @@ pub data Spot { x: Coordinate, y: Coordinate }
 pub type Stroke = line(Spot) | quadratic(Spot, Spot) | cubic(Spot, Spot, Spot)
 pub data Doodle { start: Spot, strokes: List<Stroke> } where strokes.size <= 6
 pub type Doodles = List<Doodle> where it.size <= 3
+pub type Polygon = List<Spot> where 3 <= it.size <= 6
+pub type Polygons = List<Polygon> where 1 <= it.size <= 3
 
 // How much shorter a shape is than an atlas's span, in hundredths of a power of ten.
 pub data Shrink { steps: Int } where 0 <= steps <= 300
@@ -31,6 +33,10 @@ pub fn Doodle.outline(self) -> Outline {
   })
 
   Outline { start: @start.point(), steps }
+}
+
+pub fn outlines_of(polygons: Polygons) -> List<Outline> {
+  polygons.map(spots => Outline.polygon(spots.map(spot => spot.point())))
 }
 
 pub fn rectangle(left: F64, top: F64, right: F64, bottom: F64) -> Outline {
@@ -67,6 +73,39 @@ pub fn close_up(field: Field, point: Point, radius: Int, zoom: Int, style: Style
   offset = vec2(1.0, 1.0) * F64(radius * zoom) - point * scale
   draw(edit image, field, Placement { offset, scale }, style)
   image
+}
+
+// Returns the center of each pixel of a close-up, and whether it's at least half covered. The field
+// has to have a texel for each unit.
+pub fn ink_around(
+  field: Field,
+  point: Point,
+  radius: Int,
+  zoom: Int,
+  style: Style,
+) -> List<(Point, Bool)> {
+  image = close_up(field, point, radius, zoom, style)
+  List.filled_by(image.pixels.size, i => {
+    in_pixels = vec2(F64(i % image.width) + 0.5, F64(i / image.width) + 0.5)
+    (point + in_pixels / F64(zoom) - vec2(1.0, 1.0) * F64(radius), image.pixels[i] >> 24 >= 128)
+  })
+}
+
+// How far inside the shape a field puts a point that's in texels from its top left corner. This is
+// the textbook way, one sample at a time: weigh the four nearest texels, then sort the channels.
+pub fn plain_depth(field: Field, x: F64, y: F64) -> F64 {
+  var channels = [0.0; 3]
+  (left, top) =
+    ((x - 0.5).floor().to_int_clamped(-9, 999), (y - 0.5).floor().to_int_clamped(-9, 999))
+  for row in max(top, 0)..min(top + 2, field.layout.height) {
+    for column in max(left, 0)..min(left + 2, field.layout.width) {
+      weight = (1.0 - (F64(column) + 0.5 - x).abs()) * (1.0 - (F64(row) + 0.5 - y).abs())
+      texel = field.texel(column, row)
+      for c, level in [texel.red, texel.green, texel.blue] { channels[c] += weight * F64(level) }
+    }
+  }
+
+  (channels.sorted()[1] / 255.0 - 0.5) * 2.0 * (F64(field.layout.reach) + 1.5)
 }
 
 // Follows an outline in many equal steps, by the textbook formulas.

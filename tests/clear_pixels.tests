@@ -7,7 +7,8 @@ import sharpcorners {
 }
 import vectors { vec2 }
 import ../core/samples {
-  Doodles, Shrink, Spot, backdrop, hairline, plain_distance, polar, rectangle,
+  Doodles, Polygon, Polygons, Shrink, backdrop, hairline, outlines_of, plain_distance, polar,
+  rectangle,
 }
 import ./symbols { known }
 
@@ -70,13 +71,6 @@ fn expect_clear_pixels(shape: Shape, baked: Field, steps: Int = 6, hair: [Point]
 fn expect_clear_alone(outlines: [Outline], rule: FillRule, room: Room, reach: Reach) {
   shape = Shape.new(outlines, rule) catch :empty { return }
   expect_clear_pixels(shape, sharpcorners.bake(shape, room + 2 * reach + 2, reach))
-}
-
-type Polygon = List<Spot> where 3 <= it.size <= 6
-type Polygons = List<Polygon> where 1 <= it.size <= 3
-
-fn outlines_of(polygons: Polygons) -> List<Outline> {
-  polygons.map(spots => Outline.polygon(spots.map(spot => spot.point())))
 }
 
 test "a polygon's clear pixels are right" (

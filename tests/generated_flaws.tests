@@ -3,7 +3,7 @@ import math { tau }
 import random
 import sharpcorners { Field, FillRule, Outline, Point, Shape, Step, Style }
 import vectors { vec2 }
-import ../core/samples { backdrop, close_up, plain_distance, polar }
+import ../core/samples { backdrop, ink_around, plain_distance, polar }
 import ./pictures { just_fill, outlined }
 
 type Flaw =
@@ -99,19 +99,13 @@ fn Setting.field(self, shape: Shape, reach: sharpcorners.Reach) -> Field {
 
 const zoom = 16
 
-// Returns each pixel's center, and whether it's at least half covered.
-fn ink_around(field: Field, tip: Point, radius: Int, style: Style) -> List<(Point, Bool)> {
-  image = close_up(field, tip, radius, zoom, style)
-  List.filled_by(image.pixels.size, i => {
-    in_pixels = vec2(F64(i % image.width) + 0.5, F64(i / image.width) + 0.5)
-    (tip + in_pixels / F64(zoom) - vec2(1.0, 1.0) * F64(radius), image.pixels[i] >> 24 >= 128)
-  })
-}
-
 // Within `radius` of the tip, a pixel that differs has to be within a fifth of a texel of one that
 // agrees with it in the other picture. The extra pixel is for where the edges fall between pixels.
 fn expect_alike(flawed: Field, plain: Field, tip: Point, radius: Int, style: Style) {
-  (a, b) = (ink_around(flawed, tip, radius + 1, style), ink_around(plain, tip, radius + 1, style))
+  (a, b) = (
+    ink_around(flawed, tip, radius + 1, zoom, style),
+    ink_around(plain, tip, radius + 1, zoom, style),
+  )
   side = 2 * (radius + 1) * zoom
   for i, (center, is_ink) in a {
     if is_ink == b[i].1 or (center - tip).length() > F64(radius) { continue }
@@ -139,7 +133,7 @@ test "a flawed lone corner's fill is right, except within a tenth of a texel of 
   shape = setting.shape(slice.flawed(setting, edit rng))
   field = setting.field(shape, reach)
   border = shape.colored_loops().map(sides => sides.map(side => side.from))
-  for (center, is_ink) in ink_around(field, slice.tip, 1, just_fill) {
+  for (center, is_ink) in ink_around(field, slice.tip, 1, zoom, just_fill) {
     if (center - slice.tip).length() > 1.0 or is_ink == shape.contains(center) { continue }
     expect border.any(polygon => plain_distance(polygon, center) <= 0.1)
   }

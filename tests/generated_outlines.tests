@@ -6,7 +6,8 @@ import random
 import sharpcorners { Field, FillRule, NamedShape, Outline, Point, Shape }
 import vectors { vec2 }
 import ../core/samples {
-  Doodles, Shrink, Spot, backdrop, hairline, plain_distance, polar, rectangle,
+  Doodles, Polygons, Shrink, backdrop, hairline, outlines_of, plain_depth, plain_distance, polar,
+  rectangle,
 }
 import ./pictures { baked, drawn, outlined, shape_of }
 import ./symbols { known }
@@ -44,19 +45,6 @@ fn miters_of(polygon: [Point], shortest: F64) -> List<Miter> {
   miters
 }
 
-// How far outside the shape the field puts a point, which is in texels from its top left corner.
-fn filtered_distance(field: Field, point: Point) -> F64 {
-  (left, top) = ((point.x - 0.5).to_int_clamped(0, 999), (point.y - 0.5).to_int_clamped(0, 999))
-  var channels = [0.0; 3]
-  for (x, y) in [(left, top), (left + 1, top), (left, top + 1), (left + 1, top + 1)] {
-    weight = (1.0 - (F64(x) + 0.5 - point.x).abs()) * (1.0 - (F64(y) + 0.5 - point.y).abs())
-    texel = field.texel(x, y)
-    for c, level in [texel.red, texel.green, texel.blue] { channels[c] += weight * F64(level) }
-  }
-
-  (127.5 - channels.sorted()[1]) / 127.5 * field.layout.spread()
-}
-
 // `hair` is a polygon that's part of the true border, though it may be too thin to trace.
 fn expect_no_stray(shape: Shape, field: Field, hair: [Point] = [], steps: Int = 4) {
   layout = field.layout
@@ -74,7 +62,8 @@ fn expect_no_stray(shape: Shape, field: Field, hair: [Point] = [], steps: Int = 
     room = lines.map(polygon => plain_distance(polygon, center)).min() else panic("a loop")
     for step in 0..steps * steps {
       offset = vec2(F64(step % steps), F64(step / steps)) / F64(steps)
-      (point, distance) = (center + offset, filtered_distance(field, center + offset))
+      point = center + offset
+      distance = -plain_depth(field, point.x, point.y)
 
       // At the stored size, an outline's smoothing goes half a texel past it.
       width = max(distance - 0.5, 0.001)
@@ -128,8 +117,6 @@ test "a curved shape has no stray outline or glow" (
   expect_none_alone(doodles.map(doodle => doodle.outline()), rule, room, reach)
 }
 
-type Polygon = List<Spot> where 3 <= it.size <= 6
-type Polygons = List<Polygon> where 1 <= it.size <= 3
 type WideReach = Int where 1 <= it <= 20
 
 // Under a tenth of a texel, a shape may have a blot.
@@ -140,8 +127,7 @@ test "an atlas's polygon has no stray outline or glow" (
   reach: WideReach,
   shrink: Shrink,
 ) {
-  outlines = polygons.map(spots => Outline.polygon(spots.map(spot => spot.point())))
-  shape = Shape.new(outlines, rule) catch :empty { return }
+  shape = Shape.new(outlines_of(polygons), rule) catch :empty { return }
   span = shape.size().max_abs_component() * min(shrink.times().cbrt(), 10.0)
   symbols = [
     NamedShape { name: "long", shape: Shape.new([rectangle(0.0, 0.0, span, span / 8.0)]) },

@@ -1,7 +1,7 @@
 // Away from its border, a symbol has no hole, and no speck shows around it.
-import sharpcorners { Color, Field, Image, Placement, Point, Shape, Style, Texel }
+import sharpcorners { Color, Field, Image, Placement, Shape, Style }
 import vectors { vec2 }
-import ../core/samples { plain_distance }
+import ../core/samples { plain_depth, plain_distance }
 import ./symbols { named }
 
 const plus = "M40 0H60V40H100V60H60V100H40V60H0V40H40Z"
@@ -51,21 +51,6 @@ test "no hole keeps an atlas from being recommended" {
   expect sharpcorners.check_atlas_sizes(symbols, [64], 128, 0.01, reach: 4).recommended?.size == 64
 }
 
-// What a GPU's bilinear filter gives, at a place that's in texels from the first one's center.
-fn filtered_median(field: Field, place: Point) -> F64 {
-  left = place.x.to_int_clamped(0, field.layout.width - 2)
-  top = place.y.to_int_clamped(0, field.layout.height - 2)
-  var levels = [0.0; 3]
-  for (x, y) in [(left, top), (left + 1, top), (left, top + 1), (left + 1, top + 1)] {
-    weight = (1.0 - (place.x - F64(x)).abs()) * (1.0 - (place.y - F64(y)).abs())
-    Texel { red, green, blue } = field.texel(x, y)
-    for c, level in [red, green, blue] { levels[c] += weight * F64(level) }
-  }
-
-  levels.sort_by(level => level)
-  levels[1]
-}
-
 test "a sliver has no ghost beyond its tip, at a wide reach" {
   shape = shape_of(sliver)
   field = sharpcorners.bake(shape, 54, reach: 20)
@@ -74,7 +59,7 @@ test "a sliver has no ghost beyond its tip, at a wide reach" {
     for x in 0..=8 * (layout.width - 1) {
       place = vec2(F64(x), F64(y)) / 8.0
       point = layout.center(0, 0) + place * layout.texel_size
-      expect filtered_median(field, place) < 127.5
+      expect plain_depth(field, place.x + 0.5, place.y + 0.5) < 0.0
         or shape.contains(point)
         or border.any(polygon => plain_distance(polygon, point) < 1.5 * layout.texel_size)
     }
