@@ -2,10 +2,9 @@ import vectors { vec2 }
 import ./core/samples {
   Doodles, plain_distance, plain_points, plain_winding, polar, rectangle, sharp_corners,
 }
+import ./tests/pictures { shape_of, white }
 
 const star = "M50 0L79 90L2 35H98L21 90Z"
-
-fn shape_of(path: Str) -> Shape { Shape.new(parse_svg_path(path)) }
 
 fn recommended_size(report: Report) -> Int? {
   report.recommended.map(trial => Int(trial.field.layout.size()))
@@ -166,7 +165,6 @@ test "any numbers that make a shape can be baked and checked" (
 }
 
 const hill = "M0 100Q50 0 100 100Z"
-const white = Color.hex(0xffffff)
 
 fn recommended_for(shape: Shape) -> Int? {
   recommended_size(check_sizes(shape, [12, 16, 20, 24, 32], 0.01))

@@ -1,8 +1,8 @@
 import sharpcorners {
-  Atlas, AtlasError, Band, Color, Field, Image, NamedShape, Placement, Shape, Style, Symbol, Texel,
-  TooSmall, bake, bake_atlas, draw,
+  Atlas, AtlasError, Field, NamedShape, Shape, Symbol, Texel, TooSmall, bake, bake_atlas,
 }
 import vectors { vec2 }
+import ./pictures { drawn, outlined, red }
 import ./symbols { Sketches, bar, block, dot, known, named, shapes_of, slab }
 
 fn three(width: sharpcorners.Length = 128) -> Atlas {
@@ -30,15 +30,7 @@ test "a name has to be exact" { expect three().symbol(each("Dot", "dot ", "do", 
 
 test "a long symbol and a short one have outlines of the same weight" {
   (name, middle) = each(("block", 50), ("bar", 22))
-  red = Color.hex(0xff0000)
-  var image = Image.new(160, 160)
-  draw(
-    edit image,
-    known(three(), name).field,
-    Placement { offset: vec2(30.0, 30.0), scale: 1.0 },
-    Style { fill: Color.hex(0xffffff), outline: Band { color: red, width: 1.0 } },
-  )
-
+  image = drawn(known(three(), name).field, outlined(1.0), 1.0, vec2(30.0, 30.0), 160)
   expect 9
     <= List.filled_by(30, y => image.color_at(30 + middle, y)).count(color => color == red)
     <= 11

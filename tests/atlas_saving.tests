@@ -1,5 +1,6 @@
 import codec
-import sharpcorners { Atlas, Band, Color, Length, NamedShape, Style, bake_atlas, render }
+import sharpcorners { Atlas, Color, Length, NamedShape, Style, bake_atlas, render }
+import ./pictures { outlined }
 import ./symbols { Sketches, bar, block, dot, known, named, shapes_of }
 
 fn three() -> Atlas {
@@ -13,11 +14,7 @@ test "a saved atlas loads back as it was" {
   expect loaded == atlas and loaded.to_bytes() == atlas.to_bytes()
   expect loaded.names() == ["", "block", "♞ b"] and loaded.texture() == atlas.texture()
 
-  style = Style {
-    fill: Color.hex(0xffffff),
-    outline: Band { color: Color.hex(0xff0000), width: 1.0 },
-  }
-
+  style = outlined(1.0)
   for name in atlas.names() {
     expect known(loaded, name) == known(atlas, name)
     expect render(known(loaded, name).field, 48, style)

@@ -163,7 +163,7 @@ type LongRoom = Int where 1500 <= it <= 4500
 test "an outline keeps to a curve whose chords would stray by texels" (room: LongRoom, sag: u8) {
   (length, middle) = (240.0, F64(sag) / 64.0)
   path = "M0 0Q{length / 2.0} {2.0 * middle} {length} 0H{room}V8H0ZM0 0H{3.9 * F64(room)}"
-  image = drawn(baked(path, room + 4, 1), outlined(1.0), 1.000001, 7.3, 240)
+  image = drawn(baked(path, room + 4, 1), outlined(1.0), 1.000001, vec2(7.3, 7.3), 240)
   for x in 10..240 {
     along = (F64(x) + 0.5 - 7.3) / length
     for y in 0..14 {

@@ -1,11 +1,9 @@
 // Compares shadows with what drawing makes without them, on generated shapes and styles.
-import sharpcorners {
-  Band, Color, Field, Image, Layout, Placement, Point, Shadow, Shape, Style, Texel,
-}
+import sharpcorners { Band, Color, Field, Image, Layout, Shadow, Shape, Style, Texel }
 import vectors { vec2 }
 import ../core/samples { Doodles }
+import ./pictures { baked, drawn, level, shape_of, white, with_unit_texels }
 
-const white = Color.hex(0xffffff)
 const clear = Color.transparent()
 
 type Room = Int where 1 <= it <= 10
@@ -55,28 +53,6 @@ fn field_for(shape: Shape, room: Room, look: Look) -> Field? {
   field
 }
 
-// `corner` is where the field's top left corner goes, and `zoom` is a texel's side, in pixels.
-pub fn picture(
-  field: Field,
-  style: Style,
-  side: Int,
-  corner: Point,
-  zoom: F64,
-  background: Color = clear,
-) -> Image {
-  var image = Image.new(side, side, background)
-  in_texels = Field {
-    ..field,
-    layout: Layout { ..field.layout, origin: vec2(0.0, 0.0), texel_size: 1.0 },
-  }
-
-  sharpcorners.draw(edit image, in_texels, Placement { offset: corner, scale: zoom }, style)
-  image
-}
-
-// Channel 3 is alpha, and the others are premultiplied.
-pub fn level(pixel: u32, channel: Int) -> F64 { F64(pixel.le_bytes()[channel]) }
-
 test "a shadow is all of the moved symbol that the symbol doesn't cover, corners included" (
   doodles: Doodles,
   room: Room,
@@ -89,20 +65,20 @@ test "a shadow is all of the moved symbol that the symbol doesn't cover, corners
 
 // The loop is far thinner than a texel, and its field draws a speck beside its bounds.
 test "stray ink doesn't get a shadow refused, and doesn't spill" {
-  shape = Shape.new(sharpcorners.parse_svg_path("M1 2C0 4 2 0 0 7Z"))
+  shape = shape_of("M1 2C0 4 2 0 0 7Z")
   look = Look { reach: 0, outline_share: 0, offset: (6, 0), colors: [clear; 4] }
   expect_moved_symbol(shape, 9, look, 22)
 }
 
 fn expect_moved_symbol(shape: Shape, room: Room, look: Look, enlargement: Sixteenths) {
-  field = field_for(shape, room, look) else return
-  (layout, offset) = (field.layout, look.shadow().offset)
+  in_place = field_for(shape, room, look) else return
+  (field, layout, offset) = (with_unit_texels(in_place), in_place.layout, look.shadow().offset)
   zoom = 1.0 + F64(enlargement - 1) / 24.0
   (side, corner) = ((F64(layout.size()) * zoom).to_int_clamped(1, 99) + 8, vec2(3.3, 3.8))
   only_shadow = Style { ..look.silhouette(clear), shadow: Shadow { color: white, offset } }
-  shadow = picture(field, only_shadow, side, corner, zoom)
-  symbol = picture(field, look.silhouette(white), side, corner, zoom)
-  moved = picture(field, look.silhouette(white), side, corner + offset * zoom, zoom)
+  shadow = drawn(field, only_shadow, zoom, corner, side)
+  symbol = drawn(field, look.silhouette(white), zoom, corner, side)
+  moved = drawn(field, look.silhouette(white), zoom, corner + offset * zoom, side)
 
   far_corner = corner + vec2(F64(layout.width), F64(layout.height)) * zoom
   for i, pixel in shadow.pixels {
@@ -134,11 +110,11 @@ test "a shadow that isn't moved changes no pixel, at any size" (
 ) {
   unmoved = Look { ..look, offset: (0, 0) }
   shape = Shape.new(doodles.map(doodle => doodle.outline())) catch :empty { return }
-  field = sharpcorners.bake(shape, room + 2 * look.reach + 2, look.reach)
+  field = with_unit_texels(sharpcorners.bake(shape, room + 2 * look.reach + 2, look.reach))
   side = (field.layout.size() * zoom).ceil_div(16) + 1
   (style, corner, scale) = (unmoved.style(), vec2(0.3, 0.8), F64(zoom) / 16.0)
-  expect picture(field, style, side, corner, scale, background)
-    == picture(field, Style { ..style, shadow: none }, side, corner, scale, background)
+  expect drawn(field, style, scale, corner, side, background)
+    == drawn(field, Style { ..style, shadow: none }, scale, corner, side, background)
 }
 
 type Fold = Int where 2 <= it <= 30
@@ -175,23 +151,23 @@ test "a shrunken picture with a shadow is the average of one at the stored size"
   background: Color,
 ) {
   shape = Shape.new(doodles.map(doodle => doodle.outline())) catch :empty { return }
-  field = field_for(shape, room, look) else return
+  field = with_unit_texels(field_for(shape, room, look) else return)
   side = (field.layout.size() + 1).ceil_div(fold)
   corner = vec2(1.0, 0.0)
 
   // The hair keeps rounding from adding a row of samples.
   small =
-    picture(field, look.style(), side, corner / F64(fold), (1.0 + 1e-12) / F64(fold), background)
+    drawn(field, look.style(), (1.0 + 1e-12) / F64(fold), corner / F64(fold), side, background)
 
   // These are the same unless the smoothing beyond a shadow's tip leaves the rectangle. A shrunken
   // pixel that's partly outside it may have some of that.
-  stored = picture(field, look.style(), side * fold, corner, 1.0, background)
-  roomy = picture(
+  stored = drawn(field, look.style(), 1.0, corner, side * fold, background)
+  roomy = drawn(
     padded(field),
     look.style(),
-    side * fold,
-    corner - vec2(1.0, 1.0) * F64(padding),
     1.0,
+    corner - vec2(1.0, 1.0) * F64(padding),
+    side * fold,
     background,
   )
   for i, pixel in small.pixels {
@@ -209,12 +185,11 @@ test "a shadow changes no pixel that's well within a square's fill and outline, 
   zoom: Sixteenths,
   background: Color,
 ) {
-  square = Shape.new(sharpcorners.parse_svg_path("M0 0H1V1H0Z"))
-  field = sharpcorners.bake(square, room + 2 * look.reach + 2, look.reach)
+  field = with_unit_texels(baked("M0 0H1V1H0Z", room + 2 * look.reach + 2, look.reach))
   side = (field.layout.size() * zoom).ceil_div(16)
   (style, corner, scale) = (look.style(), vec2(0.0, 0.0), F64(zoom) / 16.0)
-  shadowed = picture(field, style, side, corner, scale, background)
-  plain = picture(field, Style { ..style, shadow: none }, side, corner, scale, background)
+  shadowed = drawn(field, style, scale, corner, side, background)
+  plain = drawn(field, Style { ..style, shadow: none }, scale, corner, side, background)
 
   // Going by the distance from the square keeps clear of the outline's corners, which may be round.
   middle = F64(field.layout.size()) / 2.0

@@ -1,11 +1,18 @@
-// Bakes SVG paths, and draws fields on transparent pictures.
-import sharpcorners { Band, Color, Field, Image, Length, Placement, Reach, Shape, Style }
+// Helpers that bake SVG paths, and draw fields on pictures.
+import sharpcorners {
+  Band, Color, Field, Image, Layout, Length, Placement, Point, Reach, Shape, Style,
+}
 import vectors { vec2 }
 
+pub const white = Color.hex(0xffffff)
+pub const black = Color.hex(0x000000)
 pub const red = Color.hex(0xff0000)
-pub const just_fill = Style { fill: Color.hex(0xffffff) }
+pub const just_fill = Style { fill: white }
 
-pub fn outlined(width: F64) -> Style { Style { ..just_fill, outline: Band { color: red, width } } }
+// Gives a style a red outline.
+pub fn outlined(width: F64, style: Style = just_fill) -> Style {
+  Style { ..style, outline: Band { color: red, width } }
+}
 
 pub fn shape_of(path: Str) -> Shape { Shape.new(sharpcorners.parse_svg_path(path)) }
 
@@ -13,9 +20,25 @@ pub fn baked(path: Str, size: Length, reach: Reach = 0) -> Field {
   sharpcorners.bake(shape_of(path), size, reach)
 }
 
-// The picture is square, and the offset is the same both ways.
-pub fn drawn(field: Field, style: Style, scale: F64, offset: F64, side: Length) -> Image {
-  var image = Image.new(side, side)
-  sharpcorners.draw(edit image, field, Placement { offset: vec2(offset, offset), scale }, style)
+// Returns a square picture, with `side` pixels each way.
+pub fn drawn(
+  field: Field,
+  style: Style,
+  scale: F64,
+  offset: Point,
+  side: Length,
+  background: Color = Color.transparent(),
+) -> Image {
+  var image = Image.new(side, side, background)
+  sharpcorners.draw(edit image, field, Placement { offset, scale }, style)
   image
 }
+
+// When this copy is drawn, the offset is where its top left corner goes, and the scale is a texel's
+// side in pixels.
+pub fn with_unit_texels(field: Field) -> Field {
+  Field { ..field, layout: Layout { ..field.layout, origin: vec2(0.0, 0.0), texel_size: 1.0 } }
+}
+
+// Channel 3 is alpha, and the others are premultiplied.
+pub fn level(pixel: u32, channel: Int) -> F64 { F64(pixel.le_bytes()[channel]) }

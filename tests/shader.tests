@@ -1,7 +1,7 @@
 // Follows README.md's shader line by line, on an atlas's texture, and compares it with `draw`.
 import sharpcorners { Band, Color, Point, Shadow, Style, Symbol, Texture }
 import vectors { vec2 }
-import ./generated_shadows { level, picture }
+import ./pictures { drawn, level, with_unit_texels }
 import ./symbols { block, known, named }
 
 // Bilinear filtering, of a texture that repeats.
@@ -45,7 +45,7 @@ test "the shader draws the shadow that draw does, and no neighbor's" {
   (offset, zoom) = (each(vec2(6.0, 0.0), vec2(-6.0, 1.5), vec2(0.3, -6.0)), each(1, 3))
   style = Style { fill: fill_color, outline, shadow: Shadow { color: shadow_color, offset } }
   side = 26 * zoom
-  image = picture(field, style, side, vec2(0.0, 0.0), F64(zoom))
+  image = drawn(with_unit_texels(field), style, F64(zoom), vec2(0.0, 0.0), side)
 
   texel = vec2(1.0 / F64(texture.width), 1.0 / F64(texture.height))
   top_left = vec2(F64(left), F64(top)).times(texel)

@@ -1,11 +1,9 @@
 // Drop shadows, on a square whose texels are 10 units.
 import sharpcorners { Atlas, Band, Color, Field, Image, Placement, Reach, Shadow, Style }
 import vectors { vec2 }
+import ./pictures { black, drawn, outlined, red, white }
 import ./symbols { block, known, named, star }
 
-const white = Color.hex(0xffffff)
-const black = Color.hex(0x000000)
-const red = Color.hex(0xff0000)
 const blue = Color.hex(0x0000c8)
 const placement = Placement { offset: vec2(50.0, 50.0), scale: 1.0 }
 
@@ -15,14 +13,8 @@ fn shadowed(x: F64, y: F64, color: Color = black) -> Style {
   Style { fill: white, shadow: Shadow { color, offset: vec2(x, y) } }
 }
 
-fn outlined(style: Style, width: F64 = 1.0) -> Style {
-  Style { ..style, outline: Band { color: red, width } }
-}
-
-fn drawn(field: Field, style: Style) -> Image {
-  var image = Image.new(200, 200, blue)
-  sharpcorners.draw(edit image, field, placement, style)
-  image
+fn on_blue(field: Field, style: Style) -> Image {
+  drawn(field, style, placement.scale, placement.offset, 200, blue)
 }
 
 // Each channel but alpha may be off by the allowance.
@@ -37,20 +29,20 @@ fn expect_color(image: Image, expected: Color, pixels: [(Int, Int)], allowance: 
 }
 
 test "a shadow is the symbol, moved right and down" {
-  image = drawn(square(), shadowed(2.0, 1.0))
+  image = on_blue(square(), shadowed(2.0, 1.0))
   expect_color(image, white, [(100, 100)])
   expect_color(image, black, [(160, 100), (100, 155), (168, 158)])
   expect_color(image, blue, [(171, 158), (168, 161), (160, 55), (60, 155)])
 }
 
 test "a shadow may be translucent, and its offset negative or a fraction" {
-  image = drawn(square(), shadowed(-1.5, 0.0, Color { ..black, alpha: 128 }))
+  image = on_blue(square(), shadowed(-1.5, 0.0, Color { ..black, alpha: 128 }))
   expect_color(image, Color { red: 0, green: 0, blue: 100 }, [(37, 100), (37, 52)])
   expect_color(image, blue, [(33, 100), (160, 100)])
 }
 
 test "the outline casts a shadow too" {
-  image = drawn(square(), outlined(shadowed(1.0, 1.0)))
+  image = on_blue(square(), outlined(1.0, shadowed(1.0, 1.0)))
   expect_color(image, red, [(155, 100)])
   expect_color(image, black, [(165, 100), (165, 165)])
   expect_color(image, blue, [(172, 100), (165, 45)])
@@ -58,7 +50,7 @@ test "the outline casts a shadow too" {
 
 test "a shadow doesn't show through a translucent fill, as a black copy does" {
   faded = Color { ..white, alpha: 128 }
-  image = drawn(square(), Style { ..shadowed(2.0, 1.0), fill: faded })
+  image = on_blue(square(), Style { ..shadowed(2.0, 1.0), fill: faded })
   expect_color(image, Color { red: 128, green: 128, blue: 228 }, [(55, 55), (100, 100)])
   expect_color(image, black, [(160, 100)])
 
@@ -71,7 +63,7 @@ test "a shadow doesn't show through a translucent fill, as a black copy does" {
 
 test "the glow lies over the shadow, and casts none" {
   glow = Band { color: Color.hex(0x00ff00), width: 2.0 }
-  image = drawn(square(), Style { ..shadowed(1.0, 0.0), glow })
+  image = on_blue(square(), Style { ..shadowed(1.0, 0.0), glow })
   expect_color(image, Color { red: 0, green: 135, blue: 0 }, [(155, 100)])
   expect_color(image, Color { red: 0, green: 14, blue: 189 }, [(165, 100)])
   expect_color(image, blue, [(175, 100)])
@@ -79,24 +71,21 @@ test "the glow lies over the shadow, and casts none" {
 
 test "a shadow that isn't moved is wholly hidden" {
   (field, size) = (sharpcorners.bake(star().shape, 20, reach: 3), each(10, 20, 333))
-  style = each(shadowed(0.0, 0.0), outlined(shadowed(0.0, 0.0)))
+  style = each(shadowed(0.0, 0.0), outlined(1.0, shadowed(0.0, 0.0)))
   expect sharpcorners.render(field, size, style)
     == sharpcorners.render(field, size, Style { ..style, shadow: none })
 }
 
 test "a field that's drawn smaller than it's stored has its shadow" {
-  var image = Image.new(15, 15, blue)
-  small = Placement { offset: vec2(5.0, 5.0), scale: 0.05 }
-  sharpcorners.draw(edit image, square(), small, shadowed(2.0, 0.0))
+  image = drawn(square(), shadowed(2.0, 0.0), 0.05, vec2(5.0, 5.0), 15, blue)
   expect_color(image, white, [(7, 7)])
   expect_color(image, black, [(10, 7)])
   expect_color(image, blue, [(11, 7), (4, 7)])
 }
 
 test "a shrunken symbol's outline casts a shadow, which its translucent fill hides" {
-  var image = Image.new(15, 15, blue)
-  style = outlined(Style { ..shadowed(2.0, 0.0), fill: Color { ..white, alpha: 128 } }, 2.0)
-  sharpcorners.draw(edit image, square(), Placement { offset: vec2(5.0, 5.0), scale: 0.05 }, style)
+  style = outlined(2.0, Style { ..shadowed(2.0, 0.0), fill: Color { ..white, alpha: 128 } })
+  image = drawn(square(), style, 0.05, vec2(5.0, 5.0), 15, blue)
   expect_color(image, blue, [(3, 7), (12, 7)], 3)
   expect_color(image, red, [(4, 7), (10, 7)], 3)
   expect_color(image, Color { red: 128, green: 128, blue: 228 }, [(7, 7)], 3)
@@ -106,8 +95,8 @@ test "a shrunken symbol's outline casts a shadow, which its translucent fill hid
 test "a loaded atlas's symbol has the same shadow, in a picture of its whole field too" {
   baked = sharpcorners.bake_atlas([block(), named("play", "M0 10L70 50L0 90Z")], 20, 64, reach: 4)
   field = known(Atlas.from_bytes(baked.to_bytes()), "block").field
-  expected = drawn(square(), shadowed(2.0, 1.0))
-  expect drawn(field, shadowed(2.0, 1.0)) == expected
+  expected = on_blue(square(), shadowed(2.0, 1.0))
+  expect on_blue(field, shadowed(2.0, 1.0)) == expected
 
   whole = sharpcorners.render(field, 200, shadowed(2.0, 1.0))
   for i in 0..200 * 200 {
@@ -124,7 +113,7 @@ test "a loaded atlas's symbol has the same shadow, in a picture of its whole fie
 
 test "an offset that isn't finite is refused, and nothing is drawn" {
   bad = each(F64.nan(), F64.infinity(), -F64.infinity())
-  style = each(shadowed(bad, 0.0), shadowed(1.0, bad), outlined(shadowed(bad, bad), 9.0))
+  style = each(shadowed(bad, 0.0), shadowed(1.0, bad), outlined(9.0, shadowed(bad, bad)))
   var image = Image.new(200, 200, blue)
   expect sharpcorners.draw(edit image, square(), placement, style) fails :bad_offset
   expect image == Image.new(200, 200, blue)
@@ -132,22 +121,13 @@ test "an offset that isn't finite is refused, and nothing is drawn" {
 }
 
 test "a bad placement is refused before a bad offset" {
-  var image = Image.new(8, 8)
-  mirrored = Placement { offset: vec2(0.0, 0.0), scale: -1.0 }
-  expect sharpcorners.draw(
-    edit image,
-    square(),
-    mirrored,
-    shadowed(F64.nan(), 0.0),
-  ) fails :bad_placement
+  expect drawn(square(), shadowed(F64.nan(), 0.0), -1.0, vec2(0.0, 0.0), 8) fails :bad_placement
 }
 
 test "a shadow that has no room is refused even if none of it would be drawn" {
   (left, scale, color) =
     each((0.0, 0.0, black), (0.0, 1.0, Color.transparent()), (-1000.0, 1.0, black))
-  var image = Image.new(8, 8)
-  (place, style) = (Placement { offset: vec2(left, 0.0), scale }, shadowed(6.0, 0.0, color))
-  expect sharpcorners.draw(edit image, square(), place, style) fails :beyond_reach
+  expect drawn(square(), shadowed(6.0, 0.0, color), scale, vec2(left, 0.0), 8) fails :beyond_reach
 }
 
 test "a shadow may use all of the margin, but one that would leave the rectangle is refused" {
@@ -155,7 +135,7 @@ test "a shadow may use all of the margin, but one that would leave the rectangle
   (x, y) = each((1.0, 0.0), (-1.0, 0.0), (0.0, 1.0), (0.0, -1.0), (1.0, -1.0))
   (field, room) = (square(reach), F64(reach + 1) - width)
   size = 4 * field.layout.size()
-  image = sharpcorners.render(field, size, outlined(shadowed(x * room, y * room), width))
+  image = sharpcorners.render(field, size, outlined(width, shadowed(x * room, y * room)))
 
   is_inked = image.pixels.map(pixel => pixel >> 24 > 240)
   expect (any i in 0..size { is_inked[i * size] }) == (x < 0.0)
@@ -167,14 +147,14 @@ test "a shadow may use all of the margin, but one that would leave the rectangle
   expect sharpcorners.render(
     field,
     size,
-    outlined(shadowed(x * further, y * further), width),
+    outlined(width, shadowed(x * further, y * further)),
   ) fails :beyond_reach
 }
 
 test "the glow takes none of the shadow's room" {
   glow = Band { color: Color.transparent(), width: 4.0 }
-  expect drawn(square(), Style { ..shadowed(5.0, 5.0), glow })
-    == drawn(square(), shadowed(5.0, 5.0))
+  expect on_blue(square(), Style { ..shadowed(5.0, 5.0), glow })
+    == on_blue(square(), shadowed(5.0, 5.0))
 }
 
 // The tip has 36 degrees, so an outline of 1 texel has a miter of 3.24. The margin is 10 texels.
@@ -188,10 +168,14 @@ test "a shadow keeps its outline's whole miter, or else is refused" {
   )
 
   field = sharpcorners.bake(named("tip", path).shape, 40, reach: 9)
-  expect sharpcorners.render(field, 8, outlined(shadowed(7.1 * x, 7.1 * y))) fails :beyond_reach
+  expect sharpcorners.render(
+    field,
+    8,
+    outlined(1.0, shadowed(7.1 * x, 7.1 * y)),
+  ) fails :beyond_reach
 
   // A texel is 8 pixels. One texel from the side, the miter is some 5 pixels wide.
-  image = sharpcorners.render(field, 320, outlined(shadowed(6.7 * x, 6.7 * y)))
+  image = sharpcorners.render(field, 320, outlined(1.0, shadowed(6.7 * x, 6.7 * y)))
   middle = vec2(F64(image.width), F64(image.height)) / 2.0
   near_tip = middle + vec2(x, y) * (160.0 - 8.0)
   expect image.color_at(near_tip.x.to_int_clamped(0, 319), near_tip.y.to_int_clamped(0, 319))
@@ -199,11 +183,11 @@ test "a shadow keeps its outline's whole miter, or else is refused" {
 
   // Without an outline there's no miter, and at the base the miters go no further than its side.
   _ = sharpcorners.render(field, 8, shadowed(10.0 * x, 10.0 * y))
-  _ = sharpcorners.render(field, 8, outlined(shadowed(-9.0 * x, -9.0 * y)))
+  _ = sharpcorners.render(field, 8, outlined(1.0, shadowed(-9.0 * x, -9.0 * y)))
 }
 
 test "a shadow that isn't moved is accepted even on a field that has no margin" {
   layout = square().layout
   field = Field.from_rgb(layout, List.filled(1200, u8(255))) else panic("the sizes match")
-  expect drawn(field, outlined(shadowed(0.0, 0.0))) == drawn(field, outlined(Style { fill: white }))
+  expect on_blue(field, outlined(1.0, shadowed(0.0, 0.0))) == on_blue(field, outlined(1.0))
 }

@@ -1,7 +1,8 @@
 // Away from its border, a symbol has no hole, and no speck shows around it.
-import sharpcorners { Color, Field, Image, Placement, Shape, Style }
+import sharpcorners
 import vectors { vec2 }
 import ../core/samples { plain_depth, plain_distance }
+import ./pictures { baked, black, drawn, just_fill, shape_of, white }
 import ./symbols { named }
 
 const plus = "M40 0H60V40H100V60H60V100H40V60H0V40H40Z"
@@ -10,34 +11,23 @@ const k = "M186 -1556H371V-637L920 -1120H1155L561 -596L1180 0H940L371 -547V0H186
 const bar = "M260 -1565H430V483H260Z"
 const sliver = "M4 6L1 2L2 6L3 8L8 0Z"
 
-const white = Color.hex(0xffffff)
-const black = Color.hex(0)
-
-fn shape_of(path: Str) -> Shape { Shape.new(sharpcorners.parse_svg_path(path)) }
-
-fn picture(field: Field, side: sharpcorners.Length, placement: Placement) -> Image {
-  var image = Image.new(side, side, black)
-  sharpcorners.draw(edit image, field, placement, Style { fill: white })
-  image
-}
-
 test "a plus sign has no hole in its arms" {
-  field = sharpcorners.bake(shape_of(plus), 34, reach: 4)
-  image = picture(field, 440, Placement { offset: vec2(20.5, 20.5), scale: 4.0 })
+  field = baked(plus, 34, reach: 4)
+  image = drawn(field, just_fill, 4.0, vec2(20.5, 20.5), 440, black)
   for (x, y) in [(145, 220), (295, 220), (220, 145), (220, 295)] {
     expect image.color_at(x, y) == white
   }
 }
 
 test "a small plus sign has no gray dot" {
-  field = sharpcorners.bake(shape_of(plus), 30, reach: 4)
-  image = picture(field, 60, Placement { offset: vec2(5.25, 5.5), scale: 0.5 })
+  field = baked(plus, 30, reach: 4)
+  image = drawn(field, just_fill, 0.5, vec2(5.25, 5.5), 60, black)
   expect image.color_at(21, 30) == white
 }
 
 test "a small arrow has no gray dot" {
-  field = sharpcorners.bake(shape_of(arrow), 26, reach: 2)
-  image = picture(field, 40, Placement { offset: vec2(5.375, 5.0), scale: 0.25 })
+  field = baked(arrow, 26, reach: 2)
+  image = drawn(field, just_fill, 0.25, vec2(5.375, 5.0), 40, black)
   expect image.color_at(18, 17) == white
 }
 
@@ -68,19 +58,17 @@ test "a sliver has no ghost beyond its tip, at a wide reach" {
 
 // In the middle, the curve is 1.9 texels below its chord, and the pixel is 1.55 above the curve.
 test "the largest field has no gray band along a gentle curve" {
-  field = sharpcorners.bake(shape_of("M0 0Q150 3.8 300 0H16382V8H0Z"), 16_384)
-  image = picture(field, 1, Placement { offset: vec2(-150.0, 0.15), scale: 1.000001 })
+  field = baked("M0 0Q150 3.8 300 0H16382V8H0Z", 16_384)
+  image = drawn(field, just_fill, 1.000001, vec2(-150.0, 0.15), 1, black)
   expect image.color_at(0, 0) == black
 }
 
 // Finer chords would find the sliver, which is off the field, so it's measured to the coarse ones.
 test "nor has one that can't be measured to finer chords" {
   path = "M0 0Q150 3.8 300 0H16382V8H0ZM0 40Q8191 43 16382 40Z"
-  field = sharpcorners.bake(shape_of(path), 16_384)
+  field = baked(path, 16_384)
   expect (field.layout.width, field.layout.height) == (16_384, 10)
 
-  var image = Image.new(8, 8)
-  placement = Placement { offset: vec2(-150.0, 0.15), scale: 1.000001 }
-  sharpcorners.draw(edit image, field, placement, Style { fill: white })
+  image = drawn(field, just_fill, 1.000001, vec2(-150.0, 0.15), 8)
   expect image.color_at(0, 0).alpha == 0 and image.color_at(0, 4).alpha == 255
 }

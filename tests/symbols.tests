@@ -1,10 +1,9 @@
 // The symbols that the tests of atlases use.
 import sharpcorners { Atlas, NamedShape, Shape, Symbol }
 import ../core/samples { Doodle }
+import ./pictures { shape_of }
 
-pub fn named(name: Str, path: Str) -> NamedShape {
-  NamedShape { name, shape: Shape.new(sharpcorners.parse_svg_path(path)) }
-}
+pub fn named(name: Str, path: Str) -> NamedShape { NamedShape { name, shape: shape_of(path) } }
 
 pub fn block() -> NamedShape { named("block", "M0 0H100V100H0Z") }
 

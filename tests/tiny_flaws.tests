@@ -6,7 +6,7 @@ import ./symbols { block, known, named }
 
 const triangle = "m12 2 8.66 15h-17.321l8.66-15z"
 
-fn fill_of(field: Field) -> Image { drawn(field, just_fill, 20.0, 0.0, 480) }
+fn fill_of(field: Field) -> Image { drawn(field, just_fill, 20.0, vec2(0.0, 0.0), 480) }
 
 fn meets_one_percent(path: Str, size: Length) -> Bool {
   sharpcorners.check_sizes(shape_of(path), [size], 0.01).recommended is not none
@@ -38,11 +38,11 @@ test "a flawed corner between curves is sharp" {
 
 test "a flawed corner's outline has no horn, so its shadow fits" {
   field = baked("M2 2H22V22H2L1.999 1.99z", 32, 6)
-  image = drawn(field, outlined(2.0), 10.0, 60.0, 360)
+  image = drawn(field, outlined(2.0), 10.0, vec2(60.0, 60.0), 360)
   expect image.pixels[..55 * 360].all(pixel => pixel == 0) and image.color_at(62, 62) == red
 
   shadow = Shadow { color: Color.hex(0), offset: vec2(0.0, -3.0) }
-  expect drawn(field, Style { ..outlined(2.0), shadow }, 10.0, 60.0, 360) succeeds
+  expect drawn(field, Style { ..outlined(2.0), shadow }, 10.0, vec2(60.0, 60.0), 360) succeeds
 }
 
 test "a real bevel stays a bevel" {
@@ -57,7 +57,7 @@ test "an atlas's shorter symbol keeps its flawed tip" {
 
 // The bevel is a 2,000th of the shape, and two texels long.
 test "a flaw that's tiny beside the shape is still a bevel in a large field" {
-  image = drawn(baked("M2 0H4000V8H0V2Z", 4002), just_fill, 10.0, 0.0, 30)
+  image = drawn(baked("M2 0H4000V8H0V2Z", 4002), just_fill, 10.0, vec2(0.0, 0.0), 30)
   expect image.color_at(8, 8).alpha == 0 and image.color_at(11, 11).alpha == 255
 }
 
@@ -75,6 +75,6 @@ test "a tiny hole that's far from any corner stays" {
     for x in 1..=10 { expect field.texel(x, y).is_inside() == ((x, y) != (6, 6)) }
   }
 
-  image = drawn(field, just_fill, 1.0, 0.0, 100)
+  image = drawn(field, just_fill, 1.0, vec2(0.0, 0.0), 100)
   expect image.color_at(39, 55).alpha == 255 and image.color_at(70, 55).alpha == 255
 }
