@@ -1,8 +1,7 @@
+// The checker, for single fields. The tests of the package's other jobs are in tests/.
 import vectors { vec2 }
-import ./core/samples {
-  Doodles, plain_distance, plain_points, plain_winding, polar, rectangle, sharp_corners,
-}
-import ./tests/pictures { shape_of, white }
+import ./core/samples { Doodles, polar, rectangle }
+import ./tests/pictures { shape_of }
 
 const star = "M50 0L79 90L2 35H98L21 90Z"
 
@@ -162,164 +161,4 @@ test "any numbers that make a shape can be baked and checked" (
   }
 
   expect check_sizes(shape, [8], 0.1, 1, 16).trials[0].measurement.error >= 0.0
-}
-
-const hill = "M0 100Q50 0 100 100Z"
-
-fn recommended_for(shape: Shape) -> Int? {
-  recommended_size(check_sizes(shape, [12, 16, 20, 24, 32], 0.01))
-}
-
-// Every pixel that's more than two pixels inside the outline is opaque.
-fn expect_solid(shape: Shape, outline: Str) {
-  border = plain_points(parse_svg_path(outline)[0], 12)
-  for size in [16, 32] {
-    field = bake(shape, size)
-    for pixels in [32, 64, 256] {
-      image = render(field, pixels, Style { fill: white })
-      pixel_size = field.layout.texel_size * F64(size) / F64(pixels)
-      for i, pixel in image.pixels {
-        if pixel >> 24 == 255 { continue }
-        center = field.layout.origin
-          + vec2(F64(i % image.width) + 0.5, F64(i / image.width) + 0.5) * pixel_size
-        expect plain_winding(border, center) == 0
-          or plain_distance(border, center) <= 2.0 * pixel_size
-      }
-    }
-  }
-}
-
-test "parts that meet along a curve make one solid symbol" {
-  disc = "M0 50A50 50 0 0 1 100 50A50 50 0 0 1 0 50Z"
-  (parts, whole) = each(
-    (
-      "M50 0A50 50 0 0 0 50 100Q10 50 50 0ZM50 0A50 50 0 0 1 50 100Q22 65 33.2 30Q38 15 50 0Z",
-      disc,
-    ),
-    ("M0 100Q50 0 100 100ZM30 0H70V58Q50 42 30 58Z", "M0 100Q15 70 30 58V0H70V58Q85 70 100 100Z"),
-    (
-      "M0 50A50 50 0 0 1 100 50A50 50 0 0 1 0 50ZM20 50A30 30 0 0 0 80 50A30 30 0 0 0 20 50ZM68 26A30 30 0 0 1 32 74A30 30 0 0 1 68 26Z",
-      disc,
-    ),
-  )
-
-  shape = Shape.new(parse_svg_path(parts), each(FillRule.all))
-  expect shape.colored_loops().size == 1
-  expect recommended_for(shape) == 12 and recommended_for(shape_of(whole)) == 12
-  expect_solid(shape, whole)
-}
-
-test "two panels that meet along a curve have just the rectangle's corners" {
-  panels = "M0 0H45Q90 45 45 90H0ZM45 0H100V90H45Q75 60 65 30Q60 15 45 0Z"
-  shape = Shape.new(parse_svg_path(panels), each(FillRule.all))
-  expect shape.colored_loops().map(sides => sharp_corners(sides).size) == [4]
-  expect_solid(shape, "M0 0H100V90H0Z")
-}
-
-test "a notch in a curved side leaves no ghost of that side" {
-  shape = Shape.new(parse_svg_path("{hill}M30 58V80H70V58Q50 42 30 58Z"), each(FillRule.all))
-  expect shape.colored_loops().size == 1
-  expect (shape.size() - vec2(100.0, 42.0)).max_abs_component() <= 0.1
-
-  band = Band { color: white, width: 1.0 }
-  var image = Image.new(200, 200)
-  draw(
-    edit image,
-    bake(shape, 36, reach: 2),
-    Placement { offset: vec2(0.0, 0.0), scale: 2.0 },
-    Style { fill: white, outline: band, glow: band },
-  )
-  expect image.color_at(100, 104) == Color.transparent()
-}
-
-test "a narrow gap between two curves is real, and so is a stroke as narrow" {
-  (path, loops) = each(
-    ("M0 0H45Q90 45 45 90H0ZM45.3 0H100V90H45.3Q75.3 60 65.3 30Q60.3 15 45.3 0Z", 2),
-    ("M45 0Q90 45 45 90H45.3Q75.3 60 65.3 30Q60.3 15 45.3 0Z", 1),
-  )
-
-  expect Shape.new(parse_svg_path(path), each(FillRule.all)).colored_loops().size == loops
-}
-
-test "a hill that's drawn twice encloses no area, under the even-odd rule" {
-  twice = parse_svg_path("{hill}M0 100Q15 70 30 58Q65 30 100 100Z")
-  expect Shape.new(twice, :even_odd) fails :empty
-}
-
-// 0.1 + 0.2 is a hair over 0.3, and the middle row of texels is right in the gap.
-test "parts that meet along a level line have no seam, though their sums round differently" {
-  shape = Shape.new(parse_svg_path("M0 0H.6V.3H0ZM0 .1m0 .2h.6V.6H0Z"), each(FillRule.all))
-  expect check_sizes(shape, [13], 0.01).trials[0].measurement.error == 0.0
-}
-
-// The middle texel is on the line, where one part has a point that's rounded a hair off it.
-test "parts that meet along a gentle slope have no seam, though just one of them divides it" {
-  parts = "M0 500.1H10V505.2L0 505ZM0 505L5 505.1L10 505.2V510.1H0Z"
-  field = bake(Shape.new(parse_svg_path(parts), each(FillRule.all)), 13)
-  expect render(field, 13, Style { fill: white }).color_at(6, 6) == white
-}
-
-// The middle row of texels meets both shoulders, and the stem is between them.
-test "a stem has no slit where it meets shoulders that are level but for rounding" {
-  shape = shape_of(
-    "M4 0H6V5.00000000000009L10 5.00000000000013V10H0V5.00000000000013L4 5.00000000000009Z"
-  )
-  expect shape.contains(vec2(5.0, 5.0))
-
-  field = bake(shape, 13)
-  expect (field.layout.center(6, 6) - vec2(5.0, 5.0)).max_abs_component() < 1e-14
-  expect field.texel(6, 6).median() > 200
-  expect recommended_size(check_sizes(shape, [13], 0.01)) == 13
-}
-
-// The middle row of texels meets the base's top on both sides of its peak, which the stem covers.
-test "a stem that overlaps its base has no slit either" {
-  shape = shape_of("M0 5.00000000000013L5 5.00000000000009L10 5.00000000000013V10H0ZM4 0H6V8H4Z")
-  expect shape.contains(vec2(5.0, 5.0))
-  expect bake(shape, 13).texel(6, 6).median() > 200
-  expect recommended_size(check_sizes(shape, [13], 0.01)) == 13
-}
-
-const diamond = "M12 0L24 12L12 24L0 12Z"
-
-fn worst_error(path: Str, rule: FillRule, sizes: [Length], reach: Reach) -> F64 {
-  report = check_sizes(Shape.new(parse_svg_path(path), rule), sizes, 0.01, reach)
-  report.trials.map(trial => trial.measurement.error).max() else panic("there are sizes")
-}
-
-test "plain icons on round coordinates are sharp at every size" {
-  path = each(
-    diamond,
-    "M0 0L24 24H0Z",
-    "M24 0V24H0Z",
-    "M0 0H24V24Z",
-    "M0 0H24L0 24Z",
-    "M6 0H18V6H24V18H18V24H6V18H0V6H6Z",
-    "M0 6H12V0L24 12L12 24V18H0Z",
-    "M0 0L24 24Q0 24 0 0Z",
-    "M0 0Q50 52.65 100 0V100H0Z",
-  )
-
-  expect worst_error(path, each(FillRule.all), [12, 16, 20, 24, 32], 0) <= 0.01
-}
-
-test "a diamond is sharp with room for an outline too" {
-  expect worst_error(diamond, each(FillRule.all), [16, 20, 24, 32], 2) <= 0.01
-}
-
-test "a frame's hole has sharp corners" {
-  frame = "M0 0H24V24H0ZM6 6V18H18V6Z"
-  expect worst_error(frame, each(FillRule.all), [12, 16, 20, 24, 32], 0) <= 0.005
-}
-
-test "an outline stays out of the fill at a corner" {
-  shape = Shape.new(parse_svg_path("M0 0H18V12H24V24H0Z"), each(FillRule.all))
-  var image = Image.new(320, 320)
-  draw(
-    edit image,
-    bake(shape, 16, reach: 2),
-    Placement { offset: vec2(40.0, 40.0), scale: 10.0 },
-    Style { fill: white, outline: Band { color: Color.hex(0xff0000), width: 1.0 } },
-  )
-  expect image.color_at(216, 43) == white
 }
