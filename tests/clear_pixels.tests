@@ -2,15 +2,15 @@
 // fill or none, or beyond a narrow tip and at a reach of over 20, is at least on the right side.
 import math { tau }
 import random
-import sharpcorners {
-  Color, Field, FillRule, Image, NamedShape, Outline, Placement, Point, Reach, Shape, Style,
-}
+import sharpcorners { Field, FillRule, Image, Outline, Placement, Point, Reach, Shape }
 import vectors { vec2 }
 import ../core/samples {
-  Doodles, Polygon, Polygons, Shrink, backdrop, hairline, outlines_of, plain_distance, polar,
-  rectangle,
+  Doodles, Polygon, Polygons, Shrink, backdrop, outlines_of, plain_distance, polar,
 }
-import ./symbols { known }
+import ./pictures { just_fill, with_unit_texels }
+import ./scenes {
+  FacingTips, LongRoom, Slab, baked_beside_longer, baked_with_room, border_in_texels, with_hairline,
+}
 
 type Room = Int where 1 <= it <= 24
 type WideReach = Int where 0 <= it <= 20
@@ -32,22 +32,14 @@ fn narrow_tips(polygon: [Point]) -> List<Point> {
 // border, though it may be too thin to trace.
 fn expect_clear_pixels(shape: Shape, baked: Field, steps: Int = 6, hair: [Point] = []) {
   layout = baked.layout
-  border = shape.colored_loops()
-    .map(sides => sides.map(side => (side.from - layout.origin) / layout.texel_size))
+  border = border_in_texels(shape, baked)
   tips = border.flat_map(polygon => narrow_tips(polygon))
-  var field = copy baked, wrong = List<(Point, u32)>()
-  field.layout.origin = vec2(0.0, 0.0)
-  field.layout.texel_size = 1.0
+  field = with_unit_texels(baked)
+  var wrong = List<(Point, u32)>()
   for step in 0..steps * steps {
     offset = vec2(F64(step % steps), F64(step / steps)) / F64(steps)
     var image = Image.new(layout.width + 1, layout.height + 1)
-    sharpcorners.draw(
-      edit image,
-      field,
-      Placement { offset, scale: 1.0 },
-      Style { fill: Color.hex(0xffffff) },
-    )
-
+    sharpcorners.draw(edit image, field, Placement { offset, scale: 1.0 }, just_fill)
     for i, pixel in image.pixels {
       center = vec2(F64(i % image.width) + 0.5, F64(i / image.width) + 0.5) - offset
 
@@ -70,7 +62,7 @@ fn expect_clear_pixels(shape: Shape, baked: Field, steps: Int = 6, hair: [Point]
 
 fn expect_clear_alone(outlines: [Outline], rule: FillRule, room: Room, reach: Reach) {
   shape = Shape.new(outlines, rule) catch :empty { return }
-  expect_clear_pixels(shape, sharpcorners.bake(shape, room + 2 * reach + 2, reach))
+  expect_clear_pixels(shape, baked_with_room(shape, room, reach))
 }
 
 test "a polygon's clear pixels are right" (
@@ -99,7 +91,7 @@ test "a clear pixel is on the right side at any reach" (
   reach: Reach,
 ) {
   shape = Shape.new(outlines_of([polygon])) catch :empty { return }
-  expect_clear_pixels(shape, sharpcorners.bake(shape, room + 2 * reach + 2, reach), 2)
+  expect_clear_pixels(shape, baked_with_room(shape, room, reach), 2)
 }
 
 test "the clear pixels of an atlas's shorter symbol are right" (
@@ -109,14 +101,7 @@ test "the clear pixels of an atlas's shorter symbol are right" (
   shrink: Shrink,
 ) {
   shape = Shape.new(outlines_of(polygons)) catch :empty { return }
-  span = shape.size().max_abs_component() * min(shrink.times(), 999.0)
-  symbols = [
-    NamedShape { name: "long", shape: Shape.new([rectangle(0.0, 0.0, span, span / 8.0)]) },
-    NamedShape { name: "short", shape },
-  ]
-
-  atlas = sharpcorners.bake_atlas(symbols, room + 2 * reach + 2, 128, reach)
-  expect_clear_pixels(shape, known(atlas, "short").field)
+  expect_clear_pixels(shape, baked_beside_longer(shape, min(shrink.times(), 999.0), room, reach))
 }
 
 // Bakes outlines that are within 9 of (0, 0), or holes of their shapes, with a texel for each unit.
@@ -151,13 +136,10 @@ test "the space between tips that face each other is clear" (
   reach: SmallReach,
 ) {
   var rng = random.new(seed)
-  (count, start) = (2 + rng.below(4), tau * F64(rng.below(16)) / 16.0)
-  middle = vec2(F64(rng.below(2)), F64(rng.below(2))) / 2.0
-  wedges = List.filled_by(count, i => {
-    angle = start + tau * F64(i) / F64(count)
-    tip = middle + polar(angle, 1.501 + rng.float().powi(4))
-    half = (30.01 + 20.0 * rng.float().powi(4)).to_radians()
-    Outline.polygon([tip, tip + polar(angle - half, 5.0), tip + polar(angle + half, 5.0)])
+  tips = FacingTips.new(edit rng)
+  wedges = List.filled_by(tips.count, i => {
+    gap = 1.501 + rng.float().powi(4)
+    tips.wedge(i, gap, 30.01 + 20.0 * rng.float().powi(4))
   })
 
   expect_clear_at_unit_size(wedges, is_hole, reach)
@@ -177,35 +159,27 @@ test "a texel that's on a hairline too thin to trace inks nothing away from it" 
 }
 
 fn expect_clear_around_hairline(seed: Int, is_crack: Bool, room: Room, reach: SmallReach) {
-  var rng = random.new(seed)
-  hair = hairline(edit rng)
-  shape = Shape.new(backdrop(is_crack, 10.0) + [Outline.polygon(hair)], :even_odd)
-  expect_clear_pixels(shape, sharpcorners.bake(shape, room + 2 * reach + 2, reach), 6, hair)
+  (shape, hair) = with_hairline(seed, is_crack)
+  expect_clear_pixels(shape, baked_with_room(shape, room, reach), 6, hair)
 }
 
-type LongRoom = Int where 1500 <= it <= 4500
 type Tenths = Int where -40 <= it <= 40
 
-// A slab has a texel for each unit, and a top that starts with an arch or a dip. A line that leaves
-// no mark makes its chords as coarse as those of a field that's almost four times as large.
 test "clear pixels are right beside a curve whose chords stray by texels" (
   room: LongRoom,
   sag: Tenths,
   shift: u8,
 ) {
-  (length, middle) = (240.0, F64(sag) / 10.0)
-  path = "M0 0Q{length / 2.0} {2.0 * middle} {length} 0H{room}V8H0ZM0 0H{3.9 * F64(room)}"
-  field = sharpcorners.bake(Shape.new(sharpcorners.parse_svg_path(path)), room + 2)
+  slab = Slab { room, sag: F64(sag) / 10.0 }
 
   // The scale is a hair over one pixel to a texel, whichever way the texel's size was rounded.
   placement = Placement { offset: vec2(0.0, 7.0 + F64(shift) / 256.0), scale: 1.000001 }
   var image = Image.new(240, 14)
-  sharpcorners.draw(edit image, field, placement, Style { fill: Color.hex(0xffffff) })
+  sharpcorners.draw(edit image, slab.field(0), placement, just_fill)
   for x in 2..238 {
     for y in 0..14 {
       center = (vec2(F64(x) + 0.5, F64(y) + 0.5) - placement.offset) / placement.scale
-      depth = center.y - 4.0 * middle * (center.x / length) * (1.0 - center.x / length)
-      slope = 4.0 * middle * (1.0 - 2.0 * center.x / length) / length
+      (depth, slope) = (center.y - slab.top_at(center.x), slab.slope_at(center.x))
       alpha = image.color_at(x, y).alpha
       expect depth.abs() / slope.hypot(1.0) < 1.501 or alpha == if depth > 0.0 { 255 } else { 0 }
     }

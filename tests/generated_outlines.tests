@@ -3,14 +3,15 @@
 // point is tried with the narrowest outline that would show there.
 import math { tau }
 import random
-import sharpcorners { Field, FillRule, NamedShape, Outline, Point, Shape }
+import sharpcorners { Field, FillRule, Outline, Point, Shape }
 import vectors { vec2 }
 import ../core/samples {
-  Doodles, Polygons, Shrink, backdrop, hairline, outlines_of, plain_depth, plain_distance, polar,
-  rectangle,
+  Doodles, Polygons, Shrink, backdrop, outlines_of, plain_depth, plain_distance, polar,
 }
-import ./pictures { baked, drawn, outlined, shape_of }
-import ./symbols { known }
+import ./pictures { drawn, outlined }
+import ./scenes {
+  FacingTips, LongRoom, Slab, baked_beside_longer, baked_with_room, border_in_texels, with_hairline,
+}
 
 // A corner that points out. The directions are those of its sides, away from the tip.
 data Miter { tip: Point, before: Point, after: Point }
@@ -48,8 +49,7 @@ fn miters_of(polygon: [Point], shortest: F64) -> List<Miter> {
 // `hair` is a polygon that's part of the true border, though it may be too thin to trace.
 fn expect_no_stray(shape: Shape, field: Field, hair: [Point] = [], steps: Int = 4) {
   layout = field.layout
-  border = shape.colored_loops()
-    .map(sides => sides.map(side => (side.from - layout.origin) / layout.texel_size))
+  border = border_in_texels(shape, field)
   lines = border + [hair.map(point => (point - layout.origin) / layout.texel_size)]
   flaw = 2.0 * min(shape.size().max_abs_component() / layout.texel_size / 1000.0, 0.05)
   miters = border.flat_map(polygon => miters_of(polygon, 0.0) + miters_of(polygon, flaw))
@@ -90,7 +90,7 @@ type SmallReach = Int where 1 <= it <= 8
 
 fn expect_none_alone(outlines: [Outline], rule: FillRule, room: Room, reach: SmallReach) {
   shape = Shape.new(outlines, rule) catch :empty { return }
-  expect_no_stray(shape, sharpcorners.bake(shape, room + 2 * reach + 2, reach))
+  expect_no_stray(shape, baked_with_room(shape, room, reach))
 }
 
 test "a crescent has no stray outline or glow" (seed: Int, room: Room, reach: SmallReach) {
@@ -102,10 +102,8 @@ test "a crescent has no stray outline or glow" (seed: Int, room: Room, reach: Sm
 }
 
 test "a bent hairline has no stray outline or glow" (seed: Int, room: Room, reach: SmallReach) {
-  var rng = random.new(seed)
-  hair = hairline(edit rng)
-  shape = Shape.new(backdrop(false, 10.0) + [Outline.polygon(hair)], :even_odd)
-  expect_no_stray(shape, sharpcorners.bake(shape, room + 2 * reach + 2, reach), hair)
+  (shape, hair) = with_hairline(seed, false)
+  expect_no_stray(shape, baked_with_room(shape, room, reach), hair)
 }
 
 test "a curved shape has no stray outline or glow" (
@@ -128,14 +126,7 @@ test "an atlas's polygon has no stray outline or glow" (
   shrink: Shrink,
 ) {
   shape = Shape.new(outlines_of(polygons), rule) catch :empty { return }
-  span = shape.size().max_abs_component() * min(shrink.times().cbrt(), 10.0)
-  symbols = [
-    NamedShape { name: "long", shape: Shape.new([rectangle(0.0, 0.0, span, span / 8.0)]) },
-    NamedShape { name: "short", shape },
-  ]
-
-  atlas = sharpcorners.bake_atlas(symbols, room + 2 * reach + 2, 128, reach)
-  expect_no_stray(shape, known(atlas, "short").field)
+  expect_no_stray(shape, baked_beside_longer(shape, min(shrink.times().cbrt(), 10.0), room, reach))
 }
 
 // Each texel between the tips goes by the miter that's nearest to it.
@@ -144,30 +135,18 @@ test "the space between tips that face each other has no stray outline or glow" 
   reach: SmallReach,
 ) {
   var rng = random.new(seed)
-  (count, start) = (2 + rng.below(4), tau * F64(rng.below(16)) / 16.0)
-  middle = vec2(F64(rng.below(2)), F64(rng.below(2))) / 2.0
-  (gap, half) = (1.5 + 2.0 * rng.float(), (20.0 + 25.0 * rng.float()).to_radians())
-  wedges = List.filled_by(count, i => {
-    angle = start + tau * F64(i) / F64(count)
-    tip = middle + polar(angle, gap)
-    Outline.polygon([tip, tip + polar(angle - half, 5.0), tip + polar(angle + half, 5.0)])
-  })
-
+  tips = FacingTips.new(edit rng)
+  (gap, half_degrees) = (1.5 + 2.0 * rng.float(), 20.0 + 25.0 * rng.float())
+  wedges = List.filled_by(tips.count, i => tips.wedge(i, gap, half_degrees))
   expect_none_alone(backdrop(false, 10.0) + wedges, :nonzero, 20, reach)
 }
 
-type LongRoom = Int where 1500 <= it <= 4500
-
-// A slab has a texel for each unit, and a top that starts with a dip. A line that leaves no mark
-// makes its chords as coarse as those of a field that's almost four times as large.
 test "an outline keeps to a curve whose chords would stray by texels" (room: LongRoom, sag: u8) {
-  (length, middle) = (240.0, F64(sag) / 64.0)
-  path = "M0 0Q{length / 2.0} {2.0 * middle} {length} 0H{room}V8H0ZM0 0H{3.9 * F64(room)}"
-  image = drawn(baked(path, room + 4, 1), outlined(1.0), 1.000001, vec2(7.3, 7.3), 240)
+  slab = Slab { room, sag: F64(sag) / 64.0 }
+  image = drawn(slab.field(1), outlined(1.0), 1.000001, vec2(7.3, 7.3), 240)
   for x in 10..240 {
-    along = (F64(x) + 0.5 - 7.3) / length
     for y in 0..14 {
-      height = 4.0 * middle * along * (1.0 - along) - (F64(y) + 0.5 - 7.3)
+      height = slab.top_at(F64(x) + 0.5 - 7.3) - (F64(y) + 0.5 - 7.3)
       expect height < 2.51 or image.color_at(x, y).alpha == 0
     }
   }
