@@ -21,10 +21,10 @@ pub type Paint {
 pub data Sums { fill: List<F32>, outline: List<F32>, glow: List<F32> }
   where outline.size == fill.size, glow.size == fill.size
 
-pub fn Paint.new(style: styles.Style, samples_per_texel: F64) -> Paint {
-  proved require styles.width_of(style.outline) <= 126.0, not samples_per_texel.is_nan()
+pub fn Paint.new(style: Style, samples_per_texel: F64) -> Paint {
+  proved require width_of(style.outline) <= 126.0, not samples_per_texel.is_nan()
 
-  none_at_all = styles.Band { color: Color.transparent(), width: 0.0 }
+  none_at_all = Band { color: Color.transparent(), width: 0.0 }
   outline = style.outline else none_at_all
   glow = if style.glow is some(band) and F32(band.width) >= F32.smallest_normal() {
     band
