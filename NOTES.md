@@ -29,14 +29,11 @@ README.md gives the limits of these rules.
 - An outline that doesn't end at its start is closed with a straight line.
 - Outlines that enclose no area, such as a font's space, are refused as `:empty`.
 - A shape is refused as `:out_of_range` if a coordinate isn't finite or is beyond 1e100, if it's smaller than 1e-100, or if it's more than 1e9 of its own sizes from (0, 0).
-- Distances are to chords within an 8,000th of the outlines' extent from their curves. That extent includes control points and lines that leave no mark, so a shape that's under a quarter of it gets chords to suit its own size. A very large field gets chords within a quarter of a texel, unless they'd find a sliver beyond the shape's bounds. Corners closer together than a 260,000th of the extent count as one, so a shape that's smaller than that is refused as `:empty`. A sliver that's narrower than a 4,000,000th of the extent may be left out, or a 4,000th beside a curve. So a cusp may end where it gets that thin, and the shape's size with it. Corners are rounded to a 16,000,000th of the extent, which sets README.md's limit for lone corners.
+- Distances are to chords within an 8,000th of the outlines' extent from their curves. A shape that's under a quarter of that extent gets chords to suit its own size. A very large field gets chords within a quarter of a texel, unless they'd find a sliver beyond the shape's bounds. Corners closer together than a 260,000th of the extent count as one, so a shape that's smaller than that is refused as `:empty`. A sliver that's narrower than a 4,000,000th of the extent may be left out, or a 4,000th beside a curve. So a cusp may end where it gets that thin, and the shape's size with it. Corners are rounded to a 16,000,000th of the extent, which sets README.md's limit for lone corners.
 - A shape's size takes in its curves, and not just their chords. A curve that leaves no mark may add to it, but only if it's within a 2,000th of that size from the border.
 - Moving a tip of under 35 degrees by a thousandth of a texel can change how a clash beside it is mended, on any coordinates. So for such a tip, rule 7 means that it looks like one of its nudged copies, to within a twentieth of a texel.
 - A loop with just one corner also changes channels on its far side. A loop with none has one set.
-- A field or a picture has at most 16,384 texels or pixels on a side, and a reach is at most 126.
 - Channels stop at `reach + 1.5` texels from the border. Where two unrelated edges would mix into a speck, a channel is moved toward its texel's median, so it's no longer a plain distance. Keeping a lone corner in its place comes first, and may move a channel too. Filling a hole, or removing a stray outline, moves channels further to their texel's side, sparing the texels that are nearest to the border. It only moves a median if it has to, as where a miter runs close by another side, and never past the texel's true distance.
-- Outlines and glows are measured in texels, and so grow with the symbol. If together they're wider than the field's reach, drawing fails with `:beyond_reach`.
-- An outline is outside the fill, and a glow is outside that. Neither shows through a translucent fill.
 - Of drawing's failures, `:bad_placement` comes first, then `:bad_offset`, and then `:beyond_reach`. A shadow is refused whatever its color or the scale, even if nothing would be drawn.
 - A shape that doesn't fill a whole number of texels has up to half a texel to spare on a side. A shadow's miters may use that, but its offset and the outline's width may not. A shadow still fits if it's over the rectangle's side by only half a byte's step of depth, or by the smoothing beyond a narrow tip, and it loses that part. With no outline, only the true shape has to fit, so a shadow may also lose stray ink that a coarse field draws outside the shape's bounds.
 - At an edge, a shadow gets as much of a pixel as it covers beyond what the symbol does. So where its edge meets the symbol's from the other side, as when a stroke is moved by just its own width, up to half of the background can show in a line of one pixel.
@@ -51,4 +48,4 @@ README.md gives the limits of these rules.
 - Of repeated names, the one at fault is the first that has come before. So a, b, b, a names b. A size that's too small and a texture that's too tall name no symbol.
 - Checking an atlas fails as baking does at the first size, in the given order, that's refused. With no sizes, it bakes nothing, and so refuses nothing and recommends nothing.
 - Names are compared byte for byte, and may be empty.
-- Loading takes any cells that are separated, even if baking would have set them elsewhere. It can't tell that a texel inside a cell, an origin or the texel size was damaged. `draw` refuses a place that isn't finite.
+- Loading takes any cells that are separated, even if baking would have set them elsewhere. It can't tell that a texel inside a cell, an origin or the texel size was damaged.

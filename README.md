@@ -1,32 +1,18 @@
 # sharpcorners
-Bakes outlines into tiny three-channel distance bitmaps, and draws them at any size with their corners still sharp. A five-pointed star needs 12 x 12 texels.
+Games need symbols that are sharp at every size, from very small textures. This Stet package bakes a symbol's outlines into a tiny bitmap, called a *field*, and draws that at any size with its corners still sharp. A five-pointed star needs only 12 by 12 *texels*, which are the field's pixels.
 
-Each edge is given two of the three channels, so that every corner falls between channels. Drawing interpolates the channels, and their median decides the coverage. Outlines may have lines and Bézier curves, run either way, and overlap or cross themselves.
+A texel holds three distances to the shape's border, in its red, green and blue channels. Each edge is given two of the three, so that every corner falls between channels. Drawing interpolates the channels, and their median decides the coverage. A symbol can have an outline, a glow and a shadow, and many symbols can share one texture.
 
-Corners are as sharp on round coordinates as on any others. Between straight sides, a *lone corner* is a sharp one of 60 degrees or more on its narrower side, with no other side within three texels. With a reach of up to 2, the fill within a texel of it is drawn right, except within a twentieth of a texel of the true border. That holds at any size whose texels are **over a 400,000th of the outlines' extent**, which takes in their control points and any lines that leave no mark. Only a huge field of a shape that's a tiny part of that extent has smaller ones.
+## A first program
+Make a project and add the package to it, where DIR is this folder. Adding it takes a minute or two.
 
-A corner with a tiny flaw, as where a rounded path just misses its start, is drawn as the plain corner is. A flaw is *tiny* if all of it is nearer to the corner than **both a thousandth of the shape's longer side and a twentieth of a texel.** It may be a flat, a step, a spike or a loop, and the corner may point in or out, and have straight or curved sides. Where the plain corner would be a lone one, the fill is right except within a tenth of a texel of the true border, and the outline is within a fifth of a texel of the plain corner's. A bevel whose ends are over twice that limit apart always stays a bevel, and so does the end of a stroke.
+```sh
+stet new app tool empty
+cd app
+stet add DIR you/sharpcorners
+```
 
-Away from its border, a symbol has no hole, and no speck shows around it. A pixel is *clear* if its center is **one and a half texels or more** from the true border. When a field is drawn at its stored size or larger, at any offset, a clear pixel gets all of the fill if it's inside the shape, and none if it's outside. That goes for single fields, for atlases and for the shader below. There are two exceptions, where a clear pixel may be partly covered, but is never on the wrong side, so the checker never counts it as wrong:
-- **Beyond a tip or a notch of under 60 degrees,** which is where that corner is the border's nearest point.
-- **With a reach of over 20.**
-
-A hairline that's too thin for its field may be broken or lost, but the pixels around it are still right, even at a bend.
-
-The rule on clear pixels also has two limits, which are seldom met:
-- **A lone corner's place comes first.** Where several face each other from hardly three texels apart, a corner and a clear pixel can need the same channels, and the pixel may then be partly covered.
-- **It holds for texels of at least a 50,000th of the outlines' extent.** Smaller ones take a shape that's a small part of its own outlines, such as under an 800th at 64 texels. A clear pixel beside a tiny curve may then be partly covered.
-
-No stray outline or glow shows either. When a field is drawn at its stored size or larger, no outline shows **one and a half texels or more** from where it belongs, counting full miters, and a glow is never stronger than it ought to be somewhere that near. That goes for shadows, atlases and the shader too. The two limits above apply, and so does the one for a tiny shape's blot, under Atlases. A narrow miter is so shallow that the smoothing of its edge goes further. So **beyond the miter of a tip of under 60 degrees,** or of any corner with a reach of over 20, a pixel may be partly covered, by up to about a half.
-
-A symbol may be built from parts. Outlines that run along the same line, curve or arc leave no seam, wherever each is divided. Two curves count as one where they run side by side **within a 20,000th of the larger one's size**, which is the longer side of the box around its control points. An arc counts as curves of up to 45 degrees each. Parts whose coordinates were rounded more coarsely than that can still show a seam.
-
-That limit is only for curves. Straight sides count as touching where they differ just by the rounding of floats, which is **within 1e-14 of the outlines' largest coordinate** (1e-13 from left to right). Any wider gap between them can show a seam. So can a narrower level one, in the rare case that a row of texels is just that 1e-14 above it. So give parts that share a straight side exact coordinates.
-
-So a gap or a stroke that's wider than a thousandth of the shape stays. The exception is a shape that's a tiny remnant of outlines that cancel: under a 20th of the curve that the gap runs along, or under a 250th of all its outlines.
-
-## Using it
-Add the package with `stet add DIR you/sharpcorners`, where DIR is this folder.
+Put this in src/main.stet. It finds the smallest field that's good enough for a star, and draws that with an outline and a glow.
 
 ```stet
 import vectors { vec2 }
@@ -56,6 +42,25 @@ fn main() {
 }
 ```
 
+Build it with `stet build`, and run `tmp/main`. It prints:
+
+```text
+1200 bytes drew 409600 pixels
+```
+
+The picture is in `screen`, and `screen.rgba()` gives its bytes. To see some pictures, run the demo from this folder:
+
+```sh
+stet build demo/main.stet -o tmp/demo
+tmp/demo                        # four symbols
+tmp/demo "M0 0L9 4L0 8L3 4Z"    # or your own SVG paths
+```
+
+It prints each size's error, and writes symbols.png. A row there has the stored texels, what one channel would make of them, what three do, an outline and a glow, and some smaller sizes.
+
+## Baking and drawing
+Outlines may have lines and Bézier curves, run either way, and overlap or cross themselves. So a symbol may be built from parts. Parts that run along the same line, curve or arc leave no seam, wherever each is divided.
+
 | Call | What it does |
 |-|-|
 | `parse_svg_path(d)`, `Outline.polygon(points)` or `Outline { start, steps }` | Makes outlines. y grows downward, so flip a font's. |
@@ -66,17 +71,15 @@ fn main() {
 | `render(field, size, style)` | Returns a new picture of the whole field. `image.rgba()` gives its bytes. |
 | `field.rgb()`, `Field.from_rgb(layout, bytes)` | Converts to and from three bytes a texel. |
 
+### Choosing a size
 The error is the furthest that any wrong pixel is from a pixel of its kind in the other picture, as a fraction of the shape's longer side. It's infinite if either picture has no ink, even if both are blank and so no pixel is wrong. Only an infinite tolerance accepts that. The error covers the fill, and not outlines, glows or shadows. A larger field isn't always a better one, so use the size that was checked.
 
-At the default enlargement, the checker sees every straight gap or stroke that's wider than a thousandth of the shape's longer side and longer than a hundredth, at any place and slope. Where a field has lost one, it counts wrong pixels. Their error is still a distance, so a lost stroke that's within the tolerance of other ink is accepted, and so is a lost gap that's as near to other blank space.
+### Outlines and glows
+An outline lies outside the fill, and a glow fades away outside that. Neither shows through a translucent fill. Their widths are in texels, so they grow with the symbol. If together they're wider than the field's reach, drawing fails with `:beyond_reach`.
 
-**A thinner or shorter part can fall between the pixels' centers,** and the checker may then recommend a field that has lost it. That can be a hairline, the thin end of a tip, or a dot or a hole that's hardly a pixel across. To see one, make `enlarged_size` at least one and a half times the shape's longer side divided by the part's width.
+**For an outline whose miters are full, bake with a reach of at least twice the longest miter's length, plus 2.** A *miter* is the point that an outline comes to at a corner, and is `width / sin(angle / 2)` texels long. So an outline of 1 texel needs a reach of 5 for right angles, and 9 for a star's tips of 36 degrees. With less, its corners may round off, though the fill's stay sharp.
 
-**For an outline whose miters are full, bake with a reach of at least twice the longest miter's length, plus 2.** A miter is `width / sin(angle / 2)` texels long. So an outline of 1 texel needs a reach of 5 for right angles, and 9 for a star's tips of 36 degrees. With less, its corners may round off, though the fill's stay sharp.
-
-To draw on a GPU, upload `field.rgb()` as a linear (not sRGB) texture with bilinear filtering. The depth inside the shape is then `(median(r, g, b) - 0.5) * 2 * field.layout.spread()` texels.
-
-## Shadows
+### Shadows
 A style may have a drop shadow, and has none by default.
 
 ```stet
@@ -141,14 +144,34 @@ fn main() {
 
 The *span* is the longest side of any shape. A shape that long gets just the field that `bake` gives it at `size`. The others have texels of the same size, and as few as hold the shape and its margins. The checker enlarges them all alike, so that the span has `enlarged_size` pixels. Its errors, and its limits on thin parts, are then **fractions of the span, and not of each symbol.** One blank symbol makes a size's error infinite.
 
-**A shape that's only a few hundredths of a texel long, or less, can have a blot on its outline or its glow,** beyond a narrow tip. That mostly takes a reach of 8 or more, but at a thousandth of a texel, 4 can be enough. The fill isn't affected, and the checker doesn't measure it.
-
 Cells are set in rows, tallest first, with ties in the given order. A texel of 0 separates each from the others and from the edges, and every other texel outside them is 0 too.
 
 Baking fails with the first of these that applies: `:no_symbols`, `:repeated_name`, `:tiny_shape` for one under a thousandth of the span, `:too_small` for the reach, `:too_wide` for the texture, and `:too_tall` for over 16,384 rows. Those that are about a symbol hold the first such symbol's name. Checking fails if baking would at any of its sizes.
 
-### Drawing from the texture on a GPU
-Upload `atlas.texture().rgb()` as a linear (not sRGB) texture with bilinear filtering. Its rows have no padding, so set OpenGL's `GL_UNPACK_ALIGNMENT` to 1. **Use no mipmaps, anisotropic filtering or compression,** since those would reach past the one blank texel to a neighbor.
+### The saved format
+Numbers are big-endian. Integers are unsigned, and floats are IEEE 754 doubles.
+
+| Bytes | What they hold |
+|-|-|
+| 4 | `SCA1`, in ASCII |
+| 2, 2 | The texture's width and height, each from 1 to 16,384 |
+| 2 | The reach, up to 126 |
+| 8 | The texel size, as a float |
+| 8 | The number of symbols |
+| | **For each symbol, in the given order:** |
+| 2, 2, 2, 2 | Its cell's left, top, width and height |
+| 8, 8 | Its origin's x and y, as floats |
+| 8 | The number of bytes in its name |
+| that many | Its name, in UTF-8 |
+| | **And last:** |
+| 3 × width × height | The texture's red, green and blue, row by row from the top left |
+
+Loading fails with `:not_an_atlas`, `:cut_short`, `:runs_on`, `:out_of_range`, `:invalid_name` or `:repeated_name`, or with `:not_separated` if a cell touches another or an edge, or a texel outside the cells isn't 0. There's no checksum.
+
+## Drawing on a GPU
+For a single field, upload `field.rgb()` as a linear (not sRGB) texture with bilinear filtering. The depth inside the shape is then `(median(r, g, b) - 0.5) * 2 * field.layout.spread()` texels.
+
+For an atlas, upload `atlas.texture().rgb()` in the same way. Its rows have no padding, so set OpenGL's `GL_UNPACK_ALIGNMENT` to 1. **Use no mipmaps, anisotropic filtering or compression,** since those would reach past the one blank texel to a neighbor.
 
 Draw a rectangle for each symbol, where `layout` is `symbol.field.layout`:
 
@@ -184,33 +207,42 @@ vec4 color_at(vec2 uv) {
 ```
 A shadow needs no larger rectangle. The shader can't refuse one that doesn't fit, and cuts it off, so try each symbol's style with `render` first.
 
-### The saved format
-Numbers are big-endian. Integers are unsigned, and floats are IEEE 754 doubles.
+## Limits
+A field or a picture has at most 16,384 texels or pixels on a side, and a reach is at most 126. The rest of this section says exactly how good a picture is. The outlines' *extent* is the longer side of the box around them, which takes in their control points and any lines that leave no mark. NOTES.md has the finer points.
 
-| Bytes | What they hold |
-|-|-|
-| 4 | `SCA1`, in ASCII |
-| 2, 2 | The texture's width and height, each from 1 to 16,384 |
-| 2 | The reach, up to 126 |
-| 8 | The texel size, as a float |
-| 8 | The number of symbols |
-| | **For each symbol, in the given order:** |
-| 2, 2, 2, 2 | Its cell's left, top, width and height |
-| 8, 8 | Its origin's x and y, as floats |
-| 8 | The number of bytes in its name |
-| that many | Its name, in UTF-8 |
-| | **And last:** |
-| 3 × width × height | The texture's red, green and blue, row by row from the top left |
+### Corners
+Corners are as sharp on round coordinates as on any others. Between straight sides, a *lone corner* is a sharp one of 60 degrees or more on its narrower side, with no other side within three texels. With a reach of up to 2, the fill within a texel of it is drawn right, except within a twentieth of a texel of the true border. That holds at any size whose texels are **over a 400,000th of the outlines' extent.** Only a huge field of a shape that's a tiny part of that extent has smaller ones.
 
-Loading fails with `:not_an_atlas`, `:cut_short`, `:runs_on`, `:out_of_range`, `:invalid_name` or `:repeated_name`, or with `:not_separated` if a cell touches another or an edge, or a texel outside the cells isn't 0. There's no checksum.
+A corner with a tiny flaw, as where a rounded path just misses its start, is drawn as the plain corner is. A flaw is *tiny* if all of it is nearer to the corner than **both a thousandth of the shape's longer side and a twentieth of a texel.** It may be a flat, a step, a spike or a loop, and the corner may point in or out, and have straight or curved sides. Where the plain corner would be a lone one, the fill is right except within a tenth of a texel of the true border, and the outline is within a fifth of a texel of the plain corner's. A bevel whose ends are over twice that limit apart always stays a bevel, and so does the end of a stroke.
 
-## The demo
-```sh
-stet build demo/main.stet -o tmp/demo
-tmp/demo                        # four symbols
-tmp/demo "M0 0L9 4L0 8L3 4Z"    # or your own SVG paths
-```
-It prints each size's error, and writes symbols.png. A row there has the stored texels, what one channel would make of them, what three do, an outline and a glow, and some smaller sizes.
+Very rarely, a flaw that's near that limit puts an outline over a fifth of a texel from the plain corner's. That was seen once in 80,000 generated flaws.
+
+### Holes and stray ink
+Away from its border, a symbol has no hole, and no speck shows around it. A pixel is *clear* if its center is **one and a half texels or more** from the true border. When a field is drawn at its stored size or larger, at any offset, a clear pixel gets all of the fill if it's inside the shape, and none if it's outside. That goes for single fields, for atlases and for the shader. There are two exceptions, where a clear pixel may be partly covered, but is never on the wrong side, so the checker never counts it as wrong:
+- **Beyond a tip or a notch of under 60 degrees,** which is where that corner is the border's nearest point.
+- **With a reach of over 20.**
+
+A hairline that's too thin for its field may be broken or lost, but the pixels around it are still right, even at a bend.
+
+The rule on clear pixels also has two limits, which are seldom met:
+- **A lone corner's place comes first.** Where several face each other from hardly three texels apart, a corner and a clear pixel can need the same channels, and the pixel may then be partly covered.
+- **It holds for texels of at least a 50,000th of the outlines' extent.** Smaller ones take a shape that's a small part of its own outlines, such as under an 800th at 64 texels. A clear pixel beside a tiny curve may then be partly covered.
+
+No stray outline or glow shows either. When a field is drawn at its stored size or larger, no outline shows **one and a half texels or more** from where it belongs, counting full miters, and a glow is never stronger than it ought to be somewhere that near. That goes for shadows, atlases and the shader too. The two limits above apply, and so does the one below for a tiny shape's blot. A narrow miter is so shallow that the smoothing of its edge goes further. So **beyond the miter of a tip of under 60 degrees,** or of any corner with a reach of over 20, a pixel may be partly covered, by up to about a half.
+
+**In an atlas, a shape that's only a few hundredths of a texel long, or less, can have a blot on its outline or its glow,** beyond a narrow tip. That mostly takes a reach of 8 or more, but at a thousandth of a texel, 4 can be enough. The fill isn't affected, and the checker doesn't measure it.
+
+### Seams and gaps
+Two curves count as one where they run side by side **within a 20,000th of the larger one's size**, which is the longer side of the box around its control points. An arc counts as curves of up to 45 degrees each. Parts whose coordinates were rounded more coarsely than that can still show a seam.
+
+That limit is only for curves. Straight sides count as touching where they differ just by the rounding of floats, which is **within 1e-14 of the outlines' largest coordinate** (1e-13 from left to right). Any wider gap between them can show a seam. So can a narrower level one, in the rare case that a row of texels is just that 1e-14 above it. So give parts that share a straight side exact coordinates.
+
+So a gap or a stroke that's wider than a thousandth of the shape stays. The exception is a shape that's a tiny remnant of outlines that cancel: under a 20th of the curve that the gap runs along, or under a 250th of all its outlines.
+
+### What the checker sees
+At the default enlargement, the checker sees every straight gap or stroke that's wider than a thousandth of the shape's longer side and longer than a hundredth, at any place and slope. Where a field has lost one, it counts wrong pixels. Their error is still a distance, so a lost stroke that's within the tolerance of other ink is accepted, and so is a lost gap that's as near to other blank space.
+
+**A thinner or shorter part can fall between the pixels' centers,** and the checker may then recommend a field that has lost it. That can be a hairline, the thin end of a tip, or a dot or a hole that's hardly a pixel across. To see one, make `enlarged_size` at least one and a half times the shape's longer side divided by the part's width.
 
 ## Speed
 These are bench/main.stet's times for a shield with a cross cut out of it, on one core of an AMD EPYC. No call uses a port or shared state, so you can bake many symbols in parallel.
@@ -227,18 +259,20 @@ These are bench/main.stet's times for a shield with a cross cut out of it, on on
 test/large_atlases.stet makes 2,500 stars, bakes them into an atlas of 1,051 by 1,051 texels, saves and loads it, and draws each by name at 32 pixels. That takes 0.2 s in all.
 
 ## What's proved
+The compiler proves these for every input. The list also says where each proof stops.
+
 **Corners and channels**
 
-A shape's *border* is the loops of straight sides that `colored_loops` returns. A field is measured to that border with its tiny flaws taken out, and with finer chords if the field is very large. Tracing the border and taking out flaws are only tested.
+A shape's *border* is the loops of straight sides that `colored_loops` returns. A field is measured to that border with its tiny flaws taken out, and usually with finer chords if the field is very large. Tracing the border and taking out flaws are only tested.
 - Two sides that meet at a turn of more than 8.13 degrees never get the same set of channels, in the shape's border or in a field's. This is only about sides that touch, so it isn't proved that the sides of a flawed corner end up doing so.
 - Each channel is measured to the line of a side that has that channel, unless none was found. That the nearest such side is found is only tested.
 - Near the border, each of a texel's channels starts out as that measurement. Near means within 1.4 texels of the nearest side that was found, or half the reach if that's more. The exceptions are a channel with no side in sight, and a texel that had to be moved to the other side of the border.
-- Baking then mends three things: lone corners that are out of place, holes, and *clashes*, where two unrelated edges mix into a speck. A spot of stray fill, outline or glow counts as a hole in the outside. If it finds none of them, it changes no texel.
-- Mending a clash or a hole never takes a lone corner out of its place. If all the lone corners start in their places, they still are in the field that `bake` returns.
-- Filling a hole only moves channels further to their texel's own side of the border.
-- The search for holes gives each small square that it looks at a bound. With exact bilinear filtering, the median is at least that everywhere in the square, so no dip can fall between samples.
+- Baking then mends three things: lone corners that are out of place, *clashes*, where two unrelated edges mix into a speck, and *shallows*, which would show as a hole or as a spot of stray fill, outline or glow. If it finds none of them, it changes no texel.
+- Mending a clash or a shallow never takes a lone corner out of its place. If all the lone corners start in their places, they still are in the field that `bake` returns.
+- Mending a shallow only moves channels further to their texel's own side of the border.
+- The search for shallows gives each small square that it looks at a bound. With exact bilinear filtering, the median is at least that everywhere in the square, so no dip can fall between samples.
 
-Finding lone corners, clashes and holes, judging whether a corner is in its place, and whether the mending works are only tested. So it isn't proved that a corner is drawn sharp, or that a symbol has no hole or stray ink.
+Finding lone corners, clashes and shallows, judging whether a corner is in its place, and whether the mending works are only tested. So it isn't proved that a corner is drawn sharp, or that a symbol has no hole or stray ink.
 
 **Medians and sizes**
 - In every field that `bake` returns, each texel's median is 128 or more exactly when `shape.contains` its center, tiny flaws included. That `contains` follows the curves correctly is only tested, against a count of turns around the point, and it sees curves that run together as one.
@@ -273,6 +307,7 @@ The pixels inside the rectangle are only tested, for both `draw` and `render`. T
 - It still makes 14 checks at run time, and panics if one fails. Each says what it assumes, such as that a traced border closes, and `stet check -v` lists them. No input is known to fail one. The other proofs are about calls that don't panic. A caller's own mistake, such as asking for a texel that's off the field, panics too.
 
 ## What's only tested
+Tests check each of these on examples or on generated inputs, but no proof covers it.
 - That clear pixels are right, on generated polygons, crossing strokes, facing tips, bent hairlines, curves and an atlas's shorter symbols, with reaches of up to 8 for all of them, 20 for polygons and 126 for single ones. Also beside generated curves in fields of thousands of texels, and by test/solid_strokes.stet, for four symbols at 49 sizes and four reaches. The shader's formula is the one that `draw` uses, but the shader itself hasn't been run.
 - That no stray outline or glow shows, at any width, on generated crescents, bent hairlines, curves and facing tips with reaches of up to 8, and an atlas's polygons with reaches of up to 20. Also beside generated curves in fields of thousands of texels.
 - That a corner with a tiny flaw is drawn as the plain one, on generated flats, steps, spikes, loops, roundings and specks, at tips and notches of 60 degrees or more, with straight and curved sides and reaches of up to 8. Narrower tips, bevels and strokes' ends only have examples.
@@ -287,5 +322,19 @@ The pixels inside the rectangle are only tested, for both `draw` and `render`. T
 - That an outline has its width and its miters, on generated corners, notches and discs, with reaches of up to 8.
 - That a shadow is the moved symbol, corners included, that it leaves covered pixels alone, that an unmoved one changes nothing, and that a shrunken one is averaged, on generated shapes and styles with reaches of up to 5. The shader's shadow is compared with `draw`'s through a copy of its formula in Stet.
 - That a shape of under a texel, as an atlas can have, shows no ink away from it, on generated triangles with tips of 20 degrees or more and reaches of up to 8.
-- That the package can be added to a new project, by slow/adding.sh, which has to be run by hand.
+- That the package can be added to a new project, and that the first program above runs there, by slow/adding.sh, which has to be run by hand.
 - The distances' values, the removal of specks in an outline or near the border, the mixing of colors, which outlines are refused, and reading SVG paths.
+
+## Where things are
+| Place | What's there |
+|-|-|
+| sharpcorners.stet | This has all that a caller can use, with its claims. |
+| core/ | The code is here, and each file starts by saying what it's for. shape.stet traces the border, field_border.stet suits that to one field, and baking.stet measures and mends the texels. drawing.stet draws, comparing.stet is the checker, and atlas.stet makes atlases. A module's own tests are beside it. |
+| sharpcorners.tests, tests/ | These test the package as a caller sees it. The first is for the checker, and the others are filed by subject. Their helpers are in pictures.tests, scenes.tests, symbols.tests and core/samples.tests. |
+| test/ | These scripts put the largest inputs through a real build. |
+| slow/adding.sh | This adds the package to a new project, and runs the first program above. Run it by hand after changing a claim. |
+| demo/, bench/ | These are the demo and the benchmark. |
+| proofs/ | `stet prove` saves proofs here. |
+| SPEC.md, NOTES.md | These have the brief, and the rules that must always hold. |
+
+To check a change, run `stet prove --thorough` and then `stet test --thorough --scripts`.
